@@ -1,0 +1,20 @@
+// What the tests of several modules share.
+import time
+import ./calendar { Calendar, Day, Span }
+
+pub fn on(date: Str) -> Day {
+  (time.Date.parse(date) else panic("a bad date")).day_number()
+}
+
+pub fn span(first: Str, last: Str) -> Span { Span { first: on(first), last: on(last) } }
+
+pub fn school_year() -> Calendar {
+  Calendar {
+    covered: span("2026-08-24", "2027-06-11"),
+    closed: [
+      span("2026-11-25", "2026-11-27"),
+      span("2026-12-21", "2027-01-01"),
+      span("2027-01-18", "2027-01-18"),
+    ],
+  }
+}
