@@ -1,6 +1,7 @@
 // What the tests of several modules share.
 import time
 import ./calendar { Calendar, Day, Span }
+import ./events { Event, Kind }
 
 pub fn on(date: Str) -> Day {
   (time.Date.parse(date) else panic("a bad date")).day_number()
@@ -17,4 +18,10 @@ pub fn school_year() -> Calendar {
       span("2027-01-18", "2027-01-18"),
     ],
   }
+}
+
+// An event about `date`, in a message that was sent on `mailed`.
+pub fn event(kind: Kind, date: Str, mailed: Str) -> Event {
+  sent = time.Date.from_day_number(on(mailed)).start_of_day()
+  Event { kind, day: on(date), sent, sender: "office@school.example" }
 }

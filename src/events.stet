@@ -1,0 +1,17 @@
+// What the messages say about a student.
+import ./calendar { Day }
+
+// `label` is how a summary names the event. `is_past` means that its date is the day on which it
+// happened. The others have the date of the meeting that they're about.
+pub table Kind         | label: Str             | is_past: Bool {
+  consent_signed       | "consent signed"       | true
+  consent_withdrawn    | "consent withdrawn"    | true
+  evaluation_completed | "evaluation completed" | true
+  meeting              | "meeting"              | false
+  eligibility_meeting  | "eligibility meeting"  | false
+  meeting_canceled     | "meeting canceled"     | false
+  notice_sent          | "notice sent"          | false
+}
+
+// `sent` and `sender` are those of the message that reported it.
+pub data Event { kind: Kind, day: Day, sent: Moment, sender: Text }

@@ -1,0 +1,90 @@
+// Which of a student's obligations are unmet. Nothing here depends on the order of the events.
+import ./events { Event }
+
+// A scan may be mailed long after it was signed, so the dates in the summaries decide which came
+// first. Within one day, the later message does.
+fn withdraws(event: Event, consent: Event) -> Bool {
+  event.kind is :consent_withdrawn
+    and (event.day > consent.day or (event.day == consent.day and event.sent >= consent.sent))
+}
+
+fn completes(event: Event, consent: Event) -> Bool {
+  event.kind is :evaluation_completed and event.day >= consent.day
+}
+
+fn gives_notice(event: Event, meeting: Event) -> Bool {
+  event.kind is :notice_sent and event.day == meeting.day
+}
+
+// A meeting that's announced again after it was canceled is back on.
+fn cancels(event: Event, meeting: Event) -> Bool {
+  event.kind is :meeting_canceled and event.day == meeting.day and event.sent >= meeting.sent
+}
+
+fn is_renewed_for(withdrawal: Event, meeting: Event, history: [Event]) -> Bool {
+  history.any(consent => {
+    consent.kind is :consent_signed
+      and consent.day <= meeting.day
+      and not withdraws(withdrawal, consent)
+  })
+}
+
+fn has_lost_consent(meeting: Event, history: [Event]) -> Bool {
+  history.any(event => {
+    event.kind is :consent_withdrawn
+      and event.sent >= meeting.sent
+      and not is_renewed_for(event, meeting, history)
+  })
+}
+
+fn needs_notice(meeting: Event, history: [Event]) -> Bool {
+  not history.any(event => gives_notice(event, meeting) or cancels(event, meeting))
+}
+
+// Whether `cause` started an obligation that nothing in the student's history has met or dropped.
+pub fn is_unmet(cause: Event, history: [Event]) -> Bool {
+  // An evaluation is owed until it's completed or its consent is withdrawn.
+  claim if cause.kind is :consent_signed {
+    result == every event in history {
+      match event.kind {
+        :evaluation_completed => event.day < cause.day
+        :consent_withdrawn => (event.day, event.sent) < (cause.day, cause.sent)
+        else => true
+      }
+    }
+  }
+
+  // A notice is owed until it's sent or its meeting is canceled.
+  spec is_awaiting_notice = every event in history {
+    match event.kind {
+      :notice_sent => event.day != cause.day
+      :meeting_canceled => event.day != cause.day or event.sent < cause.sent
+      else => true
+    }
+  }
+
+  claim if cause.kind is :meeting { result == is_awaiting_notice }
+
+  // A later withdrawal also drops an eligibility meeting, unless there's a new consent by then.
+  spec keeps_consent = every event in history {
+    if event.kind is :consent_withdrawn and event.sent >= cause.sent {
+      any consent in history {
+        consent.kind is :consent_signed
+          and consent.day <= cause.day
+          and (event.day, event.sent) < (consent.day, consent.sent)
+      }
+    }
+  }
+
+  claim if cause.kind is :eligibility_meeting { result == (is_awaiting_notice and keeps_consent) }
+  claim if result {
+    cause.kind is :consent_signed | :meeting | :eligibility_meeting
+  }
+
+  match cause.kind {
+    :consent_signed => not history.any(event => withdraws(event, cause) or completes(event, cause))
+    :meeting => needs_notice(cause, history)
+    :eligibility_meeting => needs_notice(cause, history) and not has_lost_consent(cause, history)
+    :consent_withdrawn | :evaluation_completed | :meeting_canceled | :notice_sent => false
+  }
+}

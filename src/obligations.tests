@@ -1,0 +1,54 @@
+import ./samples { event }
+
+fn unmet(history: [Event]) -> List<Event> { history.filter(cause => is_unmet(cause, history)) }
+
+fn consent() -> Event { event(:consent_signed, "2026-10-05", "2026-10-06") }
+fn withdrawal() -> Event { event(:consent_withdrawn, "2026-11-09", "2026-11-09") }
+fn review() -> Event { event(:meeting, "2026-12-15", "2026-11-02") }
+fn eligibility() -> Event { event(:eligibility_meeting, "2026-12-15", "2026-11-02") }
+
+test "an evaluation is owed until it's completed" {
+  expect unmet([consent()]) == [consent()]
+  expect unmet([consent(), event(:evaluation_completed, "2026-12-01", "2026-12-01")]).is_empty()
+}
+
+test "an old evaluation doesn't meet a new consent, even if it's mailed later" {
+  expect unmet([consent(), event(:evaluation_completed, "2023-12-01", "2026-10-07")]) == [consent()]
+}
+
+test "a withdrawal drops the evaluation and the eligibility meeting, but not a review" {
+  expect unmet([consent(), eligibility(), review(), withdrawal()]) == [review()]
+}
+
+test "a consent that's mailed again after its withdrawal stays withdrawn" {
+  expect unmet([withdrawal(), event(:consent_signed, "2026-10-05", "2026-11-20")]).is_empty()
+}
+
+test "a new consent starts a new clock, even if the old withdrawal is mailed again" {
+  renewal = event(:consent_signed, "2026-11-16", "2026-11-16")
+  resent = event(:consent_withdrawn, "2026-11-09", "2026-11-20")
+  expect unmet([consent(), eligibility(), withdrawal(), renewal, resent])
+    == [eligibility(), renewal]
+}
+
+test "a consent that's signed after a dropped meeting doesn't bring it back" {
+  renewal = event(:consent_signed, "2027-01-05", "2027-01-05")
+  expect unmet([consent(), eligibility(), withdrawal(), renewal]) == [renewal]
+}
+
+test "on one day the later message wins, and a withdrawal wins a tie" {
+  expect unmet([consent(), event(:consent_withdrawn, "2026-10-05", "2026-10-05")]) == [consent()]
+  expect unmet([consent(), event(:consent_withdrawn, "2026-10-05", "2026-10-06")]).is_empty()
+  expect unmet([consent(), event(:consent_withdrawn, "2026-10-05", "2026-10-07")]).is_empty()
+}
+
+test "a notice or a cancellation counts only for its own meeting" {
+  kind = each(:notice_sent, events.Kind.meeting_canceled)
+  expect unmet([review(), event(kind, "2026-12-15", "2026-11-20")]).is_empty()
+  expect unmet([review(), event(kind, "2026-12-16", "2026-11-20")]) == [review()]
+}
+
+test "a canceled meeting can be put back" {
+  again = event(:meeting, "2026-12-15", "2026-11-23")
+  expect unmet([review(), event(:meeting_canceled, "2026-12-15", "2026-11-20"), again]) == [again]
+}
