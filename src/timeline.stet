@@ -1,0 +1,104 @@
+// Dates a student's unmet obligations, and picks the next one.
+import ./calendar { Calendar, Day, SchoolDays }
+import ./events { Event }
+import ./obligations { is_unmet }
+
+pub data District { calendar: Calendar, evaluation_days: SchoolDays, notice_days: SchoolDays }
+
+// `cause` is the consent or the meeting that started it.
+pub data Obligation { cause: Event, due: Day }
+
+// Returns none if the count leaves the calendar.
+fn District.deadline(self, cause: Event) -> Day? {
+  if cause.kind is :consent_signed {
+    @calendar.deadline_after(cause.day, @evaluation_days)
+  } else {
+    @calendar.deadline_before(cause.day, @notice_days)
+  }
+}
+
+// Returns the earliest unmet obligation whose deadline can be counted. `undated` has the others.
+pub fn District.next_obligation(self, history: [Event]) -> Obligation? {
+  claim if result is some(next) { history.has(next.cause) and is_unmet(next.cause, history) }
+  claim if result is some(next) {
+    if next.cause.kind is :consent_signed {
+      calendar.is_deadline_after(@calendar, next.cause.day, @evaluation_days, next.due)
+    } else {
+      calendar.is_deadline_before(@calendar, next.cause.day, @notice_days, next.due)
+    }
+  }
+
+  claim every cause in history {
+    if is_unmet(cause, history) and @deadline(cause) is some(due) {
+      result is some(next) and next.due <= due
+    }
+  }
+
+  var earliest: Obligation? = none
+  for cause in history {
+    if not is_unmet(cause, history) { continue }
+    due = @deadline(cause) else continue
+    obligation = Obligation { cause, due }
+    if earliest is some(other) and not obligation.comes_before(other) { continue }
+    earliest = obligation
+  }
+
+  earliest
+}
+
+// Ties are broken by the events themselves, so that their order in the mailbox doesn't matter.
+fn Obligation.comes_before(self, other: Obligation) -> Bool {
+  (@due, Int(@cause.kind), @cause.day, @cause.sent)
+    < (other.due, Int(other.cause.kind), other.cause.day, other.cause.sent)
+}
+
+// Returns the causes of the unmet obligations that the calendar is too short to date.
+pub fn District.undated(self, history: [Event]) -> List<Event> {
+  claim every cause in result { history.has(cause) and is_unmet(cause, history) }
+  claim every cause in history {
+    if is_unmet(cause, history) { result.has(cause) == (@deadline(cause) is none) }
+  }
+
+  history.filter(cause => is_unmet(cause, history) and @deadline(cause) is none)
+}
+
+// A family that withdrew its consent is never chased for the evaluation.
+pub proof fn withdrawn_consent_is_never_reported(district: District, history: [Event], at: Size) {
+  require at < history.size, history[at].kind is :consent_withdrawn
+
+  claim if district.next_obligation(history) is some(next) and next.cause.kind is :consent_signed {
+    next.cause.day >= history[at].day
+  }
+}
+
+// No other mail, about meetings or anything else, can hide that a child is waiting to be evaluated.
+pub proof fn waiting_child_is_never_missed(district: District, history: [Event], at: Size) {
+  require at < history.size, history[at].kind is :consent_signed
+  require every event in history {
+    if event.day >= history[at].day { event.kind is not :consent_withdrawn | :evaluation_completed }
+  }
+
+  claim match district.calendar.deadline_after(history[at].day, district.evaluation_days) {
+    some(due) => district.next_obligation(history) is some(next) and next.due <= due
+    none => district.undated(history).has(history[at])
+  }
+}
+
+// Each number is in school days. On the weekend after a Friday deadline, it's overdue by 0.
+pub type Status = overdue(Int) | due_today | due_soon(Int) | due_later(Int)
+
+pub fn status(year: Calendar, due: Day, today: Day, soon_days: Int) -> Status {
+  claim match result {
+    :overdue(late) => today > due and late == calendar.sessions(year, due, today)
+    :due_today => today == due
+    :due_soon(left) =>
+      today < due and left == calendar.sessions(year, today, due) and left <= soon_days
+    :due_later(left) =>
+      today < due and left == calendar.sessions(year, today, due) and left > soon_days
+  }
+
+  if today > due { return :overdue(year.school_days_between(due, today)) }
+  if today == due { return :due_today }
+  left = year.school_days_between(today, due)
+  if left <= soon_days { :due_soon(left) } else { :due_later(left) }
+}
