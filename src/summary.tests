@@ -1,0 +1,81 @@
+import ./samples { on }
+
+fn read_lines(lines: [Str]) -> Summary { read(lines.join("\n"), on("2026-11-02")) }
+
+fn maya(kind: Kind, date: Str) -> Entry { Entry { student: "Maya Chen", kind, day: on(date) } }
+
+test "reads a summary among prose and other labels" {
+  summary = read_lines([
+    "Hello,",
+    "Student: Maya Chen",
+    "Date of birth: 3/4/2017",
+    "Parent: Li Chen",
+    "Consent signed: October 5, 2026",
+    "Meeting her was a pleasure. The scan is attached.",
+  ])
+  expect summary == Summary { entries: [maya(:consent_signed, "2026-10-05")] }
+}
+
+test "case, spaces, bullets and bold don't matter" {
+  summary = read_lines(["*STUDENT:*\u{a0}Maya  Chen\u{200b} ", " - consent  Revoked : 11/2/2026"])
+  expect summary == Summary { entries: [maya(:consent_withdrawn, "2026-11-02")] }
+}
+
+test "each line is about the student above it, and an ID is part of the name" {
+  summary = read_lines([
+    "Student: Maya Chen",
+    "Evaluation completed: 2026-10-30",
+    "Student: Maya Chen",
+    "Meeting cancelled: 2026-12-01",
+    "Student ID: 77",
+  ])
+  other = Entry { ..maya(:meeting_canceled, "2026-12-01"), student: "Maya Chen (77)" }
+  expect summary == Summary { entries: [maya(:evaluation_completed, "2026-10-30"), other] }
+}
+
+test "a notice is recorded under its meeting's date" {
+  summary = read_lines(["Student: Maya Chen", "Notice sent: 11/2/26", "Meeting: 12/1/26 at 3:30"])
+  expect summary
+    == Summary { entries: [maya(:notice_sent, "2026-12-01"), maya(:meeting, "2026-12-01")] }
+}
+
+test "a bad line is reported, and the others still count" {
+  (line, reason) = each(
+    ("Consent withdrawn: no", "its date can't be read"),
+    ("Evaluation completed:", "its date can't be read"),
+    ("Evaluation completed: 2026-11-03", "its date is later than the message's"),
+    ("Notice sent: 2026-11-03", "its date is later than the message's"),
+    ("Notice sent: 2026-11-02", "its date is after the meeting"),
+    ("Concent signed: 2026-10-05", "it isn't a known label, a colon and a date"),
+    ("Consent signed - 2026-10-05", "it isn't a known label, a colon and a date"),
+    (
+      "Meeting: 2026-12-01",
+      "Maya Chen already has such a line, so repeat the Student line above it",
+    ),
+  )
+  expect read_lines(["Student: Maya Chen", "Meeting: 2026-10-30", line]) == Summary {
+    entries: [maya(:meeting, "2026-10-30")],
+    problems: ["\"{line}\" wasn't counted: {reason}"],
+  }
+}
+
+test "a notice isn't guessed to be for one meeting or another" {
+  meetings = each("", "Meeting: soon", "Meeting: 2026-12-01\nEligibility meeting: 2026-12-08")
+  summary = read_lines(["Student: Maya Chen", meetings, "Notice sent: 2026-11-02"])
+  expect summary.entries.all(entry => entry.kind is not :notice_sent)
+  expect summary.problems.any(problem => problem.contains("exactly one Meeting line"))
+}
+
+test "a summary needs both a student and an event" {
+  expect read_lines(["I take back my consent."]).problems == ["it has no typed summary"]
+  expect read_lines(["Student: Maya Chen"]).problems == ["it names Maya Chen, but no event"]
+
+  nameless = read_lines([each("", "Student:"), "Consent signed: 2026-10-05"])
+  expect nameless.entries.is_empty()
+  expect nameless.problems.last()
+    == "\"Consent signed: 2026-10-05\" wasn't counted: it needs a Student line with a name above it"
+}
+
+test "no text is passed over in silence" (text: Text, sent_on: Day) {
+  expect read(text, sent_on) != Summary {}
+}
