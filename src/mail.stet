@@ -1,0 +1,37 @@
+// Takes what the tool needs from one email message. Attachments aren't opened.
+import zone { Zone }
+import extra/mime
+import ./calendar { Day }
+
+// `day` is the date on the sender's own clock.
+pub data Sent { moment: Moment, day: Day }
+
+pub data Mail { sender: Text, subject: Text, sent: Sent?, text: Text, is_damaged: Bool }
+
+// `local` is the zone of a Date header that names none.
+pub fn read(bytes: [u8], local: Zone) -> Mail {
+  (message, problems) = mime.parse(bytes, mime.Limits {})
+  parts = message.body_parts("text/plain")
+  senders = mime.parse_mailboxes_lossy(message.headers.get("from") else [])
+  Mail {
+    sender: senders.first()?.address else "an unknown sender",
+    subject: message.headers.get_text("subject") else "",
+    sent: parse_sent(message.headers, local),
+    text: parts.map(part => part.text_lossy()).join("\n"),
+    is_damaged: not problems.is_empty() or not parts.all(is_decodable),
+  }
+}
+
+fn is_decodable(part: mime.Part) -> Bool {
+  _ = part.decoded_body_strict() catch _ { return false }
+  true
+}
+
+fn parse_sent(headers: mime.Headers, local: Zone) -> Sent? {
+  parsed = try zone.parse_email_date(try headers.get_text("date"))
+  moment = parsed.moment() else match parsed.moment_in(local) {
+    :unique(first) | :ambiguous(first, _) | :skipped(first, _) => first
+  }
+
+  Sent { moment, day: parsed.local_time().date.day_number() }
+}
