@@ -1,0 +1,67 @@
+// Gathers each student's history from the messages of a mailbox.
+import unicode
+import zone { Zone }
+import extra/mbox
+import ./calendar { Day }
+import ./events { Event }
+import ./mail { Mail }
+import ./summary
+
+pub data Student { name: Text, history: List<Event> = [] }
+
+// A message that wasn't counted in full. `number` is its place in the mailbox, from 1.
+pub data Doubt { number: Int, sender: Text, subject: Text, day: Day?, problems: List<Text> }
+
+pub type Caseload {
+  pub readonly today: Day,
+  pub readonly students: Map<Text, Student> = Map(),  // by the key of each name
+  pub readonly doubts: List<Doubt> = [],
+  pub readonly later_messages: Int = 0,  // those left out because they were sent after today
+  messages: Int = 0,
+  local: Zone,
+}
+
+pub fn Caseload.new(today: Day, take local: Zone) -> Caseload { Caseload { today, local } }
+
+pub fn Caseload.add(edit self, take message: mbox.Message) {
+  if message.is_folder_data() { return }
+  @messages += 1
+  flags = message.take_flags().standard
+  letter = mail.read(message.bytes, @local)
+  if letter.sent is some(sent) and @local.to_local(sent.moment).date.day_number() > @today {
+    @later_messages += 1
+    return
+  }
+
+  // A draft's notice never went out. It's listed and not just skipped, since a sender can set
+  // flags.
+  problems: List<Text> = if flags.has(:draft) or flags.has(:deleted) {
+    ["it wasn't counted, since it's marked as a draft or as deleted"]
+  } else {
+    @record(letter)
+  }
+
+  if problems.is_empty() { return }
+  @doubts.push(Doubt {
+    number: @messages,
+    sender: letter.sender,
+    subject: letter.subject,
+    day: letter.sent?.day,
+    problems,
+  })
+}
+
+// Adds the message's events to their students, and returns its problems.
+fn Caseload.record(edit self, letter: Mail) -> List<Text> {
+  sent = letter.sent else return ["it wasn't counted, since its Date header can't be read"]
+  typed = summary.read(letter.text, sent.day)
+  for entry in typed.entries {
+    key = unicode.name_key(entry.student)
+    event = Event { kind: entry.kind, day: entry.day, sent: sent.moment, sender: letter.sender }
+    @students.get_or_insert(key, Student { name: entry.student }).history.push(event)
+  }
+
+  var problems = typed.problems
+  if letter.is_damaged { problems.push("it's damaged, so part of it may be missing") }
+  problems
+}

@@ -1,0 +1,53 @@
+import ./samples { on }
+
+const monday = "Date: Mon, 5 Oct 2026 09:00:00 -0500\n"
+const consent = "\nStudent: José Ruiz\nConsent signed: 2026-10-05\n"
+
+// The coordinator is in Chicago, and it's October 5.
+fn gather(messages: [Str]) -> Caseload {
+  var caseload = Caseload.new(on("2026-10-05"), zone.parse_posix("CST6") else panic("a bad zone"))
+  for text in messages { caseload.add(mbox.Message { bytes: copy text.bytes }) }
+  caseload
+}
+
+fn Caseload.event_counts(self) -> List<(Text, Int)> {
+  @students.values().map(student => (student.name, Int(student.history.size)))
+}
+
+test "a name's case and the way its accents are typed don't make another student" {
+  caseload = gather([
+    monday + consent,
+    monday + consent.replace("José", "JOSE\u{301}"),
+    monday + consent.replace("José", "Ana"),
+  ])
+  expect caseload.event_counts() == [("José Ruiz", 2), ("Ana Ruiz", 1)]
+  expect caseload.doubts.is_empty()
+}
+
+test "mail from after today is left out, by the coordinator's clock" {
+  caseload = gather([
+    "Date: Tue, 6 Oct 2026 05:59:00 +0000\n" + consent,
+    "Date: Tue, 6 Oct 2026 06:00:00 +0000\n" + consent,
+  ])
+  expect caseload.event_counts() == [("José Ruiz", 1)] and caseload.later_messages == 1
+}
+
+test "a message that isn't counted is listed" {
+  (message, problem) = each(
+    (monday + "\nThanks!", "no typed summary"),
+    ("Subject: Consent\n" + consent, "Date header"),
+    (monday + "X-Status: T\n" + consent, "draft"),
+    (monday + "X-Mozilla-Status: 0009\n" + consent, "deleted"),
+  )
+  caseload = gather([monday + consent, message])
+  expect caseload.event_counts() == [("José Ruiz", 1)]
+  expect caseload.doubts[..] is [doubt]
+    and doubt.number == 2
+    and doubt.problems[0].contains(problem)
+}
+
+test "a damaged message is counted, and listed too" {
+  caseload = gather([monday + "Content-Type: multipart/mixed; boundary=b\n\n--b\n" + consent])
+  expect caseload.event_counts() == [("José Ruiz", 1)]
+  expect caseload.doubts[0].problems == ["it's damaged, so part of it may be missing"]
+}
