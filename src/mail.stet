@@ -2,6 +2,7 @@
 import zone { Zone }
 import extra/mime
 import ./calendar { Day }
+import ./html_text
 
 // `day` is the date on the sender's own clock.
 pub data Sent { moment: Moment, day: Day }
@@ -17,9 +18,14 @@ pub fn read(bytes: [u8], local: Zone) -> Mail {
     sender: senders.first()?.address else "an unknown sender",
     subject: message.headers.get_text("subject") else "",
     sent: parse_sent(message.headers, local),
-    text: parts.map(part => part.text_lossy()).join("\n"),
+    text: parts.map(plain_text).join("\n"),
     is_damaged: not problems.is_empty() or not parts.all(is_decodable),
   }
+}
+
+fn plain_text(part: mime.Part) -> Text {
+  text = part.text_lossy()
+  if part.headers.content_type() == "text/html" { html_text.convert(text) } else { text }
 }
 
 fn is_decodable(part: mime.Part) -> Bool {

@@ -52,3 +52,7 @@ test "missing headers" {
   mail = read_in_utc("Date: yesterday\n\nHello")
   expect mail.sent is none and mail.sender == "an unknown sender"
 }
+
+test "a message with only HTML" {
+  expect read_in_utc("Content-Type: text/html\n\n<b>Student:</b> Al").text == "Student: Al"
+}

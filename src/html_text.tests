@@ -1,0 +1,18 @@
+fn lines_of(source: Str) -> List<Text> {
+  convert(source).lines().map(line => line.words().list().join(" ")).filter(line => line != "")
+}
+
+test "each way to lay out a summary" {
+  source = each(
+    "<p><b>Student:</b> Jos&eacute;\r\nRuiz</p><p>Meeting: 1/20/<span>2027</span></p>",
+    "Student: José Ruiz<BR>Meeting: 1/20/2027<!-- a comment -->",
+    "<table><tr><th>Student:<td>José Ruiz<tr><th>Meeting:<td>1/20/2027</table>",
+    "<style>p \{ margin: 0 }</style><pre>Student: José Ruiz\nMeeting: 1/20/2027</pre>",
+    "</s><div>Student: José Ruiz</div>Meeting: <s>1/19/2027</s> 1/20/2027",
+  )
+  expect lines_of(source) == ["Student: José Ruiz", "Meeting: 1/20/2027"]
+}
+
+test "quotes are left out, however deep" {
+  expect lines_of("a<blockquote>b<blockquote>c</blockquote>d</blockquote>e") == ["a", "e"]
+}
