@@ -51,3 +51,13 @@ test "a damaged message is counted, and listed too" {
   expect caseload.event_counts() == [("José Ruiz", 1)]
   expect caseload.doubts[0].problems == ["it's damaged, so part of it may be missing"]
 }
+
+test "a forwarded summary counts, and one that a reply quotes doesn't" {
+  header = "From: Office\nSent: Monday, October 5, 2026 8:05 AM\nSubject: Consent\n"
+  caseload = gather([
+    "{monday}Subject: FW: Consent\n\n{header}{consent}",
+    "{monday}Subject: RE: Consent\n\nI take it back.\n\n{header}{consent}",
+  ])
+  expect caseload.event_counts() == [("José Ruiz", 1)]
+  expect caseload.doubts.map(doubt => doubt.number) == [2]
+}

@@ -3,6 +3,7 @@ import zone { Zone }
 import extra/mime
 import ./calendar { Day }
 import ./html_text
+import ./quoting
 
 // `day` is the date on the sender's own clock.
 pub data Sent { moment: Moment, day: Day }
@@ -14,11 +15,12 @@ pub fn read(bytes: [u8], local: Zone) -> Mail {
   (message, problems) = mime.parse(bytes, mime.Limits {})
   parts = message.body_parts("text/plain")
   senders = mime.parse_mailboxes_lossy(message.headers.get("from") else [])
+  subject = message.headers.get_text("subject") else ""
   Mail {
     sender: senders.first()?.address else "an unknown sender",
-    subject: message.headers.get_text("subject") else "",
+    subject,
     sent: parse_sent(message.headers, local),
-    text: parts.map(plain_text).join("\n"),
+    text: quoting.own_text(subject, parts.map(plain_text).join("\n")),
     is_damaged: not problems.is_empty() or not parts.all(is_decodable),
   }
 }

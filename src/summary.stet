@@ -23,8 +23,8 @@ table label_named(name: Str) -> Label? {
   else                        => Kind.all.first_where(kind => kind.label == name).map(kind => Label.event(kind))
 }
 
-// Any other label that has a date may be a misspelled event.
-const harmless_dates: List<Text> = ["date", "date of birth", "birth date", "dob"]
+// Any other label that has a date may be a misspelled event. A forward's header has the first two.
+const harmless_dates: List<Text> = ["date", "sent", "date of birth", "birth date", "dob"]
 
 data Field { label: Label, value: Text, line: Text }
 
