@@ -3,13 +3,16 @@ import ./events { Event }
 
 // A scan may be mailed long after it was signed, so the dates in the summaries decide which came
 // first. Within one day, the later message does.
+fn follows(event: Event, consent: Event) -> Bool {
+  event.day > consent.day or (event.day == consent.day and event.sent >= consent.sent)
+}
+
 fn withdraws(event: Event, consent: Event) -> Bool {
-  event.kind is :consent_withdrawn
-    and (event.day > consent.day or (event.day == consent.day and event.sent >= consent.sent))
+  event.kind is :consent_withdrawn and follows(event, consent)
 }
 
 fn completes(event: Event, consent: Event) -> Bool {
-  event.kind is :evaluation_completed and event.day >= consent.day
+  event.kind is :evaluation_completed and follows(event, consent)
 }
 
 fn gives_notice(event: Event, meeting: Event) -> Bool {
@@ -46,10 +49,8 @@ pub fn is_unmet(cause: Event, history: [Event]) -> Bool {
   // An evaluation is owed until it's completed or its consent is withdrawn.
   claim if cause.kind is :consent_signed {
     result == every event in history {
-      match event.kind {
-        :evaluation_completed => event.day < cause.day
-        :consent_withdrawn => (event.day, event.sent) < (cause.day, cause.sent)
-        else => true
+      if event.kind is :evaluation_completed | :consent_withdrawn {
+        (event.day, event.sent) < (cause.day, cause.sent)
       }
     }
   }

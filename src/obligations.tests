@@ -16,6 +16,11 @@ test "an old evaluation doesn't meet a new consent, even if it's mailed later" {
   expect unmet([consent(), event(:evaluation_completed, "2023-12-01", "2026-10-07")]) == [consent()]
 }
 
+test "an evaluation doesn't meet a consent of the same day that's reported after it" {
+  expect unmet([consent(), event(:evaluation_completed, "2026-10-05", "2026-10-05")]) == [consent()]
+  expect unmet([consent(), event(:evaluation_completed, "2026-10-05", "2026-10-06")]).is_empty()
+}
+
 test "a withdrawal drops the evaluation and the eligibility meeting, but not a review" {
   expect unmet([consent(), eligibility(), review(), withdrawal()]) == [review()]
 }
