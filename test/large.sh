@@ -1,0 +1,34 @@
+#!/bin/sh
+# A whole district's mail: 20,000 students, 60,000 messages and a 40 MB scan.
+set -eu
+
+printf 'covers 2026-08-24 to 2027-06-11\n2026-12-21 to 2027-01-01\n' > calendar
+awk '
+  function start() {
+    print "From a@b.example Mon Nov  2 14:00:00 2026"
+    print "From: a@b.example\nDate: 2 Nov 2026 09:00 -0600"
+  }
+  function message(student, line) { start(); print "\nStudent: S" student "\n" line "\n" }
+  BEGIN {
+    for (n = 0; n < 20000; n++) {
+      message(n, "Consent signed: 2026-10-05")
+      message(n, "Meeting: 2027-03-01")
+      message(n, n % 2 ? "Consent withdrawn: 2026-11-02" : "Meeting canceled: 2027-03-01")
+    }
+
+    start()
+    print "Content-Type: multipart/mixed; boundary=b\n\n--b\n"
+    print "Student: Scanned\nConsent signed: 2026-11-02"
+    print "--b\nContent-Type: application/pdf\nContent-Transfer-Encoding: base64\n"
+    for (n = 0; n < 520000; n++) printf "%076d\n", n
+    print "--b--"
+  }
+' > mail
+
+code=0
+"$PROGRAM" mail --calendar calendar --today 2027-01-07 > out || code=$?
+[ "$code" = 1 ]
+[ "$(grep -c 'OVERDUE by 13 school days  2026-12-07' out)" = 10000 ]
+[ "$(grep -c '2027-02-15  notice of meeting' out)" = 10000 ]
+grep -q '^Scanned .* 2027-01-18 ' out
+[ "$(wc -l < out)" -eq 20005 ]
