@@ -8,8 +8,24 @@ pub data District { calendar: Calendar, evaluation_days: SchoolDays, notice_days
 // `cause` is the consent or the meeting that started it.
 pub data Obligation { cause: Event, due: Day }
 
+spec fn District.is_deadline(self, cause: Event, due: Int) -> Bool {
+  if cause.kind is :consent_signed {
+    calendar.is_deadline_after(@calendar, cause.day, @evaluation_days, due)
+  } else {
+    calendar.is_deadline_before(@calendar, cause.day, @notice_days, due)
+  }
+}
+
 // Returns none if the count leaves the calendar.
 fn District.deadline(self, cause: Event) -> Day? {
+  claim if cause.kind is :consent_signed {
+    (result is not none) == calendar.can_count_after(@calendar, cause.day, @evaluation_days)
+  } else {
+    (result is not none) == calendar.can_count_before(@calendar, cause.day, @notice_days)
+  }
+
+  claim if result is some(due) { @is_deadline(cause, due) }
+
   if cause.kind is :consent_signed {
     @calendar.deadline_after(cause.day, @evaluation_days)
   } else {
@@ -20,14 +36,7 @@ fn District.deadline(self, cause: Event) -> Day? {
 // Returns the earliest unmet obligation whose deadline can be counted. `undated` has the others.
 pub fn District.next_obligation(self, history: [Event]) -> Obligation? {
   claim if result is some(next) { history.has(next.cause) and is_unmet(next.cause, history) }
-  claim if result is some(next) {
-    if next.cause.kind is :consent_signed {
-      calendar.is_deadline_after(@calendar, next.cause.day, @evaluation_days, next.due)
-    } else {
-      calendar.is_deadline_before(@calendar, next.cause.day, @notice_days, next.due)
-    }
-  }
-
+  claim if result is some(next) { @is_deadline(next.cause, next.due) }
   claim every cause in history {
     if is_unmet(cause, history) and @deadline(cause) is some(due) {
       result is some(next) and next.due <= due
