@@ -25,3 +25,30 @@
 5. A deadline never disappears unless a message about that student met it or called it off.
 6. If the tool can't read a message or count a deadline, it tells me so.
 7. The order of the messages in my export doesn't change any deadline.
+
+## Other rules
+- The dates in the summaries decide whether a withdrawal or an evaluation came after a consent, so
+  mailing an old form again changes nothing. Within one day, the later message decides, and in a tie
+  the withdrawal or the evaluation does.
+- A withdrawal drops the eligibility meetings that were announced before it. A new consent that's
+  signed by the day of such a meeting brings its notice back.
+- A canceled meeting is back on if a later message announces it again.
+- A meeting that has passed with no notice stays overdue until a notice or a cancellation is mailed.
+- If two obligations are due on the same day, the evaluation is the one that's shown.
+- Names match whatever their case and spacing. Any other difference makes another student.
+- `Student name`, `Consent revoked`, `Meeting date`, `Meeting scheduled`, `IEP meeting` and
+  `Meeting cancelled` are labels too. A date may be followed by "at" and a time, or by a remark in
+  parentheses, and the year in 10/5/26 is 2026.
+- Prose beside a summary is ignored, and so is an unknown label, unless it has a date. That's listed
+  as a possible misspelling, apart from `Date`, `Sent` and a date of birth.
+- These lines are listed and not counted, while the rest of their message counts: one that says that
+  something was done after the message's own date, a notice dated after its meeting, and a label's
+  second use under one Student line.
+- A draft, a deleted message and one with no readable Date header are listed and not counted. A
+  damaged message is listed, and counted as far as it can be read.
+- What a reply quotes isn't read, and nor is struck-out text or an attached message. A forward (Fw:
+  or Fwd:) is read along with the one message that it passes on, unless that's marked as a quote,
+  and counts as sent by whoever forwarded it, at that time.
+- Today, and whether a message was sent after it, go by this computer's time zone.
+- There's no report if the calendar doesn't cover today, has a line that can't be read, or has a
+  closure that's wholly outside the dates that it covers.
