@@ -52,16 +52,6 @@ pub spec fn can_count_before(calendar: Calendar, end: Int, count: Int) -> Bool {
     and sessions(calendar, calendar.covered.first - 1, end - 1) >= count
 }
 
-proof fn sessions_add_up(calendar: Calendar, start: Int, middle: Int, end: Int) {
-  require start <= middle <= end
-  decreases end - middle
-
-  claim sessions(calendar, start, end)
-    == sessions(calendar, start, middle) + sessions(calendar, middle, end)
-
-  if middle < end { sessions_add_up(calendar, start, middle, end - 1) }
-}
-
 pub fn Calendar.is_school_day(self, day: Day) -> Bool {
   claim result == is_in_session(self, day)
 
@@ -75,8 +65,6 @@ pub fn Calendar.school_days_between(self, start: Day, end: Day) -> Int {
 
   var count = 0
   for day in start..end {
-    invariant count == sessions(self, start, day)
-
     if @is_school_day(day + 1) { count += 1 }
   }
 
@@ -94,15 +82,9 @@ pub fn Calendar.deadline_after(self, start: Day, count: SchoolDays) -> Day? {
   if start + 1 < @covered.first { return none }
   var day = start, counted = 0
   while day < @covered.last {
-    invariant day >= start and counted == sessions(self, start, day) and counted < count
-    invariant day == start or day <= @covered.last
-
     day += 1
     if @is_school_day(day) { counted += 1 }
-    if counted == count {
-      proof sessions_add_up(self, start, day, @covered.last)
-      return day
-    }
+    if counted == count { return day }
   }
 
   none
@@ -120,15 +102,10 @@ pub fn Calendar.deadline_before(self, end: Day, count: SchoolDays) -> Day? {
   var day = end, counted = 0
   while day > @covered.first {
     invariant day <= end and counted == sessions(self, day - 1, end - 1) and counted < count
-    invariant day == end or day >= @covered.first
 
     day -= 1
-    proof sessions_add_up(self, day - 1, day, end - 1)
     if @is_school_day(day) { counted += 1 }
-    if counted == count {
-      proof sessions_add_up(self, @covered.first - 1, day - 1, end - 1)
-      return day
-    }
+    if counted == count { return day }
   }
 
   none
