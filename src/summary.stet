@@ -2,51 +2,26 @@
 //
 //   Student: Maya Chen
 //   Consent signed: 2026-10-05
-import unicode
 import ./calendar { Day }
 import ./dates
 import ./events { Kind }
+import ./typed_line { Label, Line }
 
 pub data Entry { student: Text, kind: Kind, day: Day }
 
 // Each problem is a sentence for the coordinator, about something that wasn't counted.
 pub data Summary { entries: List<Entry> = [], problems: List<Text> = [] }
 
-type Label = student | student_id | event(Kind)
-
-table label_named(name: Str) -> Label? {
-  "student" or "student name" => :student
-  "student id"                => :student_id
-  "consent revoked"           => :event(:consent_withdrawn)
-  "meeting date" or "meeting scheduled" or "iep meeting" => :event(:meeting)
-  "meeting cancelled"         => :event(:meeting_canceled)
-  else                        => Kind.all.first_where(kind => kind.label == name).map(kind => Label.event(kind))
-}
-
-// Any other label that has a date may be a misspelled event. A forward's header has the first two.
-const harmless_dates: List<Text> = ["date", "sent", "date of birth", "birth date", "dob"]
-
-data Field { label: Label, value: Text, line: Text }
-
 // `sent_on` is the date of the message.
 pub fn read(text: Str, sent_on: Day) -> Summary {
   // No consent, withdrawal or evaluation is recorded ahead of time.
   claim every entry in result.entries { not entry.kind.is_past or entry.day <= sent_on }
 
-  var summary = Summary {}, fields = List<Field>()
-  for typed in text.lines() {
-    line = tidy(typed)
-    if parse_field(line) is some(field) {
-      fields.push(field)
-    } else if looks_like_event(line) {
-      summary.skip(line, "it isn't a known label, a colon and a date")
-    }
-  }
-
-  var start = 0
-  for end in 1..=fields.size {
-    if end == fields.size or fields[end].label is :student {
-      summary.add_student(fields[start..end], sent_on)
+  lines = text.lines().map(typed_line.read)
+  var summary = Summary {}, start = 0
+  for end in 1..=lines.size {
+    if end == lines.size or lines[end].label is some(:student) {
+      summary.add_student(lines[start..end], sent_on)
       start = end
     }
   }
@@ -55,63 +30,36 @@ pub fn read(text: Str, sent_on: Day) -> Summary {
   summary
 }
 
-// Removes what mail programs add to a line: odd spaces, a bullet, and asterisks for bold.
-fn tidy(line: Str) -> Text {
-  var visible = ""
-  for char in line.chars {
-    if char != '*' and not unicode.is_default_ignorable(char) { visible.push_char(char) }
-  }
-
-  unicode.words(visible).join(" ").trim_prefix("- ").trim_prefix("• ")
+fn Summary.skip(edit self, line: Line, reason: Str) {
+  @problems.push("\"{line.text}\" wasn't counted: {reason}")
 }
 
-fn parse_field(line: Str) -> Field? {
-  (name, value) = line.cut(':')
-  Field { label: try label_named(name.trim().lower_ascii()), value: (try value).trim(), line }
-}
-
-fn looks_like_event(line: Str) -> Bool {
-  lower = line.lower_ascii()
-  if lower.cut(':') is (name, some(value)) and dates.parse_with_remark(value) is not none {
-    return not harmless_dates.has(name.trim())
-  }
-
-  Kind.all.any(kind => {
-    lower.strip_prefix(kind.label) is some(rest)
-      and dates.parse_with_remark(rest.trim_chars(ascii_set(" -;"))) is not none
-  })
-}
-
-fn Summary.skip(edit self, line: Str, reason: Str) {
-  @problems.push("\"{line}\" wasn't counted: {reason}")
-}
-
-// Adds the fields from one Student line up to the next.
-fn Summary.add_student(edit self, fields: [Field], sent_on: Day) {
-  student = student_name(fields) else {
-    for field in fields {
-      @skip(field.line, "it needs a Student line with a name above it")
-    }
-
-    return
-  }
-
-  if not fields.any(field => field.label is :event(_)) {
+// Adds the lines from one Student line up to the next.
+fn Summary.add_student(edit self, lines: [Line], sent_on: Day) {
+  name = student_name(lines)
+  if name is some(student) and not lines.any(line => line.label is some(:event(_))) {
     @problems.push("it names {student}, but no event")
   }
 
   var seen = List<Label>()
-  for field in fields {
-    // A repeat may be about another student, whose Student line was left out or misspelled.
-    if seen.has(field.label) {
-      @skip(field.line, "{student} already has such a line, so repeat the Student line above it")
+  for line in lines {
+    if line.looks_like_event { @skip(line, "it isn't a known label, a colon and a date") }
+    label = line.label else continue
+    student = name else {
+      @skip(line, "it needs a Student line with a name above it")
       continue
     }
 
-    seen.push(field.label)
-    :event(kind) = field.label else continue
-    day = event_day(kind, field.value, fields, sent_on) catch problem {
-      @skip(field.line, problem.message)
+    // A repeat may be about another student, whose Student line was left out or misspelled.
+    if seen.has(label) {
+      @skip(line, "{student} already has such a line, so repeat the Student line above it")
+      continue
+    }
+
+    seen.push(label)
+    :event(kind) = label else continue
+    day = event_day(kind, line.value, lines, sent_on) catch problem {
+      @skip(line, problem.message)
       continue
     }
 
@@ -120,9 +68,9 @@ fn Summary.add_student(edit self, fields: [Field], sent_on: Day) {
 }
 
 // An ID becomes part of the name, to keep apart two students who share one.
-fn student_name(fields: [Field]) -> Text? {
-  name = try fields.first_where(field => field.label is :student and not field.value.is_empty())
-  id = fields.first_where(field => field.label is :student_id and not field.value.is_empty())
+fn student_name(lines: [Line]) -> Text? {
+  name = try lines.first_where(line => line.label is some(:student) and not line.value.is_empty())
+  id = lines.first_where(line => line.label is some(:student_id) and not line.value.is_empty())
   if id is some(given) { "{name.value} ({given.value})" } else { name.value }
 }
 
@@ -134,12 +82,12 @@ table BadEvent  | message: Str {
 }
 
 // Returns the day to record, which for a notice is that of its meeting.
-fn event_day(kind: Kind, value: Str, fields: [Field], sent_on: Day) -> Day {
+fn event_day(kind: Kind, value: Str, lines: [Line], sent_on: Day) -> Day {
   day = dates.parse_with_remark(value) else fail BadEvent.no_date
   if (kind.is_past or kind is :notice_sent) and day > sent_on { fail BadEvent.in_future }
   if kind is not :notice_sent { return day }
 
-  meetings = fields.filter(field => field.label is :event(:meeting | :eligibility_meeting))
+  meetings = lines.filter(line => line.label is some(:event(:meeting | :eligibility_meeting)))
   [meeting] = meetings else fail BadEvent.no_meeting
   meeting_day = dates.parse_with_remark(meeting.value) else fail BadEvent.no_meeting
   if day > meeting_day { fail BadEvent.after_meeting }
