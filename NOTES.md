@@ -39,11 +39,17 @@
 - `Student name`, `Consent revoked`, `Meeting date`, `Meeting scheduled`, `IEP meeting` and
   `Meeting cancelled` are labels too. A date may be followed by "at" and a time, or by a remark in
   parentheses, and the year in 10/5/26 is 2026.
+- A student's summary ends at a label's second use, or at any prose, quote or unknown label, since
+  that may bring up another child. Labeled lines from there to the next Student line are listed and
+  not counted. A line with no letters or digits doesn't end it, and nor do these details: `Date`,
+  `Date of birth`, `Birth date`, `DOB`, `Age`, `Grade`, `School`, `Parent`, `Parents`, `Guardian`,
+  `Parent/guardian`, `Teacher`, `Case manager`, `Phone`, `Email`, `Time`, `Location`, `Room`,
+  `Meeting time`, `Meeting location`, `Meeting type` and `Evaluation type`.
+- A line that holds a second label is listed and not counted, and ends the summary.
 - Prose beside a summary is ignored, and so is an unknown label, unless it has a date. That's listed
   as a possible misspelling, apart from `Date`, `Sent` and a date of birth.
 - These lines are listed and not counted, while the rest of their message counts: one that says that
-  something was done after the message's own date, a notice dated after its meeting, and a label's
-  second use under one Student line.
+  something was done after the message's own date, and a notice dated after its meeting.
 - A draft, a deleted message and one with no readable Date header are listed and not counted. A
   damaged message is listed, and counted as far as it can be read.
 - What a reply quotes isn't read, and nor is struck-out text or an attached message. A forward (Fw:

@@ -20,6 +20,8 @@ pub fn convert(source: Str) -> Text {
   for token in html.tokenizer(source) {
     match token {
       :start(tag) => {
+        // As in plain text, this line shows that there was a quote.
+        if tag.name == "blockquote" and left_out_depth == 0 { text.add("\n>") }
         if is_left_out(tag.name) { left_out_depth += 1 }
         if tag.name == "pre" { keeps_line_breaks = true }
         text.add(separator(tag.name))

@@ -14,5 +14,5 @@ test "each way to lay out a summary" {
 }
 
 test "quotes are left out, however deep" {
-  expect lines_of("a<blockquote>b<blockquote>c</blockquote>d</blockquote>e") == ["a", "e"]
+  expect lines_of("a<blockquote>b<blockquote>c</blockquote>d</blockquote>e") == ["a", ">", "e"]
 }

@@ -63,6 +63,39 @@ test "nor is a message that can't be read, and its text can't steer the terminal
   })
 }
 
+// Each message is its Date header, in Chicago's summer time, and its body.
+fn write_mailbox(messages: [(Str, Str)]) {
+  var mailbox = ""
+  for (date, body) in messages {
+    mailbox += "From a@b.example Mon Oct  5 14:00:00 2026\nFrom: a@b.example\nDate: {date} -0500\n"
+    if body.starts_with("<") { mailbox += "Content-Type: text/html\n" }
+    mailbox += "\n{body}\n\n"
+  }
+
+  write_file("mail", mailbox)
+}
+
+const maya_consents = "Student: Maya Chen\nConsent signed: 10/5/2026"
+const maya_is_overdue = "Maya Chen  OVERDUE by 9 school days  2026-12-11  evaluation"
+
+test "another child's evaluation doesn't meet Maya's" with scenarios {
+  with_tool(() => {
+    start = each(
+      "Student: Maya Chen\nMeeting: 3/1/2027\n\nChild: Ben Okafor\n",
+      "Student: Maya Chen\nMeeting: 3/1/2027\n\nStudnet: Ben Okafor\n",
+      "Student: Maya Chen\nMeeting: 3/1/2027\n\n> Student: Ben Okafor\n",
+      "<p>Student: Maya Chen<p>Meeting: 3/1/2027<blockquote>Student: Ben Okafor</blockquote>",
+    )
+    write_mailbox([
+      ("5 Oct 2026 09:00", maya_consents),
+      ("9 Nov 2026 09:00", "{start}Evaluation completed: 11/9/2026"),
+    ])
+    result = check("--today 2027-01-07")
+    expect result.exit_code == 1 and result.stdout.contains(maya_is_overdue)
+    expect result.stdout.contains("\"Evaluation completed: 11/9/2026\" wasn't counted")
+  })
+}
+
 test "an empty mailbox" with scenarios {
   with_tool(() => {
     write_file("mail", "")

@@ -4,9 +4,20 @@
 // How many lines after "From:" the "Subject:" of a repeated header may be. Recipients can wrap.
 const header_reach = 12
 
+// A quote may name another student, so a line has to stay in its place to end the summary above it.
+const quote_marker = "[quoted text]"
+
 // Returns the text without the earlier messages. A forward keeps the one message that it passes on.
 pub fn own_text(subject: Str, text: Str) -> Text {
-  lines = text.lines().filter(line => not line.is_blank() and not line.trim().starts_with(">"))
+  var lines = List<Str>()
+  for line in text.lines() {
+    if line.trim().starts_with(">") {
+      if lines.last() != quote_marker { lines.push(quote_marker) }
+    } else if not line.is_blank() {
+      lines.push(line)
+    }
+  }
+
   var headers_allowed = if is_forward(subject) { 1 } else { 0 }
   for at in 0..lines.size {
     if not starts_header(lines[at..]) { continue }

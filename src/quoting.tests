@@ -2,12 +2,16 @@ const earlier =
   "From: Office\nSent: Monday, October 5, 2026 9:05 AM\nTo: Li\nSubject: Hi\nStudent: Al"
 
 test "a reply loses the message that it answers" {
-  quote = each("> Student: Al\n>> Meeting: 1/20/27", earlier, earlier.replace("From:", "*From:*"))
-  expect own_text(each("Re: Hi", "RE: Fwd: Hi"), "I withdraw.\n\n{quote}") == "I withdraw."
+  (quote, left) = each(
+    ("> Student: Al\n>> Meeting: 1/20/27", "\n[quoted text]"),
+    (earlier, ""),
+    (earlier.replace("From:", "*From:*"), ""),
+  )
+  expect own_text(each("Re: Hi", "RE: Fwd: Hi"), "I withdraw.\n\n{quote}") == "I withdraw.{left}"
 }
 
 test "an answer below a marked quote is kept" {
-  expect own_text("Re: Hi", "> Student: Al\nStudent: Bo") == "Student: Bo"
+  expect own_text("Re: Hi", "> Student: Al\nStudent: Bo") == "[quoted text]\nStudent: Bo"
 }
 
 test "a forward keeps one earlier message, and not the ones before that" {

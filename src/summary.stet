@@ -34,37 +34,58 @@ fn Summary.skip(edit self, line: Line, reason: Str) {
   @problems.push("\"{line.text}\" wasn't counted: {reason}")
 }
 
+const unknown_label = "it isn't a known label, a colon and a date"
+
+// Lists each of the lines that has a label, or that seems meant to.
+fn Summary.skip_all(edit self, lines: [Line], reason: Str) {
+  for line in lines {
+    if line.label is not none { @skip(line, reason) }
+    if line.looks_like_event { @skip(line, unknown_label) }
+  }
+}
+
 // Adds the lines from one Student line up to the next.
 fn Summary.add_student(edit self, lines: [Line], sent_on: Day) {
-  name = student_name(lines)
-  if name is some(student) and not lines.any(line => line.label is some(:event(_))) {
+  end = summary_end(lines)
+  student = student_name(lines[..end]) else {
+    @skip_all(lines, "it needs a Student line with a name above it")
+    return
+  }
+
+  if not lines.any(line => line.label is some(:event(_))) {
     @problems.push("it names {student}, but no event")
   }
 
-  var seen = List<Label>()
-  for line in lines {
-    if line.looks_like_event { @skip(line, "it isn't a known label, a colon and a date") }
-    label = line.label else continue
-    student = name else {
-      @skip(line, "it needs a Student line with a name above it")
-      continue
-    }
-
-    // A repeat may be about another student, whose Student line was left out or misspelled.
-    if seen.has(label) {
-      @skip(line, "{student} already has such a line, so repeat the Student line above it")
-      continue
-    }
-
-    seen.push(label)
-    :event(kind) = label else continue
-    day = event_day(kind, line.value, lines, sent_on) catch problem {
+  meeting_day = only_meeting(lines, end)
+  for line in lines[..end] {
+    if line.looks_like_event { @skip(line, unknown_label) }
+    some(:event(kind)) = line.label else continue
+    day = event_day(kind, line.value, meeting_day, sent_on) catch problem {
       @skip(line, problem.message)
       continue
     }
 
     @entries.push(Entry { student, kind, day })
   }
+
+  [stop, ..] = lines[end..] else return
+  advice = "so repeat the Student line above it"
+  @skip_all([stop], "{student} already has such a line, {advice}")
+  @skip_all(lines[end + 1..], "\"{stop.text}\" may be about another student, {advice}")
+}
+
+// Returns how many of the lines are surely about the student at their top. After a repeated label
+// or an unknown line, they may be about another, whose Student line was left out or misspelled.
+fn summary_end(lines: [Line]) -> Size {
+  var seen = List<Label>()
+  for at, line in lines {
+    if line.may_name_student { return at }
+    label = line.label else continue
+    if seen.has(label) { return at }
+    seen.push(label)
+  }
+
+  lines.size
 }
 
 // An ID becomes part of the name, to keep apart two students who share one.
@@ -72,6 +93,17 @@ fn student_name(lines: [Line]) -> Text? {
   name = try lines.first_where(line => line.label is some(:student) and not line.value.is_empty())
   id = lines.first_where(line => line.label is some(:student_id) and not line.value.is_empty())
   if id is some(given) { "{name.value} ({given.value})" } else { name.value }
+}
+
+// Returns the date of the meeting that a notice would be for. A second Meeting line leaves that in
+// doubt, even if it's past the summary's end.
+fn only_meeting(lines: [Line], end: Size) -> Day? {
+  if lines.count(announces_meeting) != 1 { return none }
+  dates.parse_with_remark((try lines[..end].first_where(announces_meeting)).value)
+}
+
+fn announces_meeting(line: Line) -> Bool {
+  line.label is some(:event(:meeting | :eligibility_meeting))
 }
 
 table BadEvent  | message: Str {
@@ -82,14 +114,12 @@ table BadEvent  | message: Str {
 }
 
 // Returns the day to record, which for a notice is that of its meeting.
-fn event_day(kind: Kind, value: Str, lines: [Line], sent_on: Day) -> Day {
+fn event_day(kind: Kind, value: Str, meeting_day: Day?, sent_on: Day) -> Day {
   day = dates.parse_with_remark(value) else fail BadEvent.no_date
   if (kind.is_past or kind is :notice_sent) and day > sent_on { fail BadEvent.in_future }
   if kind is not :notice_sent { return day }
 
-  meetings = lines.filter(line => line.label is some(:event(:meeting | :eligibility_meeting)))
-  [meeting] = meetings else fail BadEvent.no_meeting
-  meeting_day = dates.parse_with_remark(meeting.value) else fail BadEvent.no_meeting
-  if day > meeting_day { fail BadEvent.after_meeting }
-  meeting_day
+  meeting = meeting_day else fail BadEvent.no_meeting
+  if day > meeting { fail BadEvent.after_meeting }
+  meeting
 }

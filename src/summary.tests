@@ -59,11 +59,75 @@ test "a bad line is reported, and the others still count" {
   }
 }
 
+test "a line that may name another student ends the summary" {
+  stop = each(
+    "Child: Ben Okafor",
+    "Studnet: Ben Okafor",
+    "Student - Ben Okafor",
+    "Ben Okafor",
+    "Evaluation for: Ben Okafor",
+    "And here's the news about Ben.",
+    "Studnet ID: 77",
+    "#1042",
+    "王芳",
+  )
+  line = each(
+    "Evaluation completed: 11/2/2026",
+    "Consent withdrawn: 11/2/2026",
+    "Consent signed: 11/2/2026",
+    "Meeting canceled: 3/1/2027",
+    "Notice sent: 11/2/2026",
+    "Student ID: 77",
+  )
+  reason = "\"{stop}\" may be about another student, so repeat the Student line above it"
+  expect read_lines(["Student: Maya Chen", "Meeting: 3/1/2027", each("", "Grade: 4"), stop, line])
+    == Summary {
+      entries: [maya(:meeting, "2027-03-01")],
+      problems: ["\"{line}\" wasn't counted: {reason}"],
+    }
+}
+
+test "so does a repeated label, or two lines that have run together" {
+  stop = each(
+    "Meeting: 3/5/2027",
+    "Consent signed: 10/5/2026 (by mail) Student: Ben Okafor",
+    "Parent: Ada Okafor,Student name: Ben Okafor",
+  )
+  summary =
+    read_lines(["Student: Maya Chen", "Meeting: 3/1/2027", stop, "Evaluation completed: 11/2/26"])
+  expect summary.entries == [maya(:meeting, "2027-03-01")] and summary.problems.size == 2
+}
+
+test "a blank line, a rule or a known detail doesn't" {
+  between = each("", "-----", "Grade: 4", "CASE MANAGER: Pat Lee", "Meeting time: 3:30 PM")
+  expect read_lines(["Student: Maya Chen", between, "Evaluation completed: 11/2/2026"])
+    == Summary { entries: [maya(:evaluation_completed, "2026-11-02")] }
+}
+
+test "the next Student line starts afresh" {
+  expect read_lines([
+    "Student: Al", "Meeting: 3/1/27", "Also:", "Student: Maya Chen", "Meeting: 3/1/27",
+  ])
+    == Summary {
+      entries: [
+        Entry { ..maya(:meeting, "2027-03-01"), student: "Al" },
+        maya(:meeting, "2027-03-01"),
+      ],
+    }
+}
+
 test "a notice isn't guessed to be for one meeting or another" {
   meetings = each("", "Meeting: soon", "Meeting: 2026-12-01\nEligibility meeting: 2026-12-08")
   summary = read_lines(["Student: Maya Chen", meetings, "Notice sent: 2026-11-02"])
   expect summary.entries.all(entry => entry.kind is not :notice_sent)
   expect summary.problems.any(problem => problem.contains("exactly one Meeting line"))
+}
+
+test "nor is it for a meeting that's past the end of its summary" {
+  below = each("Child: Ben\nMeeting: 12/1/26", "Meeting: 12/1/26\nMeeting: 12/8/26")
+  summary = read_lines(["Student: Maya Chen", "Notice sent: 2026-11-02", below])
+  expect summary.entries.all(entry => entry.kind is not :notice_sent)
+  expect summary.problems[0].contains("exactly one Meeting line")
 }
 
 test "a summary needs both a student and an event" {
