@@ -46,8 +46,12 @@
   `Parent/guardian`, `Teacher`, `Case manager`, `Phone`, `Email`, `Time`, `Location`, `Room`,
   `Meeting time`, `Meeting location`, `Meeting type` and `Evaluation type`.
 - A line that holds a second label is listed and not counted, and ends the summary.
-- Prose beside a summary is ignored, and so is an unknown label, unless it has a date. That's listed
-  as a possible misspelling, apart from `Date`, `Sent` and a date of birth.
+- Prose beside a summary is ignored, and so is an unknown label, unless the line seems meant as an
+  event. Then it's listed. That's an unknown label with anything like a date, even 10/5 (apart from
+  `Date`, `Sent`, `Subject` and a date of birth); a label of one or two words that starts with
+  Consent, Evaluation, Meeting, Notice, Eligibility or IEP (apart from `Notice` alone and the
+  details above); a line that starts with one of those words and has a date; or an event's label
+  with no colon. If it's just such a short label and a date, it doesn't end the summary.
 - These lines are listed and not counted, while the rest of their message counts: one that says that
   something was done after the message's own date, and a notice dated after its meeting.
 - A draft, a deleted message and one with no readable Date header are listed and not counted. A

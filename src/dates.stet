@@ -37,4 +37,44 @@ fn parse_worded(text: Str) -> time.Date? {
   if text.contains("{date.year}") { date } else { none }
 }
 
+// Whether the text has anything that a person might mean as a date, such as 10/5 or Oct 5th.
+pub fn is_mentioned(text: Str) -> Bool {
+  if parse_with_remark(text) is not none { return true }
+  lower = text.lower_ascii()
+  words = lower.split_in(word_breaks)
+    .map(word => word.trim_chars(ascii_set(".-")))
+    .filter(word => not word.is_empty() and word != "of")
+  for at, word in words {
+    if is_numeric_date(word) { return true }
+    if at == 0 { continue }
+    previous = words[at - 1]
+    if is_month(previous) and is_day(word) or is_day(previous) and is_month(word) { return true }
+  }
+
+  false
+}
+
+const word_breaks = ascii_set(" ,;:()[]?!")
+
+// With just two numbers, only a slash makes a date, since 8-4 may be hours and 3.5 a score.
+fn is_numeric_date(word: Str) -> Bool {
+  parts = word.split_in(ascii_set("/-."))
+  (parts.size == 3 or parts.size == 2 and word.has('/'))
+    and parts.all(part => part.size <= 4 and (part.parse_digits(10) is not none or is_month(part)))
+    and parts.any(is_day)
+}
+
+fn is_day(word: Str) -> Bool {
+  word.trim_chars(ascii_set("stndrh")).parse_digits(10) is some(day) and 1 <= day <= 31
+}
+
+const months: List<Text> = [
+  "january", "february", "march", "april", "may", "june", "july", "august", "september", "october",
+  "november", "december",
+]
+
+fn is_month(word: Str) -> Bool {
+  word.size >= 3 and months.any(month => month.starts_with(word))
+}
+
 pub fn show(day: Day) -> Text { time.Date.from_day_number(day).text() }

@@ -33,4 +33,26 @@ test "what isn't surely a date is refused" {
   expect parse(typed) is none
 }
 
+test "what a person might mean as a date" {
+  typed =
+    each("10/5", "10-5-26", "5.10.2026", "2026-10-5", "5-Oct-26", "Oct. 5th", "5th of OCTOBER")
+  expect is_mentioned(each("{typed}", "on {typed}.", "Monday ({typed}), by mail"))
+}
+
+test "and what they wouldn't" {
+  expect not is_mentioned(
+    each(
+      "",
+      "555-123-4567",
+      "8-4",
+      "3.5",
+      "3:30 PM",
+      "and/or",
+      "Room 12",
+      "May Lee",
+      "a.example/1/2",
+    )
+  )
+}
+
 test "a date that's shown reads back" (day: Day) { expect parse(show(day)) == day }

@@ -96,6 +96,16 @@ test "another child's evaluation doesn't meet Maya's" with scenarios {
   })
 }
 
+test "a mistyped line beside one that counts is never an all-clear" with scenarios {
+  with_tool(() => {
+    body = "Student: Maya Chen\nMeeting: 3/1/2027\nConsent received: 10/5"
+    write_mailbox([("9 Nov 2026 09:00", body)])
+    result = check("--today 2027-01-07")
+    expect result.exit_code == 3 and result.stdout.contains("notice of meeting on 2027-03-01")
+    expect result.stdout.contains("\"Consent received: 10/5\" wasn't counted")
+  })
+}
+
 test "an empty mailbox" with scenarios {
   with_tool(() => {
     write_file("mail", "")

@@ -47,6 +47,7 @@ test "a bad line is reported, and the others still count" {
     ("Notice sent: 2026-11-03", "its date is later than the message's"),
     ("Notice sent: 2026-11-02", "its date is after the meeting"),
     ("Concent signed: 2026-10-05", "it isn't a known label, a colon and a date"),
+    ("Consent received: 10/5", "it isn't a known label, a colon and a date"),
     ("Consent signed - 2026-10-05", "it isn't a known label, a colon and a date"),
     (
       "Meeting: 2026-12-01",
@@ -65,7 +66,6 @@ test "a line that may name another student ends the summary" {
     "Studnet: Ben Okafor",
     "Student - Ben Okafor",
     "Ben Okafor",
-    "Evaluation for: Ben Okafor",
     "And here's the news about Ben.",
     "Studnet ID: 77",
     "#1042",
@@ -87,9 +87,12 @@ test "a line that may name another student ends the summary" {
     }
 }
 
-test "so does a repeated label, or two lines that have run together" {
+test "so does such a line that's listed itself" {
   stop = each(
     "Meeting: 3/5/2027",
+    "Meeting for Ben: 3/5/2027",
+    "Evaluation for: Ben Okafor",
+    "Evaluation for: Ben, 11/2",
     "Consent signed: 10/5/2026 (by mail) Student: Ben Okafor",
     "Parent: Ada Okafor,Student name: Ben Okafor",
   )
@@ -102,6 +105,14 @@ test "a blank line, a rule or a known detail doesn't" {
   between = each("", "-----", "Grade: 4", "CASE MANAGER: Pat Lee", "Meeting time: 3:30 PM")
   expect read_lines(["Student: Maya Chen", between, "Evaluation completed: 11/2/2026"])
     == Summary { entries: [maya(:evaluation_completed, "2026-11-02")] }
+}
+
+test "nor does a mistyped event, which is listed" {
+  between = each("Consent received: 10/5", "Consent received: October 5, 2026")
+  expect read_lines(["Student: Maya Chen", between, "Meeting: 3/1/2027"]) == Summary {
+    entries: [maya(:meeting, "2027-03-01")],
+    problems: ["\"{between}\" wasn't counted: it isn't a known label, a colon and a date"],
+  }
 }
 
 test "the next Student line starts afresh" {

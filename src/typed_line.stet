@@ -14,8 +14,9 @@ table label_named(name: Str) -> Label? {
   else                        => Kind.all.first_where(kind => kind.label == name).map(kind => Label.event(kind))
 }
 
-// Any other label that has a date may be a misspelled event. A forward's header has the first two.
-const harmless_dates: List<Text> = ["date", "sent", "date of birth", "birth date", "dob"]
+// Any other label that has a date may be a misspelled event. A forward's header has the first
+// three.
+const harmless_dates: List<Text> = ["date", "sent", "subject", "date of birth", "birth date", "dob"]
 
 // The labels that may stand inside a summary, since they don't say whom it's about.
 table is_detail(name: Str) -> Bool {
@@ -38,20 +39,16 @@ pub fn read(typed: Str) -> Line {
   text = tidy(typed)
   (before, after) = text.cut(':')
   name = before.trim().lower_ascii()
-  if after is some(value) and holds_a_label(value) {
-    return Line { text, looks_like_event: true, may_name_student: true }
+  value = (after else "").trim()
+  if holds_a_label(value) {
+    return Line { text, looks_like_event: name != "subject", may_name_student: true }
   }
 
-  if after is some(value) and label_named(name) is some(label) {
-    return Line { text, label, value: value.trim() }
-  }
+  if after is not none and label_named(name) is some(label) { return Line { text, label, value } }
 
-  Line {
-    text,
-    looks_like_event: looks_like_event(text),
-    // There are too many ways to bring up another child to list, so any unknown line might.
-    may_name_student: has_words(text) and not is_detail(name),
-  }
+  // There are too many ways to bring up another child to list, so any unknown line might.
+  names_nobody = not has_words(text) or is_detail(name) or is_mistyped_event(name, value)
+  Line { text, looks_like_event: looks_like_event(name, after), may_name_student: not names_nobody }
 }
 
 fn has_words(text: Str) -> Bool {
@@ -77,14 +74,32 @@ fn tidy(line: Str) -> Text {
   unicode.words(visible).join(" ").trim_prefix("- ").trim_prefix("• ")
 }
 
-fn looks_like_event(line: Str) -> Bool {
-  lower = line.lower_ascii()
-  if lower.cut(':') is (name, some(value)) and dates.parse_with_remark(value) is not none {
-    return not harmless_dates.has(name.trim())
+// Whether a line with no known label seems meant to report an event. `value` follows any colon.
+fn looks_like_event(name: Str, value: Str?) -> Bool {
+  if harmless_dates.has(name) { return false }
+  if label_named(name) is some(:event(_)) { return true }
+  if starts_like_event(name) and dates.is_mentioned(name) { return true }
+  if Kind.all.any(
+    kind => name.strip_prefix(kind.label) is some(rest) and dates.is_mentioned(rest)
+  ) {
+    return true
   }
 
-  Kind.all.any(kind => {
-    lower.strip_prefix(kind.label) is some(rest)
-      and dates.parse_with_remark(rest.trim_chars(ascii_set(" -;"))) is not none
-  })
+  typed = value else return false
+  dates.is_mentioned(typed) or (is_event_label(name) and not is_detail(name))
+}
+
+// A line such as "Consent received: 10/5" has no room for another student's name.
+fn is_mistyped_event(name: Str, value: Str) -> Bool {
+  is_lone_date = value.words().count() == 1 and dates.is_mentioned(value)
+  is_event_label(name) and (is_lone_date or dates.parse(value) is not none)
+}
+
+// "Notice" alone, or in a longer label, is more often the start of a legal footer.
+fn is_event_label(name: Str) -> Bool {
+  starts_like_event(name) and name.words().count() <= 2 and name != "notice"
+}
+
+fn starts_like_event(text: Str) -> Bool {
+  text.cut(' ').0 is "consent" | "evaluation" | "meeting" | "notice" | "eligibility" | "iep"
 }

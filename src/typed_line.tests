@@ -18,3 +18,47 @@ test "every label that README.md and NOTES.md give" {
   )
   expect read("{name}: x") == Line { text: "{name}: x", label, value: "x" }
 }
+
+test "a line that seems meant as an event is noticed, whatever is wrong with it" {
+  line = read(
+    each(
+      "Consent received: 10/5",
+      "Consent received: yesterday",
+      "Consent: yes",
+      "Consent received 10/5",
+      "Consent signed on October 5, 2026",
+      "Consent revoked - 10/5/2026",
+      "Consent withdrawn",
+      "Consent signed-10/5/2026",
+      "Concent signed: Oct 5",
+      "Parent's consent: received on 10/5/2026 by mail",
+      "1. Evaluation completed: 11/9/2026",
+      "IEP meeting 3/1/2027 at 3:30 PM",
+      "Meeting moved: next Tuesday",
+      "Notice: 11/2",
+      "Meeting time: March 1 at 3 PM",
+      "Meeting: 3/1/2027 at 3 PM; Consent withdrawn: 11/9/2026",
+    )
+  )
+  expect line.looks_like_event and line.label is none
+}
+
+test "greetings, headers and signatures aren't" {
+  line = read(
+    each(
+      "Hello,",
+      "Meeting her was a pleasure.",
+      "On Mon, Oct 5, 2026 at 9:05 AM Li Chen wrote:",
+      "Sent: Monday, October 5, 2026 9:05 AM",
+      "Subject: Consent signed: Maya, 10/5",
+      "DOB: 3/4/2017",
+      "Meeting location: Room 12",
+      "Evaluation Coordinator",
+      "Phone: 555-123-4567",
+      "Office hours: 8-4",
+      "NOTICE: This message is confidential.",
+      "Confidentiality notice: This message is for its recipient alone.",
+    )
+  )
+  expect not line.looks_like_event and line.label is none
+}
