@@ -27,11 +27,13 @@
 7. The order of the messages in my export doesn't change any deadline.
 
 ## Other rules
-- The dates in the summaries decide whether a withdrawal or an evaluation came after a consent, so
-  mailing an old form again changes nothing. Within one day, the later message decides, and in a tie
-  the withdrawal or the evaluation does.
+- The dates in the summaries decide whether a withdrawal or an evaluation came after a consent.
+  Within one day, the later message decides, and in a tie the withdrawal or the evaluation does.
+- Mailing an old form again changes nothing: a consent, a withdrawal or an evaluation that was
+  already reported is ignored if it's mailed after its own day. On that day it counts as a new one.
 - A withdrawal drops the eligibility meetings that were announced before it. A new consent that's
-  signed by the day of such a meeting brings its notice back.
+  signed by the day of such a meeting brings its notice back. Announcing it again doesn't, unless
+  it was canceled in between.
 - A canceled meeting is back on if a later message announces it again.
 - A meeting that has passed with no notice stays overdue until a notice or a cancellation is mailed.
 - If two obligations are due on the same day, the evaluation is the one that's shown.

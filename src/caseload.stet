@@ -57,7 +57,14 @@ fn Caseload.record(edit self, letter: Mail) -> List<Text> {
   typed = summary.read(letter.text, sent.day)
   for entry in typed.entries {
     key = unicode.name_key(entry.student)
-    event = Event { kind: entry.kind, day: entry.day, sent: sent.moment, sender: letter.sender }
+    event = Event {
+      kind: entry.kind,
+      day: entry.day,
+      sent: sent.moment,
+      sent_on: sent.day,
+      sender: letter.sender,
+    }
+
     @students.get_or_insert(key, Student { name: entry.student }).history.push(event)
   }
 

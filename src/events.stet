@@ -13,5 +13,5 @@ pub table Kind         | label: Str             | is_past: Bool {
   notice_sent          | "notice sent"          | false
 }
 
-// `sent` and `sender` are those of the message that reported it.
-pub data Event { kind: Kind, day: Day, sent: Moment, sender: Text }
+// The last three are those of the message that reported it. `sent_on` goes by the sender's clock.
+pub data Event { kind: Kind, day: Day, sent: Moment, sent_on: Day, sender: Text }

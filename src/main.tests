@@ -106,6 +106,26 @@ test "a mistyped line beside one that counts is never an all-clear" with scenari
   })
 }
 
+const maya_withdraws = "Student: Maya Chen\nConsent withdrawn: 10/5/2026"
+
+test "mailing an old form again changes nothing" with scenarios {
+  with_tool(() => {
+    (first, second, exit_code) = each(
+      (maya_consents, maya_withdraws, 0),
+      ("{maya_consents}\nEligibility meeting: 12/15/2026", maya_withdraws, 0),
+      (maya_withdraws, maya_consents, 1),
+      ("Student: Maya Chen\nEvaluation completed: 10/5/2026", maya_consents, 1),
+    )
+    messages: List<(Str, Str)> = [("5 Oct 2026 09:00", first), ("5 Oct 2026 15:00", second)]
+    write_mailbox(messages)
+    before = check("--today 2027-01-07")
+    expect before.exit_code == exit_code
+
+    write_mailbox(messages + [("8 Oct 2026 09:00", first)])
+    expect check("--today 2027-01-07") == before
+  })
+}
+
 test "an empty mailbox" with scenarios {
   with_tool(() => {
     write_file("mail", "")

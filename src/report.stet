@@ -5,6 +5,7 @@ import ./calendar { Day }
 import ./caseload { Caseload, Doubt, Student }
 import ./dates
 import ./events { Event }
+import ./repeats
 import ./timeline { District, Status }
 
 // `unsure` means that nothing is known to be overdue, but a message or a deadline needs a look.
@@ -46,8 +47,9 @@ pub fn write(district: District, load: Caseload, soon_days: Int) -> Report {
 
 // An undated obligation gets a row of its own, since it may be earlier than the dated one.
 fn rows_for(student: Student, district: District, today: Day, soon_days: Int) -> List<Row> {
+  history = repeats.leave_out(student.history)
   var rows = List<Row>()
-  if district.next_obligation(student.history) is some(next) {
+  if district.next_obligation(history) is some(next) {
     status = timeline.status(district.calendar, next.due, today, soon_days)
     rows.push(Row {
       group: if status is :overdue(_) { :overdue } else { :upcoming },
@@ -59,7 +61,7 @@ fn rows_for(student: Student, district: District, today: Day, soon_days: Int) ->
     })
   }
 
-  var undated = district.undated(student.history)
+  var undated = district.undated(history)
   undated.sort_by(cause => (cause.day, Int(cause.kind), cause.sent))
   undated.dedup_by(cause => (cause.day, cause.kind))
   for cause in undated {
@@ -73,15 +75,15 @@ fn rows_for(student: Student, district: District, today: Day, soon_days: Int) ->
     })
   }
 
-  if rows.is_empty() { [nothing_due(student)] } else { rows }
+  if rows.is_empty() { [nothing_due(student.name, history)] } else { rows }
 }
 
-fn nothing_due(student: Student) -> Row {
-  latest = student.history.max_by(event => (event.sent, Int(event.kind)))
+fn nothing_due(student: Str, history: [Event]) -> Row {
+  latest = history.max_by(event => (event.sent, Int(event.kind)))
     else panic("a student is only added with an event")
   Row {
     group: :nothing_due,
-    student: student.name,
+    student,
     status: "nothing due",
     what: "(last heard: {latest.kind.label})",
     sender: latest.sender,

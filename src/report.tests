@@ -48,7 +48,7 @@ fn Notebook.note(edit self, action: Action, day: Day) {
     :sign => {
       @consents.push(day)
       @eligibility += @suspended.filter(meeting => meeting >= day)
-      @suspended.clear()
+      @suspended.retain(meeting => meeting < day)
     }
     :withdraw => {
       @consents.clear()
@@ -57,7 +57,9 @@ fn Notebook.note(edit self, action: Action, day: Day) {
     }
     :evaluate => @consents.clear()
     :schedule(slot) => @reviews.push(meeting_day(slot))
-    :schedule_eligibility(slot) => @eligibility.push(meeting_day(slot))
+    :schedule_eligibility(slot) => if not @suspended.has(meeting_day(slot)) {
+      @eligibility.push(meeting_day(slot))
+    }
     :cancel(slot) => {
       @reviews.retain(meeting => meeting != meeting_day(slot))
       @eligibility.retain(meeting => meeting != meeting_day(slot))

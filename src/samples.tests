@@ -23,5 +23,5 @@ pub fn school_year() -> Calendar {
 // An event about `date`, in a message that was sent on `mailed`.
 pub fn event(kind: Kind, date: Str, mailed: Str) -> Event {
   sent = time.Date.from_day_number(on(mailed)).start_of_day()
-  Event { kind, day: on(date), sent, sender: "office@school.example" }
+  Event { kind, day: on(date), sent, sent_on: on(mailed), sender: "office@school.example" }
 }

@@ -26,7 +26,8 @@ type Few = Int where 0 <= it < 8
 
 test "the order of the events doesn't matter" (drawn: List<(events.Kind, Few, Few)>, cut: u8) {
   history = drawn.map(((kind, day, hour)) => {
-    Event { kind, day: on("2026-11-23") + day, sent: Moment.epoch() + 1h * hour, sender: "" }
+    sent = Moment.epoch() + 1h * hour
+    Event { kind, day: on("2026-11-23") + day, sent, sent_on: 0, sender: "" }
   })
 
   at = Int(cut) % (history.size + 1)
