@@ -11,6 +11,7 @@ import ./calendar { Calendar, Day, SchoolDays }
 import ./calendar_file
 import ./caseload { Caseload }
 import ./dates
+import ./findings { Verdict }
 import ./report
 import ./timeline { District }
 
@@ -42,7 +43,7 @@ fn read_mailbox(path: Path, today: Day, local: Zone) -> Caseload {
   load
 }
 
-fn run(options: Options) -> report.Verdict {
+fn run(options: Options) -> Verdict {
   local = zone.local(system.time_zone()) catch e { fail Failure { message: "{e}" } }
   today = (options.today else local.to_local(Clock.now()).date).day_number()
   year = read_calendar(options.calendar)

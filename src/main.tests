@@ -126,6 +126,52 @@ test "mailing an old form again changes nothing" with scenarios {
   })
 }
 
+fn table_rows(result: CommandResult) -> List<Text> {
+  below_heading = result.stdout.cut_text("Reported by\n").1 else ""
+  below_heading.cut_text("\n\n").0.lines().map(line => line.words().list().join(" "))
+}
+
+test "the rows are overdue, NO DATE, upcoming and nothing due, by date and then by name"
+    with scenarios {
+  with_tool(() => {
+    write_mailbox([
+      (
+        "9 Nov 2026 09:00",
+        """
+          Student: Al
+          Evaluation completed: 11/9/2026
+          Student: Bo
+          Meeting: 3/1/2027
+          Student: Di
+          Meeting: 12/15/2026
+          Student: cy
+          Meeting: 12/15/2026
+          Student: Ed
+          Meeting: 11/20/2026
+          Eligibility meeting: 9/1/2027
+          Consent signed: 5/4/2026
+          Student: Flo
+          Meeting: 1/13/2027
+          Student: Ed
+          Eligibility meeting: 9/1/2027
+          """,
+      ),
+    ])
+    result = check("--today 2027-01-07 --notice-days 3")
+    expect result.exit_code == 1 and result.stdout.contains("notices 3 school days before")
+    expect table_rows(result) == [
+      "Ed OVERDUE by 24 school days 2026-11-17 notice of meeting on 2026-11-20 a@b.example",
+      "cy OVERDUE by 10 school days 2026-12-10 notice of meeting on 2026-12-15 a@b.example",
+      "Di OVERDUE by 10 school days 2026-12-10 notice of meeting on 2026-12-15 a@b.example",
+      "Ed NO DATE evaluation, for consent of 2026-05-04 a@b.example",
+      "Ed NO DATE notice of eligibility meeting on 2027-09-01 a@b.example",
+      "Flo SOON, in 1 school day 2027-01-08 notice of meeting on 2027-01-13 a@b.example",
+      "Bo in 32 school days 2027-02-24 notice of meeting on 2027-03-01 a@b.example",
+      "Al nothing due (last heard: evaluation completed) a@b.example",
+    ]
+  })
+}
+
 test "an empty mailbox" with scenarios {
   with_tool(() => {
     write_file("mail", "")

@@ -3,6 +3,7 @@
 import time
 import zone
 import extra/mbox
+import ./calendar { Day }
 import ./samples { on, school_year }
 
 type Child = al | bo
