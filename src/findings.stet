@@ -1,8 +1,9 @@
 // Decides what the report says: each student's rows, their order, and the verdict.
 import unicode
 import ./calendar { Day }
-import ./caseload { Caseload }
+import ./caseload { Caseload, Student }
 import ./events { Event }
+import ./obligations { is_unmet }
 import ./repeats
 import ./timeline { District, Obligation, Status }
 
@@ -16,28 +17,150 @@ pub data Row { student: Text, finding: Finding }
 // `unsure` means that nothing is known to be overdue, but a message or a deadline needs a look.
 pub type Verdict = clear | overdue | unsure
 
-pub fn verdict(rows: [Row], has_doubts: Bool) -> Verdict {
-  if rows.any(row => row.finding is :next(_, :overdue(_))) { return :overdue }
-  if has_doubts or rows.any(row => row.finding is :undated(_)) { :unsure } else { :clear }
+pub data Findings { rows: List<Row>, verdict: Verdict }
+
+pub fn assess(district: District, load: Caseload, soon_days: Int) -> Findings {
+  // The table has each student's rows and no others, most urgent first.
+  claim every _, student in load.students {
+    every row in rows_for(district, student, load.today, soon_days) { result.rows.has(row) }
+  }
+
+  claim every row in result.rows {
+    any _, student in load.students { rows_for(district, student, load.today, soon_days).has(row) }
+  }
+
+  claim every at in 1..result.rows.size {
+    may_precede(result.rows[at - 1].finding, result.rows[at].finding)
+  }
+
+  // The verdict is stated by the students' obligations, so that it doesn't rest on the rows.
+  claim (result.verdict is :overdue) == any _, student in load.students {
+    has_overdue(district, repeats.leave_out(student.history), load.today)
+  }
+
+  claim if result.verdict is not :overdue {
+    (result.verdict is :unsure)
+      == (not load.doubts.is_empty() or any _, student in load.students {
+        has_undated(district, repeats.leave_out(student.history))
+      })
+  }
+
+  rows = most_urgent_first(all_rows(district, load, soon_days))
+  if rows.any(row => row.finding is :next(_, :overdue(_))) {
+    return Findings { rows, verdict: :overdue }
+  }
+
+  needs_a_look = not load.doubts.is_empty() or rows.any(row => row.finding is :undated(_))
+  Findings { rows, verdict: if needs_a_look { :unsure } else { :clear } }
 }
 
-// Returns every student's rows, most urgent first.
-pub fn rows(district: District, load: Caseload, soon_days: Int) -> List<Row> {
-  var all = List<Row>()
-  for _, student in load.students {
-    for finding in for_student(
-      district,
-      repeats.leave_out(student.history),
-      load.today,
-      soon_days,
-    ) {
-      all.push(Row { student: student.name, finding })
+spec fn has_overdue(district: District, history: [Event], today: Int) -> Bool {
+  any cause in history {
+    is_unmet(cause, history) and district.deadline(cause) is some(due) and due < today
+  }
+}
+
+spec fn has_undated(district: District, history: [Event]) -> Bool {
+  any cause in history {
+    is_unmet(cause, history) and district.deadline(cause) is none
+  }
+}
+
+fn all_rows(district: District, load: Caseload, soon_days: Int) -> List<Row> {
+  claim every _, student in load.students {
+    every row in rows_for(district, student, load.today, soon_days) { result.has(row) }
+  }
+
+  claim every row in result {
+    any _, student in load.students { rows_for(district, student, load.today, soon_days).has(row) }
+  }
+
+  claim result.any(row => row.finding is :undated(_))
+    == any _, student in load.students { has_undated(district, repeats.leave_out(student.history)) }
+
+  var rows = List<Row>()
+  for _, student in load.students { rows += rows_for(district, student, load.today, soon_days) }
+  rows
+}
+
+// An undated obligation gets a row of its own, since it may be earlier than the dated one.
+fn rows_for(district: District, student: Student, today: Day, soon_days: Int) -> List<Row> {
+  spec news = repeats.leave_out(student.history)
+
+  // Each row is true.
+  claim every row in result {
+    row.student == student.name and match row.finding {
+      :next(next, status) => district.next_obligation(news) == next
+        and status == timeline.status(district.calendar, next.due, today, soon_days)
+      :undated(cause) =>
+        news.has(cause) and is_unmet(cause, news) and district.deadline(cause) is none
+      :nothing_due(_) => every cause in news { not is_unmet(cause, news) }
     }
   }
 
-  all.sort_by(row => unicode.name_key(row.student))
-  all.sort_by(row => urgency(row.finding))
-  all
+  // None is left out.
+  claim not result.is_empty()
+  claim result.any(row => row.finding is :next(_, _))
+    == (district.next_obligation(news) is not none)
+  claim every cause in news {
+    if is_unmet(cause, news) and district.deadline(cause) is none { has_undated_row(result, cause) }
+  }
+
+  claim result.any(row => row.finding is :next(_, :overdue(_)))
+    == has_overdue(district, news, today)
+  claim result.any(row => row.finding is :undated(_)) == has_undated(district, news)
+
+  history = repeats.leave_out(student.history)
+  var rows = undated_rows(student.name, district.undated(history))
+  if district.next_obligation(history) is some(next) {
+    status = timeline.status(district.calendar, next.due, today, soon_days)
+    rows.push(Row { student: student.name, finding: :next(next, status) })
+  }
+
+  if not rows.is_empty() { return rows }
+  latest = history.max_by(event => (event.sent, Int(event.kind)))
+    else panic("a student is only added with an event, and its first report is no repeat")
+  [Row { student: student.name, finding: :nothing_due(latest) }]
+}
+
+// A consent or a meeting that was reported twice gets one row.
+fn undated_rows(student: Str, take causes: List<Event>) -> List<Row> {
+  claim every row in result {
+    row.student == student and row.finding is :undated(cause) and (old causes).has(cause)
+  }
+
+  claim every cause in old causes { has_undated_row(result, cause) }
+
+  causes.sort_by(cause => (cause.day, Int(cause.kind), cause.sent))
+  causes.dedup_by(cause => (cause.day, cause.kind))
+  causes.map(cause => Row { student, finding: :undated(cause) })
+}
+
+spec fn has_undated_row(rows: [Row], cause: Event) -> Bool {
+  any row in rows {
+    row.finding is :undated(shown) and shown.kind == cause.kind and shown.day == cause.day
+  }
+}
+
+fn most_urgent_first(take rows: List<Row>) -> List<Row> {
+  claim is_permutation(result, old rows)
+  claim every at in 1..result.size { may_precede(result[at - 1].finding, result[at].finding) }
+
+  rows.sort_by(row => unicode.name_key(row.student))
+  rows.sort_by(row => urgency(row.finding))
+  rows
+}
+
+// What's overdue comes first, then what has no date, what's to come, and nothing due.
+spec fn may_precede(above: Finding, below: Finding) -> Bool {
+  match (above, below) {
+    (:next(a, :overdue(_)), :next(b, :overdue(_))) => a.due <= b.due
+    (:next(_, :overdue(_)), _) => true
+    (_, :next(_, :overdue(_))) => false
+    (:next(a, _), :next(b, _)) => a.due <= b.due
+    (:undated(_), _) | (_, :nothing_due(_)) => true
+    else => false
+  }
 }
 
 fn urgency(finding: Finding) -> (Int, Int) {
@@ -47,20 +170,4 @@ fn urgency(finding: Finding) -> (Int, Int) {
     :next(next, _) => (2, next.due)
     :nothing_due(_) => (3, 0)
   }
-}
-
-// An undated obligation gets a row of its own, since it may be earlier than the dated one.
-fn for_student(district: District, history: [Event], today: Day, soon_days: Int) -> List<Finding> {
-  var causes = district.undated(history)
-  causes.sort_by(cause => (cause.day, Int(cause.kind), cause.sent))
-  causes.dedup_by(cause => (cause.day, cause.kind))
-  var found = causes.map(cause => Finding.undated(cause))
-  if district.next_obligation(history) is some(next) {
-    found.push(:next(next, timeline.status(district.calendar, next.due, today, soon_days)))
-  }
-
-  if not found.is_empty() { return found }
-  latest = history.max_by(event => (event.sent, Int(event.kind)))
-    else panic("a student is only added with an event, and its first report is no repeat")
-  [:nothing_due(latest)]
 }

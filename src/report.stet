@@ -4,13 +4,13 @@ import unicode
 import ./caseload { Caseload, Doubt }
 import ./dates
 import ./events { Event }
-import ./findings { Row, Verdict }
+import ./findings { Findings, Row, Verdict }
 import ./timeline { District, Status }
 
 pub data Report { text: Text, verdict: Verdict }
 
 pub fn write(district: District, load: Caseload, soon_days: Int) -> Report {
-  rows = findings.rows(district, load, soon_days)
+  Findings { rows, verdict } = findings.assess(district, load, soon_days)
   var text = "IEP deadlines as of {dates.show(load.today)}\n"
   text += "Evaluations are due {school_days(district.evaluation_days)} after consent, "
   text += "and notices {school_days(district.notice_days)} before a meeting.\n"
@@ -28,7 +28,7 @@ pub fn write(district: District, load: Caseload, soon_days: Int) -> Report {
   if not load.doubts.is_empty() { text += "\nCheck these messages by hand:\n" }
   for doubt in load.doubts { text += format_doubt(doubt) }
 
-  Report { text, verdict: findings.verdict(rows, not load.doubts.is_empty()) }
+  Report { text, verdict }
 }
 
 fn school_days(count: Int) -> Text { count.with_noun("school day", "school days") }

@@ -17,7 +17,7 @@ spec fn District.is_deadline(self, cause: Event, due: Int) -> Bool {
 }
 
 // Returns none if the count leaves the calendar.
-fn District.deadline(self, cause: Event) -> Day? {
+pub fn District.deadline(self, cause: Event) -> Day? {
   claim if cause.kind is :consent_signed {
     (result is not none) == calendar.can_count_after(@calendar, cause.day, @evaluation_days)
   } else {
@@ -37,6 +37,7 @@ fn District.deadline(self, cause: Event) -> Day? {
 pub fn District.next_obligation(self, history: [Event]) -> Obligation? {
   claim if result is some(next) { history.has(next.cause) and is_unmet(next.cause, history) }
   claim if result is some(next) { @is_deadline(next.cause, next.due) }
+  claim if result is some(next) { @deadline(next.cause) == next.due }
   claim every cause in history {
     if is_unmet(cause, history) and @deadline(cause) is some(due) {
       result is some(next) and next.due <= due
