@@ -15,3 +15,8 @@ pub table Kind         | label: Str             | is_past: Bool {
 
 // The last three are those of the message that reported it. `sent_on` goes by the sender's clock.
 pub data Event { kind: Kind, day: Day, sent: Moment, sent_on: Day, sender: Text }
+
+// Whether two histories differ only in their order, or in exact copies of a message.
+pub spec fn have_same_events(a: [Event], b: [Event]) -> Bool {
+  (every event in a { b.has(event) }) and every event in b { a.has(event) }
+}

@@ -2,7 +2,7 @@
 import unicode
 import ./calendar { Day }
 import ./caseload { Caseload, Student }
-import ./events { Event }
+import ./events { Event, have_same_events }
 import ./obligations { is_unmet }
 import ./repeats
 import ./timeline { District, Obligation, Status }
@@ -170,4 +170,57 @@ fn urgency(finding: Finding) -> (Int, Int) {
     :next(next, _) => (2, next.due)
     :nothing_due(_) => (3, 0)
   }
+}
+
+// However its forms were mailed, a family that withdrew is never chased over an earlier consent.
+pub proof fn withdrawn_consent_has_no_row(
+  district: District,
+  student: Student,
+  today: Day,
+  soon_days: Int,
+  withdrawal: Event,
+) {
+  require student.history.has(withdrawal), withdrawal.kind is :consent_withdrawn
+
+  claim every row in rows_for(district, student, today, soon_days) {
+    if row.finding is :next(next, _) and next.cause.kind is :consent_signed {
+      next.cause.day >= withdrawal.day
+    }
+  }
+}
+
+// No other mail can hide that a child has waited too long, and `assess` makes that the verdict.
+pub proof fn late_evaluation_is_overdue(
+  district: District,
+  history: [Event],
+  today: Day,
+  consent: Event,
+) {
+  require history.has(consent), consent.kind is :consent_signed
+  require every event in history {
+    if event.day >= consent.day { event.kind is not :consent_withdrawn | :evaluation_completed }
+  }
+
+  spec news = repeats.leave_out(history)
+  claim match district.calendar.deadline_after(consent.day, district.evaluation_days) {
+    some(due) => due >= today or has_overdue(district, news, today)
+    none => has_undated(district, news)
+  }
+
+  prove any first in news {
+    first.kind is :consent_signed and first.day == consent.day and is_unmet(first, news)
+  }
+}
+
+// Two histories that have the same events, in any order, have the same deadlines.
+pub proof fn order_changes_no_deadline(district: District, a: [Event], b: [Event]) {
+  require have_same_events(a, b)
+
+  spec news_a = repeats.leave_out(a)
+  spec news_b = repeats.leave_out(b)
+  claim district.next_obligation(news_a)?.due == district.next_obligation(news_b)?.due
+  claim have_same_events(district.undated(news_a), district.undated(news_b))
+
+  repeats.order_is_ignored(a, b)
+  timeline.order_is_ignored(district, news_a, news_b)
 }

@@ -1,6 +1,6 @@
 // A summary that's mailed again must not pass for news. If it did, an old consent could undo its
 // own withdrawal, or an old withdrawal could drop a new consent.
-import ./events { Event }
+import ./events { Event, have_same_events }
 
 fn was_reported_before(event: Event, first: Event) -> Bool {
   first.kind == event.kind and first.day == event.day and first.sent < event.sent
@@ -29,5 +29,84 @@ fn is_repeat(event: Event, history: [Event]) -> Bool {
 }
 
 pub fn leave_out(history: [Event]) -> List<Event> {
+  claim every event in result { history.has(event) }
+
+  // Whatever was reported is still reported, by its first message.
+  claim every event in history {
+    any first in result {
+      first.kind == event.kind and first.day == event.day and first.sent <= event.sent
+    }
+  } by {
+    first_report_is_kept(history, event)
+  }
+
+  // What's mailed by its own day is kept, and so is a meeting that's put back.
+  claim every event in history {
+    is_new = match event.kind {
+      :consent_signed | :consent_withdrawn | :evaluation_completed => event.sent_on <= event.day
+      :eligibility_meeting => any canceled in history {
+        canceled.kind is :meeting_canceled
+          and canceled.day == event.day
+          and canceled.sent < event.sent
+          and every other in history {
+            if other.kind is :eligibility_meeting and other.day == event.day {
+              not canceled.sent < other.sent < event.sent
+            }
+          }
+      }
+      else => true
+    }
+
+    if is_new { result.has(event) }
+  }
+
   history.filter(event => not is_repeat(event, history))
+}
+
+proof fn first_report_is_kept(history: [Event], event: Event) {
+  require history.has(event)
+  claim any first in history {
+    first.kind == event.kind
+      and first.day == event.day
+      and first.sent <= event.sent
+      and not is_repeat(first, history)
+  }
+
+  reports = history.filter(other => other.kind == event.kind and other.day == event.day)
+  prove reports.has(event)
+  if reports.min_by(other => other.sent) is some(first) { prove not is_repeat(first, history) }
+}
+
+// A consent, a withdrawal or an evaluation that's mailed again after its day changes nothing. Nor
+// does an eligibility meeting that was never canceled.
+pub proof fn old_form_changes_nothing(
+  history: [Event],
+  longer: [Event],
+  first: Event,
+  again: Event,
+) {
+  require history.has(first), longer == history + [again]
+  require again.kind == first.kind, again.day == first.day
+  require again.sent > first.sent
+  require if again.kind is :eligibility_meeting {
+    every event in history {
+      event.kind is not :meeting_canceled or event.day != again.day
+    }
+  } else {
+    again.kind.is_past and again.sent_on > again.day
+  }
+
+  claim leave_out(longer) == leave_out(history)
+
+  prove is_repeat(again, longer)
+  prove every event in history { is_repeat(event, longer) == is_repeat(event, history) }
+  prove history.filter(event => not is_repeat(event, longer))
+    == history.filter(event => not is_repeat(event, history))
+}
+
+pub proof fn order_is_ignored(a: [Event], b: [Event]) {
+  require have_same_events(a, b)
+  claim have_same_events(leave_out(a), leave_out(b))
+
+  prove every event in a { is_repeat(event, a) == is_repeat(event, b) }
 }

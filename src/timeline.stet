@@ -1,6 +1,6 @@
 // Dates a student's unmet obligations, and picks the next one.
 import ./calendar { Calendar, Day, SchoolDays }
-import ./events { Event }
+import ./events { Event, have_same_events }
 import ./obligations { is_unmet }
 
 pub data District { calendar: Calendar, evaluation_days: SchoolDays, notice_days: SchoolDays }
@@ -92,6 +92,15 @@ pub proof fn waiting_child_is_never_missed(district: District, history: [Event],
     some(due) => district.next_obligation(history) is some(next) and next.due <= due
     none => district.undated(history).has(history[at])
   }
+}
+
+pub proof fn order_is_ignored(district: District, a: [Event], b: [Event]) {
+  require have_same_events(a, b)
+
+  claim district.next_obligation(a)?.due == district.next_obligation(b)?.due
+  claim have_same_events(district.undated(a), district.undated(b))
+
+  prove every cause in a { is_unmet(cause, a) == is_unmet(cause, b) }
 }
 
 // Each number is in school days. On the weekend after a Friday deadline, it's overdue by 0.
