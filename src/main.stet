@@ -37,6 +37,8 @@ fn read_calendar(file: cli.File) -> Calendar {
 
 // Only one message is in memory at a time, since scans make a mailbox large.
 fn read_mailbox(path: Path, today: Day, local: Zone) -> Caseload {
+  claim if succeeds { result.today == today }
+
   var load = Caseload.new(today, local), input = io.reader(path), messages = mbox.Reader.new()
   messages.max_message_bytes = system.no_limit
   while messages.next(() => input.next()) is some(message) { load.add(message) }
@@ -44,6 +46,21 @@ fn read_mailbox(path: Path, today: Day, local: Zone) -> Caseload {
 }
 
 fn run(options: Options) -> Verdict {
+  // The report goes by the user's own numbers, and what's printed and returned is that report.
+  claim before report.write(district, load, soon_days) {
+    district.evaluation_days == options.evaluation_days
+      and district.notice_days == options.notice_days
+      and soon_days == options.soon_days
+      and district.calendar.covered.has(load.today)
+      and if options.today is some(date) { load.today == date.day_number() }
+  }
+
+  claim if succeeds {
+    last report.write returned written
+      and result == written.verdict
+      and io.printed() == written.text.bytes
+  }
+
   local = zone.local(system.time_zone()) catch e { fail Failure { message: "{e}" } }
   today = (options.today else local.to_local(Clock.now()).date).day_number()
   year = read_calendar(options.calendar)
@@ -75,6 +92,14 @@ fn run(options: Options) -> Verdict {
 }
 
 fn main() -> u8 {
+  claim every run(_) returned verdict {
+    (result == 0) == (verdict is :clear)
+      and (result == 1) == (verdict is :overdue)
+      and (result == 3) == (verdict is :unsure)
+  }
+
+  claim if run failed _ { result == 2 }
+
   options = cli.read<Options>("iep-timeline") catch e { return cli.report(e) }
   verdict = run(options) catch failure {
     return io.report(2, "iep-timeline: {system.unquoted_line(failure.message)}")

@@ -10,6 +10,8 @@ import ./timeline { District, Status }
 pub data Report { text: Text, verdict: Verdict }
 
 pub fn write(district: District, load: Caseload, soon_days: Int) -> Report {
+  claim result.verdict == findings.assess(district, load, soon_days).verdict
+
   Findings { rows, verdict } = findings.assess(district, load, soon_days)
   var text = "IEP deadlines as of {dates.show(load.today)}\n"
   text += "Evaluations are due {school_days(district.evaluation_days)} after consent, "
