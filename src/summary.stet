@@ -17,16 +17,39 @@ pub fn read(text: Str, sent_on: Day) -> Summary {
   // No consent, withdrawal or evaluation is recorded ahead of time.
   claim every entry in result.entries { not entry.kind.is_past or entry.day <= sent_on }
 
-  lines = text.lines().map(typed_line.read)
-  var summary = Summary {}, start = 0
-  for end in 1..=lines.size {
-    if end == lines.size or lines[end].label is some(:student) {
-      summary.add_student(lines[start..end], sent_on)
-      start = end
-    }
+  // A message with no problems had events, and all of them were counted.
+  claim if result.problems.is_empty() {
+    not result.entries.is_empty()
+      and is_all_counted(text.lines().map(typed_line.read), result.entries)
   }
 
+  var summary = read_students(text.lines().map(typed_line.read), sent_on)
   if summary == Summary {} { summary.problems.push("it has no typed summary") }
+  summary
+}
+
+spec fn is_all_counted(lines: [Line], entries: [Entry]) -> Bool {
+  entries.size == lines.count(line => line.label is some(:event(_)))
+    and every line in lines { not line.looks_like_event }
+}
+
+fn read_students(lines: [Line], sent_on: Day) -> Summary {
+  claim every entry in result.entries { not entry.kind.is_past or entry.day <= sent_on }
+  claim if result.problems.is_empty() { is_all_counted(lines, result.entries) }
+
+  var summary = Summary {}, start = 0
+  while start < lines.size {
+    invariant start <= lines.size
+    invariant if summary.problems.is_empty() { is_all_counted(lines[..start], summary.entries) }
+
+    below = lines[start + 1..]
+    end = start + 1 + (below.find_where(line => line.label is some(:student)) else below.size)
+    part = read_student(lines[start..end], sent_on)
+    summary.entries += part.entries
+    summary.problems += part.problems
+    start = end
+  }
+
   summary
 }
 
@@ -38,45 +61,75 @@ const unknown_label = "it isn't a known label, a colon and a date"
 
 // Lists each of the lines that has a label, or that seems meant to.
 fn Summary.skip_all(edit self, lines: [Line], reason: Str) {
+  claim @entries == old @entries
+  claim if @problems.is_empty() { (old @problems).is_empty() and is_all_counted(lines, []) }
+
   for line in lines {
     if line.label is not none { @skip(line, reason) }
     if line.looks_like_event { @skip(line, unknown_label) }
   }
 }
 
-// Adds the lines from one Student line up to the next.
-fn Summary.add_student(edit self, lines: [Line], sent_on: Day) {
+// Reads the lines from one Student line up to the next.
+fn read_student(lines: [Line], sent_on: Day) -> Summary {
+  proved require every at in 1..lines.size { lines[at].label is not some(:student) }
+
+  claim every entry in result.entries { not entry.kind.is_past or entry.day <= sent_on }
+  claim if result.problems.is_empty() { is_all_counted(lines, result.entries) }
+
+  // Nothing counts for a student but a line below that name, with no other name possible between.
+  claim every entry in result.entries {
+    lines.size > 0
+      and lines[0].label is some(:student)
+      and entry.student == student_name(lines[..summary_end(lines)])
+      and any at in 0..lines.size {
+        lines[at].label == Label.event(entry.kind)
+          and every above in 0..at { not lines[above].may_name_student }
+      }
+  }
+
+  var summary = Summary {}
   end = summary_end(lines)
   student = student_name(lines[..end]) else {
-    @skip_all(lines, "it needs a Student line with a name above it")
-    return
+    summary.skip_all(lines, "it needs a Student line with a name above it")
+    return summary
   }
 
   if not lines.any(line => line.label is some(:event(_))) {
-    @problems.push("it names {student}, but no event")
+    summary.problems.push("it names {student}, but no event")
   }
 
   meeting_day = only_meeting(lines, end)
-  for line in lines[..end] {
-    if line.looks_like_event { @skip(line, unknown_label) }
+  for at, line in lines[..end] {
+    invariant if summary.problems.is_empty() { is_all_counted(lines[..at], summary.entries) }
+    invariant every entry in summary.entries {
+      entry.student == student
+        and (not entry.kind.is_past or entry.day <= sent_on)
+        and any source in 0..at { lines[source].label == Label.event(entry.kind) }
+    }
+
+    if line.looks_like_event { summary.skip(line, unknown_label) }
     some(:event(kind)) = line.label else continue
     day = event_day(kind, line.value, meeting_day, sent_on) catch problem {
-      @skip(line, problem.message)
+      summary.skip(line, problem.message)
       continue
     }
 
-    @entries.push(Entry { student, kind, day })
+    summary.entries.push(Entry { student, kind, day })
   }
 
-  [stop, ..] = lines[end..] else return
+  [stop, ..] = lines[end..] else return summary
   advice = "so repeat the Student line above it"
-  @skip_all([stop], "{student} already has such a line, {advice}")
-  @skip_all(lines[end + 1..], "\"{stop.text}\" may be about another student, {advice}")
+  summary.skip_all([stop], "{student} already has such a line, {advice}")
+  summary.skip_all(lines[end + 1..], "\"{stop.text}\" may be about another student, {advice}")
+  summary
 }
 
 // Returns how many of the lines are surely about the student at their top. After a repeated label
 // or an unknown line, they may be about another, whose Student line was left out or misspelled.
 fn summary_end(lines: [Line]) -> Size {
+  claim result <= lines.size and every at in 0..result { not lines[at].may_name_student }
+
   var seen = List<Label>()
   for at, line in lines {
     if line.may_name_student { return at }
