@@ -23,7 +23,23 @@ pub type Caseload {
 
 pub fn Caseload.new(today: Day, take local: Zone) -> Caseload { Caseload { today, local } }
 
+spec fn keeps_every_event(before: Map<Text, Student>, after: Map<Text, Student>) -> Bool {
+  every key, student in before {
+    after.get(key) is some(now) and every event in student.history { now.history.has(event) }
+  }
+}
+
 pub fn Caseload.add(edit self, take message: mbox.Message) {
+  // No message erases what an earlier one said, or takes it off the list to check.
+  claim keeps_every_event(old @students, @students)
+  claim @doubts.size >= old @doubts.size and @doubts[..old @doubts.size] == old @doubts
+
+  // Each one is left out for its date, listed, or recorded with no problem.
+  claim message.is_folder_data()
+    or @later_messages > old @later_messages
+    or @doubts.size > old @doubts.size
+    or any Caseload.record returned problems { problems.is_empty() }
+
   if message.is_folder_data() { return }
   @messages += 1
   flags = message.take_flags().standard
@@ -53,6 +69,13 @@ pub fn Caseload.add(edit self, take message: mbox.Message) {
 
 // Adds the message's events to their students, and returns its problems.
 fn Caseload.record(edit self, letter: Mail) -> List<Text> {
+  claim keeps_every_event(old @students, @students)
+  claim if result.is_empty() {
+    not letter.is_damaged
+      and letter.sent is some(sent)
+      and summary.read(letter.text, sent.day).problems.is_empty()
+  }
+
   sent = letter.sent else return ["it wasn't counted, since its Date header can't be read"]
   typed = summary.read(letter.text, sent.day)
   for entry in typed.entries {
