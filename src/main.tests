@@ -1,5 +1,7 @@
 // These tests run the real main on a simulated machine.
 import server/scenarios { CommandResult, run_command, start_command, write_file }
+import ./model { Plan }
+import ./notebook
 
 const example_mail: [u8] = embed "../examples/notices.mbox"
 const example_calendar: [u8] = embed "../examples/calendar.txt"
@@ -126,11 +128,6 @@ test "mailing an old form again changes nothing" with scenarios {
   })
 }
 
-fn table_rows(result: CommandResult) -> List<Text> {
-  below_heading = result.stdout.cut_text("Reported by\n").1 else ""
-  below_heading.cut_text("\n\n").0.lines().map(line => line.words().list().join(" "))
-}
-
 test "the rows are overdue, NO DATE, upcoming and nothing due, by date and then by name"
     with scenarios {
   with_tool(() => {
@@ -159,7 +156,7 @@ test "the rows are overdue, NO DATE, upcoming and nothing due, by date and then 
     ])
     result = check("--today 2027-01-07 --notice-days 3")
     expect result.exit_code == 1 and result.stdout.contains("notices 3 school days before")
-    expect table_rows(result) == [
+    expect model.table_rows(result.stdout) == [
       "Ed OVERDUE by 24 school days 2026-11-17 notice of meeting on 2026-11-20 a@b.example",
       "cy OVERDUE by 10 school days 2026-12-10 notice of meeting on 2026-12-15 a@b.example",
       "Di OVERDUE by 10 school days 2026-12-10 notice of meeting on 2026-12-15 a@b.example",
@@ -169,6 +166,19 @@ test "the rows are overdue, NO DATE, upcoming and nothing due, by date and then 
       "Bo in 32 school days 2027-02-24 notice of meeting on 2027-03-01 a@b.example",
       "Al nothing due (last heard: evaluation completed) a@b.example",
     ]
+  })
+}
+
+test "the whole command matches the model" (plan: Plan) with scenarios {
+  case = plan.case()
+  with_tool(() => {
+    write_file("year", case.calendar)
+    separator = "From a@b.example Mon Nov  2 09:00:00 2026"
+    write_file("mail", case.messages.map(message => "{separator}\n{message}\n").join(""))
+    var options = "--today {notebook.iso(case.today)} --soon-days {plan.soon_days}"
+    options += " --evaluation-days {plan.evaluation_days} --notice-days {plan.notice_days}"
+    result = check(options)
+    expect model.outcome(result.stdout, result.exit_code) == case.expected
   })
 }
 
