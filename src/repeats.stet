@@ -28,6 +28,24 @@ fn is_repeat(event: Event, history: [Event]) -> Bool {
   }
 }
 
+// A form is news on its own day, or the first time that it's mailed. An eligibility meeting is news
+// if each earlier announcement of it was canceled.
+spec fn is_news(event: Event, history: [Event]) -> Bool {
+  every earlier in history {
+    if (earlier.kind, earlier.day) == (event.kind, event.day) and earlier.sent < event.sent {
+      match event.kind {
+        :consent_signed | :consent_withdrawn | :evaluation_completed => event.sent_on <= event.day
+        :eligibility_meeting => any canceled in history {
+          canceled.kind is :meeting_canceled
+            and canceled.day == event.day
+            and earlier.sent <= canceled.sent < event.sent
+        }
+        else => true
+      }
+    }
+  }
+}
+
 pub fn leave_out(history: [Event]) -> List<Event> {
   claim every event in result { history.has(event) }
 
@@ -40,25 +58,7 @@ pub fn leave_out(history: [Event]) -> List<Event> {
     first_report_is_kept(history, event)
   }
 
-  // What's mailed by its own day is kept, and so is a meeting that's put back.
-  claim every event in history {
-    is_new = match event.kind {
-      :consent_signed | :consent_withdrawn | :evaluation_completed => event.sent_on <= event.day
-      :eligibility_meeting => any canceled in history {
-        canceled.kind is :meeting_canceled
-          and canceled.day == event.day
-          and canceled.sent < event.sent
-          and every other in history {
-            if other.kind is :eligibility_meeting and other.day == event.day {
-              not canceled.sent < other.sent < event.sent
-            }
-          }
-      }
-      else => true
-    }
-
-    if is_new { result.has(event) }
-  }
+  claim every event in history { result.has(event) == is_news(event, history) }
 
   history.filter(event => not is_repeat(event, history))
 }

@@ -30,3 +30,19 @@ test "an eligibility meeting is only announced anew after it was canceled" {
   expect leave_out([first, again]) == [first]
   expect leave_out([first, canceled, again]) == [first, canceled, again]
 }
+
+test "a cancellation of another meeting, or at another time, doesn't make it new" {
+  first = event(:eligibility_meeting, "2026-12-15", "2026-11-02")
+  again = event(:eligibility_meeting, "2026-12-15", "2026-11-12")
+  canceled = each(
+    event(:meeting_canceled, "2026-12-16", "2026-11-09"),
+    event(:meeting_canceled, "2026-12-15", "2026-11-01"),
+    event(:meeting_canceled, "2026-12-15", "2026-11-13"),
+  )
+  expect leave_out([first, canceled, again]) == [first, canceled]
+}
+
+test "the very next day is late enough" {
+  first = event(:consent_signed, "2026-10-05", "2026-10-05")
+  expect leave_out([first, event(:consent_signed, "2026-10-05", "2026-10-06")]) == [first]
+}
