@@ -35,12 +35,12 @@ pub fn Caseload.add(edit self, take message: mbox.Message) {
   claim @doubts.size >= old @doubts.size and @doubts[..old @doubts.size] == old @doubts
 
   // Each one is left out for its date, listed, or recorded with no problem.
-  claim message.is_folder_data()
+  claim (old @messages == 0 and is_folder_data(message, @local))
     or @later_messages > old @later_messages
     or @doubts.size > old @doubts.size
     or any Caseload.record returned problems { problems.is_empty() }
 
-  if message.is_folder_data() { return }
+  if @messages == 0 and is_folder_data(message, @local) { return }
   @messages += 1
   flags = message.take_flags().standard
   letter = mail.read(message.bytes, @local)
@@ -65,6 +65,13 @@ pub fn Caseload.add(edit self, take message: mbox.Message) {
     day: letter.sent?.day,
     problems,
   })
+}
+
+// Some mail programs start a mailbox with a record of their own. The library knows it by a header
+// that real mail can have too, so its subject has to agree.
+fn is_folder_data(message: mbox.Message, local: Zone) -> Bool {
+  message.is_folder_data()
+    and mail.read(message.bytes, local).subject.ends_with("FOLDER INTERNAL DATA")
 }
 
 // Adds the message's events to their students, and returns its problems.

@@ -61,3 +61,10 @@ test "a forwarded summary counts, and one that a reply quotes doesn't" {
   expect caseload.event_counts() == [("José Ruiz", 1)]
   expect caseload.doubts.map(doubt => doubt.number) == [2]
 }
+
+test "a mail program's own first record is skipped, but no real message is taken for it" {
+  marked = monday + "X-IMAP: 1 2\n"
+  record = marked + "Subject: DON'T DELETE THIS MESSAGE -- FOLDER INTERNAL DATA\n"
+  caseload = gather([record + "\nThis isn't mail.", marked + consent, record + consent])
+  expect caseload.event_counts() == [("José Ruiz", 2)] and caseload.doubts.is_empty()
+}
