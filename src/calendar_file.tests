@@ -20,6 +20,11 @@ test "a break may run past the end of the calendar" {
     == [span("2027-06-07", "2027-08-20")]
 }
 
+test "or start before it" {
+  expect parse(covers_line + "2026-06-15 to 2026-08-24").closed
+    == [span("2026-06-15", "2026-08-24")]
+}
+
 test "a break is never taken for its first day alone" {
   line = each(
     "2026-12-21 - 2027-01-01",
@@ -41,4 +46,6 @@ test "other mistakes" {
   expect parse(covers_line + covers_line) fails Error.at_line(2, :covered_twice)
   expect parse(covers_line + "2026-12-21 to 2026-01-01") fails Error.at_line(2, :backward)
   expect parse(covers_line + "\n2026-01-18") fails Error.at_line(3, :not_covered)
+  expect parse(covers_line + "2027-06-12") fails Error.at_line(2, :not_covered)
+  expect parse(covers_line + "2026-12-21 to January") fails Error.at_line(2, :bad_dates)
 }

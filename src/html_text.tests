@@ -16,3 +16,13 @@ test "each way to lay out a summary" {
 test "quotes are left out, however deep" {
   expect lines_of("a<blockquote>b<blockquote>c</blockquote>d</blockquote>e") == ["a", ">", "e"]
 }
+
+test "each block is a line of its own" {
+  tag = each("p", "div", "li", "tr", "h1", "h2", "h3", "h4", "h5", "h6")
+  expect lines_of("a<{tag}>b</{tag}>c") == ["a", "b", "c"]
+}
+
+test "what's struck out, or isn't shown, is left out" {
+  tag = each("s", "strike", "del", "style", "script", "title")
+  expect lines_of("a<{tag}>b</{tag}>c") == ["ac"]
+}

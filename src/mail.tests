@@ -56,3 +56,8 @@ test "missing headers" {
 test "a message with only HTML" {
   expect read_in_utc("Content-Type: text/html\n\n<b>Student:</b> Al").text == "Student: Al"
 }
+
+test "text on both sides of a scan is read" {
+  message = with_scan.replace("--b--", "--b\nContent-Type: text/plain\n\nMeeting: 3/1/27\n--b--")
+  expect read_in_utc(message).text == "Student: José\nMeeting: 3/1/27"
+}

@@ -182,6 +182,45 @@ test "the whole command matches the model" (plan: Plan) with scenarios {
   })
 }
 
+test "a consent that's signed again on the day of its withdrawal is still owed" with scenarios {
+  with_tool(() => {
+    write_mailbox([
+      ("5 Oct 2026 09:00", maya_consents),
+      ("5 Oct 2026 10:00", maya_withdraws),
+      ("5 Oct 2026 23:30", maya_consents),
+    ])
+    expect check("--today 2027-01-07").stdout.contains(maya_is_overdue)
+  })
+}
+
+test "by default, SOON is within 10 school days" with scenarios {
+  with_tool(() => {
+    write_message("", "Student: Al\nMeeting: 11/3/26\nStudent: Bo\nMeeting: 11/4/26")
+    expect model.table_rows(check("--today 2026-10-06").stdout) == [
+      "Al SOON, in 10 school days 2026-10-20 notice of meeting on 2026-11-03 a@b.example",
+      "Bo in 11 school days 2026-10-21 notice of meeting on 2026-11-04 a@b.example",
+    ]
+  })
+}
+
+// The simulated clock starts at 09:00 UTC on March 1.
+test "today goes by this computer's time zone" with scenarios {
+  (setting, today) = each(("TZ=AAA6", "2027-03-01"), ("TZ=AAA10", "2027-02-28"))
+  files: List<(Str, [u8])> = [("mail", example_mail), ("year", example_calendar)]
+  scenarios.run(main, autostart: false, settings: [setting], files: files, () => {
+    expect check("").stdout.starts_with("IEP deadlines as of {today}\n")
+  })
+}
+
+test "a message with no date is listed without one" with scenarios {
+  with_tool(() => {
+    write_mailbox([("someday", maya_consents)])
+    result = check("--today 2027-01-07")
+    expect result.exit_code == 3
+    expect result.stdout.contains("Message 1, \"\", from a@b.example\n    it wasn't counted")
+  })
+}
+
 test "an empty mailbox" with scenarios {
   with_tool(() => {
     write_file("mail", "")
@@ -205,6 +244,9 @@ test "there's no report from bad input" with scenarios {
     write_file("mail", "Hello\n")
     result = check("--today 2027-01-07")
     expect result.exit_code == 2 and result.stderr.contains("mail: the file isn't an mbox")
+
+    write_file("year", "2027-01-18")
+    expect check("") == refusal("year: it needs a line such as `covers 2026-08-24 to 2027-06-11`")
 
     write_file("year", "2027-01-02 to 2027-01-01")
     expect check("") == refusal("year: line 1: the last date is before the first")

@@ -41,6 +41,11 @@ test "a consent that's signed after a dropped meeting doesn't bring it back" {
   expect unmet([consent(), eligibility(), withdrawal(), renewal]) == [renewal]
 }
 
+test "one that's signed on the day of the meeting does" {
+  renewal = event(:consent_signed, "2026-12-15", "2026-12-15")
+  expect unmet([consent(), eligibility(), withdrawal(), renewal]) == [eligibility(), renewal]
+}
+
 test "on one day the later message wins, and a withdrawal wins a tie" {
   expect unmet([consent(), event(:consent_withdrawn, "2026-10-05", "2026-10-05")]) == [consent()]
   expect unmet([consent(), event(:consent_withdrawn, "2026-10-05", "2026-10-06")]).is_empty()

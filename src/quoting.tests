@@ -22,3 +22,8 @@ test "a summary may have a From line of its own" {
   text = "From: Li Chen\nStudent: Al\nConsent signed: 10/5/26"
   expect own_text("Re: Hi", "{text}\n{earlier}") == text
 }
+
+test "a long list of recipients doesn't hide an earlier message" {
+  wrapped = earlier.replace("To: Li\n", "To: Li\n" + "a@b.example;\n".repeat(9))
+  expect own_text("Re: Hi", "Thanks!\n{wrapped}") == "Thanks!"
+}

@@ -39,6 +39,13 @@ test "a notice is recorded under its meeting's date" {
     == Summary { entries: [maya(:notice_sent, "2026-12-01"), maya(:meeting, "2026-12-01")] }
 }
 
+test "a notice on the day of its meeting is late, but counts" {
+  expect read_lines(["Student: Maya Chen", "Eligibility meeting: 11/2/26", "Notice sent: 11/2/26"])
+    == Summary {
+      entries: [maya(:eligibility_meeting, "2026-11-02"), maya(:notice_sent, "2026-11-02")],
+    }
+}
+
 test "a bad line is reported, and the others still count" {
   (line, reason) = each(
     ("Consent withdrawn: no", "its date can't be read"),
