@@ -39,6 +39,7 @@ fn parse_worded(text: Str) -> time.Date? {
 
 // Whether the text has anything that a person might mean as a date, such as 10/5 or Oct 5th.
 pub fn is_mentioned(text: Str) -> Bool {
+  if not text.bytes.any(byte => byte.is_digit()) { return false }  // This settles most prose.
   if parse_with_remark(text) is not none { return true }
   lower = text.lower_ascii()
   words = lower.split_in(word_breaks)
