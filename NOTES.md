@@ -14,6 +14,12 @@
   completed evaluation meets every consent signed by then, and one withdrawal drops them all.
 - **Is an obligation that was met late still to be reported?** Taken to be no, since it isn't unmet.
   That includes a notice that went out too close to its meeting.
+- **May prose or an unknown label stand inside a summary?** Taken to be no, since the tool can't
+  tell `Child: Ben` or "Now for Ben." from a harmless line. What's below one is listed and not
+  counted. If real mail often has another harmless label, add it to the details below.
+- **If a consent and its withdrawal have the same date, which came first?** The summaries give no
+  time, so the order of the mail decides. A consent whose scan is first mailed after the withdrawal
+  stays owed. A second consent of that date is taken for a copy unless it's mailed on that day.
 - **Who may withdraw a consent?** Any sender is believed, since the tool has no list of parents.
 
 ## What must always hold
@@ -34,7 +40,8 @@
 - A withdrawal drops the eligibility meetings that were announced before it. A new consent that's
   signed by the day of such a meeting brings its notice back. Announcing it again doesn't, unless
   it was canceled in between.
-- A canceled meeting is back on if a later message announces it again.
+- A canceled meeting is back on if a later message announces it again, even by mailing its old
+  summary. If one message both announces and cancels a meeting on one date, it's canceled.
 - A meeting that has passed with no notice stays overdue until a notice or a cancellation is mailed.
 - If two obligations are due on the same day, the evaluation is the one that's shown.
 - Names match whatever their case and spacing. Any other difference makes another student.

@@ -43,6 +43,9 @@ the calendar gets a row of its own, marked NO DATE.
 ## The mail
 Export it in mbox format. Scans aren't opened, so a message needs a typed summary in its body: a
 line such as `Student: Maya Chen`, and below it any of these. One message may cover several students.
+Keep each student's lines together. Prose or an unknown label may bring up another child, so it ends
+the summary, and the lines below it are listed and not counted. Blank lines, and common details such
+as `Parent:`, `Grade:` and `Date of birth:`, are fine.
 
 | Line | Meaning |
 |-|-|
@@ -64,13 +67,36 @@ yourself a summary, and leave the faulty message out of the next export.
   date, up to and including the deadline. A notice's deadline is the same, counted backward.
 - Weekends, breaks and closures never count. A deadline has no date exactly when its count would
   leave the calendar.
-- A student's next obligation is unmet, and no unmet one that has a date is due earlier. Those with
-  no date are all found too.
 - An evaluation stays owed until a completion or a withdrawal follows its consent, and no longer. A
   notice stays owed until it's sent, its meeting is canceled or, for an eligibility meeting, consent
   is withdrawn and not renewed in time.
-- A deadline is overdue exactly when today is after it.
+- A consent, a withdrawal or an evaluation that's mailed again after its own day changes no
+  deadline. Nor does announcing again an eligibility meeting that was never canceled, or the order
+  of a student's events.
+- Every student has a row. A dated row is that student's earliest unmet obligation that has a date,
+  and it's overdue exactly when today is after that date. Every unmet obligation with no date has a
+  NO DATE row, and "nothing due" means that nothing is unmet.
+- The rows are in order: overdue, NO DATE, upcoming and nothing due, with earlier deadlines first.
+- When a report is made, the exit code is 1 exactly when a student has an unmet obligation that's
+  past its deadline. Otherwise it's 3 exactly when one has no date or a message is listed, and else 0.
+- The report goes by the day counts and the `--today` that the options hold, and is printed whole.
 
-**Only tested:** reading the calendar, the mail and the summaries, matching them to students, listing
-what couldn't be read, printing the report, and that the order of the mailbox changes no deadline.
-The report is compared with a separate model on generated mail, and run on 60,000 messages.
+These proofs stop at the rows: turning them into text is only tested. They also don't show that the
+tool always finishes without a crash.
+
+**Proved about reading,** once a message has been decoded and each line has been recognized:
+- A line counts only for the student named above it, and never past a line that was recognized as
+  one that may name another.
+- If a message is read with no problem, it has as many events as event lines, at least one, and no
+  line that was recognized as a mistyped event.
+- Every message is read with no problem, listed, or left out as later than today, apart from a mail
+  program's own first record. None erases an event that an earlier one reported.
+
+**Only tested:** reading the command line, the calendar, the mail and its dates; recognizing each
+line; filing each event under its student; the order of names within a date; and the report's
+wording. The whole command is compared with a separate model on generated calendars, options and
+shuffled mail, which includes late and repeated forms. It's also run on 60,000 messages. All of the
+test mail is made up.
+
+**What it can't notice:** news that's told only in prose beside a summary that counts, and a line
+about another child when no line above it brings that child up.
