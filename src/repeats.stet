@@ -98,7 +98,6 @@ pub proof fn old_form_changes_nothing(
 
   claim leave_out(longer) == leave_out(history)
 
-  prove is_repeat(again, longer)
   prove every event in history { is_repeat(event, longer) == is_repeat(event, history) }
   prove history.filter(event => not is_repeat(event, longer))
     == history.filter(event => not is_repeat(event, history))

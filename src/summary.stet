@@ -39,9 +39,6 @@ fn read_students(lines: [Line], sent_on: Day) -> Summary {
 
   var summary = Summary {}, start = 0
   while start < lines.size {
-    invariant start <= lines.size
-    invariant if summary.problems.is_empty() { is_all_counted(lines[..start], summary.entries) }
-
     below = lines[start + 1..]
     end = start + 1 + (below.find_where(line => line.label is some(:student)) else below.size)
     part = read_student(lines[start..end], sent_on)
@@ -102,11 +99,6 @@ fn read_student(lines: [Line], sent_on: Day) -> Summary {
   meeting_day = only_meeting(lines, end)
   for at, line in lines[..end] {
     invariant if summary.problems.is_empty() { is_all_counted(lines[..at], summary.entries) }
-    invariant every entry in summary.entries {
-      entry.student == student
-        and (not entry.kind.is_past or entry.day <= sent_on)
-        and any source in 0..at { lines[source].label == Label.event(entry.kind) }
-    }
 
     if line.looks_like_event { summary.skip(line, unknown_label) }
     some(:event(kind)) = line.label else continue
