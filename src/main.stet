@@ -51,6 +51,7 @@ fn run(options: Options) -> Verdict {
     district.evaluation_days == options.evaluation_days
       and district.notice_days == options.notice_days
       and soon_days == options.soon_days
+      and (last read_calendar returned year and district.calendar == year)
       and district.calendar.covered.has(load.today)
       and if options.today is some(date) { load.today == date.day_number() }
   }

@@ -23,6 +23,12 @@ pub fn read(text: Str, sent_on: Day) -> Summary {
       and is_all_counted(text.lines().map(typed_line.read), result.entries)
   }
 
+  // Nothing counts for a student but a line that's surely about that student.
+  spec lines = text.lines().map(typed_line.read)
+  claim every entry in result.entries {
+    any top in 0..lines.size { is_reported_below(lines, top, entry) }
+  }
+
   var summary = read_students(text.lines().map(typed_line.read), sent_on)
   if summary == Summary {} { summary.problems.push("it has no typed summary") }
   summary
@@ -33,15 +39,32 @@ spec fn is_all_counted(lines: [Line], entries: [Entry]) -> Bool {
     and every line in lines { not line.looks_like_event }
 }
 
+// Whether the entry has the name on line `top`, and its own line is below that with no other name
+// possible between.
+spec fn is_reported_below(lines: [Line], top: Int, entry: Entry) -> Bool {
+  0 <= top < lines.size
+    and lines[top].label is some(:student)
+    and entry.student.starts_with(lines[top].value)
+    and any at in top + 1..lines.size {
+      lines[at].label == Label.event(entry.kind) and every between in top + 1..at {
+        not lines[between].may_name_student and lines[between].label is not some(:student)
+      }
+    }
+}
+
 fn read_students(lines: [Line], sent_on: Day) -> Summary {
   claim every entry in result.entries { not entry.kind.is_past or entry.day <= sent_on }
   claim if result.problems.is_empty() { is_all_counted(lines, result.entries) }
+  claim every entry in result.entries {
+    any top in 0..lines.size { is_reported_below(lines, top, entry) }
+  }
 
   var summary = Summary {}, start = 0
   while start < lines.size {
     below = lines[start + 1..]
     end = start + 1 + (below.find_where(line => line.label is some(:student)) else below.size)
     part = read_student(lines[start..end], sent_on)
+    prove every entry in part.entries { is_reported_below(lines, start, entry) }
     summary.entries += part.entries
     summary.problems += part.problems
     start = end
@@ -73,17 +96,7 @@ fn read_student(lines: [Line], sent_on: Day) -> Summary {
 
   claim every entry in result.entries { not entry.kind.is_past or entry.day <= sent_on }
   claim if result.problems.is_empty() { is_all_counted(lines, result.entries) }
-
-  // Nothing counts for a student but a line below that name, with no other name possible between.
-  claim every entry in result.entries {
-    lines.size > 0
-      and lines[0].label is some(:student)
-      and entry.student == student_name(lines[..summary_end(lines)])
-      and any at in 0..lines.size {
-        lines[at].label == Label.event(entry.kind)
-          and every above in 0..at { not lines[above].may_name_student }
-      }
-  }
+  claim every entry in result.entries { is_reported_below(lines, 0, entry) }
 
   var summary = Summary {}
   end = summary_end(lines)
