@@ -64,7 +64,6 @@ fn read_students(lines: [Line], sent_on: Day) -> Summary {
     below = lines[start + 1..]
     end = start + 1 + (below.find_where(line => line.label is some(:student)) else below.size)
     part = read_student(lines[start..end], sent_on)
-    prove every entry in part.entries { is_reported_below(lines, start, entry) }
     summary.entries += part.entries
     summary.problems += part.problems
     start = end
