@@ -193,6 +193,20 @@ test "a consent that's signed again on the day of its withdrawal is still owed" 
   })
 }
 
+test "a meeting that's moved to another hour still needs its notice" with scenarios {
+  with_tool(() => {
+    label = each("Meeting", "Eligibility meeting")
+    moved = "Student: Maya Chen\nMeeting canceled: 1/12/2027\n{label}: 1/12/2027 at 3 PM"
+    write_mailbox([
+      ("5 Oct 2026 09:00", "Student: Maya Chen\n{label}: 1/12/2027 at 9 AM"),
+      ("9 Nov 2026 09:00", moved),
+    ])
+    result = check("--today 2027-01-07")
+    expect result.exit_code == 1 and result.stdout.contains("OVERDUE by 7 school days  2026-12-15")
+    expect not result.stdout.contains("by hand")
+  })
+}
+
 test "by default, SOON is within 10 school days" with scenarios {
   with_tool(() => {
     write_message("", "Student: Al\nMeeting: 11/3/26\nStudent: Bo\nMeeting: 11/4/26")
