@@ -212,6 +212,25 @@ pub proof fn late_evaluation_is_overdue(
   }
 }
 
+// Parents aren't left without notice of a meeting unless it was called off after it was last
+// announced, or they withdrew.
+pub proof fn announced_meeting_needs_notice(history: [Event], meeting: Event) {
+  require history.has(meeting), meeting.kind is :meeting | :eligibility_meeting
+  require every event in history {
+    match event.kind {
+      :notice_sent => event.day != meeting.day
+      :meeting_canceled => event.day != meeting.day or event.sent <= meeting.sent
+      :consent_withdrawn => meeting.kind is :meeting
+      else => true
+    }
+  }
+
+  spec news = repeats.leave_out(history)
+  claim any cause in news {
+    cause.kind == meeting.kind and cause.day == meeting.day and is_unmet(cause, news)
+  }
+}
+
 // Two histories that have the same events, in any order, have the same deadlines.
 pub proof fn order_changes_no_deadline(district: District, a: [Event], b: [Event]) {
   require have_same_events(a, b)
