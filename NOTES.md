@@ -41,7 +41,9 @@
   signed by the day of such a meeting brings its notice back. Announcing it again doesn't, unless
   it was canceled in between.
 - A canceled meeting is back on if a later message announces it again, even by mailing its old
-  summary. If one message both announces and cancels a meeting on one date, it's canceled.
+  summary. If one message both announces and cancels a meeting on one date, it's on.
+- A message is listed if a line loses such a tie to a line above it: a cancellation below its
+  meeting, or a consent below a withdrawal or an evaluation of the same date.
 - A meeting that has passed with no notice stays overdue until a notice or a cancellation is mailed.
 - If two obligations are due on the same day, the evaluation is the one that's shown.
 - Names match whatever their case and spacing. Any other difference makes another student.

@@ -55,7 +55,7 @@ as `Parent:`, `Grade:` and `Date of birth:`, are fine.
 | `Consent withdrawn: DATE` | The evaluation is dropped, and so is the notice of an eligibility meeting. |
 | `Meeting: DATE` or `Eligibility meeting: DATE` | A notice is due before that date. |
 | `Notice sent: DATE` | The notice went out. Put its meeting's line in the same summary. |
-| `Meeting canceled: DATE` | The meeting that was set for DATE is off. To move it, add a new meeting line. |
+| `Meeting canceled: DATE` | The meeting that was set for DATE is off. To move it, even to another hour, add a new meeting line below. |
 
 A date is written as 2026-10-05, 10/5/2026 (month first) or October 5, 2026. A message with no
 summary, or with a line that can't be counted, is listed under the table. To correct the record, mail

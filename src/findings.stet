@@ -229,6 +229,23 @@ pub proof fn announced_meeting_needs_notice(history: [Event], meeting: Event) {
   claim any cause in news {
     cause.kind == meeting.kind and cause.day == meeting.day and is_unmet(cause, news)
   }
+
+  // Of the announcements that no cancellation follows, the first is no repeat.
+  standing = history.filter(other => {
+    other.kind == meeting.kind and other.day == meeting.day and history.all(event => {
+      event.kind is not :meeting_canceled or event.day != other.day or event.sent <= other.sent
+    })
+  })
+
+  prove standing.has(meeting)
+  if standing.min_by(other => other.sent) is some(first) {
+    prove every other in history {
+      if other.sent < first.sent { not standing.has(other) }
+    }
+
+    prove news.has(first)
+    prove is_unmet(first, news)
+  }
 }
 
 // Two histories that have the same events, in any order, have the same deadlines.

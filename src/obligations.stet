@@ -19,9 +19,9 @@ fn gives_notice(event: Event, meeting: Event) -> Bool {
   event.kind is :notice_sent and event.day == meeting.day
 }
 
-// A meeting that's announced again after it was canceled is back on.
+// A meeting that's announced again as it's canceled, or afterward, is back on.
 fn cancels(event: Event, meeting: Event) -> Bool {
-  event.kind is :meeting_canceled and event.day == meeting.day and event.sent >= meeting.sent
+  event.kind is :meeting_canceled and event.day == meeting.day and event.sent > meeting.sent
 }
 
 fn is_renewed_for(withdrawal: Event, meeting: Event, history: [Event]) -> Bool {
@@ -55,11 +55,11 @@ pub fn is_unmet(cause: Event, history: [Event]) -> Bool {
     }
   }
 
-  // A notice is owed until it's sent or its meeting is canceled.
+  // A notice is owed until it's sent or a later message cancels its meeting.
   spec is_awaiting_notice = every event in history {
     match event.kind {
       :notice_sent => event.day != cause.day
-      :meeting_canceled => event.day != cause.day or event.sent < cause.sent
+      :meeting_canceled => event.day != cause.day or event.sent <= cause.sent
       else => true
     }
   }

@@ -10,7 +10,7 @@ fn is_canceled_between(first: Event, again: Event, history: [Event]) -> Bool {
   history.any(event => {
     event.kind is :meeting_canceled
       and event.day == first.day
-      and first.sent <= event.sent < again.sent
+      and first.sent < event.sent <= again.sent
   })
 }
 
@@ -38,7 +38,7 @@ spec fn is_news(event: Event, history: [Event]) -> Bool {
         :eligibility_meeting => any canceled in history {
           canceled.kind is :meeting_canceled
             and canceled.day == event.day
-            and earlier.sent <= canceled.sent < event.sent
+            and earlier.sent < canceled.sent <= event.sent
         }
         else => true
       }

@@ -26,7 +26,7 @@ test "two copies of one message don't cancel each other" {
 test "an eligibility meeting is only announced anew after it was canceled" {
   first = event(:eligibility_meeting, "2026-12-15", "2026-11-02")
   again = event(:eligibility_meeting, "2026-12-15", "2026-11-12")
-  canceled = event(:meeting_canceled, "2026-12-15", each("2026-11-02", "2026-11-09"))
+  canceled = event(:meeting_canceled, "2026-12-15", each("2026-11-09", "2026-11-12"))
   expect leave_out([first, again]) == [first]
   expect leave_out([first, canceled, again]) == [first, canceled, again]
 }
@@ -37,6 +37,7 @@ test "a cancellation of another meeting, or at another time, doesn't make it new
   canceled = each(
     event(:meeting_canceled, "2026-12-16", "2026-11-09"),
     event(:meeting_canceled, "2026-12-15", "2026-11-01"),
+    event(:meeting_canceled, "2026-12-15", "2026-11-02"),
     event(:meeting_canceled, "2026-12-15", "2026-11-13"),
   )
   expect leave_out([first, canceled, again]) == [first, canceled]

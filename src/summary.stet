@@ -2,6 +2,7 @@
 //
 //   Student: Maya Chen
 //   Consent signed: 2026-10-05
+import unicode
 import ./calendar { Day }
 import ./dates
 import ./events { Kind }
@@ -31,7 +32,31 @@ pub fn read(text: Str, sent_on: Day) -> Summary {
 
   var summary = read_students(text.lines().map(typed_line.read), sent_on)
   if summary == Summary {} { summary.problems.push("it has no typed summary") }
+  summary.problems += overruled(summary.entries)
   summary
+}
+
+// The lines of one message are a tie, which a meeting wins and a consent loses.
+table overrules(above: Kind, below: Kind) -> Bool {
+  :meeting or :eligibility_meeting | :meeting_canceled          => true
+  :consent_withdrawn or :evaluation_completed | :consent_signed => true
+  _                                | _                          => false
+}
+
+// Lists each event that loses to one above it, since its writer may have meant it as the last word.
+fn overruled(entries: [Entry]) -> List<Text> {
+  var problems = List<Text>(), kinds = Map<(Text, Day), List<Kind>>()
+  for entry in entries {
+    edit above = kinds.get_or_insert((unicode.name_key(entry.student), entry.day), [])
+    if above.first_where(kind => overrules(kind, entry.kind)) is some(winner) {
+      line = "\"{entry.kind.label}: {dates.show(entry.day)}\" for {entry.student}"
+      problems.push("{line} is overruled by \"{winner.label}\" above it, which has the same date")
+    }
+
+    above.push_unique(entry.kind)
+  }
+
+  problems
 }
 
 spec fn is_all_counted(lines: [Line], entries: [Entry]) -> Bool {

@@ -148,6 +148,23 @@ test "nor is it for a meeting that's past the end of its summary" {
   expect summary.problems[0].contains("exactly one Meeting line")
 }
 
+test "a line that loses a tie to one above it is listed" {
+  (above, below) = each(
+    ("meeting", "meeting canceled"),
+    ("eligibility meeting", "meeting canceled"),
+    ("evaluation completed", "consent signed"),
+    ("consent withdrawn", "consent signed"),
+  )
+  first = "Student: AL\n{above}: 11/2/26"
+  second = "Student: Al\n{below}: 11/2/26"
+  expect read_lines([first, second]).problems == [
+    "\"{below}: 2026-11-02\" for Al is overruled by \"{above}\" above it, which has the same date",
+  ]
+  expect read_lines([second, first]).problems.is_empty()
+  expect read_lines([first, second.replace("Al", "Bo")]).problems.is_empty()
+  expect read_lines([first, second.replace("11/2", "11/1")]).problems.is_empty()
+}
+
 test "a summary needs both a student and an event" {
   expect read_lines(["I take back my consent."]).problems == ["it has no typed summary"]
   expect read_lines(["Student: Maya Chen"]).problems == ["it names Maya Chen, but no event"]
