@@ -68,3 +68,16 @@ test "a mail program's own first record is skipped, but no real message is taken
   caseload = gather([record + "\nThis isn't mail.", marked + consent, record + consent])
   expect caseload.event_counts() == [("José Ruiz", 2)] and caseload.doubts.is_empty()
 }
+
+test "a second summary that's taken for a quote isn't lost in silence" {
+  header = "From: Li\nSubject: Consent\n"
+  meeting = "Student: Ben\nMeeting: 3/1/2027\n"
+  (subject, body) = each(
+    ("Two updates", "{meeting}{header}{consent}"),
+    ("Fwd: Two updates", "{header}{meeting}{header}{consent}"),
+    ("Fwd: Consent", "{meeting}> Student: José Ruiz\n> Consent signed: 2026-10-05"),
+  )
+  caseload = gather(["{monday}Subject: {subject}\n\n{body}"])
+  expect caseload.event_counts() == [("Ben", 1)]
+  expect caseload.doubts[..] is [doubt] and doubt.problems[0].contains("Consent signed: 2026-10-05")
+}
