@@ -81,3 +81,38 @@ test "a second summary that's taken for a quote isn't lost in silence" {
   expect caseload.event_counts() == [("Ben", 1)]
   expect caseload.doubts[..] is [doubt] and doubt.problems[0].contains("Consent signed: 2026-10-05")
 }
+
+// The ways in which a summary gets into a message.
+type Setting = typed | below_header | below_attribution | marked | marked_twice
+type Settings = List<Setting> where it.size <= 5
+
+fn Setting.lay_out(self, lines: Str, is_html: Bool) -> Text {
+  match self {
+    :typed => "{lines}\n"
+    :below_header => "From: Li <li@home.example>\nSubject: Consent\n{lines}\n"
+    :below_attribution => "On Monday, Li wrote:\n{lines}\n"
+    :marked if is_html => "<blockquote>{lines}</blockquote>"
+    :marked => "> {lines.replace("\n", "\n> ")}\n"
+    :marked_twice => Setting.marked.lay_out(Setting.marked.lay_out(lines, is_html), is_html)
+  }
+}
+
+test "unless it's in a reply, each summary is counted or listed" (
+  settings: Settings,
+  is_html: Bool,
+) {
+  var body = ""
+  for at, setting in settings {
+    body += setting.lay_out("Student: S{at}\nMeeting: 3/{at + 1}/2027", is_html)
+  }
+
+  if is_html { body = body.replace("\n", "<br>") }
+  subject = each("Updates", "Regarding: updates", "Fwd: Updates", "FW: RE: Hi", "[EXTERNAL] Fw: Hi")
+  format = if is_html { "html" } else { "plain" }
+  caseload = gather(["{monday}Subject: {subject}\nContent-Type: text/{format}\n\n{body}"])
+  problems = caseload.doubts.flat_map(doubt => doubt.problems)
+  for at in 0..settings.size {
+    is_listed = problems.any(problem => problem.contains("Meeting: 3/{at + 1}/2027"))
+    expect caseload.event_counts().has(("S{at}", 1)) != is_listed
+  }
+}
