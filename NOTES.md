@@ -71,6 +71,9 @@
 - What a reply quotes isn't read, and nor is struck-out text or an attached message. A forward (Fw:
   or Fwd:) is read along with the one message that it passes on, unless that's marked as a quote,
   and counts as sent by whoever forwarded it, at that time.
+- In any message but a reply (Re:), an event line that seems to be quoted is listed and not counted.
+  That's one that's marked as a quote, or is below the header of a pasted message or of a second
+  forwarded one. A tag such as [EXTERNAL] may come before Re: or Fwd:.
 - Today, and whether a message was sent after it, go by this computer's time zone.
 - There's no report if the calendar doesn't cover today, has a line that can't be read, or has a
   closure that's wholly outside the dates that it covers.

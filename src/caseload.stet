@@ -98,7 +98,7 @@ fn Caseload.record(edit self, letter: Mail) -> List<Text> {
     @students.get_or_insert(key, Student { name: entry.student }).history.push(event)
   }
 
-  var problems = typed.problems
+  var problems = typed.problems + summary.list_quoted(letter.set_aside)
   if letter.is_damaged { problems.push("it's damaged, so part of it may be missing") }
   problems
 }

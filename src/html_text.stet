@@ -1,9 +1,9 @@
 // Turns the body of an HTML message into lines of text.
 import html
 
-// A blockquote holds an earlier message, and what's struck out was taken back.
+// What's struck out was taken back.
 table is_left_out(tag: Str) -> Bool {
-  "style" or "script" or "title" or "blockquote" or "s" or "strike" or "del" => true
+  "style" or "script" or "title" or "s" or "strike" or "del" => true
   else => false
 }
 
@@ -15,27 +15,29 @@ table separator(tag: Str) -> Str {
   else                                         => ""
 }
 
+// As in plain text, each line of a quote starts with ">".
 pub fn convert(source: Str) -> Text {
-  var text = "", left_out_depth = 0, keeps_line_breaks = false
+  var text = "", left_out_depth = 0, quote_depth = 0, keeps_line_breaks = false
   for token in html.tokenizer(source) {
-    match token {
+    piece: Text = match token {
       :start(tag) => {
-        // As in plain text, this line shows that there was a quote.
-        if tag.name == "blockquote" and left_out_depth == 0 { text.add("\n>") }
+        if tag.name == "blockquote" { quote_depth += 1 }
         if is_left_out(tag.name) { left_out_depth += 1 }
         if tag.name == "pre" { keeps_line_breaks = true }
-        text.add(separator(tag.name))
+        separator(tag.name)
       }
       :end(name) => {
+        if name == "blockquote" and quote_depth > 0 { quote_depth -= 1 }
         if is_left_out(name) and left_out_depth > 0 { left_out_depth -= 1 }
         if name == "pre" { keeps_line_breaks = false }
-        text.add(separator(name))
+        separator(name)
       }
-      :text(words) => if left_out_depth == 0 {
-        text.add(if keeps_line_breaks { words } else { words.replace("\n", " ") })
-      }
-      :comment(_) => {}
+      :text(_) if left_out_depth > 0 => continue
+      :text(words) => if keeps_line_breaks { words } else { words.replace("\n", " ") }
+      :comment(_) => continue
     }
+
+    text.add(if quote_depth > 0 { piece.replace("\n", "\n>") } else { piece })
   }
 
   text

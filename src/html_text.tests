@@ -13,8 +13,9 @@ test "each way to lay out a summary" {
   expect lines_of(source) == ["Student: José Ruiz", "Meeting: 1/20/2027"]
 }
 
-test "quotes are left out, however deep" {
-  expect lines_of("a<blockquote>b<blockquote>c</blockquote>d</blockquote>e") == ["a", ">", "e"]
+test "quotes are marked, however deep" {
+  expect lines_of("a<blockquote>b<blockquote>c</blockquote>d</blockquote>e")
+    == ["a", ">b", ">c", ">d", "e"]
 }
 
 test "each block is a line of its own" {

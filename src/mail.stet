@@ -8,7 +8,14 @@ import ./quoting
 // `day` is the date on the sender's own clock.
 pub data Sent { moment: Moment, day: Day }
 
-pub data Mail { sender: Text, subject: Text, sent: Sent?, text: Text, is_damaged: Bool }
+pub data Mail {
+  sender: Text,
+  subject: Text,
+  sent: Sent?,
+  text: Text,
+  set_aside: List<Text> = [],  // lines that seem to be quoted, but may be news
+  is_damaged: Bool,
+}
 
 // `local` is the zone of a Date header that names none.
 pub fn read(bytes: [u8], local: Zone) -> Mail {
@@ -16,11 +23,13 @@ pub fn read(bytes: [u8], local: Zone) -> Mail {
   parts = message.body_parts("text/plain")
   senders = mime.parse_mailboxes_lossy(message.headers.get("from") else [])
   subject = message.headers.get_text("subject") else ""
+  body = quoting.split(subject, parts.map(plain_text).join("\n"))
   Mail {
     sender: senders.first()?.address else "an unknown sender",
     subject,
     sent: parse_sent(message.headers, local),
-    text: quoting.own_text(subject, parts.map(plain_text).join("\n")),
+    text: body.own,
+    set_aside: body.set_aside,
     is_damaged: not problems.is_empty() or not parts.all(is_decodable),
   }
 }

@@ -7,28 +7,51 @@ const header_reach = 12
 // A quote may name another student, so a line has to stay in its place to end the summary above it.
 const quote_marker = "[quoted text]"
 
-// Returns the text without the earlier messages. A forward keeps the one message that it passes on.
-pub fn own_text(subject: Str, text: Str) -> Text {
-  var lines = List<Str>()
-  for line in text.lines() {
-    if line.trim().starts_with(">") {
-      if lines.last() != quote_marker { lines.push(quote_marker) }
-    } else if not line.is_blank() {
-      lines.push(line)
+// `set_aside` has the lines that aren't counted, but may be news. A reply's quotes aren't there,
+// since they repeat mail that the coordinator already has.
+pub data Body { own: Text, set_aside: List<Text> = [] }
+
+// Parts the text from the earlier messages. A forward keeps the one message that it passes on.
+pub fn split(subject: Str, text: Str) -> Body {
+  purpose = purpose_of(subject)
+  lines = text.lines().filter(line => not line.is_blank())
+  end = earlier_message_start(lines, purpose)
+  var own = List<Str>(), quoted = List<Text>()
+  for at, line in lines {
+    if at >= end or is_marked(line) {
+      if purpose is not :reply { quoted.push(line.trim_chars(ascii_set("> \t"))) }
+      if at < end and own.last() != quote_marker { own.push(quote_marker) }
+    } else {
+      own.push(line)
     }
   }
 
-  var headers_allowed = if is_forward(subject) { 1 } else { 0 }
+  Body { own: own.join("\n"), set_aside: quoted }
+}
+
+type Purpose = reply | forward | new
+
+// A mail server may put a tag such as [EXTERNAL] first.
+fn purpose_of(subject: Str) -> Purpose {
+  match label_of(subject).split(']').last()?.trim() else "" {
+    "re" => :reply
+    "fw" | "fwd" => :forward
+    else => :new
+  }
+}
+
+fn is_marked(line: Str) -> Bool { line.trim().starts_with(">") }
+
+fn earlier_message_start(lines: [Str], purpose: Purpose) -> Size {
+  var headers_allowed = if purpose is :forward { 1 } else { 0 }
   for at in 0..lines.size {
     if not starts_header(lines[at..]) { continue }
-    if headers_allowed == 0 { return lines[..at].join("\n") }
+    if headers_allowed == 0 { return at }
     headers_allowed -= 1
   }
 
-  lines.join("\n")
+  lines.size
 }
-
-fn is_forward(subject: Str) -> Bool { label_of(subject) is "fw" | "fwd" }
 
 // Outlook doesn't mark quoted lines, but puts the earlier message's header above them.
 fn starts_header(lines: [Str]) -> Bool {

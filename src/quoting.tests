@@ -7,23 +7,25 @@ test "a reply loses the message that it answers" {
     (earlier, ""),
     (earlier.replace("From:", "*From:*"), ""),
   )
-  expect own_text(each("Re: Hi", "RE: Fwd: Hi"), "I withdraw.\n\n{quote}") == "I withdraw.{left}"
+  subject = each("Re: Hi", "RE: Fwd: Hi", "[EXTERNAL] Re: Hi")
+  expect split(subject, "I withdraw.\n\n{quote}") == Body { own: "I withdraw.{left}" }
 }
 
 test "an answer below a marked quote is kept" {
-  expect own_text("Re: Hi", "> Student: Al\nStudent: Bo") == "[quoted text]\nStudent: Bo"
+  expect split("Re: Hi", "> Student: Al\nStudent: Bo") == Body { own: "[quoted text]\nStudent: Bo" }
 }
 
-test "a forward keeps one earlier message, and not the ones before that" {
-  expect own_text(each("Fwd: Hi", "FW: Hi"), "FYI\n{earlier}\n{earlier}") == "FYI\n{earlier}"
+test "a forward keeps one earlier message, and sets aside the ones before that" {
+  expect split(each("Fwd: Hi", "FW: Hi", "[EXTERNAL] Fw: Hi"), "FYI\n{earlier}\n{earlier}")
+    == Body { own: "FYI\n{earlier}", set_aside: earlier.lines().map(line => "{line}") }
 }
 
 test "a summary may have a From line of its own" {
   text = "From: Li Chen\nStudent: Al\nConsent signed: 10/5/26"
-  expect own_text("Re: Hi", "{text}\n{earlier}") == text
+  expect split("Re: Hi", "{text}\n{earlier}") == Body { own: text }
 }
 
 test "a long list of recipients doesn't hide an earlier message" {
   wrapped = earlier.replace("To: Li\n", "To: Li\n" + "a@b.example;\n".repeat(9))
-  expect own_text("Re: Hi", "Thanks!\n{wrapped}") == "Thanks!"
+  expect split("Re: Hi", "Thanks!\n{wrapped}") == Body { own: "Thanks!" }
 }

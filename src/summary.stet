@@ -36,6 +36,18 @@ pub fn read(text: Str, sent_on: Day) -> Summary {
   summary
 }
 
+// Returns a problem for each quoted line that reports an event, or seems meant to.
+pub fn list_quoted(lines: [Text]) -> List<Text> {
+  var summary = Summary {}
+  for line in lines.map(typed => typed_line.read(typed)) {
+    if line.label is some(:event(_)) or line.looks_like_event {
+      summary.skip(line, "it seems to be quoted from another message")
+    }
+  }
+
+  summary.problems
+}
+
 // The lines of one message are a tie, which a meeting wins and a consent loses.
 table overrules(above: Kind, below: Kind) -> Bool {
   :meeting or :eligibility_meeting | :meeting_canceled          => true
