@@ -116,3 +116,12 @@ test "unless it's in a reply, each summary is counted or listed" (
     expect caseload.event_counts().has(("S{at}", 1)) != is_listed
   }
 }
+
+test "a parent's answer isn't passed over for a quote that has no marks" {
+  opening = each(
+    "On Monday, October 5, 2026 at 08:05:00 AM CDT, Office <office@school.example> wrote:",
+    "De: Office <office@school.example>\nPara: Li\nAsunto: Consent",
+  )
+  caseload = gather(["{monday}Subject: Re: Consent\n\nI take it back.\n\n{opening}\n{consent}"])
+  expect caseload.event_counts().is_empty() and caseload.doubts.size == 1
+}
