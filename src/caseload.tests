@@ -125,3 +125,24 @@ test "a parent's answer isn't passed over for a quote that has no marks" {
   caseload = gather(["{monday}Subject: Re: Consent\n\nI take it back.\n\n{opening}\n{consent}"])
   expect caseload.event_counts().is_empty() and caseload.doubts.size == 1
 }
+
+const openings: List<Text> = [
+  "On Mon, Oct 5, 2026 at 8:05 AM Office <office@school.example> wrote:",
+  "On Mon, Oct 5, 2026 at 8:05 AM Office <\noffice@school.example> wrote:",
+  "On Mon, Oct 5, 2026 at 8:05 AM Office <office@school.example>\nwrote:",
+  "On 10/5/26 8:05 AM, Office wrote: ",
+  "El lun, 5 oct 2026 a las 8:05, Office (<office@school.example>) escribió:",
+  "-----Original Message-----\nFrom: Office\nTo: Li\nSubject: Consent",
+  "Von: Office <office@school.example>\nAn: Li\nBetreff: Consent",
+]
+
+test "what a reply quotes changes no student's history" (kind: events.Kind, is_marked: Bool) {
+  lines = "Student: José Ruiz\n{kind.label}: 10/5/2026"
+  quote =
+    "{each(openings)}\n\n{if is_marked { Setting.marked.lay_out(lines, false) } else { lines }}"
+  own = each("Thanks!", "Student: Ben\nEmail: Ada <ada@home.example>\nMeeting: 3/1/2027")
+  reply = "{monday}Subject: Re: Consent\n\n{own}\n\n"
+  caseload = gather([reply + quote])
+  expect caseload.students == gather([reply]).students
+  expect caseload.event_counts() == [("Ben", 1)] or (own == "Thanks!" and caseload.doubts.size == 1)
+}
