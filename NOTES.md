@@ -74,6 +74,9 @@
 - In any message but a reply (Re:), an event line that seems to be quoted is listed and not counted.
   That's one that's marked as a quote, or is below the header of a pasted message or of a second
   forwarded one. A tag such as [EXTERNAL] may come before Re: or Fwd:.
+- Unless a marked quote follows, a line that ends in "wrote:" seems to open a quote. In a reply, so
+  does prose or an unknown label with an address in angle brackets. Event lines below either are
+  listed and not counted, even in a reply.
 - Today, and whether a message was sent after it, go by this computer's time zone.
 - There's no report if the calendar doesn't cover today, has a line that can't be read, or has a
   closure that's wholly outside the dates that it covers.

@@ -1,5 +1,6 @@
 // A reply repeats the messages before it. If their summaries were read again, a "Thanks!" could put
 // a canceled meeting back, and a withdrawal in a parent's own words would pass for a consent.
+import ./typed_line
 
 // How many lines after "From:" the "Subject:" of a repeated header may be. Recipients can wrap.
 const header_reach = 12
@@ -7,26 +8,30 @@ const header_reach = 12
 // A quote may name another student, so a line has to stay in its place to end the summary above it.
 const quote_marker = "[quoted text]"
 
-// `set_aside` has the lines that aren't counted, but may be news. A reply's quotes aren't there,
-// since they repeat mail that the coordinator already has.
+// `set_aside` has the lines that aren't counted, but may be news. What a reply surely quotes isn't
+// there, since it repeats mail that the coordinator already has.
 pub data Body { own: Text, set_aside: List<Text> = [] }
 
 // Parts the text from the earlier messages. A forward keeps the one message that it passes on.
 pub fn split(subject: Str, text: Str) -> Body {
   purpose = purpose_of(subject)
   lines = text.lines().filter(line => not line.is_blank())
-  end = earlier_message_start(lines, purpose)
-  var own = List<Str>(), quoted = List<Text>()
+  header_start = earlier_message_start(lines, purpose)
+  own_end = unmarked_quote_start(lines[..header_start], purpose)
+  var own = List<Str>(), set_aside = List<Text>()
   for at, line in lines {
-    if at >= end or is_marked(line) {
-      if purpose is not :reply { quoted.push(line.trim_chars(ascii_set("> \t"))) }
-      if at < end and own.last() != quote_marker { own.push(quote_marker) }
-    } else {
+    is_quoted = at >= header_start or is_marked(line)
+    if at < own_end and not is_quoted {
       own.push(line)
+      continue
     }
+
+    if at < own_end and own.last() != quote_marker { own.push(quote_marker) }
+    if is_quoted and purpose is :reply { continue }
+    set_aside.push(line.trim_chars(ascii_set("> \t")))
   }
 
-  Body { own: own.join("\n"), set_aside: quoted }
+  Body { own: own.join("\n"), set_aside }
 }
 
 type Purpose = reply | forward | new
@@ -51,6 +56,22 @@ fn earlier_message_start(lines: [Str], purpose: Purpose) -> Size {
   }
 
   lines.size
+}
+
+// Some programs only say who wrote the earlier message. The line that does may wrap once.
+fn unmarked_quote_start(lines: [Str], purpose: Purpose) -> Size {
+  for at, line in lines {
+    if is_marked(line) or lines[at + 1..].first_items(2).any(is_marked) { continue }
+    if line.trim().ends_with("wrote:") or purpose is :reply and names_a_sender(line) { return at }
+  }
+
+  lines.size
+}
+
+// In any language, a quote opens with an address in angle brackets. A detail may hold one too.
+fn names_a_sender(line: Str) -> Bool {
+  line.split('<').any(piece => piece.cut('>') is (address, some(_)) and address.has('@'))
+    and typed_line.read(line).may_name_student
 }
 
 // Outlook doesn't mark quoted lines, but puts the earlier message's header above them.

@@ -15,6 +15,23 @@ test "an answer below a marked quote is kept" {
   expect split("Re: Hi", "> Student: Al\nStudent: Bo") == Body { own: "[quoted text]\nStudent: Bo" }
 }
 
+test "so is one below a quote whose opening line wraps" {
+  opening = "On Monday, Office <office@school.example>\nwrote:"
+  expect split("Re: Hi", "{opening}\n> Student: Al\nStudent: Bo")
+    == Body { own: "{opening}\n[quoted text]\nStudent: Bo" }
+}
+
+test "a quote with no marks is set aside, since it may be the sender's own words" {
+  opening = each("Li wrote:", "El lunes, Li <li@home.example> escribió:")
+  expect split("Re: Hi", "Thanks!\n{opening}\nStudent: Al\nGrade: 4\n> Student: Bo")
+    == Body { own: "Thanks!", set_aside: [opening, "Student: Al", "Grade: 4"] }
+}
+
+test "outside a reply, an address opens no quote" {
+  text = "From: Li <li@home.example>\nSubject: Hi\nTo: Jo <jo@school.example>\nStudent: Al"
+  expect split("Fwd: Hi", text) == Body { own: text }
+}
+
 test "a forward keeps one earlier message, and sets aside the ones before that" {
   expect split(each("Fwd: Hi", "FW: Hi", "[EXTERNAL] Fw: Hi"), "FYI\n{earlier}\n{earlier}")
     == Body { own: "FYI\n{earlier}", set_aside: earlier.lines().map(line => "{line}") }
