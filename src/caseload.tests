@@ -146,3 +146,22 @@ test "what a reply quotes changes no student's history" (kind: events.Kind, is_m
   expect caseload.students == gather([reply]).students
   expect caseload.event_counts() == [("Ben", 1)] or (own == "Thanks!" and caseload.doubts.size == 1)
 }
+
+// Most mail programs send both, and the plain text doesn't show what's struck out.
+fn in_both_forms(plain: Str, html: Str) -> Text {
+  header = "{monday}Content-Type: multipart/alternative; boundary=b\n"
+  "{header}\n--b\n\n{plain}\n--b\nContent-Type: text/html\n\n{html}\n--b--\n"
+}
+
+fn in_html(html: Str) -> Text { "{monday}Content-Type: text/html\n\n{html}" }
+
+test "an evaluation that's struck out doesn't count" {
+  top = "Student: Al<br>Meeting: 3/1/2027<br>"
+  done = "Evaluation completed: 10/5/2026"
+  message = each(
+    in_both_forms(top.replace("<br>", "\n") + done, "{top}<strike>{done}</strike>"),
+    in_html("{top}<span style='text-decoration: line-through'>{done}</span>"),
+    in_html("{top}<s>Student: Bo</s><br>{done}"),
+  )
+  expect gather([message]).event_counts() == [("Al", 1)]
+}
