@@ -165,3 +165,37 @@ test "an evaluation that's struck out doesn't count" {
   )
   expect gather([message]).event_counts() == [("Al", 1)]
 }
+
+table Strike | start: Str                                    | end: Str {
+  unstruck   | "<span>"                                      | "</span>"
+  by_tag     | "<del>"                                       | "</del>"
+  by_style   | "<span style='TEXT-DECORATION:line-through'>" | "</span>"
+  by_class   | "<span class='big old'>"                      | "</span>"
+  nested     | "<div style='text-decoration: line-through'><div></div>" | "</div>"
+}
+
+type TypedLine = student(Bool) | event(events.Kind)
+type StruckLines = List<(TypedLine, Strike)> where it.size <= 8
+
+test "a message counts as its unstruck lines do, each for the student above it" (
+  lines: StruckLines,
+) {
+  var plain = "", html = "<style>.old \{ text-decoration: line-through }</style>", meant = ""
+  for (typed, strike) in [(TypedLine.student(true), Strike.unstruck)] + lines {
+    line = match typed {
+      :student(is_first) => "Student: {if is_first { "Al" } else { "Bo" }}"
+      :event(kind) => "{kind.label}: 10/5/2026"
+    }
+
+    plain += "{line}\n"
+    html += "{strike.start}{line}{strike.end}<br>"
+    if strike is :unstruck {
+      meant += "{line}\n"
+    } else if typed is :student(_) {
+      meant += "Another child\n"
+    }
+  }
+
+  expect gather([each(in_html(html), in_both_forms(plain, html))]).students
+    == gather(["{monday}\n{meant}"]).students
+}
