@@ -71,6 +71,8 @@
 - What a reply quotes isn't read, and nor is struck-out text or an attached message. A forward (Fw:
   or Fwd:) is read along with the one message that it passes on, unless that's marked as a quote,
   and counts as sent by whoever forwarded it, at that time.
+- A message's plain version is read, unless its HTML version has struck-out text. A struck line that
+  may name a child still ends the summary above it, and a strike that's never closed is damage.
 - In any message but a reply (Re:), an event line that seems to be quoted is listed and not counted.
   That's one that's marked as a quote, or is below the header of a pasted message or of a second
   forwarded one. A tag such as [EXTERNAL] may come before Re: or Fwd:.

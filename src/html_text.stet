@@ -1,11 +1,11 @@
 // Turns the body of an HTML message into lines of text.
 import html
+import html/appearance { StyleSheet }
+import ./typed_line
 
-// What's struck out was taken back.
-table is_left_out(tag: Str) -> Bool {
-  "style" or "script" or "title" or "s" or "strike" or "del" => true
-  else => false
-}
+// `is_unfinished` means that something that's left out was never closed, and so may have taken more
+// than was meant.
+pub data Converted { text: Text, has_struck_text: Bool = false, is_unfinished: Bool = false }
 
 table separator(tag: Str) -> Str {
   "br" or "p" or "div" or "pre" or "hr" or "blockquote" => "\n"
@@ -15,30 +15,82 @@ table separator(tag: Str) -> Str {
   else                                         => ""
 }
 
-// As in plain text, each line of a quote starts with ">".
-pub fn convert(source: Str) -> Text {
-  var text = "", left_out_depth = 0, quote_depth = 0, keeps_line_breaks = false
+fn is_struck(tag: html.Tag, sheet: StyleSheet) -> Bool {
+  if tag.name is "s" | "strike" | "del" { return true }
+  from_sheet = sheet.style_for(tag.name, tag.get("class") else "")
+  not html.is_void(tag.name)
+    and appearance.read_style(tag.get("style") else "", none, from_sheet).is_struck
+}
+
+// As in plain text, each line of a quote starts with ">". What's struck out was taken back.
+pub fn convert(source: Str) -> Converted {
+  var shown = ""
+  var unstruck = ""
+  var sheet = StyleSheet.new()
+  var quote_depth = 0
+  var keeps_line_breaks = false
+  var unshown: Text? = none  // the open element that holds no text to show
+
+  // the outermost struck element, and how many of its name are open
+  var strike = "", strike_depth = 0
   for token in html.tokenizer(source) {
     piece: Text = match token {
       :start(tag) => {
         if tag.name == "blockquote" { quote_depth += 1 }
-        if is_left_out(tag.name) { left_out_depth += 1 }
         if tag.name == "pre" { keeps_line_breaks = true }
+        if tag.name is "style" | "script" | "title" { unshown = tag.name }
+        if strike_depth == 0 and is_struck(tag, sheet) {
+          (strike, strike_depth) = (tag.name, 1)
+        } else if strike_depth > 0 and tag.name == strike {
+          strike_depth += 1
+        }
+
         separator(tag.name)
       }
       :end(name) => {
         if name == "blockquote" and quote_depth > 0 { quote_depth -= 1 }
-        if is_left_out(name) and left_out_depth > 0 { left_out_depth -= 1 }
         if name == "pre" { keeps_line_breaks = false }
+        if name == unshown { unshown = none }
+        if name == strike and strike_depth > 0 { strike_depth -= 1 }
         separator(name)
       }
-      :text(_) if left_out_depth > 0 => continue
+      :text(css) if unshown is not none => {
+        if unshown == "style" { sheet.add(css) }
+        continue
+      }
       :text(words) => if keeps_line_breaks { words } else { words.replace("\n", " ") }
       :comment(_) => continue
     }
 
-    text.add(if quote_depth > 0 { piece.replace("\n", "\n>") } else { piece })
+    line_break = if quote_depth > 0 { "\n>" } else { "\n" }
+    is_taken_back = strike_depth > 0 and token is :text(_)
+    shown.add(piece.replace("\n", line_break))
+    unstruck.add(
+      if is_taken_back {
+        line_break.repeat(piece.count("\n"))
+      } else {
+        piece.replace("\n", line_break)
+      }
+    )
   }
 
-  text
+  has_struck_text = shown != unstruck
+  Converted {
+    text: if has_struck_text { mark_struck_names(shown, unstruck) } else { unstruck },
+    has_struck_text,
+    is_unfinished: strike_depth > 0 or unshown is not none,
+  }
+}
+
+// A struck line that may name another student still has to end the summary above it. The two texts
+// have the same number of lines.
+fn mark_struck_names(shown: Str, unstruck: Str) -> Text {
+  var lines = unstruck.split('\n').list()
+  for at, typed in shown.split('\n').list() {
+    if typed_line.has_words(lines[at]) or lines[at].starts_with(">") { continue }
+    line = typed_line.read(typed)
+    if line.may_name_student or line.label is some(:student) { lines[at] = "[struck-out text]" }
+  }
+
+  lines.join("\n")
 }

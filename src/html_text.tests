@@ -1,5 +1,5 @@
 fn lines_of(source: Str) -> List<Text> {
-  convert(source).lines().map(line => line.words().list().join(" ")).filter(line => line != "")
+  convert(source).text.lines().map(line => line.words().list().join(" ")).filter(line => line != "")
 }
 
 test "each way to lay out a summary" {
@@ -26,4 +26,11 @@ test "each block is a line of its own" {
 test "what's struck out, or isn't shown, is left out" {
   tag = each("s", "strike", "del", "style", "script", "title")
   expect lines_of("a<{tag}>b</{tag}>c") == ["ac"]
+}
+
+test "what's left out and never closed may have taken too much" {
+  expect convert(
+    "a<{each("s", "style", "li style='text-decoration: line-through'")}>b"
+  ).is_unfinished
+  expect not convert("a<s>b</s><br style='text-decoration: line-through'>c").is_unfinished
 }

@@ -2,7 +2,7 @@
 import zone { Zone }
 import extra/mime
 import ./calendar { Day }
-import ./html_text
+import ./html_text { Converted }
 import ./quoting
 
 // `day` is the date on the sender's own clock.
@@ -20,23 +20,37 @@ pub data Mail {
 // `local` is the zone of a Date header that names none.
 pub fn read(bytes: [u8], local: Zone) -> Mail {
   (message, problems) = mime.parse(bytes, mime.Limits {})
-  parts = message.body_parts("text/plain")
+  parts = text_parts(message)
+  texts = parts.map(text_of)
   senders = mime.parse_mailboxes_lossy(message.headers.get("from") else [])
   subject = message.headers.get_text("subject") else ""
-  body = quoting.split(subject, parts.map(plain_text).join("\n"))
+  body = quoting.split(subject, texts.map(converted => converted.text).join("\n"))
   Mail {
     sender: senders.first()?.address else "an unknown sender",
     subject,
     sent: parse_sent(message.headers, local),
     text: body.own,
     set_aside: body.set_aside,
-    is_damaged: not problems.is_empty() or not parts.all(is_decodable),
+    is_damaged: not problems.is_empty()
+      or not parts.all(is_decodable)
+      or texts.any(converted => converted.is_unfinished),
   }
 }
 
-fn plain_text(part: mime.Part) -> Text {
+// The plain version is preferred, unless it hides that something was struck out.
+fn text_parts(message: mime.Part) -> List<mime.Part> {
+  rich = message.body_parts("text/html")
+  if rich.any(part => text_of(part).has_struck_text) {
+    rich
+  } else {
+    message.body_parts("text/plain")
+  }
+}
+
+fn text_of(part: mime.Part) -> Converted {
   text = part.text_lossy()
-  if part.headers.content_type() == "text/html" { html_text.convert(text) } else { text }
+  if part.headers.content_type() == "text/html" { return html_text.convert(text) }
+  Converted { text }
 }
 
 fn is_decodable(part: mime.Part) -> Bool {

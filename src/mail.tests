@@ -61,3 +61,7 @@ test "text on both sides of a scan is read" {
   message = with_scan.replace("--b--", "--b\nContent-Type: text/plain\n\nMeeting: 3/1/27\n--b--")
   expect read_in_utc(message).text == "Student: José\nMeeting: 3/1/27"
 }
+
+test "a strike that's never closed is damage" {
+  expect read_in_utc("Content-Type: text/html\n\n<s>Meeting: 3/1/27<p>Meeting: 3/8/27").is_damaged
+}

@@ -51,7 +51,7 @@ pub fn read(typed: Str) -> Line {
   Line { text, looks_like_event: looks_like_event(name, after), may_name_student: not names_nobody }
 }
 
-fn has_words(text: Str) -> Bool {
+pub fn has_words(text: Str) -> Bool {
   text.chars.any(char => unicode.is_letter(char) or char.is_digit())
 }
 
