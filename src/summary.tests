@@ -165,6 +165,15 @@ test "a line that loses a tie to one above it is listed" {
   expect read_lines([first, second.replace("11/2", "11/1")]).problems.is_empty()
 }
 
+test "a line with a second date is listed, and counts by its first" {
+  line =
+    each("Meeting: 3/1/2027 (moved to 1/12/2027)", "Meeting: 3/1/2027 at 3 PM and 1/12 at 9 AM")
+  expect read_lines(["Student: Maya Chen", line]) == Summary {
+    entries: [maya(:meeting, "2027-03-01")],
+    problems: ["\"{line}\" has more than one date, and only the first was counted"],
+  }
+}
+
 test "a summary needs both a student and an event" {
   expect read_lines(["I take back my consent."]).problems == ["it has no typed summary"]
   expect read_lines(["Student: Maya Chen"]).problems == ["it names Maya Chen, but no event"]
