@@ -174,6 +174,18 @@ test "a line with a second date is listed, and counts by its first" {
   }
 }
 
+test "an event line is read without a problem only if it has one date" (kind: Kind) {
+  first = each("11/2/2026", "2026-11-02", "November 2, 2026")
+  layout =
+    each("X (now Y)", "X (Monday), now Y", "X at 3 PM and Y", "X at 3 (or Y)", "X or Y", "X Y")
+  (second, is_date) = each(("10/30/2026", true), ("10/30", true), ("Oct 30th", true), ("Li", false))
+  meeting = if kind is :notice_sent { "Meeting: 12/1/2026" } else { "" }
+  line = "{kind.label}: {layout.replace("X", first).replace("Y", second)}"
+  is_remark = layout.has('(') or layout.contains(" at ")
+  expect read_lines(["Student: Al", meeting, line]).problems.is_empty()
+    == (is_remark and not is_date)
+}
+
 test "a summary needs both a student and an event" {
   expect read_lines(["I take back my consent."]).problems == ["it has no typed summary"]
   expect read_lines(["Student: Maya Chen"]).problems == ["it names Maya Chen, but no event"]
