@@ -12,9 +12,14 @@ pub fn parse(typed: Str) -> Day? {
 
 // The same, for a date that may be followed by "at" and a time, a remark in parentheses or a
 // period.
-pub fn parse_with_remark(typed: Str) -> Day? {
-  parse(typed.cut('(').0.cut_text(" at ").0.trim().trim_suffix("."))
+pub fn parse_with_remark(typed: Str) -> Day? { parse(before_remark(typed).trim().trim_suffix(".")) }
+
+// Whether the remark has a date of its own, as in "3/1/2027 (moved to 1/12)".
+pub fn has_date_in_remark(typed: Str) -> Bool {
+  is_mentioned(typed.trim_prefix(before_remark(typed)))
 }
+
+fn before_remark(typed: Str) -> Str { typed.cut('(').0.cut_text(" at ").0 }
 
 // The month comes first, as in the United States.
 fn parse_slashed(text: Str) -> time.Date? {

@@ -157,6 +157,11 @@ fn read_student(lines: [Line], sent_on: Day) -> Summary {
     }
 
     summary.entries.push(Entry { student, kind, day })
+    if dates.has_date_in_remark(line.value) {
+      summary.problems.push(
+        "\"{line.text}\" has more than one date, and only the first was counted"
+      )
+    }
   }
 
   [stop, ..] = lines[end..] else return summary
