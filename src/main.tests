@@ -235,6 +235,17 @@ test "a message with no date is listed without one" with scenarios {
   })
 }
 
+test "a message from a computer whose clock is years ahead is never an all-clear" with scenarios {
+  with_tool(() => {
+    write_mailbox([("5 Oct 2037 09:00", maya_consents)])
+    result = check(each("", "--today 2027-01-07"))
+    expect result.exit_code == 3 and not result.stdout.contains("Left out")
+    expect result.stdout.contains(
+      "on 2037-10-05\n    it wasn't counted, since its Date header is in the future"
+    )
+  })
+}
+
 test "an empty mailbox" with scenarios {
   with_tool(() => {
     write_file("mail", "")
