@@ -18,10 +18,15 @@ pub type Caseload {
   pub readonly doubts: List<Doubt> = [],
   pub readonly later_messages: Int = 0,  // those left out because they were sent after today
   messages: Int = 0,
+  real_today: Day,  // by the clock, whatever day the report is for
   local: Zone,
 }
 
-pub fn Caseload.new(today: Day, take local: Zone) -> Caseload { Caseload { today, local } }
+pub fn Caseload.new(today: Day, real_today: Day, take local: Zone) -> Caseload {
+  Caseload { today, real_today, local }
+}
+
+fn local_day(moment: Moment, local: Zone) -> Day { local.to_local(moment).date.day_number() }
 
 spec fn keeps_every_event(before: Map<Text, Student>, after: Map<Text, Student>) -> Bool {
   every key, student in before {
@@ -40,11 +45,18 @@ pub fn Caseload.add(edit self, take message: mbox.Message) {
     or @doubts.size > old @doubts.size
     or any Caseload.record returned problems { problems.is_empty() }
 
+  // Only a report on an earlier day leaves one out, so today's report counts or lists them all.
+  claim if @later_messages > old @later_messages {
+    last mail.read returned letter
+      and letter.sent is some(sent)
+      and @today < local_day(sent.moment, @local) <= @real_today
+  }
+
   if @messages == 0 and is_folder_data(message, @local) { return }
   @messages += 1
   flags = message.take_flags().standard
   letter = mail.read(message.bytes, @local)
-  if letter.sent is some(sent) and @local.to_local(sent.moment).date.day_number() > @today {
+  if letter.sent is some(sent) and local_day(sent.moment, @local) > @today {
     @later_messages += 1
     return
   }

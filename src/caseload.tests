@@ -3,9 +3,10 @@ import ./samples { on }
 const monday = "Date: Mon, 5 Oct 2026 09:00:00 -0500\n"
 const consent = "\nStudent: José Ruiz\nConsent signed: 2026-10-05\n"
 
-// The coordinator is in Chicago, and it's October 5.
+// The coordinator is in Chicago, and asks on October 7 for a report as of October 5.
 fn gather(messages: [Str]) -> Caseload {
-  var caseload = Caseload.new(on("2026-10-05"), zone.parse_posix("CST6") else panic("a bad zone"))
+  chicago = zone.parse_posix("CST6") else panic("a bad zone")
+  var caseload = Caseload.new(on("2026-10-05"), on("2026-10-07"), chicago)
   for text in messages { caseload.add(mbox.Message { bytes: copy text.bytes }) }
   caseload
 }

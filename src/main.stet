@@ -36,10 +36,12 @@ fn read_calendar(file: cli.File) -> Calendar {
 }
 
 // Only one message is in memory at a time, since scans make a mailbox large.
-fn read_mailbox(path: Path, today: Day, local: Zone) -> Caseload {
+fn read_mailbox(path: Path, today: Day, real_today: Day, local: Zone) -> Caseload {
   claim if succeeds { result.today == today }
 
-  var load = Caseload.new(today, local), input = io.reader(path), messages = mbox.Reader.new()
+  var load = Caseload.new(today, real_today, local)
+  var input = io.reader(path)
+  var messages = mbox.Reader.new()
   messages.max_message_bytes = system.no_limit
   while messages.next(() => input.next()) is some(message) { load.add(message) }
   load
@@ -63,13 +65,14 @@ fn run(options: Options) -> Verdict {
   }
 
   local = zone.local(system.time_zone()) catch e { fail Failure { message: "{e}" } }
-  today = (options.today else local.to_local(Clock.now()).date).day_number()
+  real_today = local.to_local(Clock.now()).date.day_number()
+  today = options.today?.day_number() else real_today
   year = read_calendar(options.calendar)
   if not year.covered.has(today) {
     fail Failure { message: "{options.calendar.text()}: it doesn't cover {dates.show(today)}" }
   }
 
-  load = read_mailbox(options.mailbox.path(), today, local) catch e {
+  load = read_mailbox(options.mailbox.path(), today, real_today, local) catch e {
     fail Failure {
       message: match e {
         io.Error(reason) => reason.unquoted()

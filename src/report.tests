@@ -5,7 +5,7 @@ import ./model { Plan }
 
 test "matches the model, in any order of the mailbox" (plan: Plan) {
   case = plan.case()
-  var load = Caseload.new(case.today, zone.Zone.new_utc())
+  var load = Caseload.new(case.today, case.today, zone.Zone.new_utc())
   for message in case.messages { load.add(mbox.Message { bytes: copy message.bytes }) }
   district = District {
     calendar: calendar_file.parse(case.calendar),
