@@ -66,8 +66,9 @@
   with no colon. If it's just such a short label and a date, it doesn't end the summary.
 - These lines are listed and not counted, while the rest of their message counts: one that says that
   something was done after the message's own date, and a notice dated after its meeting.
-- A draft, a deleted message and one with no readable Date header are listed and not counted. A
-  damaged message is listed, and counted as far as it can be read.
+- A draft, a deleted message and one with no readable Date header are listed and not counted. So is
+  one that's dated after both the report's day and the real one. A damaged message is listed, and
+  counted as far as it can be read.
 - A mail program's own "FOLDER INTERNAL DATA" record at the start of the mailbox is skipped.
 - What a reply quotes isn't read, and nor is struck-out text or an attached message. A forward (Fw:
   or Fwd:) is read along with the one message that it passes on, unless that's marked as a quote,

@@ -56,7 +56,8 @@ pub fn Caseload.add(edit self, take message: mbox.Message) {
   @messages += 1
   flags = message.take_flags().standard
   letter = mail.read(message.bytes, @local)
-  if letter.sent is some(sent) and local_day(sent.moment, @local) > @today {
+  day = letter.sent.map(sent => local_day(sent.moment, @local)) else @today
+  if @today < day <= @real_today {
     @later_messages += 1
     return
   }
@@ -65,6 +66,8 @@ pub fn Caseload.add(edit self, take message: mbox.Message) {
   // flags.
   problems: List<Text> = if flags.has(:draft) or flags.has(:deleted) {
     ["it wasn't counted, since it's marked as a draft or as deleted"]
+  } else if day > @today {
+    ["it wasn't counted, since its Date header is in the future"]
   } else {
     @record(letter)
   }

@@ -28,7 +28,7 @@ test "a name's case and the way its accents are typed don't make another student
 test "mail from after today is left out, by the coordinator's clock" {
   caseload = gather([
     "Date: Tue, 6 Oct 2026 05:59:00 +0000\n" + consent,
-    "Date: Tue, 6 Oct 2026 06:00:00 +0000\n" + consent,
+    "Date: {each("Tue, 6 Oct 2026 06:00", "Thu, 8 Oct 2026 05:59")}:00 +0000\n" + consent,
   ])
   expect caseload.event_counts() == [("José Ruiz", 1)] and caseload.later_messages == 1
 }
@@ -37,6 +37,7 @@ test "a message that isn't counted is listed" {
   (message, problem) = each(
     (monday + "\nThanks!", "no typed summary"),
     ("Subject: Consent\n" + consent, "Date header"),
+    ("Date: Thu, 8 Oct 2026 06:00:00 +0000\n" + consent, "in the future"),
     (monday + "X-Status: T\n" + consent, "draft"),
     (monday + "X-Mozilla-Status: 0009\n" + consent, "deleted"),
   )
