@@ -207,6 +207,19 @@ test "a meeting that's moved to another hour still needs its notice" with scenar
   })
 }
 
+test "a withdrawal counts though a mail program curled the apostrophe in its name" with scenarios {
+  with_tool(() => {
+    write_mailbox([
+      ("5 Oct 2026 09:00", "Student: Maya O'Neil\nConsent signed: 10/5/2026"),
+      ("9 Nov 2026 09:00", "Student: Maya O’Neil\nConsent withdrawn: 11/9/2026"),
+    ])
+    result = check("--today 2027-01-07")
+    expect result.exit_code == 0
+    expect model.table_rows(result.stdout)
+      == ["Maya O'Neil nothing due (last heard: consent withdrawn) a@b.example"]
+  })
+}
+
 test "by default, SOON is within 10 school days" with scenarios {
   with_tool(() => {
     write_message("", "Student: Al\nMeeting: 11/3/26\nStudent: Bo\nMeeting: 11/4/26")
