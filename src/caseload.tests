@@ -25,6 +25,21 @@ test "a name's case and the way its accents are typed don't make another student
   expect caseload.doubts.is_empty()
 }
 
+test "nor does anything that a mail program swaps in as the name is typed" {
+  apostrophe = each("'", "\u{2018}", "\u{2019}", "\u{2bc}")
+  hyphen = each("-", "\u{2010}", "\u{2011}", "\u{2013}")
+  space = each(" ", "  ", "\u{a0}", " \u{200b}")
+  names: List<Text> = [
+    "Jo-Ann D'Arcy",
+    "Jo{hyphen}Ann{space}D{apostrophe}Arcy",
+    "Jo-Ann Darcy",
+    "JoAnn D'Arcy",
+  ]
+  messages = names.map(name => monday + consent.replace("José Ruiz", name))
+  expect gather([messages[0], messages[1], messages[2], messages[3]]).event_counts()
+    == [("Jo-Ann D'Arcy", 2), ("Jo-Ann Darcy", 1), ("JoAnn D'Arcy", 1)]
+}
+
 test "mail from after today is left out, by the coordinator's clock" {
   caseload = gather([
     "Date: Tue, 6 Oct 2026 05:59:00 +0000\n" + consent,
