@@ -46,7 +46,8 @@
   meeting, or a consent below a withdrawal or an evaluation of the same date.
 - A meeting that has passed with no notice stays overdue until a notice or a cancellation is mailed.
 - If two obligations are due on the same day, the evaluation is the one that's shown.
-- Names match whatever their case and spacing. Any other difference makes another student.
+- Names match whatever their case, their spacing and the style of their apostrophes and hyphens. Any
+  other difference makes another student.
 - `Student name`, `Consent revoked`, `Meeting date`, `Meeting scheduled`, `IEP meeting` and
   `Meeting cancelled` are labels too. A date may be followed by "at" and a time, or by a remark in
   parentheses, and the year in 10/5/26 is 2026. If a second date follows there, the line counts by

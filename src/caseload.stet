@@ -1,5 +1,4 @@
 // Gathers each student's history from the messages of a mailbox.
-import unicode
 import zone { Zone }
 import extra/mbox
 import ./calendar { Day }
@@ -101,7 +100,7 @@ fn Caseload.record(edit self, letter: Mail) -> List<Text> {
   sent = letter.sent else return ["it wasn't counted, since its Date header can't be read"]
   typed = summary.read(letter.text, sent.day)
   for entry in typed.entries {
-    key = unicode.name_key(entry.student)
+    key = entry.student_key()
     event = Event {
       kind: entry.kind,
       day: entry.day,

@@ -10,6 +10,20 @@ import ./typed_line { Label, Line }
 
 pub data Entry { student: Text, kind: Kind, day: Day }
 
+// Entries with one key are about one student. Mail programs restyle punctuation as it's typed.
+pub fn Entry.student_key(self) -> Text {
+  var plain = ""
+  for char in @student.chars {
+    plain.push_char(match char {
+      '\u{2018}' | '\u{2019}' | '\u{2bc}' => '\''
+      '\u{2010}' | '\u{2011}' | '\u{2013}' => '-'
+      else => char
+    })
+  }
+
+  unicode.name_key(plain)
+}
+
 // Each problem is a sentence for the coordinator, about something that wasn't counted.
 pub data Summary { entries: List<Entry> = [], problems: List<Text> = [] }
 
@@ -59,7 +73,7 @@ table overrules(above: Kind, below: Kind) -> Bool {
 fn overruled(entries: [Entry]) -> List<Text> {
   var problems = List<Text>(), kinds = Map<(Text, Day), List<Kind>>()
   for entry in entries {
-    edit above = kinds.get_or_insert((unicode.name_key(entry.student), entry.day), [])
+    edit above = kinds.get_or_insert((entry.student_key(), entry.day), [])
     if above.first_where(kind => overrules(kind, entry.kind)) is some(winner) {
       line = "\"{entry.kind.label}: {dates.show(entry.day)}\" for {entry.student}"
       problems.push("{line} is overruled by \"{winner.label}\" above it, which has the same date")
