@@ -259,6 +259,15 @@ test "a message from a computer whose clock is years ahead is never an all-clear
   })
 }
 
+test "a long line isn't printed again for each line below it" with scenarios {
+  with_tool(() => {
+    body = "Student: Al\n{"x".repeat(2000)}\n{"Meeting: 3/1/27\n".repeat(200)}"
+    write_message("", body)
+    size = check("--today 2027-01-07").stdout.size
+    expect size < 20 * body.size
+  })
+}
+
 test "an empty mailbox" with scenarios {
   with_tool(() => {
     write_file("mail", "")
