@@ -2,6 +2,7 @@ import zone
 import extra/mbox
 import ./calendar_file
 import ./model { Plan }
+import ./samples
 
 test "matches the model, in any order of the mailbox" (plan: Plan) {
   case = plan.case()
@@ -21,4 +22,26 @@ test "matches the model, in any order of the mailbox" (plan: Plan) {
   }
 
   expect model.outcome(report.text, exit_code) == case.expected
+}
+
+const long_places: List<Text> = [
+  "From: LONG@b.example\n\n",
+  "Subject: LONG\n\n",
+  "\nStudent: LONG\nMeeting: 3/1/27\n",
+  "\nStudent: Al\nMeeting: 3/1/27\nStudent ID: LONG\n",
+  "\nStudent: Al\nMeeting: 3/1/27 (LONG)\nMeeting: LONG\n",
+  "\nStudent: Al\nLONG\n",
+]
+
+test "however many lines follow a long text, the report has it only a few times" {
+  start = each(long_places).replace("LONG", "é".repeat(5000))
+  lines =
+    each("Meeting: 3/1/27\n", "Student: N\nMeeting: 3/1/27\n", "Student: N\nMeeting: 9/1/27\n")
+  body = List.filled_by(100, n => lines.replace("N", "{n}")).join("")
+  today = samples.on("2027-01-07")
+  var load = Caseload.new(today, today, zone.Zone.new_utc())
+  load.add(mbox.Message { bytes: concat(["Date: 5 Oct 2026 09:00 -0500\n", start, body]) })
+  district = District { calendar: samples.school_year(), evaluation_days: 45, notice_days: 10 }
+  size = write(district, load, 10).text.size
+  expect size < 8 * start.size
 }
