@@ -85,3 +85,4 @@
 - Today, and whether a message was sent after it, go by this computer's time zone.
 - There's no report if the calendar doesn't cover today, has a line that can't be read, or has a
   closure that's wholly outside the dates that it covers.
+- A name, a sender or the line that ended a summary is shown only up to 254 bytes.

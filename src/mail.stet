@@ -2,6 +2,7 @@
 import zone { Zone }
 import extra/mime
 import ./calendar { Day }
+import ./excerpt
 import ./html_text { Converted }
 import ./quoting
 
@@ -26,7 +27,7 @@ pub fn read(bytes: [u8], local: Zone) -> Mail {
   subject = message.headers.get_text("subject") else ""
   body = quoting.split(subject, texts.map(converted => converted.text).join("\n"))
   Mail {
-    sender: senders.first()?.address else "an unknown sender",
+    sender: excerpt.of(senders.first()?.address else "an unknown sender"),
     subject,
     sent: parse_sent(message.headers, local),
     text: body.own,

@@ -4,6 +4,7 @@ import unicode
 import ./caseload { Caseload, Doubt }
 import ./dates
 import ./events { Event }
+import ./excerpt
 import ./findings { Findings, Row, Verdict }
 import ./timeline { District, Status }
 
@@ -53,7 +54,7 @@ fn describe_obligation(cause: Event) -> Text {
 fn format_rows(rows: [Row]) -> Text {
   if rows.is_empty() { return "No students were found.\n" }
   var cells: List<List<Text>> = [["Student", "Status", "Due", "Obligation", "Reported by"]]
-  for row in rows { cells.push(format_row(row)) }
+  for row in rows { cells.push(format_row(row).map(cell => excerpt.of(cell))) }
   unicode.format_table(cells, [])
 }
 

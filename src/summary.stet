@@ -6,6 +6,7 @@ import unicode
 import ./calendar { Day }
 import ./dates
 import ./events { Kind }
+import ./excerpt
 import ./typed_line { Label, Line }
 
 pub data Entry { student: Text, kind: Kind, day: Day }
@@ -181,7 +182,8 @@ fn read_student(lines: [Line], sent_on: Day) -> Summary {
   [stop, ..] = lines[end..] else return summary
   advice = "so repeat the Student line above it"
   summary.skip_all([stop], "{student} already has such a line, {advice}")
-  summary.skip_all(lines[end + 1..], "\"{stop.text}\" may be about another student, {advice}")
+  reason = "\"{excerpt.of(stop.text)}\" may be about another student, {advice}"
+  summary.skip_all(lines[end + 1..], reason)
   summary
 }
 
