@@ -91,12 +91,12 @@ spec fn is_all_counted(lines: [Line], entries: [Entry]) -> Bool {
     and every line in lines { not line.looks_like_event }
 }
 
-// Whether the entry has the name on line `top`, and its own line is below that with no other name
-// possible between.
+// Whether the entry has the name on line `top`, with any ID, and its own line is below that with no
+// other name possible between.
 spec fn is_reported_below(lines: [Line], top: Int, entry: Entry) -> Bool {
   0 <= top < lines.size
     and lines[top].label is some(:student)
-    and entry.student.starts_with(lines[top].value)
+    and (entry.student == lines[top].value or entry.student.starts_with("{lines[top].value} ("))
     and any at in top + 1..lines.size {
       lines[at].label == Label.event(entry.kind) and every between in top + 1..at {
         not lines[between].may_name_student and lines[between].label is not some(:student)
