@@ -24,15 +24,10 @@ fn is_struck(tag: html.Tag, sheet: StyleSheet) -> Bool {
 
 // As in plain text, each line of a quote starts with ">". What's struck out was taken back.
 pub fn convert(source: Str) -> Converted {
-  var shown = ""
-  var unstruck = ""
+  var shown = "", unstruck = "", quote_depth = 0, keeps_line_breaks = false
   var sheet = StyleSheet.new()
-  var quote_depth = 0
-  var keeps_line_breaks = false
-  var unshown: Text? = none  // the open element that holds no text to show
-
-  // the outermost struck element, and how many of its name are open
-  var strike = "", strike_depth = 0
+  var unshown: Text? = none          // the open style, script or title
+  var strike = "", strike_depth = 0  // the outermost struck tag, and how many such tags are open
   for token in html.tokenizer(source) {
     piece: Text = match token {
       :start(tag) => {
@@ -63,15 +58,10 @@ pub fn convert(source: Str) -> Converted {
     }
 
     line_break = if quote_depth > 0 { "\n>" } else { "\n" }
+    lines = piece.replace("\n", line_break)
     is_taken_back = strike_depth > 0 and token is :text(_)
-    shown.add(piece.replace("\n", line_break))
-    unstruck.add(
-      if is_taken_back {
-        line_break.repeat(piece.count("\n"))
-      } else {
-        piece.replace("\n", line_break)
-      }
-    )
+    shown.add(lines)
+    unstruck.add(if is_taken_back { line_break.repeat(piece.count("\n")) } else { lines })
   }
 
   has_struck_text = shown != unstruck

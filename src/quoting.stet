@@ -12,7 +12,8 @@ const quote_marker = "[quoted text]"
 // there, since it repeats mail that the coordinator already has.
 pub data Body { own: Text, set_aside: List<Text> = [] }
 
-// Parts the text from the earlier messages. A forward keeps the one message that it passes on.
+// Separates the sender's text from the earlier messages. A forward keeps the one message that it
+// passes on.
 pub fn split(subject: Str, text: Str) -> Body {
   purpose = purpose_of(subject)
   lines = text.lines().filter(line => not line.is_blank())
