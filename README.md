@@ -70,6 +70,7 @@ yourself a summary, and leave the faulty message out of the next export.
 - An evaluation stays owed until a completion or a withdrawal follows its consent, and no longer. A
   notice stays owed until it's sent, its meeting is canceled or, for an eligibility meeting, consent
   is withdrawn and not renewed in time.
+- Only a later message cancels a meeting, so one that's canceled and announced together stays on.
 - A consent, a withdrawal or an evaluation that's mailed again after its own day changes no
   deadline. Nor does announcing again an eligibility meeting that was never canceled, or the order
   of a student's events.
@@ -84,19 +85,26 @@ yourself a summary, and leave the faulty message out of the next export.
 These proofs stop at the rows: turning them into text is only tested. They also don't show that the
 tool always finishes without a crash.
 
-**Proved about reading,** once a message has been decoded and each line has been recognized:
+**Proved about reading,** once a message has been decoded, its quotes and struck text have been taken
+out, and each line has been recognized:
 - A line counts only for the student named above it, and never past a line that was recognized as
   one that may name another.
 - If a message is read with no problem, it has as many events as event lines, at least one, and no
   line that was recognized as a mistyped event.
-- Every message is read with no problem, listed, or left out as later than today, apart from a mail
-  program's own first record. None erases an event that an earlier one reported.
+- Every message is read with no problem, listed, or left out, apart from a mail program's own first
+  record. It's only left out if it was sent after the report's day, and isn't dated in the future.
+- No message erases an event that an earlier one reported.
 
-**Only tested:** reading the command line, the calendar, the mail and its dates; recognizing each
-line; filing each event under its student; the order of names within a date; and the report's
-wording. The whole command is compared with a separate model on generated calendars, options and
-shuffled mail, which includes late and repeated forms. It's also run on 60,000 messages. All of the
-test mail is made up.
+**Only tested:** reading the command line, the calendar, the clock, the mail and its dates; finding
+quotes and struck text; recognizing each line; giving each event its date and filing it under its
+student; the order of names within a date; and the report's wording. The whole command is compared
+with a separate model on generated calendars, options and shuffled mail, which includes late and
+repeated forms. It's also run on 60,000 messages. All of the test mail is made up.
 
-**What it can't notice:** news that's told only in prose beside a summary that counts, and a line
-about another child when no line above it brings that child up.
+**What it can't notice:**
+- Beside a summary that counts, news that's only in prose, a remark, an attachment or a reply's quote.
+- A line about another child, when no line above it brings that child up.
+- A reply's quote that has no `>` marks, English header, "wrote:" or `<address>` to show where it
+  starts. Its summary counts as the reply's own.
+- A message that's run into the end of a reply, as when two exports are joined and the first was cut
+  short.
