@@ -237,15 +237,7 @@ pub proof fn announced_meeting_needs_notice(history: [Event], meeting: Event) {
     })
   })
 
-  prove standing.has(meeting)
-  if standing.min_by(other => other.sent) is some(first) {
-    prove every other in history {
-      if other.sent < first.sent { not standing.has(other) }
-    }
-
-    prove news.has(first)
-    prove is_unmet(first, news)
-  }
+  if standing.min_by(other => other.sent) is some(first) { prove is_unmet(first, news) }
 }
 
 // Two histories that have the same events, in any order, have the same deadlines.
