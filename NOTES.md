@@ -1,44 +1,5 @@
 # Notes
 
-## Open questions for the owner
-- **How many school days does the law allow?** The spec gives no numbers, and states differ. The
-  defaults are 45 for an evaluation and 10 for a meeting notice. Options change them, and every
-  report says which it used.
-- **What does a typed summary look like?** The spec doesn't say. The tool reads labeled lines, such
-  as `Consent signed: 2026-10-05`, and doesn't guess at prose. Other mail is listed to be checked
-  by hand.
-- **Which deadlines depend on a consent?** Taken to be the evaluation, and the notice of an
-  eligibility meeting. Any other meeting, such as an annual review, still needs its notice after a
-  withdrawal.
-- **Can a student have two consents open at once, for different evaluations?** Taken to be no. One
-  completed evaluation meets every consent signed by then, and one withdrawal drops them all. So a
-  finished speech evaluation hides an overdue one for another service, even if `Evaluation type`
-  lines tell them apart. The alternative is to match consents and evaluations by that line.
-- **Does a meeting that's canceled and later put back need a new notice?** Taken to be no: any notice
-  for that date meets it, though the parents last heard that it was off. The alternative is to
-  count only a notice that's mailed after the cancellation.
-- **Is a forwarded cancellation news?** Taken to be yes. So forwarding an old one cancels, with no
-  warning, a meeting that was put back. The alternative is to list each second cancellation of a date.
-- **Is every message that a reply quotes also in the export?** Taken to be yes, and the same for an
-  attached message. If it isn't, its summary is missed with no warning whenever the outer message
-  has a summary of its own. The alternative is to list each such event that no other mail reports.
-- **Can a remark or a detail change what a line means?** Taken to be no. `Evaluation completed: DATE
-  (speech only)` meets the evaluation, and a `Meeting` with `Meeting type: Eligibility` still needs
-  its notice after a withdrawal. The alternative is to list each line with an unknown remark.
-- **Is an obligation that was met late still to be reported?** Taken to be no, since it isn't unmet.
-  That includes a notice that went out too close to its meeting.
-- **May prose or an unknown label stand inside a summary?** Taken to be no, since the tool can't
-  tell `Child: Ben` or "Now for Ben." from a harmless line. What's below one is listed and not
-  counted. If real mail often has another harmless label, add it to the details below.
-- **If a consent and its withdrawal have the same date, which came first?** The summaries give no
-  time, so the order of the mail decides. A consent whose scan is first mailed after the withdrawal
-  stays owed. A second consent of that date is taken for a copy unless it's mailed on that day, by
-  the sender's clock, and so is dropped with no warning. The alternative is to list all such mail.
-- **Should a withdrawal or an evaluation with no consent on file be listed?** Taken to be no, since
-  the consent may be older than the export. So one for "Chen, Maya" only gets a "nothing due" row of
-  its own, and Maya Chen stays overdue.
-- **Who may withdraw a consent?** Any sender is believed, since the tool has no list of parents.
-
 ## What must always hold
 1. A deadline N school days after a date is itself a school day, and exactly N school days fall
    after that date, up to and including the deadline. A notice's deadline is the same, backward.
@@ -48,8 +9,13 @@
 5. A deadline never disappears unless a message about that student met it or called it off.
 6. If the tool can't read a message or count a deadline, it tells me so.
 7. The order of the messages in my export doesn't change any deadline.
+8. A completion or a withdrawal of one type never ends a consent of another type.
+9. Once all of a student's consents are withdrawn, no deadline that depended on them shows as overdue.
+10. No `--detail` makes the tool pass over a line that it would otherwise count.
 
 ## Other rules
+- Only an evaluation and the notice of an eligibility meeting depend on a consent. Any other meeting,
+  such as an annual review, still needs its notice after a withdrawal.
 - The dates in the summaries decide whether a withdrawal or an evaluation came after a consent.
   Within one day, the later message decides, and in a tie the withdrawal or the evaluation does.
 - Mailing an old form again changes nothing: a consent, a withdrawal or an evaluation that was

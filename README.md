@@ -61,6 +61,20 @@ A date is written as 2026-10-05, 10/5/2026 (month first) or October 5, 2026. A m
 summary, or with a line that can't be counted, is listed under the table. To correct the record, mail
 yourself a summary, and leave the faulty message out of the next export.
 
+## Limits to know
+The tool gives no warning of these.
+- Any sender is believed, even about a withdrawal.
+- What was met late isn't reported, not even a notice that went out too close to its meeting.
+- Any notice for a date meets a meeting on that date, even one that was canceled and put back since.
+- A forward counts as news, so forwarding an old cancellation cancels a meeting that was put back.
+- Export every message. A summary that's only in a reply's quote or an attached message is missed if
+  the outer message has a summary of its own.
+- If a consent and its withdrawal have the same date, the later message wins. So a consent whose scan
+  is first mailed after the withdrawal stays owed. A second consent of that date is taken for a copy,
+  and dropped, unless it's mailed on that day by the sender's clock.
+- A withdrawal or a completion needs no consent on file, which may be older than the export. So one
+  under a misspelled name gets a "nothing due" row of its own, and the real student stays overdue.
+
 ## How far to trust it
 **Proved,** for any calendar and any events, once they've been read:
 - A deadline N school days after a date is a school day, and exactly N school days fall after that
