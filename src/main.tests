@@ -1,6 +1,6 @@
 // These tests run the real main on a simulated machine.
 import server/scenarios { CommandResult, run_command, start_command, write_file }
-import ./model { Plan }
+import ./model { Outcome, Plan }
 import ./notebook
 
 const example_mail: [u8] = embed "../examples/notices.mbox"
@@ -217,6 +217,93 @@ test "a withdrawal counts though a mail program curled the apostrophe in its nam
     expect result.exit_code == 0
     expect model.table_rows(result.stdout)
       == ["Maya O'Neil nothing due (last heard: consent withdrawn) a@b.example"]
+  })
+}
+
+// The report of January 7, 2027 on these messages.
+fn outcome_of(messages: [(Str, Str)]) -> Outcome {
+  write_mailbox(messages)
+  result = check("--today 2027-01-07")
+  model.outcome(result.stdout, result.exit_code)
+}
+
+fn typed_form(student: Str, evaluation_type: Str, line: Str) -> Text {
+  "Student: {student}\nEvaluation type: {evaluation_type}\n{line}\n\n"
+}
+
+test "ending one evaluation doesn't hide another" with scenarios {
+  with_tool(() => {
+    ending = each("Evaluation completed", "Consent withdrawn")
+    expect outcome_of([
+      (
+        "5 Oct 2026 09:00",
+        typed_form("Maya Chen", "Psychoeducational", "Consent signed: 10/5/2026"),
+      ),
+      (
+        "12 Oct 2026 09:00",
+        "Student: Maya Chen\nConsent signed: 10/12/2026\nEvaluation type: Speech",
+      ),
+      ("9 Nov 2026 09:00", typed_form("Maya Chen", "speech", "{ending}: 11/9/2026")),
+    ])
+      == Outcome {
+        rows: [
+          "Maya Chen OVERDUE by 9 school days 2026-12-11 evaluation (Psychoeducational), for consent of 2026-10-05 a@b.example",
+        ],
+        listed: 0,
+        exit_code: 1,
+      }
+  })
+}
+
+fn typed_forms(students: [Str], evaluation_type: Str, line: Str) -> Text {
+  students.map(student => typed_form(student, evaluation_type, line)).join("")
+}
+
+test "an eligibility meeting keeps its notice until each type is withdrawn" with scenarios {
+  with_tool(() => {
+    both: List<Str> = ["Maya Chen", "Ben Okafor"]
+    meeting = "Eligibility meeting: 1/26/2027"
+    expect outcome_of([
+      ("2 Nov 2026 09:00", typed_forms(both, "Speech", "Consent signed: 11/2/2026")),
+      ("9 Nov 2026 09:00", typed_forms(both, "OT", "Consent signed: 11/9/2026")),
+      ("16 Nov 2026 09:00", "Student: Maya Chen\n{meeting}\nStudent: Ben Okafor\n{meeting}"),
+      ("1 Dec 2026 09:00", typed_forms(both, "OT", "Consent withdrawn: 12/1/2026")),
+      ("8 Dec 2026 09:00", typed_form("Ben Okafor", "Speech", "Consent withdrawn: 12/8/2026")),
+    ])
+      == Outcome {
+        rows: [
+          "Maya Chen SOON, in 2 school days 2027-01-11 notice of eligibility meeting on 2027-01-26 a@b.example",
+          "Ben Okafor nothing due (last heard: consent withdrawn) a@b.example",
+        ],
+        listed: 0,
+        exit_code: 0,
+      }
+  })
+}
+
+test "a consent of another type is no copy, and a form with no type goes with any" with scenarios {
+  with_tool(() => {
+    three: List<Str> = ["Maya Chen", "Ben Okafor", "Ana Ruiz"]
+    signed = "Consent signed: 10/12/2026"
+    done = "Evaluation completed: 11/9/2026"
+    expect outcome_of([
+      ("13 Oct 2026 09:00", typed_forms(three, "Speech", signed) + "Student: Sam Patel\n{signed}"),
+      ("14 Oct 2026 09:00", typed_forms(three, "OT", signed)),
+      (
+        "9 Nov 2026 09:00",
+        typed_forms(["Maya Chen", "Sam Patel"], "Speech", done) + "Student: Ben Okafor\n{done}",
+      ),
+    ])
+      == Outcome {
+        rows: [
+          "Ana Ruiz OVERDUE by 4 school days 2026-12-18 evaluation (OT), for consent of 2026-10-12 a@b.example",
+          "Maya Chen OVERDUE by 4 school days 2026-12-18 evaluation (OT), for consent of 2026-10-12 a@b.example",
+          "Ben Okafor nothing due (last heard: evaluation completed) a@b.example",
+          "Sam Patel nothing due (last heard: evaluation completed) a@b.example",
+        ],
+        listed: 0,
+        exit_code: 1,
+      }
   })
 }
 
