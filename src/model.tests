@@ -84,7 +84,7 @@ fn Plan.year(self, today: Int) -> Year {
 }
 
 fn Plan.deadline(self, duty: Duty, day: Int, year: Year) -> Int? {
-  if duty is :evaluation {
+  if duty is :evaluation(_) {
     if day + 1 < year.first { return none }
     year.open.filter(open => open > day).get(@evaluation_days - 1)
   } else {
@@ -104,11 +104,11 @@ const nothing_due = 3
 fn Plan.rows_for(self, child: Child, book: Notebook, year: Year, today: Int) -> List<Row> {
   var rows = List<Row>(), dated = List<(Int, Int, Int, Text)>()
   for (duty, day) in book.owed() {
-    what = "{duty.wording} {iso(day)}"
+    what = "{duty.wording()} {iso(day)}"
     if @deadline(duty, day, year) is some(due) {
-      dated.push((due, Int(duty), day, what))
+      dated.push((due, duty.rank(), day, what))
     } else {
-      rows.push((undated, 0, child.name, (day, Int(duty)), "NO DATE {what}"))
+      rows.push((undated, 0, child.name, (day, duty.rank()), "NO DATE {what}"))
     }
   }
 

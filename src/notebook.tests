@@ -4,6 +4,17 @@ import time
 
 pub type Form = signed | withdrawn | evaluated
 
+// A form's evaluation type, in the report's order. Only consents spell it as the report does.
+pub table Service | name_in_row: Str | on_consent: Str | on_others: Str {
+  untyped         | ""               | ""              | ""
+  motor           | " (fine motor)"  | "fine motor"    | "FINE  Motor"
+  speech          | " (Speech-Lang)" | "Speech-Lang"   | "speech\u{2011}lang"
+}
+
+fn Service.goes_with(self, other: Service) -> Bool {
+  self == other or self is :untyped or other is :untyped
+}
+
 // Meetings fall on a few days, so that messages often name the same one.
 pub type Slot = Int where 0 <= it <= 3
 
@@ -11,7 +22,7 @@ pub type Slot = Int where 0 <= it <= 3
 pub type Delay = Int where 0 <= it <= 3
 
 pub type Action =
-  | mail(Form, Delay)
+  | mail(Form, Service, Delay)
   | mail_again(Slot)  // one of the student's earlier forms
   | schedule(Slot)
   | schedule_eligibility(Slot)
@@ -25,14 +36,14 @@ pub const first_day = 20_759
 
 fn meeting_day(slot: Slot) -> Int { first_day + 4 + 21 * slot }
 
-// A form's date, and then its place in the notebook.
-type Stamp = (Int, Int)
+data Filed { form: Form, service: Service, day: Int }
 
-data Eligibility { day: Int, withdrawal: Stamp? = none }
+// `forms_before` is how many forms were in the notebook when the meeting was announced.
+data Eligibility { day: Int, forms_before: Int }
 
 pub type Notebook {
-  forms: List<(Form, Int)> = [],
-  consents: List<Int> = [],  // those that still await an evaluation
+  forms: List<Filed> = [],
+  consents: List<Filed> = [],  // those that still await an evaluation
   reviews: List<Int> = [],
   eligibility: List<Eligibility> = [],
   notified: List<Int> = [],
@@ -44,15 +55,15 @@ pub fn Notebook.new() -> Notebook { Notebook {} }
 // Notes what was mailed on `today`, and returns the lines of its summary.
 pub fn Notebook.note(edit self, action: Action, today: Int) -> Text {
   match action {
-    :mail(form, delay) => @note_form(form, today - delay, today)
+    :mail(form, service, delay) => @note_form(Filed { form, service, day: today - delay }, today)
     :mail_again(slot) => {
-      (form, day) = if @forms.is_empty() {
-        (Form.signed, today)
+      filed = if @forms.is_empty() {
+        Filed { form: :signed, service: :untyped, day: today }
       } else {
         @forms[slot % @forms.size]
       }
 
-      @note_form(form, day, today)
+      @note_form(filed, today)
     }
     :schedule(slot) => {
       @reviews.push(meeting_day(slot))
@@ -64,7 +75,7 @@ pub fn Notebook.note(edit self, action: Action, today: Int) -> Text {
         return "Eligibility meeting: {iso(day)}"
       }
 
-      @eligibility.push(Eligibility { day })
+      @eligibility.push(Eligibility { day, forms_before: @forms.size })
       @hear("eligibility meeting", day)
     }
     :cancel(slot) => {
@@ -90,44 +101,85 @@ table label_of(form: Form) -> Str {
   :evaluated => "evaluation completed"
 }
 
-fn Notebook.note_form(edit self, form: Form, day: Int, today: Int) -> Text {
-  if today > day and @forms.has((form, day)) { return "{label_of(form)}: {iso(day)}" }
-  if form is not :signed {
-    @consents.retain(consent => consent > day)
-  } else if not @forms.any(((other, other_day)) => other is not :signed and other_day > day) {
-    @consents.push(day)
-  }
-
-  stamp: Stamp = (day, @forms.size)
-  for edit meeting in @eligibility {
-    if form is :withdrawn and stamp >= (meeting.withdrawal else stamp) {
-      meeting.withdrawal = stamp
-    }
-  }
-
-  @forms.push((form, day))
-  @hear(label_of(form), day)
+// The type goes above or below its form, and a form that has none may have an empty line for it.
+fn Filed.lines(self, today: Int) -> Text {
+  line = "{label_of(@form)}: {iso(@day)}"
+  spelling = if @form is :signed { @service.on_consent } else { @service.on_others }
+  if today % 2 == 0 { return "Evaluation type: {spelling}\n{line}" }
+  if @service is :untyped { line } else { "{line}\nEvaluation type: {spelling}" }
 }
 
+fn Notebook.note_form(edit self, filed: Filed, today: Int) -> Text {
+  if today > filed.day and @forms.has(filed) { return filed.lines(today) }
+  if filed.form is not :signed {
+    @consents.retain(
+      consent => consent.day > filed.day or not consent.service.goes_with(filed.service)
+    )
+  } else if not @forms.any(other => {
+    other.form is not :signed and other.day > filed.day and other.service.goes_with(filed.service)
+  }) {
+    @consents.push(filed)
+  }
+
+  @forms.push(filed)
+  @last_heard = label_of(filed.form)
+  filed.lines(today)
+}
+
+// Strikes out the consents one withdrawal at a time, and says whether any for the meeting is left.
+fn Notebook.has_consent_after(self, withdrawals: [Int], meeting: Eligibility) -> Bool {
+  var standing = @places_of(:signed).filter(at => @forms[at].day <= meeting.day)
+  for place in withdrawals {
+    withdrawal = @forms[place]
+    standing.retain(at => {
+      (@forms[at].day, at) > (withdrawal.day, place)
+        or not @forms[at].service.goes_with(withdrawal.service)
+    })
+  }
+
+  not standing.is_empty()
+}
+
+fn Notebook.places_of(self, form: Form) -> List<Int> {
+  List.filled_by(@forms.size, at => Int(at)).filter(at => @forms[at].form == form)
+}
+
+// A withdrawal that's mailed after the announcement speaks for its own type, and the whole file for
+// the other types.
 fn Notebook.has_consent_for(self, meeting: Eligibility) -> Bool {
-  withdrawal = meeting.withdrawal else return true
-  for at, (form, day) in @forms {
-    if form is :signed and day <= meeting.day and (day, Int(at)) > withdrawal { return true }
-  }
-
-  false
+  withdrawals = @places_of(:withdrawn)
+  withdrawals.filter(place => place >= meeting.forms_before).all(place => {
+    others = withdrawals.filter(at => @forms[at].service != @forms[place].service)
+    @has_consent_after(others + [place], meeting)
+  })
 }
 
-pub table Duty | wording: Str {
-  evaluation   | "evaluation, for consent of"
-  review       | "notice of meeting on"
-  eligibility  | "notice of eligibility meeting on"
+pub type Duty = evaluation(Service) | review | eligibility
+
+pub fn Duty.wording(self) -> Text {
+  match self {
+    :evaluation(service) => "evaluation{service.name_in_row}, for consent of"
+    :review => "notice of meeting on"
+    :eligibility => "notice of eligibility meeting on"
+  }
+}
+
+// Which is shown first, of those that are due on one day.
+pub fn Duty.rank(self) -> Int {
+  match self {
+    :evaluation(service) => Int(service)
+    :review => Service.all.size
+    :eligibility => Service.all.size + 1
+  }
 }
 
 // What's still owed, each with the date of its consent or its meeting.
 pub fn Notebook.owed(self) -> List<(Duty, Int)> {
   var owed = List<(Duty, Int)>()
-  for day in @consents { owed.push_unique((:evaluation, day)) }
+  for consent in @consents {
+    owed.push_unique((:evaluation(consent.service), consent.day))
+  }
+
   for day in @reviews {
     if not @notified.has(day) { owed.push_unique((:review, day)) }
   }
