@@ -20,17 +20,22 @@
   Within one day, the later message decides, and in a tie the withdrawal or the evaluation does.
 - Mailing an old form again changes nothing: a consent, a withdrawal or an evaluation that was
   already reported is ignored if it's mailed after its own day. On that day it counts as a new one.
-- A withdrawal drops the eligibility meetings that were announced before it. A new consent that's
-  signed by the day of such a meeting brings its notice back. Announcing it again doesn't, unless
-  it was canceled in between.
+  It's only a copy if the two have the same evaluation type, or neither has one.
+- A withdrawal drops the eligibility meetings that were announced before it, unless a consent that
+  was signed by the meeting's day isn't withdrawn, even one whose evaluation is done. Withdrawals of
+  other types count toward that whenever they were mailed. A new consent that's signed by the day of
+  such a meeting brings its notice back. Announcing it again doesn't, unless it was canceled in
+  between.
 - A canceled meeting is back on if a later message announces it again, even by mailing its old
   summary. If one message both announces and cancels a meeting on one date, it's on.
 - A message is listed if a line loses such a tie to a line above it: a cancellation below its
-  meeting, or a consent below a withdrawal or an evaluation of the same date.
+  meeting, or a consent below a withdrawal or an evaluation of the same date that ends it.
 - A meeting that has passed with no notice stays overdue until a notice or a cancellation is mailed.
-- If two obligations are due on the same day, the evaluation is the one that's shown.
-- Names match whatever their case, their spacing and the style of their apostrophes and hyphens. Any
-  other difference makes another student.
+- If two obligations are due on the same day, the evaluation is the one that's shown. Among
+  evaluations, it's one with no type, and then the first type alphabetically. Each type has its own
+  NO DATE row, and a row spells the type as its consent does.
+- Names and evaluation types match whatever their case, their spacing and the style of their
+  apostrophes and hyphens. Any other difference makes another student or type.
 - `Student name`, `Consent revoked`, `Meeting date`, `Meeting scheduled`, `IEP meeting` and
   `Meeting cancelled` are labels too. A date may be followed by "at" and a time, or by a remark in
   parentheses, and the year in 10/5/26 is 2026. If a second date follows there, the line counts by
@@ -40,7 +45,7 @@
   not counted. A line with no letters or digits doesn't end it, and nor do these details: `Date`,
   `Date of birth`, `Birth date`, `DOB`, `Age`, `Grade`, `School`, `Parent`, `Parents`, `Guardian`,
   `Parent/guardian`, `Teacher`, `Case manager`, `Phone`, `Email`, `Time`, `Location`, `Room`,
-  `Meeting time`, `Meeting location`, `Meeting type` and `Evaluation type`.
+  `Meeting time`, `Meeting location` and `Meeting type`.
 - A line that holds a second label is listed and not counted, and ends the summary.
 - Prose beside a summary is ignored, and so is an unknown label, unless the line seems meant as an
   event. Then it's listed. That's an unknown label with anything like a date, even 10/5 (apart from
@@ -68,4 +73,4 @@
 - Today, and whether a message was sent after it, go by this computer's time zone.
 - There's no report if the calendar doesn't cover today, has a line that can't be read, or has a
   closure that's wholly outside the dates that it covers.
-- A name, a sender or the line that ended a summary is shown only up to 254 bytes.
+- A name, a sender, an obligation or the line that ended a summary is shown only up to 254 bytes.

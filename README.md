@@ -50,12 +50,16 @@ as `Parent:`, `Grade:` and `Date of birth:`, are fine.
 | Line | Meaning |
 |-|-|
 | `Student ID: 1042` | Keeps apart students who share a name. Give it in all of a student's mail, or in none. |
+| `Evaluation type: Speech` | Says which evaluation this summary's consent, completion or withdrawal is about. Repeat the Student line for another type. |
 | `Consent signed: DATE` | An evaluation is due. |
 | `Evaluation completed: DATE` | That evaluation is done. |
-| `Consent withdrawn: DATE` | The evaluation is dropped, and so is the notice of an eligibility meeting. |
+| `Consent withdrawn: DATE` | The evaluation is dropped, and once no consent is left, so is the notice of an eligibility meeting. |
 | `Meeting: DATE` or `Eligibility meeting: DATE` | A notice is due before that date. |
 | `Notice sent: DATE` | The notice went out. Put its meeting's line in the same summary. |
 | `Meeting canceled: DATE` | The meeting that was set for DATE is off. To move it, even to another hour, add a new meeting line below. |
+
+A completion or a withdrawal with a type ends the consents of that type and those with none. One with
+no type ends them all.
 
 A date is written as 2026-10-05, 10/5/2026 (month first) or October 5, 2026. A message with no
 summary, or with a line that can't be counted, is listed under the table. To correct the record, mail
@@ -63,6 +67,9 @@ yourself a summary, and leave the faulty message out of the next export.
 
 ## Limits to know
 The tool gives no warning of these.
+- Spell a type alike in all of its mail. "OT" and "Occupational therapy" are two types, so finishing
+  one leaves the other owed. So are "Speech/OT" and "Speech / OT", and neither is "Speech".
+- Give the type on every form of a student who has two evaluations, or one completion ends both.
 - Any sender is believed, even about a withdrawal.
 - What was met late isn't reported, not even a notice that went out too close to its meeting.
 - Any notice for a date meets a meeting on that date, even one that was canceled and put back since.

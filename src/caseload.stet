@@ -104,6 +104,7 @@ fn Caseload.record(edit self, letter: Mail) -> List<Text> {
     event = Event {
       kind: entry.kind,
       day: entry.day,
+      evaluation: entry.evaluation,
       sent: sent.moment,
       sent_on: sent.day,
       sender: letter.sender,

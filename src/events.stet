@@ -1,5 +1,6 @@
 // What the messages say about a student.
 import ./calendar { Day }
+import ./names
 
 // `label` is how a summary names the event. `is_past` means that its date is the day on which it
 // happened. The others have the date of the meeting that they're about.
@@ -13,8 +14,30 @@ pub table Kind         | label: Str             | is_past: Bool {
   notice_sent          | "notice sent"          | false
 }
 
-// The last three are those of the message that reported it. `sent_on` goes by the sender's clock.
-pub data Event { kind: Kind, day: Day, sent: Moment, sent_on: Day, sender: Text }
+// Which evaluation a consent, a completion or a withdrawal is about. Compare and sort types by
+// `key`. Both fields are empty where there's no type.
+pub data EvaluationType { shown: Text = "", key: Text = "" }
+
+pub fn EvaluationType.new(typed: Str) -> EvaluationType {
+  EvaluationType { shown: typed, key: names.key(typed) }
+}
+
+pub fn EvaluationType.is_given(self) -> Bool { @key != "" }
+
+// A form with no type may be about any evaluation.
+pub fn EvaluationType.goes_with(self, other: EvaluationType) -> Bool {
+  @key == other.key or not @is_given() or not other.is_given()
+}
+
+// `sent`, `sent_on` and `sender` are those of the message. `sent_on` goes by the sender's clock.
+pub data Event {
+  kind: Kind,
+  day: Day,
+  evaluation: EvaluationType = EvaluationType {},
+  sent: Moment,
+  sent_on: Day,
+  sender: Text,
+}
 
 // Whether two histories differ only in their order, or in exact copies of a message.
 pub spec fn have_same_events(a: [Event], b: [Event]) -> Bool {

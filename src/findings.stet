@@ -131,8 +131,8 @@ fn undated_rows(student: Str, take causes: List<Event>) -> List<Row> {
 
   claim every cause in old causes { has_undated_row(result, cause) }
 
-  causes.sort_by(cause => (cause.day, Int(cause.kind), cause.sent))
-  causes.dedup_by(cause => (cause.day, cause.kind))
+  causes.sort_by(cause => (cause.day, Int(cause.kind), cause.evaluation.key[..], cause.sent))
+  causes.dedup_by(cause => (cause.day, cause.kind, cause.evaluation.key[..]))
   causes.map(cause => Row { student, finding: :undated(cause) })
 }
 

@@ -307,6 +307,18 @@ test "a consent of another type is no copy, and a form with no type goes with an
   })
 }
 
+test "each type gets one NO DATE row, and none can steer the terminal" with scenarios {
+  with_tool(() => {
+    types: List<Str> = ["Speech", "motor\u{1b}", "", "SPEECH"]
+    forms = types.map(name => typed_form("Al", name, "Consent signed: 5/4/2026"))
+    expect outcome_of([("5 Oct 2026 09:00", forms.join(""))]).rows == [
+      "Al NO DATE evaluation, for consent of 2026-05-04 a@b.example",
+      "Al NO DATE evaluation (motor\u{fffd}), for consent of 2026-05-04 a@b.example",
+      "Al NO DATE evaluation (Speech), for consent of 2026-05-04 a@b.example",
+    ]
+  })
+}
+
 test "by default, SOON is within 10 school days" with scenarios {
   with_tool(() => {
     write_message("", "Student: Al\nMeeting: 11/3/26\nStudent: Bo\nMeeting: 11/4/26")

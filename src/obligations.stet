@@ -7,12 +7,16 @@ fn follows(event: Event, consent: Event) -> Bool {
   event.day > consent.day or (event.day == consent.day and event.sent >= consent.sent)
 }
 
+fn applies_to(event: Event, consent: Event) -> Bool {
+  follows(event, consent) and event.evaluation.goes_with(consent.evaluation)
+}
+
 fn withdraws(event: Event, consent: Event) -> Bool {
-  event.kind is :consent_withdrawn and follows(event, consent)
+  event.kind is :consent_withdrawn and applies_to(event, consent)
 }
 
 fn completes(event: Event, consent: Event) -> Bool {
-  event.kind is :evaluation_completed and follows(event, consent)
+  event.kind is :evaluation_completed and applies_to(event, consent)
 }
 
 fn gives_notice(event: Event, meeting: Event) -> Bool {
@@ -24,11 +28,16 @@ fn cancels(event: Event, meeting: Event) -> Bool {
   event.kind is :meeting_canceled and event.day == meeting.day and event.sent > meeting.sent
 }
 
-fn is_renewed_for(withdrawal: Event, meeting: Event, history: [Event]) -> Bool {
+// Withdrawals of other types help it. One of its own type doesn't, or a stale withdrawal could drop
+// a meeting that was announced after the real one.
+fn leaves_consent_for(withdrawal: Event, meeting: Event, history: [Event]) -> Bool {
   history.any(consent => {
     consent.kind is :consent_signed
       and consent.day <= meeting.day
       and not withdraws(withdrawal, consent)
+      and not history.any(other => {
+        withdraws(other, consent) and other.evaluation.key != withdrawal.evaluation.key
+      })
   })
 }
 
@@ -36,7 +45,7 @@ fn has_lost_consent(meeting: Event, history: [Event]) -> Bool {
   history.any(event => {
     event.kind is :consent_withdrawn
       and event.sent >= meeting.sent
-      and not is_renewed_for(event, meeting, history)
+      and not leaves_consent_for(event, meeting, history)
   })
 }
 

@@ -1,4 +1,4 @@
-import ./samples { event }
+import ./samples { event, of_type }
 
 fn unmet(history: [Event]) -> List<Event> { history.filter(cause => is_unmet(cause, history)) }
 
@@ -44,6 +44,25 @@ test "a consent that's signed after a dropped meeting doesn't bring it back" {
 test "one that's signed on the day of the meeting does" {
   renewal = event(:consent_signed, "2026-12-15", "2026-12-15")
   expect unmet([consent(), eligibility(), withdrawal(), renewal]) == [eligibility(), renewal]
+}
+
+test "a meeting is dropped by its last consent's withdrawal, though another's came before it" {
+  consents = [of_type("OT", consent()), of_type("Speech", consent())]
+  early = of_type("OT", event(:consent_withdrawn, "2026-10-20", "2026-10-20"))
+  expect unmet(consents + [early, eligibility()]) == [consents[1], eligibility()]
+  expect unmet(consents + [early, eligibility(), of_type("Speech", withdrawal())]).is_empty()
+}
+
+test "a consent whose evaluation is done still keeps the meeting" {
+  consents = [of_type("OT", consent()), of_type("Speech", consent())]
+  done = of_type("OT", event(:evaluation_completed, "2026-10-20", "2026-10-20"))
+  expect unmet(consents + [done, eligibility(), of_type("Speech", withdrawal())]) == [eligibility()]
+}
+
+test "a stale withdrawal doesn't drop a meeting that was announced after the real one" {
+  real = event(:consent_withdrawn, "2026-10-20", "2026-10-20")
+  stale = event(:consent_withdrawn, "2026-10-01", "2026-11-05")
+  expect unmet([consent(), real, eligibility(), stale]) == [eligibility()]
 }
 
 test "on one day the later message wins, and a withdrawal wins a tie" {

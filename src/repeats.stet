@@ -3,7 +3,10 @@
 import ./events { Event, have_same_events }
 
 fn was_reported_before(event: Event, first: Event) -> Bool {
-  first.kind == event.kind and first.day == event.day and first.sent < event.sent
+  first.kind == event.kind
+    and first.day == event.day
+    and first.evaluation.key == event.evaluation.key
+    and first.sent < event.sent
 }
 
 fn is_canceled_between(first: Event, again: Event, history: [Event]) -> Bool {

@@ -47,8 +47,10 @@ fn describe_status(status: Status) -> Text {
 }
 
 fn describe_obligation(cause: Event) -> Text {
-  if cause.kind is :consent_signed { return "evaluation, for consent of {dates.show(cause.day)}" }
-  "notice of {cause.kind.label} on {dates.show(cause.day)}"
+  date = dates.show(cause.day)
+  if cause.kind is not :consent_signed { return "notice of {cause.kind.label} on {date}" }
+  which = if cause.evaluation.is_given() { " ({cause.evaluation.shown})" } else { "" }
+  "evaluation{which}, for consent of {date}"
 }
 
 fn format_rows(rows: [Row]) -> Text {

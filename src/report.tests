@@ -31,6 +31,7 @@ const long_places: List<Text> = [
   "\nStudent: Al\nMeeting: 3/1/27\nStudent ID: LONG\n",
   "\nStudent: Al\nMeeting: 3/1/27 (LONG)\nMeeting: LONG\n",
   "\nStudent: Al\nLONG\n",
+  "\nStudent: Al\nConsent signed: 10/5/26\nEvaluation type: LONG\n",
 ]
 
 test "however many lines follow a long text, the report has it only a few times" {

@@ -1,7 +1,7 @@
 // What the tests of several modules share.
 import time
 import ./calendar { Calendar, Day, Span }
-import ./events { Event, Kind }
+import ./events { EvaluationType, Event, Kind }
 
 pub fn on(date: Str) -> Day {
   (time.Date.parse(date) else panic("a bad date")).day_number()
@@ -24,4 +24,8 @@ pub fn school_year() -> Calendar {
 pub fn event(kind: Kind, date: Str, mailed: Str) -> Event {
   sent = time.Date.from_day_number(on(mailed)).start_of_day()
   Event { kind, day: on(date), sent, sent_on: on(mailed), sender: "office@school.example" }
+}
+
+pub fn of_type(name: Str, form: Event) -> Event {
+  Event { ..form, evaluation: EvaluationType(name) }
 }

@@ -2,28 +2,22 @@
 //
 //   Student: Maya Chen
 //   Consent signed: 2026-10-05
-import unicode
 import ./calendar { Day }
 import ./dates
-import ./events { Kind }
+import ./events { EvaluationType, Kind }
 import ./excerpt
+import ./names
 import ./typed_line { Label, Line }
 
-pub data Entry { student: Text, kind: Kind, day: Day }
-
-// Entries with one key are about one student. Mail programs restyle punctuation as it's typed.
-pub fn Entry.student_key(self) -> Text {
-  var plain = ""
-  for char in @student.chars {
-    plain.push_char(match char {
-      '\u{2018}' | '\u{2019}' | '\u{2bc}' => '\''
-      '\u{2010}' | '\u{2011}' | '\u{2013}' => '-'
-      else => char
-    })
-  }
-
-  unicode.name_key(plain)
+pub data Entry {
+  student: Text,
+  kind: Kind,
+  day: Day,
+  evaluation: EvaluationType = EvaluationType {},
 }
+
+// Entries with one key are about one student.
+pub fn Entry.student_key(self) -> Text { names.key(@student) }
 
 // Each problem is a sentence for the coordinator, about something that wasn't counted.
 pub data Summary { entries: List<Entry> = [], problems: List<Text> = [] }
@@ -72,15 +66,19 @@ table overrules(above: Kind, below: Kind) -> Bool {
 
 // Lists each event that loses to one above it, since its writer may have meant it as the last word.
 fn overruled(entries: [Entry]) -> List<Text> {
-  var problems = List<Text>(), kinds = Map<(Text, Day), List<Kind>>()
+  var problems = List<Text>(), earlier = Map<(Text, Day), List<(Kind, EvaluationType)>>()
   for entry in entries {
-    edit above = kinds.get_or_insert((entry.student_key(), entry.day), [])
-    if above.first_where(kind => overrules(kind, entry.kind)) is some(winner) {
+    edit above = earlier.get_or_insert((entry.student_key(), entry.day), [])
+    found = above.first_where(((kind, evaluation)) => {
+      overrules(kind, entry.kind) and evaluation.goes_with(entry.evaluation)
+    })
+
+    if found is some((winner, _)) {
       line = "\"{entry.kind.label}: {dates.show(entry.day)}\" for {entry.student}"
       problems.push("{line} is overruled by \"{winner.label}\" above it, which has the same date")
     }
 
-    above.push_unique(entry.kind)
+    above.push_unique((entry.kind, entry.evaluation))
   }
 
   problems
@@ -161,6 +159,7 @@ fn read_student(lines: [Line], sent_on: Day) -> Summary {
   }
 
   meeting_day = only_meeting(lines, end)
+  given_type = evaluation_type(lines[..end])
   for at, line in lines[..end] {
     invariant if summary.problems.is_empty() { is_all_counted(lines[..at], summary.entries) }
 
@@ -171,7 +170,8 @@ fn read_student(lines: [Line], sent_on: Day) -> Summary {
       continue
     }
 
-    summary.entries.push(Entry { student, kind, day })
+    evaluation = if kind.is_past { given_type } else { EvaluationType {} }
+    summary.entries.push(Entry { student, kind, day, evaluation })
     if dates.has_date_in_remark(line.value) {
       summary.problems.push(
         "\"{line.text}\" has more than one date, and only the first was counted"
@@ -208,6 +208,12 @@ fn student_name(lines: [Line]) -> Text? {
   name = try lines.first_where(line => line.label is some(:student) and not line.value.is_empty())
   id = lines.first_where(line => line.label is some(:student_id) and not line.value.is_empty())
   if id is some(given) { "{name.value} ({given.value})" } else { name.value }
+}
+
+fn evaluation_type(lines: [Line]) -> EvaluationType {
+  line = lines.first_where(line => line.label is some(:evaluation_type))
+    else return EvaluationType {}
+  EvaluationType(line.value)
 }
 
 // Returns the date of the meeting that a notice would be for. A second Meeting line leaves that in

@@ -85,6 +85,7 @@ test "a line that may name another student ends the summary" {
     "Meeting canceled: 3/1/2027",
     "Notice sent: 11/2/2026",
     "Student ID: 77",
+    "Evaluation type: Speech",
   )
   reason = "\"{stop}\" may be about another student, so repeat the Student line above it"
   expect read_lines(["Student: Maya Chen", "Meeting: 3/1/2027", each("", "Grade: 4"), stop, line])
@@ -163,6 +164,49 @@ test "a line that loses a tie to one above it is listed" {
   expect read_lines([second, first]).problems.is_empty()
   expect read_lines([first, second.replace("Al", "Bo")]).problems.is_empty()
   expect read_lines([first, second.replace("11/2", "11/1")]).problems.is_empty()
+}
+
+test "only a line whose type goes with it can overrule a consent" {
+  (above, below, is_listed) =
+    each(("OT", "Speech", false), ("OT", "ot", true), ("", "OT", true), ("OT", "", true))
+  summary = read_lines([
+    "Student: Al",
+    "Evaluation type: {above}",
+    "{each("Consent withdrawn", "Evaluation completed")}: 11/2/26",
+    "Student: Al",
+    "Evaluation type: {below}",
+    "Consent signed: 11/2/26",
+  ])
+  expect summary.entries.size == 2 and summary.problems.size == Int(is_listed)
+}
+
+test "a type goes to its own summary's forms, and not to a meeting" {
+  summary = read_lines([
+    "Student: Maya Chen",
+    "Consent signed: 10/5/26",
+    "Evaluation type: Speech",
+    "Evaluation completed: 11/2/26",
+    "Eligibility meeting: 3/1/27",
+    "Student: Maya Chen",
+    "Consent signed: 10/6/26",
+    "And Ben:",
+    "Evaluation type: OT",
+  ])
+  expect summary.entries.map(entry => entry.evaluation.shown) == ["Speech", "Speech", "", ""]
+}
+
+test "a second type ends the summary, even after an empty one" {
+  first = each("Speech", "")
+  summary = read_lines([
+    "Student: Maya Chen",
+    "Evaluation type: {first}",
+    "Consent signed: 10/5/26",
+    "Evaluation type: OT",
+    "Evaluation completed: 11/2/26",
+  ])
+  expect summary.entries
+    == [Entry { ..maya(:consent_signed, "2026-10-05"), evaluation: EvaluationType(first) }]
+  expect summary.problems.size == 2
 }
 
 test "a line with a second date is listed, and counts by its first" {

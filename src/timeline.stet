@@ -58,8 +58,14 @@ pub fn District.next_obligation(self, history: [Event]) -> Obligation? {
 
 // Ties are broken by the events themselves, so that their order in the mailbox doesn't matter.
 fn Obligation.comes_before(self, other: Obligation) -> Bool {
-  (@due, Int(@cause.kind), @cause.day, @cause.sent)
-    < (other.due, Int(other.cause.kind), other.cause.day, other.cause.sent)
+  (@due, Int(@cause.kind), @cause.evaluation.key[..], @cause.day, @cause.sent)
+    < (
+      other.due,
+      Int(other.cause.kind),
+      other.cause.evaluation.key[..],
+      other.cause.day,
+      other.cause.sent,
+    )
 }
 
 // Returns the causes of the unmet obligations that the calendar is too short to date.

@@ -1,4 +1,4 @@
-import ./samples { event, on, school_year }
+import ./samples { event, of_type, on, school_year }
 
 fn district() -> District {
   District { calendar: school_year(), evaluation_days: 45, notice_days: 10 }
@@ -20,6 +20,14 @@ test "a deadline outside the calendar is undated, and hides no other" {
   meeting = event(:meeting, "2027-05-28", "2027-05-10")
   expect district().undated([consent, meeting]) == [consent]
   expect district().next_obligation([consent, meeting])?.cause == meeting
+}
+
+test "of evaluations due on one day, one with no type is first, and then they go alphabetically" {
+  friday = of_type("Speech", event(:consent_signed, "2026-10-09", "2026-10-09"))
+  saturday = of_type("motor", event(:consent_signed, "2026-10-10", "2026-10-10"))
+  sunday = event(:consent_signed, "2026-10-11", "2026-10-11")
+  expect district().next_obligation([friday, saturday])?.cause == saturday
+  expect district().next_obligation([friday, saturday, sunday])?.cause == sunday
 }
 
 type Few = Int where 0 <= it < 8

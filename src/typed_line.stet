@@ -3,11 +3,12 @@ import unicode
 import ./dates
 import ./events { Kind }
 
-pub type Label = student | student_id | event(Kind)
+pub type Label = student | student_id | evaluation_type | event(Kind)
 
 table label_named(name: Str) -> Label? {
   "student" or "student name" => :student
   "student id"                => :student_id
+  "evaluation type"           => :evaluation_type
   "consent revoked"           => :event(:consent_withdrawn)
   "meeting date" or "meeting scheduled" or "iep meeting" => :event(:meeting)
   "meeting cancelled"         => :event(:meeting_canceled)
@@ -23,7 +24,7 @@ table is_detail(name: Str) -> Bool {
   "date" or "date of birth" or "birth date" or "dob" or "age" or "grade" or "school" => true
   "parent" or "parents" or "guardian" or "parent/guardian" or "teacher" or "case manager" => true
   "phone" or "email" or "time" or "location" or "room" => true
-  "meeting time" or "meeting location" or "meeting type" or "evaluation type" => true
+  "meeting time" or "meeting location" or "meeting type" => true
   else => false
 }
 

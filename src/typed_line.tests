@@ -3,6 +3,7 @@ test "every label that README.md and NOTES.md give" {
     ("Student", Label.student),
     ("Student name", :student),
     ("Student ID", :student_id),
+    ("Evaluation type", :evaluation_type),
     ("Consent signed", :event(:consent_signed)),
     ("Consent withdrawn", :event(:consent_withdrawn)),
     ("Consent revoked", :event(:consent_withdrawn)),
