@@ -88,16 +88,19 @@ The tool gives no warning of these.
   date, up to and including the deadline. A notice's deadline is the same, counted backward.
 - Weekends, breaks and closures never count. A deadline has no date exactly when its count would
   leave the calendar.
-- An evaluation stays owed until a completion or a withdrawal follows its consent, and no longer. A
-  notice stays owed until it's sent, its meeting is canceled or, for an eligibility meeting, consent
-  is withdrawn and not renewed in time.
+- An evaluation stays owed until a completion or a withdrawal follows its consent, and no longer. One
+  of another type never ends it.
+- A notice stays owed until it's sent, its meeting is canceled or, for an eligibility meeting, a later
+  message withdraws consent and none that was signed by the meeting's day is left.
+- Once every consent is withdrawn, no evaluation is owed, and nor is the notice of an eligibility
+  meeting that was announced before the last of them was first withdrawn.
 - Only a later message cancels a meeting, so one that's canceled and announced together stays on.
 - A consent, a withdrawal or an evaluation that's mailed again after its own day changes no
   deadline. Nor does announcing again an eligibility meeting that was never canceled, or the order
   of a student's events.
 - Every student has a row. A dated row is that student's earliest unmet obligation that has a date,
   and it's overdue exactly when today is after that date. Every unmet obligation with no date has a
-  NO DATE row, and "nothing due" means that nothing is unmet.
+  NO DATE row, one for each type, and "nothing due" means that nothing is unmet.
 - The rows are in order: overdue, NO DATE, upcoming and nothing due, with earlier deadlines first.
 - When a report is made, the exit code is 1 exactly when a student has an unmet obligation that's
   past its deadline. Otherwise it's 3 exactly when one has no date or a message is listed, and else 0.
@@ -117,10 +120,10 @@ out, and each line has been recognized:
 - No message erases an event that an earlier one reported.
 
 **Only tested:** reading the command line, the calendar, the clock, the mail and its dates; finding
-quotes and struck text; recognizing each line; giving each event its date and filing it under its
-student; the order of names within a date; and the report's wording. The whole command is compared
-with a separate model on generated calendars, options and shuffled mail, which includes late and
-repeated forms. It's also run on 60,000 messages. All of the test mail is made up.
+quotes and struck text; recognizing each line; giving each event its date and its type, and filing it
+under its student; which spellings match; the order of names and types within a date; and the report's
+wording. The whole command is compared with a separate model on generated calendars, options and
+shuffled mail, which includes late and repeated forms of several types. It's also run on 60,000 messages. All of the test mail is made up.
 
 **What it can't notice:**
 - Beside a summary that counts, news that's only in prose, a remark, an attachment or a reply's quote.

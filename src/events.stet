@@ -39,6 +39,16 @@ pub data Event {
   sender: Text,
 }
 
+// What the claims mean by two forms that are about different evaluations.
+pub spec fn have_other_types(a: Event, b: Event) -> Bool {
+  a.evaluation.key != "" and b.evaluation.key != "" and a.evaluation.key != b.evaluation.key
+}
+
+// Whether two events report one thing, whichever messages they came in.
+pub spec fn say_the_same(a: Event, b: Event) -> Bool {
+  a.kind == b.kind and a.day == b.day and a.evaluation.key == b.evaluation.key
+}
+
 // Whether two histories differ only in their order, or in exact copies of a message.
 pub spec fn have_same_events(a: [Event], b: [Event]) -> Bool {
   (every event in a { b.has(event) }) and every event in b { a.has(event) }

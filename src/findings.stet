@@ -2,7 +2,7 @@
 import unicode
 import ./calendar { Day }
 import ./caseload { Caseload, Student }
-import ./events { Event, have_same_events }
+import ./events { Event, have_other_types, have_same_events, say_the_same }
 import ./obligations { is_unmet }
 import ./repeats
 import ./timeline { District, Obligation, Status }
@@ -138,7 +138,7 @@ fn undated_rows(student: Str, take causes: List<Event>) -> List<Row> {
 
 spec fn has_undated_row(rows: [Row], cause: Event) -> Bool {
   any row in rows {
-    row.finding is :undated(shown) and shown.kind == cause.kind and shown.day == cause.day
+    row.finding is :undated(shown) and say_the_same(shown, cause)
   }
 }
 
@@ -184,12 +184,76 @@ pub proof fn withdrawn_consent_has_no_row(
 
   claim every row in rows_for(district, student, today, soon_days) {
     if row.finding is :next(next, _) and next.cause.kind is :consent_signed {
-      next.cause.day >= withdrawal.day
+      next.cause.day >= withdrawal.day or have_other_types(next.cause, withdrawal)
     }
   }
 }
 
-// No other mail can hide that a child has waited too long, and `assess` makes that the verdict.
+// Once every consent is withdrawn, all that can be left is the notice of another kind of meeting,
+// or of one that was announced after the family had withdrawn.
+pub proof fn withdrawn_family_is_not_chased(history: [Event], cause: Event) {
+  require every consent in history {
+    if consent.kind is :consent_signed {
+      any event in history {
+        event.kind is :consent_withdrawn
+          and event.day > consent.day
+          and not have_other_types(event, consent)
+      }
+    }
+  }
+
+  spec news = repeats.leave_out(history)
+  claim if news.has(cause) and is_unmet(cause, news) {
+    cause.kind is :meeting
+      or cause.kind is :eligibility_meeting and every consent in news {
+        if consent.kind is :consent_signed {
+          any event in history {
+            event.kind is :consent_withdrawn
+              and event.day >= consent.day
+              and not have_other_types(event, consent)
+              and event.sent < cause.sent
+          }
+        }
+      }
+  }
+
+  prove every consent in news {
+    if consent.kind is :consent_signed
+        and cause.kind is :eligibility_meeting
+        and is_unmet(cause, news) {
+      any event in news {
+        event.kind is :consent_withdrawn
+          and event.day >= consent.day
+          and not have_other_types(event, consent)
+          and event.sent < cause.sent
+      }
+    }
+  } by {
+    if consent.kind is :consent_signed
+        and cause.kind is :eligibility_meeting
+        and is_unmet(cause, news) {
+      obligations.meeting_goes_with_its_last_consent(news, cause, consent)
+    }
+  }
+}
+
+// Nor does a family lose its notice by withdrawing from some other evaluation.
+pub proof fn standing_consent_keeps_the_notice(history: [Event], meeting: Event, consent: Event) {
+  require history.has(consent), consent.kind is :consent_signed, consent.day <= meeting.day
+  require meeting.kind is :eligibility_meeting
+  require every event in history {
+    match event.kind {
+      :notice_sent | :meeting_canceled => event.day != meeting.day
+      :consent_withdrawn => event.day < consent.day or have_other_types(event, consent)
+      else => true
+    }
+  }
+
+  claim is_unmet(meeting, repeats.leave_out(history))
+}
+
+// No other mail can hide that a child has waited too long, not even the end of another type of
+// evaluation, and `assess` makes that the verdict.
 pub proof fn late_evaluation_is_overdue(
   district: District,
   history: [Event],
@@ -198,7 +262,9 @@ pub proof fn late_evaluation_is_overdue(
 ) {
   require history.has(consent), consent.kind is :consent_signed
   require every event in history {
-    if event.day >= consent.day { event.kind is not :consent_withdrawn | :evaluation_completed }
+    if event.day >= consent.day and event.kind is :consent_withdrawn | :evaluation_completed {
+      have_other_types(event, consent)
+    }
   }
 
   spec news = repeats.leave_out(history)
@@ -207,9 +273,7 @@ pub proof fn late_evaluation_is_overdue(
     none => has_undated(district, news)
   }
 
-  prove any first in news {
-    first.kind is :consent_signed and first.day == consent.day and is_unmet(first, news)
-  }
+  prove any first in news { say_the_same(first, consent) and is_unmet(first, news) }
 }
 
 // Parents aren't left without notice of a meeting unless it was called off after it was last

@@ -1,5 +1,5 @@
 // Which of a student's obligations are unmet. Nothing here depends on the order of the events.
-import ./events { Event }
+import ./events { Event, have_other_types }
 
 // A scan may be mailed long after it was signed, so the dates in the summaries decide which came
 // first. Within one day, the later message does.
@@ -53,14 +53,16 @@ fn needs_notice(meeting: Event, history: [Event]) -> Bool {
   not history.any(event => gives_notice(event, meeting) or cancels(event, meeting))
 }
 
+spec fn can_end(form: Event, consent: Event) -> Bool {
+  (form.day, form.sent) >= (consent.day, consent.sent) and not have_other_types(form, consent)
+}
+
 // Whether `cause` started an obligation that nothing in the student's history has met or dropped.
 pub fn is_unmet(cause: Event, history: [Event]) -> Bool {
   // An evaluation is owed until it's completed or its consent is withdrawn.
   claim if cause.kind is :consent_signed {
     result == every event in history {
-      if event.kind is :evaluation_completed | :consent_withdrawn {
-        (event.day, event.sent) < (cause.day, cause.sent)
-      }
+      if event.kind is :evaluation_completed | :consent_withdrawn { not can_end(event, cause) }
     }
   }
 
@@ -75,13 +77,19 @@ pub fn is_unmet(cause: Event, history: [Event]) -> Bool {
 
   claim if cause.kind is :meeting { result == is_awaiting_notice }
 
-  // A later withdrawal also drops an eligibility meeting, unless there's a new consent by then.
+  // A later withdrawal also drops an eligibility meeting, unless a consent by then outlasts both it
+  // and the withdrawals of other types.
   spec keeps_consent = every event in history {
     if event.kind is :consent_withdrawn and event.sent >= cause.sent {
       any consent in history {
         consent.kind is :consent_signed
           and consent.day <= cause.day
-          and (event.day, event.sent) < (consent.day, consent.sent)
+          and not can_end(event, consent)
+          and every other in history {
+            if other.kind is :consent_withdrawn and other.evaluation.key != event.evaluation.key {
+              not can_end(other, consent)
+            }
+          }
       }
     }
   }
@@ -96,5 +104,34 @@ pub fn is_unmet(cause: Event, history: [Event]) -> Bool {
     :meeting => needs_notice(cause, history)
     :eligibility_meeting => needs_notice(cause, history) and not has_lost_consent(cause, history)
     :consent_withdrawn | :evaluation_completed | :meeting_canceled | :notice_sent => false
+  }
+}
+
+// If every consent is withdrawn, an eligibility meeting's notice is only owed if that was all known
+// before the meeting was announced.
+pub proof fn meeting_goes_with_its_last_consent(history: [Event], meeting: Event, consent: Event) {
+  require meeting.kind is :eligibility_meeting, is_unmet(meeting, history)
+  require history.has(consent), consent.kind is :consent_signed
+  require every signed in history {
+    if signed.kind is :consent_signed {
+      any event in history { event.kind is :consent_withdrawn and can_end(event, signed) }
+    }
+  }
+
+  claim any event in history {
+    event.kind is :consent_withdrawn and can_end(event, consent) and event.sent < meeting.sent
+  }
+
+  // The last withdrawal of its type ends all that the others of that type do.
+  if history.first_where(event => withdraws(event, consent)) is some(one) {
+    alike = history.filter(event => {
+      event.kind is :consent_withdrawn and event.evaluation.key == one.evaluation.key
+    })
+
+    prove alike.has(one)
+    if alike.max_by(event => (event.day, event.sent)) is some(latest) {
+      prove can_end(latest, consent)
+      prove not leaves_consent_for(latest, meeting, history)
+    }
   }
 }

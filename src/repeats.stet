@@ -1,6 +1,6 @@
 // A summary that's mailed again must not pass for news. If it did, an old consent could undo its
 // own withdrawal, or an old withdrawal could drop a new consent.
-import ./events { Event, have_same_events }
+import ./events { Event, have_same_events, say_the_same }
 
 fn was_reported_before(event: Event, first: Event) -> Bool {
   first.kind == event.kind
@@ -35,7 +35,7 @@ fn is_repeat(event: Event, history: [Event]) -> Bool {
 // if each earlier announcement of it was canceled.
 spec fn is_news(event: Event, history: [Event]) -> Bool {
   every earlier in history {
-    if (earlier.kind, earlier.day) == (event.kind, event.day) and earlier.sent < event.sent {
+    if say_the_same(earlier, event) and earlier.sent < event.sent {
       match event.kind {
         :consent_signed | :consent_withdrawn | :evaluation_completed => event.sent_on <= event.day
         :eligibility_meeting => any canceled in history {
@@ -54,9 +54,7 @@ pub fn leave_out(history: [Event]) -> List<Event> {
 
   // Whatever was reported is still reported, by its first message.
   claim every event in history {
-    any first in result {
-      first.kind == event.kind and first.day == event.day and first.sent <= event.sent
-    }
+    any first in result { say_the_same(first, event) and first.sent <= event.sent }
   } by {
     first_report_is_kept(history, event)
   }
@@ -69,13 +67,10 @@ pub fn leave_out(history: [Event]) -> List<Event> {
 proof fn first_report_is_kept(history: [Event], event: Event) {
   require history.has(event)
   claim any first in history {
-    first.kind == event.kind
-      and first.day == event.day
-      and first.sent <= event.sent
-      and not is_repeat(first, history)
+    say_the_same(first, event) and first.sent <= event.sent and not is_repeat(first, history)
   }
 
-  reports = history.filter(other => other.kind == event.kind and other.day == event.day)
+  reports = history.filter(other => say_the_same(other, event))
   prove reports.has(event)
   if reports.min_by(other => other.sent) is some(first) { prove not is_repeat(first, history) }
 }
@@ -89,7 +84,7 @@ pub proof fn old_form_changes_nothing(
   again: Event,
 ) {
   require history.has(first), longer == history + [again]
-  require again.kind == first.kind, again.day == first.day
+  require say_the_same(again, first)
   require again.sent > first.sent
   require if again.kind is :eligibility_meeting {
     every event in history {

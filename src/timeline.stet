@@ -1,6 +1,6 @@
 // Dates a student's unmet obligations, and picks the next one.
 import ./calendar { Calendar, Day, SchoolDays }
-import ./events { Event, have_same_events }
+import ./events { Event, have_other_types, have_same_events }
 import ./obligations { is_unmet }
 
 pub data District { calendar: Calendar, evaluation_days: SchoolDays, notice_days: SchoolDays }
@@ -83,15 +83,17 @@ pub proof fn withdrawn_consent_is_never_reported(district: District, history: [E
   require at < history.size, history[at].kind is :consent_withdrawn
 
   claim if district.next_obligation(history) is some(next) and next.cause.kind is :consent_signed {
-    next.cause.day >= history[at].day
+    next.cause.day >= history[at].day or have_other_types(next.cause, history[at])
   }
 }
 
-// No other mail, about meetings or anything else, can hide that a child is waiting to be evaluated.
+// No other mail, about meetings or other types, can hide that a child is waiting to be evaluated.
 pub proof fn waiting_child_is_never_missed(district: District, history: [Event], at: Size) {
   require at < history.size, history[at].kind is :consent_signed
   require every event in history {
-    if event.day >= history[at].day { event.kind is not :consent_withdrawn | :evaluation_completed }
+    if event.day >= history[at].day and event.kind is :consent_withdrawn | :evaluation_completed {
+      have_other_types(event, history[at])
+    }
   }
 
   claim match district.calendar.deadline_after(history[at].day, district.evaluation_days) {
