@@ -319,6 +319,30 @@ test "each type gets one NO DATE row, and none can steer the terminal" with scen
   })
 }
 
+test "part of an evaluation doesn't pass for all of it" with scenarios {
+  with_tool(() => {
+    ben_consents = "Student: Ben Okafor\nConsent signed: 10/5/2026"
+    write_mailbox([
+      ("5 Oct 2026 09:00", "{maya_consents} (scan attached)\n\n{ben_consents}"),
+      ("9 Nov 2026 09:00", "Student: Maya Chen\nEvaluation completed: 11/9/2026 (speech only)"),
+      ("10 Nov 2026 09:00", "Student: Ben Okafor\nConsent withdrawn: 11/9/2026 (by phone)"),
+    ])
+    result = check("--today 2027-01-07")
+    expect result.exit_code == 1
+    expect model.table_rows(result.stdout) == [
+      "Maya Chen OVERDUE by 9 school days 2026-12-11 evaluation, for consent of 2026-10-05 a@b.example",
+      "Ben Okafor nothing due (last heard: consent withdrawn) a@b.example",
+    ]
+    expect result.stdout.lines().last_items(5) == [
+      "Check these messages by hand:",
+      `  Message 2, "", from a@b.example on 2026-11-09`,
+      `    "Evaluation completed: 11/9/2026 (speech only)" wasn't counted: its remark may change its meaning`,
+      `  Message 3, "", from a@b.example on 2026-11-10`,
+      `    "Consent withdrawn: 11/9/2026 (by phone)" was counted, but its remark may change its meaning`,
+    ]
+  })
+}
+
 test "by default, SOON is within 10 school days" with scenarios {
   with_tool(() => {
     write_message("", "Student: Al\nMeeting: 11/3/26\nStudent: Bo\nMeeting: 11/4/26")
