@@ -27,7 +27,8 @@ pub fn read(text: Str, sent_on: Day) -> Summary {
   // No consent, withdrawal or evaluation is recorded ahead of time.
   claim every entry in result.entries { not entry.kind.is_past or entry.day <= sent_on }
 
-  // A message with no problems had events, and all of them were counted.
+  // A message with no problems had events, all of them were counted, and no remark qualifies one
+  // that ends a consent.
   claim if result.problems.is_empty() {
     not result.entries.is_empty()
       and is_all_counted(text.lines().map(typed_line.read), result.entries)
@@ -85,20 +86,26 @@ fn overruled(entries: [Entry]) -> List<Text> {
 }
 
 spec fn is_all_counted(lines: [Line], entries: [Entry]) -> Bool {
-  entries.size == lines.count(line => line.label is some(:event(_)))
-    and every line in lines { not line.looks_like_event }
+  entries.size == lines.count(line => line.label is some(:event(_))) and every line in lines {
+    not line.looks_like_event
+      and if line.label is some(:event(:evaluation_completed | :consent_withdrawn)) {
+        not line.value.has('(')
+      }
+  }
 }
 
 // Whether the entry has the name on line `top`, with any ID, and its own line is below that with no
-// other name possible between.
+// other name possible between. A completion's line has no remark.
 spec fn is_reported_below(lines: [Line], top: Int, entry: Entry) -> Bool {
   0 <= top < lines.size
     and lines[top].label is some(:student)
     and (entry.student == lines[top].value or entry.student.starts_with("{lines[top].value} ("))
     and any at in top + 1..lines.size {
-      lines[at].label == Label.event(entry.kind) and every between in top + 1..at {
-        not lines[between].may_name_student and lines[between].label is not some(:student)
-      }
+      lines[at].label == Label.event(entry.kind)
+        and (entry.kind is not :evaluation_completed or not lines[at].value.has('('))
+        and every between in top + 1..at {
+          not lines[between].may_name_student and lines[between].label is not some(:student)
+        }
     }
 }
 

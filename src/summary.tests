@@ -225,9 +225,32 @@ test "an event line is read without a problem only if it has one date" (kind: Ki
   (second, is_date) = each(("10/30/2026", true), ("10/30", true), ("Oct 30th", true), ("Li", false))
   meeting = if kind is :notice_sent { "Meeting: 12/1/2026" } else { "" }
   line = "{kind.label}: {layout.replace("X", first).replace("Y", second)}"
+  ends_a_consent = kind is :evaluation_completed | :consent_withdrawn
   is_remark = layout.has('(') or layout.contains(" at ")
   expect read_lines(["Student: Al", meeting, line]).problems.is_empty()
-    == (is_remark and not is_date)
+    == (is_remark and not is_date and not (ends_a_consent and layout.has('(')))
+}
+
+test "no remark goes unseen on a line that ends a consent, or changes any other" (kind: Kind) {
+  remark =
+    each("(speech only)", "(Monday)", "()", "(in part", "at 3 PM (OT)", "(OT).", "(or 10/30)")
+  line = "{kind.label}: 11/2/2026 {remark}"
+  meeting = if kind is :notice_sent { "Meeting: 12/1/2026" } else { "" }
+  counted = read_lines(["Student: Al", meeting, "{kind.label}: 11/2/2026"]).entries
+  expect read_lines(["Student: Al", meeting, line]) == match kind {
+    :evaluation_completed => Summary {
+      problems: ["\"{line}\" wasn't counted: its remark may change its meaning"],
+    }
+    :consent_withdrawn => Summary {
+      entries: counted,
+      problems: ["\"{line}\" was counted, but its remark may change its meaning"],
+    }
+    _ if remark.has('/') => Summary {
+      entries: counted,
+      problems: ["\"{line}\" has more than one date, and only the first was counted"],
+    }
+    else => Summary { entries: counted }
+  }
 }
 
 test "a summary needs both a student and an event" {
