@@ -39,7 +39,8 @@
 - `Student name`, `Consent revoked`, `Meeting date`, `Meeting scheduled`, `IEP meeting` and
   `Meeting cancelled` are labels too. A date may be followed by "at" and a time, or by a remark in
   parentheses, and the year in 10/5/26 is 2026. If a second date follows there, the line counts by
-  its first and is listed. Other words there are ignored.
+  its first and is listed. Other words there are ignored. A completion or a withdrawal with
+  parentheses is listed for its remark instead.
 - A student's summary ends at a label's second use, or at any prose, quote or unknown label, since
   that may bring up another child. Labeled lines from there to the next Student line are listed and
   not counted. A line with no letters or digits doesn't end it, and nor do these details: `Date`,

@@ -61,6 +61,9 @@ as `Parent:`, `Grade:` and `Date of birth:`, are fine.
 A completion or a withdrawal with a type ends the consents of that type and those with none. One with
 no type ends them all.
 
+The tool doesn't guess what a remark in parentheses means, as in `11/9/2026 (speech only)`. A
+completion that has one is listed and not counted. A withdrawal that has one counts, and is listed.
+
 A date is written as 2026-10-05, 10/5/2026 (month first) or October 5, 2026. A message with no
 summary, or with a line that can't be counted, is listed under the table. To correct the record, mail
 yourself a summary, and leave the faulty message out of the next export.
@@ -115,6 +118,8 @@ out, and each line has been recognized:
   one that may name another.
 - If a message is read with no problem, it has as many events as event lines, at least one, and no
   line that was recognized as a mistyped event.
+- A completion with a remark in parentheses never counts, and a message is never read with no problem
+  if a completion or a withdrawal in it has one.
 - Every message is read with no problem, listed, or left out, apart from a mail program's own first
   record. It's only left out if it was sent after the report's day, and isn't dated in the future.
 - No message erases an event that an earlier one reported.
@@ -126,7 +131,8 @@ wording. The whole command is compared with a separate model on generated calend
 shuffled mail, which includes late and repeated forms of several types. It's also run on 60,000 messages. All of the test mail is made up.
 
 **What it can't notice:**
-- Beside a summary that counts, news that's only in prose, a remark, an attachment or a reply's quote.
+- Beside a summary that counts, news that's only in prose, an attachment or a reply's quote, or in
+  words after a date, apart from a second date and the remarks above.
 - A line about another child, when no line above it brings that child up.
 - A reply's quote that has no `>` marks, English header, "wrote:" or `<address>` to show where it
   starts. Its summary counts as the reply's own.

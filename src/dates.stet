@@ -14,6 +14,8 @@ pub fn parse(typed: Str) -> Day? {
 // period.
 pub fn parse_with_remark(typed: Str) -> Day? { parse(before_remark(typed).trim().trim_suffix(".")) }
 
+pub fn has_remark_in_parentheses(typed: Str) -> Bool { typed.has('(') }
+
 // Whether the remark has a date of its own, as in "3/1/2027 (moved to 1/12)".
 pub fn has_date_in_remark(typed: Str) -> Bool {
   is_mentioned(typed.trim_prefix(before_remark(typed)))

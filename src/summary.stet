@@ -179,11 +179,7 @@ fn read_student(lines: [Line], sent_on: Day) -> Summary {
 
     evaluation = if kind.is_past { given_type } else { EvaluationType {} }
     summary.entries.push(Entry { student, kind, day, evaluation })
-    if dates.has_date_in_remark(line.value) {
-      summary.problems.push(
-        "\"{line.text}\" has more than one date, and only the first was counted"
-      )
-    }
+    if caution(kind, line.value) is some(words) { summary.problems.push("\"{line.text}\" {words}") }
   }
 
   [stop, ..] = lines[end..] else return summary
@@ -239,15 +235,30 @@ table BadEvent  | message: Str {
   in_future     | "its date is later than the message's"
   no_meeting    | "it needs exactly one Meeting line with a date, to say which meeting it's for"
   after_meeting | "its date is after the meeting"
+  has_remark    | "its remark may change its meaning"
 }
 
 // Returns the day to record, which for a notice is that of its meeting.
 fn event_day(kind: Kind, value: Str, meeting_day: Day?, sent_on: Day) -> Day {
   day = dates.parse_with_remark(value) else fail BadEvent.no_date
   if (kind.is_past or kind is :notice_sent) and day > sent_on { fail BadEvent.in_future }
+  if kind is :evaluation_completed and dates.has_remark_in_parentheses(value) {
+    fail BadEvent.has_remark
+  }
+
   if kind is not :notice_sent { return day }
 
   meeting = meeting_day else fail BadEvent.no_meeting
   if day > meeting { fail BadEvent.after_meeting }
   meeting
+}
+
+// Returns why a line that was counted still needs a look.
+fn caution(kind: Kind, value: Str) -> Text? {
+  if kind is :consent_withdrawn and dates.has_remark_in_parentheses(value) {
+    return "was counted, but {BadEvent.has_remark.message}"
+  }
+
+  if not dates.has_date_in_remark(value) { return none }
+  "has more than one date, and only the first was counted"
 }
