@@ -343,6 +343,28 @@ test "part of an evaluation doesn't pass for all of it" with scenarios {
   })
 }
 
+test "a name that's printed last name first is the same student's" with scenarios {
+  with_tool(() => {
+    signed = "Consent signed: 10/5/2026"
+    anas = ["7", "8"].map(id => "Student: Ruiz, Ana\nStudent ID: {id}\n{signed}").join("\n\n")
+    withdrawal = "Student: CHEN,MAYA\nConsent withdrawn: 11/9/2026"
+    completion = "Student: Ana Ruiz\nStudent ID: 7\nEvaluation completed: 11/9/2026"
+    expect outcome_of([
+      ("5 Oct 2026 09:00", "{maya_consents}\n\n{anas}"),
+      ("9 Nov 2026 09:00", "{withdrawal}\n\n{completion}"),
+    ])
+      == Outcome {
+        rows: [
+          "Ruiz, Ana (8) OVERDUE by 9 school days 2026-12-11 evaluation, for consent of 2026-10-05 a@b.example",
+          "Maya Chen nothing due (last heard: consent withdrawn) a@b.example",
+          "Ruiz, Ana (7) nothing due (last heard: evaluation completed) a@b.example",
+        ],
+        listed: 0,
+        exit_code: 1,
+      }
+  })
+}
+
 test "by default, SOON is within 10 school days" with scenarios {
   with_tool(() => {
     write_message("", "Student: Al\nMeeting: 11/3/26\nStudent: Bo\nMeeting: 11/4/26")
