@@ -40,6 +40,54 @@ test "nor does anything that a mail program swaps in as the name is typed" {
     == [("Jo-Ann D'Arcy", 2), ("Jo-Ann Darcy", 1), ("JoAnn D'Arcy", 1)]
 }
 
+const first_names: List<Text> = ["Lee", "Mary Jo", "Margaret (Maya)"]
+const last_names: List<Text> = ["Lee", "de la Cruz", "Mary Jo"]
+const ids: List<Text> = ["", "7", "A,B"]
+
+type Choice = Int where 0 <= it <= 2
+type Layout = first_name_first | comma | tight_comma | loose_comma
+data Spelling { first: Choice, last: Choice, id: Choice, layout: Layout }
+
+fn Spelling.name(self) -> Text {
+  (first, last) = (first_names[@first], last_names[@last])
+  match @layout {
+    :first_name_first => "{first} {last}"
+    :comma => "{last}, {first}"
+    :tight_comma => "{last},{first}".upper_ascii()
+    :loose_comma => "{last} , {first}"
+  }
+}
+
+test "each child has one record, under the first spelling, whichever name comes first" (
+  spellings: List<Spelling>,
+) {
+  var body = "", expected = Map<(Choice, Choice, Choice), (Text, Int)>()
+  for spelling in spellings {
+    id = ids[spelling.id]
+    body += "Student: {spelling.name()}\nStudent ID: {id}\nConsent signed: 10/5/2026\n"
+    shown = if id == "" { spelling.name() } else { "{spelling.name()} ({id})" }
+    expected.get_or_insert((spelling.first, spelling.last, spelling.id), (shown, 0)).1 += 1
+  }
+
+  expect gather(["{monday}\n{body}"]).event_counts() == expected.values()
+}
+
+fn is_one_student(first: Str, second: Str) -> Bool {
+  messages = [first, second].map(name => monday + consent.replace("José Ruiz", name))
+  gather([messages[0], messages[1]]).students.size == 1
+}
+
+test "only one comma swaps a name" {
+  expect not is_one_student("Chen, Maya", each("Chen Maya", "Maya, Chen"))
+  expect not is_one_student("Chen, Al, Jr.", each("Al, Jr. Chen", "Jr. Chen, Al", "Al Chen"))
+}
+
+test "an ID may still be typed as the report shows it" {
+  name = each("Ruiz, Ana", "Ana Ruiz")
+  expect is_one_student("Ruiz, Ana (8)", "{name}\nStudent ID: 8")
+  expect not is_one_student("Ruiz, Ana (8)", each("{name}\nStudent ID: 7", "{name}"))
+}
+
 test "mail from after today is left out, by the coordinator's clock" {
   caseload = gather([
     "Date: Tue, 6 Oct 2026 05:59:00 +0000\n" + consent,
