@@ -35,7 +35,11 @@
   evaluations, it's one with no type, and then the first type alphabetically. Each type has its own
   NO DATE row, and a row spells the type as its consent does.
 - Names and evaluation types match whatever their case, their spacing and the style of their
-  apostrophes and hyphens. Any other difference makes another student or type.
+  apostrophes and hyphens. Any other difference makes another student or type, except that a name
+  with exactly one comma matches the name with its two parts swapped and no comma. A row shows the
+  spelling that's first in the mailbox.
+- An ID may also be typed after the name, as the report shows it. If it has a digit, it stays last
+  when the name is swapped, so `Ruiz, Ana (8)` is Ana Ruiz with the ID 8.
 - `Student name`, `Consent revoked`, `Meeting date`, `Meeting scheduled`, `IEP meeting` and
   `Meeting cancelled` are labels too. A date may be followed by "at" and a time, or by a remark in
   parentheses, and the year in 10/5/26 is 2026. If a second date follows there, the line counts by

@@ -70,6 +70,8 @@ yourself a summary, and leave the faulty message out of the next export.
 
 ## Limits to know
 The tool gives no warning of these.
+- "Chen, Maya" is Maya Chen, but a middle initial or a second comma makes another student. So does
+  the comma in "Al Chen, Jr.", which is read as "Jr. Al Chen".
 - Spell a type alike in all of its mail. "OT" and "Occupational therapy" are two types, so finishing
   one leaves the other owed. So are "Speech/OT" and "Speech / OT", and neither is "Speech".
 - Give the type on every form of a student who has two evaluations, or one completion ends both.

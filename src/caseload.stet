@@ -100,7 +100,7 @@ fn Caseload.record(edit self, letter: Mail) -> List<Text> {
   sent = letter.sent else return ["it wasn't counted, since its Date header can't be read"]
   typed = summary.read(letter.text, sent.day)
   for entry in typed.entries {
-    key = entry.student_key()
+    key = entry.student.key()
     event = Event {
       kind: entry.kind,
       day: entry.day,
@@ -110,7 +110,7 @@ fn Caseload.record(edit self, letter: Mail) -> List<Text> {
       sender: letter.sender,
     }
 
-    @students.get_or_insert(key, Student { name: entry.student }).history.push(event)
+    @students.get_or_insert(key, Student { name: entry.student.shown() }).history.push(event)
   }
 
   var problems = typed.problems + summary.list_quoted(letter.set_aside)

@@ -6,18 +6,15 @@ import ./calendar { Day }
 import ./dates
 import ./events { EvaluationType, Kind }
 import ./excerpt
-import ./names
+import ./names { StudentName }
 import ./typed_line { Label, Line }
 
 pub data Entry {
-  student: Text,
+  student: StudentName,
   kind: Kind,
   day: Day,
   evaluation: EvaluationType = EvaluationType {},
 }
-
-// Entries with one key are about one student.
-pub fn Entry.student_key(self) -> Text { names.key(@student) }
 
 // Each problem is a sentence for the coordinator, about something that wasn't counted.
 pub data Summary { entries: List<Entry> = [], problems: List<Text> = [] }
@@ -69,13 +66,13 @@ table overrules(above: Kind, below: Kind) -> Bool {
 fn overruled(entries: [Entry]) -> List<Text> {
   var problems = List<Text>(), earlier = Map<(Text, Day), List<(Kind, EvaluationType)>>()
   for entry in entries {
-    edit above = earlier.get_or_insert((entry.student_key(), entry.day), [])
+    edit above = earlier.get_or_insert((entry.student.key(), entry.day), [])
     found = above.first_where(((kind, evaluation)) => {
       overrules(kind, entry.kind) and evaluation.goes_with(entry.evaluation)
     })
 
     if found is some((winner, _)) {
-      line = "\"{entry.kind.label}: {dates.show(entry.day)}\" for {entry.student}"
+      line = "\"{entry.kind.label}: {dates.show(entry.day)}\" for {entry.student.shown()}"
       problems.push("{line} is overruled by \"{winner.label}\" above it, which has the same date")
     }
 
@@ -94,12 +91,12 @@ spec fn is_all_counted(lines: [Line], entries: [Entry]) -> Bool {
   }
 }
 
-// Whether the entry has the name on line `top`, with any ID, and its own line is below that with no
+// Whether the entry has the name on line `top`, and its own line is below that with no
 // other name possible between. A completion's line has no remark.
 spec fn is_reported_below(lines: [Line], top: Int, entry: Entry) -> Bool {
   0 <= top < lines.size
     and lines[top].label is some(:student)
-    and (entry.student == lines[top].value or entry.student.starts_with("{lines[top].value} ("))
+    and entry.student.typed == lines[top].value
     and any at in top + 1..lines.size {
       lines[at].label == Label.event(entry.kind)
         and (entry.kind is not :evaluation_completed or not lines[at].value.has('('))
@@ -162,7 +159,7 @@ fn read_student(lines: [Line], sent_on: Day) -> Summary {
   }
 
   if not lines.any(line => line.label is some(:event(_))) {
-    summary.problems.push("it names {student}, but no event")
+    summary.problems.push("it names {student.shown()}, but no event")
   }
 
   meeting_day = only_meeting(lines, end)
@@ -184,7 +181,7 @@ fn read_student(lines: [Line], sent_on: Day) -> Summary {
 
   [stop, ..] = lines[end..] else return summary
   advice = "so repeat the Student line above it"
-  summary.skip_all([stop], "{student} already has such a line, {advice}")
+  summary.skip_all([stop], "{student.shown()} already has such a line, {advice}")
   reason = "\"{excerpt.of(stop.text)}\" may be about another student, {advice}"
   summary.skip_all(lines[end + 1..], reason)
   summary
@@ -206,11 +203,10 @@ fn summary_end(lines: [Line]) -> Size {
   lines.size
 }
 
-// An ID becomes part of the name, to keep apart two students who share one.
-fn student_name(lines: [Line]) -> Text? {
+fn student_name(lines: [Line]) -> StudentName? {
   name = try lines.first_where(line => line.label is some(:student) and not line.value.is_empty())
-  id = lines.first_where(line => line.label is some(:student_id) and not line.value.is_empty())
-  if id is some(given) { "{name.value} ({given.value})" } else { name.value }
+  id = lines.first_where(line => line.label is some(:student_id))
+  StudentName { typed: name.value, id: id?.value else "" }
 }
 
 fn evaluation_type(lines: [Line]) -> EvaluationType {

@@ -2,7 +2,9 @@ import ./samples { on }
 
 fn read_lines(lines: [Str]) -> Summary { read(lines.join("\n"), on("2026-11-02")) }
 
-fn maya(kind: Kind, date: Str) -> Entry { Entry { student: "Maya Chen", kind, day: on(date) } }
+fn maya(kind: Kind, date: Str) -> Entry {
+  Entry { student: StudentName { typed: "Maya Chen" }, kind, day: on(date) }
+}
 
 test "reads a summary among prose and other labels" {
   summary = read_lines([
@@ -29,7 +31,11 @@ test "each line is about the student above it, and an ID is part of the name" {
     "Meeting cancelled: 2026-12-01",
     "Student ID: 77",
   ])
-  other = Entry { ..maya(:meeting_canceled, "2026-12-01"), student: "Maya Chen (77)" }
+  other = Entry {
+    ..maya(:meeting_canceled, "2026-12-01"),
+    student: StudentName { typed: "Maya Chen", id: "77" },
+  }
+
   expect summary == Summary { entries: [maya(:evaluation_completed, "2026-10-30"), other] }
 }
 
@@ -129,7 +135,7 @@ test "the next Student line starts afresh" {
   ])
     == Summary {
       entries: [
-        Entry { ..maya(:meeting, "2027-03-01"), student: "Al" },
+        Entry { ..maya(:meeting, "2027-03-01"), student: StudentName { typed: "Al" } },
         maya(:meeting, "2027-03-01"),
       ],
     }
