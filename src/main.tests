@@ -365,6 +365,39 @@ test "a name that's printed last name first is the same student's" with scenario
   })
 }
 
+test "a withdrawn family isn't chased over a Meeting whose type is Eligibility" with scenarios {
+  with_tool(() => {
+    meetings = """
+      Student: Maya Chen
+      Meeting: 1/12/2027
+      Meeting type: Eligibility
+
+      Student: Ben Okafor
+      Meeting: 1/12/2027
+      Meeting type: Annual review and eligibility
+
+      Student: Ana Ruiz
+      Meeting type: ELIGIBILITY MEETING
+      Meeting: 1/26/2027
+      """
+    withdrawn = "Consent withdrawn: 11/9/2026"
+    expect outcome_of([
+      ("5 Oct 2026 09:00", "{maya_consents}\n\nStudent: Ben Okafor\nConsent signed: 10/5/2026"),
+      ("6 Oct 2026 09:00", meetings),
+      ("9 Nov 2026 09:00", "Student: Maya Chen\n{withdrawn}\n\nStudent: Ben Okafor\n{withdrawn}"),
+    ])
+      == Outcome {
+        rows: [
+          "Ben Okafor OVERDUE by 7 school days 2026-12-15 notice of meeting on 2027-01-12 a@b.example",
+          "Ana Ruiz SOON, in 2 school days 2027-01-11 notice of eligibility meeting on 2027-01-26 a@b.example",
+          "Maya Chen nothing due (last heard: consent withdrawn) a@b.example",
+        ],
+        listed: 0,
+        exit_code: 1,
+      }
+  })
+}
+
 test "by default, SOON is within 10 school days" with scenarios {
   with_tool(() => {
     write_message("", "Student: Al\nMeeting: 11/3/26\nStudent: Bo\nMeeting: 11/4/26")
