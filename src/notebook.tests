@@ -21,11 +21,19 @@ pub type Slot = Int where 0 <= it <= 3
 // How many days after its own date a form is mailed.
 pub type Delay = Int where 0 <= it <= 3
 
+// The ways to announce a meeting on DATE.
+pub table Wording | review: Str                                       | eligibility: Str {
+  by_label        | "Meeting: DATE"                                   | "Eligibility meeting: DATE"
+  type_below      | "Meeting: DATE\nMeeting type: Not eligibility"    | "Meeting: DATE\nMeeting type: Eligibility"
+  type_above      | "Meeting type: Eligibility review\nMeeting: DATE" | "meeting TYPE: ELIGIBILITY  meeting\nIEP meeting: DATE"
+  both            | "Meeting date: DATE\nMeeting type:"               | "Eligibility meeting: DATE\nMeeting type: Annual review"
+}
+
 pub type Action =
   | mail(Form, Service, Delay)
   | mail_again(Slot)  // one of the student's earlier forms
-  | schedule(Slot)
-  | schedule_eligibility(Slot)
+  | schedule(Slot, Wording)
+  | schedule_eligibility(Slot, Wording)
   | cancel(Slot)
   | notify(Slot)
 
@@ -65,18 +73,19 @@ pub fn Notebook.note(edit self, action: Action, today: Int) -> Text {
 
       @note_form(filed, today)
     }
-    :schedule(slot) => {
+    :schedule(slot, wording) => {
       @reviews.push(meeting_day(slot))
-      @hear("meeting", meeting_day(slot))
+      @last_heard = "meeting"
+      wording.review.replace("DATE", iso(meeting_day(slot)))
     }
-    :schedule_eligibility(slot) => {
+    :schedule_eligibility(slot, wording) => {
       day = meeting_day(slot)
-      if @eligibility.any(meeting => meeting.day == day) {
-        return "Eligibility meeting: {iso(day)}"
+      if not @eligibility.any(meeting => meeting.day == day) {
+        @eligibility.push(Eligibility { day, forms_before: @forms.size })
+        @last_heard = "eligibility meeting"
       }
 
-      @eligibility.push(Eligibility { day, forms_before: @forms.size })
-      @hear("eligibility meeting", day)
+      wording.eligibility.replace("DATE", iso(day))
     }
     :cancel(slot) => {
       @reviews.retain(day => day != meeting_day(slot))
