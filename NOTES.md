@@ -1,5 +1,11 @@
 # Notes
 
+## Open questions for the owner
+- **Which meeting does `Meeting type: Eligibility` describe, in a summary that has both a `Meeting` and
+  an `Eligibility meeting` line?** Taken to be the second, so the `Meeting` keeps its notice after a
+  withdrawal. The alternative is to make both eligibility meetings, which could drop a review's notice
+  with no warning.
+
 ## What must always hold
 1. A deadline N school days after a date is itself a school day, and exactly N school days fall
    after that date, up to and including the deadline. A notice's deadline is the same, backward.

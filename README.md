@@ -55,6 +55,7 @@ as `Parent:`, `Grade:` and `Date of birth:`, are fine.
 | `Evaluation completed: DATE` | That evaluation is done. |
 | `Consent withdrawn: DATE` | The evaluation is dropped, and once no consent is left, so is the notice of an eligibility meeting. |
 | `Meeting: DATE` or `Eligibility meeting: DATE` | A notice is due before that date. |
+| `Meeting type: Eligibility` | This summary's `Meeting` is an eligibility meeting. `Eligibility meeting` does as well, and other values change nothing. |
 | `Notice sent: DATE` | The notice went out. Put its meeting's line in the same summary. |
 | `Meeting canceled: DATE` | The meeting that was set for DATE is off. To move it, even to another hour, add a new meeting line below. |
 
@@ -75,6 +76,8 @@ The tool gives no warning of these.
 - Spell a type alike in all of its mail. "OT" and "Occupational therapy" are two types, so finishing
   one leaves the other owed. So are "Speech/OT" and "Speech / OT", and neither is "Speech".
 - Give the type on every form of a student who has two evaluations, or one completion ends both.
+- Mark an eligibility meeting as one each time that it's announced. A plain `Meeting` on the same date
+  is another meeting, which needs its notice even after a withdrawal.
 - Any sender is believed, even about a withdrawal.
 - What was met late isn't reported, not even a notice that went out too close to its meeting.
 - Any notice for a date meets a meeting on that date, even one that was canceled and put back since.

@@ -91,19 +91,31 @@ spec fn is_all_counted(lines: [Line], entries: [Entry]) -> Bool {
   }
 }
 
-// Whether the entry has the name on line `top`, and its own line is below that with no
-// other name possible between. A completion's line has no remark.
+// Whether the entry has the name on line `top`, and a line of that summary reports it. A
+// completion's line has no remark, and only that summary's Meeting type can change what a line
+// reports.
 spec fn is_reported_below(lines: [Line], top: Int, entry: Entry) -> Bool {
   0 <= top < lines.size
     and lines[top].label is some(:student)
     and entry.student.typed == lines[top].value
     and any at in top + 1..lines.size {
-      lines[at].label == Label.event(entry.kind)
-        and (entry.kind is not :evaluation_completed or not lines[at].value.has('('))
-        and every between in top + 1..at {
-          not lines[between].may_name_student and lines[between].label is not some(:student)
+      has_no_name_between(lines, top, at)
+        and if lines[at].label == Label.event(entry.kind) {
+          entry.kind is not :evaluation_completed or not lines[at].value.has('(')
+        } else {
+          lines[at].label is some(:event(:meeting))
+            and entry.kind is :eligibility_meeting
+            and any other in top..lines.size {
+              lines[other].says_eligibility and has_no_name_between(lines, top, other)
+            }
         }
     }
+}
+
+spec fn has_no_name_between(lines: [Line], top: Int, bottom: Int) -> Bool {
+  0 <= top and bottom <= lines.size and every at in top + 1..bottom {
+    not lines[at].may_name_student and lines[at].label is not some(:student)
+  }
 }
 
 fn read_students(lines: [Line], sent_on: Day) -> Summary {
@@ -164,11 +176,13 @@ fn read_student(lines: [Line], sent_on: Day) -> Summary {
 
   meeting_day = only_meeting(lines, end)
   given_type = evaluation_type(lines[..end])
+  is_eligibility = is_meeting_for_eligibility(lines[..end])
   for at, line in lines[..end] {
     invariant if summary.problems.is_empty() { is_all_counted(lines[..at], summary.entries) }
 
     if line.looks_like_event { summary.skip(line, unknown_label) }
-    some(:event(kind)) = line.label else continue
+    some(:event(labeled)) = line.label else continue
+    kind: Kind = if labeled is :meeting and is_eligibility { :eligibility_meeting } else { labeled }
     day = event_day(kind, line.value, meeting_day, sent_on) catch problem {
       summary.skip(line, problem.message)
       continue
@@ -213,6 +227,13 @@ fn evaluation_type(lines: [Line]) -> EvaluationType {
   line = lines.first_where(line => line.label is some(:evaluation_type))
     else return EvaluationType {}
   EvaluationType(line.value)
+}
+
+// Beside an Eligibility meeting line, a Meeting type may be about that one. The other meeting may
+// then be a review, whose notice a withdrawal mustn't drop.
+fn is_meeting_for_eligibility(lines: [Line]) -> Bool {
+  lines.any(line => line.says_eligibility)
+    and not lines.any(line => line.label is some(:event(:eligibility_meeting)))
 }
 
 // Returns the date of the meeting that a notice would be for. A second Meeting line leaves that in

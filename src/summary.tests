@@ -215,6 +215,18 @@ test "a second type ends the summary, even after an empty one" {
   expect summary.problems.size == 2
 }
 
+test "a Meeting type makes an eligibility meeting only in its own summary" {
+  said = "Meeting type: Eligibility"
+  (below, kind) = each(
+    ("Meeting type: Annual review\n{said}", Kind.eligibility_meeting),
+    ("Child: Ben\n{said}", :meeting),
+    ("Student: Maya Chen\n{said}\nMeeting: 3/8/27", :meeting),
+    ("Eligibility meeting: 3/8/27\n{said}", :meeting),
+  )
+  summary = read_lines(["Student: Maya Chen", "Meeting: 3/1/27", below])
+  expect summary.entries[0] == maya(kind, "2027-03-01") and summary.problems.is_empty()
+}
+
 test "a line with a second date is listed, and counts by its first" {
   line =
     each("Meeting: 3/1/2027 (moved to 1/12/2027)", "Meeting: 3/1/2027 at 3 PM and 1/12 at 9 AM")

@@ -15,6 +15,9 @@ table label_named(name: Str) -> Label? {
   else                        => Kind.all.first_where(kind => kind.label == name).map(kind => Label.event(kind))
 }
 
+// This is a detail and not a Label, so a second one doesn't end a summary.
+const meeting_type = "meeting type"
+
 // Any other label that has a date may be a misspelled event. A forward's header has the first
 // three.
 const harmless_dates: List<Text> = ["date", "sent", "subject", "date of birth", "birth date", "dob"]
@@ -34,6 +37,7 @@ pub data Line {
   value: Text = "",                // what follows the label
   looks_like_event: Bool = false,  // though it has no known label
   may_name_student: Bool = false,  // though it isn't a Student line
+  says_eligibility: Bool = false,  // as its Meeting type
 }
 
 pub fn read(typed: Str) -> Line {
@@ -46,6 +50,10 @@ pub fn read(typed: Str) -> Line {
   }
 
   if after is not none and label_named(name) is some(label) { return Line { text, label, value } }
+
+  if name == meeting_type and value.lower_ascii() is "eligibility" | "eligibility meeting" {
+    return Line { text, says_eligibility: true }
+  }
 
   // There are too many ways to bring up another child to list, so any unknown line might.
   names_nobody = not has_words(text) or is_detail(name) or is_mistyped_event(name, value)
