@@ -446,6 +446,25 @@ test "a long line isn't printed again for each line below it" with scenarios {
   })
 }
 
+const with_details = "--today 2027-01-07 --detail homeroom --detail 'Referral date'"
+
+test "--detail lets the district's own form be read" with scenarios {
+  with_tool(() => {
+    top = "Student: Maya Chen\nHomeroom: 12"
+    write_mailbox([
+      ("5 Oct 2026 09:00", "{top}\nReferral date: 9/28/2026\nConsent signed: 10/5/2026"),
+      ("9 Nov 2026 09:00", "{top}\nChild: Ben Okafor\nEvaluation completed: 11/9/2026"),
+    ])
+    result = check(with_details)
+    expect result.exit_code == 1 and result.stdout.contains(maya_is_overdue)
+    expect result.stdout.lines().last_items(3) == [
+      "Check these messages by hand:",
+      `  Message 2, "", from a@b.example on 2026-11-09`,
+      `    "Evaluation completed: 11/9/2026" wasn't counted: "Child: Ben Okafor" may be about another student, so repeat the Student line above it`,
+    ]
+  })
+}
+
 test "an empty mailbox" with scenarios {
   with_tool(() => {
     write_file("mail", "")
