@@ -1,5 +1,6 @@
 // These tests run the real main on a simulated machine.
 import server/scenarios { CommandResult, run_command, start_command, write_file }
+import ./events { Kind }
 import ./model { Outcome, Plan }
 import ./notebook
 
@@ -462,6 +463,85 @@ test "--detail lets the district's own form be read" with scenarios {
       `  Message 2, "", from a@b.example on 2026-11-09`,
       `    "Evaluation completed: 11/9/2026" wasn't counted: "Child: Ben Okafor" may be about another student, so repeat the Student line above it`,
     ]
+  })
+}
+
+table FormLine        | text: Str {
+  student             | "Student: Bo"
+  student_id          | "Student ID: 7"
+  other_child         | "Child: Cy"
+  no_colon            | "Homeroom"
+  evaluation_type     | "Evaluation type: Speech"
+  consent             | "Consent signed: 10/5/2026 (Homeroom: 12)"
+  withdrawal          | "Consent withdrawn: 10/5/2026"
+  meeting             | "Meeting: 3/1/2027"
+  meeting_type        | "Meeting type: Eligibility"
+  notice              | "Notice sent: 10/5/2026"
+  run_together        | "Homeroom: 12 Consent withdrawn: 10/5/2026"
+  detail              | "*HOMEROOM* : 12"
+  dated_detail        | "referral \u{a0}DATE: 9/28/2026"
+  detail_with_address | "Homeroom: Pat Lee <pat@school.example>"
+}
+
+table Dress | start: Str     | end: Str {
+  plain     | ""             | ""
+  bold      | "<b>"          | "</b>"
+  struck    | "<s>"          | "</s>"
+  quoted    | "<blockquote>" | "</blockquote>"
+}
+
+type FormLines = List<(FormLine, Dress)> where it.size <= 8
+
+fn write_form(subject: Str, lines: [(FormLine, Dress)], stand_in: Str?) {
+  var html = "Student: Al<br>"
+  for (line, dress) in lines {
+    is_detail = line is :detail | :dated_detail | :detail_with_address
+    text = if is_detail { stand_in else line.text } else { line.text }
+    html += "{dress.start}{text.replace("<", "&lt;")}{dress.end}<br>"
+  }
+
+  write_message("{subject}\nContent-Type: text/html", "{html}Consent signed: 10/2/2026")
+}
+
+test "a --detail line is as harmless as Grade, and no other line changes" (lines: FormLines)
+    with scenarios {
+  with_tool(() => {
+    for subject in ["Form", "Re: Form", "Fwd: Form"] {
+      write_form(subject, lines, "Grade: 4")
+      expected = check("--today 2027-01-07")
+      write_form(subject, lines, none)
+      expect check(with_details) == expected
+    }
+  })
+}
+
+test "a --detail that could hide what counts is refused by name" with scenarios {
+  with_tool(() => {
+    var labels: List<Text> = [
+      "Student",
+      "Student name",
+      "Student ID",
+      "Evaluation type",
+      "Meeting type",
+      "Consent revoked",
+      "Meeting date",
+      "Meeting scheduled",
+      "IEP meeting",
+      "Meeting cancelled",
+      " consent  SIGNED ",
+      "*Student*",
+      "- Meeting",
+      "Stu\u{ad}dent",
+    ]
+    for kind in Kind.all { labels.push(kind.label) }
+    for label in labels {
+      result = check("{with_details} --detail '{label}'")
+      expect result == refusal("--detail \"{label}\": the tool already reads that label")
+    }
+
+    expect check("--detail ''") == refusal(`--detail "": a label can't be empty`)
+    expect check("--detail ' '") == refusal(`--detail " ": a label can't be empty`)
+    expect check("--detail Room:") == refusal(`--detail "Room:": a label can't have a colon`)
   })
 }
 
