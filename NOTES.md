@@ -5,6 +5,9 @@
   an `Eligibility meeting` line?** Taken to be the second, so the `Meeting` keeps its notice after a
   withdrawal. The alternative is to make both eligibility meetings, which could drop a review's notice
   with no warning.
+- **Is a line "passed over" (rule 10) if it's listed?** Taken to be no. In a reply, a `--detail` line
+  with an <address> no longer opens a quote. If a second Meeting line is below it, a notice above it is
+  then listed and not counted, as in any summary with two. The alternative is to guess its meeting.
 
 ## What must always hold
 1. A deadline N school days after a date is itself a school day, and exactly N school days fall
@@ -57,6 +60,8 @@
   `Date of birth`, `Birth date`, `DOB`, `Age`, `Grade`, `School`, `Parent`, `Parents`, `Guardian`,
   `Parent/guardian`, `Teacher`, `Case manager`, `Phone`, `Email`, `Time`, `Location`, `Room`,
   `Meeting time`, `Meeting location` and `Meeting type`.
+- A `--detail` label needs its colon, and is read as a mail's line is, without a bullet or asterisks.
+  It doesn't count as a second label on another line. A header or "wrote:" still opens a quote.
 - A line that holds a second label is listed and not counted, and ends the summary.
 - Prose beside a summary is ignored, and so is an unknown label, unless the line seems meant as an
   event. Then it's listed. That's an unknown label with anything like a date, even 10/5 (apart from

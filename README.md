@@ -27,6 +27,7 @@ Check these messages by hand:
 | `--notice-days N` | 10 | School days from a notice to its meeting. **Set your state's number.** |
 | `--soon-days N` | 10 | What's due within this many school days is marked SOON. |
 | `--today YYYY-MM-DD` | today | Report as of this date. Mail sent after it is left out. |
+| `--detail LABEL` | | A harmless label on your own forms. Give it once for each. |
 
 The exit code is 0 if all is well, 1 if something is overdue, 2 if no report could be made, and 3 if
 nothing is known to be overdue but a message or a deadline needs a look.
@@ -45,7 +46,9 @@ Export it in mbox format. Scans aren't opened, so a message needs a typed summar
 line such as `Student: Maya Chen`, and below it any of these. One message may cover several students.
 Keep each student's lines together. Prose or an unknown label may bring up another child, so it ends
 the summary, and the lines below it are listed and not counted. Blank lines, and common details such
-as `Parent:`, `Grade:` and `Date of birth:`, are fine.
+as `Parent:`, `Grade:` and `Date of birth:`, are fine. Name your own as in
+`--detail Homeroom --detail "Referral date"`, and those lines are fine too, even with a date. A label
+that's empty, has a colon or is one of those below is refused.
 
 | Line | Meaning |
 |-|-|
@@ -78,6 +81,8 @@ The tool gives no warning of these.
 - Give the type on every form of a student who has two evaluations, or one completion ends both.
 - Mark an eligibility meeting as one each time that it's announced. A plain `Meeting` on the same date
   is another meeting, which needs its notice even after a withdrawal.
+- Never give `--detail` a label that may name a child or report news, such as `Sibling`. Its lines are
+  ignored, and those below them count for the student above.
 - Any sender is believed, even about a withdrawal.
 - What was met late isn't reported, not even a notice that went out too close to its meeting.
 - Any notice for a date meets a meeting on that date, even one that was canceled and put back since.

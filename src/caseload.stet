@@ -5,6 +5,7 @@ import ./calendar { Day }
 import ./events { Event }
 import ./mail { Mail }
 import ./summary
+import ./typed_line { Details }
 
 pub data Student { name: Text, history: List<Event> = [] }
 
@@ -19,10 +20,16 @@ pub type Caseload {
   messages: Int = 0,
   real_today: Day,  // by the clock, whatever day the report is for
   local: Zone,
+  details: Details,
 }
 
-pub fn Caseload.new(today: Day, real_today: Day, take local: Zone) -> Caseload {
-  Caseload { today, real_today, local }
+pub fn Caseload.new(
+  today: Day,
+  real_today: Day,
+  take local: Zone,
+  take details: Details,
+) -> Caseload {
+  Caseload { today, real_today, local, details }
 }
 
 fn local_day(moment: Moment, local: Zone) -> Day { local.to_local(moment).date.day_number() }
@@ -54,7 +61,7 @@ pub fn Caseload.add(edit self, take message: mbox.Message) {
   if @messages == 0 and is_folder_data(message, @local) { return }
   @messages += 1
   flags = message.take_flags().standard
-  letter = mail.read(message.bytes, @local)
+  letter = mail.read(message.bytes, @local, @details)
   day = letter.sent.map(sent => local_day(sent.moment, @local)) else @today
   if @today < day <= @real_today {
     @later_messages += 1
@@ -85,7 +92,7 @@ pub fn Caseload.add(edit self, take message: mbox.Message) {
 // that real mail can have too, so its subject has to agree.
 fn is_folder_data(message: mbox.Message, local: Zone) -> Bool {
   message.is_folder_data()
-    and mail.read(message.bytes, local).subject.ends_with("FOLDER INTERNAL DATA")
+    and mail.read(message.bytes, local, Details.empty()).subject.ends_with("FOLDER INTERNAL DATA")
 }
 
 // Adds the message's events to their students, and returns its problems.
@@ -94,11 +101,11 @@ fn Caseload.record(edit self, letter: Mail) -> List<Text> {
   claim if result.is_empty() {
     not letter.is_damaged
       and letter.sent is some(sent)
-      and summary.read(letter.text, sent.day).problems.is_empty()
+      and summary.read(letter.text, sent.day, @details).problems.is_empty()
   }
 
   sent = letter.sent else return ["it wasn't counted, since its Date header can't be read"]
-  typed = summary.read(letter.text, sent.day)
+  typed = summary.read(letter.text, sent.day, @details)
   for entry in typed.entries {
     key = entry.student.key()
     event = Event {
@@ -113,7 +120,7 @@ fn Caseload.record(edit self, letter: Mail) -> List<Text> {
     @students.get_or_insert(key, Student { name: entry.student.shown() }).history.push(event)
   }
 
-  var problems = typed.problems + summary.list_quoted(letter.set_aside)
+  var problems = typed.problems + summary.list_quoted(letter.set_aside, @details)
   if letter.is_damaged { problems.push("it's damaged, so part of it may be missing") }
   problems
 }

@@ -6,7 +6,7 @@ const consent = "\nStudent: José Ruiz\nConsent signed: 2026-10-05\n"
 // The coordinator is in Chicago, and asks on October 7 for a report as of October 5.
 fn gather(messages: [Str]) -> Caseload {
   chicago = zone.parse_posix("CST6") else panic("a bad zone")
-  var caseload = Caseload.new(on("2026-10-05"), on("2026-10-07"), chicago)
+  var caseload = Caseload.new(on("2026-10-05"), on("2026-10-07"), chicago, Details.empty())
   for text in messages { caseload.add(mbox.Message { bytes: copy text.bytes }) }
   caseload
 }

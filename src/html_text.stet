@@ -1,7 +1,7 @@
 // Turns the body of an HTML message into lines of text.
 import html
 import html/appearance { StyleSheet }
-import ./typed_line
+import ./typed_line { Details }
 
 // `is_unfinished` means that something that's left out was never closed, and so may have taken more
 // than was meant.
@@ -23,7 +23,7 @@ fn is_struck(tag: html.Tag, sheet: StyleSheet) -> Bool {
 }
 
 // As in plain text, each line of a quote starts with ">". What's struck out was taken back.
-pub fn convert(source: Str) -> Converted {
+pub fn convert(source: Str, details: Details) -> Converted {
   var shown = "", unstruck = "", quote_depth = 0, keeps_line_breaks = false
   var sheet = StyleSheet.new()
   var unshown: Text? = none          // the open style, script or title
@@ -66,7 +66,7 @@ pub fn convert(source: Str) -> Converted {
 
   has_struck_text = shown != unstruck
   Converted {
-    text: if has_struck_text { mark_struck_names(shown, unstruck) } else { unstruck },
+    text: if has_struck_text { mark_struck_names(shown, unstruck, details) } else { unstruck },
     has_struck_text,
     is_unfinished: strike_depth > 0 or unshown is not none,
   }
@@ -74,11 +74,11 @@ pub fn convert(source: Str) -> Converted {
 
 // A struck line that may name another student still has to end the summary above it. The two texts
 // have the same number of lines.
-fn mark_struck_names(shown: Str, unstruck: Str) -> Text {
+fn mark_struck_names(shown: Str, unstruck: Str, details: Details) -> Text {
   var lines = unstruck.split('\n').list()
   for at, typed in shown.split('\n').list() {
     if typed_line.has_words(lines[at]) or lines[at].starts_with(">") { continue }
-    line = typed_line.read(typed)
+    line = typed_line.read(typed, details)
     if line.may_name_student or line.label is some(:student) { lines[at] = "[struck-out text]" }
   }
 

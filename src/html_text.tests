@@ -1,5 +1,10 @@
+fn converted(source: Str) -> Converted { convert(source, Details.empty()) }
+
 fn lines_of(source: Str) -> List<Text> {
-  convert(source).text.lines().map(line => line.words().list().join(" ")).filter(line => line != "")
+  converted(source).text
+    .lines()
+    .map(line => line.words().list().join(" "))
+    .filter(line => line != "")
 }
 
 test "each way to lay out a summary" {
@@ -29,8 +34,8 @@ test "what's struck out, or isn't shown, is left out" {
 }
 
 test "what's left out and never closed may have taken too much" {
-  expect convert(
+  expect converted(
     "a<{each("s", "style", "li style='text-decoration: line-through'")}>b"
   ).is_unfinished
-  expect not convert("a<s>b</s><br style='text-decoration: line-through'>c").is_unfinished
+  expect not converted("a<s>b</s><br style='text-decoration: line-through'>c").is_unfinished
 }

@@ -5,6 +5,7 @@ import ./calendar { Day }
 import ./excerpt
 import ./html_text { Converted }
 import ./quoting
+import ./typed_line { Details }
 
 // `day` is the date on the sender's own clock.
 pub data Sent { moment: Moment, day: Day }
@@ -19,13 +20,13 @@ pub data Mail {
 }
 
 // `local` is the zone of a Date header that names none.
-pub fn read(bytes: [u8], local: Zone) -> Mail {
+pub fn read(bytes: [u8], local: Zone, details: Details) -> Mail {
   (message, problems) = mime.parse(bytes, mime.Limits {})
-  parts = text_parts(message)
-  texts = parts.map(text_of)
+  parts = text_parts(message, details)
+  texts = parts.map(part => text_of(part, details))
   senders = mime.parse_mailboxes_lossy(message.headers.get("from") else [])
   subject = message.headers.get_text("subject") else ""
-  body = quoting.split(subject, texts.map(converted => converted.text).join("\n"))
+  body = quoting.split(subject, texts.map(converted => converted.text).join("\n"), details)
   Mail {
     sender: excerpt.of(senders.first()?.address else "an unknown sender"),
     subject,
@@ -39,18 +40,18 @@ pub fn read(bytes: [u8], local: Zone) -> Mail {
 }
 
 // The plain version is preferred, unless it hides that something was struck out.
-fn text_parts(message: mime.Part) -> List<mime.Part> {
+fn text_parts(message: mime.Part, details: Details) -> List<mime.Part> {
   rich = message.body_parts("text/html")
-  if rich.any(part => text_of(part).has_struck_text) {
+  if rich.any(part => text_of(part, details).has_struck_text) {
     rich
   } else {
     message.body_parts("text/plain")
   }
 }
 
-fn text_of(part: mime.Part) -> Converted {
+fn text_of(part: mime.Part, details: Details) -> Converted {
   text = part.text_lossy()
-  if part.headers.content_type() == "text/html" { return html_text.convert(text) }
+  if part.headers.content_type() == "text/html" { return html_text.convert(text, details) }
   Converted { text }
 }
 

@@ -20,7 +20,7 @@ const with_scan = """
   --b--
   """
 
-fn read_in_utc(message: Str) -> Mail { read(message, Zone.new_utc()) }
+fn read_in_utc(message: Str) -> Mail { read(message, Zone.new_utc(), Details.empty()) }
 
 test "reads the sender, the date and the text beside a scan" {
   moment = time.parse("2026-10-06T02:30:00Z") else panic("a bad time")
@@ -44,7 +44,7 @@ test "text that can't be decoded is damaged" {
 
 test "a date with no zone is local" {
   chicago = zone.parse_posix("CST6") else panic("a bad zone")
-  expect read("Date: 5 Oct 2026 09:00\n\n", chicago).sent?.moment
+  expect read("Date: 5 Oct 2026 09:00\n\n", chicago, Details.empty()).sent?.moment
     == time.parse("2026-10-05T15:00:00Z")
 }
 

@@ -14,6 +14,7 @@ import ./dates
 import ./findings { Verdict }
 import ./report
 import ./timeline { District }
+import ./typed_line { Details }
 
 // Reports each student's next special-education deadline, from a mailbox of consents and notices.
 data Options {
@@ -23,9 +24,12 @@ data Options {
   evaluation_days: SchoolDays = 45,  // school days from a consent to its evaluation
   notice_days: SchoolDays = 10,      // school days from a notice to its meeting
   soon_days: SchoolDays = 10,        // mark what's due within this many school days
+  detail: List<Text>,                // a harmless label on your forms; may be given many times
 }
 
-Options is cli.Cli { mailbox as "MAILBOX", today as "--today DATE" }
+Options is cli.Cli {
+  mailbox as "MAILBOX", today as "--today DATE", detail as "--detail LABEL"
+}
 
 // Why there's no report.
 type Failure { message: Text }
@@ -36,10 +40,16 @@ fn read_calendar(file: cli.File) -> Calendar {
 }
 
 // Only one message is in memory at a time, since scans make a mailbox large.
-fn read_mailbox(path: Path, today: Day, real_today: Day, local: Zone) -> Caseload {
+fn read_mailbox(
+  path: Path,
+  today: Day,
+  real_today: Day,
+  local: Zone,
+  details: Details,
+) -> Caseload {
   claim if succeeds { result.today == today }
 
-  var load = Caseload.new(today, real_today, local)
+  var load = Caseload.new(today, real_today, local, details)
   var input = io.reader(path)
   var messages = mbox.Reader.new()
   messages.max_message_bytes = system.no_limit
@@ -64,6 +74,10 @@ fn run(options: Options) -> Verdict {
       and io.printed() == written.text.bytes
   }
 
+  details = Details(options.detail) catch e {
+    fail Failure { message: "--detail \"{e.label}\": {e.reason}" }
+  }
+
   local = zone.local(system.time_zone()) catch e { fail Failure { message: "{e}" } }
   real_today = local.to_local(Clock.now()).date.day_number()
   today = options.today?.day_number() else real_today
@@ -72,7 +86,7 @@ fn run(options: Options) -> Verdict {
     fail Failure { message: "{options.calendar.text()}: it doesn't cover {dates.show(today)}" }
   }
 
-  load = read_mailbox(options.mailbox.path(), today, real_today, local) catch e {
+  load = read_mailbox(options.mailbox.path(), today, real_today, local, details) catch e {
     fail Failure {
       message: match e {
         io.Error(reason) => reason.unquoted()

@@ -1,6 +1,6 @@
 // A reply repeats the messages before it. If their summaries were read again, a "Thanks!" could put
 // a canceled meeting back, and a withdrawal in a parent's own words would pass for a consent.
-import ./typed_line
+import ./typed_line { Details }
 
 // How many lines after "From:" the "Subject:" of a repeated header may be. Recipients can wrap.
 const header_reach = 12
@@ -14,11 +14,11 @@ pub data Body { own: Text, set_aside: List<Text> = [] }
 
 // Separates the sender's text from the earlier messages. A forward keeps the one message that it
 // passes on.
-pub fn split(subject: Str, text: Str) -> Body {
+pub fn split(subject: Str, text: Str, details: Details) -> Body {
   purpose = purpose_of(subject)
   lines = text.lines().filter(line => not line.is_blank())
   header_start = earlier_message_start(lines, purpose)
-  own_end = unmarked_quote_start(lines[..header_start], purpose)
+  own_end = unmarked_quote_start(lines[..header_start], purpose, details)
   var own = List<Str>(), set_aside = List<Text>()
   for at, line in lines {
     is_quoted = at >= header_start or is_marked(line)
@@ -60,19 +60,21 @@ fn earlier_message_start(lines: [Str], purpose: Purpose) -> Size {
 }
 
 // Some programs only say who wrote the earlier message. The line that does may wrap once.
-fn unmarked_quote_start(lines: [Str], purpose: Purpose) -> Size {
+fn unmarked_quote_start(lines: [Str], purpose: Purpose, details: Details) -> Size {
   for at, line in lines {
     if is_marked(line) or lines[at + 1..].first_items(2).any(is_marked) { continue }
-    if line.trim().ends_with("wrote:") or purpose is :reply and names_a_sender(line) { return at }
+    if line.trim().ends_with("wrote:") or purpose is :reply and names_a_sender(line, details) {
+      return at
+    }
   }
 
   lines.size
 }
 
 // In any language, a quote opens with an address in angle brackets. A detail may hold one too.
-fn names_a_sender(line: Str) -> Bool {
+fn names_a_sender(line: Str, details: Details) -> Bool {
   line.split('<').any(piece => piece.cut('>') is (address, some(_)) and address.has('@'))
-    and typed_line.read(line).may_name_student
+    and typed_line.read(line, details).may_name_student
 }
 
 // Outlook doesn't mark quoted lines, but puts the earlier message's header above them.

@@ -3,10 +3,11 @@ import extra/mbox
 import ./calendar_file
 import ./model { Plan }
 import ./samples
+import ./typed_line { Details }
 
 test "matches the model, in any order of the mailbox" (plan: Plan) {
   case = plan.case()
-  var load = Caseload.new(case.today, case.today, zone.Zone.new_utc())
+  var load = Caseload.new(case.today, case.today, zone.Zone.new_utc(), Details.empty())
   for message in case.messages { load.add(mbox.Message { bytes: copy message.bytes }) }
   district = District {
     calendar: calendar_file.parse(case.calendar),
@@ -40,7 +41,7 @@ test "however many lines follow a long text, the report has it only a few times"
     each("Meeting: 3/1/27\n", "Student: N\nMeeting: 3/1/27\n", "Student: N\nMeeting: 9/1/27\n")
   body = List.filled_by(100, n => lines.replace("N", "{n}")).join("")
   today = samples.on("2027-01-07")
-  var load = Caseload.new(today, today, zone.Zone.new_utc())
+  var load = Caseload.new(today, today, zone.Zone.new_utc(), Details.empty())
   load.add(mbox.Message { bytes: concat(["Date: 5 Oct 2026 09:00 -0500\n", start, body]) })
   district = District { calendar: samples.school_year(), evaluation_days: 45, notice_days: 10 }
   size = write(district, load, 10).text.size

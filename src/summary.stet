@@ -7,7 +7,7 @@ import ./dates
 import ./events { EvaluationType, Kind }
 import ./excerpt
 import ./names { StudentName }
-import ./typed_line { Label, Line }
+import ./typed_line { Details, Label, Line }
 
 pub data Entry {
   student: StudentName,
@@ -20,7 +20,7 @@ pub data Entry {
 pub data Summary { entries: List<Entry> = [], problems: List<Text> = [] }
 
 // `sent_on` is the date of the message.
-pub fn read(text: Str, sent_on: Day) -> Summary {
+pub fn read(text: Str, sent_on: Day, details: Details) -> Summary {
   // No consent, withdrawal or evaluation is recorded ahead of time.
   claim every entry in result.entries { not entry.kind.is_past or entry.day <= sent_on }
 
@@ -28,25 +28,25 @@ pub fn read(text: Str, sent_on: Day) -> Summary {
   // that ends a consent.
   claim if result.problems.is_empty() {
     not result.entries.is_empty()
-      and is_all_counted(text.lines().map(typed_line.read), result.entries)
+      and is_all_counted(text.lines().map(typed => typed_line.read(typed, details)), result.entries)
   }
 
   // Nothing counts for a student but a line that's surely about that student.
-  spec lines = text.lines().map(typed_line.read)
+  spec lines = text.lines().map(typed => typed_line.read(typed, details))
   claim every entry in result.entries {
     any top in 0..lines.size { is_reported_below(lines, top, entry) }
   }
 
-  var summary = read_students(text.lines().map(typed_line.read), sent_on)
+  var summary = read_students(text.lines().map(typed => typed_line.read(typed, details)), sent_on)
   if summary == Summary {} { summary.problems.push("it has no typed summary") }
   summary.problems += overruled(summary.entries)
   summary
 }
 
 // Returns a problem for each quoted line that reports an event, or seems meant to.
-pub fn list_quoted(lines: [Text]) -> List<Text> {
+pub fn list_quoted(lines: [Text], details: Details) -> List<Text> {
   var summary = Summary {}
-  for line in lines.map(typed => typed_line.read(typed)) {
+  for line in lines.map(typed => typed_line.read(typed, details)) {
     if line.label is some(:event(_)) or line.looks_like_event {
       summary.skip(line, "it seems to be quoted from another message")
     }

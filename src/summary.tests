@@ -1,6 +1,6 @@
 import ./samples { on }
 
-fn read_lines(lines: [Str]) -> Summary { read(lines.join("\n"), on("2026-11-02")) }
+fn read_lines(lines: [Str]) -> Summary { read(lines.join("\n"), on("2026-11-02"), Details.empty()) }
 
 fn maya(kind: Kind, date: Str) -> Entry {
   Entry { student: StudentName { typed: "Maya Chen" }, kind, day: on(date) }
@@ -282,5 +282,5 @@ test "a summary needs both a student and an event" {
 }
 
 test "no text is passed over in silence" (text: Text, sent_on: Day) {
-  expect read(text, sent_on) != Summary {}
+  expect read(text, sent_on, Details.empty()) != Summary {}
 }

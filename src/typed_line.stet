@@ -31,6 +31,36 @@ table is_detail(name: Str) -> Bool {
   else => false
 }
 
+// The user's own labels that may stand inside a summary, even with a date.
+pub type Details { keys: Set<Text> }
+
+pub data BadDetail { label: Text, reason: Text }
+
+pub fn Details.empty() -> Details { Details { keys: Set() } }
+
+pub fn Details.new(labels: [Text]) -> Details {
+  var keys = Set<Text>()
+  for label in labels {
+    // It's tidied as a line is, so that no disguise gets a known label through.
+    key = unicode.name_key(tidy(label))
+    if refusal(key) is some(reason) { fail BadDetail { label, reason } }
+    keys.add(key)
+  }
+
+  Details { keys }
+}
+
+fn refusal(key: Str) -> Text? {
+  if key.is_empty() { return "a label can't be empty" }
+  if key.has(':') { return "a label can't have a colon" }
+  if label_named(key) is none and key != meeting_type { return none }
+  "the tool already reads that label"
+}
+
+fn Details.has(self, name: Str) -> Bool {
+  not @keys.is_empty() and @keys.has(unicode.name_key(name))
+}
+
 pub data Line {
   text: Text,
   label: Label? = none,
@@ -40,7 +70,7 @@ pub data Line {
   says_eligibility: Bool = false,  // as its Meeting type
 }
 
-pub fn read(typed: Str) -> Line {
+pub fn read(typed: Str, details: Details) -> Line {
   text = tidy(typed)
   (before, after) = text.cut(':')
   name = before.trim().lower_ascii()
@@ -55,9 +85,21 @@ pub fn read(typed: Str) -> Line {
     return Line { text, says_eligibility: true }
   }
 
+  if after is not none and details.has(name) { return Line { text } }
+
   // There are too many ways to bring up another child to list, so any unknown line might.
   names_nobody = not has_words(text) or is_detail(name) or is_mistyped_event(name, value)
   Line { text, looks_like_event: looks_like_event(name, after), may_name_student: not names_nobody }
+}
+
+// Whatever the details are, a line keeps its label and its value, and doesn't start to end a
+// summary.
+pub proof fn details_hide_nothing(typed: Str, details: Details) {
+  spec without = read(typed, Details.empty())
+  claim read(typed, details) == without
+    or (without.label is none
+      and not without.says_eligibility
+      and read(typed, details) == Line { text: without.text })
 }
 
 pub fn has_words(text: Str) -> Bool {

@@ -1,3 +1,5 @@
+fn line_of(typed: Str) -> Line { read(typed, Details.empty()) }
+
 test "every label that README.md and NOTES.md give" {
   (name, label) = each(
     ("Student", Label.student),
@@ -17,11 +19,11 @@ test "every label that README.md and NOTES.md give" {
     ("Meeting cancelled", :event(:meeting_canceled)),
     ("Notice sent", :event(:notice_sent)),
   )
-  expect read("{name}: x") == Line { text: "{name}: x", label, value: "x" }
+  expect line_of("{name}: x") == Line { text: "{name}: x", label, value: "x" }
 }
 
 test "a line that seems meant as an event is noticed, whatever is wrong with it" {
-  line = read(
+  line = line_of(
     each(
       "Consent received: 10/5",
       "Consent received: yesterday",
@@ -45,7 +47,7 @@ test "a line that seems meant as an event is noticed, whatever is wrong with it"
 }
 
 test "greetings, headers and signatures aren't" {
-  line = read(
+  line = line_of(
     each(
       "Hello,",
       "Meeting her was a pleasure.",
@@ -62,4 +64,11 @@ test "greetings, headers and signatures aren't" {
     )
   )
   expect not line.looks_like_event and line.label is none
+}
+
+test "the user's details may have dates and accents, and may be labels that would be listed" {
+  name = each("Salón", "Meeting time", "Consent received")
+  typed = "{unicode.upper(name)}: 10/5/2026"
+  expect line_of(typed).looks_like_event
+  expect read(typed, Details([name])) == Line { text: typed }
 }
