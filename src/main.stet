@@ -24,7 +24,7 @@ data Options {
   evaluation_days: SchoolDays = 45,  // school days from a consent to its evaluation
   notice_days: SchoolDays = 10,      // school days from a notice to its meeting
   soon_days: SchoolDays = 10,        // mark what's due within this many school days
-  detail: List<Text>,                // a harmless label on your forms; may be given many times
+  detail: List<Text>,                // a harmless label on your own forms
 }
 
 Options is cli.Cli {
