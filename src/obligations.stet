@@ -28,12 +28,21 @@ fn cancels(event: Event, meeting: Event) -> Bool {
   event.kind is :meeting_canceled and event.day == meeting.day and event.sent > meeting.sent
 }
 
+fn is_signed_by(consent: Event, meeting: Event) -> Bool {
+  consent.kind is :consent_signed and consent.day <= meeting.day
+}
+
+fn has_standing_consent(meeting: Event, history: [Event]) -> Bool {
+  history.any(consent => {
+    is_signed_by(consent, meeting) and not history.any(event => withdraws(event, consent))
+  })
+}
+
 // Withdrawals of other types help it. One of its own type doesn't, or a stale withdrawal could drop
 // a meeting that was announced after the real one.
 fn leaves_consent_for(withdrawal: Event, meeting: Event, history: [Event]) -> Bool {
   history.any(consent => {
-    consent.kind is :consent_signed
-      and consent.day <= meeting.day
+    is_signed_by(consent, meeting)
       and not withdraws(withdrawal, consent)
       and not history.any(other => {
         withdraws(other, consent) and other.evaluation.key != withdrawal.evaluation.key
@@ -42,6 +51,8 @@ fn leaves_consent_for(withdrawal: Event, meeting: Event, history: [Event]) -> Bo
 }
 
 fn has_lost_consent(meeting: Event, history: [Event]) -> Bool {
+  // This only saves time, as each withdrawal below would find that consent again.
+  if has_standing_consent(meeting, history) { return false }
   history.any(event => {
     event.kind is :consent_withdrawn
       and event.sent >= meeting.sent

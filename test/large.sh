@@ -32,3 +32,25 @@ code=0
 [ "$(grep -c '2027-02-15  notice of meeting' out)" = 10000 ]
 grep -q '^Scanned .* 2027-01-18 ' out
 [ "$(wc -l < out)" -eq 20005 ]
+
+# One student with 300 types and 300 meetings, who withdraws each type and then signs again.
+awk '
+  function message(day, lines) {
+    print "From a@b.example Mon Nov  2 14:00:00 2026\nFrom: a@b.example"
+    print "Date: " day " Nov 2026 09:00 -0600\n\nStudent: Al\nHomeroom: 12\n" lines "\n"
+  }
+  BEGIN {
+    for (n = 0; n < 300; n++) {
+      message(2, "Evaluation type: T" n "\nConsent signed: 2026-11-02")
+      message(3, "Eligibility meeting: " (n % 12 + 1) "/" (int(n / 12) + 1) "/2027")
+      message(4, "Evaluation type: T" n "\nConsent withdrawn: 2026-11-04")
+    }
+
+    message(5, "Evaluation type: Speech\nConsent signed: 2026-11-05")
+  }
+' > mail
+
+code=0
+timeout 20 "$PROGRAM" mail --calendar calendar --today 2027-01-07 --detail Homeroom > out || code=$?
+[ "$code" = 1 ]
+grep -q '^Al  *OVERDUE .* notice of eligibility meeting on 2027-01-01' out
