@@ -3,7 +3,7 @@ import unicode
 import ./calendar { Day }
 import ./caseload { Caseload, Student }
 import ./events { Event, have_other_types, have_same_events, say_the_same }
-import ./obligations { is_unmet }
+import ./obligations { is_unmet, was_withdrawn_before }
 import ./repeats
 import ./timeline { District, Obligation, Status }
 
@@ -205,34 +205,18 @@ pub proof fn withdrawn_family_is_not_chased(history: [Event], cause: Event) {
   spec news = repeats.leave_out(history)
   claim if news.has(cause) and is_unmet(cause, news) {
     cause.kind is :meeting
-      or cause.kind is :eligibility_meeting and every consent in news {
-        if consent.kind is :consent_signed {
-          any event in history {
-            event.kind is :consent_withdrawn
-              and event.day >= consent.day
-              and not have_other_types(event, consent)
-              and event.sent < cause.sent
-          }
-        }
-      }
+      or (cause.kind is :eligibility_meeting and every consent in news {
+        if consent.kind is :consent_signed { was_withdrawn_before(consent, cause, news) }
+      })
   }
 
-  prove every consent in news {
-    if consent.kind is :consent_signed
-        and cause.kind is :eligibility_meeting
-        and is_unmet(cause, news) {
-      any event in news {
-        event.kind is :consent_withdrawn
-          and event.day >= consent.day
-          and not have_other_types(event, consent)
-          and event.sent < cause.sent
+  if cause.kind is :eligibility_meeting and is_unmet(cause, news) {
+    prove every consent in news {
+      if consent.kind is :consent_signed { was_withdrawn_before(consent, cause, news) }
+    } by {
+      if consent.kind is :consent_signed {
+        obligations.meeting_goes_with_its_last_consent(news, cause, consent)
       }
-    }
-  } by {
-    if consent.kind is :consent_signed
-        and cause.kind is :eligibility_meeting
-        and is_unmet(cause, news) {
-      obligations.meeting_goes_with_its_last_consent(news, cause, consent)
     }
   }
 }

@@ -118,6 +118,12 @@ pub fn is_unmet(cause: Event, history: [Event]) -> Bool {
   }
 }
 
+pub spec fn was_withdrawn_before(consent: Event, meeting: Event, history: [Event]) -> Bool {
+  any event in history {
+    event.kind is :consent_withdrawn and can_end(event, consent) and event.sent < meeting.sent
+  }
+}
+
 // If every consent is withdrawn, an eligibility meeting's notice is only owed if that was all known
 // before the meeting was announced.
 pub proof fn meeting_goes_with_its_last_consent(history: [Event], meeting: Event, consent: Event) {
@@ -129,9 +135,7 @@ pub proof fn meeting_goes_with_its_last_consent(history: [Event], meeting: Event
     }
   }
 
-  claim any event in history {
-    event.kind is :consent_withdrawn and can_end(event, consent) and event.sent < meeting.sent
-  }
+  claim was_withdrawn_before(consent, meeting, history)
 
   // The last withdrawal of its type ends all that the others of that type do.
   if history.first_where(event => withdraws(event, consent)) is some(one) {
