@@ -58,7 +58,7 @@ that's empty, has a colon or is one of those below is refused.
 | `Evaluation completed: DATE` | That evaluation is done. |
 | `Consent withdrawn: DATE` | The evaluation is dropped, and once no consent is left, so is the notice of an eligibility meeting. |
 | `Meeting: DATE` or `Eligibility meeting: DATE` | A notice is due before that date. |
-| `Meeting type: Eligibility` | This summary's `Meeting` is an eligibility meeting. `Eligibility meeting` does as well, and other values change nothing. |
+| `Meeting type: Eligibility` | This summary's `Meeting` is an eligibility meeting. The value may also be `Eligibility meeting`, and any other changes nothing. |
 | `Notice sent: DATE` | The notice went out. Put its meeting's line in the same summary. |
 | `Meeting canceled: DATE` | The meeting that was set for DATE is off. To move it, even to another hour, add a new meeting line below. |
 
@@ -113,7 +113,7 @@ The tool gives no warning of these.
   of a student's events.
 - Every student has a row. A dated row is that student's earliest unmet obligation that has a date,
   and it's overdue exactly when today is after that date. Every unmet obligation with no date has a
-  NO DATE row, one for each type, and "nothing due" means that nothing is unmet.
+  NO DATE row with its type, and "nothing due" means that nothing is unmet.
 - The rows are in order: overdue, NO DATE, upcoming and nothing due, with earlier deadlines first.
 - When a report is made, the exit code is 1 exactly when a student has an unmet obligation that's
   past its deadline. Otherwise it's 3 exactly when one has no date or a message is listed, and else 0.
@@ -134,11 +134,16 @@ out, and each line has been recognized:
   record. It's only left out if it was sent after the report's day, and isn't dated in the future.
 - No message erases an event that an earlier one reported.
 
+It's also proved that no `--detail` changes how a line that gives a student, an ID, an event or a type
+is recognized, or makes another line end a summary. That the whole message then counts as it should is
+only tested.
+
 **Only tested:** reading the command line, the calendar, the clock, the mail and its dates; finding
 quotes and struck text; recognizing each line; giving each event its date and its type, and filing it
-under its student; which spellings match; the order of names and types within a date; and the report's
-wording. The whole command is compared with a separate model on generated calendars, options and
-shuffled mail, which includes late and repeated forms of several types. It's also run on 60,000 messages. All of the test mail is made up.
+under its student; that a `Meeting type` takes effect; which spellings match; the order of names and
+types within a date; and the report's wording. The whole command is compared with a separate model on
+generated calendars, options and shuffled mail, which includes late and repeated forms of several
+types. It's also run on 60,000 messages. All of the test mail is made up.
 
 **What it can't notice:**
 - Beside a summary that counts, news that's only in prose, an attachment or a reply's quote, or in
