@@ -41,8 +41,8 @@
   meeting, or a consent below a withdrawal or an evaluation of the same date that ends it.
 - A meeting that has passed with no notice stays overdue until a notice or a cancellation is mailed.
 - If two obligations are due on the same day, the evaluation is the one that's shown. Among
-  evaluations, it's one with no type, and then the first type alphabetically. Each type has its own
-  NO DATE row, and a row spells the type as its consent does.
+  evaluations, it's one with no type, and then the first type alphabetically, with accented letters
+  after z. Each type has its own NO DATE row, and a row spells the type as its consent does.
 - Names and evaluation types match whatever their case, their spacing and the style of their
   apostrophes and hyphens. Any other difference makes another student or type, except that a name
   with exactly one comma matches the name with its two parts swapped and no comma. A row shows the
