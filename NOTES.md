@@ -1,13 +1,10 @@
 # Notes
 
 ## Open questions for the owner
-- **Which meeting does `Meeting type: Eligibility` describe, in a summary that has both a `Meeting` and
-  an `Eligibility meeting` line?** Taken to be the second, so the `Meeting` keeps its notice after a
-  withdrawal. The alternative is to make both eligibility meetings, which could drop a review's notice
-  with no warning.
-- **Is a line "passed over" (rule 10) if it's listed?** Taken to be no. In a reply, a `--detail` line
-  with an <address> no longer opens a quote. If a second Meeting line is below it, a notice above it is
-  then listed and not counted, as in any summary with two. The alternative is to guess its meeting.
+- **Should withdrawing one type drop another type's decision or IEP, if their consent has no type?**
+  Taken to be yes, since any withdrawal ends a consent with no type, and rule 13 then applies. So an
+  OT withdrawal can drop a Speech decision with no warning. The alternative is to keep it, which could
+  chase a family that withdrew.
 
 ## What must always hold
 1. A deadline N school days after a date is itself a school day, and exactly N school days fall
@@ -21,15 +18,37 @@
 8. A completion or a withdrawal of one type never ends a consent of another type.
 9. Once all of a student's consents are withdrawn, no deadline that depended on them shows as overdue.
 10. No `--detail` makes the tool pass over a line that it would otherwise count.
+11. A student with a consent, a completion, a finding or an IEP on file never shows "nothing due"
+    unless a message says that they were found not eligible, withdrew or exited.
+12. A consent signed after a completion's day never puts off that completion's decision.
+13. Once all of the consents that it rests on are withdrawn, a decision or an IEP never shows as
+    overdue.
 
 ## Other rules
-- Only an evaluation and the notice of an eligibility meeting depend on a consent. Any other meeting,
-  such as an annual review, still needs its notice after a withdrawal.
+- Only an evaluation, a decision, an IEP and the notice of an eligibility meeting depend on a consent.
+  Any other meeting, such as an annual review, still needs its notice after a withdrawal.
+- A decision has no deadline, and no row, while an evaluation of any type is owed for a consent signed
+  before its completion's day. It's then counted from the day on which the last of those was first
+  completed, withdrawn or dropped by an exit, if that's later than the completion.
+- Only a finding dated on or after a completion meets its decision, even one that's still waiting, and
+  never a finding of another type. An `IEP completed` dated on or after a finding meets its IEP.
+- A decision or an IEP rests on the consents signed by the day of its completion or finding, apart from
+  those of another type. It's dropped once all of those are withdrawn, even if that was before that
+  day. With none on file, a withdrawal dated on or after that day drops it, unless it's of another type.
+- A review is due on the last school day on or before its IEP's first anniversary (February 28 for
+  February 29), and only an IEP with a later date meets it. If the anniversary is after the calendar's
+  last day, it's an upcoming row that's due on the anniversary. If the calendar has no school day by
+  then, or the anniversary is after the year 9999, it's NO DATE.
+- An exit drops every evaluation, decision, IEP and review whose consent, completion, finding or IEP is
+  dated on or before it, and no notice. An exit and an IEP have no type, even if their summary has one.
+- For a finding, an IEP and an exit, only the dates decide what came first.
 - The dates in the summaries decide whether a withdrawal or an evaluation came after a consent.
   Within one day, the later message decides, and in a tie the withdrawal or the evaluation does.
-- Mailing an old form again changes nothing: a consent, a withdrawal or an evaluation that was
-  already reported is ignored if it's mailed after its own day. On that day it counts as a new one.
-  It's only a copy if the two have the same evaluation type, or neither has one.
+- Mailing an old form again changes nothing: a consent, a withdrawal, an evaluation, a finding, an IEP
+  or an exit that was already reported is ignored if it's mailed after its own day. On that day it
+  counts as a new one. It's only a copy if the two have the same evaluation type, or neither has one.
+- In a summary that has both a `Meeting` and an `Eligibility meeting` line, `Meeting type: Eligibility`
+  describes the second, so the `Meeting` keeps its notice after a withdrawal.
 - A withdrawal drops the eligibility meetings that were announced before it, unless a consent that
   was signed by the meeting's day isn't withdrawn, even one whose evaluation is done. Withdrawals of
   other types count toward that whenever they were mailed. A new consent that's signed by the day of
@@ -40,9 +59,11 @@
 - A message is listed if a line loses such a tie to a line above it: a cancellation below its
   meeting, or a consent below a withdrawal or an evaluation of the same date that ends it.
 - A meeting that has passed with no notice stays overdue until a notice or a cancellation is mailed.
-- If two obligations are due on the same day, the evaluation is the one that's shown. Among
-  evaluations, it's one with no type, and then the first type alphabetically, with accented letters
-  after z. Each type has its own NO DATE row, and a row spells the type as its consent does.
+- If two obligations are due on the same day, the order is evaluation, decision, IEP, review, notice.
+  Within a kind, it's one with no type, then the first type alphabetically, with accented letters
+  after z, and then the oldest. A row spells the type as its consent, completion or finding does.
+- A student's NO DATE rows go by the date in their wording, and then in that same order. Obligations
+  of one kind, type and date share a row.
 - Names and evaluation types match whatever their case, their spacing and the style of their
   apostrophes and hyphens. Any other difference makes another student or type, except that a name
   with exactly one comma matches the name with its two parts swapped and no comma. A row shows the
@@ -52,8 +73,8 @@
 - `Student name`, `Consent revoked`, `Meeting date`, `Meeting scheduled`, `IEP meeting` and
   `Meeting cancelled` are labels too. A date may be followed by "at" and a time, or by a remark in
   parentheses, and the year in 10/5/26 is 2026. If a second date follows there, the line counts by
-  its first and is listed. Other words there are ignored. A completion or a withdrawal with
-  parentheses is listed for its remark instead.
+  its first and is listed. Other words there are ignored. A completion, a withdrawal, a finding, an
+  IEP or an exit with parentheses is listed for its remark instead.
 - A student's summary ends at a label's second use, or at any prose, quote or unknown label, since
   that may bring up another child. Labeled lines from there to the next Student line are listed and
   not counted. A line with no letters or digits doesn't end it, and nor do these details: `Date`,
@@ -62,6 +83,8 @@
   `Meeting time`, `Meeting location` and `Meeting type`.
 - A `--detail` label needs its colon, and is read as a mail's line is, without a bullet or asterisks.
   It doesn't count as a second label on another line. A header or "wrote:" still opens a quote.
+- In a reply, a `--detail` line with an <address> doesn't open a quote. If a second Meeting line is
+  below it, a notice above it is listed and not counted, which isn't passing it over (rule 10).
 - A line that holds a second label is listed and not counted, and ends the summary.
 - Prose beside a summary is ignored, and so is an unknown label, unless the line seems meant as an
   event. Then it's listed. That's an unknown label with anything like a date, even 10/5 (apart from
