@@ -2,20 +2,29 @@
 import ./calendar { Day }
 import ./names
 
-// `label` is how a summary names the event. `is_past` means that its date is the day on which it
-// happened. The others have the date of the meeting that they're about.
-pub table Kind         | label: Str             | is_past: Bool {
-  consent_signed       | "consent signed"       | true
-  consent_withdrawn    | "consent withdrawn"    | true
-  evaluation_completed | "evaluation completed" | true
-  meeting              | "meeting"              | false
-  eligibility_meeting  | "eligibility meeting"  | false
-  meeting_canceled     | "meeting canceled"     | false
-  notice_sent          | "notice sent"          | false
+// `label` is how a summary names the event, in lower case. `is_past` means that its date is the day
+// on which it happened. The others have the date of the meeting that they're about. Obligations
+// that are due on one day go in the order of the events that started them.
+pub table Kind         | label: Str             | is_past: Bool | takes_type: Bool | refuses_remark: Bool {
+  consent_signed       | "consent signed"       | true          | true             | false
+  consent_withdrawn    | "consent withdrawn"    | true          | true             | false
+  evaluation_completed | "evaluation completed" | true          | true             | true
+  found_eligible       | "found eligible"       | true          | true             | true
+  found_not_eligible   | "found not eligible"   | true          | true             | true
+  iep_completed        | "iep completed"        | true          | false            | true
+  student_exited       | "student exited"       | true          | false            | true
+  meeting              | "meeting"              | false         | false            | false
+  eligibility_meeting  | "eligibility meeting"  | false         | false            | false
+  meeting_canceled     | "meeting canceled"     | false         | false            | false
+  notice_sent          | "notice sent"          | false         | false            | false
 }
 
-// Which evaluation a consent, a completion or a withdrawal is about. Compare and sort types by
-// `key`. Both fields are empty where there's no type.
+pub fn Kind.shown(self) -> Str {
+  if self is :iep_completed { "IEP completed" } else { @label }
+}
+
+// Which evaluation a consent, a completion, a withdrawal or a finding is about. Compare and sort
+// types by `key`. Both fields are empty where there's no type.
 pub data EvaluationType { shown: Text = "", key: Text = "" }
 
 pub fn EvaluationType.new(typed: Str) -> EvaluationType {

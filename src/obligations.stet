@@ -114,7 +114,8 @@ pub fn is_unmet(cause: Event, history: [Event]) -> Bool {
     :consent_signed => not history.any(event => withdraws(event, cause) or completes(event, cause))
     :meeting => needs_notice(cause, history)
     :eligibility_meeting => needs_notice(cause, history) and not has_lost_consent(cause, history)
-    :consent_withdrawn | :evaluation_completed | :meeting_canceled | :notice_sent => false
+    :evaluation_completed | :found_eligible | :found_not_eligible | :iep_completed => false
+    :consent_withdrawn | :student_exited | :meeting_canceled | :notice_sent => false
   }
 }
 

@@ -20,8 +20,9 @@ fn is_canceled_between(first: Event, again: Event, history: [Event]) -> Bool {
 fn is_repeat(event: Event, history: [Event]) -> Bool {
   match event.kind {
     // On the day itself it may be new, since a parent can sign, withdraw and sign again.
-    :consent_signed | :consent_withdrawn | :evaluation_completed =>
-      event.sent_on > event.day and history.any(first => was_reported_before(event, first))
+    :consent_signed | :consent_withdrawn | :evaluation_completed | :found_eligible
+      | :found_not_eligible | :iep_completed | :student_exited =>
+        event.sent_on > event.day and history.any(first => was_reported_before(event, first))
     // Otherwise it would escape a withdrawal, which drops only what was announced before it.
     :eligibility_meeting => history.any(first => {
       was_reported_before(event, first) and not is_canceled_between(first, event, history)
@@ -37,13 +38,13 @@ spec fn is_news(event: Event, history: [Event]) -> Bool {
   every earlier in history {
     if say_the_same(earlier, event) and earlier.sent < event.sent {
       match event.kind {
-        :consent_signed | :consent_withdrawn | :evaluation_completed => event.sent_on <= event.day
+        :meeting | :meeting_canceled | :notice_sent => true
         :eligibility_meeting => any canceled in history {
           canceled.kind is :meeting_canceled
             and canceled.day == event.day
             and earlier.sent < canceled.sent <= event.sent
         }
-        else => true
+        else => event.sent_on <= event.day
       }
     }
   }
@@ -75,8 +76,8 @@ proof fn first_report_is_kept(history: [Event], event: Event) {
   if reports.min_by(other => other.sent) is some(first) { prove not is_repeat(first, history) }
 }
 
-// A consent, a withdrawal or an evaluation that's mailed again after its day changes nothing. Nor
-// does an eligibility meeting that was never canceled.
+// A form that's mailed again after its day changes nothing. Nor does an eligibility meeting that
+// was never canceled.
 pub proof fn old_form_changes_nothing(
   history: [Event],
   longer: [Event],

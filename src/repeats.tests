@@ -2,7 +2,7 @@ import ./events { Kind }
 import ./samples { event }
 
 test "a form that's mailed again on a later day is left out, in either order" {
-  kind = each(Kind.consent_signed, :consent_withdrawn, :evaluation_completed)
+  kind = each(Kind.all.filter(kind => kind.is_past))
   first = event(kind, "2026-10-05", each("2026-10-05", "2026-10-06"))
   again = event(kind, "2026-10-05", "2026-10-08")
   expect leave_out([first, again]) == [first] and leave_out([again, first]) == [first]

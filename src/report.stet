@@ -74,7 +74,7 @@ fn format_row(row: Row) -> List<Text> {
       row.student,
       "nothing due",
       "",
-      "(last heard: {latest.kind.label})",
+      "(last heard: {latest.kind.shown()})",
       latest.sender,
     ]
   }

@@ -21,11 +21,11 @@ pub data Summary { entries: List<Entry> = [], problems: List<Text> = [] }
 
 // `sent_on` is the date of the message.
 pub fn read(text: Str, sent_on: Day, details: Details) -> Summary {
-  // No consent, withdrawal or evaluation is recorded ahead of time.
+  // Nothing is recorded as done ahead of time.
   claim every entry in result.entries { not entry.kind.is_past or entry.day <= sent_on }
 
   // A message with no problems had events, all of them were counted, and no remark qualifies one
-  // that ends a consent.
+  // that ends an obligation.
   claim if result.problems.is_empty() {
     not result.entries.is_empty()
       and is_all_counted(text.lines().map(typed => typed_line.read(typed, details)), result.entries)
@@ -82,18 +82,24 @@ fn overruled(entries: [Entry]) -> List<Text> {
   problems
 }
 
+spec fn reads_as_completion(kind: Kind) -> Bool {
+  kind is :evaluation_completed | :found_eligible | :found_not_eligible | :iep_completed
+    | :student_exited
+}
+
 spec fn is_all_counted(lines: [Line], entries: [Entry]) -> Bool {
   entries.size == lines.count(line => line.label is some(:event(_))) and every line in lines {
     not line.looks_like_event
-      and if line.label is some(:event(:evaluation_completed | :consent_withdrawn)) {
-        not line.value.has('(')
-      }
+      and if line.label is some(:event(kind))
+          and (reads_as_completion(kind) or kind is :consent_withdrawn) {
+            not line.value.has('(')
+          }
   }
 }
 
-// Whether the entry has the name on line `top`, and a line of that summary reports it. A
-// completion's line has no remark, and only that summary's Meeting type can change what a line
-// reports.
+// Whether the entry has the name on line `top`, and a line of that summary reports it. A line
+// that's read as a completion has no remark, and only that summary's Meeting type can change what a
+// line reports.
 spec fn is_reported_below(lines: [Line], top: Int, entry: Entry) -> Bool {
   0 <= top < lines.size
     and lines[top].label is some(:student)
@@ -101,7 +107,7 @@ spec fn is_reported_below(lines: [Line], top: Int, entry: Entry) -> Bool {
     and any at in top + 1..lines.size {
       has_no_name_between(lines, top, at)
         and if lines[at].label == Label.event(entry.kind) {
-          entry.kind is not :evaluation_completed or not lines[at].value.has('(')
+          not reads_as_completion(entry.kind) or not lines[at].value.has('(')
         } else {
           lines[at].label is some(:event(:meeting))
             and entry.kind is :eligibility_meeting
@@ -188,7 +194,7 @@ fn read_student(lines: [Line], sent_on: Day) -> Summary {
       continue
     }
 
-    evaluation = if kind.is_past { given_type } else { EvaluationType {} }
+    evaluation = if kind.takes_type { given_type } else { EvaluationType {} }
     summary.entries.push(Entry { student, kind, day, evaluation })
     if caution(kind, line.value) is some(words) { summary.problems.push("\"{line.text}\" {words}") }
   }
@@ -259,9 +265,7 @@ table BadEvent  | message: Str {
 fn event_day(kind: Kind, value: Str, meeting_day: Day?, sent_on: Day) -> Day {
   day = dates.parse_with_remark(value) else fail BadEvent.no_date
   if (kind.is_past or kind is :notice_sent) and day > sent_on { fail BadEvent.in_future }
-  if kind is :evaluation_completed and dates.has_remark_in_parentheses(value) {
-    fail BadEvent.has_remark
-  }
+  if kind.refuses_remark and dates.has_remark_in_parentheses(value) { fail BadEvent.has_remark }
 
   if kind is not :notice_sent { return day }
 

@@ -57,6 +57,10 @@ test "a bad line is reported, and the others still count" {
     ("Consent withdrawn: no", "its date can't be read"),
     ("Evaluation completed:", "its date can't be read"),
     ("Evaluation completed: 2026-11-03", "its date is later than the message's"),
+    ("Found eligible: 2026-11-03", "its date is later than the message's"),
+    ("Found not eligible: 2026-11-03", "its date is later than the message's"),
+    ("IEP completed: 2026-11-03", "its date is later than the message's"),
+    ("Student exited: 2026-11-03", "its date is later than the message's"),
     ("Notice sent: 2026-11-03", "its date is later than the message's"),
     ("Notice sent: 2026-11-02", "its date is after the meeting"),
     ("Concent signed: 2026-10-05", "it isn't a known label, a colon and a date"),
@@ -201,6 +205,19 @@ test "a type goes to its own summary's forms, and not to a meeting" {
   expect summary.entries.map(entry => entry.evaluation.shown) == ["Speech", "Speech", "", ""]
 }
 
+test "a finding takes its summary's type, and an IEP and an exit don't" {
+  summary = read_lines([
+    "Student: Maya Chen",
+    "Evaluation type: Speech",
+    "Found eligible: 11/2/26",
+    "Found not eligible: 11/2/26",
+    "IEP completed: 11/2/26",
+    "Student exited: 11/2/26",
+  ])
+  expect summary.entries.map(entry => entry.evaluation.shown) == ["Speech", "Speech", "", ""]
+  expect summary.problems.is_empty()
+}
+
 test "a second type ends the summary, even after an empty one" {
   first = each("Speech", "")
   summary = read_lines([
@@ -236,6 +253,14 @@ test "a line with a second date is listed, and counts by its first" {
   }
 }
 
+const read_as_completions: List<Kind> = [
+  :evaluation_completed,
+  :found_eligible,
+  :found_not_eligible,
+  :iep_completed,
+  :student_exited,
+]
+
 test "an event line is read without a problem only if it has one date" (kind: Kind) {
   first = each("11/2/2026", "2026-11-02", "November 2, 2026")
   layout =
@@ -243,10 +268,10 @@ test "an event line is read without a problem only if it has one date" (kind: Ki
   (second, is_date) = each(("10/30/2026", true), ("10/30", true), ("Oct 30th", true), ("Li", false))
   meeting = if kind is :notice_sent { "Meeting: 12/1/2026" } else { "" }
   line = "{kind.label}: {layout.replace("X", first).replace("Y", second)}"
-  ends_a_consent = kind is :evaluation_completed | :consent_withdrawn
+  minds_remarks = read_as_completions.has(kind) or kind is :consent_withdrawn
   is_remark = layout.has('(') or layout.contains(" at ")
   expect read_lines(["Student: Al", meeting, line]).problems.is_empty()
-    == (is_remark and not is_date and not (ends_a_consent and layout.has('(')))
+    == (is_remark and not is_date and not (minds_remarks and layout.has('(')))
 }
 
 test "no remark goes unseen on a line that ends a consent, or changes any other" (kind: Kind) {
@@ -256,7 +281,7 @@ test "no remark goes unseen on a line that ends a consent, or changes any other"
   meeting = if kind is :notice_sent { "Meeting: 12/1/2026" } else { "" }
   counted = read_lines(["Student: Al", meeting, "{kind.label}: 11/2/2026"]).entries
   expect read_lines(["Student: Al", meeting, line]) == match kind {
-    :evaluation_completed => Summary {
+    _ if read_as_completions.has(kind) => Summary {
       problems: ["\"{line}\" wasn't counted: its remark may change its meaning"],
     }
     :consent_withdrawn => Summary {

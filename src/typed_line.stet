@@ -111,7 +111,7 @@ fn holds_a_label(value: Str) -> Bool {
   (labels, some(_)) = value.cut_last(':') else return false
   labels.lower_ascii().split(':').any(piece => {
     words = piece.split_in(ascii_set(" (,;")).filter(word => not word.is_empty())
-    [1, 2].any(count => label_named(words.last_items(count).join(" ")) is not none)
+    [1, 2, 3].any(count => label_named(words.last_items(count).join(" ")) is not none)
   })
 }
 

@@ -10,6 +10,10 @@ test "every label that README.md and NOTES.md give" {
     ("Consent withdrawn", :event(:consent_withdrawn)),
     ("Consent revoked", :event(:consent_withdrawn)),
     ("Evaluation completed", :event(:evaluation_completed)),
+    ("Found eligible", :event(:found_eligible)),
+    ("Found not eligible", :event(:found_not_eligible)),
+    ("IEP completed", :event(:iep_completed)),
+    ("Student exited", :event(:student_exited)),
     ("Meeting", :event(:meeting)),
     ("Meeting date", :event(:meeting)),
     ("Meeting scheduled", :event(:meeting)),
@@ -37,12 +41,21 @@ test "a line that seems meant as an event is noticed, whatever is wrong with it"
       "Parent's consent: received on 10/5/2026 by mail",
       "1. Evaluation completed: 11/9/2026",
       "IEP meeting 3/1/2027 at 3:30 PM",
+      "Found not eligible on 12/1/2026",
+      "Found ineligible: 12/1/2026",
+      "IEP completed-12/8/2026",
+      "Student exited",
       "Meeting moved: next Tuesday",
       "Notice: 11/2",
       "Meeting time: March 1 at 3 PM",
       "Meeting: 3/1/2027 at 3 PM; Consent withdrawn: 11/9/2026",
     )
   )
+  expect line.looks_like_event and line.label is none
+}
+
+test "no event is lost by running into the line above it" {
+  line = line_of("Meeting: 3/1/2027 at 3 PM {each(Kind.all).shown()}: 11/9/2026")
   expect line.looks_like_event and line.label is none
 }
 
