@@ -3,7 +3,7 @@ import unicode
 import ./calendar { Day }
 import ./caseload { Caseload, Student }
 import ./events { Event, have_other_types, have_same_events, say_the_same }
-import ./obligations { is_unmet, was_withdrawn_before }
+import ./obligations { has_exit_since, is_unmet, was_withdrawn_before }
 import ./repeats
 import ./timeline { District, Obligation, Status }
 
@@ -245,6 +245,7 @@ pub proof fn late_evaluation_is_overdue(
   consent: Event,
 ) {
   require history.has(consent), consent.kind is :consent_signed
+  require not has_exit_since(consent.day, history)
   require every event in history {
     if event.day >= consent.day and event.kind is :consent_withdrawn | :evaluation_completed {
       have_other_types(event, consent)

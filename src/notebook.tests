@@ -2,7 +2,19 @@
 // coordinator with a notebook would, and shares no code with the program.
 import time
 
-pub type Form = signed | withdrawn | evaluated
+pub table Form | label: Str {
+  signed       | "consent signed"
+  withdrawn    | "consent withdrawn"
+  evaluated    | "evaluation completed"
+  eligible     | "found eligible"
+  not_eligible | "found not eligible"
+  iep          | "IEP completed"
+  exited       | "student exited"
+}
+
+// These are drawn apart, so that consents and their endings stay common.
+pub type EarlyForm = Form where it is :signed | :withdrawn | :evaluated
+pub type LateForm = Form where it is :eligible | :not_eligible | :iep | :exited
 
 // A form's evaluation type, in the report's order. Only consents spell it as the report does.
 pub table Service | name_in_row: Str | on_consent: Str | on_others: Str {
@@ -30,7 +42,8 @@ pub table Wording | review: Str                                       | eligibil
 }
 
 pub type Action =
-  | mail(Form, Service, Delay)
+  | mail(EarlyForm, Service, Delay)
+  | follow_up(LateForm, Service, Delay)
   | mail_again(Slot)  // one of the student's earlier forms
   | schedule(Slot, Wording)
   | schedule_eligibility(Slot, Wording)
@@ -64,6 +77,14 @@ pub fn Notebook.new() -> Notebook { Notebook {} }
 pub fn Notebook.note(edit self, action: Action, today: Int) -> Text {
   match action {
     :mail(form, service, delay) => @note_form(Filed { form, service, day: today - delay }, today)
+    :follow_up(form, service, delay) => {
+      filed = Filed { form, service, day: today - delay }
+      _ = @note_form(
+        if form is :iep | :exited { Filed { ..filed, service: :untyped } } else { filed },
+        today,
+      )
+      filed.lines(today)
+    }
     :mail_again(slot) => {
       filed = if @forms.is_empty() {
         Filed { form: :signed, service: :untyped, day: today }
@@ -104,15 +125,9 @@ fn Notebook.hear(edit self, label: Str, day: Int) -> Text {
   "{label}: {iso(day)}"
 }
 
-table label_of(form: Form) -> Str {
-  :signed    => "consent signed"
-  :withdrawn => "consent withdrawn"
-  :evaluated => "evaluation completed"
-}
-
 // The type goes above or below its form, and a form that has none may have an empty line for it.
 fn Filed.lines(self, today: Int) -> Text {
-  line = "{label_of(@form)}: {iso(@day)}"
+  line = "{@form.label}: {iso(@day)}"
   spelling = if @form is :signed { @service.on_consent } else { @service.on_others }
   if today % 2 == 0 { return "Evaluation type: {spelling}\n{line}" }
   if @service is :untyped { line } else { "{line}\nEvaluation type: {spelling}" }
@@ -120,19 +135,25 @@ fn Filed.lines(self, today: Int) -> Text {
 
 fn Notebook.note_form(edit self, filed: Filed, today: Int) -> Text {
   if today > filed.day and @forms.has(filed) { return filed.lines(today) }
-  if filed.form is not :signed {
+  if filed.form is :withdrawn | :evaluated | :exited {
     @consents.retain(
       consent => consent.day > filed.day or not consent.service.goes_with(filed.service)
     )
-  } else if not @forms.any(other => {
-    other.form is not :signed and other.day > filed.day and other.service.goes_with(filed.service)
+  } else if filed.form is :signed and not @has_left_since(filed.day) and not @forms.any(other => {
+    other.form is :withdrawn | :evaluated
+      and other.day > filed.day
+      and other.service.goes_with(filed.service)
   }) {
     @consents.push(filed)
   }
 
   @forms.push(filed)
-  @last_heard = label_of(filed.form)
+  @last_heard = filed.form.label
   filed.lines(today)
+}
+
+fn Notebook.has_left_since(self, day: Int) -> Bool {
+  @forms.any(filed => filed.form is :exited and filed.day >= day)
 }
 
 // Strikes out the consents one withdrawal at a time, and says whether any for the meeting is left.

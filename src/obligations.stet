@@ -19,6 +19,14 @@ fn completes(event: Event, consent: Event) -> Bool {
   event.kind is :evaluation_completed and applies_to(event, consent)
 }
 
+fn is_exit_after(event: Event, cause: Event) -> Bool {
+  event.kind is :student_exited and event.day >= cause.day
+}
+
+fn ends_evaluation(event: Event, consent: Event) -> Bool {
+  withdraws(event, consent) or completes(event, consent) or is_exit_after(event, consent)
+}
+
 fn gives_notice(event: Event, meeting: Event) -> Bool {
   event.kind is :notice_sent and event.day == meeting.day
 }
@@ -68,13 +76,18 @@ spec fn can_end(form: Event, consent: Event) -> Bool {
   (form.day, form.sent) >= (consent.day, consent.sent) and not have_other_types(form, consent)
 }
 
+pub spec fn has_exit_since(day: Int, history: [Event]) -> Bool {
+  any event in history { event.kind is :student_exited and event.day >= day }
+}
+
 // Whether `cause` started an obligation that nothing in the student's history has met or dropped.
 pub fn is_unmet(cause: Event, history: [Event]) -> Bool {
-  // An evaluation is owed until it's completed or its consent is withdrawn.
+  // An evaluation is owed until it's completed, its consent is withdrawn or the student exits.
   claim if cause.kind is :consent_signed {
-    result == every event in history {
-      if event.kind is :evaluation_completed | :consent_withdrawn { not can_end(event, cause) }
-    }
+    result
+      == (not has_exit_since(cause.day, history) and every event in history {
+        if event.kind is :evaluation_completed | :consent_withdrawn { not can_end(event, cause) }
+      })
   }
 
   // A notice is owed until it's sent or a later message cancels its meeting.
@@ -111,7 +124,7 @@ pub fn is_unmet(cause: Event, history: [Event]) -> Bool {
   }
 
   match cause.kind {
-    :consent_signed => not history.any(event => withdraws(event, cause) or completes(event, cause))
+    :consent_signed => not history.any(event => ends_evaluation(event, cause))
     :meeting => needs_notice(cause, history)
     :eligibility_meeting => needs_notice(cause, history) and not has_lost_consent(cause, history)
     :evaluation_completed | :found_eligible | :found_not_eligible | :iep_completed => false

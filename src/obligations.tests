@@ -71,6 +71,13 @@ test "on one day the later message wins, and a withdrawal wins a tie" {
   expect unmet([consent(), event(:consent_withdrawn, "2026-10-05", "2026-10-07")]).is_empty()
 }
 
+test "an exit drops an evaluation by their dates alone, and leaves each notice" {
+  mailed = each("2026-10-05", "2026-11-20")
+  owed = [consent(), review(), eligibility()]
+  expect unmet(owed + [event(:student_exited, "2026-10-05", mailed)]) == [review(), eligibility()]
+  expect unmet(owed + [event(:student_exited, "2026-10-04", mailed)]) == owed
+}
+
 test "a notice or a cancellation counts only for its own meeting" {
   kind = each(:notice_sent, events.Kind.meeting_canceled)
   expect unmet([review(), event(kind, "2026-12-15", "2026-11-20")]).is_empty()

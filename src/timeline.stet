@@ -1,7 +1,7 @@
 // Dates a student's unmet obligations, and picks the next one.
 import ./calendar { Calendar, Day, SchoolDays }
 import ./events { Event, have_other_types, have_same_events }
-import ./obligations { is_unmet }
+import ./obligations { has_exit_since, is_unmet }
 
 pub data District { calendar: Calendar, evaluation_days: SchoolDays, notice_days: SchoolDays }
 
@@ -90,6 +90,7 @@ pub proof fn withdrawn_consent_is_never_reported(district: District, history: [E
 // No other mail, about meetings or other types, can hide that a child is waiting to be evaluated.
 pub proof fn waiting_child_is_never_missed(district: District, history: [Event], at: Size) {
   require at < history.size, history[at].kind is :consent_signed
+  require not has_exit_since(history[at].day, history)
   require every event in history {
     if event.day >= history[at].day and event.kind is :consent_withdrawn | :evaluation_completed {
       have_other_types(event, history[at])
