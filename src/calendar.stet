@@ -111,6 +111,14 @@ pub fn Calendar.deadline_before(self, end: Day, count: SchoolDays) -> Day? {
   none
 }
 
+// Returns the last school day on or before `day`, or none if the calendar doesn't show one.
+pub fn Calendar.last_school_day_by(self, day: Day) -> Day? {
+  claim (result is not none) == can_count_before(self, day + 1, 1)
+  claim if result is some(found) { found <= day and is_deadline_before(self, day + 1, 1, found) }
+
+  if @is_school_day(day) { day } else { @deadline_before(day, 1) }
+}
+
 // Nobody is told to do something on a Saturday or a Sunday, as the date library knows them.
 pub proof fn no_school_on_a_weekend(calendar: Calendar, date: time.Date) {
   claim if date.weekday() >= 6 { not calendar.is_school_day(date.day_number()) }

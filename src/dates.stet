@@ -85,4 +85,9 @@ fn is_month(word: Str) -> Bool {
   word.size >= 3 and months.any(month => month.starts_with(word))
 }
 
+// February 29's is February 28. There's none after the year 9999.
+pub fn anniversary(day: Day) -> Day? {
+  time.Date.from_day_number(day).plus_months(12)?.day_number()
+}
+
 pub fn show(day: Day) -> Text { time.Date.from_day_number(day).text() }

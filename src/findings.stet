@@ -9,7 +9,7 @@ import ./timeline { District, Obligation, Status }
 
 pub type Finding =
   | next(Obligation, Status)
-  | undated(Event)      // the consent or the meeting whose count leaves the calendar
+  | undated(Event)      // the cause of an obligation whose count leaves the calendar
   | nothing_due(Event)  // the last that was heard of the student
 
 pub data Row { student: Text, finding: Finding }
@@ -189,8 +189,8 @@ pub proof fn withdrawn_consent_has_no_row(
   }
 }
 
-// Once every consent is withdrawn, all that can be left is the notice of another kind of meeting,
-// or of one that was announced after the family had withdrawn.
+// Once every consent is withdrawn, all that can be left is an annual review, or the notice of
+// another kind of meeting or of one that was announced after the family had withdrawn.
 pub proof fn withdrawn_family_is_not_chased(history: [Event], cause: Event) {
   require every consent in history {
     if consent.kind is :consent_signed {
@@ -204,7 +204,7 @@ pub proof fn withdrawn_family_is_not_chased(history: [Event], cause: Event) {
 
   spec news = repeats.leave_out(history)
   claim if news.has(cause) and is_unmet(cause, news) {
-    cause.kind is :meeting
+    cause.kind is :meeting | :iep_completed
       or (cause.kind is :eligibility_meeting and every consent in news {
         if consent.kind is :consent_signed { was_withdrawn_before(consent, cause, news) }
       })

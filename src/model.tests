@@ -84,12 +84,20 @@ fn Plan.year(self, today: Int) -> Year {
 }
 
 fn Plan.deadline(self, duty: Duty, day: Int, year: Year) -> Int? {
-  if duty is :evaluation(_) {
-    if day + 1 < year.first { return none }
-    year.open.filter(open => open > day).get(@evaluation_days - 1)
-  } else {
-    if day - 1 > year.last { return none }
-    year.open.filter(open => open < day).reversed().get(@notice_days - 1)
+  match duty {
+    :evaluation(_) => {
+      if day + 1 < year.first { return none }
+      year.open.filter(open => open > day).get(@evaluation_days - 1)
+    }
+    :annual_review => {
+      anniversary = day + 365  // No leap day is near.
+      if anniversary > year.last { return anniversary }
+      year.open.filter(open => open <= anniversary).last()
+    }
+    :meeting | :eligibility => {
+      if day - 1 > year.last { return none }
+      year.open.filter(open => open < day).reversed().get(@notice_days - 1)
+    }
   }
 }
 
@@ -123,6 +131,7 @@ fn Plan.rows_for(self, child: Child, book: Notebook, year: Year, today: Int) -> 
 
 fn Plan.status(self, due: Int, year: Year, today: Int) -> Text {
   if due == today { return "DUE TODAY" }
+  if due > year.last { return "after the calendar ends" }
   count = year.open.count(day => min(due, today) < day <= max(due, today))
   days = if count == 1 { "1 school day" } else { "{count} school days" }
   if due < today {

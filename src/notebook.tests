@@ -33,6 +33,9 @@ pub type Slot = Int where 0 <= it <= 3
 // How many days after its own date a form is mailed.
 pub type Delay = Int where 0 <= it <= 3
 
+// How many days old an IEP is, if its review is near.
+pub type Age = Int where 320 <= it <= 380
+
 // The ways to announce a meeting on DATE.
 pub table Wording | review: Str                                       | eligibility: Str {
   by_label        | "Meeting: DATE"                                   | "Eligibility meeting: DATE"
@@ -44,6 +47,7 @@ pub table Wording | review: Str                                       | eligibil
 pub type Action =
   | mail(EarlyForm, Service, Delay)
   | follow_up(LateForm, Service, Delay)
+  | mail_old_iep(Age)
   | mail_again(Slot)  // one of the student's earlier forms
   | schedule(Slot, Wording)
   | schedule_eligibility(Slot, Wording)
@@ -65,7 +69,7 @@ data Eligibility { day: Int, forms_before: Int }
 pub type Notebook {
   forms: List<Filed> = [],
   consents: List<Filed> = [],  // those that still await an evaluation
-  reviews: List<Int> = [],
+  meetings: List<Int> = [],
   eligibility: List<Eligibility> = [],
   notified: List<Int> = [],
   pub readonly last_heard: Text = "",
@@ -85,6 +89,8 @@ pub fn Notebook.note(edit self, action: Action, today: Int) -> Text {
       )
       filed.lines(today)
     }
+    :mail_old_iep(age) =>
+      @note_form(Filed { form: :iep, service: :untyped, day: today - age }, today)
     :mail_again(slot) => {
       filed = if @forms.is_empty() {
         Filed { form: :signed, service: :untyped, day: today }
@@ -95,7 +101,7 @@ pub fn Notebook.note(edit self, action: Action, today: Int) -> Text {
       @note_form(filed, today)
     }
     :schedule(slot, wording) => {
-      @reviews.push(meeting_day(slot))
+      @meetings.push(meeting_day(slot))
       @last_heard = "meeting"
       wording.review.replace("DATE", iso(meeting_day(slot)))
     }
@@ -109,7 +115,7 @@ pub fn Notebook.note(edit self, action: Action, today: Int) -> Text {
       wording.eligibility.replace("DATE", iso(day))
     }
     :cancel(slot) => {
-      @reviews.retain(day => day != meeting_day(slot))
+      @meetings.retain(day => day != meeting_day(slot))
       @eligibility.retain(meeting => meeting.day != meeting_day(slot))
       @hear("meeting canceled", meeting_day(slot))
     }
@@ -184,12 +190,13 @@ fn Notebook.has_consent_for(self, meeting: Eligibility) -> Bool {
   })
 }
 
-pub type Duty = evaluation(Service) | review | eligibility
+pub type Duty = evaluation(Service) | annual_review | meeting | eligibility
 
 pub fn Duty.wording(self) -> Text {
   match self {
     :evaluation(service) => "evaluation{service.name_in_row}, for consent of"
-    :review => "notice of meeting on"
+    :annual_review => "annual review, for IEP of"
+    :meeting => "notice of meeting on"
     :eligibility => "notice of eligibility meeting on"
   }
 }
@@ -198,20 +205,24 @@ pub fn Duty.wording(self) -> Text {
 pub fn Duty.rank(self) -> Int {
   match self {
     :evaluation(service) => Int(service)
-    :review => Service.all.size
-    :eligibility => Service.all.size + 1
+    :annual_review => Service.all.size
+    :meeting => Service.all.size + 1
+    :eligibility => Service.all.size + 2
   }
 }
 
-// What's still owed, each with the date of its consent or its meeting.
+// What's still owed, each with the date that its row gives.
 pub fn Notebook.owed(self) -> List<(Duty, Int)> {
   var owed = List<(Duty, Int)>()
   for consent in @consents {
     owed.push_unique((:evaluation(consent.service), consent.day))
   }
 
-  for day in @reviews {
-    if not @notified.has(day) { owed.push_unique((:review, day)) }
+  last_iep = @places_of(:iep).map(at => @forms[at].day).max()
+  if last_iep is some(day) and not @has_left_since(day) { owed.push((:annual_review, day)) }
+
+  for day in @meetings {
+    if not @notified.has(day) { owed.push_unique((:meeting, day)) }
   }
 
   for meeting in @eligibility {

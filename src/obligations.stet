@@ -72,6 +72,12 @@ fn needs_notice(meeting: Event, history: [Event]) -> Bool {
   not history.any(event => gives_notice(event, meeting) or cancels(event, meeting))
 }
 
+fn needs_review(iep: Event, history: [Event]) -> Bool {
+  not history.any(event => {
+    (event.kind is :iep_completed and event.day > iep.day) or is_exit_after(event, iep)
+  })
+}
+
 spec fn can_end(form: Event, consent: Event) -> Bool {
   (form.day, form.sent) >= (consent.day, consent.sent) and not have_other_types(form, consent)
 }
@@ -87,6 +93,14 @@ pub fn is_unmet(cause: Event, history: [Event]) -> Bool {
     result
       == (not has_exit_since(cause.day, history) and every event in history {
         if event.kind is :evaluation_completed | :consent_withdrawn { not can_end(event, cause) }
+      })
+  }
+
+  // A review is owed until there's a later IEP or the student exits.
+  claim if cause.kind is :iep_completed {
+    result
+      == (not has_exit_since(cause.day, history) and every event in history {
+        if event.kind is :iep_completed { event.day <= cause.day }
       })
   }
 
@@ -120,14 +134,15 @@ pub fn is_unmet(cause: Event, history: [Event]) -> Bool {
 
   claim if cause.kind is :eligibility_meeting { result == (is_awaiting_notice and keeps_consent) }
   claim if result {
-    cause.kind is :consent_signed | :meeting | :eligibility_meeting
+    cause.kind is :consent_signed | :iep_completed | :meeting | :eligibility_meeting
   }
 
   match cause.kind {
     :consent_signed => not history.any(event => ends_evaluation(event, cause))
+    :iep_completed => needs_review(cause, history)
     :meeting => needs_notice(cause, history)
     :eligibility_meeting => needs_notice(cause, history) and not has_lost_consent(cause, history)
-    :evaluation_completed | :found_eligible | :found_not_eligible | :iep_completed => false
+    :evaluation_completed | :found_eligible | :found_not_eligible => false
     :consent_withdrawn | :student_exited | :meeting_canceled | :notice_sent => false
   }
 }

@@ -78,6 +78,25 @@ test "an exit drops an evaluation by their dates alone, and leaves each notice" 
   expect unmet(owed + [event(:student_exited, "2026-10-04", mailed)]) == owed
 }
 
+fn iep() -> Event { event(:iep_completed, "2026-10-05", "2026-10-06") }
+
+test "a review is met only by an IEP with a later date, whenever that's mailed" {
+  later = event(:iep_completed, "2026-10-06", "2026-10-06")
+  same_day = event(:iep_completed, "2026-10-05", "2026-11-20")
+  expect unmet([iep(), later]) == [later]
+  expect unmet([iep(), same_day]) == [iep(), same_day]
+}
+
+test "an exit drops a review, and a withdrawal or a finding doesn't" {
+  expect unmet([iep(), event(:student_exited, "2026-10-05", "2026-10-05")]).is_empty()
+  other = each(
+    withdrawal(),
+    event(:found_not_eligible, "2026-11-09", "2026-11-09"),
+    event(:student_exited, "2026-10-04", "2026-11-09"),
+  )
+  expect unmet([iep(), other]) == [iep()]
+}
+
 test "a notice or a cancellation counts only for its own meeting" {
   kind = each(:notice_sent, events.Kind.meeting_canceled)
   expect unmet([review(), event(kind, "2026-12-15", "2026-11-20")]).is_empty()

@@ -43,14 +43,18 @@ fn describe_status(status: Status) -> Text {
     :due_today => "DUE TODAY"
     :due_soon(left) => "SOON, in {school_days(left)}"
     :due_later(left) => "in {school_days(left)}"
+    :after_calendar => "after the calendar ends"
   }
 }
 
 fn describe_obligation(cause: Event) -> Text {
   date = dates.show(cause.day)
-  if cause.kind is not :consent_signed { return "notice of {cause.kind.label} on {date}" }
   which = if cause.evaluation.is_given() { " ({cause.evaluation.shown})" } else { "" }
-  "evaluation{which}, for consent of {date}"
+  match cause.kind {
+    :consent_signed => "evaluation{which}, for consent of {date}"
+    :iep_completed => "annual review, for IEP of {date}"
+    else => "notice of {cause.kind.label} on {date}"
+  }
 }
 
 fn format_rows(rows: [Row]) -> Text {

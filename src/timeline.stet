@@ -1,36 +1,51 @@
 // Dates a student's unmet obligations, and picks the next one.
 import ./calendar { Calendar, Day, SchoolDays }
+import ./dates
 import ./events { Event, have_other_types, have_same_events }
 import ./obligations { has_exit_since, is_unmet }
 
 pub data District { calendar: Calendar, evaluation_days: SchoolDays, notice_days: SchoolDays }
 
-// `cause` is the consent or the meeting that started it.
+// `cause` is the event that started it.
 pub data Obligation { cause: Event, due: Day }
 
 spec fn District.is_deadline(self, cause: Event, due: Int) -> Bool {
-  if cause.kind is :consent_signed {
-    calendar.is_deadline_after(@calendar, cause.day, @evaluation_days, due)
-  } else {
-    calendar.is_deadline_before(@calendar, cause.day, @notice_days, due)
+  match cause.kind {
+    :consent_signed => calendar.is_deadline_after(@calendar, cause.day, @evaluation_days, due)
+    :iep_completed => dates.anniversary(cause.day) is some(day)
+      and if day > @calendar.covered.last {
+        due == day
+      } else {
+        due <= day and calendar.is_deadline_before(@calendar, day + 1, 1, due)
+      }
+    else => calendar.is_deadline_before(@calendar, cause.day, @notice_days, due)
   }
 }
 
 // Returns none if the count leaves the calendar.
 pub fn District.deadline(self, cause: Event) -> Day? {
-  claim if cause.kind is :consent_signed {
-    (result is not none) == calendar.can_count_after(@calendar, cause.day, @evaluation_days)
-  } else {
-    (result is not none) == calendar.can_count_before(@calendar, cause.day, @notice_days)
+  claim (result is not none) == match cause.kind {
+    :consent_signed => calendar.can_count_after(@calendar, cause.day, @evaluation_days)
+    :iep_completed => dates.anniversary(cause.day) is some(day)
+      and (day > @calendar.covered.last or calendar.can_count_before(@calendar, day + 1, 1))
+    else => calendar.can_count_before(@calendar, cause.day, @notice_days)
   }
 
   claim if result is some(due) { @is_deadline(cause, due) }
 
-  if cause.kind is :consent_signed {
-    @calendar.deadline_after(cause.day, @evaluation_days)
-  } else {
-    @calendar.deadline_before(cause.day, @notice_days)
+  match cause.kind {
+    :consent_signed => @calendar.deadline_after(cause.day, @evaluation_days)
+    :iep_completed => @review_deadline(cause.day)
+    else => @calendar.deadline_before(cause.day, @notice_days)
   }
+}
+
+// Most reviews fall in the next school year, so until the calendar has it, the anniversary stands
+// in.
+fn District.review_deadline(self, iep_day: Day) -> Day? {
+  anniversary = try dates.anniversary(iep_day)
+  if anniversary > @calendar.covered.last { return anniversary }
+  @calendar.last_school_day_by(anniversary)
 }
 
 // Returns the earliest unmet obligation whose deadline can be counted. `undated` has the others.
@@ -113,7 +128,7 @@ pub proof fn order_is_ignored(district: District, a: [Event], b: [Event]) {
 }
 
 // Each number is in school days. On the weekend after a Friday deadline, it's overdue by 0.
-pub type Status = overdue(Int) | due_today | due_soon(Int) | due_later(Int)
+pub type Status = overdue(Int) | due_today | due_soon(Int) | due_later(Int) | after_calendar
 
 pub fn status(year: Calendar, due: Day, today: Day, soon_days: Int) -> Status {
   claim match result {
@@ -123,10 +138,14 @@ pub fn status(year: Calendar, due: Day, today: Day, soon_days: Int) -> Status {
       today < due and left == calendar.sessions(year, today, due) and left <= soon_days
     :due_later(left) =>
       today < due and left == calendar.sessions(year, today, due) and left > soon_days
+    :after_calendar => today < due
   }
+
+  claim if today < due { (result is :after_calendar) == (due > year.covered.last) }
 
   if today > due { return :overdue(year.school_days_between(due, today)) }
   if today == due { return :due_today }
+  if due > year.covered.last { return :after_calendar }
   left = year.school_days_between(today, due)
   if left <= soon_days { :due_soon(left) } else { :due_later(left) }
 }

@@ -1,4 +1,4 @@
-import ./samples { event, of_type, on, school_year }
+import ./samples { event, of_type, on, school_year, span }
 
 fn district() -> District {
   District { calendar: school_year(), evaluation_days: 45, notice_days: 10 }
@@ -30,6 +30,37 @@ test "of evaluations due on one day, one with no type is first, and then they go
   expect district().next_obligation([friday, saturday, sunday])?.cause == sunday
 }
 
+fn review_due(calendar: Calendar, iep_date: Str) -> Day? {
+  District { ..district(), calendar }.deadline(event(:iep_completed, iep_date, iep_date))
+}
+
+test "a review is due on the last school day by its anniversary" {
+  expect review_due(school_year(), "2025-12-15") == on("2026-12-15")
+  expect review_due(school_year(), "2026-01-03") == on("2026-12-18")
+  expect review_due(school_year(), "2025-08-24") == on("2026-08-24")
+  expect review_due(school_year(), "2026-06-11") == on("2027-06-11")
+}
+
+test "past the calendar it's due on the anniversary, and before any school day it has no date" {
+  expect review_due(school_year(), "2026-06-12") == on("2027-06-12")
+  expect review_due(school_year(), "2025-08-23") is none
+  expect review_due(school_year(), "9999-01-01") is none
+
+  summers = Calendar {
+    covered: span("2026-06-15", "2027-08-22"),
+    closed: [span("2026-06-15", "2026-08-23"), span("2027-06-12", "2027-08-22")],
+  }
+
+  expect review_due(summers, "2025-07-15") is none
+  expect review_due(summers, "2026-07-15") == on("2027-06-11")
+}
+
+test "a leap day moves no anniversary but its own" {
+  expect review_due(school_year(), "2028-02-29") == on("2029-02-28")
+  expect review_due(school_year(), "2027-02-28") == on("2028-02-28")
+  expect review_due(school_year(), "2027-03-01") == on("2028-03-01")
+}
+
 type Few = Int where 0 <= it < 8
 
 test "the order of the events doesn't matter" (drawn: List<(events.Kind, Few, Few)>, cut: u8) {
@@ -51,4 +82,9 @@ test "a deadline is overdue from the day after it" {
   expect status(school_year(), friday, friday, 5) == :due_today
   expect status(school_year(), friday, on("2027-01-16"), 5) == :overdue(0)
   expect status(school_year(), friday, on("2027-01-19"), 5) == :overdue(1)
+}
+
+test "no days are counted to a deadline that's past the calendar" {
+  expect status(school_year(), on("2027-06-11"), on("2027-06-10"), 5) == :due_soon(1)
+  expect status(school_year(), on("2027-06-12"), on("2027-06-10"), 5) == :after_calendar
 }
