@@ -3,7 +3,7 @@ import unicode
 import ./calendar { Day }
 import ./caseload { Caseload, Student }
 import ./events { Event, have_other_types, have_same_events, say_the_same }
-import ./obligations { has_exit_since, is_unmet, was_withdrawn_before }
+import ./obligations { has_exit_since, is_basis, is_unmet, was_withdrawn_before }
 import ./repeats
 import ./timeline { District, Obligation, Status }
 
@@ -189,8 +189,9 @@ pub proof fn withdrawn_consent_has_no_row(
   }
 }
 
-// Once every consent is withdrawn, all that can be left is an annual review, or the notice of
-// another kind of meeting or of one that was announced after the family had withdrawn.
+// Once every consent is withdrawn, all that can be left is an annual review, an IEP that rests on
+// none of them, or the notice of another kind of meeting or of one that was announced after the
+// family had withdrawn.
 pub proof fn withdrawn_family_is_not_chased(history: [Event], cause: Event) {
   require every consent in history {
     if consent.kind is :consent_signed {
@@ -205,6 +206,8 @@ pub proof fn withdrawn_family_is_not_chased(history: [Event], cause: Event) {
   spec news = repeats.leave_out(history)
   claim if news.has(cause) and is_unmet(cause, news) {
     cause.kind is :meeting | :iep_completed
+      or (cause.kind is :found_eligible
+        and every consent in history { not is_basis(consent, cause) })
       or (cause.kind is :eligibility_meeting and every consent in news {
         if consent.kind is :consent_signed { was_withdrawn_before(consent, cause, news) }
       })

@@ -22,6 +22,7 @@ data Options {
   calendar: cli.File,                // the district's breaks and closures
   today: time.Date?,                 // report as of this date, such as 2027-01-07
   evaluation_days: SchoolDays = 45,  // school days from a consent to its evaluation
+  iep_days: SchoolDays = 20,         // school days from eligibility to its IEP
   notice_days: SchoolDays = 10,      // school days from a notice to its meeting
   soon_days: SchoolDays = 10,        // mark what's due within this many school days
   detail: List<Text>,                // a harmless label on your own forms
@@ -61,6 +62,7 @@ fn run(options: Options) -> Verdict {
   // The report goes by the user's own numbers, and what's printed and returned is that report.
   claim before report.write(district, load, soon_days) {
     district.evaluation_days == options.evaluation_days
+      and district.iep_days == options.iep_days
       and district.notice_days == options.notice_days
       and soon_days == options.soon_days
       and (last read_calendar returned year and district.calendar == year)
@@ -98,6 +100,7 @@ fn run(options: Options) -> Verdict {
   district = District {
     calendar: year,
     evaluation_days: options.evaluation_days,
+    iep_days: options.iep_days,
     notice_days: options.notice_days,
   }
 

@@ -178,6 +178,7 @@ test "the whole command matches the model" (plan: Plan) with scenarios {
     write_file("mail", case.messages.map(message => "{separator}\n{message}\n").join(""))
     var options = "--today {notebook.iso(case.today)} --soon-days {plan.soon_days}"
     options += " --evaluation-days {plan.evaluation_days} --notice-days {plan.notice_days}"
+    options += " --iep-days {plan.iep_days}"
     result = check(options)
     expect model.outcome(result.stdout, result.exit_code) == case.expected
   })

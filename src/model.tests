@@ -23,6 +23,7 @@ pub data Plan {
   days_waited: Offset,  // from the last message to today
   days_after: Offset,   // how far the calendar reaches past today
   evaluation_days: Few,
+  iep_days: Few,
   notice_days: Few,
   soon_days: Few,
 }
@@ -83,12 +84,15 @@ fn Plan.year(self, today: Int) -> Year {
   Year { first, last, open, file }
 }
 
+fn Year.count_forward(self, day: Int, count: Int) -> Int? {
+  if day + 1 < @first { return none }
+  @open.filter(open => open > day).get(count - 1)
+}
+
 fn Plan.deadline(self, duty: Duty, day: Int, year: Year) -> Int? {
   match duty {
-    :evaluation(_) => {
-      if day + 1 < year.first { return none }
-      year.open.filter(open => open > day).get(@evaluation_days - 1)
-    }
+    :evaluation(_) => year.count_forward(day, @evaluation_days)
+    :iep(_) => year.count_forward(day, @iep_days)
     :annual_review => {
       anniversary = day + 365  // No leap day is near.
       if anniversary > year.last { return anniversary }

@@ -16,11 +16,12 @@ pub table Form | label: Str {
 pub type EarlyForm = Form where it is :signed | :withdrawn | :evaluated
 pub type LateForm = Form where it is :eligible | :not_eligible | :iep | :exited
 
-// A form's evaluation type, in the report's order. Only consents spell it as the report does.
-pub table Service | name_in_row: Str | on_consent: Str | on_others: Str {
-  untyped         | ""               | ""              | ""
-  motor           | " (fine motor)"  | "fine motor"    | "FINE  Motor"
-  speech          | " (Speech-Lang)" | "Speech-Lang"   | "speech\u{2011}lang"
+// A form's evaluation type, in the report's order. Consents and findings spell it one way, and the
+// other forms another.
+pub table Service | spelling: Str | respelling: Str {
+  untyped         | ""            | ""
+  motor           | "fine motor"  | "FINE  Motor"
+  speech          | "Speech-Lang" | "speech\u{2011}lang"
 }
 
 fn Service.goes_with(self, other: Service) -> Bool {
@@ -134,7 +135,7 @@ fn Notebook.hear(edit self, label: Str, day: Int) -> Text {
 // The type goes above or below its form, and a form that has none may have an empty line for it.
 fn Filed.lines(self, today: Int) -> Text {
   line = "{@form.label}: {iso(@day)}"
-  spelling = if @form is :signed { @service.on_consent } else { @service.on_others }
+  spelling = if @form is :signed | :eligible { @service.spelling } else { @service.respelling }
   if today % 2 == 0 { return "Evaluation type: {spelling}\n{line}" }
   if @service is :untyped { line } else { "{line}\nEvaluation type: {spelling}" }
 }
@@ -162,9 +163,8 @@ fn Notebook.has_left_since(self, day: Int) -> Bool {
   @forms.any(filed => filed.form is :exited and filed.day >= day)
 }
 
-// Strikes out the consents one withdrawal at a time, and says whether any for the meeting is left.
-fn Notebook.has_consent_after(self, withdrawals: [Int], meeting: Eligibility) -> Bool {
-  var standing = @places_of(:signed).filter(at => @forms[at].day <= meeting.day)
+// Strikes out the consents one withdrawal at a time, and says whether any is left.
+fn Notebook.has_consent_after(self, withdrawals: [Int], take standing: List<Int>) -> Bool {
   for place in withdrawals {
     withdrawal = @forms[place]
     standing.retain(at => {
@@ -180,21 +180,45 @@ fn Notebook.places_of(self, form: Form) -> List<Int> {
   List.filled_by(@forms.size, at => Int(at)).filter(at => @forms[at].form == form)
 }
 
+fn Notebook.signed_by(self, day: Int) -> List<Int> {
+  @places_of(:signed).filter(at => @forms[at].day <= day)
+}
+
+// The forms that are dated on or after this one, apart from those of another type.
+fn Notebook.forms_since(self, filed: Filed) -> List<Form> {
+  @forms
+    .filter(other => other.day >= filed.day and other.service.goes_with(filed.service))
+    .map(other => other.form)
+}
+
+// Whether the school should still act on a completion or a finding.
+fn Notebook.may_go_on(self, filed: Filed) -> Bool {
+  if @has_left_since(filed.day) { return false }
+  basis = @signed_by(filed.day).filter(at => @forms[at].service.goes_with(filed.service))
+  if basis.is_empty() { return not @forms_since(filed).has(:withdrawn) }
+  @has_consent_after(@places_of(:withdrawn), basis)
+}
+
 // A withdrawal that's mailed after the announcement speaks for its own type, and the whole file for
 // the other types.
 fn Notebook.has_consent_for(self, meeting: Eligibility) -> Bool {
   withdrawals = @places_of(:withdrawn)
   withdrawals.filter(place => place >= meeting.forms_before).all(place => {
     others = withdrawals.filter(at => @forms[at].service != @forms[place].service)
-    @has_consent_after(others + [place], meeting)
+    @has_consent_after(others + [place], @signed_by(meeting.day))
   })
 }
 
-pub type Duty = evaluation(Service) | annual_review | meeting | eligibility
+pub type Duty = evaluation(Service) | iep(Service) | annual_review | meeting | eligibility
+
+fn in_parentheses(spelling: Str) -> Text {
+  if spelling == "" { "" } else { " ({spelling.words().list().join(" ")})" }
+}
 
 pub fn Duty.wording(self) -> Text {
   match self {
-    :evaluation(service) => "evaluation{service.name_in_row}, for consent of"
+    :evaluation(service) => "evaluation{in_parentheses(service.spelling)}, for consent of"
+    :iep(service) => "IEP{in_parentheses(service.spelling)}, for eligibility of"
     :annual_review => "annual review, for IEP of"
     :meeting => "notice of meeting on"
     :eligibility => "notice of eligibility meeting on"
@@ -205,9 +229,10 @@ pub fn Duty.wording(self) -> Text {
 pub fn Duty.rank(self) -> Int {
   match self {
     :evaluation(service) => Int(service)
-    :annual_review => Service.all.size
-    :meeting => Service.all.size + 1
-    :eligibility => Service.all.size + 2
+    :iep(service) => 20 + Int(service)
+    :annual_review => 30
+    :meeting => 40
+    :eligibility => 50
   }
 }
 
@@ -216,6 +241,13 @@ pub fn Notebook.owed(self) -> List<(Duty, Int)> {
   var owed = List<(Duty, Int)>()
   for consent in @consents {
     owed.push_unique((:evaluation(consent.service), consent.day))
+  }
+
+  for filed in @forms.filter(filed => @may_go_on(filed)) {
+    since = @forms_since(filed)
+    if filed.form is :eligible and not since.has(:iep) {
+      owed.push_unique((:iep(filed.service), filed.day))
+    }
   }
 
   last_iep = @places_of(:iep).map(at => @forms[at].day).max()

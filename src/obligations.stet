@@ -36,14 +36,16 @@ fn cancels(event: Event, meeting: Event) -> Bool {
   event.kind is :meeting_canceled and event.day == meeting.day and event.sent > meeting.sent
 }
 
-fn is_signed_by(consent: Event, meeting: Event) -> Bool {
-  consent.kind is :consent_signed and consent.day <= meeting.day
+fn is_signed_by(consent: Event, cause: Event) -> Bool {
+  consent.kind is :consent_signed and consent.day <= cause.day
+}
+
+fn is_withdrawn(consent: Event, history: [Event]) -> Bool {
+  history.any(event => withdraws(event, consent))
 }
 
 fn has_standing_consent(meeting: Event, history: [Event]) -> Bool {
-  history.any(consent => {
-    is_signed_by(consent, meeting) and not history.any(event => withdraws(event, consent))
-  })
+  history.any(consent => is_signed_by(consent, meeting) and not is_withdrawn(consent, history))
 }
 
 // Withdrawals of other types help it. One of its own type doesn't, or a stale withdrawal could drop
@@ -72,6 +74,30 @@ fn needs_notice(meeting: Event, history: [Event]) -> Bool {
   not history.any(event => gives_notice(event, meeting) or cancels(event, meeting))
 }
 
+fn rests_on(cause: Event, consent: Event) -> Bool {
+  is_signed_by(consent, cause) and consent.evaluation.goes_with(cause.evaluation)
+}
+
+// Whether what follows a completion or a finding is called off. Its consent may be older than the
+// export, and then a withdrawal has to speak for itself.
+fn is_dropped(cause: Event, history: [Event]) -> Bool {
+  if history.any(event => is_exit_after(event, cause)) { return true }
+  if history.any(consent => rests_on(cause, consent)) {
+    return history.all(consent => not rests_on(cause, consent) or is_withdrawn(consent, history))
+  }
+
+  history.any(event => event.kind is :consent_withdrawn and is_about_since(event, cause))
+}
+
+// Unlike `applies_to`, this goes by the dates alone.
+fn is_about_since(event: Event, cause: Event) -> Bool {
+  event.day >= cause.day and event.evaluation.goes_with(cause.evaluation)
+}
+
+fn needs_iep(finding: Event, history: [Event]) -> Bool {
+  not history.any(event => event.kind is :iep_completed and event.day >= finding.day)
+}
+
 fn needs_review(iep: Event, history: [Event]) -> Bool {
   not history.any(event => {
     (event.kind is :iep_completed and event.day > iep.day) or is_exit_after(event, iep)
@@ -86,6 +112,29 @@ pub spec fn has_exit_since(day: Int, history: [Event]) -> Bool {
   any event in history { event.kind is :student_exited and event.day >= day }
 }
 
+// What the claims mean by a consent that a decision or an IEP rests on.
+pub spec fn is_basis(consent: Event, cause: Event) -> Bool {
+  consent.kind is :consent_signed
+    and consent.day <= cause.day
+    and not have_other_types(consent, cause)
+}
+
+spec fn has_consent(cause: Event, history: [Event]) -> Bool {
+  if any consent in history { is_basis(consent, cause) } {
+    any consent in history {
+      is_basis(consent, cause) and every event in history {
+        if event.kind is :consent_withdrawn { not can_end(event, consent) }
+      }
+    }
+  } else {
+    every event in history {
+      if event.kind is :consent_withdrawn {
+        event.day < cause.day or have_other_types(event, cause)
+      }
+    }
+  }
+}
+
 // Whether `cause` started an obligation that nothing in the student's history has met or dropped.
 pub fn is_unmet(cause: Event, history: [Event]) -> Bool {
   // An evaluation is owed until it's completed, its consent is withdrawn or the student exits.
@@ -93,6 +142,15 @@ pub fn is_unmet(cause: Event, history: [Event]) -> Bool {
     result
       == (not has_exit_since(cause.day, history) and every event in history {
         if event.kind is :evaluation_completed | :consent_withdrawn { not can_end(event, cause) }
+      })
+  }
+
+  // An IEP is owed until it's completed, its consents are withdrawn or the student exits.
+  spec is_live = has_consent(cause, history) and not has_exit_since(cause.day, history)
+  claim if cause.kind is :found_eligible {
+    result
+      == (is_live and every event in history {
+        if event.kind is :iep_completed { event.day < cause.day }
       })
   }
 
@@ -134,15 +192,17 @@ pub fn is_unmet(cause: Event, history: [Event]) -> Bool {
 
   claim if cause.kind is :eligibility_meeting { result == (is_awaiting_notice and keeps_consent) }
   claim if result {
-    cause.kind is :consent_signed | :iep_completed | :meeting | :eligibility_meeting
+    cause.kind is :consent_signed | :found_eligible | :iep_completed | :meeting
+      | :eligibility_meeting
   }
 
   match cause.kind {
     :consent_signed => not history.any(event => ends_evaluation(event, cause))
+    :found_eligible => needs_iep(cause, history) and not is_dropped(cause, history)
     :iep_completed => needs_review(cause, history)
     :meeting => needs_notice(cause, history)
     :eligibility_meeting => needs_notice(cause, history) and not has_lost_consent(cause, history)
-    :evaluation_completed | :found_eligible | :found_not_eligible => false
+    :evaluation_completed | :found_not_eligible => false
     :consent_withdrawn | :student_exited | :meeting_canceled | :notice_sent => false
   }
 }

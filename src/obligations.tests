@@ -78,6 +78,33 @@ test "an exit drops an evaluation by their dates alone, and leaves each notice" 
   expect unmet(owed + [event(:student_exited, "2026-10-04", mailed)]) == owed
 }
 
+fn finding() -> Event {
+  of_type("Speech", event(:found_eligible, "2026-11-02", "2026-11-03"))
+}
+
+test "an IEP is met or dropped by what's dated on or after its finding, whenever that's mailed" {
+  kind = each(events.Kind.iep_completed, :student_exited, :consent_withdrawn)
+  mailed = each("2026-11-02", "2026-11-20")
+  expect not is_unmet(finding(), [finding(), event(kind, "2026-11-02", mailed)])
+  expect is_unmet(finding(), [finding(), event(kind, "2026-11-01", mailed)])
+}
+
+test "an IEP is dropped once each consent that it rests on is withdrawn" {
+  speech = of_type("Speech", consent())
+  second = of_type("Speech", event(:consent_signed, "2026-11-02", "2026-11-02"))
+  early = event(:consent_withdrawn, "2026-10-20", "2026-10-20")
+  expect not is_unmet(finding(), [speech, early, finding()])
+  expect is_unmet(finding(), [speech, early, second, finding()])
+  expect not is_unmet(finding(), [speech, early, second, finding(), withdrawal()])
+  expect is_unmet(finding(), [speech, finding(), of_type("OT", withdrawal())])
+}
+
+test "it doesn't rest on a later consent, or on one of another type" {
+  other = each(event(:consent_signed, "2026-11-16", "2026-11-16"), of_type("OT", consent()))
+  expect not is_unmet(finding(), [other, finding(), of_type("Speech", withdrawal())])
+  expect is_unmet(finding(), [other, finding(), of_type("OT", withdrawal())])
+}
+
 fn iep() -> Event { event(:iep_completed, "2026-10-05", "2026-10-06") }
 
 test "a review is met only by an IEP with a later date, whenever that's mailed" {

@@ -52,6 +52,7 @@ fn describe_obligation(cause: Event) -> Text {
   which = if cause.evaluation.is_given() { " ({cause.evaluation.shown})" } else { "" }
   match cause.kind {
     :consent_signed => "evaluation{which}, for consent of {date}"
+    :found_eligible => "IEP{which}, for eligibility of {date}"
     :iep_completed => "annual review, for IEP of {date}"
     else => "notice of {cause.kind.label} on {date}"
   }

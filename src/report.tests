@@ -12,6 +12,7 @@ test "matches the model, in any order of the mailbox" (plan: Plan) {
   district = District {
     calendar: calendar_file.parse(case.calendar),
     evaluation_days: plan.evaluation_days,
+    iep_days: plan.iep_days,
     notice_days: plan.notice_days,
   }
 
@@ -43,7 +44,6 @@ test "however many lines follow a long text, the report has it only a few times"
   today = samples.on("2027-01-07")
   var load = Caseload.new(today, today, zone.Zone.new_utc(), Details.empty())
   load.add(mbox.Message { bytes: concat(["Date: 5 Oct 2026 09:00 -0500\n", start, body]) })
-  district = District { calendar: samples.school_year(), evaluation_days: 45, notice_days: 10 }
-  size = write(district, load, 10).text.size
+  size = write(samples.district(), load, 10).text.size
   expect size < 8 * start.size
 }

@@ -2,6 +2,7 @@
 import time
 import ./calendar { Calendar, Day, Span }
 import ./events { EvaluationType, Event, Kind }
+import ./timeline { District }
 
 pub fn on(date: Str) -> Day {
   (time.Date.parse(date) else panic("a bad date")).day_number()
@@ -18,6 +19,10 @@ pub fn school_year() -> Calendar {
       span("2027-01-18", "2027-01-18"),
     ],
   }
+}
+
+pub fn district() -> District {
+  District { calendar: school_year(), evaluation_days: 45, iep_days: 20, notice_days: 10 }
 }
 
 // An event about `date`, in a message that was sent on `mailed`.

@@ -4,7 +4,12 @@ import ./dates
 import ./events { Event, have_other_types, have_same_events }
 import ./obligations { has_exit_since, is_unmet }
 
-pub data District { calendar: Calendar, evaluation_days: SchoolDays, notice_days: SchoolDays }
+pub data District {
+  calendar: Calendar,
+  evaluation_days: SchoolDays,
+  iep_days: SchoolDays,
+  notice_days: SchoolDays,
+}
 
 // `cause` is the event that started it.
 pub data Obligation { cause: Event, due: Day }
@@ -12,6 +17,7 @@ pub data Obligation { cause: Event, due: Day }
 spec fn District.is_deadline(self, cause: Event, due: Int) -> Bool {
   match cause.kind {
     :consent_signed => calendar.is_deadline_after(@calendar, cause.day, @evaluation_days, due)
+    :found_eligible => calendar.is_deadline_after(@calendar, cause.day, @iep_days, due)
     :iep_completed => dates.anniversary(cause.day) is some(day)
       and if day > @calendar.covered.last {
         due == day
@@ -26,6 +32,7 @@ spec fn District.is_deadline(self, cause: Event, due: Int) -> Bool {
 pub fn District.deadline(self, cause: Event) -> Day? {
   claim (result is not none) == match cause.kind {
     :consent_signed => calendar.can_count_after(@calendar, cause.day, @evaluation_days)
+    :found_eligible => calendar.can_count_after(@calendar, cause.day, @iep_days)
     :iep_completed => dates.anniversary(cause.day) is some(day)
       and (day > @calendar.covered.last or calendar.can_count_before(@calendar, day + 1, 1))
     else => calendar.can_count_before(@calendar, cause.day, @notice_days)
@@ -35,6 +42,7 @@ pub fn District.deadline(self, cause: Event) -> Day? {
 
   match cause.kind {
     :consent_signed => @calendar.deadline_after(cause.day, @evaluation_days)
+    :found_eligible => @calendar.deadline_after(cause.day, @iep_days)
     :iep_completed => @review_deadline(cause.day)
     else => @calendar.deadline_before(cause.day, @notice_days)
   }

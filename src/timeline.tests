@@ -1,8 +1,4 @@
-import ./samples { event, of_type, on, school_year, span }
-
-fn district() -> District {
-  District { calendar: school_year(), evaluation_days: 45, notice_days: 10 }
-}
+import ./samples { district, event, of_type, on, school_year, span }
 
 test "the next obligation is the one that's due first, and not the one that began first" {
   consent = event(:consent_signed, "2026-10-05", "2026-10-05")
@@ -71,7 +67,7 @@ test "the order of the events doesn't matter" (drawn: List<(events.Kind, Few, Fe
 
   at = Int(cut) % (history.size + 1)
   shuffled = history[at..].reversed() + history[..at]
-  short = District { ..district(), evaluation_days: 1, notice_days: 1 }
+  short = District { ..district(), evaluation_days: 1, iep_days: 1, notice_days: 1 }
   expect short.next_obligation(shuffled) == short.next_obligation(history)
 }
 
