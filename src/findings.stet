@@ -2,6 +2,7 @@
 import unicode
 import ./calendar { Day }
 import ./caseload { Caseload, Student }
+import ./duties { Duty, owed }
 import ./events { Event, have_other_types, have_same_events, say_the_same }
 import ./obligations { has_exit_since, is_basis, is_unmet, was_withdrawn_before }
 import ./repeats
@@ -9,7 +10,7 @@ import ./timeline { District, Obligation, Status }
 
 pub type Finding =
   | next(Obligation, Status)
-  | undated(Event)      // the cause of an obligation whose count leaves the calendar
+  | undated(Duty)       // its count leaves the calendar
   | nothing_due(Event)  // the last that was heard of the student
 
 pub data Row { student: Text, finding: Finding }
@@ -35,13 +36,13 @@ pub fn assess(district: District, load: Caseload, soon_days: Int) -> Findings {
 
   // The verdict is stated by the students' obligations, so that it doesn't rest on the rows.
   claim (result.verdict is :overdue) == any _, student in load.students {
-    has_overdue(district, repeats.leave_out(student.history), load.today)
+    has_overdue(district, owed(repeats.leave_out(student.history)), load.today)
   }
 
   claim if result.verdict is not :overdue {
     (result.verdict is :unsure)
       == (not load.doubts.is_empty() or any _, student in load.students {
-        has_undated(district, repeats.leave_out(student.history))
+        has_undated(district, owed(repeats.leave_out(student.history)))
       })
   }
 
@@ -54,16 +55,12 @@ pub fn assess(district: District, load: Caseload, soon_days: Int) -> Findings {
   Findings { rows, verdict: if needs_a_look { :unsure } else { :clear } }
 }
 
-spec fn has_overdue(district: District, history: [Event], today: Int) -> Bool {
-  any cause in history {
-    is_unmet(cause, history) and district.deadline(cause) is some(due) and due < today
-  }
+spec fn has_overdue(district: District, unmet: [Duty], today: Int) -> Bool {
+  any duty in unmet { district.deadline(duty) is some(due) and due < today }
 }
 
-spec fn has_undated(district: District, history: [Event]) -> Bool {
-  any cause in history {
-    is_unmet(cause, history) and district.deadline(cause) is none
-  }
+spec fn has_undated(district: District, unmet: [Duty]) -> Bool {
+  any duty in unmet { district.deadline(duty) is none }
 }
 
 fn all_rows(district: District, load: Caseload, soon_days: Int) -> List<Row> {
@@ -75,8 +72,9 @@ fn all_rows(district: District, load: Caseload, soon_days: Int) -> List<Row> {
     any _, student in load.students { rows_for(district, student, load.today, soon_days).has(row) }
   }
 
-  claim result.any(row => row.finding is :undated(_))
-    == any _, student in load.students { has_undated(district, repeats.leave_out(student.history)) }
+  claim result.any(row => row.finding is :undated(_)) == any _, student in load.students {
+    has_undated(district, owed(repeats.leave_out(student.history)))
+  }
 
   var rows = List<Row>()
   for _, student in load.students { rows += rows_for(district, student, load.today, soon_days) }
@@ -90,10 +88,9 @@ fn rows_for(district: District, student: Student, today: Day, soon_days: Int) ->
   // Each row is true.
   claim every row in result {
     row.student == student.name and match row.finding {
-      :next(next, status) => district.next_obligation(news) == next
+      :next(next, status) => district.next_obligation(owed(news)) == next
         and status == timeline.status(district.calendar, next.due, today, soon_days)
-      :undated(cause) =>
-        news.has(cause) and is_unmet(cause, news) and district.deadline(cause) is none
+      :undated(duty) => owed(news).has(duty) and district.deadline(duty) is none
       :nothing_due(_) => every cause in news { not is_unmet(cause, news) }
     }
   }
@@ -101,18 +98,19 @@ fn rows_for(district: District, student: Student, today: Day, soon_days: Int) ->
   // None is left out.
   claim not result.is_empty()
   claim result.any(row => row.finding is :next(_, _))
-    == (district.next_obligation(news) is not none)
-  claim every cause in news {
-    if is_unmet(cause, news) and district.deadline(cause) is none { has_undated_row(result, cause) }
+    == (district.next_obligation(owed(news)) is not none)
+  claim every duty in owed(news) {
+    if district.deadline(duty) is none { has_undated_row(result, duty) }
   }
 
   claim result.any(row => row.finding is :next(_, :overdue(_)))
-    == has_overdue(district, news, today)
-  claim result.any(row => row.finding is :undated(_)) == has_undated(district, news)
+    == has_overdue(district, owed(news), today)
+  claim result.any(row => row.finding is :undated(_)) == has_undated(district, owed(news))
 
   history = repeats.leave_out(student.history)
-  var rows = undated_rows(student.name, district.undated(history))
-  if district.next_obligation(history) is some(next) {
+  unmet = owed(history)
+  var rows = undated_rows(student.name, district.undated(unmet))
+  if district.next_obligation(unmet) is some(next) {
     status = timeline.status(district.calendar, next.due, today, soon_days)
     rows.push(Row { student: student.name, finding: :next(next, status) })
   }
@@ -123,22 +121,34 @@ fn rows_for(district: District, student: Student, today: Day, soon_days: Int) ->
   [Row { student: student.name, finding: :nothing_due(latest) }]
 }
 
-// A consent or a meeting that was reported twice gets one row.
-fn undated_rows(student: Str, take causes: List<Event>) -> List<Row> {
+// What was reported twice gets one row.
+fn undated_rows(student: Str, take undated: List<Duty>) -> List<Row> {
   claim every row in result {
-    row.student == student and row.finding is :undated(cause) and (old causes).has(cause)
+    row.student == student and row.finding is :undated(duty) and (old undated).has(duty)
   }
 
-  claim every cause in old causes { has_undated_row(result, cause) }
+  claim every duty in old undated { has_undated_row(result, duty) }
 
-  causes.sort_by(cause => (cause.day, Int(cause.kind), cause.evaluation.key[..], cause.sent))
-  causes.dedup_by(cause => (cause.day, cause.kind, cause.evaluation.key[..]))
-  causes.map(cause => Row { student, finding: :undated(cause) })
+  undated.sort_by(duty => {
+    (
+      duty.start,
+      Int(duty.cause.kind),
+      duty.cause.evaluation.key[..],
+      duty.cause.day,
+      duty.cause.sent,
+    )
+  })
+
+  undated.dedup_by(duty => (duty.start, duty.cause.kind, duty.cause.evaluation.key[..]))
+  undated.map(duty => Row { student, finding: :undated(duty) })
 }
 
-spec fn has_undated_row(rows: [Row], cause: Event) -> Bool {
+spec fn has_undated_row(rows: [Row], duty: Duty) -> Bool {
   any row in rows {
-    row.finding is :undated(shown) and say_the_same(shown, cause)
+    row.finding is :undated(shown)
+      and shown.start == duty.start
+      and shown.cause.kind == duty.cause.kind
+      and shown.cause.evaluation.key == duty.cause.evaluation.key
   }
 }
 
@@ -183,8 +193,8 @@ pub proof fn withdrawn_consent_has_no_row(
   require student.history.has(withdrawal), withdrawal.kind is :consent_withdrawn
 
   claim every row in rows_for(district, student, today, soon_days) {
-    if row.finding is :next(next, _) and next.cause.kind is :consent_signed {
-      next.cause.day >= withdrawal.day or have_other_types(next.cause, withdrawal)
+    if row.finding is :next(next, _) and next.duty.cause.kind is :consent_signed {
+      next.duty.cause.day >= withdrawal.day or have_other_types(next.duty.cause, withdrawal)
     }
   }
 }
@@ -257,8 +267,8 @@ pub proof fn late_evaluation_is_overdue(
 
   spec news = repeats.leave_out(history)
   claim match district.calendar.deadline_after(consent.day, district.evaluation_days) {
-    some(due) => due >= today or has_overdue(district, news, today)
-    none => has_undated(district, news)
+    some(due) => due >= today or has_overdue(district, owed(news), today)
+    none => has_undated(district, owed(news))
   }
 
   prove any first in news { say_the_same(first, consent) and is_unmet(first, news) }
@@ -298,9 +308,10 @@ pub proof fn order_changes_no_deadline(district: District, a: [Event], b: [Event
 
   spec news_a = repeats.leave_out(a)
   spec news_b = repeats.leave_out(b)
-  claim district.next_obligation(news_a)?.due == district.next_obligation(news_b)?.due
-  claim have_same_events(district.undated(news_a), district.undated(news_b))
+  claim district.next_obligation(owed(news_a))?.due == district.next_obligation(owed(news_b))?.due
+  claim duties.are_same(district.undated(owed(news_a)), district.undated(owed(news_b)))
 
   repeats.order_is_ignored(a, b)
-  timeline.order_is_ignored(district, news_a, news_b)
+  duties.order_is_ignored(news_a, news_b)
+  timeline.order_is_ignored(district, owed(news_a), owed(news_b))
 }

@@ -3,7 +3,7 @@ import printf
 import unicode
 import ./caseload { Caseload, Doubt }
 import ./dates
-import ./events { Event }
+import ./duties { Duty }
 import ./excerpt
 import ./findings { Findings, Row, Verdict }
 import ./timeline { District, Status }
@@ -47,8 +47,9 @@ fn describe_status(status: Status) -> Text {
   }
 }
 
-fn describe_obligation(cause: Event) -> Text {
-  date = dates.show(cause.day)
+fn describe_obligation(duty: Duty) -> Text {
+  cause = duty.cause
+  date = dates.show(duty.start)
   which = if cause.evaluation.is_given() { " ({cause.evaluation.shown})" } else { "" }
   match cause.kind {
     :consent_signed => "evaluation{which}, for consent of {date}"
@@ -71,10 +72,10 @@ fn format_row(row: Row) -> List<Text> {
       row.student,
       describe_status(status),
       dates.show(next.due),
-      describe_obligation(next.cause),
-      next.cause.sender,
+      describe_obligation(next.duty),
+      next.duty.cause.sender,
     ]
-    :undated(cause) => [row.student, "NO DATE", "", describe_obligation(cause), cause.sender]
+    :undated(duty) => [row.student, "NO DATE", "", describe_obligation(duty), duty.cause.sender]
     :nothing_due(latest) => [
       row.student,
       "nothing due",

@@ -1,8 +1,9 @@
 // Dates a student's unmet obligations, and picks the next one.
 import ./calendar { Calendar, Day, SchoolDays }
 import ./dates
-import ./events { Event, have_other_types, have_same_events }
-import ./obligations { has_exit_since, is_unmet }
+import ./duties { Duty, owed }
+import ./events { Event, have_other_types }
+import ./obligations { has_exit_since }
 
 pub data District {
   calendar: Calendar,
@@ -11,40 +12,39 @@ pub data District {
   notice_days: SchoolDays,
 }
 
-// `cause` is the event that started it.
-pub data Obligation { cause: Event, due: Day }
+pub data Obligation { duty: Duty, due: Day }
 
-spec fn District.is_deadline(self, cause: Event, due: Int) -> Bool {
-  match cause.kind {
-    :consent_signed => calendar.is_deadline_after(@calendar, cause.day, @evaluation_days, due)
-    :found_eligible => calendar.is_deadline_after(@calendar, cause.day, @iep_days, due)
-    :iep_completed => dates.anniversary(cause.day) is some(day)
+spec fn District.is_deadline(self, duty: Duty, due: Int) -> Bool {
+  match duty.cause.kind {
+    :consent_signed => calendar.is_deadline_after(@calendar, duty.start, @evaluation_days, due)
+    :found_eligible => calendar.is_deadline_after(@calendar, duty.start, @iep_days, due)
+    :iep_completed => dates.anniversary(duty.start) is some(day)
       and if day > @calendar.covered.last {
         due == day
       } else {
         due <= day and calendar.is_deadline_before(@calendar, day + 1, 1, due)
       }
-    else => calendar.is_deadline_before(@calendar, cause.day, @notice_days, due)
+    else => calendar.is_deadline_before(@calendar, duty.start, @notice_days, due)
   }
 }
 
 // Returns none if the count leaves the calendar.
-pub fn District.deadline(self, cause: Event) -> Day? {
-  claim (result is not none) == match cause.kind {
-    :consent_signed => calendar.can_count_after(@calendar, cause.day, @evaluation_days)
-    :found_eligible => calendar.can_count_after(@calendar, cause.day, @iep_days)
-    :iep_completed => dates.anniversary(cause.day) is some(day)
+pub fn District.deadline(self, duty: Duty) -> Day? {
+  claim (result is not none) == match duty.cause.kind {
+    :consent_signed => calendar.can_count_after(@calendar, duty.start, @evaluation_days)
+    :found_eligible => calendar.can_count_after(@calendar, duty.start, @iep_days)
+    :iep_completed => dates.anniversary(duty.start) is some(day)
       and (day > @calendar.covered.last or calendar.can_count_before(@calendar, day + 1, 1))
-    else => calendar.can_count_before(@calendar, cause.day, @notice_days)
+    else => calendar.can_count_before(@calendar, duty.start, @notice_days)
   }
 
-  claim if result is some(due) { @is_deadline(cause, due) }
+  claim if result is some(due) { @is_deadline(duty, due) }
 
-  match cause.kind {
-    :consent_signed => @calendar.deadline_after(cause.day, @evaluation_days)
-    :found_eligible => @calendar.deadline_after(cause.day, @iep_days)
-    :iep_completed => @review_deadline(cause.day)
-    else => @calendar.deadline_before(cause.day, @notice_days)
+  match duty.cause.kind {
+    :consent_signed => @calendar.deadline_after(duty.start, @evaluation_days)
+    :found_eligible => @calendar.deadline_after(duty.start, @iep_days)
+    :iep_completed => @review_deadline(duty.start)
+    else => @calendar.deadline_before(duty.start, @notice_days)
   }
 }
 
@@ -56,22 +56,19 @@ fn District.review_deadline(self, iep_day: Day) -> Day? {
   @calendar.last_school_day_by(anniversary)
 }
 
-// Returns the earliest unmet obligation whose deadline can be counted. `undated` has the others.
-pub fn District.next_obligation(self, history: [Event]) -> Obligation? {
-  claim if result is some(next) { history.has(next.cause) and is_unmet(next.cause, history) }
-  claim if result is some(next) { @is_deadline(next.cause, next.due) }
-  claim if result is some(next) { @deadline(next.cause) == next.due }
-  claim every cause in history {
-    if is_unmet(cause, history) and @deadline(cause) is some(due) {
-      result is some(next) and next.due <= due
-    }
+// Returns the earliest of those whose deadline can be counted. `undated` has the others.
+pub fn District.next_obligation(self, unmet: [Duty]) -> Obligation? {
+  claim if result is some(next) { unmet.has(next.duty) }
+  claim if result is some(next) { @is_deadline(next.duty, next.due) }
+  claim if result is some(next) { @deadline(next.duty) == next.due }
+  claim every duty in unmet {
+    if @deadline(duty) is some(due) { result is some(next) and next.due <= due }
   }
 
   var earliest: Obligation? = none
-  for cause in history {
-    if not is_unmet(cause, history) { continue }
-    due = @deadline(cause) else continue
-    obligation = Obligation { cause, due }
+  for duty in unmet {
+    due = @deadline(duty) else continue
+    obligation = Obligation { duty, due }
     if earliest is some(other) and not obligation.comes_before(other) { continue }
     earliest = obligation
   }
@@ -81,32 +78,27 @@ pub fn District.next_obligation(self, history: [Event]) -> Obligation? {
 
 // Ties are broken by the events themselves, so that their order in the mailbox doesn't matter.
 fn Obligation.comes_before(self, other: Obligation) -> Bool {
-  (@due, Int(@cause.kind), @cause.evaluation.key[..], @cause.day, @cause.sent)
-    < (
-      other.due,
-      Int(other.cause.kind),
-      other.cause.evaluation.key[..],
-      other.cause.day,
-      other.cause.sent,
-    )
+  a = @duty.cause
+  b = other.duty.cause
+  (@due, Int(a.kind), a.evaluation.key[..], a.day, a.sent)
+    < (other.due, Int(b.kind), b.evaluation.key[..], b.day, b.sent)
 }
 
-// Returns the causes of the unmet obligations that the calendar is too short to date.
-pub fn District.undated(self, history: [Event]) -> List<Event> {
-  claim every cause in result { history.has(cause) and is_unmet(cause, history) }
-  claim every cause in history {
-    if is_unmet(cause, history) { result.has(cause) == (@deadline(cause) is none) }
-  }
+// Returns those that the calendar is too short to date.
+pub fn District.undated(self, unmet: [Duty]) -> List<Duty> {
+  claim every duty in result { unmet.has(duty) }
+  claim every duty in unmet { result.has(duty) == (@deadline(duty) is none) }
 
-  history.filter(cause => is_unmet(cause, history) and @deadline(cause) is none)
+  unmet.filter(duty => @deadline(duty) is none)
 }
 
 // A family that withdrew its consent is never chased for the evaluation.
 pub proof fn withdrawn_consent_is_never_reported(district: District, history: [Event], at: Size) {
   require at < history.size, history[at].kind is :consent_withdrawn
 
-  claim if district.next_obligation(history) is some(next) and next.cause.kind is :consent_signed {
-    next.cause.day >= history[at].day or have_other_types(next.cause, history[at])
+  claim if district.next_obligation(owed(history)) is some(next)
+      and next.duty.cause.kind is :consent_signed {
+    next.duty.cause.day >= history[at].day or have_other_types(next.duty.cause, history[at])
   }
 }
 
@@ -121,18 +113,16 @@ pub proof fn waiting_child_is_never_missed(district: District, history: [Event],
   }
 
   claim match district.calendar.deadline_after(history[at].day, district.evaluation_days) {
-    some(due) => district.next_obligation(history) is some(next) and next.due <= due
-    none => district.undated(history).has(history[at])
+    some(due) => district.next_obligation(owed(history)) is some(next) and next.due <= due
+    none => district.undated(owed(history)).any(duty => duty.cause == history[at])
   }
 }
 
-pub proof fn order_is_ignored(district: District, a: [Event], b: [Event]) {
-  require have_same_events(a, b)
+pub proof fn order_is_ignored(district: District, a: [Duty], b: [Duty]) {
+  require duties.are_same(a, b)
 
   claim district.next_obligation(a)?.due == district.next_obligation(b)?.due
-  claim have_same_events(district.undated(a), district.undated(b))
-
-  prove every cause in a { is_unmet(cause, a) == is_unmet(cause, b) }
+  claim duties.are_same(district.undated(a), district.undated(b))
 }
 
 // Each number is in school days. On the weekend after a Friday deadline, it's overdue by 0.

@@ -1,33 +1,35 @@
 import ./samples { district, event, of_type, on, school_year, span }
 
+fn duty_from(cause: Event) -> Duty { Duty { cause, start: cause.day } }
+
 test "the next obligation is the one that's due first, and not the one that began first" {
   consent = event(:consent_signed, "2026-10-05", "2026-10-05")
   meeting = event(:meeting, "2026-11-20", "2026-10-20")
   notice = event(:notice_sent, "2026-11-20", "2026-11-02")
-  expect district().next_obligation([]) is none
-  expect district().next_obligation([consent, meeting])
-    == Obligation { cause: meeting, due: on("2026-11-06") }
-  expect district().next_obligation([consent, meeting, notice])
-    == Obligation { cause: consent, due: on("2026-12-10") }
+  expect district().next_obligation(owed([])) is none
+  expect district().next_obligation(owed([consent, meeting]))
+    == Obligation { duty: duty_from(meeting), due: on("2026-11-06") }
+  expect district().next_obligation(owed([consent, meeting, notice]))
+    == Obligation { duty: duty_from(consent), due: on("2026-12-10") }
 }
 
 test "a deadline outside the calendar is undated, and hides no other" {
   consent = event(:consent_signed, "2027-05-10", "2027-05-10")
   meeting = event(:meeting, "2027-05-28", "2027-05-10")
-  expect district().undated([consent, meeting]) == [consent]
-  expect district().next_obligation([consent, meeting])?.cause == meeting
+  expect district().undated(owed([consent, meeting])) == [duty_from(consent)]
+  expect district().next_obligation(owed([consent, meeting]))?.duty.cause == meeting
 }
 
 test "of evaluations due on one day, one with no type is first, and then they go alphabetically" {
   friday = of_type("Speech", event(:consent_signed, "2026-10-09", "2026-10-09"))
   saturday = of_type("motor", event(:consent_signed, "2026-10-10", "2026-10-10"))
   sunday = event(:consent_signed, "2026-10-11", "2026-10-11")
-  expect district().next_obligation([friday, saturday])?.cause == saturday
-  expect district().next_obligation([friday, saturday, sunday])?.cause == sunday
+  expect district().next_obligation(owed([friday, saturday]))?.duty.cause == saturday
+  expect district().next_obligation(owed([friday, saturday, sunday]))?.duty.cause == sunday
 }
 
 fn review_due(calendar: Calendar, iep_date: Str) -> Day? {
-  District { ..district(), calendar }.deadline(event(:iep_completed, iep_date, iep_date))
+  District { ..district(), calendar }.deadline(duty_from(event(:iep_completed, iep_date, iep_date)))
 }
 
 test "a review is due on the last school day by its anniversary" {
@@ -68,7 +70,7 @@ test "the order of the events doesn't matter" (drawn: List<(events.Kind, Few, Fe
   at = Int(cut) % (history.size + 1)
   shuffled = history[at..].reversed() + history[..at]
   short = District { ..district(), evaluation_days: 1, iep_days: 1, notice_days: 1 }
-  expect short.next_obligation(shuffled) == short.next_obligation(history)
+  expect short.next_obligation(owed(shuffled)) == short.next_obligation(owed(history))
 }
 
 test "a deadline is overdue from the day after it" {
