@@ -199,9 +199,9 @@ pub proof fn withdrawn_consent_has_no_row(
   }
 }
 
-// Once every consent is withdrawn, all that can be left is an annual review, an IEP that rests on
-// none of them, or the notice of another kind of meeting or of one that was announced after the
-// family had withdrawn.
+// Once every consent is withdrawn, all that can be left is an annual review, a decision or an IEP
+// that rests on none of them, or the notice of another kind of meeting or of one that was announced
+// after the family had withdrawn.
 pub proof fn withdrawn_family_is_not_chased(history: [Event], cause: Event) {
   require every consent in history {
     if consent.kind is :consent_signed {
@@ -216,7 +216,7 @@ pub proof fn withdrawn_family_is_not_chased(history: [Event], cause: Event) {
   spec news = repeats.leave_out(history)
   claim if news.has(cause) and is_unmet(cause, news) {
     cause.kind is :meeting | :iep_completed
-      or (cause.kind is :found_eligible
+      or (cause.kind is :evaluation_completed | :found_eligible
         and every consent in history { not is_basis(consent, cause) })
       or (cause.kind is :eligibility_meeting and every consent in news {
         if consent.kind is :consent_signed { was_withdrawn_before(consent, cause, news) }

@@ -18,14 +18,15 @@ import ./typed_line { Details }
 
 // Reports each student's next special-education deadline, from a mailbox of consents and notices.
 data Options {
-  mailbox: cli.File,                 // the exported mail, in mbox format
-  calendar: cli.File,                // the district's breaks and closures
-  today: time.Date?,                 // report as of this date, such as 2027-01-07
-  evaluation_days: SchoolDays = 45,  // school days from a consent to its evaluation
-  iep_days: SchoolDays = 20,         // school days from eligibility to its IEP
-  notice_days: SchoolDays = 10,      // school days from a notice to its meeting
-  soon_days: SchoolDays = 10,        // mark what's due within this many school days
-  detail: List<Text>,                // a harmless label on your own forms
+  mailbox: cli.File,                  // the exported mail, in mbox format
+  calendar: cli.File,                 // the district's breaks and closures
+  today: time.Date?,                  // report as of this date, such as 2027-01-07
+  evaluation_days: SchoolDays = 45,   // school days from a consent to its evaluation
+  eligibility_days: SchoolDays = 15,  // school days from an evaluation to its decision
+  iep_days: SchoolDays = 20,          // school days from eligibility to its IEP
+  notice_days: SchoolDays = 10,       // school days from a notice to its meeting
+  soon_days: SchoolDays = 10,         // mark what's due within this many school days
+  detail: List<Text>,                 // a harmless label on your own forms
 }
 
 Options is cli.Cli {
@@ -62,6 +63,7 @@ fn run(options: Options) -> Verdict {
   // The report goes by the user's own numbers, and what's printed and returned is that report.
   claim before report.write(district, load, soon_days) {
     district.evaluation_days == options.evaluation_days
+      and district.eligibility_days == options.eligibility_days
       and district.iep_days == options.iep_days
       and district.notice_days == options.notice_days
       and soon_days == options.soon_days
@@ -100,6 +102,7 @@ fn run(options: Options) -> Verdict {
   district = District {
     calendar: year,
     evaluation_days: options.evaluation_days,
+    eligibility_days: options.eligibility_days,
     iep_days: options.iep_days,
     notice_days: options.notice_days,
   }

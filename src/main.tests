@@ -138,6 +138,9 @@ test "the rows are overdue, NO DATE, upcoming and nothing due, by date and then 
         """
           Student: Al
           Evaluation completed: 11/9/2026
+          Found not eligible: 11/9/2026
+          Student: Abe
+          IEP completed: 11/9/2026
           Student: Bo
           Meeting: 3/1/2027
           Student: Di
@@ -165,7 +168,8 @@ test "the rows are overdue, NO DATE, upcoming and nothing due, by date and then 
       "Ed NO DATE notice of eligibility meeting on 2027-09-01 a@b.example",
       "Flo SOON, in 1 school day 2027-01-08 notice of meeting on 2027-01-13 a@b.example",
       "Bo in 32 school days 2027-02-24 notice of meeting on 2027-03-01 a@b.example",
-      "Al nothing due (last heard: evaluation completed) a@b.example",
+      "Abe after the calendar ends 2027-11-09 annual review, for IEP of 2026-11-09 a@b.example",
+      "Al nothing due (last heard: found not eligible) a@b.example",
     ]
   })
 }
@@ -178,7 +182,7 @@ test "the whole command matches the model" (plan: Plan) with scenarios {
     write_file("mail", case.messages.map(message => "{separator}\n{message}\n").join(""))
     var options = "--today {notebook.iso(case.today)} --soon-days {plan.soon_days}"
     options += " --evaluation-days {plan.evaluation_days} --notice-days {plan.notice_days}"
-    options += " --iep-days {plan.iep_days}"
+    options += " --eligibility-days {plan.eligibility_days} --iep-days {plan.iep_days}"
     result = check(options)
     expect model.outcome(result.stdout, result.exit_code) == case.expected
   })
@@ -298,10 +302,10 @@ test "a consent of another type is no copy, and a form with no type goes with an
     ])
       == Outcome {
         rows: [
+          "Ben Okafor OVERDUE by 14 school days 2026-12-04 eligibility decision, counted from 2026-11-09 a@b.example",
+          "Sam Patel OVERDUE by 14 school days 2026-12-04 eligibility decision (Speech), counted from 2026-11-09 a@b.example",
           "Ana Ruiz OVERDUE by 4 school days 2026-12-18 evaluation (OT), for consent of 2026-10-12 a@b.example",
           "Maya Chen OVERDUE by 4 school days 2026-12-18 evaluation (OT), for consent of 2026-10-12 a@b.example",
-          "Ben Okafor nothing due (last heard: evaluation completed) a@b.example",
-          "Sam Patel nothing due (last heard: evaluation completed) a@b.example",
         ],
         listed: 0,
         exit_code: 1,
@@ -357,9 +361,9 @@ test "a name that's printed last name first is the same student's" with scenario
     ])
       == Outcome {
         rows: [
+          "Ruiz, Ana (7) OVERDUE by 14 school days 2026-12-04 eligibility decision, counted from 2026-11-09 a@b.example",
           "Ruiz, Ana (8) OVERDUE by 9 school days 2026-12-11 evaluation, for consent of 2026-10-05 a@b.example",
           "Maya Chen nothing due (last heard: consent withdrawn) a@b.example",
-          "Ruiz, Ana (7) nothing due (last heard: evaluation completed) a@b.example",
         ],
         listed: 0,
         exit_code: 1,

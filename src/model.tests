@@ -23,6 +23,7 @@ pub data Plan {
   days_waited: Offset,  // from the last message to today
   days_after: Offset,   // how far the calendar reaches past today
   evaluation_days: Few,
+  eligibility_days: Few,
   iep_days: Few,
   notice_days: Few,
   soon_days: Few,
@@ -92,6 +93,7 @@ fn Year.count_forward(self, day: Int, count: Int) -> Int? {
 fn Plan.deadline(self, duty: Duty, day: Int, year: Year) -> Int? {
   match duty {
     :evaluation(_) => year.count_forward(day, @evaluation_days)
+    :decision(_) => year.count_forward(day, @eligibility_days)
     :iep(_) => year.count_forward(day, @iep_days)
     :annual_review => {
       anniversary = day + 365  // No leap day is near.

@@ -163,13 +163,12 @@ fn Notebook.has_left_since(self, day: Int) -> Bool {
   @forms.any(filed => filed.form is :exited and filed.day >= day)
 }
 
-// Strikes out the consents one withdrawal at a time, and says whether any is left.
-fn Notebook.has_consent_after(self, withdrawals: [Int], take standing: List<Int>) -> Bool {
-  for place in withdrawals {
-    withdrawal = @forms[place]
+// Strikes out the consents one ending at a time, and says whether any is left.
+fn Notebook.has_consent_after(self, endings: [Int], take standing: List<Int>) -> Bool {
+  for place in endings {
+    ending = @forms[place]
     standing.retain(at => {
-      (@forms[at].day, at) > (withdrawal.day, place)
-        or not @forms[at].service.goes_with(withdrawal.service)
+      (@forms[at].day, at) > (ending.day, place) or not @forms[at].service.goes_with(ending.service)
     })
   }
 
@@ -199,6 +198,20 @@ fn Notebook.may_go_on(self, filed: Filed) -> Bool {
   @has_consent_after(@places_of(:withdrawn), basis)
 }
 
+// Goes through the days from a completion on, until no earlier consent awaits its evaluation.
+fn Notebook.first_day_to_decide(self, completion: Filed) -> Int? {
+  last_day = @forms.map(filed => filed.day).max() else panic("the completion is on file")
+  for day in completion.day..=last_day {
+    endings = (@places_of(:withdrawn) + @places_of(:evaluated)).filter(at => @forms[at].day <= day)
+    exits = @forms.filter(filed => filed.form is :exited and filed.day <= day)
+    earlier =
+      @signed_by(completion.day - 1).filter(at => exits.all(exit => exit.day < @forms[at].day))
+    if not @has_consent_after(endings, earlier) { return day }
+  }
+
+  none
+}
+
 // A withdrawal that's mailed after the announcement speaks for its own type, and the whole file for
 // the other types.
 fn Notebook.has_consent_for(self, meeting: Eligibility) -> Bool {
@@ -209,7 +222,13 @@ fn Notebook.has_consent_for(self, meeting: Eligibility) -> Bool {
   })
 }
 
-pub type Duty = evaluation(Service) | iep(Service) | annual_review | meeting | eligibility
+pub type Duty =
+  | evaluation(Service)
+  | decision(Service)
+  | iep(Service)
+  | annual_review
+  | meeting
+  | eligibility
 
 fn in_parentheses(spelling: Str) -> Text {
   if spelling == "" { "" } else { " ({spelling.words().list().join(" ")})" }
@@ -218,6 +237,7 @@ fn in_parentheses(spelling: Str) -> Text {
 pub fn Duty.wording(self) -> Text {
   match self {
     :evaluation(service) => "evaluation{in_parentheses(service.spelling)}, for consent of"
+    :decision(service) => "eligibility decision{in_parentheses(service.respelling)}, counted from"
     :iep(service) => "IEP{in_parentheses(service.spelling)}, for eligibility of"
     :annual_review => "annual review, for IEP of"
     :meeting => "notice of meeting on"
@@ -229,6 +249,7 @@ pub fn Duty.wording(self) -> Text {
 pub fn Duty.rank(self) -> Int {
   match self {
     :evaluation(service) => Int(service)
+    :decision(service) => 10 + Int(service)
     :iep(service) => 20 + Int(service)
     :annual_review => 30
     :meeting => 40
@@ -245,6 +266,11 @@ pub fn Notebook.owed(self) -> List<(Duty, Int)> {
 
   for filed in @forms.filter(filed => @may_go_on(filed)) {
     since = @forms_since(filed)
+    is_decided = since.has(:eligible) or since.has(:not_eligible)
+    if filed.form is :evaluated and not is_decided and @first_day_to_decide(filed) is some(day) {
+      owed.push_unique((:decision(filed.service), day))
+    }
+
     if filed.form is :eligible and not since.has(:iep) {
       owed.push_unique((:iep(filed.service), filed.day))
     }

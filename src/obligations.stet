@@ -1,4 +1,5 @@
 // Which of a student's obligations are unmet. Nothing here depends on the order of the events.
+import ./calendar { Day }
 import ./events { Event, have_other_types }
 
 // A scan may be mailed long after it was signed, so the dates in the summaries decide which came
@@ -94,6 +95,12 @@ fn is_about_since(event: Event, cause: Event) -> Bool {
   event.day >= cause.day and event.evaluation.goes_with(cause.evaluation)
 }
 
+fn needs_decision(completion: Event, history: [Event]) -> Bool {
+  not history.any(event => {
+    event.kind is :found_eligible | :found_not_eligible and is_about_since(event, completion)
+  })
+}
+
 fn needs_iep(finding: Event, history: [Event]) -> Bool {
   not history.any(event => event.kind is :iep_completed and event.day >= finding.day)
 }
@@ -145,8 +152,17 @@ pub fn is_unmet(cause: Event, history: [Event]) -> Bool {
       })
   }
 
-  // An IEP is owed until it's completed, its consents are withdrawn or the student exits.
+  // A decision or an IEP is owed until it's made, its consents are withdrawn or the student exits.
   spec is_live = has_consent(cause, history) and not has_exit_since(cause.day, history)
+  claim if cause.kind is :evaluation_completed {
+    result
+      == (is_live and every event in history {
+        if event.kind is :found_eligible | :found_not_eligible {
+          event.day < cause.day or have_other_types(event, cause)
+        }
+      })
+  }
+
   claim if cause.kind is :found_eligible {
     result
       == (is_live and every event in history {
@@ -192,19 +208,41 @@ pub fn is_unmet(cause: Event, history: [Event]) -> Bool {
 
   claim if cause.kind is :eligibility_meeting { result == (is_awaiting_notice and keeps_consent) }
   claim if result {
-    cause.kind is :consent_signed | :found_eligible | :iep_completed | :meeting
-      | :eligibility_meeting
+    cause.kind is :consent_signed | :evaluation_completed | :found_eligible | :iep_completed
+      | :meeting | :eligibility_meeting
   }
 
   match cause.kind {
     :consent_signed => not history.any(event => ends_evaluation(event, cause))
+    :evaluation_completed => needs_decision(cause, history) and not is_dropped(cause, history)
     :found_eligible => needs_iep(cause, history) and not is_dropped(cause, history)
     :iep_completed => needs_review(cause, history)
     :meeting => needs_notice(cause, history)
     :eligibility_meeting => needs_notice(cause, history) and not has_lost_consent(cause, history)
-    :evaluation_completed | :found_not_eligible => false
-    :consent_withdrawn | :student_exited | :meeting_canceled | :notice_sent => false
+    :consent_withdrawn | :found_not_eligible | :student_exited | :meeting_canceled | :notice_sent =>
+      false
   }
+}
+
+// Whether the consent's evaluation had stopped being owed by `day`.
+pub spec fn had_ended_by(day: Int, consent: Event, history: [Event]) -> Bool {
+  any event in history {
+    event.day <= day and match event.kind {
+      :evaluation_completed | :consent_withdrawn => can_end(event, consent)
+      :student_exited => event.day >= consent.day
+      else => false
+    }
+  }
+}
+
+// Returns the day on which the consent's evaluation stopped being owed, or none if it still is.
+pub fn ended_on(consent: Event, history: [Event]) -> Day? {
+  claim if consent.kind is :consent_signed { (result is none) == is_unmet(consent, history) }
+  claim if result is some(day) {
+    had_ended_by(day, consent, history) and not had_ended_by(day - 1, consent, history)
+  }
+
+  history.filter_map(event => if ends_evaluation(event, consent) { event.day } else { none }).min()
 }
 
 pub spec fn was_withdrawn_before(consent: Event, meeting: Event, history: [Event]) -> Bool {

@@ -9,16 +9,20 @@ fn eligibility() -> Event { event(:eligibility_meeting, "2026-12-15", "2026-11-0
 
 test "an evaluation is owed until it's completed" {
   expect unmet([consent()]) == [consent()]
-  expect unmet([consent(), event(:evaluation_completed, "2026-12-01", "2026-12-01")]).is_empty()
+  done = event(:evaluation_completed, "2026-12-01", "2026-12-01")
+  expect unmet([consent(), done]) == [done]
 }
 
 test "an old evaluation doesn't meet a new consent, even if it's mailed later" {
-  expect unmet([consent(), event(:evaluation_completed, "2023-12-01", "2026-10-07")]) == [consent()]
+  done = event(:evaluation_completed, "2023-12-01", "2026-10-07")
+  expect unmet([consent(), done]) == [consent(), done]
 }
 
 test "an evaluation doesn't meet a consent of the same day that's reported after it" {
-  expect unmet([consent(), event(:evaluation_completed, "2026-10-05", "2026-10-05")]) == [consent()]
-  expect unmet([consent(), event(:evaluation_completed, "2026-10-05", "2026-10-06")]).is_empty()
+  before = event(:evaluation_completed, "2026-10-05", "2026-10-05")
+  together = event(:evaluation_completed, "2026-10-05", "2026-10-06")
+  expect unmet([consent(), before]) == [consent(), before]
+  expect unmet([consent(), together]) == [together]
 }
 
 test "a withdrawal drops the evaluation and the eligibility meeting, but not a review" {
@@ -56,7 +60,8 @@ test "a meeting is dropped by its last consent's withdrawal, though another's ca
 test "a consent whose evaluation is done still keeps the meeting" {
   consents = [of_type("OT", consent()), of_type("Speech", consent())]
   done = of_type("OT", event(:evaluation_completed, "2026-10-20", "2026-10-20"))
-  expect unmet(consents + [done, eligibility(), of_type("Speech", withdrawal())]) == [eligibility()]
+  expect unmet(consents + [done, eligibility(), of_type("Speech", withdrawal())])
+    == [done, eligibility()]
 }
 
 test "a stale withdrawal doesn't drop a meeting that was announced after the real one" {
@@ -76,6 +81,16 @@ test "an exit drops an evaluation by their dates alone, and leaves each notice" 
   owed = [consent(), review(), eligibility()]
   expect unmet(owed + [event(:student_exited, "2026-10-05", mailed)]) == [review(), eligibility()]
   expect unmet(owed + [event(:student_exited, "2026-10-04", mailed)]) == owed
+}
+
+test "a decision is met by either finding from its day on, unless that's of another type" {
+  done = of_type("Speech", event(:evaluation_completed, "2026-11-02", "2026-11-03"))
+  kind = each(events.Kind.found_eligible, :found_not_eligible)
+  found = event(kind, "2026-11-02", each("2026-11-02", "2026-11-20"))
+  expect not is_unmet(done, [done, of_type(each("", "speech"), found)])
+  expect is_unmet(done, [done, of_type("OT", found)])
+  expect is_unmet(done, [done, event(kind, "2026-11-01", "2026-11-20")])
+  expect is_unmet(done, [done, event(:iep_completed, "2026-11-20", "2026-11-20")])
 }
 
 fn finding() -> Event {

@@ -53,6 +53,7 @@ fn describe_obligation(duty: Duty) -> Text {
   which = if cause.evaluation.is_given() { " ({cause.evaluation.shown})" } else { "" }
   match cause.kind {
     :consent_signed => "evaluation{which}, for consent of {date}"
+    :evaluation_completed => "eligibility decision{which}, counted from {date}"
     :found_eligible => "IEP{which}, for eligibility of {date}"
     :iep_completed => "annual review, for IEP of {date}"
     else => "notice of {cause.kind.label} on {date}"

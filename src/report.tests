@@ -12,6 +12,7 @@ test "matches the model, in any order of the mailbox" (plan: Plan) {
   district = District {
     calendar: calendar_file.parse(case.calendar),
     evaluation_days: plan.evaluation_days,
+    eligibility_days: plan.eligibility_days,
     iep_days: plan.iep_days,
     notice_days: plan.notice_days,
   }

@@ -22,7 +22,13 @@ pub fn school_year() -> Calendar {
 }
 
 pub fn district() -> District {
-  District { calendar: school_year(), evaluation_days: 45, iep_days: 20, notice_days: 10 }
+  District {
+    calendar: school_year(),
+    evaluation_days: 45,
+    eligibility_days: 15,
+    iep_days: 20,
+    notice_days: 10,
+  }
 }
 
 // An event about `date`, in a message that was sent on `mailed`.

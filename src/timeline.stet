@@ -8,6 +8,7 @@ import ./obligations { has_exit_since }
 pub data District {
   calendar: Calendar,
   evaluation_days: SchoolDays,
+  eligibility_days: SchoolDays,
   iep_days: SchoolDays,
   notice_days: SchoolDays,
 }
@@ -17,6 +18,8 @@ pub data Obligation { duty: Duty, due: Day }
 spec fn District.is_deadline(self, duty: Duty, due: Int) -> Bool {
   match duty.cause.kind {
     :consent_signed => calendar.is_deadline_after(@calendar, duty.start, @evaluation_days, due)
+    :evaluation_completed =>
+      calendar.is_deadline_after(@calendar, duty.start, @eligibility_days, due)
     :found_eligible => calendar.is_deadline_after(@calendar, duty.start, @iep_days, due)
     :iep_completed => dates.anniversary(duty.start) is some(day)
       and if day > @calendar.covered.last {
@@ -32,6 +35,7 @@ spec fn District.is_deadline(self, duty: Duty, due: Int) -> Bool {
 pub fn District.deadline(self, duty: Duty) -> Day? {
   claim (result is not none) == match duty.cause.kind {
     :consent_signed => calendar.can_count_after(@calendar, duty.start, @evaluation_days)
+    :evaluation_completed => calendar.can_count_after(@calendar, duty.start, @eligibility_days)
     :found_eligible => calendar.can_count_after(@calendar, duty.start, @iep_days)
     :iep_completed => dates.anniversary(duty.start) is some(day)
       and (day > @calendar.covered.last or calendar.can_count_before(@calendar, day + 1, 1))
@@ -42,6 +46,7 @@ pub fn District.deadline(self, duty: Duty) -> Day? {
 
   match duty.cause.kind {
     :consent_signed => @calendar.deadline_after(duty.start, @evaluation_days)
+    :evaluation_completed => @calendar.deadline_after(duty.start, @eligibility_days)
     :found_eligible => @calendar.deadline_after(duty.start, @iep_days)
     :iep_completed => @review_deadline(duty.start)
     else => @calendar.deadline_before(duty.start, @notice_days)

@@ -59,6 +59,20 @@ test "a leap day moves no anniversary but its own" {
   expect review_due(school_year(), "2027-03-01") == on("2028-03-01")
 }
 
+test "on one day the order is evaluation, decision, IEP, review and notice" {
+  in_order = [
+    of_type("Speech", event(:consent_signed, "2026-10-05", "2026-12-01")),
+    of_type("OT", event(:evaluation_completed, "2026-11-16", "2026-11-30")),
+    event(:found_eligible, "2026-11-09", "2026-11-29"),
+    event(:iep_completed, "2025-12-10", "2026-11-28"),
+    event(:meeting, "2027-01-07", "2026-11-27"),
+  ].map(duty_from)
+
+  first = each(0..5)
+  expect district().next_obligation(in_order[first..].reversed())
+    == Obligation { duty: in_order[first], due: on("2026-12-10") }
+}
+
 type Few = Int where 0 <= it < 8
 
 test "the order of the events doesn't matter" (drawn: List<(events.Kind, Few, Few)>, cut: u8) {
@@ -69,7 +83,14 @@ test "the order of the events doesn't matter" (drawn: List<(events.Kind, Few, Fe
 
   at = Int(cut) % (history.size + 1)
   shuffled = history[at..].reversed() + history[..at]
-  short = District { ..district(), evaluation_days: 1, iep_days: 1, notice_days: 1 }
+  short = District {
+    ..district(),
+    evaluation_days: 1,
+    eligibility_days: 1,
+    iep_days: 1,
+    notice_days: 1,
+  }
+
   expect short.next_obligation(owed(shuffled)) == short.next_obligation(owed(history))
 }
 
