@@ -34,6 +34,7 @@ test "an earlier date leaves out later mail, and says so" with scenarios {
     expect result.stdout.lines().map(line => line.words().list().join(" ")) == [
       "IEP deadlines as of 2026-11-02",
       "Evaluations are due 20 school days after consent, and notices 10 school days before a meeting.",
+      "Eligibility decisions are due 15 school days after evaluation, and IEPs 20 school days after eligibility.",
       "Left out: 3 messages with a later date.",
       "",
       "Student Status Due Obligation Reported by",
@@ -404,6 +405,392 @@ test "a withdrawn family isn't chased over a Meeting whose type is Eligibility" 
   })
 }
 
+test "each child is followed from evaluation to annual review" with scenarios {
+  with_tool(() => {
+    write_mailbox([
+      (
+        "14 Sep 2026 09:00",
+        """
+          Student: Maya Chen
+          Consent signed: 9/14/2026
+          Student: Ben Okafor
+          Consent signed: 9/14/2026
+          Student: Ana Ruiz
+          Consent signed: 9/14/2026
+          Student: Sam Patel
+          Consent signed: 9/14/2026
+          Student: Lee Wong
+          Consent signed: 9/14/2026
+          """,
+      ),
+      (
+        "9 Nov 2026 09:00",
+        """
+          Student: Maya Chen
+          Evaluation completed: 11/9/2026
+          Student: Ben Okafor
+          Evaluation completed: 11/9/2026
+          Student: Ana Ruiz
+          Evaluation completed: 11/9/2026
+          Student: Sam Patel
+          Evaluation completed: 11/9/2026
+          Student: Lee Wong
+          Evaluation completed: 11/9/2026
+          """,
+      ),
+      (
+        "1 Dec 2026 09:00",
+        """
+          Student: Ben Okafor
+          Found eligible: 12/1/2026
+          Student: Sam Patel
+          Found eligible: 12/1/2026
+          Student: Ana Ruiz
+          Found not eligible: 12/1/2026
+          """,
+      ),
+      (
+        "8 Dec 2026 09:00",
+        """
+          Student: Sam Patel
+          IEP completed: 12/8/2026
+          Student: Lee Wong
+          IEP completed: 12/8/2026
+          """,
+      ),
+    ])
+    stdout = """
+      IEP deadlines as of 2027-01-07
+      Evaluations are due 45 school days after consent, and notices 10 school days before a meeting.
+      Eligibility decisions are due 15 school days after evaluation, and IEPs 20 school days after eligibility.
+
+      Student     Status                     Due         Obligation                                     Reported by
+      Lee Wong    OVERDUE by 14 school days  2026-12-04  eligibility decision, counted from 2026-11-09  a@b.example
+      Maya Chen   OVERDUE by 14 school days  2026-12-04  eligibility decision, counted from 2026-11-09  a@b.example
+      Ben Okafor  SOON, in 3 school days     2027-01-12  IEP, for eligibility of 2026-12-01             a@b.example
+      Sam Patel   after the calendar ends    2027-12-08  annual review, for IEP of 2026-12-08           a@b.example
+      Ana Ruiz    nothing due                            (last heard: found not eligible)               a@b.example
+
+      """
+    expect check("--today 2027-01-07") == CommandResult { exit_code: 1, stdout }
+  })
+}
+
+test "a decision waits for the evaluations that were consented to before it" with scenarios {
+  with_tool(() => {
+    write_mailbox([
+      (
+        "14 Sep 2026 09:00",
+        """
+          Student: Maya Chen
+          Evaluation type: Speech
+          Consent signed: 9/14/2026
+          Student: Ben Okafor
+          Evaluation type: Speech
+          Consent signed: 9/14/2026
+          Student: Ana Ruiz
+          Evaluation type: Speech
+          Consent signed: 9/14/2026
+          Student: Sam Patel
+          Evaluation type: Speech
+          Consent signed: 9/14/2026
+          """,
+      ),
+      (
+        "2 Nov 2026 09:00",
+        """
+          Student: Maya Chen
+          Evaluation type: OT
+          Consent signed: 11/2/2026
+          Student: Ben Okafor
+          Evaluation type: OT
+          Consent signed: 11/2/2026
+          Student: Ana Ruiz
+          Evaluation type: OT
+          Consent signed: 11/2/2026
+          """,
+      ),
+      (
+        "9 Nov 2026 09:00",
+        """
+          Student: Maya Chen
+          Evaluation type: Speech
+          Evaluation completed: 11/9/2026
+          Student: Ben Okafor
+          Evaluation type: Speech
+          Evaluation completed: 11/9/2026
+          Student: Ana Ruiz
+          Evaluation type: Speech
+          Evaluation completed: 11/9/2026
+          Student: Sam Patel
+          Evaluation type: Speech
+          Evaluation completed: 11/9/2026
+          """,
+      ),
+      (
+        "8 Dec 2026 09:00",
+        """
+          Student: Ben Okafor
+          Evaluation type: OT
+          Evaluation completed: 12/8/2026
+          Student: Ana Ruiz
+          Evaluation type: OT
+          Consent withdrawn: 12/8/2026
+          Student: Sam Patel
+          Evaluation type: OT
+          Consent signed: 12/8/2026
+          """,
+      ),
+    ])
+    stdout = """
+      IEP deadlines as of 2027-01-07
+      Evaluations are due 45 school days after consent, and notices 10 school days before a meeting.
+      Eligibility decisions are due 15 school days after evaluation, and IEPs 20 school days after eligibility.
+
+      Student     Status                     Due         Obligation                                              Reported by
+      Sam Patel   OVERDUE by 14 school days  2026-12-04  eligibility decision (Speech), counted from 2026-11-09  a@b.example
+      Ana Ruiz    SOON, in 3 school days     2027-01-12  eligibility decision (Speech), counted from 2026-12-08  a@b.example
+      Ben Okafor  SOON, in 3 school days     2027-01-12  eligibility decision (OT), counted from 2026-12-08      a@b.example
+      Maya Chen   in 11 school days          2027-01-25  evaluation (OT), for consent of 2026-11-02              a@b.example
+
+      """
+    expect check("--today 2027-01-07") == CommandResult { exit_code: 1, stdout }
+  })
+}
+
+test "a decision or an IEP goes with its consents, and a review doesn't" with scenarios {
+  with_tool(() => {
+    write_mailbox([
+      ("15 Dec 2025 09:00", "Student: Sam Patel\nIEP completed: 12/15/2025"),
+      (
+        "14 Sep 2026 09:00",
+        """
+          Student: Maya Chen
+          Consent signed: 9/14/2026
+          Student: Ana Ruiz
+          Evaluation type: Speech
+          Consent signed: 9/14/2026
+          Student: Ana Ruiz
+          Evaluation type: OT
+          Consent signed: 9/14/2026
+          """,
+      ),
+      ("5 Oct 2026 09:00", "Student: Ben Okafor\nFound eligible: 10/5/2026"),
+      (
+        "9 Nov 2026 09:00",
+        """
+          Student: Maya Chen
+          Evaluation completed: 11/9/2026
+          Student: Ana Ruiz
+          Evaluation completed: 11/9/2026
+          """,
+      ),
+      (
+        "8 Dec 2026 09:00",
+        """
+          Student: Maya Chen
+          Consent withdrawn: 12/8/2026
+          Student: Ben Okafor
+          Consent withdrawn: 12/8/2026
+          Student: Sam Patel
+          Consent withdrawn: 12/8/2026
+          Student: Ana Ruiz
+          Evaluation type: OT
+          Consent withdrawn: 12/8/2026
+          """,
+      ),
+    ])
+    stdout = """
+      IEP deadlines as of 2027-01-07
+      Evaluations are due 45 school days after consent, and notices 10 school days before a meeting.
+      Eligibility decisions are due 15 school days after evaluation, and IEPs 20 school days after eligibility.
+
+      Student     Status                     Due         Obligation                                     Reported by
+      Ana Ruiz    OVERDUE by 14 school days  2026-12-04  eligibility decision, counted from 2026-11-09  a@b.example
+      Sam Patel   OVERDUE by 7 school days   2026-12-15  annual review, for IEP of 2025-12-15           a@b.example
+      Ben Okafor  nothing due                            (last heard: consent withdrawn)                a@b.example
+      Maya Chen   nothing due                            (last heard: consent withdrawn)                a@b.example
+
+      """
+    expect check("--today 2027-01-07") == CommandResult { exit_code: 1, stdout }
+  })
+}
+
+test "a review is due by its anniversary, whatever the calendar covers" with scenarios {
+  with_tool(() => {
+    write_mailbox([
+      (
+        "24 Aug 2026 09:00",
+        """
+          Student: Maya Chen
+          IEP completed: 12/22/2025
+          Student: Ben Okafor
+          IEP completed: 1/16/2026
+          Student: Ana Ruiz
+          IEP completed: 10/1/2025
+          Student: Lee Wong
+          IEP completed: 10/1/2025
+          Student: Sam Patel
+          IEP completed: 6/2/2025
+          """,
+      ),
+      ("28 Sep 2026 09:00", "Student: Ana Ruiz\nIEP completed: 9/28/2026"),
+      (
+        "9 Nov 2026 09:00",
+        """
+          Student: Lee Wong
+          Evaluation type: OT
+          Found not eligible: 11/9/2026
+          """,
+      ),
+    ])
+    stdout = """
+      IEP deadlines as of 2027-01-07
+      Evaluations are due 45 school days after consent, and notices 10 school days before a meeting.
+      Eligibility decisions are due 15 school days after evaluation, and IEPs 20 school days after eligibility.
+
+      Student     Status                     Due         Obligation                            Reported by
+      Lee Wong    OVERDUE by 56 school days  2026-10-01  annual review, for IEP of 2025-10-01  a@b.example
+      Maya Chen   OVERDUE by 4 school days   2026-12-18  annual review, for IEP of 2025-12-22  a@b.example
+      Sam Patel   NO DATE                                annual review, for IEP of 2025-06-02  a@b.example
+      Ben Okafor  SOON, in 6 school days     2027-01-15  annual review, for IEP of 2026-01-16  a@b.example
+      Ana Ruiz    after the calendar ends    2027-09-28  annual review, for IEP of 2026-09-28  a@b.example
+
+      NO DATE: the count leaves the calendar, which covers 2026-08-24 to 2027-06-11. Extend it, or correct the date.
+
+      """
+    expect check("--today 2027-01-07") == CommandResult { exit_code: 1, stdout }
+  })
+}
+
+test "an exit drops all that came before it but a notice" with scenarios {
+  with_tool(() => {
+    write_mailbox([
+      ("24 Aug 2026 09:00", "Student: Ben Okafor\nIEP completed: 10/1/2025"),
+      (
+        "5 Oct 2026 09:00",
+        """
+          Student: Maya Chen
+          Consent signed: 10/5/2026
+          Student: Sam Patel
+          Meeting: 1/26/2027
+          Student: Lee Wong
+          Evaluation completed: 10/5/2026
+          Found eligible: 10/5/2026
+          IEP completed: 10/5/2026
+          """,
+      ),
+      ("2 Nov 2026 09:00", "Student: Ana Ruiz\nConsent signed: 11/2/2026"),
+      (
+        "9 Nov 2026 09:00",
+        """
+          Student: Maya Chen
+          Student exited: 11/9/2026
+          Student: Ben Okafor
+          Student exited: 11/9/2026
+          Student: Sam Patel
+          Student exited: 11/9/2026
+          Student: Ana Ruiz
+          Student exited: 6/12/2026
+          """,
+      ),
+    ])
+    stdout = """
+      IEP deadlines as of 2027-01-07
+      Evaluations are due 45 school days after consent, and notices 10 school days before a meeting.
+      Eligibility decisions are due 15 school days after evaluation, and IEPs 20 school days after eligibility.
+
+      Student     Status                   Due         Obligation                             Reported by
+      Sam Patel   SOON, in 2 school days   2027-01-11  notice of meeting on 2027-01-26        a@b.example
+      Ana Ruiz    in 11 school days        2027-01-25  evaluation, for consent of 2026-11-02  a@b.example
+      Lee Wong    after the calendar ends  2027-10-05  annual review, for IEP of 2026-10-05   a@b.example
+      Ben Okafor  nothing due                          (last heard: student exited)           a@b.example
+      Maya Chen   nothing due                          (last heard: student exited)           a@b.example
+
+      """
+    expect check("--today 2027-01-07") == CommandResult { exit_code: 0, stdout }
+  })
+}
+
+test "the days for a decision and an IEP can be set" with scenarios {
+  with_tool(() => {
+    write_mailbox([
+      (
+        "9 Nov 2026 09:00",
+        """
+          Student: Maya Chen
+          Evaluation type: OT
+          Evaluation completed: 11/9/2026
+          Student: Maya Chen
+          Evaluation type: Speech
+          Evaluation completed: 11/9/2026
+          Student: Ben Okafor
+          Meeting: 1/12/2027
+          """,
+      ),
+      (
+        "14 Dec 2026 09:00",
+        """
+          Student: Maya Chen
+          Evaluation type: OT
+          Found not eligible: 12/1/2026
+          Student: Ben Okafor
+          Evaluation type: Speech
+          Found eligible: 12/14/2026
+          """,
+      ),
+    ])
+    stdout = """
+      IEP deadlines as of 2027-01-07
+      Evaluations are due 45 school days after consent, and notices 10 school days before a meeting.
+      Eligibility decisions are due 10 school days after evaluation, and IEPs 1 school day after eligibility.
+
+      Student     Status                     Due         Obligation                                              Reported by
+      Maya Chen   OVERDUE by 19 school days  2026-11-24  eligibility decision (Speech), counted from 2026-11-09  a@b.example
+      Ben Okafor  OVERDUE by 7 school days   2026-12-15  IEP (Speech), for eligibility of 2026-12-14             a@b.example
+
+      """
+    expect check("--today 2027-01-07 --eligibility-days 10 --iep-days 1")
+      == CommandResult { exit_code: 1, stdout }
+  })
+}
+
+test "a finding with a remark or an IEP that's dated ahead is listed and not counted"
+    with scenarios {
+  with_tool(() => {
+    write_mailbox([
+      ("1 Dec 2026 09:00", "Student: Ben Okafor\nFound eligible: 12/1/2026"),
+      (
+        "8 Dec 2026 09:00",
+        """
+          Student: Maya Chen
+          Evaluation completed: 12/8/2026
+          Student: Ben Okafor
+          IEP completed: 12/15/2026
+          """,
+      ),
+      ("14 Dec 2026 09:00", "Student: Maya Chen\nFound not eligible: 12/14/2026 (speech only)"),
+    ])
+    stdout = """
+      IEP deadlines as of 2027-01-07
+      Evaluations are due 45 school days after consent, and notices 10 school days before a meeting.
+      Eligibility decisions are due 15 school days after evaluation, and IEPs 20 school days after eligibility.
+
+      Student     Status                  Due         Obligation                                     Reported by
+      Ben Okafor  SOON, in 3 school days  2027-01-12  IEP, for eligibility of 2026-12-01             a@b.example
+      Maya Chen   SOON, in 3 school days  2027-01-12  eligibility decision, counted from 2026-12-08  a@b.example
+
+      Check these messages by hand:
+        Message 2, "", from a@b.example on 2026-12-08
+          "IEP completed: 12/15/2026" wasn't counted: its date is later than the message's
+        Message 3, "", from a@b.example on 2026-12-14
+          "Found not eligible: 12/14/2026 (speech only)" wasn't counted: its remark may change its meaning
+
+      """
+    expect check("--today 2027-01-07") == CommandResult { exit_code: 3, stdout }
+  })
+}
+
 test "by default, SOON is within 10 school days" with scenarios {
   with_tool(() => {
     write_message("", "Student: Al\nMeeting: 11/3/26\nStudent: Bo\nMeeting: 11/4/26")
@@ -565,7 +952,10 @@ fn refusal(message: Str) -> CommandResult {
 test "there's no report from bad input" with scenarios {
   with_tool(() => {
     expect check("--today 2027-09-01") == refusal("year: it doesn't cover 2027-09-01")
-    expect check("--today 2027-01-07 --notice-days 0").exit_code == 2
+    for option in ["--notice-days", "--eligibility-days", "--iep-days"] {
+      expect check("--today 2027-01-07 {option} 0").exit_code == 2
+    }
+
     expect run_command("x --calendar year --today 2027-01-07")
       == refusal("x: no such file or folder")
     expect run_command("mail --calendar x") == refusal("x: no such file or folder")

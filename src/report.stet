@@ -17,6 +17,8 @@ pub fn write(district: District, load: Caseload, soon_days: Int) -> Report {
   var text = "IEP deadlines as of {dates.show(load.today)}\n"
   text += "Evaluations are due {school_days(district.evaluation_days)} after consent, "
   text += "and notices {school_days(district.notice_days)} before a meeting.\n"
+  text += "Eligibility decisions are due {school_days(district.eligibility_days)} after evaluation, "
+  text += "and IEPs {school_days(district.iep_days)} after eligibility.\n"
   if load.later_messages > 0 {
     text += "Left out: {load.later_messages.with_noun("message", "messages")} with a later date.\n"
   }

@@ -31,7 +31,7 @@ code=0
 [ "$(grep -c 'OVERDUE by 13 school days  2026-12-07' out)" = 10000 ]
 [ "$(grep -c '2027-02-15  notice of meeting' out)" = 10000 ]
 grep -q '^Scanned .* 2027-01-18 ' out
-[ "$(wc -l < out)" -eq 20005 ]
+[ "$(wc -l < out)" -eq 20006 ]
 
 # One student with 300 types and 300 meetings, who withdraws each type and then signs again.
 awk '
