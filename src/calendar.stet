@@ -111,8 +111,10 @@ pub fn Calendar.deadline_before(self, end: Day, count: SchoolDays) -> Day? {
   none
 }
 
-// Returns the last school day on or before `day`, or none if the calendar doesn't show one.
+// Returns the last school day on or before `day`, or none if the calendar has none by then.
 pub fn Calendar.last_school_day_by(self, day: Day) -> Day? {
+  proved require day <= @covered.last
+
   claim (result is not none) == can_count_before(self, day + 1, 1)
   claim if result is some(found) { found <= day and is_deadline_before(self, day + 1, 1, found) }
 

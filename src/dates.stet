@@ -87,6 +87,10 @@ fn is_month(word: Str) -> Bool {
 
 // February 29's is February 28. There's none after the year 9999.
 pub fn anniversary(day: Day) -> Day? {
+  spec date = time.Date.from_day_number(day)
+  spec day_of_month = if date.month == 2 and date.day == 29 { 28 } else { date.day }
+  claim result == time.Date.of(date.year + 1, date.month, day_of_month)?.day_number()
+
   time.Date.from_day_number(day).plus_months(12)?.day_number()
 }
 

@@ -29,24 +29,36 @@ spec fn has_right_start(duty: Duty, history: [Event]) -> Bool {
     and not is_ready_by(duty.start - 1, duty.cause, history)
 }
 
+spec fn is_owed(duty: Duty, history: [Event]) -> Bool {
+  history.has(duty.cause)
+    and is_unmet(duty.cause, history)
+    and not is_waiting(duty.cause, history)
+    and has_right_start(duty, history)
+}
+
 // A decision that's waiting is left out, and the evaluation that it waits for stands in for it.
 pub fn owed(history: [Event]) -> List<Duty> {
-  claim every duty in result {
-    history.has(duty.cause)
-      and is_unmet(duty.cause, history)
-      and not is_waiting(duty.cause, history)
-      and has_right_start(duty, history)
-  }
-
+  claim every duty in result { is_owed(duty, history) }
   claim every cause in history {
     if is_unmet(cause, history) and not is_waiting(cause, history) {
       any duty in result { duty.cause == cause }
     }
   }
 
+  claim if result.is_empty() {
+    every cause in history { not is_unmet(cause, history) }
+  }
+
   evaluations = evaluations_in(history)
   var unmet = List<Duty>()
-  for cause in history {
+  for at, cause in history {
+    invariant every duty in unmet { is_owed(duty, history) }
+    invariant every done in history[..at] {
+      if is_unmet(done, history) and not is_waiting(done, history) {
+        any duty in unmet { duty.cause == done }
+      }
+    }
+
     if not is_unmet(cause, history) { continue }
     start = start_of(cause, evaluations) else continue
     unmet.push(Duty { cause, start })
@@ -59,7 +71,26 @@ pub fn owed(history: [Event]) -> List<Duty> {
 // since each completion looks at them all.
 data Evaluation { signed: Day, ended: Day? }
 
+spec fn Evaluation.is_for(self, consent: Event, history: [Event]) -> Bool {
+  consent.kind is :consent_signed and @signed == consent.day and match @ended {
+    some(day) => not is_unmet(consent, history)
+      and had_ended_by(day, consent, history)
+      and not had_ended_by(day - 1, consent, history)
+    none => is_unmet(consent, history)
+  }
+}
+
 fn evaluations_in(history: [Event]) -> List<Evaluation> {
+  claim every evaluation in result {
+    any consent in history { evaluation.is_for(consent, history) }
+  }
+
+  claim every consent in history {
+    if consent.kind is :consent_signed {
+      any evaluation in result { evaluation.is_for(consent, history) }
+    }
+  }
+
   history
     .filter(event => event.kind is :consent_signed)
     .map(consent => Evaluation { signed: consent.day, ended: ended_on(consent, history) })
@@ -67,6 +98,23 @@ fn evaluations_in(history: [Event]) -> List<Evaluation> {
 
 // Returns none for a decision that's waiting.
 fn start_of(cause: Event, evaluations: [Evaluation]) -> Day? {
+  claim if cause.kind is not :evaluation_completed {
+    result == cause.day
+  } else {
+    match result {
+      none => any evaluation in evaluations {
+        evaluation.signed < cause.day and evaluation.ended is none
+      }
+      some(start) => start >= cause.day
+        and (every evaluation in evaluations {
+          if evaluation.signed < cause.day { evaluation.ended is some(day) and day <= start }
+        })
+        and (start == cause.day or any evaluation in evaluations {
+          evaluation.signed < cause.day and evaluation.ended == start
+        })
+    }
+  }
+
   if cause.kind is not :evaluation_completed { return cause.day }
   var start = cause.day
   for evaluation in evaluations {
@@ -74,6 +122,16 @@ fn start_of(cause: Event, evaluations: [Evaluation]) -> Day? {
   }
 
   start
+}
+
+// A cause has only one right start.
+proof fn is_listed(duty: Duty, history: [Event]) {
+  require is_owed(duty, history)
+  claim owed(history).has(duty)
+
+  if owed(history).first_where(other => other.cause == duty.cause) is some(listed) {
+    prove listed.start == duty.start
+  }
 }
 
 pub spec fn are_same(a: [Duty], b: [Duty]) -> Bool {
@@ -85,4 +143,31 @@ pub proof fn order_is_ignored(a: [Event], b: [Event]) {
   claim are_same(owed(a), owed(b))
 
   prove every cause in a { is_unmet(cause, a) == is_unmet(cause, b) }
+  prove every duty in owed(a) { owed(b).has(duty) } by {
+    prove is_owed(duty, b)
+    is_listed(duty, b)
+  }
+
+  prove every duty in owed(b) { owed(a).has(duty) } by {
+    prove is_owed(duty, a)
+    is_listed(duty, a)
+  }
+}
+
+spec fn is_later_consent(event: Event, completion: Event) -> Bool {
+  event.kind is :consent_signed and event.day > completion.day
+}
+
+pub proof fn later_consents_are_ignored(a: [Event], b: [Event], decision: Duty) {
+  require decision.cause.kind is :evaluation_completed
+  require every event in a { b.has(event) or is_later_consent(event, decision.cause) }
+  require every event in b { a.has(event) or is_later_consent(event, decision.cause) }
+
+  claim if owed(a).has(decision) { owed(b).has(decision) }
+
+  prove is_unmet(decision.cause, a) == is_unmet(decision.cause, b)
+  prove is_waiting(decision.cause, a) == is_waiting(decision.cause, b)
+  prove has_right_start(decision, a) == has_right_start(decision, b)
+
+  if is_owed(decision, b) { is_listed(decision, b) }
 }

@@ -116,6 +116,10 @@ fn rows_for(district: District, student: Student, today: Day, soon_days: Int) ->
   }
 
   if not rows.is_empty() { return rows }
+  prove unmet.is_empty() by {
+    if unmet.first() is some(duty) { prove district.deadline(duty) is none }
+  }
+
   latest = history.max_by(event => (event.sent, Int(event.kind)))
     else panic("a student is only added with an event, and its first report is no repeat")
   [Row { student: student.name, finding: :nothing_due(latest) }]
@@ -234,7 +238,78 @@ pub proof fn withdrawn_family_is_not_chased(history: [Event], cause: Event) {
   }
 }
 
-// Nor does a family lose its notice by withdrawing from some other evaluation.
+// Once the consents that it rests on are withdrawn, a decision or an IEP has no row at all.
+pub proof fn withdrawn_follow_up_has_no_row(
+  district: District,
+  student: Student,
+  today: Day,
+  soon_days: Int,
+  cause: Event,
+) {
+  require cause.kind is :evaluation_completed | :found_eligible
+  require any consent in student.history { is_basis(consent, cause) }
+  require every consent in student.history {
+    if is_basis(consent, cause) {
+      any event in student.history {
+        event.kind is :consent_withdrawn
+          and event.day > consent.day
+          and not have_other_types(event, consent)
+      }
+    }
+  }
+
+  claim every row in rows_for(district, student, today, soon_days) {
+    match row.finding {
+      :next(next, _) => next.duty.cause != cause
+      :undated(duty) => duty.cause != cause
+      :nothing_due(_) => true
+    }
+  }
+
+  prove not is_unmet(cause, repeats.leave_out(student.history))
+}
+
+// A child whose case has begun is followed until a message says why not.
+pub proof fn no_child_is_forgotten(
+  district: District,
+  student: Student,
+  today: Day,
+  soon_days: Int,
+) {
+  require any event in student.history {
+    event.kind is :consent_signed | :evaluation_completed | :found_eligible | :iep_completed
+  }
+
+  require every event in student.history {
+    event.kind is not :found_not_eligible | :consent_withdrawn | :student_exited
+  }
+
+  claim every row in rows_for(district, student, today, soon_days) {
+    row.finding is not :nothing_due(_)
+  }
+
+  obligations.each_step_leads_to_another(repeats.leave_out(student.history))
+}
+
+// A consent that's signed after a completion's day changes nothing about its decision.
+pub proof fn later_consent_puts_off_no_decision(
+  history: [Event],
+  longer: [Event],
+  consent: Event,
+  decision: Duty,
+) {
+  require longer == history + [consent], consent.kind is :consent_signed
+  require decision.cause.kind is :evaluation_completed, consent.day > decision.cause.day
+
+  spec before = repeats.leave_out(history)
+  spec after = repeats.leave_out(longer)
+  claim owed(after).has(decision) == owed(before).has(decision)
+
+  duties.later_consents_are_ignored(before, after, decision)
+  duties.later_consents_are_ignored(after, before, decision)
+}
+
+// A family doesn't lose its notice by withdrawing from some other evaluation.
 pub proof fn standing_consent_keeps_the_notice(history: [Event], meeting: Event, consent: Event) {
   require history.has(consent), consent.kind is :consent_signed, consent.day <= meeting.day
   require meeting.kind is :eligibility_meeting

@@ -277,3 +277,25 @@ pub proof fn meeting_goes_with_its_last_consent(history: [Event], meeting: Event
     }
   }
 }
+
+// A consent leads to a decision, that to an IEP, and each IEP to a review.
+pub proof fn each_step_leads_to_another(history: [Event]) {
+  require any event in history {
+    event.kind is :consent_signed | :evaluation_completed | :found_eligible | :iep_completed
+  }
+
+  require every event in history {
+    event.kind is not :found_not_eligible | :consent_withdrawn | :student_exited
+  }
+
+  claim any cause in history { cause.kind.is_past and is_unmet(cause, history) }
+
+  ieps = history.filter(event => event.kind is :iep_completed)
+  if ieps.max_by(iep => iep.day) is some(latest) {
+    prove is_unmet(latest, history)
+  } else if history.first_where(event => event.kind is :found_eligible) is some(finding) {
+    prove is_unmet(finding, history)
+  } else if history.first_where(event => event.kind is :evaluation_completed) is some(completion) {
+    prove is_unmet(completion, history)
+  }
+}
