@@ -791,6 +791,54 @@ test "a finding with a remark or an IEP that's dated ahead is listed and not cou
   })
 }
 
+test "a row shows who first reported its completion, finding or IEP" with scenarios {
+  with_tool(() => {
+    messages: List<(Str, Str)> = [
+      ("parent", "Student: Al\nEvaluation type: OT\nConsent signed: 10/1/2026"),
+      ("speech", "Student: Al\nEvaluation type: Speech\nEvaluation completed: 10/2/2026"),
+      ("parent", "Student: Al\nEvaluation type: OT\nConsent withdrawn: 10/5/2026"),
+      ("team", "Student: Bo\nFound eligible: 10/2/2026\nStudent: Cy\nIEP completed: 10/2/2026"),
+      ("again", "Student: Bo\nFound eligible: 10/2/2026\nStudent: Cy\nIEP completed: 10/2/2026"),
+    ]
+    var mailbox = ""
+    for hour, (sender, body) in messages {
+      mailbox += "From a@b.example Mon Oct  5 14:00:00 2026\nFrom: {sender}@b.example\n"
+      mailbox += "Date: 5 Oct 2026 1{hour}:00 +0000\n\n{body}\n\n"
+    }
+
+    write_file("mail", mailbox)
+    result = check("--today 2026-10-06")
+    expect result.exit_code == 0
+    expect model.table_rows(result.stdout) == [
+      "Al in 14 school days 2026-10-26 eligibility decision (Speech), counted from 2026-10-05 speech@b.example",
+      "Bo in 18 school days 2026-10-30 IEP, for eligibility of 2026-10-02 team@b.example",
+      "Cy after the calendar ends 2027-10-02 annual review, for IEP of 2026-10-02 team@b.example",
+    ]
+  })
+}
+
+test "NO DATE rows go by the date that they show, and one that's the same isn't repeated"
+    with scenarios {
+  with_tool(() => {
+    forms = [
+      typed_form("Al", "PT", "IEP completed: 5/1/2025\nFound eligible: 5/11/2026"),
+      typed_form("Al", "OT", "Consent signed: 4/1/2026\nEvaluation completed: 5/11/2026"),
+      typed_form("Al", "Speech", "Evaluation completed: 5/4/2026"),
+      typed_form("Al", "Speech", "Evaluation completed: 5/5/2026"),
+    ]
+    expect outcome_of([("5 Oct 2026 09:00", forms.join(""))]) == Outcome {
+      rows: [
+        "Al NO DATE annual review, for IEP of 2025-05-01 a@b.example",
+        "Al NO DATE eligibility decision (OT), counted from 2026-05-11 a@b.example",
+        "Al NO DATE eligibility decision (Speech), counted from 2026-05-11 a@b.example",
+        "Al NO DATE IEP (PT), for eligibility of 2026-05-11 a@b.example",
+      ],
+      listed: 0,
+      exit_code: 3,
+    }
+  })
+}
+
 test "by default, SOON is within 10 school days" with scenarios {
   with_tool(() => {
     write_message("", "Student: Al\nMeeting: 11/3/26\nStudent: Bo\nMeeting: 11/4/26")

@@ -54,3 +54,23 @@ code=0
 timeout 20 "$PROGRAM" mail --calendar calendar --today 2027-01-07 --detail Homeroom > out || code=$?
 [ "$code" = 1 ]
 grep -q '^Al  *OVERDUE .* notice of eligibility meeting on 2027-01-01' out
+
+# One student with 1,500 types, whose decisions all wait for the last evaluation.
+awk '
+  function message(day, lines) {
+    print "From a@b.example Mon Nov  2 14:00:00 2026\nFrom: a@b.example"
+    print "Date: " day " Nov 2026 09:00 -0600\n\nStudent: Al\n" lines "\n"
+  }
+  BEGIN {
+    for (n = 0; n < 1500; n++) {
+      day = n < 1499 ? 9 : 16
+      message(2, "Evaluation type: T" n "\nConsent signed: 2026-11-02")
+      message(day, "Evaluation type: T" n "\nEvaluation completed: 11/" day "/2026")
+    }
+  }
+' > mail
+
+code=0
+timeout 20 "$PROGRAM" mail --calendar calendar --today 2027-01-07 > out || code=$?
+[ "$code" = 1 ]
+grep -q '^Al  *OVERDUE .* 2026-12-07  eligibility decision (T0), counted from 2026-11-16' out
