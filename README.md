@@ -1,7 +1,8 @@
 # IEP Timeline Compliance Checker
 
-Reads a mailbox of special-education consents and meeting notices, counts their deadlines in school
-days, and reports each student's next unmet obligation, most urgent first.
+Reads a mailbox of special-education forms and meeting notices, follows each student from consent to
+evaluation, eligibility decision, IEP and annual review, and reports their next unmet obligation, most
+urgent first.
 
     stet build
     tmp/main examples/notices.mbox --calendar examples/calendar.txt --today 2027-01-07
@@ -25,6 +26,8 @@ Check these messages by hand:
 | Option | Default | |
 |-|-|-|
 | `--evaluation-days N` | 45 | School days from a consent to its evaluation. **Set your state's number.** |
+| `--eligibility-days N` | 15 | School days from an evaluation to its eligibility decision. **Set your state's number.** |
+| `--iep-days N` | 20 | School days from `Found eligible` to its IEP. **Set your state's number.** |
 | `--notice-days N` | 10 | School days from a notice to its meeting. **Set your state's number.** |
 | `--soon-days N` | 10 | What's due within this many school days is marked SOON. |
 | `--today YYYY-MM-DD` | today | Report as of this date. Mail sent after it is left out. |
@@ -38,9 +41,14 @@ List each break and closure, with its name after a `#`. Every other weekday with
 school day, so in a calendar of several years, list each summer too. A deadline whose count leaves
 the calendar gets a row of its own, marked NO DATE.
 
-    covers 2026-08-24 to 2027-06-11
+    covers 2026-08-24 to 2027-08-22
     2026-12-21 to 2027-01-01  # Winter break
     2027-01-18                # Martin Luther King Jr. Day
+    2027-06-12 to 2027-08-22  # Summer
+
+**Have the calendar cover the summer,** and list it as a break, so that a review whose anniversary is
+in the summer falls due in June. An anniversary after the calendar's last day is only shown as "after
+the calendar ends", which is never SOON and doesn't change the exit code.
 
 ## The mail
 Export it in mbox format. Scans aren't opened, so a message needs a typed summary in its body: a
@@ -54,20 +62,25 @@ that's empty, has a colon or is one of those below is refused.
 | Line | Meaning |
 |-|-|
 | `Student ID: 1042` | Keeps apart students who share a name. Give it in all of a student's mail, or in none. |
-| `Evaluation type: Speech` | Says which evaluation this summary's consent, completion or withdrawal is about. Repeat the Student line for another type. |
+| `Evaluation type: Speech` | Says which evaluation this summary's consent, completion, withdrawal or finding is about. Repeat the Student line for another type. |
 | `Consent signed: DATE` | An evaluation is due. |
-| `Evaluation completed: DATE` | That evaluation is done. |
-| `Consent withdrawn: DATE` | The evaluation is dropped, and once no consent is left, so is the notice of an eligibility meeting. |
+| `Evaluation completed: DATE` | That evaluation is done, and an eligibility decision is due. Its count starts once no evaluation is owed for a consent signed before DATE. |
+| `Found eligible: DATE` | The decision is made, and an IEP is due. |
+| `Found not eligible: DATE` | The decision is made. |
+| `IEP completed: DATE` | The IEP or its annual review is done, and the next review is due on the last school day on or before DATE's anniversary. **Don't report an amendment this way,** or it will put the review off. |
+| `Student exited: DATE` | The child has left the district or its services. Each evaluation, decision, IEP and review from DATE or before is dropped. A meeting still needs its notice or a cancellation. |
+| `Consent withdrawn: DATE` | The evaluation is dropped. Once no consent is left for it, so is a decision, an IEP or the notice of an eligibility meeting, but never an annual review. |
 | `Meeting: DATE` or `Eligibility meeting: DATE` | A notice is due before that date. |
 | `Meeting type: Eligibility` | This summary's `Meeting` is an eligibility meeting. The value may also be `Eligibility meeting`, and any other changes nothing. |
 | `Notice sent: DATE` | The notice went out. Put its meeting's line in the same summary. |
 | `Meeting canceled: DATE` | The meeting that was set for DATE is off. To move it, even to another hour, add a new meeting line below. |
 
 A completion or a withdrawal with a type ends the consents of that type and those with none. One with
-no type ends them all.
+no type ends them all. A finding meets decisions in the same way.
 
 The tool doesn't guess what a remark in parentheses means, as in `11/9/2026 (speech only)`. A
-completion that has one is listed and not counted. A withdrawal that has one counts, and is listed.
+completion, a finding, an IEP or an exit that has one is listed and not counted. A withdrawal that has
+one counts, and is listed.
 
 A date is written as 2026-10-05, 10/5/2026 (month first) or October 5, 2026. A message with no
 summary, or with a line that can't be counted, is listed under the table. To correct the record, mail
@@ -79,7 +92,12 @@ The tool gives no warning of these.
   the comma in "Al Chen, Jr.", which is read as "Jr. Al Chen".
 - Spell a type alike in all of its mail. "OT" and "Occupational therapy" are two types, so finishing
   one leaves the other owed. So are "Speech/OT" and "Speech / OT", and neither is "Speech".
-- Give the type on every form of a student who has two evaluations, or one completion ends both.
+- Give the type on every form of a student who has two evaluations, or one completion ends both,
+  and one finding decides both.
+- An exit drops every service, whatever type its summary gives.
+- `Found not eligible` doesn't take back an earlier `Found eligible`, whose IEP stays owed.
+- Mail each new consent. If only an old, withdrawn one is on file, a new decision or IEP is dropped.
+- A review is only tracked if the export has the child's last `IEP completed`.
 - Mark an eligibility meeting as one each time that it's announced. A plain `Meeting` on the same date
   is another meeting, which needs its notice even after a withdrawal.
 - Never give `--detail` a label that may name a child or report news, such as `Sibling`. Its lines are
@@ -93,31 +111,42 @@ The tool gives no warning of these.
 - If a consent and its withdrawal have the same date, the later message wins. So a consent whose scan
   is first mailed after the withdrawal stays owed. A second consent of that date is taken for a copy,
   and dropped, unless it's mailed on that day by the sender's clock.
-- A withdrawal or a completion needs no consent on file, which may be older than the export. So one
-  under a misspelled name gets a "nothing due" row of its own, and the real student stays overdue.
+- No form needs a consent on file, which may be older than the export. So one under a misspelled name
+  gets a row of its own, and the real student stays overdue.
 
 ## How far to trust it
 **Proved,** for any calendar and any events, once they've been read:
 - A deadline N school days after a date is a school day, and exactly N school days fall after that
   date, up to and including the deadline. A notice's deadline is the same, counted backward.
-- Weekends, breaks and closures never count. A deadline has no date exactly when its count would
-  leave the calendar.
-- An evaluation stays owed until a completion or a withdrawal follows its consent, and no longer. One
-  of another type never ends it.
+- Weekends, breaks and closures never count. A deadline in school days has no date exactly when its
+  count would leave the calendar.
+- An evaluation stays owed until a completion, a withdrawal or an exit follows its consent, and no
+  longer. One of another type never ends it.
+- A decision stays owed until a finding that isn't of another type, and an IEP until it's completed.
+  Only an exit or a withdrawal drops them. Once all of the consents that one rests on are withdrawn,
+  it has no row.
+- A decision has no deadline while an evaluation is owed for a consent signed before its completion's
+  day. It's counted from the first day, from the completion on, when none is. A consent signed after
+  that completion's day changes nothing about it.
+- A review stays owed until a later IEP or an exit. It's due on the last school day on or before its
+  anniversary, or on the anniversary if that's after the calendar ends.
+- A student with a consent, a completion, a finding or an IEP never shows "nothing due" unless they
+  were found not eligible, withdrew or exited.
 - A notice stays owed until it's sent, its meeting is canceled or, for an eligibility meeting, a later
   message withdraws consent and none that was signed by the meeting's day is left.
 - Once every consent is withdrawn, no evaluation is owed, and nor is the notice of an eligibility
   meeting that was announced before the last of them was first withdrawn.
 - Only a later message cancels a meeting, so one that's canceled and announced together stays on.
-- A consent, a withdrawal or an evaluation that's mailed again after its own day changes no
-  deadline. Nor does announcing again an eligibility meeting that was never canceled, or the order
-  of a student's events.
+- A consent, a withdrawal, an evaluation, a finding, an IEP or an exit that's mailed again after its
+  own day changes no deadline. Nor does announcing again an eligibility meeting that was never
+  canceled, or the order of a student's events.
 - Every student has a row. A dated row is that student's earliest unmet obligation that has a date,
   and it's overdue exactly when today is after that date. Every unmet obligation with no date has a
-  NO DATE row with its type, and "nothing due" means that nothing is unmet.
+  NO DATE row with its type, apart from a decision that's waiting for an evaluation. "Nothing due"
+  means that nothing is unmet.
 - The rows are in order: overdue, NO DATE, upcoming and nothing due, with earlier deadlines first.
 - When a report is made, the exit code is 1 exactly when a student has an unmet obligation that's
-  past its deadline. Otherwise it's 3 exactly when one has no date or a message is listed, and else 0.
+  past its deadline. Otherwise it's 3 exactly when there's a NO DATE row or a listed message, and else 0.
 - The report goes by the day counts and the `--today` that the options hold, and is printed whole.
 
 These proofs stop at the rows: turning them into text is only tested. They also don't show that the
@@ -129,8 +158,8 @@ out, and each line has been recognized:
   one that may name another.
 - If a message is read with no problem, it has as many events as event lines, at least one, and no
   line that was recognized as a mistyped event.
-- A completion with a remark in parentheses never counts, and a message is never read with no problem
-  if a completion or a withdrawal in it has one.
+- A completion, a finding, an IEP or an exit with a remark in parentheses never counts, and a message
+  is never read with no problem if one of those or a withdrawal in it has one.
 - Every message is read with no problem, listed, or left out, apart from a mail program's own first
   record. It's only left out if it was sent after the report's day, and isn't dated in the future.
 - No message erases an event that an earlier one reported.
@@ -141,10 +170,10 @@ only tested.
 
 **Only tested:** reading the command line, the calendar, the clock, the mail and its dates; finding
 quotes and struck text; recognizing each line; giving each event its date and its type, and filing it
-under its student; that a `Meeting type` takes effect; which spellings match; the order of names and
-types within a date; and the report's wording. The whole command is compared with a separate model on
-generated calendars, options and shuffled mail, which includes late and repeated forms of several
-types. It's also run on 60,000 messages. All of the test mail is made up.
+under its student; that a `Meeting type` takes effect; which spellings match; the order of names,
+kinds and types within a date; and the report's wording. The whole command is compared with a separate
+model on generated calendars, options and shuffled mail, which includes late and repeated forms of
+every kind and several types. It's also run on 60,000 messages. All of the test mail is made up.
 
 **What it can't notice:**
 - Beside a summary that counts, news that's only in prose, an attachment or a reply's quote, or in
