@@ -52,7 +52,6 @@ pub fn owed(history: [Event]) -> List<Duty> {
   evaluations = evaluations_in(history)
   var unmet = List<Duty>()
   for at, cause in history {
-    invariant every duty in unmet { is_owed(duty, history) }
     invariant every done in history[..at] {
       if is_unmet(done, history) and not is_waiting(done, history) {
         any duty in unmet { duty.cause == done }
@@ -128,10 +127,6 @@ fn start_of(cause: Event, evaluations: [Evaluation]) -> Day? {
 proof fn is_listed(duty: Duty, history: [Event]) {
   require is_owed(duty, history)
   claim owed(history).has(duty)
-
-  if owed(history).first_where(other => other.cause == duty.cause) is some(listed) {
-    prove listed.start == duty.start
-  }
 }
 
 pub spec fn are_same(a: [Duty], b: [Duty]) -> Bool {
@@ -143,15 +138,10 @@ pub proof fn order_is_ignored(a: [Event], b: [Event]) {
   claim are_same(owed(a), owed(b))
 
   prove every cause in a { is_unmet(cause, a) == is_unmet(cause, b) }
-  prove every duty in owed(a) { owed(b).has(duty) } by {
-    prove is_owed(duty, b)
-    is_listed(duty, b)
-  }
 
-  prove every duty in owed(b) { owed(a).has(duty) } by {
-    prove is_owed(duty, a)
-    is_listed(duty, a)
-  }
+  // Each list has all of the other.
+  prove every duty in owed(a) { owed(b).has(duty) } by { is_listed(duty, b) }
+  prove every duty in owed(b) { owed(a).has(duty) } by { is_listed(duty, a) }
 }
 
 spec fn is_later_consent(event: Event, completion: Event) -> Bool {
@@ -166,7 +156,6 @@ pub proof fn later_consents_are_ignored(a: [Event], b: [Event], decision: Duty) 
   claim if owed(a).has(decision) { owed(b).has(decision) }
 
   prove is_unmet(decision.cause, a) == is_unmet(decision.cause, b)
-  prove is_waiting(decision.cause, a) == is_waiting(decision.cause, b)
   prove has_right_start(decision, a) == has_right_start(decision, b)
 
   if is_owed(decision, b) { is_listed(decision, b) }

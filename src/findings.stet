@@ -116,10 +116,7 @@ fn rows_for(district: District, student: Student, today: Day, soon_days: Int) ->
   }
 
   if not rows.is_empty() { return rows }
-  prove unmet.is_empty() by {
-    if unmet.first() is some(duty) { prove district.deadline(duty) is none }
-  }
-
+  prove unmet.is_empty()
   latest = history.max_by(event => (event.sent, Int(event.kind)))
     else panic("a student is only added with an event, and its first report is no repeat")
   [Row { student: student.name, finding: :nothing_due(latest) }]
@@ -305,8 +302,8 @@ pub proof fn later_consent_puts_off_no_decision(
   spec after = repeats.leave_out(longer)
   claim owed(after).has(decision) == owed(before).has(decision)
 
-  duties.later_consents_are_ignored(before, after, decision)
-  duties.later_consents_are_ignored(after, before, decision)
+  duties.later_consents_are_ignored(before, after, decision)  // It isn't lost,
+  duties.later_consents_are_ignored(after, before, decision)  // and nor is it gained.
 }
 
 // A family doesn't lose its notice by withdrawing from some other evaluation.
@@ -388,5 +385,5 @@ pub proof fn order_changes_no_deadline(district: District, a: [Event], b: [Event
 
   repeats.order_is_ignored(a, b)
   duties.order_is_ignored(news_a, news_b)
-  timeline.order_is_ignored(district, owed(news_a), owed(news_b))
+  timeline.order_is_ignored(district, owed(news_a), owed(news_b))  // The same duties date alike.
 }
