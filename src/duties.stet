@@ -138,10 +138,15 @@ pub proof fn order_is_ignored(a: [Event], b: [Event]) {
   claim are_same(owed(a), owed(b))
 
   prove every cause in a { is_unmet(cause, a) == is_unmet(cause, b) }
+  prove every duty in owed(a) { owed(b).has(duty) } by {
+    prove is_owed(duty, b)  // Without this, the search is slow.
+    is_listed(duty, b)
+  }
 
-  // Each list has all of the other.
-  prove every duty in owed(a) { owed(b).has(duty) } by { is_listed(duty, b) }
-  prove every duty in owed(b) { owed(a).has(duty) } by { is_listed(duty, a) }
+  prove every duty in owed(b) { owed(a).has(duty) } by {
+    prove is_owed(duty, a)  // The same, the other way around.
+    is_listed(duty, a)
+  }
 }
 
 spec fn is_later_consent(event: Event, completion: Event) -> Bool {
