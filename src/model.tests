@@ -3,7 +3,7 @@
 import random
 import time
 import zone
-import ./notebook { Action, Duty, Notebook, first_day, iso }
+import ./notebook { Action, Delay, Duty, EarlyForm, Notebook, Service, first_day, iso }
 
 type Child = al | bo
 type Gap = Int where 0 <= it <= 6
@@ -27,6 +27,23 @@ pub data Plan {
   iep_days: Few,
   notice_days: Few,
   soon_days: Few,
+}
+
+pub type EarlyForms = List<(EarlyForm, Service, Delay, Gap)> where it.size <= 8
+
+// One student with consents of two types, and then only these forms, so that the row is often a
+// decision that has waited or lost a consent.
+pub fn Plan.with_only(self, forms: EarlyForms) -> Plan {
+  var steps: List<Step> = [
+    :act(:al, :mail(:signed, :motor, 0), 0),
+    :act(:al, :mail(:signed, :speech, 0), 0),
+  ]
+
+  for (form, service, delay, gap) in forms {
+    steps.push(:act(:al, :mail(form, service, delay), gap))
+  }
+
+  Plan { ..self, steps }
 }
 
 // `rows` have single spaces, and `listed` is the number of messages to check by hand.

@@ -1,11 +1,11 @@
 import zone
 import extra/mbox
 import ./calendar_file
-import ./model { Plan }
+import ./model { EarlyForms, Plan }
 import ./samples
 import ./typed_line { Details }
 
-test "matches the model, in any order of the mailbox" (plan: Plan) {
+fn check_against_model(plan: Plan) {
   case = plan.case()
   var load = Caseload.new(case.today, case.today, zone.Zone.new_utc(), Details.empty())
   for message in case.messages { load.add(mbox.Message { bytes: copy message.bytes }) }
@@ -25,6 +25,12 @@ test "matches the model, in any order of the mailbox" (plan: Plan) {
   }
 
   expect model.outcome(report.text, exit_code) == case.expected
+}
+
+test "matches the model, in any order of the mailbox" (plan: Plan) { check_against_model(plan) }
+
+test "matches the model on when a decision is due" (plan: Plan, forms: EarlyForms) {
+  check_against_model(plan.with_only(forms))
 }
 
 const long_places: List<Text> = [
