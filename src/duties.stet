@@ -137,16 +137,19 @@ pub proof fn order_is_ignored(a: [Event], b: [Event]) {
   require have_same_events(a, b)
   claim are_same(owed(a), owed(b))
 
-  prove every cause in a { is_unmet(cause, a) == is_unmet(cause, b) }
-  prove every duty in owed(a) { owed(b).has(duty) } by {
-    prove is_owed(duty, b)  // Without this, the search is slow.
-    is_listed(duty, b)
-  }
+  prove every duty in owed(a) { owed(b).has(duty) } by { is_owed_in_any_order(duty, a, b) }
+  prove every duty in owed(b) { owed(a).has(duty) } by { is_owed_in_any_order(duty, b, a) }
+}
 
-  prove every duty in owed(b) { owed(a).has(duty) } by {
-    prove is_owed(duty, a)  // The same, the other way around.
-    is_listed(duty, a)
-  }
+proof fn is_owed_in_any_order(duty: Duty, a: [Event], b: [Event]) {
+  require have_same_events(a, b), is_owed(duty, a)
+  claim owed(b).has(duty)
+
+  prove every cause in a { is_unmet(cause, a) == is_unmet(cause, b) }
+  prove not is_waiting(duty.cause, b)
+  prove has_right_start(duty, b)
+
+  is_listed(duty, b)
 }
 
 spec fn is_later_consent(event: Event, completion: Event) -> Bool {
