@@ -137,7 +137,10 @@ pub proof fn order_is_ignored(a: [Event], b: [Event]) {
   require have_same_events(a, b)
   claim are_same(owed(a), owed(b))
 
+  // The second list has all of the first.
   prove every duty in owed(a) { owed(b).has(duty) } by { is_owed_in_any_order(duty, a, b) }
+
+  // The same, the other way around.
   prove every duty in owed(b) { owed(a).has(duty) } by { is_owed_in_any_order(duty, b, a) }
 }
 
