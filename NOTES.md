@@ -1,16 +1,18 @@
 # Notes
 
 ## Open questions for the owner
-- **Should withdrawing one type drop another type's decision or IEP, if their consent has no type?**
-  Taken to be yes, since any withdrawal ends a consent with no type, and rule 13 then applies. So an
-  OT withdrawal can drop a Speech decision with no warning. The alternative is to keep it, which could
-  chase a family that withdrew.
+- **Should a message that needs checking affect one child's page, even if it seems to be about another
+  child?** Taken to be yes, since what couldn't be read may be about anyone (rule 6). The page says
+  only how many there are, and the exit code is 3 unless the child has something overdue. The
+  alternative is a clean page, which could hide that this child's own consent wasn't read.
+- **What if one of a child's own rows names another child, in its type or its sender?** Rules 14 and
+  15 clash there. The page keeps the row, with "withheld" in place of that type or sender.
 
 ## What must always hold
 1. A deadline N school days after a date is itself a school day, and exactly N school days fall
    after that date, up to and including the deadline. A notice's deadline is the same, backward.
 2. Weekends, breaks and closures never count, and nor does a day that my calendar doesn't cover.
-3. The obligation that I'm shown for a student is the earliest one that's unmet.
+3. The obligation that the whole report shows for a student is the earliest one that's unmet.
 4. Once a consent is withdrawn, the deadlines that depended on it never show as overdue.
 5. A deadline never disappears unless a message about that student met it or called it off.
 6. If the tool can't read a message or count a deadline, it tells me so.
@@ -23,8 +25,18 @@
 12. A consent signed after a completion's day never puts off that completion's decision.
 13. Once all of the consents that it rests on are withdrawn, a decision or an IEP never shows as
     overdue.
+14. One child's page never names another child, or quotes anything that was written about one.
+15. That page has every row that the whole report gives the child.
 
 ## Other rules
+- On one child's page, obligations share a row if they have one kind, one type and the same date in
+  their wording. Two that only fall due on the same day don't.
+- A type or a sender names another child if it has each word of the name of another student in the
+  whole report, in any order and leaving out any ID. A name whose words are all in the child's own
+  doesn't count.
+- `--student` only finds a student who's in the whole report for that day.
+- A withdrawal of any type ends a consent that has no type, so it can drop another type's decision or
+  IEP.
 - Only an evaluation, a decision, an IEP and the notice of an eligibility meeting depend on a consent.
   Any other meeting, such as an annual review, still needs its notice after a withdrawal.
 - A decision has no deadline, and no row, while an evaluation of any type is owed for a consent signed

@@ -94,6 +94,8 @@ The tool gives no warning of these.
   one leaves the other owed. So are "Speech/OT" and "Speech / OT", and neither is "Speech".
 - Give the type on every form of a student who has two evaluations, or one completion ends both,
   and one finding decides both.
+- A withdrawal of any type ends a consent that has no type, and this can drop another type's decision
+  or IEP. If the only consent has no type, withdrawing OT drops a Speech decision too.
 - An exit drops every service, whatever type its summary gives.
 - `Found not eligible` doesn't take back an earlier `Found eligible`, whose IEP stays owed.
 - Mail each new consent. If only an old, withdrawn one is on file, a new decision or IEP is dropped.
