@@ -4,6 +4,7 @@ import extra/mbox
 import ./calendar { Day }
 import ./events { Event }
 import ./mail { Mail }
+import ./names { StudentName }
 import ./summary
 import ./typed_line { Details }
 
@@ -30,6 +31,21 @@ pub fn Caseload.new(
   take details: Details,
 ) -> Caseload {
   Caseload { today, real_today, local, details }
+}
+
+// Finds a student by a name that's typed as on a Student line, or as the report shows it.
+pub fn Caseload.find(self, name: Str) -> read Student? {
+  line = typed_line.read("Student: {name}", Details.empty())
+  if line.value.is_empty() { return none }
+  if @students.get(StudentName { typed: line.value }.key()) is some(student) { return student }
+
+  // A Student line would take the ID in "Ruiz, Ana (AB)" for part of the name, as it has no digit.
+  key = names.key(line.value)
+  for _, student in @students {
+    if names.key(student.name) == key { return student }
+  }
+
+  none
 }
 
 fn local_day(moment: Moment, local: Zone) -> Day { local.to_local(moment).date.day_number() }

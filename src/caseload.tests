@@ -264,3 +264,29 @@ test "a message counts as its unstruck lines do, each for the student above it" 
   expect gather([each(in_html(html), in_both_forms(plain, html))]).students
     == gather(["{monday}\n{meant}"]).students
 }
+
+// Each is what follows "Student: " in one message.
+fn gather_students(students: [Str]) -> Caseload {
+  gather([monday + students.map(student => consent.replace("José Ruiz", student)).join("")])
+}
+
+test "a student is found by any spelling that a Student line would match" {
+  caseload = gather_students(["Ben Okafor", "Zoë O'Neil"])
+  name = each("Zoë O'Neil", "o’neil, ZOE\u{308}", " Zoë \u{a0}O'Neil ", "*Zo\u{ad}ë O'Neil*")
+  expect caseload.find(name)?.name == "Zoë O'Neil"
+}
+
+test "and by nothing less" {
+  caseload = gather_students(["Maya Chen", "Ana Ruiz\nStudent ID: 8", ","])
+  name = each("Maya", "Chen Maya", "Maya Chen (8)", "Ana Ruiz", "8", "", "Maya Chen Student: Al")
+  expect caseload.find(name) is none
+}
+
+test "a student with an ID is found as the report shows them" {
+  (name, id) = (each("Ana Ruiz", "Ruiz, Ana"), each("8", "AB", "8, 9", "8 (new)"))
+  caseload = gather_students([name, "{name}\nStudent ID: 7", "{name}\nStudent ID: {id}"])
+  shown = "{name} ({id})"
+  expect caseload.find(shown.upper_ascii())?.name == shown
+  expect caseload.find(name)?.name == name
+  expect caseload.find("ruiz, ana (7)")?.name == "{name} (7)"
+}
