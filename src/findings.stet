@@ -9,9 +9,9 @@ import ./repeats
 import ./timeline { District, Obligation, Status }
 
 pub type Finding =
-  | next(Obligation, Status)
-  | undated(Duty)       // its count leaves the calendar
-  | nothing_due(Event)  // the last that was heard of the student
+  | next(Obligation, Status)  // on a student's own page, also each one after it
+  | undated(Duty)             // its count leaves the calendar
+  | nothing_due(Event)        // the last that was heard of the student
 
 pub data Row { student: Text, finding: Finding }
 
@@ -46,7 +46,21 @@ pub fn assess(district: District, load: Caseload, soon_days: Int) -> Findings {
       })
   }
 
-  rows = most_urgent_first(all_rows(district, load, soon_days))
+  conclude(all_rows(district, load, soon_days), load)
+}
+
+// One student's page. Any listed message makes it unsure, since what wasn't read may be theirs.
+pub fn assess_one(
+  district: District,
+  load: Caseload,
+  student: Student,
+  soon_days: Int,
+) -> Findings {
+  conclude(page_rows(district, student, load.today, soon_days), load)
+}
+
+fn conclude(take unsorted: List<Row>, load: Caseload) -> Findings {
+  rows = most_urgent_first(unsorted)
   if rows.any(row => row.finding is :next(_, :overdue(_))) {
     return Findings { rows, verdict: :overdue }
   }
@@ -117,9 +131,24 @@ fn rows_for(district: District, student: Student, today: Day, soon_days: Int) ->
 
   if not rows.is_empty() { return rows }
   prove unmet.is_empty()
+  [nothing_due_row(student.name, history)]
+}
+
+// Here each obligation gets a row, so that an old miss doesn't hide what can still be done on time.
+fn page_rows(district: District, student: Student, today: Day, soon_days: Int) -> List<Row> {
+  history = repeats.leave_out(student.history)
+  unmet = owed(history)
+  if unmet.is_empty() { return [nothing_due_row(student.name, history)] }
+  undated_rows(student.name, district.undated(unmet)) + district.dated(unmet).map(obligation => {
+    status = timeline.status(district.calendar, obligation.due, today, soon_days)
+    Row { student: student.name, finding: :next(obligation, status) }
+  })
+}
+
+fn nothing_due_row(student: Str, history: [Event]) -> Row {
   latest = history.max_by(event => (event.sent, Int(event.kind)))
     else panic("a student is only added with an event, and its first report is no repeat")
-  [Row { student: student.name, finding: :nothing_due(latest) }]
+  Row { student, finding: :nothing_due(latest) }
 }
 
 // What was reported twice gets one row.

@@ -1,6 +1,7 @@
 // iep-timeline MAILBOX --calendar FILE
 //
-// Reads the calendar and the mailbox, and prints each student's next obligation.
+// Reads the calendar and the mailbox, and prints each student's next obligation, or all of one
+// student's.
 import cli
 import io
 import system
@@ -27,10 +28,14 @@ data Options {
   notice_days: SchoolDays = 10,       // school days from a notice to its meeting
   soon_days: SchoolDays = 10,         // mark what's due within this many school days
   detail: List<Text>,                 // a harmless label on your own forms
+  student: Text?,                     // print only this student, with every deadline
 }
 
 Options is cli.Cli {
-  mailbox as "MAILBOX", today as "--today DATE", detail as "--detail LABEL"
+  mailbox as "MAILBOX",
+  today as "--today DATE",
+  detail as "--detail LABEL",
+  student as "--student NAME"
 }
 
 // Why there's no report.
@@ -61,7 +66,7 @@ fn read_mailbox(
 
 fn run(options: Options) -> Verdict {
   // The report goes by the user's own numbers, and what's printed and returned is that report.
-  claim before report.write(district, load, soon_days) {
+  claim before report.write(district, load, soon_days, _) {
     district.evaluation_days == options.evaluation_days
       and district.eligibility_days == options.eligibility_days
       and district.iep_days == options.iep_days
@@ -107,7 +112,11 @@ fn run(options: Options) -> Verdict {
     notice_days: options.notice_days,
   }
 
-  written = report.write(district, load, options.soon_days)
+  only = options.student.map(name => {
+    load.find(name) else fail Failure { message: "no student named \"{name}\"" }
+  })
+
+  written = report.write(district, load, options.soon_days, only)
   io.write_stdout(written.text) catch e {
     fail Failure { message: "the report is incomplete: {e.text()}" }
   }

@@ -1027,3 +1027,166 @@ test "a report that nobody received is an error" with scenarios {
     expect process.wait_for_exit(1m) == 2
   })
 }
+
+const office_calendar = """
+  covers 2026-08-24 to 2027-06-11
+  2026-09-07
+  2026-11-11
+  2026-11-25 to 2026-11-27
+  2026-12-21 to 2027-01-01
+  2027-01-18
+  2027-02-15
+  2027-03-29 to 2027-04-02
+  2027-05-31
+  """
+
+// Each message is its date and its body.
+fn write_office_mail(messages: [(Str, Str)]) {
+  top = "From office@school.example Mon Nov  2 14:00:00 2026\nFrom: office@school.example"
+  texts = messages.map(((date, body)) => {
+    "{top}\nDate: {date} 12:00 +0000\nSubject: Update\n\n{body}\n\n"
+  })
+
+  write_file("mail", texts.join(""))
+  write_file("year", office_calendar)
+}
+
+fn check_office(options: Str) -> CommandResult { check("--today 2027-01-07 {options}") }
+
+fn printed(exit_code: u8, below_heading: Str) -> CommandResult {
+  heading = example_report.utf8_lossy().lines()[..3].join("\n")
+  CommandResult { exit_code, stdout: "{heading}\n\n{below_heading}\n" }
+}
+
+test "one child's page has each deadline, and needs the whole name" with scenarios {
+  with_tool(() => {
+    write_office_mail([
+      ("1 Oct 2026", "Student: Maya Chen\nMeeting: 10/20/2026"),
+      ("12 Oct 2026", "Student: Ben Okafor\nConsent signed: 10/12/2026"),
+      ("2 Nov 2026", "Student: Maya Chen\nConsent signed: 11/2/2026"),
+      ("14 Dec 2026", "Student: Maya Chen\nEligibility meeting: 1/26/2027"),
+    ])
+    expect check_office("--student 'Maya Chen'") == printed(1, """
+      Student    Status                     Due         Obligation                                   Reported by
+      Maya Chen  OVERDUE by 53 school days  2026-10-06  notice of meeting on 2026-10-20              office@school.example
+      Maya Chen  SOON, in 2 school days     2027-01-11  notice of eligibility meeting on 2027-01-26  office@school.example
+      Maya Chen  in 11 school days          2027-01-25  evaluation, for consent of 2026-11-02        office@school.example
+      """)
+
+    expect check_office("") == printed(1, """
+      Student     Status                     Due         Obligation                             Reported by
+      Maya Chen   OVERDUE by 53 school days  2026-10-06  notice of meeting on 2026-10-20        office@school.example
+      Ben Okafor  OVERDUE by 4 school days   2026-12-18  evaluation, for consent of 2026-10-12  office@school.example
+      """)
+
+    expect check_office("--student Maya") == refusal(`no student named "Maya"`)
+  })
+}
+
+test "another child's deadlines don't affect the page or its exit code" with scenarios {
+  with_tool(() => {
+    write_office_mail([
+      ("12 Oct 2026", "Student: Ben Okafor\nConsent signed: 10/12/2026"),
+      (
+        "14 Dec 2026",
+        "Student: Ben Okafor\nMeeting: 9/14/2027\n\nStudent: Ana Ruiz\nMeeting: 1/26/2027",
+      ),
+      ("16 Dec 2026", "Student: Ana Ruiz\nMeeting: 1/26/2027"),
+    ])
+    expect check_office("--student 'ruiz, ANA'") == printed(0, """
+      Student   Status                  Due         Obligation                       Reported by
+      Ana Ruiz  SOON, in 2 school days  2027-01-11  notice of meeting on 2027-01-26  office@school.example
+      """)
+  })
+}
+
+test "a page puts NO DATE above what's upcoming" with scenarios {
+  with_tool(() => {
+    write_office_mail([
+      ("12 Oct 2026", "Student: Ben Okafor\nConsent signed: 10/12/2026"),
+      ("2 Nov 2026", "Student: Maya Chen\nConsent signed: 11/2/2026"),
+      ("17 Dec 2026", "Student: Maya Chen\nIEP completed: 12/17/2026"),
+      ("18 Dec 2026", "Student: Maya Chen\nMeeting: 9/14/2027"),
+    ])
+    expect check_office("--student 'Maya Chen'") == printed(3, """
+      Student    Status                   Due         Obligation                             Reported by
+      Maya Chen  NO DATE                              notice of meeting on 2027-09-14        office@school.example
+      Maya Chen  in 11 school days        2027-01-25  evaluation, for consent of 2026-11-02  office@school.example
+      Maya Chen  after the calendar ends  2027-12-17  annual review, for IEP of 2026-12-17   office@school.example
+
+      NO DATE: the count leaves the calendar, which covers 2026-08-24 to 2027-06-11. Extend it, or correct the date.
+      """)
+  })
+}
+
+test "a page has a row for each type, and none for a decision that's waiting" with scenarios {
+  with_tool(() => {
+    write_office_mail([
+      ("5 Oct 2026", "Student: Maya Chen\nEvaluation type: Speech\nConsent signed: 10/5/2026"),
+      (
+        "12 Oct 2026",
+        "Student: Maya Chen\nEvaluation type: Psych\nConsent signed: 10/12/2026\nStudent: Maya Chen\nEvaluation type: OT\nConsent signed: 10/12/2026",
+      ),
+      (
+        "9 Nov 2026",
+        "Student: Maya Chen\nEvaluation type: Speech\nEvaluation completed: 11/9/2026",
+      ),
+    ])
+    expect check_office("--student 'Maya Chen'") == printed(1, """
+      Student    Status                    Due         Obligation                                     Reported by
+      Maya Chen  OVERDUE by 4 school days  2026-12-18  evaluation (OT), for consent of 2026-10-12     office@school.example
+      Maya Chen  OVERDUE by 4 school days  2026-12-18  evaluation (Psych), for consent of 2026-10-12  office@school.example
+      """)
+  })
+}
+
+test "a page keeps the usual order within a day" with scenarios {
+  with_tool(() => {
+    write_office_mail([
+      ("30 Nov 2026", "Student: Maya Chen\nMeeting: 1/27/2027"),
+      ("1 Dec 2026", "Student: Maya Chen\nEvaluation type: Speech\nFound eligible: 12/1/2026"),
+      ("8 Dec 2026", "Student: Maya Chen\nEvaluation type: OT\nEvaluation completed: 12/8/2026"),
+      ("12 Oct 2026", "Student: Ben Okafor\nConsent signed: 10/12/2026"),
+    ])
+    expect check_office("--student 'Maya Chen'") == printed(0, """
+      Student    Status                  Due         Obligation                                          Reported by
+      Maya Chen  SOON, in 3 school days  2027-01-12  eligibility decision (OT), counted from 2026-12-08  office@school.example
+      Maya Chen  SOON, in 3 school days  2027-01-12  IEP (Speech), for eligibility of 2026-12-01         office@school.example
+      Maya Chen  SOON, in 3 school days  2027-01-12  notice of meeting on 2027-01-27                     office@school.example
+      """)
+  })
+}
+
+test "a page is for just one of two students who share a name" with scenarios {
+  with_tool(() => {
+    write_office_mail([
+      ("5 Oct 2026", "Student: Maya Chen\nStudent ID: 1042\nConsent signed: 10/5/2026"),
+      ("12 Oct 2026", "Student: Maya Chen\nStudent ID: 2210\nConsent signed: 10/12/2026"),
+      ("9 Nov 2026", "Student: Maya Chen\nStudent ID: 1042\nConsent withdrawn: 11/9/2026"),
+    ])
+    expect check_office("--student 'Maya Chen (1042)'") == printed(0, """
+      Student           Status       Due  Obligation                       Reported by
+      Maya Chen (1042)  nothing due       (last heard: consent withdrawn)  office@school.example
+      """)
+  })
+}
+
+test "a page counts the messages to check, and quotes none of them" with scenarios {
+  with_tool(() => {
+    maya = "Student: Maya Chen\nMeeting: 1/26/2027"
+    body = each(
+      "{maya}\nHer friend Ben Okafor is next.\nConsent signed: 10/5/2026",
+      "{maya}\nStudent: Ben Okafor\nConsent signed: soon",
+      "{maya}\nNotice sent: with Ben Okafor's",
+      "{maya}\n> Consent signed: 10/5/2026 for Ben Okafor",
+    )
+    write_message("About Ben Okafor", body)
+    expect check_office("").stdout.contains("Ben Okafor")
+    expect check_office("--student 'Maya Chen'") == printed(3, """
+      Student    Status                  Due         Obligation                       Reported by
+      Maya Chen  SOON, in 2 school days  2027-01-11  notice of meeting on 2027-01-26  a@b.example
+
+      This page may be incomplete: 1 message in the mailbox must be checked by hand. See the report without --student.
+      """)
+  })
+}

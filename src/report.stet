@@ -1,7 +1,7 @@
 // Writes the report: a table of students, most urgent first, and then the mail to check by hand.
 import printf
 import unicode
-import ./caseload { Caseload, Doubt }
+import ./caseload { Caseload, Doubt, Student }
 import ./dates
 import ./duties { Duty }
 import ./excerpt
@@ -10,10 +10,22 @@ import ./timeline { District, Status }
 
 pub data Report { text: Text, verdict: Verdict }
 
-pub fn write(district: District, load: Caseload, soon_days: Int) -> Report {
-  claim result.verdict == findings.assess(district, load, soon_days).verdict
+// With `only`, it's that student's page, which their family reads.
+pub fn write(
+  district: District,
+  load: Caseload,
+  soon_days: Int,
+  only: read Student? = none,
+) -> Report {
+  claim if only is none {
+    result.verdict == findings.assess(district, load, soon_days).verdict
+  }
 
-  Findings { rows, verdict } = findings.assess(district, load, soon_days)
+  Findings { rows, verdict } = match only {
+    some(student) => findings.assess_one(district, load, student, soon_days)
+    none => findings.assess(district, load, soon_days)
+  }
+
   var text = "IEP deadlines as of {dates.show(load.today)}\n"
   text += "Evaluations are due {school_days(district.evaluation_days)} after consent, "
   text += "and notices {school_days(district.notice_days)} before a meeting.\n"
@@ -30,8 +42,15 @@ pub fn write(district: District, load: Caseload, soon_days: Int) -> Report {
     text += "{dates.show(district.calendar.covered.last)}. Extend it, or correct the date.\n"
   }
 
-  if not load.doubts.is_empty() { text += "\nCheck these messages by hand:\n" }
-  for doubt in load.doubts { text += format_doubt(doubt) }
+  if load.doubts.is_empty() { return Report { text, verdict } }
+  if only is none {
+    text += "\nCheck these messages by hand:\n"
+    for doubt in load.doubts { text += format_doubt(doubt) }
+  } else {
+    // A subject, a sender or a line that wasn't counted may be about any child.
+    text += "\nThis page may be incomplete: {load.doubts.size.with_noun("message", "messages")} "
+    text += "in the mailbox must be checked by hand. See the report without --student.\n"
+  }
 
   Report { text, verdict }
 }

@@ -1,4 +1,4 @@
-// Dates a student's unmet obligations, and picks the next one.
+// Dates a student's unmet obligations, and picks the next one or lists them all.
 import ./calendar { Calendar, Day, SchoolDays }
 import ./dates
 import ./duties { Duty, owed }
@@ -87,6 +87,15 @@ fn Obligation.comes_before(self, other: Obligation) -> Bool {
   b = other.duty.cause
   (@due, Int(a.kind), a.evaluation.key[..], a.day, a.sent)
     < (other.due, Int(b.kind), b.evaluation.key[..], b.day, b.sent)
+}
+
+// Returns all whose deadline can be counted, the next one first. Of those with one kind, type and
+// start, it keeps only the first.
+pub fn District.dated(self, unmet: [Duty]) -> List<Obligation> {
+  var dated = unmet.filter_map(duty => @deadline(duty).map(due => Obligation { duty, due }))
+  dated.sort_with((a, b) => a.comes_before(b))
+  dated.dedup_by(one => (one.duty.start, one.duty.cause.kind, one.duty.cause.evaluation.key[..]))
+  dated
 }
 
 // Returns those that the calendar is too short to date.
