@@ -175,17 +175,35 @@ test "the rows are overdue, NO DATE, upcoming and nothing due, by date and then 
   })
 }
 
+// Writes the case's files, and returns the options to run it with.
+fn set_up(plan: Plan, case: model.Case) -> Text {
+  write_file("year", case.calendar)
+  separator = "From a@b.example Mon Nov  2 09:00:00 2026"
+  write_file("mail", case.messages.map(message => "{separator}\n{message}\n").join(""))
+  var options = "--today {notebook.iso(case.today)} --soon-days {plan.soon_days}"
+  options += " --evaluation-days {plan.evaluation_days} --notice-days {plan.notice_days}"
+  options + " --eligibility-days {plan.eligibility_days} --iep-days {plan.iep_days}"
+}
+
 test "the whole command matches the model" (plan: Plan) with scenarios {
   case = plan.case()
   with_tool(() => {
-    write_file("year", case.calendar)
-    separator = "From a@b.example Mon Nov  2 09:00:00 2026"
-    write_file("mail", case.messages.map(message => "{separator}\n{message}\n").join(""))
-    var options = "--today {notebook.iso(case.today)} --soon-days {plan.soon_days}"
-    options += " --evaluation-days {plan.evaluation_days} --notice-days {plan.notice_days}"
-    options += " --eligibility-days {plan.eligibility_days} --iep-days {plan.iep_days}"
-    result = check(options)
+    result = check(set_up(plan, case))
     expect model.outcome(result.stdout, result.exit_code) == case.expected
+  })
+}
+
+test "a page matches the model, has the whole report's rows, and names nobody else" (plan: Plan)
+    with scenarios {
+  case = plan.case(:al)
+  with_tool(() => {
+    options = set_up(plan, case)
+    page = check("{options} --student AL")
+    expect model.page_outcome(page.stdout, page.exit_code) == case.expected
+    expect page.stdout.split_in(ascii_set(" \n\",")).all(word => word is not "bo" | "cy")
+    for row in model.table_rows(check(options).stdout) {
+      expect model.table_rows(page.stdout).has(row) == row.starts_with("al ")
+    }
   })
 }
 
@@ -1188,5 +1206,25 @@ test "a page counts the messages to check, and quotes none of them" with scenari
 
       This page may be incomplete: 1 message in the mailbox must be checked by hand. See the report without --student.
       """)
+  })
+}
+
+test "on a page, what has one kind, type and date shares the whole report's row" with scenarios {
+  with_tool(() => {
+    write_office_mail([
+      ("12 Oct 2026", typed_form("Al", "speech", "Consent signed: 10/11/2026")),
+      ("12 Oct 2026", typed_form("Al", "Speech", "Consent signed: 10/10/2026")),
+      ("12 Oct 2026", typed_form("Al", "SPEECH", "Consent signed: 10/10/2026")),
+      ("12 Oct 2026", "Student: Al\nEligibility meeting: 1/26/2027\nMeeting: 1/26/2027"),
+      ("13 Oct 2026", "Student: Al\nMeeting: 1/26/2027"),
+    ])
+    rows = model.table_rows(check_office("--student Al").stdout)
+    expect rows.map(row => row.trim_suffix(" office@school.example")) == [
+      "Al OVERDUE by 5 school days 2026-12-17 evaluation (Speech), for consent of 2026-10-10",
+      "Al OVERDUE by 5 school days 2026-12-17 evaluation (speech), for consent of 2026-10-11",
+      "Al SOON, in 2 school days 2027-01-11 notice of meeting on 2027-01-26",
+      "Al SOON, in 2 school days 2027-01-11 notice of eligibility meeting on 2027-01-26",
+    ]
+    expect model.table_rows(check_office("").stdout) == rows[..1]
   })
 }

@@ -5,7 +5,7 @@ import time
 import zone
 import ./notebook { Action, Delay, Duty, EarlyForm, Notebook, Service, first_day, iso }
 
-type Child = al | bo
+pub type Child = al | bo
 type Gap = Int where 0 <= it <= 6
 type Few = Int where 1 <= it <= 12
 type Offset = Int where 0 <= it <= 60
@@ -51,7 +51,8 @@ pub data Outcome { rows: List<Text>, listed: Int, exit_code: Int }
 
 pub data Case { calendar: Text, messages: List<Text>, today: Int, expected: Outcome }
 
-pub fn Plan.case(self) -> Case {
+// With `only`, the outcome is that child's page.
+pub fn Plan.case(self, only: Child? = none) -> Case {
   var day = first_day, notebooks = Map<Child, Notebook>(), messages = List<Text>(), listed = 0
   for minute, step in @steps {
     if step is :act(_, _, gap) { day += gap }
@@ -75,7 +76,15 @@ pub fn Plan.case(self) -> Case {
   today = day + @days_waited
   year = @year(today)
   var rows = List<Row>()
-  for child, book in notebooks { rows += @rows_for(child, book, year, today) }
+  for child, book in notebooks {
+    if only is none or only == child { rows += @rows_for(child, book, year, today, only == child) }
+  }
+
+  if only is not none and rows.is_empty() {
+    expected = Outcome { rows: [], listed: 0, exit_code: 2 }
+    return Case { calendar: year.file, messages, today, expected }
+  }
+
   rows.sort()
   is_unsure = listed > 0 or rows.any(row => row.0 == undated)
   exit_code = if rows.any(row => row.0 == overdue) { 1 } else if is_unsure { 3 } else { 0 }
@@ -132,7 +141,14 @@ const undated = 1
 const upcoming = 2
 const nothing_due = 3
 
-fn Plan.rows_for(self, child: Child, book: Notebook, year: Year, today: Int) -> List<Row> {
+fn Plan.rows_for(
+  self,
+  child: Child,
+  book: Notebook,
+  year: Year,
+  today: Int,
+  shows_all: Bool,
+) -> List<Row> {
   var rows = List<Row>(), dated = List<(Int, Int, Int, Text)>()
   for (duty, day) in book.owed() {
     what = "{duty.wording()} {iso(day)}"
@@ -143,9 +159,10 @@ fn Plan.rows_for(self, child: Child, book: Notebook, year: Year, today: Int) -> 
     }
   }
 
-  if dated.min() is some((due, _, _, what)) {
+  dated.sort()
+  for (due, rank, day, what) in dated.first_items(if shows_all { dated.size } else { 1 }) {
     text = "{@status(due, year, today)} {iso(due)} {what}"
-    rows.push((if due < today { overdue } else { upcoming }, due, child.name, (0, 0), text))
+    rows.push((if due < today { overdue } else { upcoming }, due, child.name, (rank, day), text))
   }
 
   if not rows.is_empty() { return rows }
@@ -172,4 +189,14 @@ pub fn table_rows(report: Str) -> List<Text> {
 
 pub fn outcome(report: Str, exit_code: Int) -> Outcome {
   Outcome { rows: table_rows(report), listed: report.count("\n  Message "), exit_code }
+}
+
+// A page only gives the number of messages to check.
+pub fn page_outcome(page: Str, exit_code: Int) -> Outcome {
+  listed = match page.cut_text("This page may be incomplete: ").1 {
+    some(rest) => rest.cut(' ').0.to_int() else panic("it has no number")
+    none => 0
+  }
+
+  Outcome { rows: table_rows(page), listed, exit_code }
 }

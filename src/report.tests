@@ -5,8 +5,8 @@ import ./model { EarlyForms, Plan }
 import ./samples
 import ./typed_line { Details }
 
-fn check_against_model(plan: Plan) {
-  case = plan.case()
+fn check_against_model(plan: Plan, only: model.Child? = none) {
+  case = plan.case(only)
   var load = Caseload.new(case.today, case.today, zone.Zone.new_utc(), Details.empty())
   for message in case.messages { load.add(mbox.Message { bytes: copy message.bytes }) }
   district = District {
@@ -17,7 +17,7 @@ fn check_against_model(plan: Plan) {
     notice_days: plan.notice_days,
   }
 
-  report = write(district, load, plan.soon_days)
+  report = write(district, load, plan.soon_days, load.find(only?.name else ""))
   exit_code = match report.verdict {
     :clear => 0
     :overdue => 1
@@ -31,6 +31,10 @@ test "matches the model, in any order of the mailbox" (plan: Plan) { check_again
 
 test "matches the model on when a decision is due" (plan: Plan, forms: EarlyForms) {
   check_against_model(plan.with_only(forms))
+}
+
+test "a page matches the model on which decisions share a row" (plan: Plan, forms: EarlyForms) {
+  check_against_model(plan.with_only(forms), :al)
 }
 
 const long_places: List<Text> = [
