@@ -1228,3 +1228,27 @@ test "on a page, what has one kind, type and date shares the whole report's row"
     expect model.table_rows(check_office("").stdout) == rows[..1]
   })
 }
+
+test "a page keeps a row whose type or sender names another child, without the name"
+    with scenarios {
+  with_tool(() => {
+    (line, row) = each(
+      (
+        "Consent signed: 11/2/2026",
+        "in 11 school days 2027-01-25 evaluation (TYPE), for consent of 2026-11-02",
+      ),
+      ("Consent signed: 5/4/2026", "NO DATE evaluation (TYPE), for consent of 2026-05-04"),
+      ("Consent withdrawn: 11/2/2026", "nothing due (last heard: consent withdrawn)"),
+    )
+    sender = "ben.okafor@home.example"
+    both = "Speech, with Ben Okafor"
+    body = typed_form("Maya Chen", both, line) + "Student: Ben Okafor\nMeeting: 3/1/2027\n"
+    top = "From {sender} Mon Nov  2 14:00:00 2026\nFrom: {sender}\nDate: 2 Nov 2026 12:00 +0000"
+    write_file("mail", "{top}\n\n{body}")
+    write_file("year", office_calendar)
+    expect model.table_rows(check_office("").stdout)
+      .has("Maya Chen {row.replace("TYPE", both)} {sender}")
+    expect model.table_rows(check_office("--student 'Maya Chen'").stdout)
+      == ["Maya Chen {row.replace("TYPE", "withheld")} withheld"]
+  })
+}

@@ -6,6 +6,7 @@ import ./dates
 import ./duties { Duty }
 import ./excerpt
 import ./findings { Findings, Row, Verdict }
+import ./other_names { OtherNames }
 import ./timeline { District, Status }
 
 pub data Report { text: Text, verdict: Verdict }
@@ -35,7 +36,8 @@ pub fn write(
     text += "Left out: {load.later_messages.with_noun("message", "messages")} with a later date.\n"
   }
 
-  text += "\n" + format_rows(rows)
+  others = only.map(student => OtherNames(load, student)) else OtherNames.empty()
+  text += "\n" + format_rows(rows, others)
   if rows.any(row => row.finding is :undated(_)) {
     text += "\nNO DATE: the count leaves the calendar, which covers "
     text += "{dates.show(district.calendar.covered.first)} to "
@@ -68,10 +70,15 @@ fn describe_status(status: Status) -> Text {
   }
 }
 
-fn describe_obligation(duty: Duty) -> Text {
+fn describe_obligation(duty: Duty, others: OtherNames) -> Text {
   cause = duty.cause
   date = dates.show(duty.start)
-  which = if cause.evaluation.is_given() { " ({cause.evaluation.shown})" } else { "" }
+  which = if cause.evaluation.is_given() {
+    " ({others.screen(cause.evaluation.shown)})"
+  } else {
+    ""
+  }
+
   match cause.kind {
     :consent_signed => "evaluation{which}, for consent of {date}"
     :evaluation_completed => "eligibility decision{which}, counted from {date}"
@@ -81,29 +88,38 @@ fn describe_obligation(duty: Duty) -> Text {
   }
 }
 
-fn format_rows(rows: [Row]) -> Text {
+fn format_rows(rows: [Row], others: OtherNames) -> Text {
   if rows.is_empty() { return "No students were found.\n" }
   var cells: List<List<Text>> = [["Student", "Status", "Due", "Obligation", "Reported by"]]
-  for row in rows { cells.push(format_row(row).map(cell => excerpt.of(cell))) }
+  for row in rows {
+    cells.push(format_row(row, others).map(cell => excerpt.of(cell)))
+  }
+
   unicode.format_table(cells, [])
 }
 
-fn format_row(row: Row) -> List<Text> {
+fn format_row(row: Row, others: OtherNames) -> List<Text> {
   match row.finding {
     :next(next, status) => [
       row.student,
       describe_status(status),
       dates.show(next.due),
-      describe_obligation(next.duty),
-      next.duty.cause.sender,
+      describe_obligation(next.duty, others),
+      others.screen(next.duty.cause.sender),
     ]
-    :undated(duty) => [row.student, "NO DATE", "", describe_obligation(duty), duty.cause.sender]
+    :undated(duty) => [
+      row.student,
+      "NO DATE",
+      "",
+      describe_obligation(duty, others),
+      others.screen(duty.cause.sender),
+    ]
     :nothing_due(latest) => [
       row.student,
       "nothing due",
       "",
       "(last heard: {latest.kind.shown()})",
-      latest.sender,
+      others.screen(latest.sender),
     ]
   }
 }
