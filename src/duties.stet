@@ -6,6 +6,12 @@ import ./obligations { ended_on, had_ended_by, is_unmet }
 // `cause` is the event that started it.
 pub data Duty { cause: Event, start: Day }
 
+pub spec fn share_a_row(a: Duty, b: Duty) -> Bool {
+  a.start == b.start
+    and a.cause.kind == b.cause.kind
+    and a.cause.evaluation.key == b.cause.evaluation.key
+}
+
 // Whether it's a completion whose decision has no deadline yet.
 pub spec fn is_waiting(cause: Event, history: [Event]) -> Bool {
   cause.kind is :evaluation_completed and any consent in history {

@@ -2,7 +2,7 @@
 import unicode
 import ./calendar { Day }
 import ./caseload { Caseload, Student }
-import ./duties { Duty, owed }
+import ./duties { Duty, owed, share_a_row }
 import ./events { Event, have_other_types, have_same_events, say_the_same }
 import ./obligations { has_exit_since, is_basis, is_unmet, was_withdrawn_before }
 import ./repeats
@@ -56,6 +56,23 @@ pub fn assess_one(
   student: Student,
   soon_days: Int,
 ) -> Findings {
+  // It has the student's own rows and no others, most urgent first.
+  claim is_permutation(result.rows, page_rows(district, student, load.today, soon_days))
+  claim every row in result.rows { row.student == student.name }
+  claim every at in 1..result.rows.size {
+    may_precede(result.rows[at - 1].finding, result.rows[at].finding)
+  }
+
+  // It has every row that the whole report gives the student.
+  claim every row in rows_for(district, student, load.today, soon_days) { result.rows.has(row) }
+
+  // No other student's deadlines come into the verdict.
+  spec unmet = owed(repeats.leave_out(student.history))
+  claim (result.verdict is :overdue) == has_overdue(district, unmet, load.today)
+  claim if result.verdict is not :overdue {
+    (result.verdict is :unsure) == (not load.doubts.is_empty() or has_undated(district, unmet))
+  }
+
   conclude(page_rows(district, student, load.today, soon_days), load)
 }
 
@@ -136,6 +153,29 @@ fn rows_for(district: District, student: Student, today: Day, soon_days: Int) ->
 
 // Here each obligation gets a row, so that an old miss doesn't hide what can still be done on time.
 fn page_rows(district: District, student: Student, today: Day, soon_days: Int) -> List<Row> {
+  spec news = repeats.leave_out(student.history)
+
+  // Each row is true, and comes from this student's own mail.
+  claim every row in result {
+    row.student == student.name and match row.finding {
+      :next(one, status) => owed(news).has(one.duty)
+        and district.deadline(one.duty) == one.due
+        and status == timeline.status(district.calendar, one.due, today, soon_days)
+      :undated(duty) => owed(news).has(duty) and district.deadline(duty) is none
+      :nothing_due(latest) => news.has(latest) and every cause in news { not is_unmet(cause, news) }
+    }
+  }
+
+  // None is left out.
+  claim every duty in owed(news) {
+    match district.deadline(duty) {
+      some(due) => has_dated_row(result, duty, due)
+      none => has_undated_row(result, duty)
+    }
+  }
+
+  claim every row in rows_for(district, student, today, soon_days) { result.has(row) }
+
   history = repeats.leave_out(student.history)
   unmet = owed(history)
   if unmet.is_empty() { return [nothing_due_row(student.name, history)] }
@@ -174,11 +214,12 @@ fn undated_rows(student: Str, take undated: List<Duty>) -> List<Row> {
 }
 
 spec fn has_undated_row(rows: [Row], duty: Duty) -> Bool {
+  any row in rows { row.finding is :undated(shown) and share_a_row(shown, duty) }
+}
+
+spec fn has_dated_row(rows: [Row], duty: Duty, due: Int) -> Bool {
   any row in rows {
-    row.finding is :undated(shown)
-      and shown.start == duty.start
-      and shown.cause.kind == duty.cause.kind
-      and shown.cause.evaluation.key == duty.cause.evaluation.key
+    row.finding is :next(shown, _) and shown.due == due and share_a_row(shown.duty, duty)
   }
 }
 

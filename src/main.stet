@@ -77,6 +77,14 @@ fn run(options: Options) -> Verdict {
       and if options.today is some(date) { load.today == date.day_number() }
   }
 
+  // It's a page exactly when one was asked for, and then for the student who was found.
+  claim before report.write(_, load, _, only) {
+    match options.student {
+      some(name) => only is some(student) and load.find(name) is some(found) and student == found
+      none => only is none
+    }
+  }
+
   claim if succeeds {
     last report.write returned written
       and result == written.verdict

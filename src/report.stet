@@ -18,8 +18,17 @@ pub fn write(
   soon_days: Int,
   only: read Student? = none,
 ) -> Report {
-  claim if only is none {
-    result.verdict == findings.assess(district, load, soon_days).verdict
+  claim result.verdict == match only {
+    some(student) => findings.assess_one(district, load, student, soon_days).verdict
+    none => findings.assess(district, load, soon_days).verdict
+  }
+
+  // A page quotes no listed message, and its table has only that student's rows.
+  claim if only is not none { format_doubt never called }
+  claim before format_rows(shown, _) {
+    if only is some(student) {
+      every row in shown { row.student == student.name }
+    }
   }
 
   Findings { rows, verdict } = match only {

@@ -70,15 +70,7 @@ pub fn District.next_obligation(self, unmet: [Duty]) -> Obligation? {
     if @deadline(duty) is some(due) { result is some(next) and next.due <= due }
   }
 
-  var earliest: Obligation? = none
-  for duty in unmet {
-    due = @deadline(duty) else continue
-    obligation = Obligation { duty, due }
-    if earliest is some(other) and not obligation.comes_before(other) { continue }
-    earliest = obligation
-  }
-
-  earliest
+  @dated(unmet).first()
 }
 
 // Ties are broken by the events themselves, so that their order in the mailbox doesn't matter.
@@ -92,6 +84,15 @@ fn Obligation.comes_before(self, other: Obligation) -> Bool {
 // Returns all whose deadline can be counted, the next one first. Of those with one kind, type and
 // start, it keeps only the first.
 pub fn District.dated(self, unmet: [Duty]) -> List<Obligation> {
+  claim every one in result { unmet.has(one.duty) and @deadline(one.duty) == one.due }
+  claim every duty in unmet {
+    if @deadline(duty) is some(due) {
+      any one in result { one.due == due and duties.share_a_row(one.duty, duty) }
+    }
+  }
+
+  claim every one in result { result[0].due <= one.due }
+
   var dated = unmet.filter_map(duty => @deadline(duty).map(due => Obligation { duty, due }))
   dated.sort_with((a, b) => a.comes_before(b))
   dated.dedup_by(one => (one.duty.start, one.duty.cause.kind, one.duty.cause.evaluation.key[..]))
