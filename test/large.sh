@@ -33,6 +33,11 @@ code=0
 grep -q '^Scanned .* 2027-01-18 ' out
 [ "$(wc -l < out)" -eq 20006 ]
 
+# One child's page from that mail, which is clear though 10,000 others are overdue.
+"$PROGRAM" mail --calendar calendar --today 2027-01-07 --student s19999 > out
+grep -q '^S19999 .* 2027-02-15  notice of meeting' out
+[ "$(wc -l < out)" -eq 6 ]
+
 # One student with 300 types and 300 meetings, who withdraws each type and then signs again.
 awk '
   function message(day, lines) {
@@ -74,3 +79,8 @@ code=0
 timeout 20 "$PROGRAM" mail --calendar calendar --today 2027-01-07 > out || code=$?
 [ "$code" = 1 ]
 grep -q '^Al  *OVERDUE .* 2026-12-07  eligibility decision (T0), counted from 2026-11-16' out
+
+code=0
+timeout 20 "$PROGRAM" mail --calendar calendar --today 2027-01-07 --student Al > out || code=$?
+[ "$code" = 1 ]
+[ "$(grep -c '^Al  *OVERDUE .* 2026-12-07  eligibility decision (T' out)" = 1500 ]
