@@ -32,9 +32,33 @@ Check these messages by hand:
 | `--soon-days N` | 10 | What's due within this many school days is marked SOON. |
 | `--today YYYY-MM-DD` | today | Report as of this date. Mail sent after it is left out. |
 | `--detail LABEL` | | A harmless label on your own forms. Give it once for each. |
+| `--student NAME` | | Print one child's page, with every unmet obligation. |
 
 The exit code is 0 if all is well, 1 if something is overdue, 2 if no report could be made, and 3 if
 nothing is known to be overdue but a message or a deadline needs a look.
+
+## One child's page
+For a family meeting, add `--student "Ana Ruiz"`. The heading is the same, and the table has only that
+child, with a row for each unmet obligation:
+
+```
+Student   Status                  Due         Obligation                                     Reported by
+Ana Ruiz  SOON, in 2 school days  2027-01-11  notice of eligibility meeting on 2027-01-26    office@school.example
+Ana Ruiz  SOON, in 6 school days  2027-01-15  eligibility decision, counted from 2026-12-11  office@school.example
+
+This page may be incomplete: 1 message in the mailbox must be checked by hand. See the report without --student.
+```
+
+- NAME matches as on a Student line, so `"ruiz, ana"` finds her and `Ana` doesn't. Name a student who
+  has an ID as the report shows them: `"Maya Chen (1042)"`. If NAME matches nobody, there's no report.
+- Obligations of one kind, type and date share a row. A decision that's waiting for an evaluation has
+  none.
+- The messages to check are counted and not listed, since they may name other children. Any of them
+  may also be about this child, so they make the exit code 3 unless the child has something overdue.
+  Another child's deadlines don't affect it.
+- An evaluation type or a sender that has another student's whole name is shown as `withheld`. **Read
+  those two before you hand the page over,** since the tool can't spot part of a name, a name that's
+  run together as in `benokafor@`, or a child who isn't in the whole report.
 
 ## The calendar
 List each break and closure, with its name after a `#`. Every other weekday within `covers` is a
@@ -142,13 +166,17 @@ The tool gives no warning of these.
 - A consent, a withdrawal, an evaluation, a finding, an IEP or an exit that's mailed again after its
   own day changes no deadline. Nor does announcing again an eligibility meeting that was never
   canceled, or the order of a student's events.
-- Every student has a row. A dated row is that student's earliest unmet obligation that has a date,
-  and it's overdue exactly when today is after that date. Every unmet obligation with no date has a
-  NO DATE row with its type, apart from a decision that's waiting for an evaluation. "Nothing due"
-  means that nothing is unmet.
+- Every student has a row in the whole report. A dated row there is that student's earliest unmet
+  obligation that has a date, and it's overdue exactly when today is after that date. Every unmet
+  obligation with no date has a NO DATE row with its type, apart from a decision that's waiting for an
+  evaluation. "Nothing due" means that nothing is unmet.
+- One child's page has only rows from that child's own events, and lists no message. It has every row
+  that the whole report gives the child, and a row with the kind, type and deadline of each unmet
+  obligation, apart from a decision that's waiting. Without `--student`, the whole report is made.
 - The rows are in order: overdue, NO DATE, upcoming and nothing due, with earlier deadlines first.
 - When a report is made, the exit code is 1 exactly when a student has an unmet obligation that's
-  past its deadline. Otherwise it's 3 exactly when there's a NO DATE row or a listed message, and else 0.
+  past its deadline. Otherwise it's 3 exactly when there's a NO DATE row or a message to check, and
+  else 0. On one child's page, only that child's obligations count.
 - The report goes by the day counts and the `--today` that the options hold, and is printed whole.
 
 These proofs stop at the rows: turning them into text is only tested. They also don't show that the
@@ -173,9 +201,11 @@ only tested.
 **Only tested:** reading the command line, the calendar, the clock, the mail and its dates; finding
 quotes and struck text; recognizing each line; giving each event its date and its type, and filing it
 under its student; that a `Meeting type` takes effect; which spellings match; the order of names,
-kinds and types within a date; and the report's wording. The whole command is compared with a separate
-model on generated calendars, options and shuffled mail, which includes late and repeated forms of
-every kind and several types. It's also run on 60,000 messages. All of the test mail is made up.
+kinds and types within a date; finding the student that `--student` names; that no row is repeated;
+withholding another child's name; and the report's wording. The whole command, with and without
+`--student`, is compared with a separate model on generated calendars, options and shuffled mail,
+which includes late and repeated forms of every kind and several types. It's also run on 60,000
+messages. All of the test mail is made up.
 
 **What it can't notice:**
 - Beside a summary that counts, news that's only in prose, an attachment or a reply's quote, or in
