@@ -23,11 +23,13 @@ pub fn write(
     none => findings.assess(district, load, soon_days).verdict
   }
 
-  // A page quotes no listed message, and its table has only that student's rows.
+  // A page quotes no listed message, and its table has just that student's rows.
   claim if only is not none { format_doubt never called }
   claim before format_rows(shown, _) {
-    if only is some(student) {
-      every row in shown { row.student == student.name }
+    match only {
+      some(student) => shown == findings.assess_one(district, load, student, soon_days).rows
+        and every row in shown { row.student == student.name }
+      none => shown == findings.assess(district, load, soon_days).rows
     }
   }
 
