@@ -147,49 +147,51 @@ The tool gives no warning of these.
 - Weekends, breaks and closures never count. A deadline in school days has no date exactly when its
   count would leave the calendar.
 - An evaluation stays owed until a completion, a withdrawal or an exit follows its consent, and no
-  longer. One of another type never ends it.
+  longer. A completion or a withdrawal of another type never ends it.
 - A decision stays owed until a finding that isn't of another type, and an IEP until it's completed.
-  Only an exit or a withdrawal drops them. Once all of the consents that one rests on are withdrawn,
-  it has no row.
-- A decision has no deadline while an evaluation is owed for a consent signed before its completion's
-  day. It's counted from the first day, from the completion on, when none is. A consent signed after
-  that completion's day changes nothing about it.
+  Only an exit or a withdrawal drops them. Each rests on the consents that were signed by the day of
+  its completion or finding and aren't of another type. Once all of those are withdrawn, it has no row.
+- After a completion, the decision waits, with no deadline, for each evaluation whose consent was
+  signed before that day. It's counted from the day the last of them ended, or from the completion if
+  that's later. A consent signed after the completion's day changes nothing about it.
 - A review stays owed until a later IEP or an exit. It's due on the last school day on or before its
   anniversary, or on the anniversary if that's after the calendar ends.
 - A student with a consent, a completion, a finding or an IEP never shows "nothing due" unless they
-  were found not eligible, withdrew or exited.
-- A notice stays owed until it's sent, its meeting is canceled or, for an eligibility meeting, a later
-  message withdraws consent and none that was signed by the meeting's day is left.
+  were found not eligible, withdrew or exited at some time, however long ago.
+- A notice stays owed until it's sent or its meeting is canceled. An eligibility meeting's is also
+  dropped if a later message withdraws consent, and leaves none that was signed by the meeting's day.
 - Once every consent is withdrawn, no evaluation is owed, and nor is the notice of an eligibility
   meeting that was announced before the last of them was first withdrawn.
 - Only a later message cancels a meeting, so one that's canceled and announced together stays on.
 - A consent, a withdrawal, an evaluation, a finding, an IEP or an exit that's mailed again after its
   own day changes no deadline. Nor does announcing again an eligibility meeting that was never
-  canceled, or the order of a student's events.
+  canceled, or the order of a student's events in the export.
 - Every student has a row in the whole report. A dated row there is that student's earliest unmet
   obligation that has a date, and it's overdue exactly when today is after that date. Every unmet
   obligation with no date has a NO DATE row with its type, apart from a decision that's waiting for an
   evaluation. "Nothing due" means that nothing is unmet.
-- One child's page has only rows from that child's own events, and lists no message. It has every row
-  that the whole report gives the child, and a row with the kind, type and deadline of each unmet
-  obligation, apart from a decision that's waiting. Without `--student`, the whole report is made.
+- One child's page has only rows from the events that were filed under that child. It has every row
+  that the whole report gives the child, and a row for each unmet obligation, apart from a decision
+  that's waiting. Without `--student`, the whole report is made.
 - The rows are in order: overdue, NO DATE, upcoming and nothing due, with earlier deadlines first.
 - When a report is made, the exit code is 1 exactly when a student has an unmet obligation that's
   past its deadline. Otherwise it's 3 exactly when there's a NO DATE row or a message to check, and
-  else 0. On one child's page, only that child's obligations count.
-- The report goes by the day counts and the `--today` that the options hold, and is printed whole.
+  else 0. On one child's page, only that child's obligations count, but any message to check does.
+- The report uses the day counts and the `--today` that were read from the command line, and is
+  printed whole.
 
-These proofs stop at the rows: turning them into text is only tested. They also don't show that the
-tool always finishes without a crash.
+These proofs stop at the rows: turning them into text is only tested. So **it isn't proved that a page
+never names another child or quotes their mail,** and a row's type or sender can still name one. Nor is
+it proved that the tool always finishes without a crash.
 
 **Proved about reading,** once a message has been decoded, its quotes and struck text have been taken
 out, and each line has been recognized:
-- A line counts only for the student named above it, and never past a line that was recognized as
-  one that may name another.
+- A line counts only under the name on the Student line above it, and never past a line that was
+  recognized as one that may name another child.
 - If a message is read with no problem, it has as many events as event lines, at least one, and no
   line that was recognized as a mistyped event.
-- A completion, a finding, an IEP or an exit with a remark in parentheses never counts, and a message
-  is never read with no problem if one of those or a withdrawal in it has one.
+- A completion, a finding, an IEP or an exit never counts if its own line has a remark in parentheses.
+  Its message is then listed, as it is for such a remark on a withdrawal.
 - Every message is read with no problem, listed, or left out, apart from a mail program's own first
   record. It's only left out if it was sent after the report's day, and isn't dated in the future.
 - No message erases an event that an earlier one reported.
@@ -198,14 +200,19 @@ It's also proved that no `--detail` changes how a line that gives a student, an 
 is recognized, or makes another line end a summary. That the whole message then counts as it should is
 only tested.
 
-**Only tested:** reading the command line, the calendar, the clock, the mail and its dates; finding
-quotes and struck text; recognizing each line; giving each event its date and its type, and filing it
-under its student; that a `Meeting type` takes effect; which spellings match; the order of names,
-kinds and types within a date; finding the student that `--student` names; that no row is repeated;
-withholding another child's name; and the report's wording. The whole command, with and without
-`--student`, is compared with a separate model on generated calendars, options and shuffled mail,
-which includes late and repeated forms of every kind and several types. It's also run on 60,000
-messages. All of the test mail is made up.
+**Only tested:**
+- Reading the command line, the calendar, the clock, the mail and its dates.
+- Spotting drafts, deleted or damaged messages, quotes and struck text. Some are missed: **a draft or a
+  deleted message in a Gmail export counts as real mail.** REVIEWS.md has the other known cases.
+- Recognizing each line, giving each event its date and its type, and that a `Meeting type` takes effect.
+- Which spellings match, keeping apart students by their IDs, filing each event under its student, and
+  finding the student that `--student` names.
+- That a page withholds other children's names, and doesn't list the messages to check.
+- The report's wording, that no row is repeated, and the order of names, kinds and types within a date.
+
+The whole command, with and without `--student`, is compared with a separate model on generated
+calendars, options and shuffled mail, which includes late and repeated forms of every kind and several
+types. It's also run on 60,000 messages. All of the test mail is made up.
 
 **What it can't notice:**
 - Beside a summary that counts, news that's only in prose, an attachment or a reply's quote, or in
