@@ -1,12 +1,7 @@
 # Notes
 
 ## Open questions for the owner
-- **Should a message that needs checking affect one child's page, even if it seems to be about another
-  child?** Taken to be yes, since what couldn't be read may be about anyone (rule 6). The page says
-  only how many there are, and the exit code is 3 unless the child has something overdue. The
-  alternative is a clean page, which could hide that this child's own consent wasn't read.
-- **What if one of a child's own rows names another child, in its type or its sender?** Rules 14 and
-  15 clash there. The page keeps the row, with "withheld" in place of that type or sender.
+None.
 
 ## What must always hold
 1. A deadline N school days after a date is itself a school day, and exactly N school days fall
@@ -29,6 +24,9 @@
 15. That page has every row that the whole report gives the child.
 
 ## Other rules
+- Any listed message makes a page say that it may be incomplete, even one that seems to be about
+  another child.
+- A row whose type is withheld stays on the page.
 - On one child's page, obligations share a row if they have one kind, one type and the same date in
   their wording. Two that only fall due on the same day don't.
 - A type or a sender names another child if it has each word of the name of another student in the
