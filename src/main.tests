@@ -1058,15 +1058,25 @@ const office_calendar = """
   2027-05-31
   """
 
+// Each of `headers` ends with a newline.
+fn office_message(
+  date: Str,
+  body: Str,
+  headers: Str = "",
+  sender: Str = "office@school.example",
+) -> Text {
+  top = "From {sender} Mon Nov  2 14:00:00 2026\nFrom: {sender}"
+  "{top}\nDate: {date} 12:00 +0000\nSubject: Update\n{headers}\n{body}\n\n"
+}
+
+fn write_office_messages(messages: [Text]) {
+  write_file("mail", messages.join(""))
+  write_file("year", office_calendar)
+}
+
 // Each message is its date and its body.
 fn write_office_mail(messages: [(Str, Str)]) {
-  top = "From office@school.example Mon Nov  2 14:00:00 2026\nFrom: office@school.example"
-  texts = messages.map(((date, body)) => {
-    "{top}\nDate: {date} 12:00 +0000\nSubject: Update\n\n{body}\n\n"
-  })
-
-  write_file("mail", texts.join(""))
-  write_file("year", office_calendar)
+  write_office_messages(messages.map(((date, body)) => office_message(date, body)))
 }
 
 fn check_office(options: Str) -> CommandResult { check("--today 2027-01-07 {options}") }
@@ -1250,5 +1260,43 @@ test "a page keeps a row whose type or sender names another child, without the n
       .has("Maya Chen {row.replace("TYPE", both)} {sender}")
     expect model.table_rows(check_office("--student 'Maya Chen'").stdout)
       == ["Maya Chen {row.replace("TYPE", "withheld")} withheld"]
+  })
+}
+
+test "a draft or a deleted message doesn't meet a notice or cancel its meeting" with scenarios {
+  with_tool(() => {
+    meeting = "Student: Maya Chen\nMeeting: 1/12/2027"
+    canceled = "Student: Maya Chen\nMeeting canceled: 1/12/2027"
+    write_office_messages([
+      office_message("1 Dec 2026", meeting),
+      office_message("2 Dec 2026", "{meeting}\nNotice sent: 12/2/2026", "X-Gmail-Labels: Drafts\n"),
+      office_message("3 Dec 2026", canceled, "X-Gmail-Labels: Opened,Trash,Category Updates\n"),
+      office_message(
+        "4 Dec 2026",
+        "{meeting}\nNotice sent: 12/4/2026",
+        "X-Mozilla-Draft-Info: internal/draft; vcard=0\n",
+      ),
+      office_message("7 Dec 2026", canceled, "X-Unsent: 1\n"),
+      office_message(
+        "8 Dec 2026",
+        "Student: Ben Okafor\nMeeting: 3/1/2027",
+        "X-Gmail-Labels: Inbox,IEP Drafts\n",
+      ),
+    ])
+    expect check_office("") == printed(1, """
+      Student     Status                    Due         Obligation                       Reported by
+      Maya Chen   OVERDUE by 7 school days  2026-12-15  notice of meeting on 2027-01-12  office@school.example
+      Ben Okafor  in 25 school days         2027-02-12  notice of meeting on 2027-03-01  office@school.example
+
+      Check these messages by hand:
+        Message 2, "Update", from office@school.example on 2026-12-02
+          it wasn't counted, since it's marked as a draft or as deleted
+        Message 3, "Update", from office@school.example on 2026-12-03
+          it wasn't counted, since it's marked as a draft or as deleted
+        Message 4, "Update", from office@school.example on 2026-12-04
+          it wasn't counted, since it's marked as a draft or as deleted
+        Message 5, "Update", from office@school.example on 2026-12-07
+          it wasn't counted, since it's marked as a draft or as deleted
+      """)
   })
 }
