@@ -111,6 +111,69 @@ test "a message that isn't counted is listed" {
     and doubt.problems[0].contains(problem)
 }
 
+table GmailLabel | text: Str             | is_mark: Bool {
+  draft          | "Draft"               | true
+  drafts         | "Drafts"              | true
+  trash          | "Trash"               | true
+  capitals       | "TRASH"               | true
+  in_quotes      | `"Drafts"`            | true
+  inbox          | "Inbox"               | false
+  two_words      | "IEP Drafts"          | false
+  longer         | "Drafted"             | false
+  nested         | "Trash/2026"          | false
+  with_commas    | `"Old, Trash, Other"` | false
+}
+
+table Header          | text: Str                                       | is_mark: Bool {
+  imap_draft          | "X-Status: T"                                   | true
+  imap_deleted        | "X-Status: D"                                   | true
+  imap_answered       | "X-Status: A"                                   | false
+  thunderbird_draft   | "X-Mozilla-Draft-Info: internal/draft; vcard=0" | true
+  empty_draft_info    | "x-mozilla-draft-info:"                         | true
+  thunderbird_deleted | "X-Mozilla-Status: 0009"                        | true
+  thunderbird_read    | "X-Mozilla-Status: 0001"                        | false
+  outlook_draft       | "X-UNSENT:  1 "                                 | true
+  outlook_sent        | "X-Unsent: 0"                                   | false
+  subject             | "Subject: Drafts"                               | false
+}
+
+table LabelLayout | start: Str             | separator: Str       | end: Str {
+  tight           | ""                     | ","                  | ""
+  folded          | ""                     | ",\n "               | ""
+  encoded         | "=?UTF-8?Q?Caf=C3=A9," | ","                  | "?="
+  repeated        | ""                     | "\nX-Gmail-Labels: " | ""
+}
+
+type GmailLabels = List<GmailLabel> where it.size <= 3
+type Headers = List<Header> where it.size <= 2
+data Marked { kind: events.Kind, headers: Headers, labels: GmailLabels, layout: LabelLayout }
+
+fn Marked.header(self) -> Text {
+  labels = @labels.map(label => label.text).join(@layout.separator)
+  text = if @layout is :encoded { labels.replace(" ", "_") } else { labels }
+  others = @headers.map(header => "{header.text}\n").join("")
+  "{others}X-Gmail-Labels: {@layout.start}{text}{@layout.end}\n"
+}
+
+test "whichever program marked them, drafts and deleted mail are listed, and only the rest counts" (
+  mailbox: List<Marked>,
+) {
+  var all = gather([]), real = gather([]), marked = List<Int>()
+  for at, message in mailbox {
+    body = "\nStudent: Al\n{message.kind.label}: 10/5/2026\n"
+    all.add(mbox.Message { bytes: concat([monday, message.header(), body]) })
+    if message.headers.any(header => header.is_mark) or message.labels.any(label => label.is_mark) {
+      marked.push(at + 1)
+    } else {
+      real.add(mbox.Message { bytes: concat([monday, body]) })
+    }
+  }
+
+  expect all.students == real.students
+  expect all.doubts.filter(doubt => doubt.problems[0].contains("draft")).map(doubt => doubt.number)
+    == marked
+}
+
 test "a damaged message is counted, and listed too" {
   caseload = gather([monday + "Content-Type: multipart/mixed; boundary=b\n\n--b\n" + consent])
   expect caseload.event_counts() == [("José Ruiz", 1)]
