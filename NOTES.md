@@ -22,6 +22,7 @@ None.
     overdue.
 14. One child's page never names another child, or quotes anything that was written about one.
 15. That page has every row that the whole report gives the child.
+16. A message that's marked as a draft or as deleted never changes a deadline.
 
 ## Other rules
 - Any listed message makes a page say that it may be incomplete, even one that seems to be about
@@ -107,6 +108,8 @@ None.
 - A draft, a deleted message and one with no readable Date header are listed and not counted. So is
   one that's dated after both the report's day and the real one. A damaged message is listed, and
   counted as far as it can be read.
+- A draft or a deleted message is one with that flag in the mailbox, an `X-Mozilla-Draft-Info` header,
+  `X-Unsent: 1`, or `Draft`, `Drafts` or `Trash`, in any case, as one whole Gmail label.
 - A mail program's own "FOLDER INTERNAL DATA" record at the start of the mailbox is skipped.
 - What a reply quotes isn't read, and nor is struck-out text or an attached message. A forward (Fw:
   or Fwd:) is read along with the one message that it passes on, unless that's marked as a quote,

@@ -107,8 +107,9 @@ completion, a finding, an IEP or an exit that has one is listed and not counted.
 one counts, and is listed.
 
 A date is written as 2026-10-05, 10/5/2026 (month first) or October 5, 2026. A message with no
-summary, or with a line that can't be counted, is listed under the table. To correct the record, mail
-yourself a summary, and leave the faulty message out of the next export.
+summary, or with a line that can't be counted, is listed under the table. So is one that's marked as a
+draft or as deleted, which never counts. To correct the record, mail yourself a summary, and leave the
+faulty message out of the next export.
 
 ## Limits to know
 The tool gives no warning of these.
@@ -195,6 +196,7 @@ out, and each line has been recognized:
 - Every message is read with no problem, listed, or left out, apart from a mail program's own first
   record. It's only left out if it was sent after the report's day, and isn't dated in the future.
 - No message erases an event that an earlier one reported.
+- A message that was spotted as a draft or as deleted adds no event and no student.
 
 It's also proved that no `--detail` changes how a line that gives a student, an ID, an event or a type
 is recognized, or makes another line end a summary. That the whole message then counts as it should is
@@ -202,8 +204,8 @@ only tested.
 
 **Only tested:**
 - Reading the command line, the calendar, the clock, the mail and its dates.
-- Spotting drafts, deleted or damaged messages, quotes and struck text. Some are missed: **a draft or a
-  deleted message in a Gmail export counts as real mail.** REVIEWS.md has the other known cases.
+- Spotting drafts, deleted or damaged messages, quotes and struck text. Some damage, quotes and struck
+  text are missed, and REVIEWS.md has the known cases.
 - Recognizing each line, giving each event its date and its type, and that a `Meeting type` takes effect.
 - Which spellings match, keeping apart students by their IDs, filing each event under its student, and
   finding the student that `--student` names.

@@ -74,6 +74,14 @@ pub fn Caseload.add(edit self, take message: mbox.Message) {
       and @today < local_day(sent.moment, @local) <= @real_today
   }
 
+  // A draft or a deleted message changes no student's history.
+  claim if (last mail.read returned letter and letter.is_draft_or_deleted)
+      or any mbox.Message.take_flags returned flags {
+        flags.standard.has(:draft) or flags.standard.has(:deleted)
+      } {
+    identical(@students, old @students)
+  }
+
   if @messages == 0 and is_folder_data(message, @local) { return }
   @messages += 1
   flags = message.take_flags().standard
@@ -86,7 +94,7 @@ pub fn Caseload.add(edit self, take message: mbox.Message) {
 
   // A draft's notice never went out. It's listed and not just skipped, since a sender can set
   // flags.
-  problems: List<Text> = if flags.has(:draft) or flags.has(:deleted) {
+  problems: List<Text> = if flags.has(:draft) or flags.has(:deleted) or letter.is_draft_or_deleted {
     ["it wasn't counted, since it's marked as a draft or as deleted"]
   } else if day > @today {
     ["it wasn't counted, since its Date header is in the future"]

@@ -17,6 +17,7 @@ pub data Mail {
   text: Text,
   set_aside: List<Text> = [],  // lines that seem to be quoted, but may be news
   is_damaged: Bool,
+  is_draft_or_deleted: Bool = false,  // by a header that isn't one of the mailbox's flags
 }
 
 // `local` is the zone of a Date header that names none.
@@ -36,7 +37,34 @@ pub fn read(bytes: [u8], local: Zone, details: Details) -> Mail {
     is_damaged: not problems.is_empty()
       or not parts.all(is_decodable)
       or texts.any(converted => converted.is_unfinished),
+    is_draft_or_deleted: is_draft_or_deleted(message.headers),
   }
+}
+
+// These are the marks of Thunderbird, Outlook and Gmail.
+fn is_draft_or_deleted(headers: mime.Headers) -> Bool {
+  headers.get("x-mozilla-draft-info") is not none
+    or headers.get_all("x-unsent").any(value => value.trim() == "1".bytes)
+    or headers.get_all("x-gmail-labels").any(value => {
+      gmail_labels(mime.decode_header_text(value))
+        .any(label => label.lower_ascii() is "draft" | "drafts" | "trash")
+    })
+}
+
+// A label that has a comma is in double quotes.
+fn gmail_labels(header: Str) -> List<Str> {
+  var labels = List<Str>(), rest: Str? = header
+  while rest?.trim() is some(text) {
+    (label, after) = match text.strip_prefix(`"`)?.cut('"') {
+      some((quoted, some(more))) => (quoted, some(more))
+      else => text.cut(',')
+    }
+
+    labels.push(label.trim())
+    rest = after
+  }
+
+  labels
 }
 
 // The plain version is preferred, unless it hides that something was struck out.
