@@ -1300,3 +1300,40 @@ test "a draft or a deleted message doesn't meet a notice or cancel its meeting" 
       """)
   })
 }
+
+test "a page warns that the child's consent may be under another name" with scenarios {
+  with_tool(() => {
+    write_office_mail([
+      ("1 Sep 2026", "Student: Maya Chen\nStudent ID: 1042\nFound not eligible: 9/1/2026"),
+      ("5 Oct 2026", maya_consents),
+    ])
+    expect check_office("--student 'Maya Chen (1042)'") == printed(3, """
+      Student           Status       Due  Obligation                        Reported by
+      Maya Chen (1042)  nothing due       (last heard: found not eligible)  office@school.example
+
+      This page may be incomplete: some of this child's mail may be under another name. See the report without --student.
+      """)
+  })
+}
+
+test "that warning comes last, and an overdue child's page still exits with 1" with scenarios {
+  with_tool(() => {
+    write_office_messages([
+      office_message("5 Oct 2026", "Student: Jose Nunez\nConsent signed: 10/5/2026"),
+      office_message(
+        "1 Dec 2026",
+        "Student: José A. Núñez\nMeeting: 1/12/2027",
+        "Content-Type: text/plain; charset=utf-8\n",
+      ),
+      office_message("2 Dec 2026", "See the attached scan."),
+    ])
+    expect check_office("--student 'Jose Nunez'") == printed(1, """
+      Student     Status                    Due         Obligation                             Reported by
+      Jose Nunez  OVERDUE by 9 school days  2026-12-11  evaluation, for consent of 2026-10-05  office@school.example
+
+      This page may be incomplete: 1 message in the mailbox must be checked by hand. See the report without --student.
+
+      This page may be incomplete: some of this child's mail may be under another name. See the report without --student.
+      """)
+  })
+}
