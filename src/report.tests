@@ -58,3 +58,81 @@ test "however many lines follow a long text, the report has it only a few times"
   size = write(samples.district(), load, 10).text.size
   expect size < 8 * start.size
 }
+
+// No two of these are the same word, and each has two spellings.
+table Word | spelling: Str | respelling: Str {
+  jose     | "José"        | "JOSE"
+  nunez    | "Núñez"       | "nun\u{303}ez"
+  yildiz   | "Yıldız"      | "YILDIZ"
+  ann      | "Ann"         | "ann"
+  anna     | "Anna"        | "ÁNNA"
+  ram      | "राम"         | "राम"
+  rima     | "रीमा"        | "रीमा"
+  initial  | "J"           | "j"
+}
+
+table Punctuation | between: Str | end: Str {
+  spaces          | " "          | ""
+  commas          | ", "         | "."
+  hyphens         | "-"          | ""
+  apostrophes     | "’"          | ""
+  nickname        | " ("         | ")"
+}
+
+type Words = List<Word> where it.size <= 3
+data Phrase { words: Words, is_respelled: Bool, punctuation: Punctuation }
+
+fn Phrase.text(self) -> Text {
+  if @words.is_empty() { return "#1" }
+  words = @words.map(word => if @is_respelled { word.respelling } else { word.spelling })
+  words.join(@punctuation.between) + @punctuation.end
+}
+
+table Id   | spelling: Str | respelling: Str {
+  seven    | "7"           | " 7 "
+  lettered | "Ann8"        | "ANN8"
+}
+
+data Pupil { name: Phrase, id: Id?, has_id_line: Bool }
+
+fn Pupil.lines(self) -> Text {
+  id = @id else return "Student: {@name.text()}\n"
+  if @has_id_line {
+    return "Student: {@name.text()}\nStudent ID: {id.spelling}\n"
+  }
+
+  "Student: {@name.text()} ({id.respelling})\n"
+}
+
+fn Pupil.is_within(self, other: Pupil) -> Bool {
+  @name.words.all(word => other.name.words.has(word))
+}
+
+fn gather(body: Str) -> Caseload {
+  today = samples.on("2026-10-05")
+  var load = Caseload.new(today, today, zone.Zone.new_utc(), Details.empty())
+  load.add(mbox.Message { bytes: concat(["Date: 5 Oct 2026 09:00 +0000\n\n", body]) })
+  load
+}
+
+fn first_page(load: Caseload) -> Report {
+  write(samples.district(), load, 10, load.students.values()[0])
+}
+
+test "a page is an all-clear exactly when no other student looks like the child" (
+  child: Pupil,
+  other: Pupil,
+) {
+  load = gather([child, other].map(pupil => pupil.lines() + "Meeting: 3/1/2027\n").join(""))
+  look_alike = match (child.id, other.id) {
+    (some(one), some(another)) => one == another
+    else => child.is_within(other) or other.is_within(child)
+  }
+
+  is_split = load.students.size == 2 and look_alike
+  page = first_page(load)
+  expect page.verdict == if is_split { :unsure } else { :clear }
+  expect page.text.ends_with("may be under another name. See the report without --student.\n")
+    == is_split
+  expect write(samples.district(), load, 10).verdict == :clear
+}
