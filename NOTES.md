@@ -1,7 +1,9 @@
 # Notes
 
 ## Open questions for the owner
-None.
+- **Should a name with no letters, such as `Student: 1042`, look like every other student?** Taken to
+  be yes, unless both have IDs, since it has no word that the other's name lacks and may be anyone's.
+  One such line makes every page say that it may be incomplete.
 
 ## What must always hold
 1. A deadline N school days after a date is itself a school day, and exactly N school days fall
@@ -23,6 +25,7 @@ None.
 14. One child's page never names another child, or quotes anything that was written about one.
 15. That page has every row that the whole report gives the child.
 16. A message that's marked as a draft or as deleted never changes a deadline.
+17. A page never exits 0 while a student who looks like the child is in the whole report.
 
 ## Other rules
 - Any listed message makes a page say that it may be incomplete, even one that seems to be about
@@ -30,6 +33,8 @@ None.
 - A row whose type is withheld stays on the page.
 - On one child's page, obligations share a row if they have one kind, one type and the same date in
   their wording. Two that only fall due on the same day don't.
+- In telling who looks alike, parentheses at the end of a Student line hold an ID if they have a digit.
+  Otherwise they're part of the name, unless a Student ID line has given that student the same ID.
 - A type or a sender names another child if it has each word of the name of another student in the
   whole report, in any order and leaving out any ID. A name whose words are all in the child's own
   doesn't count.

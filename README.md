@@ -35,7 +35,7 @@ Check these messages by hand:
 | `--student NAME` | | Print one child's page, with every unmet obligation. |
 
 The exit code is 0 if all is well, 1 if something is overdue, 2 if no report could be made, and 3 if
-nothing is known to be overdue but a message or a deadline needs a look.
+nothing is known to be overdue but a message, a deadline or a name needs a look.
 
 ## One child's page
 For a family meeting, add `--student "Ana Ruiz"`. The heading is the same, and the table has only that
@@ -56,6 +56,13 @@ This page may be incomplete: 1 message in the mailbox must be checked by hand. S
 - The messages to check are counted and not listed, since they may name other children. Any of them
   may also be about this child, so they make the exit code 3 unless the child has something overdue.
   Another child's deadlines don't affect it.
+- If another student in the whole report looks like the child, the page ends by saying that some of the
+  child's mail may be under another name, and the exit code is 3 unless the child has something
+  overdue. The two aren't merged. Students look alike if they have the same ID, or if at most one has
+  an ID and every word of one's name is in the other's. Words are runs of letters, whatever their case
+  and accents. So `Maya Chen (1042)`, `Maya J. Chen` and `Maya` all look like `Maya Chen`. **It misses**
+  a mistyped ID and, unless the ID is the same, a misspelling (`Mya Chen`), a nickname in place of the
+  name, a new surname, two different initials, and words that are run together (`OBrien`, `O'Brien`).
 - An evaluation type or a sender that has another student's whole name is shown as `withheld`. **Read
   those two before you hand the page over,** since the tool can't spot part of a name, a name that's
   run together as in `benokafor@`, or a child who isn't in the whole report.
@@ -177,7 +184,8 @@ The tool gives no warning of these.
 - The rows are in order: overdue, NO DATE, upcoming and nothing due, with earlier deadlines first.
 - When a report is made, the exit code is 1 exactly when a student has an unmet obligation that's
   past its deadline. Otherwise it's 3 exactly when there's a NO DATE row or a message to check, and
-  else 0. On one child's page, only that child's obligations count, but any message to check does.
+  else 0. On one child's page, only that child's obligations count, but any message to check does,
+  and so does any other student who's found to look like the child.
 - The report uses the day counts and the `--today` that were read from the command line, and is
   printed whole.
 
@@ -207,8 +215,8 @@ only tested.
 - Spotting drafts, deleted or damaged messages, quotes and struck text. Some damage, quotes and struck
   text are missed, and REVIEWS.md has the known cases.
 - Recognizing each line, giving each event its date and its type, and that a `Meeting type` takes effect.
-- Which spellings match, keeping apart students by their IDs, filing each event under its student, and
-  finding the student that `--student` names.
+- Which spellings match, keeping apart students by their IDs, filing each event under its student,
+  finding the student that `--student` names, and telling which students look alike.
 - That a page withholds other children's names, and doesn't list the messages to check.
 - The report's wording, that no row is repeated, and the order of names, kinds and types within a date.
 

@@ -8,7 +8,8 @@ import ./names { StudentName }
 import ./summary
 import ./typed_line { Details }
 
-pub data Student { name: Text, history: List<Event> = [] }
+// `name` is for the report. `spelling` has the Student ID line, if any message had one.
+pub data Student { name: Text, spelling: StudentName, history: List<Event> = [] }
 
 // A message that wasn't counted in full. `number` is its place in the mailbox, from 1.
 pub data Doubt { number: Int, sender: Text, subject: Text, day: Day?, problems: List<Text> }
@@ -46,6 +47,12 @@ pub fn Caseload.find(self, name: Str) -> read Student? {
   }
 
   none
+}
+
+// Whether some of the child's mail may be filed under another student.
+pub fn Caseload.has_look_alike(self, child: Student) -> Bool {
+  own = child.spelling.parts()
+  @students.any((_, other) => other != child and other.spelling.parts().looks_like(own))
 }
 
 fn local_day(moment: Moment, local: Zone) -> Day { local.to_local(moment).date.day_number() }
@@ -141,7 +148,10 @@ fn Caseload.record(edit self, letter: Mail) -> List<Text> {
       sender: letter.sender,
     }
 
-    @students.get_or_insert(key, Student { name: entry.student.shown() }).history.push(event)
+    edit student =
+      @students.get_or_insert(key, Student { name: entry.student.shown(), spelling: entry.student })
+    if student.spelling.id == "" and entry.student.id != "" { student.spelling = entry.student }
+    student.history.push(event)
   }
 
   var problems = typed.problems + summary.list_quoted(letter.set_aside, @details)

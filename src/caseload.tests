@@ -353,3 +353,16 @@ test "a student with an ID is found as the report shows them" {
   expect caseload.find(name)?.name == name
   expect caseload.find("ruiz, ana (7)")?.name == "{name} (7)"
 }
+
+test "an ID with no digit is one, whether or not its Student ID line comes first" {
+  (typed, on_its_line) = ("Ana Ruiz (AB)", "Ana Ruiz\nStudent ID: AB")
+  (first, second) = each((typed, on_its_line), (on_its_line, typed))
+  (other, is_alike) = each(("Anna Ruiz\nStudent ID: ab", true), ("Ana Ruiz\nStudent ID: CD", false))
+  caseload = gather_students([first, second, other])
+  expect caseload.has_look_alike(caseload.students.values()[0]) == is_alike
+}
+
+test "a student who's split by an ID that's given both ways has a look-alike" {
+  caseload = gather_students(["Maya Chen (1042)", "Maya Chen (1042)\nStudent ID: 1042"])
+  expect caseload.has_look_alike(caseload.students.values()[each(0, 1)])
+}

@@ -15,7 +15,8 @@ pub type Finding =
 
 pub data Row { student: Text, finding: Finding }
 
-// `unsure` means that nothing is known to be overdue, but a message or a deadline needs a look.
+// `unsure` means that nothing is known to be overdue, but a message, a deadline or a name needs a
+// look.
 pub type Verdict = clear | overdue | unsure
 
 pub data Findings { rows: List<Row>, verdict: Verdict }
@@ -46,10 +47,11 @@ pub fn assess(district: District, load: Caseload, soon_days: Int) -> Findings {
       })
   }
 
-  conclude(all_rows(district, load, soon_days), load)
+  conclude(all_rows(district, load, soon_days), not load.doubts.is_empty())
 }
 
-// One student's page. Any listed message makes it unsure, since what wasn't read may be theirs.
+// One student's page. Any listed message makes it unsure, since what wasn't read may be theirs, and
+// so does a student who looks like them.
 pub fn assess_one(
   district: District,
   load: Caseload,
@@ -70,19 +72,30 @@ pub fn assess_one(
   spec unmet = owed(repeats.leave_out(student.history))
   claim (result.verdict is :overdue) == has_overdue(district, unmet, load.today)
   claim if result.verdict is not :overdue {
-    (result.verdict is :unsure) == (not load.doubts.is_empty() or has_undated(district, unmet))
+    (result.verdict is :unsure)
+      == (not load.doubts.is_empty()
+        or load.has_look_alike(student)
+        or has_undated(district, unmet))
   }
 
-  conclude(page_rows(district, student, load.today, soon_days), load)
+  // It's never an all-clear while any other student looks like this one.
+  claim every _, other in load.students {
+    if other != student and student.spelling.parts().looks_like(other.spelling.parts()) {
+      result.verdict is not :clear
+    }
+  }
+
+  may_lack_mail = not load.doubts.is_empty() or load.has_look_alike(student)
+  conclude(page_rows(district, student, load.today, soon_days), may_lack_mail)
 }
 
-fn conclude(take unsorted: List<Row>, load: Caseload) -> Findings {
+fn conclude(take unsorted: List<Row>, may_lack_mail: Bool) -> Findings {
   rows = most_urgent_first(unsorted)
   if rows.any(row => row.finding is :next(_, :overdue(_))) {
     return Findings { rows, verdict: :overdue }
   }
 
-  needs_a_look = not load.doubts.is_empty() or rows.any(row => row.finding is :undated(_))
+  needs_a_look = may_lack_mail or rows.any(row => row.finding is :undated(_))
   Findings { rows, verdict: if needs_a_look { :unsure } else { :clear } }
 }
 

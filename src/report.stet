@@ -55,18 +55,26 @@ pub fn write(
     text += "{dates.show(district.calendar.covered.last)}. Extend it, or correct the date.\n"
   }
 
-  if load.doubts.is_empty() { return Report { text, verdict } }
-  if only is none {
+  if only is some(student) {
+    // A subject, a sender or a line that wasn't counted may be about any child.
+    if not load.doubts.is_empty() {
+      text += "\nThis page may be incomplete: {load.doubts.size.with_noun("message", "messages")} "
+      text += "in the mailbox must be checked by hand. {see_whole_report}\n"
+    }
+
+    if load.has_look_alike(student) {
+      text += "\nThis page may be incomplete: some of this child's mail may be under another name. "
+      text += "{see_whole_report}\n"
+    }
+  } else if not load.doubts.is_empty() {
     text += "\nCheck these messages by hand:\n"
     for doubt in load.doubts { text += format_doubt(doubt) }
-  } else {
-    // A subject, a sender or a line that wasn't counted may be about any child.
-    text += "\nThis page may be incomplete: {load.doubts.size.with_noun("message", "messages")} "
-    text += "in the mailbox must be checked by hand. See the report without --student.\n"
   }
 
   Report { text, verdict }
 }
+
+const see_whole_report = "See the report without --student."
 
 fn school_days(count: Int) -> Text { count.with_noun("school day", "school days") }
 

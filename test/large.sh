@@ -34,9 +34,17 @@ grep -q '^Scanned .* 2027-01-18 ' out
 [ "$(wc -l < out)" -eq 20006 ]
 
 # One child's page from that mail, which is clear though 10,000 others are overdue.
-"$PROGRAM" mail --calendar calendar --today 2027-01-07 --student s19999 > out
-grep -q '^S19999 .* 2027-02-15  notice of meeting' out
+"$PROGRAM" mail --calendar calendar --today 2027-01-07 --student scanned > out
+grep -q '^Scanned .* 2027-01-18  evaluation' out
 [ "$(wc -l < out)" -eq 6 ]
+
+# The other names differ only in their digits, so they all look alike.
+code=0
+"$PROGRAM" mail --calendar calendar --today 2027-01-07 --student s19999 > out || code=$?
+[ "$code" = 3 ]
+grep -q '^S19999 .* 2027-02-15  notice of meeting' out
+grep -q 'may be under another name' out
+[ "$(wc -l < out)" -eq 8 ]
 
 # One student with 300 types and 300 meetings, who withdraws each type and then signs again.
 awk '
