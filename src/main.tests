@@ -1337,3 +1337,39 @@ test "that warning comes last, and an overdue child's page still exits with 1" w
       """)
   })
 }
+
+test "a page has no senders, and no type with part of another child's name" with scenarios {
+  with_tool(() => {
+    others = ["José Núñez", "Robert (Bobby) Jones", "Ann Smith"].map(
+      name => "Student: {name}\nConsent signed: 10/5/2026"
+    )
+    write_office_messages([
+      office_message(
+        "5 Oct 2026",
+        others.join("\n\n"),
+        "Content-Type: text/plain; charset=utf-8\n",
+      ),
+      office_message(
+        "12 Oct 2026",
+        typed_form("Robert Smith", "Speech, with Jose", "Consent signed: 10/12/2026"),
+        sender: "jose.nunez@school.example",
+      ),
+      office_message(
+        "2 Nov 2026",
+        typed_form("Robert Smith", "OT, with Bobby", "Consent signed: 11/2/2026"),
+        sender: "robert.jones@school.example",
+      ),
+      office_message(
+        "1 Dec 2026",
+        typed_form("Robert Smith", "Motor planning", "Consent signed: 12/1/2026"),
+        sender: "ada.okafor@home.example",
+      ),
+    ])
+    expect check_office("--student 'Robert Smith'") == printed(1, """
+      Student       Status                    Due         Obligation
+      Robert Smith  OVERDUE by 4 school days  2026-12-18  evaluation (withheld), for consent of 2026-10-12
+      Robert Smith  in 11 school days         2027-01-25  evaluation (withheld), for consent of 2026-11-02
+      Robert Smith  in 28 school days         2027-02-18  evaluation (Motor planning), for consent of 2026-12-01
+      """)
+  })
+}
