@@ -1,6 +1,7 @@
 import zone
 import extra/mbox
 import ./calendar_file
+import ./events
 import ./model { EarlyForms, Plan }
 import ./samples
 import ./typed_line { Details }
@@ -108,10 +109,13 @@ fn Pupil.is_within(self, other: Pupil) -> Bool {
   @name.words.all(word => other.name.words.has(word))
 }
 
-fn gather(body: Str) -> Caseload {
+fn gather(body: Str, sender: Str = "a@b.example") -> Caseload {
   today = samples.on("2026-10-05")
   var load = Caseload.new(today, today, zone.Zone.new_utc(), Details.empty())
-  load.add(mbox.Message { bytes: concat(["Date: 5 Oct 2026 09:00 +0000\n\n", body]) })
+  load.add(mbox.Message {
+    bytes: concat(["From: {sender}\nDate: 5 Oct 2026 09:00 +0000\n\n", body]),
+  })
+
   load
 }
 
@@ -135,4 +139,38 @@ test "a page is an all-clear exactly when no other student looks like the child"
   expect page.text.ends_with("may be under another name. See the report without --student.\n")
     == is_split
   expect write(samples.district(), load, 10).verdict == :clear
+}
+
+// The first date gives a dated row, and the second a NO DATE row.
+const form_dates: List<Text> = ["10/5/2026", "5/4/2026"]
+
+test "a page is the same whoever sent the mail" (kind: events.Kind) {
+  body = "Student: Al\n{kind.label}: {each(form_dates)}\nStudent: Al\nConsent withdrawn: 1/5/2026"
+  expect first_page(gather(body, "ada.okafor@home.example")) == first_page(gather(body))
+}
+
+type Pupils = List<Pupil> where it.size <= 3
+
+test "a page shows a type exactly when it names no other student, even in part" (
+  others: Pupils,
+  typed: Phrase,
+) {
+  (label, wording) = each(
+    ("Consent signed", "evaluation"),
+    ("Evaluation completed", "eligibility decision"),
+    ("Found eligible", "IEP"),
+  )
+  form = "Student: Ann Lee\nEvaluation type: {typed.text()}\n{label}: {each(form_dates)}\n"
+  load = gather(form + others.map(other => other.lines() + "Meeting: 3/1/2027\n").join(""))
+
+  // An initial only names a student whose name has nothing more.
+  is_named = others.any(other => {
+    has_only_initials = other.name.words.all(word => word is :initial)
+    other.name.words.any(
+      word => typed.words.has(word) and (word is not :initial or has_only_initials)
+    )
+  })
+
+  shown = if is_named { "withheld" } else { typed.text() }
+  expect first_page(load).text.contains("  {wording} ({shown}), ")
 }
