@@ -26,6 +26,7 @@
 15. That page has every row that the whole report gives the child.
 16. A message that's marked as a draft or as deleted never changes a deadline.
 17. A page never exits 0 while a student who looks like the child is in the whole report.
+18. A page shows no sender, and no type that names another student, even in part.
 
 ## Other rules
 - Any listed message makes a page say that it may be incomplete, even one that seems to be about
@@ -35,9 +36,9 @@
   their wording. Two that only fall due on the same day don't.
 - In telling who looks alike, parentheses at the end of a Student line hold an ID if they have a digit.
   Otherwise they're part of the name, unless a Student ID line has given that student the same ID.
-- A type or a sender names another child if it has each word of the name of another student in the
-  whole report, in any order and leaving out any ID. A name whose words are all in the child's own
-  doesn't count.
+- A type is also withheld if it has every word of a name whose words all have one letter, as `J. K.`
+  and `王 芳` do (rule 14). An ID's letters don't withhold a type, unless the ID is typed on the Student
+  line and has a space, since `(Bobby, grade 3)` passes for one.
 - `--student` only finds a student who's in the whole report for that day.
 - A withdrawal of any type ends a consent that has no type, so it can drop another type's decision or
   IEP.

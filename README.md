@@ -42,9 +42,9 @@ For a family meeting, add `--student "Ana Ruiz"`. The heading is the same, and t
 child, with a row for each unmet obligation:
 
 ```
-Student   Status                  Due         Obligation                                     Reported by
-Ana Ruiz  SOON, in 2 school days  2027-01-11  notice of eligibility meeting on 2027-01-26    office@school.example
-Ana Ruiz  SOON, in 6 school days  2027-01-15  eligibility decision, counted from 2026-12-11  office@school.example
+Student   Status                  Due         Obligation
+Ana Ruiz  SOON, in 2 school days  2027-01-11  notice of eligibility meeting on 2027-01-26
+Ana Ruiz  SOON, in 6 school days  2027-01-15  eligibility decision, counted from 2026-12-11
 
 This page may be incomplete: 1 message in the mailbox must be checked by hand. See the report without --student.
 ```
@@ -63,9 +63,11 @@ This page may be incomplete: 1 message in the mailbox must be checked by hand. S
   and accents. So `Maya Chen (1042)`, `Maya J. Chen` and `Maya` all look like `Maya Chen`. **It misses**
   a mistyped ID and, unless the ID is the same, a misspelling (`Mya Chen`), a nickname in place of the
   name, a new surname, two different initials, and words that are run together (`OBrien`, `O'Brien`).
-- An evaluation type or a sender that has another student's whole name is shown as `withheld`. **Read
-  those two before you hand the page over,** since the tool can't spot part of a name, a name that's
-  run together as in `benokafor@`, or a child who isn't in the whole report.
+- A page shows no senders. An evaluation type is shown as `withheld` if it has any word of two or more
+  letters from another student's name, even a nickname or a word that the child's own name shares.
+  **Read the types before you hand the page over,** since the tool can't spot initials, a misspelling,
+  a nickname that isn't on the Student line, a name that's run together as in `BenOkafor` or in Chinese,
+  or a child who isn't in the whole report, such as one whose only message wasn't counted.
 
 ## The calendar
 List each break and closure, with its name after a `#`. Every other weekday within `covers` is a
@@ -181,6 +183,8 @@ The tool gives no warning of these.
 - One child's page has only rows from the events that were filed under that child. It has every row
   that the whole report gives the child, and a row for each unmet obligation, apart from a decision
   that's waiting. Without `--student`, the whole report is made.
+- Once names and types have been split into words, the check that's made on a page's types withholds
+  any that has a word of two or more letters from another student's name.
 - The rows are in order: overdue, NO DATE, upcoming and nothing due, with earlier deadlines first.
 - When a report is made, the exit code is 1 exactly when a student has an unmet obligation that's
   past its deadline. Otherwise it's 3 exactly when there's a NO DATE row or a message to check, and
@@ -190,7 +194,7 @@ The tool gives no warning of these.
   printed whole.
 
 These proofs stop at the rows: turning them into text is only tested. So **it isn't proved that a page
-never names another child or quotes their mail,** and a row's type or sender can still name one. Nor is
+never names another child or quotes their mail,** and a row's type can still name one. Nor is
 it proved that the tool always finishes without a crash.
 
 **Proved about reading,** once a message has been decoded, its quotes and struck text have been taken
@@ -217,7 +221,8 @@ only tested.
 - Recognizing each line, giving each event its date and its type, and that a `Meeting type` takes effect.
 - Which spellings match, keeping apart students by their IDs, filing each event under its student,
   finding the student that `--student` names, and telling which students look alike.
-- That a page withholds other children's names, and doesn't list the messages to check.
+- Splitting names and types into words, and that each type on a page is checked for other names.
+- That a page shows no sender, and doesn't list the messages to check.
 - The report's wording, that no row is repeated, and the order of names, kinds and types within a date.
 
 The whole command, with and without `--student`, is compared with a separate model on generated

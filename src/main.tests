@@ -202,7 +202,8 @@ test "a page matches the model, has the whole report's rows, and names nobody el
     expect model.page_outcome(page.stdout, page.exit_code) == case.expected
     expect page.stdout.split_in(ascii_set(" \n\",")).all(word => word is not "bo" | "cy")
     for row in model.table_rows(check(options).stdout) {
-      expect model.table_rows(page.stdout).has(row) == row.starts_with("al ")
+      expect model.table_rows(page.stdout).has(row.trim_suffix(" a@b.example"))
+        == row.starts_with("al ")
     }
   })
 }
@@ -1095,10 +1096,10 @@ test "one child's page has each deadline, and needs the whole name" with scenari
       ("14 Dec 2026", "Student: Maya Chen\nEligibility meeting: 1/26/2027"),
     ])
     expect check_office("--student 'Maya Chen'") == printed(1, """
-      Student    Status                     Due         Obligation                                   Reported by
-      Maya Chen  OVERDUE by 53 school days  2026-10-06  notice of meeting on 2026-10-20              office@school.example
-      Maya Chen  SOON, in 2 school days     2027-01-11  notice of eligibility meeting on 2027-01-26  office@school.example
-      Maya Chen  in 11 school days          2027-01-25  evaluation, for consent of 2026-11-02        office@school.example
+      Student    Status                     Due         Obligation
+      Maya Chen  OVERDUE by 53 school days  2026-10-06  notice of meeting on 2026-10-20
+      Maya Chen  SOON, in 2 school days     2027-01-11  notice of eligibility meeting on 2027-01-26
+      Maya Chen  in 11 school days          2027-01-25  evaluation, for consent of 2026-11-02
       """)
 
     expect check_office("") == printed(1, """
@@ -1122,8 +1123,8 @@ test "another child's deadlines don't affect the page or its exit code" with sce
       ("16 Dec 2026", "Student: Ana Ruiz\nMeeting: 1/26/2027"),
     ])
     expect check_office("--student 'ruiz, ANA'") == printed(0, """
-      Student   Status                  Due         Obligation                       Reported by
-      Ana Ruiz  SOON, in 2 school days  2027-01-11  notice of meeting on 2027-01-26  office@school.example
+      Student   Status                  Due         Obligation
+      Ana Ruiz  SOON, in 2 school days  2027-01-11  notice of meeting on 2027-01-26
       """)
   })
 }
@@ -1137,10 +1138,10 @@ test "a page puts NO DATE above what's upcoming" with scenarios {
       ("18 Dec 2026", "Student: Maya Chen\nMeeting: 9/14/2027"),
     ])
     expect check_office("--student 'Maya Chen'") == printed(3, """
-      Student    Status                   Due         Obligation                             Reported by
-      Maya Chen  NO DATE                              notice of meeting on 2027-09-14        office@school.example
-      Maya Chen  in 11 school days        2027-01-25  evaluation, for consent of 2026-11-02  office@school.example
-      Maya Chen  after the calendar ends  2027-12-17  annual review, for IEP of 2026-12-17   office@school.example
+      Student    Status                   Due         Obligation
+      Maya Chen  NO DATE                              notice of meeting on 2027-09-14
+      Maya Chen  in 11 school days        2027-01-25  evaluation, for consent of 2026-11-02
+      Maya Chen  after the calendar ends  2027-12-17  annual review, for IEP of 2026-12-17
 
       NO DATE: the count leaves the calendar, which covers 2026-08-24 to 2027-06-11. Extend it, or correct the date.
       """)
@@ -1161,9 +1162,9 @@ test "a page has a row for each type, and none for a decision that's waiting" wi
       ),
     ])
     expect check_office("--student 'Maya Chen'") == printed(1, """
-      Student    Status                    Due         Obligation                                     Reported by
-      Maya Chen  OVERDUE by 4 school days  2026-12-18  evaluation (OT), for consent of 2026-10-12     office@school.example
-      Maya Chen  OVERDUE by 4 school days  2026-12-18  evaluation (Psych), for consent of 2026-10-12  office@school.example
+      Student    Status                    Due         Obligation
+      Maya Chen  OVERDUE by 4 school days  2026-12-18  evaluation (OT), for consent of 2026-10-12
+      Maya Chen  OVERDUE by 4 school days  2026-12-18  evaluation (Psych), for consent of 2026-10-12
       """)
   })
 }
@@ -1177,10 +1178,10 @@ test "a page keeps the usual order within a day" with scenarios {
       ("12 Oct 2026", "Student: Ben Okafor\nConsent signed: 10/12/2026"),
     ])
     expect check_office("--student 'Maya Chen'") == printed(0, """
-      Student    Status                  Due         Obligation                                          Reported by
-      Maya Chen  SOON, in 3 school days  2027-01-12  eligibility decision (OT), counted from 2026-12-08  office@school.example
-      Maya Chen  SOON, in 3 school days  2027-01-12  IEP (Speech), for eligibility of 2026-12-01         office@school.example
-      Maya Chen  SOON, in 3 school days  2027-01-12  notice of meeting on 2027-01-27                     office@school.example
+      Student    Status                  Due         Obligation
+      Maya Chen  SOON, in 3 school days  2027-01-12  eligibility decision (OT), counted from 2026-12-08
+      Maya Chen  SOON, in 3 school days  2027-01-12  IEP (Speech), for eligibility of 2026-12-01
+      Maya Chen  SOON, in 3 school days  2027-01-12  notice of meeting on 2027-01-27
       """)
   })
 }
@@ -1193,8 +1194,8 @@ test "a page is for just one of two students who share a name" with scenarios {
       ("9 Nov 2026", "Student: Maya Chen\nStudent ID: 1042\nConsent withdrawn: 11/9/2026"),
     ])
     expect check_office("--student 'Maya Chen (1042)'") == printed(0, """
-      Student           Status       Due  Obligation                       Reported by
-      Maya Chen (1042)  nothing due       (last heard: consent withdrawn)  office@school.example
+      Student           Status       Due  Obligation
+      Maya Chen (1042)  nothing due       (last heard: consent withdrawn)
       """)
   })
 }
@@ -1211,8 +1212,8 @@ test "a page counts the messages to check, and quotes none of them" with scenari
     write_message("About Ben Okafor", body)
     expect check_office("").stdout.contains("Ben Okafor")
     expect check_office("--student 'Maya Chen'") == printed(3, """
-      Student    Status                  Due         Obligation                       Reported by
-      Maya Chen  SOON, in 2 school days  2027-01-11  notice of meeting on 2027-01-26  a@b.example
+      Student    Status                  Due         Obligation
+      Maya Chen  SOON, in 2 school days  2027-01-11  notice of meeting on 2027-01-26
 
       This page may be incomplete: 1 message in the mailbox must be checked by hand. See the report without --student.
       """)
@@ -1229,13 +1230,13 @@ test "on a page, what has one kind, type and date shares the whole report's row"
       ("13 Oct 2026", "Student: Al\nMeeting: 1/26/2027"),
     ])
     rows = model.table_rows(check_office("--student Al").stdout)
-    expect rows.map(row => row.trim_suffix(" office@school.example")) == [
+    expect rows == [
       "Al OVERDUE by 5 school days 2026-12-17 evaluation (Speech), for consent of 2026-10-10",
       "Al OVERDUE by 5 school days 2026-12-17 evaluation (speech), for consent of 2026-10-11",
       "Al SOON, in 2 school days 2027-01-11 notice of meeting on 2027-01-26",
       "Al SOON, in 2 school days 2027-01-11 notice of eligibility meeting on 2027-01-26",
     ]
-    expect model.table_rows(check_office("").stdout) == rows[..1]
+    expect model.table_rows(check_office("").stdout) == ["{rows[0]} office@school.example"]
   })
 }
 
@@ -1259,7 +1260,7 @@ test "a page keeps a row whose type or sender names another child, without the n
     expect model.table_rows(check_office("").stdout)
       .has("Maya Chen {row.replace("TYPE", both)} {sender}")
     expect model.table_rows(check_office("--student 'Maya Chen'").stdout)
-      == ["Maya Chen {row.replace("TYPE", "withheld")} withheld"]
+      == ["Maya Chen {row.replace("TYPE", "withheld")}"]
   })
 }
 
@@ -1308,8 +1309,8 @@ test "a page warns that the child's consent may be under another name" with scen
       ("5 Oct 2026", maya_consents),
     ])
     expect check_office("--student 'Maya Chen (1042)'") == printed(3, """
-      Student           Status       Due  Obligation                        Reported by
-      Maya Chen (1042)  nothing due       (last heard: found not eligible)  office@school.example
+      Student           Status       Due  Obligation
+      Maya Chen (1042)  nothing due       (last heard: found not eligible)
 
       This page may be incomplete: some of this child's mail may be under another name. See the report without --student.
       """)
@@ -1328,8 +1329,8 @@ test "that warning comes last, and an overdue child's page still exits with 1" w
       office_message("2 Dec 2026", "See the attached scan."),
     ])
     expect check_office("--student 'Jose Nunez'") == printed(1, """
-      Student     Status                    Due         Obligation                             Reported by
-      Jose Nunez  OVERDUE by 9 school days  2026-12-11  evaluation, for consent of 2026-10-05  office@school.example
+      Student     Status                    Due         Obligation
+      Jose Nunez  OVERDUE by 9 school days  2026-12-11  evaluation, for consent of 2026-10-05
 
       This page may be incomplete: 1 message in the mailbox must be checked by hand. See the report without --student.
 

@@ -88,7 +88,8 @@ pub fn Plan.case(self, only: Child? = none) -> Case {
   rows.sort()
   is_unsure = listed > 0 or rows.any(row => row.0 == undated)
   exit_code = if rows.any(row => row.0 == overdue) { 1 } else if is_unsure { 3 } else { 0 }
-  expected = Outcome { rows: rows.map(row => "{row.2} {row.4} a@b.example"), listed, exit_code }
+  sender = if only is none { " a@b.example" } else { "" }
+  expected = Outcome { rows: rows.map(row => "{row.2} {row.4}{sender}"), listed, exit_code }
   Case { calendar: year.file, messages, today, expected }
 }
 
@@ -183,7 +184,7 @@ fn Plan.status(self, due: Int, year: Year, today: Int) -> Text {
 
 // Takes the table's rows from a report.
 pub fn table_rows(report: Str) -> List<Text> {
-  below_heading = report.cut_text("Reported by\n").1 else ""
+  below_heading = report.cut_text("  Obligation").1?.cut('\n').1 else ""
   below_heading.cut_text("\n\n").0.lines().map(line => line.words().list().join(" "))
 }
 

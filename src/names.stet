@@ -43,6 +43,15 @@ pub fn StudentName.parts(self) -> NameParts {
   NameParts { words: words(name), id: key(if @id.is_empty() { typed_id } else { @id }) }
 }
 
+// The words that may name the student. What passes for an ID may have a nickname too, if it has a
+// space, as in "Robert Jones (Bobby, grade 3)".
+pub fn StudentName.naming_words(self) -> Set<Text> {
+  match split_off_id(@typed) {
+    some((name, id)) if not id.trim().has(' ') => words(name)
+    else => words(@typed)
+  }
+}
+
 // Whether two students may be one child.
 pub fn NameParts.looks_like(self, other: NameParts) -> Bool {
   if @id != "" and other.id != "" { return @id == other.id }

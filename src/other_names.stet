@@ -1,33 +1,46 @@
-// Keeps other children off one child's page. A row's type and sender come from the child's own
-// mail, but either can still have another's name, as in "Speech, with Ben Okafor".
-import unicode
+// Keeps other children off one child's page. A row's type comes from the child's own mail, but can
+// still have another's name, as in "Speech, with Ben".
 import ./caseload { Caseload, Student }
 import ./names
 
-pub type OtherNames { names: List<List<Text>> }  // each as its words
+pub type OtherNames {
+  words: Set<Text> = Set(),           // those that have two or more letters
+  initials: Set<List<Text>> = Set(),  // each name that has no such word, as in "J. K."
+}
 
-pub fn OtherNames.empty() -> OtherNames { OtherNames { names: [] } }
-
-// A namesake's is left out, and so is any part of the child's own name that passed for a student.
 pub fn OtherNames.new(load: Caseload, child: Student) -> OtherNames {
-  own = words_in(child.name)
-  all = load.students.map((_, student) => words_in(student.name.cut('(').0))
-  OtherNames { names: all.filter(name => not name.all(word => own.has(word))) }
-}
-
-// Returns the text, unless it has each word of one of the names.
-pub fn OtherNames.screen(self, text: Str) -> Text {
-  if @names.is_empty() { return text }
-  words = Set.of(words_in(text))
-  if @names.any(name => name.all(word => words.has(word))) { "withheld" } else { text }
-}
-
-// Anything but a letter ends a word, so that an address has words too.
-fn words_in(text: Str) -> List<Text> {
-  var spaced = ""
-  for char in names.key(text).chars {
-    spaced.push_char(if unicode.is_letter(char) { char } else { ' ' })
+  // No other student is left out, and nor is a word that the child's own name shares.
+  claim every _, student in load.students {
+    if student != child {
+      every word in student.spelling.naming_words() {
+        if word.char_count() >= 2 { result.words.has(word) }
+      }
+    }
   }
 
-  spaced.words().map(word => copy word)
+  var others = OtherNames {}
+  for _, student in load.students {
+    if student == child { continue }
+    name = student.spelling.naming_words()
+    for word in name {
+      if word.char_count() >= 2 { others.words.add(word) }
+    }
+
+    if not name.is_empty() and name.all(word => word.char_count() == 1) {
+      others.initials.add(name.keys())
+    }
+  }
+
+  others
+}
+
+// Returns the text, unless it may name one of the others.
+pub fn OtherNames.screen(self, text: Str) -> Text {
+  claim result == "withheld"
+    or (result == text and every word in names.words(text) { not @words.has(word) })
+
+  words = names.words(text)
+  is_naming = words.any(word => @words.has(word))
+    or @initials.any(name => name.all(letter => words.has(letter)))
+  if is_naming { "withheld" } else { text }
 }

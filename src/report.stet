@@ -5,7 +5,7 @@ import ./caseload { Caseload, Doubt, Student }
 import ./dates
 import ./duties { Duty }
 import ./excerpt
-import ./findings { Findings, Row, Verdict }
+import ./findings { Finding, Findings, Row, Verdict }
 import ./other_names { OtherNames }
 import ./timeline { District, Status }
 
@@ -23,8 +23,8 @@ pub fn write(
     none => findings.assess(district, load, soon_days).verdict
   }
 
-  // A page quotes no listed message, and its table has just that student's rows.
-  claim if only is not none { format_doubt never called }
+  // A page quotes no listed message or sender, and its table has just that student's rows.
+  claim if only is not none { format_doubt never called and sender_of never called }
   claim before format_rows(shown, _) {
     match only {
       some(student) => shown == findings.assess_one(district, load, student, soon_days).rows
@@ -47,8 +47,7 @@ pub fn write(
     text += "Left out: {load.later_messages.with_noun("message", "messages")} with a later date.\n"
   }
 
-  others = only.map(student => OtherNames(load, student)) else OtherNames.empty()
-  text += "\n" + format_rows(rows, others)
+  text += "\n" + format_rows(rows, only.map(student => OtherNames(load, student)))
   if rows.any(row => row.finding is :undated(_)) {
     text += "\nNO DATE: the count leaves the calendar, which covers "
     text += "{dates.show(district.calendar.covered.first)} to "
@@ -89,11 +88,11 @@ fn describe_status(status: Status) -> Text {
   }
 }
 
-fn describe_obligation(duty: Duty, others: OtherNames) -> Text {
+fn describe_obligation(duty: Duty, others: OtherNames?) -> Text {
   cause = duty.cause
   date = dates.show(duty.start)
   which = if cause.evaluation.is_given() {
-    " ({others.screen(cause.evaluation.shown)})"
+    " ({others?.screen(cause.evaluation.shown) else cause.evaluation.shown})"
   } else {
     ""
   }
@@ -107,39 +106,38 @@ fn describe_obligation(duty: Duty, others: OtherNames) -> Text {
   }
 }
 
-fn format_rows(rows: [Row], others: OtherNames) -> Text {
+// Only a page has `others`. It leaves out the senders, since any address may be another family's.
+fn format_rows(rows: [Row], others: OtherNames?) -> Text {
   if rows.is_empty() { return "No students were found.\n" }
-  var cells: List<List<Text>> = [["Student", "Status", "Due", "Obligation", "Reported by"]]
+  var lines: List<List<Text>> = [["Student", "Status", "Due", "Obligation"]]
+  if others is none { lines[0].push("Reported by") }
   for row in rows {
-    cells.push(format_row(row, others).map(cell => excerpt.of(cell)))
+    var cells = format_row(row, others)
+    if others is none { cells.push(sender_of(row.finding)) }
+    lines.push(cells.map(cell => excerpt.of(cell)))
   }
 
-  unicode.format_table(cells, [])
+  unicode.format_table(lines, [])
 }
 
-fn format_row(row: Row, others: OtherNames) -> List<Text> {
+fn format_row(row: Row, others: OtherNames?) -> List<Text> {
   match row.finding {
     :next(next, status) => [
       row.student,
       describe_status(status),
       dates.show(next.due),
       describe_obligation(next.duty, others),
-      others.screen(next.duty.cause.sender),
     ]
-    :undated(duty) => [
-      row.student,
-      "NO DATE",
-      "",
-      describe_obligation(duty, others),
-      others.screen(duty.cause.sender),
-    ]
-    :nothing_due(latest) => [
-      row.student,
-      "nothing due",
-      "",
-      "(last heard: {latest.kind.shown()})",
-      others.screen(latest.sender),
-    ]
+    :undated(duty) => [row.student, "NO DATE", "", describe_obligation(duty, others)]
+    :nothing_due(latest) => [row.student, "nothing due", "", "(last heard: {latest.kind.shown()})"]
+  }
+}
+
+fn sender_of(finding: Finding) -> Text {
+  match finding {
+    :next(next, _) => next.duty.cause.sender
+    :undated(duty) => duty.cause.sender
+    :nothing_due(latest) => latest.sender
   }
 }
 
