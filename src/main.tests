@@ -1374,3 +1374,35 @@ test "a page has no senders, and no type with part of another child's name" with
       """)
   })
 }
+
+const maya_with_birthday = "Student: Maya Chen    DOB: 3/4/2017\nConsent signed: 10/5/2026"
+
+test "a detail doesn't become part of a name, an ID or a type" with scenarios {
+  with_tool(() => {
+    signed = "Consent signed: 10/5/2026"
+    write_office_mail([
+      ("1 Sep 2026", "Student: Maya Chen\nFound not eligible: 9/1/2026"),
+      ("5 Oct 2026", maya_with_birthday),
+      (
+        "6 Oct 2026",
+        "Student: Ben Okafor\nEvaluation type: Speech    Case manager: Pat Lee\n{signed}",
+      ),
+      ("7 Oct 2026", "Student: Ana Ruiz\nStudent ID: 8    Homeroom: 12\n{signed}"),
+    ])
+    expect check_office("") == printed(3, """
+      Student    Status       Due  Obligation                        Reported by
+      Maya Chen  nothing due       (last heard: found not eligible)  office@school.example
+
+      Check these messages by hand:
+        Message 2, "Update", from office@school.example on 2026-10-05
+          "Student: Maya Chen DOB: 3/4/2017" wasn't counted: put each label on its own line
+          "Consent signed: 10/5/2026" wasn't counted: it needs a Student line with a name above it
+        Message 3, "Update", from office@school.example on 2026-10-06
+          "Evaluation type: Speech Case manager: Pat Lee" wasn't counted: put each label on its own line
+          "Consent signed: 10/5/2026" wasn't counted: "Evaluation type: Speech Case manager: Pat Lee" may be about another student, so repeat the Student line above it
+        Message 4, "Update", from office@school.example on 2026-10-07
+          "Student ID: 8 Homeroom: 12" wasn't counted: put each label on its own line
+          "Consent signed: 10/5/2026" wasn't counted: "Student ID: 8 Homeroom: 12" may be about another student, so repeat the Student line above it
+      """)
+  })
+}
