@@ -24,6 +24,9 @@ pub fn read(text: Str, sent_on: Day, details: Details) -> Summary {
   // Nothing is recorded as done ahead of time.
   claim every entry in result.entries { not entry.kind.is_past or entry.day <= sent_on }
 
+  // No name, ID or type takes in another field of the form.
+  claim every entry in result.entries { has_no_label_inside(entry) }
+
   // A message with no problems had events, all of them were counted, and no remark qualifies one
   // that ends an obligation.
   claim if result.problems.is_empty() {
@@ -80,6 +83,12 @@ fn overruled(entries: [Entry]) -> List<Text> {
   }
 
   problems
+}
+
+spec fn has_no_label_inside(entry: Entry) -> Bool {
+  not entry.student.typed.has(':')
+    and not entry.student.id.has(':')
+    and not entry.evaluation.shown.has(':')
 }
 
 spec fn reads_as_completion(kind: Kind) -> Bool {

@@ -309,3 +309,41 @@ test "a summary needs both a student and an event" {
 test "no text is passed over in silence" (text: Text, sent_on: Day) {
   expect read(text, sent_on, Details.empty()) != Summary {}
 }
+
+table Field       | text: Str {
+  student         | "Student: Maya Chen"
+  student_name    | "*STUDENT NAME* : Maya Chen"
+  id              | "Student ID: 8"
+  evaluation_type | "Evaluation type: Speech"
+  consent         | "Consent signed: 10/5/2026"
+  birthday        | "DOB: 3/4/2017"
+  grade           | "Grade:3"
+  unfilled        | "Case manager:"
+  own_detail      | "Homeroom: 12"
+  unknown         | "Primary home language: Spanish"
+}
+
+table Gap    | text: Str {
+  new_line   | "\n"
+  blank_line | "\n\n"
+  spaces     | "    "
+  tab        | "\t"
+  bar        | " | "
+}
+
+type Fields = List<(Gap, Field)> where it.size <= 5
+
+test "however a form's fields share lines, its last event is listed or counts as it was filled in" (
+  fields: Fields,
+) {
+  between = fields.map(((gap, field)) => "{gap.text}{field.text}").join("")
+  form = "Student: Maya Chen{between}\nConsent withdrawn: 11/2/2026"
+  summary = read(form, on("2026-11-02"), Details(["Homeroom"]))
+  for entry in summary.entries {
+    expect entry.student.typed == "Maya Chen"
+    expect entry.student.id is "" | "8" and entry.evaluation.shown is "" | "Speech"
+  }
+
+  expect summary.entries.any(entry => entry.kind is :consent_withdrawn)
+    != summary.problems.any(problem => problem.starts_with("\"Consent withdrawn"))
+}
