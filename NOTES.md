@@ -99,10 +99,12 @@
   `Parent/guardian`, `Teacher`, `Case manager`, `Phone`, `Email`, `Time`, `Location`, `Room`,
   `Meeting time`, `Meeting location` and `Meeting type`.
 - A `--detail` label needs its colon, and is read as a mail's line is, without a bullet or asterisks.
-  It doesn't count as a second label on another line. A header or "wrote:" still opens a quote.
+  It doesn't count as a second label on another line, though its colon is a second colon. A header or
+  "wrote:" still opens a quote.
 - In a reply, a `--detail` line with an <address> doesn't open a quote. If a second Meeting line is
   below it, a notice above it is listed and not counted, which isn't passing it over (rule 10).
-- A line that holds a second label is listed and not counted, and ends the summary.
+- A line that holds a second label is listed and not counted, and ends the summary. So does a Student,
+  Student ID or Evaluation type line that has a second colon, whatever is before it.
 - Prose beside a summary is ignored, and so is an unknown label, unless the line seems meant as an
   event. Then it's listed. That's an unknown label with anything like a date, even 10/5 (apart from
   `Date`, `Sent`, `Subject` and a date of birth); a label of one or two words that starts with

@@ -92,6 +92,9 @@ as `Parent:`, `Grade:` and `Date of birth:`, are fine. Name your own as in
 `--detail Homeroom --detail "Referral date"`, and those lines are fine too, even with a date. A label
 that's empty, has a colon or is one of those below is refused.
 
+Put each label on its own line. A Student, Student ID or Evaluation type line with a second colon, as
+in `Student: Maya Chen    DOB: 3/4/2017`, is listed and not counted, and ends the summary.
+
 | Line | Meaning |
 |-|-|
 | `Student ID: 1042` | Keeps apart students who share a name. Give it in all of a student's mail, or in none. |
@@ -201,6 +204,7 @@ it proved that the tool always finishes without a crash.
 out, and each line has been recognized:
 - A line counts only under the name on the Student line above it, and never past a line that was
   recognized as one that may name another child.
+- No name, ID or type that counts has a colon in it.
 - If a message is read with no problem, it has as many events as event lines, at least one, and no
   line that was recognized as a mistyped event.
 - A completion, a finding, an IEP or an exit never counts if its own line has a remark in parentheses.

@@ -50,7 +50,7 @@ pub fn read(text: Str, sent_on: Day, details: Details) -> Summary {
 pub fn list_quoted(lines: [Text], details: Details) -> List<Text> {
   var summary = Summary {}
   for line in lines.map(typed => typed_line.read(typed, details)) {
-    if line.label is some(:event(_)) or line.looks_like_event {
+    if line.label is some(:event(_)) or line.flaw is not none {
       summary.skip(line, "it seems to be quoted from another message")
     }
   }
@@ -91,6 +91,10 @@ spec fn has_no_label_inside(entry: Entry) -> Bool {
     and not entry.evaluation.shown.has(':')
 }
 
+spec fn has_no_second_colon(line: Line) -> Bool {
+  if line.label is some(:student | :student_id | :evaluation_type) { not line.value.has(':') }
+}
+
 spec fn reads_as_completion(kind: Kind) -> Bool {
   kind is :evaluation_completed | :found_eligible | :found_not_eligible | :iep_completed
     | :student_exited
@@ -98,7 +102,7 @@ spec fn reads_as_completion(kind: Kind) -> Bool {
 
 spec fn is_all_counted(lines: [Line], entries: [Entry]) -> Bool {
   entries.size == lines.count(line => line.label is some(:event(_))) and every line in lines {
-    not line.looks_like_event
+    line.flaw is none
       and if line.label is some(:event(kind))
           and (reads_as_completion(kind) or kind is :consent_withdrawn) {
             not line.value.has('(')
@@ -134,6 +138,9 @@ spec fn has_no_name_between(lines: [Line], top: Int, bottom: Int) -> Bool {
 }
 
 fn read_students(lines: [Line], sent_on: Day) -> Summary {
+  proved require every line in lines { has_no_second_colon(line) }
+
+  claim every entry in result.entries { has_no_label_inside(entry) }
   claim every entry in result.entries { not entry.kind.is_past or entry.day <= sent_on }
   claim if result.problems.is_empty() { is_all_counted(lines, result.entries) }
   claim every entry in result.entries {
@@ -157,8 +164,6 @@ fn Summary.skip(edit self, line: Line, reason: Str) {
   @problems.push("\"{line.text}\" wasn't counted: {reason}")
 }
 
-const unknown_label = "it isn't a known label, a colon and a date"
-
 // Lists each of the lines that has a label, or that seems meant to.
 fn Summary.skip_all(edit self, lines: [Line], reason: Str) {
   claim @entries == old @entries
@@ -166,14 +171,16 @@ fn Summary.skip_all(edit self, lines: [Line], reason: Str) {
 
   for line in lines {
     if line.label is not none { @skip(line, reason) }
-    if line.looks_like_event { @skip(line, unknown_label) }
+    if line.flaw is some(flaw) { @skip(line, flaw.reason) }
   }
 }
 
 // Reads the lines from one Student line up to the next.
 fn read_student(lines: [Line], sent_on: Day) -> Summary {
   proved require every at in 1..lines.size { lines[at].label is not some(:student) }
+  proved require every line in lines { has_no_second_colon(line) }
 
+  claim every entry in result.entries { has_no_label_inside(entry) }
   claim every entry in result.entries { not entry.kind.is_past or entry.day <= sent_on }
   claim if result.problems.is_empty() { is_all_counted(lines, result.entries) }
   claim every entry in result.entries { is_reported_below(lines, 0, entry) }
@@ -195,7 +202,7 @@ fn read_student(lines: [Line], sent_on: Day) -> Summary {
   for at, line in lines[..end] {
     invariant if summary.problems.is_empty() { is_all_counted(lines[..at], summary.entries) }
 
-    if line.looks_like_event { summary.skip(line, unknown_label) }
+    if line.flaw is some(flaw) { summary.skip(line, flaw.reason) }
     some(:event(labeled)) = line.label else continue
     kind: Kind = if labeled is :meeting and is_eligibility { :eligibility_meeting } else { labeled }
     day = event_day(kind, line.value, meeting_day, sent_on) catch problem {

@@ -61,11 +61,17 @@ fn Details.has(self, name: Str) -> Bool {
   not @keys.is_empty() and @keys.has(unicode.name_key(name))
 }
 
+// Why a line that seems meant to count can't be read.
+pub table Flaw   | reason: Str {
+  mistyped_event | "it isn't a known label, a colon and a date"
+  second_colon   | "put each label on its own line"
+}
+
 pub data Line {
   text: Text,
   label: Label? = none,
   value: Text = "",                // what follows the label
-  looks_like_event: Bool = false,  // though it has no known label
+  flaw: Flaw? = none,              // only if it has no label
   may_name_student: Bool = false,  // though it isn't a Student line
   says_eligibility: Bool = false,  // as its Meeting type
 }
@@ -75,11 +81,19 @@ pub fn read(typed: Str, details: Details) -> Line {
   (before, after) = text.cut(':')
   name = before.trim().lower_ascii()
   value = (after else "").trim()
-  if holds_a_label(value) {
-    return Line { text, looks_like_event: name != "subject", may_name_student: true }
+  label = if after is none { none } else { label_named(name) }
+
+  // These take any text, so another field of the form would become part of it.
+  if label is some(:student | :student_id | :evaluation_type) and value.has(':') {
+    return Line { text, flaw: :second_colon, may_name_student: true }
   }
 
-  if after is not none and label_named(name) is some(label) { return Line { text, label, value } }
+  if holds_a_label(value) {
+    flaw: Flaw? = if name == "subject" { none } else { :mistyped_event }
+    return Line { text, flaw, may_name_student: true }
+  }
+
+  if label is not none { return Line { text, label, value } }
 
   if name == meeting_type and value.lower_ascii() is "eligibility" | "eligibility meeting" {
     return Line { text, says_eligibility: true }
@@ -89,7 +103,8 @@ pub fn read(typed: Str, details: Details) -> Line {
 
   // There are too many ways to bring up another child to list, so any unknown line might.
   names_nobody = not has_words(text) or is_detail(name) or is_mistyped_event(name, value)
-  Line { text, looks_like_event: looks_like_event(name, after), may_name_student: not names_nobody }
+  flaw: Flaw? = if looks_like_event(name, after) { :mistyped_event } else { none }
+  Line { text, flaw, may_name_student: not names_nobody }
 }
 
 // Whatever the details are, a line keeps its label and its value, and doesn't start to end a

@@ -51,12 +51,12 @@ test "a line that seems meant as an event is noticed, whatever is wrong with it"
       "Meeting: 3/1/2027 at 3 PM; Consent withdrawn: 11/9/2026",
     )
   )
-  expect line.looks_like_event and line.label is none
+  expect line.flaw == :mistyped_event and line.label is none
 }
 
 test "no event is lost by running into the line above it" {
   line = line_of("Meeting: 3/1/2027 at 3 PM {each(Kind.all).shown()}: 11/9/2026")
-  expect line.looks_like_event and line.label is none
+  expect line.flaw == :mistyped_event and line.label is none
 }
 
 test "greetings, headers and signatures aren't" {
@@ -76,12 +76,19 @@ test "greetings, headers and signatures aren't" {
       "Confidentiality notice: This message is for its recipient alone.",
     )
   )
-  expect not line.looks_like_event and line.label is none
+  expect line.flaw is none and line.label is none
 }
 
 test "the user's details may have dates and accents, and may be labels that would be listed" {
   name = each("Salón", "Meeting time", "Consent received")
   typed = "{unicode.upper(name)}: 10/5/2026"
-  expect line_of(typed).looks_like_event
+  expect line_of(typed).flaw == :mistyped_event
   expect read(typed, Details([name])) == Line { text: typed }
+}
+
+test "a name, an ID or a type with a second colon is flawed, and ends the summary" {
+  label = each("Student", "Student name", "Student ID", "Evaluation type")
+  text = "{label}:{each(" Al DOB: 3/4/2017", " Al Meeting: 3/1/2027", " Al Homeroom:", ": Al")}"
+  expect read(text, Details(["Homeroom"]))
+    == Line { text, flaw: :second_colon, may_name_student: true }
 }
