@@ -50,7 +50,8 @@ This page may be incomplete: 1 message in the mailbox must be checked by hand. S
 ```
 
 - NAME matches as on a Student line, so `"ruiz, ana"` finds her and `Ana` doesn't. Name a student who
-  has an ID as the report shows them: `"Maya Chen (1042)"`. If NAME matches nobody, there's no report.
+  has an ID as the report shows them: `"Maya Chen (1042)"`. If NAME matches nobody, there's no report,
+  and the error says how many messages must be checked by hand, if any.
 - Obligations of one kind, type and date share a row. A decision that's waiting for an evaluation has
   none.
 - The messages to check are counted and not listed, since they may name other children. Any of them

@@ -121,7 +121,7 @@ fn run(options: Options) -> Verdict {
   }
 
   only = options.student.map(name => {
-    load.find(name) else fail Failure { message: "no student named \"{name}\"" }
+    load.find(name) else fail Failure { message: report.no_such_student(load, name) }
   })
 
   written = report.write(district, load, options.soon_days, only)

@@ -199,7 +199,7 @@ test "a page matches the model, has the whole report's rows, and names nobody el
   with_tool(() => {
     options = set_up(plan, case)
     page = check("{options} --student AL")
-    expect model.page_outcome(page.stdout, page.exit_code) == case.expected
+    expect model.page_outcome(page.stdout, page.stderr, page.exit_code) == case.expected
     expect page.stdout.split_in(ascii_set(" \n\",")).all(word => word is not "bo" | "cy")
     for row in model.table_rows(check(options).stdout) {
       expect model.table_rows(page.stdout).has(row.trim_suffix(" a@b.example"))
@@ -1404,5 +1404,14 @@ test "a detail doesn't become part of a name, an ID or a type" with scenarios {
           "Student ID: 8 Homeroom: 12" wasn't counted: put each label on its own line
           "Consent signed: 10/5/2026" wasn't counted: "Student ID: 8 Homeroom: 12" may be about another student, so repeat the Student line above it
       """)
+  })
+}
+
+test "a child whose only message wasn't counted isn't just called unknown" with scenarios {
+  with_tool(() => {
+    write_office_mail([("5 Oct 2026", maya_with_birthday)])
+    expect check_office("--student 'Maya Chen'") == refusal(
+      `no student named "Maya Chen". 1 message in the mailbox must be checked by hand. See the report without --student.`
+    )
   })
 }

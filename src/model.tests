@@ -81,7 +81,7 @@ pub fn Plan.case(self, only: Child? = none) -> Case {
   }
 
   if only is not none and rows.is_empty() {
-    expected = Outcome { rows: [], listed: 0, exit_code: 2 }
+    expected = Outcome { rows: [], listed, exit_code: 2 }
     return Case { calendar: year.file, messages, today, expected }
   }
 
@@ -192,9 +192,10 @@ pub fn outcome(report: Str, exit_code: Int) -> Outcome {
   Outcome { rows: table_rows(report), listed: report.count("\n  Message "), exit_code }
 }
 
-// A page only gives the number of messages to check.
-pub fn page_outcome(page: Str, exit_code: Int) -> Outcome {
-  listed = match page.cut_text("This page may be incomplete: ").1 {
+// A page only gives the number of messages to check, and so does the error if there's no page.
+pub fn page_outcome(page: Str, error: Str, exit_code: Int) -> Outcome {
+  advice = page.cut_text("This page may be incomplete: ").1 else error.cut_text("\". ").1
+  listed = match advice {
     some(rest) => rest.cut(' ').0.to_int() else panic("it has no number")
     none => 0
   }

@@ -55,10 +55,8 @@ pub fn write(
   }
 
   if only is some(student) {
-    // A subject, a sender or a line that wasn't counted may be about any child.
-    if not load.doubts.is_empty() {
-      text += "\nThis page may be incomplete: {load.doubts.size.with_noun("message", "messages")} "
-      text += "in the mailbox must be checked by hand. {see_whole_report}\n"
+    if messages_to_check(load) is some(advice) {
+      text += "\nThis page may be incomplete: {advice}\n"
     }
 
     if load.has_look_alike(student) {
@@ -74,6 +72,19 @@ pub fn write(
 }
 
 const see_whole_report = "See the report without --student."
+
+// They're only counted, since a subject, a sender or a line may be about any child.
+fn messages_to_check(load: Caseload) -> Text? {
+  if load.doubts.is_empty() { return none }
+  count = load.doubts.size.with_noun("message", "messages")
+  "{count} in the mailbox must be checked by hand. {see_whole_report}"
+}
+
+// Says why there's no page. The child's mail may all be among the messages to check.
+pub fn no_such_student(load: Caseload, name: Str) -> Text {
+  advice = messages_to_check(load).map(words => ". {words}") else ""
+  "no student named \"{name}\"{advice}"
+}
 
 fn school_days(count: Int) -> Text { count.with_noun("school day", "school days") }
 
