@@ -1415,3 +1415,62 @@ test "a child whose only message wasn't counted isn't just called unknown" with 
     )
   })
 }
+
+test "a withdrawal whose type isn't read is never an all-clear" with scenarios {
+  with_tool(() => {
+    consents = ["Ana Ruiz", "Ben Okafor", "Maya Chen"].map(name => {
+      office_message(
+        "2 Nov 2026",
+        typed_form(name, "OT", "Consent signed: 10/5/2026")
+          + typed_form(name, "Speech", "Consent signed: 11/2/2026"),
+      )
+    })
+
+    withdrawn = "Consent withdrawn: 11/9/2026"
+    write_office_messages(
+      consents + [
+        office_message("9 Nov 2026", "Student: Maya Chen\n{withdrawn}\nType of evaluation: Speech"),
+        office_message("10 Nov 2026", "Student: Ben Okafor\n{withdrawn}\nEvaluation type - Speech"),
+        office_message("12 Nov 2026", "Student: Ana Ruiz\n{withdrawn}\nEvaluation type:\nSpeech"),
+      ]
+    )
+    expect check_office("") == printed(3, """
+      Student     Status       Due  Obligation                       Reported by
+      Ana Ruiz    nothing due       (last heard: consent withdrawn)  office@school.example
+      Ben Okafor  nothing due       (last heard: consent withdrawn)  office@school.example
+      Maya Chen   nothing due       (last heard: consent withdrawn)  office@school.example
+
+      Check these messages by hand:
+        Message 4, "Update", from office@school.example on 2026-11-09
+          "Type of evaluation: Speech" wasn't counted: give a type as in "Evaluation type: Speech"
+        Message 5, "Update", from office@school.example on 2026-11-10
+          "Evaluation type - Speech" wasn't counted: give a type as in "Evaluation type: Speech"
+        Message 6, "Update", from office@school.example on 2026-11-12
+          "Evaluation type:" wasn't counted: give a type as in "Evaluation type: Speech"
+      """)
+  })
+}
+
+test "prose, a detail or a type that's left empty isn't taken for a type" with scenarios {
+  with_tool(() => {
+    write_office_mail([
+      (
+        "2 Nov 2026",
+        """
+          This type of form is new.
+
+          Student: Maya Chen
+          Evaluation type:
+          Consent signed: 11/2/2026
+          Disability type: SLD
+          Meeting type: Annual
+          Meeting: 3/1/2027
+          """,
+      ),
+    ])
+    expect check_office("--detail 'Disability type'") == printed(0, """
+      Student    Status             Due         Obligation                             Reported by
+      Maya Chen  in 11 school days  2027-01-25  evaluation, for consent of 2026-11-02  office@school.example
+      """)
+  })
+}
