@@ -347,3 +347,37 @@ test "however a form's fields share lines, its last event is listed or counts as
   expect summary.entries.any(entry => entry.kind is :consent_withdrawn)
     != summary.problems.any(problem => problem.starts_with("\"Consent withdrawn"))
 }
+
+table TypeLine  | text: Str {
+  right         | "Evaluation type: Speech"
+  reworded      | "Type of evaluation: Speech"
+  misspelled    | "Evaluaton TYPE: Speech"
+  short         | "*Type:* Speech"
+  hyphenated    | "Eval-type(s): Speech"
+  like_an_event | "Consent type: Speech"
+  dated         | "Type: Speech, 11/2/2026"
+  no_colon      | "Evaluation type Speech"
+  dash          | "• EVALUATION  TYPE - Speech"
+  wrapped_label | "Evaluation type\nSpeech"
+  wrapped       | "Evaluation type:\nSpeech"
+  wrapped_far   | "Evaluation type:\n\n\u{a0}\nSpeech and language"
+}
+
+type Place = Int where 0 <= it <= 5
+
+test "wherever and however a type is given, its form has it, or that line is listed once" (
+  kind: Kind,
+  typed: TypeLine,
+  place: Place,
+) {
+  var lines: List<Str> = ["Hello,", "Student: Al", "{kind.label}: 11/2/2026", "Grade: 4", "Thanks"]
+  lines.insert(place, typed.text)
+  summary = read_lines(lines)
+  line = typed_line.read(typed.text.lines()[0], Details.empty()).text
+  is_read = typed is :right and 2 <= place <= 4
+  expect summary.problems.count(problem => problem.starts_with("\"{line}\" wasn't counted"))
+    == Int(not is_read)
+  for entry in summary.entries {
+    expect entry.evaluation.shown == if is_read and kind.takes_type { "Speech" } else { "" }
+  }
+}
