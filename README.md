@@ -115,6 +115,16 @@ in `Student: Maya Chen    DOB: 3/4/2017`, is listed and not counted, and ends th
 A completion or a withdrawal with a type ends the consents of that type and those with none. One with
 no type ends them all. A finding meets decisions in the same way.
 
+**A form whose type isn't read counts as having none,** so it can end every evaluation. In a message
+with a summary, these lines are therefore listed, unless they're quoted or are details:
+- an unknown label that has the word "type", as in `Type of evaluation: Speech`
+- a line that starts with `Evaluation type` and has no colon
+- an empty `Evaluation type:`, if the next line that isn't blank is prose
+
+That misses a label without that word (`Service: Speech`, `Evaluation tpye Speech`), other wording with
+no colon (`Type - Speech`), a type on a detail's line, one that's wrapped and has a colon, and one
+that's only in prose, as when `(speech only)` is on the line below a withdrawal.
+
 The tool doesn't guess what a remark in parentheses means, as in `11/9/2026 (speech only)`. A
 completion, a finding, an IEP or an exit that has one is listed and not counted. A withdrawal that has
 one counts, and is listed.
@@ -207,7 +217,7 @@ out, and each line has been recognized:
   recognized as one that may name another child.
 - No name, ID or type that counts has a colon in it.
 - If a message is read with no problem, it has as many events as event lines, at least one, and no
-  line that was recognized as a mistyped event.
+  line that was recognized as a mistyped event or type, or as having a second colon.
 - A completion, a finding, an IEP or an exit never counts if its own line has a remark in parentheses.
   Its message is then listed, as it is for such a remark on a withdrawal.
 - Every message is read with no problem, listed, or left out, apart from a mail program's own first
@@ -224,6 +234,7 @@ only tested.
 - Spotting drafts, deleted or damaged messages, quotes and struck text. Some damage, quotes and struck
   text are missed, and REVIEWS.md has the known cases.
 - Recognizing each line, giving each event its date and its type, and that a `Meeting type` takes effect.
+- That an empty `Evaluation type:` above prose is listed.
 - Which spellings match, keeping apart students by their IDs, filing each event under its student,
   finding the student that `--student` names, and telling which students look alike.
 - Splitting names and types into words, and that each type on a page is checked for other names.

@@ -210,6 +210,16 @@ test "a second summary that's taken for a quote isn't lost in silence" {
   expect caseload.doubts[..] is [doubt] and doubt.problems[0].contains("Consent signed: 2026-10-05")
 }
 
+test "a type that isn't read isn't listed if it's quoted" {
+  below = each(
+    "> Type of evaluation: Speech",
+    "Li wrote:\nEvaluation type - Speech",
+    "From: Li\nSubject: Hi\nEvaluation type:\nSpeech",
+    "Evaluation type:\n> Thanks!",
+  )
+  expect gather(["{monday}Subject: {each("Hi", "Re: Hi")}\n{consent}{below}"]).doubts.is_empty()
+}
+
 // The ways in which a summary gets into a message.
 type Setting = typed | below_header | below_attribution | marked | marked_twice
 type Settings = List<Setting> where it.size <= 5

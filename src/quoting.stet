@@ -6,7 +6,7 @@ import ./typed_line { Details }
 const header_reach = 12
 
 // A quote may name another student, so a line has to stay in its place to end the summary above it.
-const quote_marker = "[quoted text]"
+pub const quote_marker = "[quoted text]"
 
 // `set_aside` has the lines that aren't counted, but may be news. What a reply surely quotes isn't
 // there, since it repeats mail that the coordinator already has.

@@ -7,7 +7,8 @@ import ./dates
 import ./events { EvaluationType, Kind }
 import ./excerpt
 import ./names { StudentName }
-import ./typed_line { Details, Label, Line }
+import ./quoting
+import ./typed_line { Details, Flaw, Label, Line }
 
 pub data Entry {
   student: StudentName,
@@ -35,22 +36,29 @@ pub fn read(text: Str, sent_on: Day, details: Details) -> Summary {
   }
 
   // Nothing counts for a student but a line that's surely about that student.
-  spec lines = text.lines().map(typed => typed_line.read(typed, details))
+  spec all_lines = text.lines().map(typed => typed_line.read(typed, details))
   claim every entry in result.entries {
-    any top in 0..lines.size { is_reported_below(lines, top, entry) }
+    any top in 0..all_lines.size { is_reported_below(all_lines, top, entry) }
   }
 
-  var summary = read_students(text.lines().map(typed => typed_line.read(typed, details)), sent_on)
-  if summary == Summary {} { summary.problems.push("it has no typed summary") }
+  lines = text.lines().map(typed => typed_line.read(typed, details))
+  if not lines.any(is_part_of_summary) { return Summary { problems: ["it has no typed summary"] } }
+
+  var summary = read_students(lines, sent_on)
   summary.problems += overruled(summary.entries)
   summary
+}
+
+// Other mail has labels such as "Ticket type" too, so a mistyped type isn't enough.
+fn is_part_of_summary(line: Line) -> Bool {
+  line.label is not none or line.flaw is some(:mistyped_event | :second_colon)
 }
 
 // Returns a problem for each quoted line that reports an event, or seems meant to.
 pub fn list_quoted(lines: [Text], details: Details) -> List<Text> {
   var summary = Summary {}
   for line in lines.map(typed => typed_line.read(typed, details)) {
-    if line.label is some(:event(_)) or line.flaw is not none {
+    if line.label is some(:event(_)) or line.flaw is some(:mistyped_event | :second_colon) {
       summary.skip(line, "it seems to be quoted from another message")
     }
   }
@@ -143,6 +151,10 @@ fn read_students(lines: [Line], sent_on: Day) -> Summary {
   claim every entry in result.entries { has_no_label_inside(entry) }
   claim every entry in result.entries { not entry.kind.is_past or entry.day <= sent_on }
   claim if result.problems.is_empty() { is_all_counted(lines, result.entries) }
+  claim if result == Summary {} {
+    every line in lines { line.label is none }
+  }
+
   claim every entry in result.entries {
     any top in 0..lines.size { is_reported_below(lines, top, entry) }
   }
@@ -183,6 +195,10 @@ fn read_student(lines: [Line], sent_on: Day) -> Summary {
   claim every entry in result.entries { has_no_label_inside(entry) }
   claim every entry in result.entries { not entry.kind.is_past or entry.day <= sent_on }
   claim if result.problems.is_empty() { is_all_counted(lines, result.entries) }
+  claim if result == Summary {} {
+    every line in lines { line.label is none }
+  }
+
   claim every entry in result.entries { is_reported_below(lines, 0, entry) }
 
   var summary = Summary {}
@@ -203,6 +219,7 @@ fn read_student(lines: [Line], sent_on: Day) -> Summary {
     invariant if summary.problems.is_empty() { is_all_counted(lines[..at], summary.entries) }
 
     if line.flaw is some(flaw) { summary.skip(line, flaw.reason) }
+    if is_wrapped_type(line, lines[at + 1..]) { summary.skip(line, Flaw.mistyped_type.reason) }
     some(:event(labeled)) = line.label else continue
     kind: Kind = if labeled is :meeting and is_eligibility { :eligibility_meeting } else { labeled }
     day = event_day(kind, line.value, meeting_day, sent_on) catch problem {
@@ -249,6 +266,13 @@ fn evaluation_type(lines: [Line]) -> EvaluationType {
   line = lines.first_where(line => line.label is some(:evaluation_type))
     else return EvaluationType {}
   EvaluationType(line.value)
+}
+
+// An empty type is often just a blank on a form, but prose below it may be the type.
+fn is_wrapped_type(line: Line, below: [Line]) -> Bool {
+  if line.label is not some(:evaluation_type) or not line.value.is_empty() { return false }
+  next = below.first_where(other => not other.text.is_empty()) else return false
+  next.may_name_student and not next.text.has(':') and next.text != quoting.quote_marker
 }
 
 // Beside an Eligibility meeting line, a Meeting type may be about that one. The other meeting may

@@ -381,3 +381,31 @@ test "wherever and however a type is given, its form has it, or that line is lis
     expect entry.evaluation.shown == if is_read and kind.takes_type { "Speech" } else { "" }
   }
 }
+
+test "an empty type isn't listed unless prose comes next" {
+  below = each(
+    "",
+    "Grade: 4\nThanks",
+    "Homeroom: 12",
+    "Meeting: 3/1/27",
+    "Student: Bo\nMeeting: 3/1/27",
+    "-----",
+  )
+  expect read_lines(["Student: Al", "Consent signed: 11/2/26", "Evaluation type:", below]).problems
+    .is_empty()
+}
+
+test "nor is a type that's given, a longer word, or a mention of a type" {
+  below = each(
+    "Evaluation type: OT\nThanks",
+    "Typed by: Pat",
+    "Note: any type",
+    "The evaluation type is new",
+  )
+  expect read_lines(["Student: Al", "Consent signed: 11/2/26", below]).problems.is_empty()
+}
+
+test "a mistyped type doesn't make a summary" {
+  expect read_lines([each("Ticket type: Repair", "Evaluation type - Speech")]).problems
+    == ["it has no typed summary"]
+}

@@ -65,6 +65,7 @@ fn Details.has(self, name: Str) -> Bool {
 pub table Flaw   | reason: Str {
   mistyped_event | "it isn't a known label, a colon and a date"
   second_colon   | "put each label on its own line"
+  mistyped_type  | `give a type as in "Evaluation type: Speech"`
 }
 
 pub data Line {
@@ -103,7 +104,14 @@ pub fn read(typed: Str, details: Details) -> Line {
 
   // There are too many ways to bring up another child to list, so any unknown line might.
   names_nobody = not has_words(text) or is_detail(name) or is_mistyped_event(name, value)
-  flaw: Flaw? = if looks_like_event(name, after) { :mistyped_event } else { none }
+  flaw: Flaw? = if looks_like_event(name, after) {
+    :mistyped_event
+  } else if looks_like_type(name, after) {
+    :mistyped_type
+  } else {
+    none
+  }
+
   Line { text, flaw, may_name_student: not names_nobody }
 }
 
@@ -153,6 +161,12 @@ fn looks_like_event(name: Str, value: Str?) -> Bool {
 
   typed = value else return false
   dates.is_mentioned(typed) or (is_event_label(name) and not is_detail(name))
+}
+
+// Whether a line with no known label seems meant to give an evaluation type.
+fn looks_like_type(name: Str, value: Str?) -> Bool {
+  if value is none { return name.starts_with("evaluation type") }
+  not is_detail(name) and unicode.split_where(name, char => not unicode.is_letter(char)).has("type")
 }
 
 // A line such as "Consent received: 10/5" has no room for another student's name.
