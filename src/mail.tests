@@ -65,3 +65,8 @@ test "text on both sides of a scan is read" {
 test "a strike that's never closed is damage" {
   expect read_in_utc("Content-Type: text/html\n\n<s>Meeting: 3/1/27<p>Meeting: 3/8/27").is_damaged
 }
+
+test "a draft's mark is found below a header that's too long to keep" {
+  recipients = "a@b.example,\n ".repeat(80_000)
+  expect read_in_utc("To: {recipients}c@d.example\nX-Unsent: 1\n\nStudent: Al").is_draft_or_deleted
+}
