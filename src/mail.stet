@@ -37,12 +37,13 @@ pub fn read(bytes: [u8], local: Zone, details: Details) -> Mail {
     is_damaged: not problems.is_empty()
       or not parts.all(is_decodable)
       or texts.any(converted => converted.is_unfinished),
-    is_draft_or_deleted: is_draft_or_deleted(message.headers),
+    is_draft_or_deleted: is_draft_or_deleted(bytes),
   }
 }
 
 // These are the marks of Thunderbird, Outlook and Gmail.
-fn is_draft_or_deleted(headers: mime.Headers) -> Bool {
+fn is_draft_or_deleted(bytes: [u8]) -> Bool {
+  headers = mime.Headers.parse(bytes)  // Unlike `mime.parse`, this keeps all of a long header.
   headers.get("x-mozilla-draft-info") is not none
     or headers.get_all("x-unsent").any(value => value.trim() == "1".bytes)
     or headers.get_all("x-gmail-labels").any(value => {
