@@ -51,14 +51,14 @@ pub fn read(text: Str, sent_on: Day, details: Details) -> Summary {
 
 // Other mail has labels such as "Ticket type" too, so a mistyped type isn't enough.
 fn is_part_of_summary(line: Line) -> Bool {
-  line.label is not none or line.flaw is some(:mistyped_event | :second_colon)
+  line.label is not none or line.flaw?.may_hide_event == true
 }
 
 // Returns a problem for each quoted line that reports an event, or seems meant to.
 pub fn list_quoted(lines: [Text], details: Details) -> List<Text> {
   var summary = Summary {}
   for line in lines.map(typed => typed_line.read(typed, details)) {
-    if line.label is some(:event(_)) or line.flaw is some(:mistyped_event | :second_colon) {
+    if line.label is some(:event(_)) or line.flaw?.may_hide_event == true {
       summary.skip(line, "it seems to be quoted from another message")
     }
   }

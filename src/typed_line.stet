@@ -62,10 +62,10 @@ fn Details.has(self, name: Str) -> Bool {
 }
 
 // Why a line that seems meant to count can't be read.
-pub table Flaw   | reason: Str {
-  mistyped_event | "it isn't a known label, a colon and a date"
-  second_colon   | "put each label on its own line"
-  mistyped_type  | `give a type as in "Evaluation type: Speech"`
+pub table Flaw   | may_hide_event: Bool | reason: Str {
+  mistyped_event | true                 | "it isn't a known label, a colon and a date"
+  second_colon   | true                 | "put each label on its own line"
+  mistyped_type  | false                | `give a type as in "Evaluation type: Speech"`
 }
 
 pub data Line {
