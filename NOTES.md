@@ -103,14 +103,14 @@
   "wrote:" still opens a quote.
 - In a reply, a `--detail` line with an <address> doesn't open a quote. If a second Meeting line is
   below it, a notice above it is listed and not counted, which isn't passing it over (rule 10).
-- A line that holds a second label is listed and not counted, and ends the summary. So does a Student,
-  Student ID or Evaluation type line that has a second colon, whatever is before it.
-- Prose beside a summary is ignored, and so is an unknown label, unless the line seems meant as a
-  type or an event. Then it's listed. An event is an unknown label with anything like a date, even 10/5 (apart from
-  `Date`, `Sent`, `Subject` and a date of birth); a label of one or two words that starts with
-  Consent, Evaluation, Meeting, Notice, Eligibility or IEP (apart from `Notice` alone and the
-  details above); a line that starts with one of those words and has a date; or an event's label
-  with no colon. If it's just such a short label and a date, it doesn't end the summary.
+- A line that holds a second label is listed and not counted, and ends the summary. The same goes for
+  a Student, Student ID or Evaluation type line with any second colon, as in `Speech: fluency`.
+- Prose beside a summary is ignored, and so is an unknown label, unless the line seems meant as a type
+  or an event. Then it's listed. What seems meant as an event is an unknown label with anything like a
+  date, even 10/5 (apart from `Date`, `Sent`, `Subject` and a date of birth); a label of one or two
+  words that starts with Consent, Evaluation, Meeting, Notice, Eligibility or IEP (apart from `Notice`
+  alone and the details above); a line that starts with one of those words and has a date; or an
+  event's label with no colon. If it's just such a short label and a date, it doesn't end the summary.
 - Below an empty `Evaluation type:`, prose is a line that has a letter or a digit and no colon, and isn't
   a detail or a quote. A mistyped type alone doesn't give a message a summary.
 - These lines are listed and not counted, while the rest of their message counts: one that says that

@@ -135,7 +135,7 @@ draft or as deleted, which never counts. To correct the record, mail yourself a 
 faulty message out of the next export.
 
 ## Limits to know
-The tool gives no warning of these.
+The whole report gives no warning of these.
 - "Chen, Maya" is Maya Chen, but a middle initial or a second comma makes another student. So does
   the comma in "Al Chen, Jr.", which is read as "Jr. Al Chen".
 - Spell a type alike in all of its mail. "OT" and "Occupational therapy" are two types, so finishing

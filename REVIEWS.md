@@ -1,4 +1,7 @@
 # Reviews
+Bugs 1, 2, 8 and 9 have been fixed. **Bugs 3 to 7 and 10 to 12 are open,** though a page now warns of
+the second student in 4 and 10. Of the points for the owner, README.md now has rules for other children's
+names in a type, a child who's under another spelling, and a type that isn't read.
 
 ## 2027-01-07, after `--student` (38f3b1b)
 Tried on the built program: the 24 given cases, which all match; odd dates in summaries and calendars;
