@@ -1,110 +1,81 @@
 # Notes
 
-## Open questions for the owner
-- **Should a name with no letters, such as `Student: 1042`, look like every other student?** Taken to
-  be yes, unless both have IDs, since it has no word that the other's name lacks and may be anyone's.
-  One such line makes every page say that it may be incomplete.
-
 ## What must always hold
 1. A deadline N school days after a date is itself a school day, and exactly N school days fall
    after that date, up to and including the deadline. A notice's deadline is the same, backward.
 2. Weekends, breaks and closures never count, and nor does a day that my calendar doesn't cover.
 3. The obligation that the whole report shows for a student is the earliest one that's unmet.
-4. Once a consent is withdrawn, the deadlines that depended on it never show as overdue.
-5. A deadline never disappears unless a message about that student met it or called it off.
+4. Once the consent that a deadline depends on is withdrawn, it never shows as overdue. For a
+   decision, an IEP or a notice that rests on several consents, that means all of them.
+5. A deadline never disappears unless a message about that student met it or called it off. So a
+   student with a consent, a completion, a finding or an IEP on file never shows "nothing due" unless
+   a message says that they were found not eligible, withdrew or exited.
 6. If the tool can't read a message or count a deadline, it tells me so.
 7. The order of the messages in my export doesn't change any deadline.
 8. A completion or a withdrawal of one type never ends a consent of another type.
-9. Once all of a student's consents are withdrawn, no deadline that depended on them shows as overdue.
+9. A consent signed after a completion's day never puts off that completion's decision.
 10. No `--detail` makes the tool pass over a line that it would otherwise count.
-11. A student with a consent, a completion, a finding or an IEP on file never shows "nothing due"
-    unless a message says that they were found not eligible, withdrew or exited.
-12. A consent signed after a completion's day never puts off that completion's decision.
-13. Once all of the consents that it rests on are withdrawn, a decision or an IEP never shows as
-    overdue.
-14. One child's page never names another child, or quotes anything that was written about one.
-15. That page has every row that the whole report gives the child.
-16. A message that's marked as a draft or as deleted never changes a deadline.
-17. A page never exits 0 while a student who looks like the child is in the whole report.
-18. A page shows no sender, and no type that names another student, even in part.
+11. A message that's marked as a draft or as deleted never changes a deadline.
+12. One child's page never names another child, even in part, or quotes anything that was written
+    about one. It shows no sender.
+13. That page has every row that the whole report gives the child.
+14. A page never exits 0 while a student who looks like the child is in the whole report.
 
 ## Other rules
-- Any listed message makes a page say that it may be incomplete, even one that seems to be about
-  another child.
-- A row whose type is withheld stays on the page.
-- On one child's page, obligations share a row if they have one kind, one type and the same date in
-  their wording. Two that only fall due on the same day don't.
-- In telling who looks alike, parentheses at the end of a Student line hold an ID if they have a digit.
-  Otherwise they're part of the name, unless a Student ID line has given that student the same ID.
-- A type is also withheld if it has every word of a name whose words all have one letter, as `J. K.`
-  and `王 芳` do (rule 14). An ID's letters don't withhold a type, unless the ID is typed on the Student
-  line and has a space, since `(Bobby, grade 3)` passes for one.
-- `--student` only finds a student who's in the whole report for that day.
-- A withdrawal of any type ends a consent that has no type, so it can drop another type's decision or
-  IEP.
+
+### Deadlines
 - Only an evaluation, a decision, an IEP and the notice of an eligibility meeting depend on a consent.
-  Any other meeting, such as an annual review, still needs its notice after a withdrawal.
+- The dates in the summaries decide whether a withdrawal or a completion came after a consent. Within
+  one day, the later message decides, and in a tie the withdrawal or the completion does. For a
+  finding, an IEP and an exit, only the dates decide.
+- A consent, a withdrawal, a completion, a finding, an IEP or an exit that was already reported is
+  ignored if it's mailed after its own day. On that day it counts as a new one. It's only a copy if
+  the two have the same evaluation type, or neither has one.
 - A decision has no deadline, and no row, while an evaluation of any type is owed for a consent signed
   before its completion's day. It's then counted from the day on which the last of those was first
   completed, withdrawn or dropped by an exit, if that's later than the completion.
-- Only a finding dated on or after a completion meets its decision, even one that's still waiting, and
-  never a finding of another type. An `IEP completed` dated on or after a finding meets its IEP.
+- Only a finding dated on or after a completion meets its decision, even one that's still waiting. An
+  `IEP completed` dated on or after a finding meets its IEP.
 - A decision or an IEP rests on the consents signed by the day of its completion or finding, apart from
   those of another type. It's dropped once all of those are withdrawn, even if that was before that
   day. With none on file, a withdrawal dated on or after that day drops it, unless it's of another type.
-- A review is due on the last school day on or before its IEP's first anniversary (February 28 for
-  February 29), and only an IEP with a later date meets it. If the anniversary is after the calendar's
-  last day, it's an upcoming row that's due on the anniversary. If the calendar has no school day by
-  then, or the anniversary is after the year 9999, it's NO DATE.
-- An exit drops every evaluation, decision, IEP and review whose consent, completion, finding or IEP is
-  dated on or before it, and no notice. An exit and an IEP have no type, even if their summary has one.
-- For a finding, an IEP and an exit, only the dates decide what came first.
-- The dates in the summaries decide whether a withdrawal or an evaluation came after a consent.
-  Within one day, the later message decides, and in a tie the withdrawal or the evaluation does.
-- Mailing an old form again changes nothing: a consent, a withdrawal, an evaluation, a finding, an IEP
-  or an exit that was already reported is ignored if it's mailed after its own day. On that day it
-  counts as a new one. It's only a copy if the two have the same evaluation type, or neither has one.
-- In a summary that has both a `Meeting` and an `Eligibility meeting` line, `Meeting type: Eligibility`
-  describes the second, so the `Meeting` keeps its notice after a withdrawal.
+- Only an IEP with a later date meets a review. February 29's anniversary is February 28. A review is
+  NO DATE if the calendar has no school day by its anniversary, or that is after the year 9999.
+- An exit and an IEP have no type, even if their summary has one.
+
+### Meetings
+- A meeting that has passed with no notice stays overdue until a notice or a cancellation is mailed.
+- A canceled meeting is back on if a later message announces it again, even by mailing its old
+  summary. If one message both announces and cancels a meeting on one date, it's on.
 - A withdrawal drops the eligibility meetings that were announced before it, unless a consent that
   was signed by the meeting's day isn't withdrawn, even one whose evaluation is done. Withdrawals of
   other types count toward that whenever they were mailed. A new consent that's signed by the day of
   such a meeting brings its notice back. Announcing it again doesn't, unless it was canceled in
   between.
-- A canceled meeting is back on if a later message announces it again, even by mailing its old
-  summary. If one message both announces and cancels a meeting on one date, it's on.
-- A message is listed if a line loses such a tie to a line above it: a cancellation below its
-  meeting, or a consent below a withdrawal or an evaluation of the same date that ends it.
-- A meeting that has passed with no notice stays overdue until a notice or a cancellation is mailed.
-- If two obligations are due on the same day, the order is evaluation, decision, IEP, review, notice.
-  Within a kind, it's one with no type, then the first type alphabetically, with accented letters
-  after z, and then the oldest. A row spells the type as its consent, completion or finding does.
-- A student's NO DATE rows go by the date in their wording, and then in that same order. Obligations
-  of one kind, type and date share a row.
+- In a summary that has both a `Meeting` and an `Eligibility meeting` line, `Meeting type: Eligibility`
+  describes the second, so the `Meeting` keeps its notice after a withdrawal.
+
+### Names and types
 - Names and evaluation types match whatever their case, their spacing and the style of their
   apostrophes and hyphens. Any other difference makes another student or type, except that a name
   with exactly one comma matches the name with its two parts swapped and no comma. A row shows the
-  spelling that's first in the mailbox.
+  name that's first in the mailbox, and the type as its consent, completion or finding spells it.
 - An ID may also be typed after the name, as the report shows it. If it has a digit, it stays last
   when the name is swapped, so `Ruiz, Ana (8)` is Ana Ruiz with the ID 8.
+
+### Summaries
 - `Student name`, `Consent revoked`, `Meeting date`, `Meeting scheduled`, `IEP meeting` and
-  `Meeting cancelled` are labels too. A date may be followed by "at" and a time, or by a remark in
-  parentheses, and the year in 10/5/26 is 2026. If a second date follows there, the line counts by
-  its first and is listed. Other words there are ignored. A completion, a withdrawal, a finding, an
-  IEP or an exit with parentheses is listed for its remark instead.
-- A student's summary ends at a label's second use, or at any prose, quote or unknown label, since
-  that may bring up another child. Labeled lines from there to the next Student line are listed and
-  not counted. A line with no letters or digits doesn't end it, and nor do these details: `Date`,
-  `Date of birth`, `Birth date`, `DOB`, `Age`, `Grade`, `School`, `Parent`, `Parents`, `Guardian`,
-  `Parent/guardian`, `Teacher`, `Case manager`, `Phone`, `Email`, `Time`, `Location`, `Room`,
-  `Meeting time`, `Meeting location` and `Meeting type`.
+  `Meeting cancelled` are labels too.
+- The year in 10/5/26 is 2026. A date may be followed by "at" and a time, or by a remark in
+  parentheses. If a second date follows there, the line counts by its first and is listed, unless
+  it's listed for its remark instead. Other words there are ignored.
+- A student's summary also ends at a label's second use, and at a quote. A line with no letters or
+  digits doesn't end it, and nor do these details: `Date`, `Date of birth`, `Birth date`, `DOB`, `Age`,
+  `Grade`, `School`, `Parent`, `Parents`, `Guardian`, `Parent/guardian`, `Teacher`, `Case manager`,
+  `Phone`, `Email`, `Time`, `Location`, `Room`, `Meeting time`, `Meeting location` and `Meeting type`.
+- A line that holds a second label is listed and not counted, and ends the summary.
 - A `--detail` label needs its colon, and is read as a mail's line is, without a bullet or asterisks.
-  It doesn't count as a second label on another line, though its colon is a second colon. A header or
-  "wrote:" still opens a quote.
-- In a reply, a `--detail` line with an <address> doesn't open a quote. If a second Meeting line is
-  below it, a notice above it is listed and not counted, which isn't passing it over (rule 10).
-- A line that holds a second label is listed and not counted, and ends the summary. The same goes for
-  a Student, Student ID or Evaluation type line with any second colon, as in `Speech: fluency`.
+  It doesn't count as a second label on another line, though its colon is a second colon.
 - Prose beside a summary is ignored, and so is an unknown label, unless the line seems meant as a type
   or an event. Then it's listed. What seems meant as an event is an unknown label with anything like a
   date, even 10/5 (apart from `Date`, `Sent`, `Subject` and a date of birth); a label of one or two
@@ -115,9 +86,12 @@
   a detail or a quote. A mistyped type alone doesn't give a message a summary.
 - These lines are listed and not counted, while the rest of their message counts: one that says that
   something was done after the message's own date, and a notice dated after its meeting.
-- A draft, a deleted message and one with no readable Date header are listed and not counted. So is
-  one that's dated after both the report's day and the real one. A damaged message is listed, and
-  counted as far as it can be read.
+- A message is listed if a line loses a tie to a line above it: a cancellation below its meeting, or a
+  consent below a withdrawal or a completion of the same date that ends it.
+
+### Messages
+- A message is listed and not counted if it has no readable Date header, or is dated after both the
+  report's day and the real one. A damaged message is listed, and counted as far as it can be read.
 - A draft or a deleted message is one with that flag in the mailbox, an `X-Mozilla-Draft-Info` header,
   `X-Unsent: 1`, or `Draft`, `Drafts` or `Trash`, in any case, as one whole Gmail label.
 - A mail program's own "FOLDER INTERNAL DATA" record at the start of the mailbox is skipped.
@@ -132,7 +106,28 @@
 - Unless a marked quote follows, a line that ends in "wrote:" seems to open a quote. In a reply, so
   does prose or an unknown label with an address in angle brackets. Event lines below either are
   listed and not counted, even in a reply.
+- In a reply, a `--detail` line with an `<address>` doesn't open a quote, though a header or "wrote:"
+  does whatever the details are. If a second Meeting line is below such a line, a notice above it is
+  listed and not counted, which isn't passing it over (rule 10).
+
+### The report
 - Today, and whether a message was sent after it, go by this computer's time zone.
 - There's no report if the calendar doesn't cover today, has a line that can't be read, or has a
   closure that's wholly outside the dates that it covers.
+- If two obligations are due on the same day, the order is evaluation, decision, IEP, review, notice.
+  Within a kind, it's one with no type, then the first type alphabetically, with accented letters
+  after z, and then the oldest. A student's NO DATE rows go by the date in their wording, and then in
+  that same order.
+- Obligations share a row if they have one kind, one type and the same date in their wording. Two that
+  only fall due on the same day don't.
 - A name, a sender, an obligation or the line that ended a summary is shown only up to 254 bytes.
+
+### One child's page
+- `--student` only finds a student who's in the whole report for that day.
+- A name with no letters, such as `Student: 1042`, looks like every other student, unless both have
+  IDs.
+- In telling who looks alike, parentheses at the end of a Student line hold an ID if they have a digit.
+  Otherwise they're part of the name, unless a Student ID line has given that student the same ID.
+- A type is also withheld if it has every word of a name whose words all have one letter, as `J. K.`
+  and `王 芳` do. An ID's letters don't withhold a type, unless the ID is typed on the Student line and
+  has a space, since `(Bobby, grade 3)` passes for one.
