@@ -3,6 +3,7 @@ import server/scenarios { CommandResult, run_command, start_command, write_file 
 import ./events { Kind }
 import ./model { Outcome, Plan }
 import ./notebook
+import ./sample_mail { email, html, maya_consents, mbox_file, typed_form, utf8 }
 
 const example_mail: [u8] = embed "../examples/notices.mbox"
 const example_calendar: [u8] = embed "../examples/calendar.txt"
@@ -13,23 +14,40 @@ fn with_tool(scene: fn()) {
   scenarios.run(main, autostart: false, files: files, scene)
 }
 
-fn check(options: Str) -> CommandResult { run_command("mail --calendar year {options}") }
+fn write_mail(messages: [Text]) { write_file("mail", mbox_file(messages)) }
 
-fn write_message(subject: Str, body: Str) {
-  header = "From: a@b.example\nDate: 5 Oct 2026 09:00 -0500\nSubject: {subject}"
-  write_file("mail", "From a@b.example Mon Oct  5 14:00:00 2026\n{header}\n\n{body}\n")
+// Runs the tool on the files `mail` and `year`. With no `today`, it goes by the clock.
+fn check(options: Str = "", today: Str? = "2027-01-07") -> CommandResult {
+  as_of = today.map(date => "--today {date}") else ""
+  run_command("mail --calendar year {as_of} {options}")
+}
+
+// The whole report on these messages.
+fn outcome_of(messages: [Text]) -> Outcome {
+  write_mail(messages)
+  result = check()
+  model.outcome(result.stdout, result.exit_code)
+}
+
+// A report with the heading that `check()` gives.
+fn printed(exit_code: u8, below_heading: Str) -> CommandResult {
+  heading = example_report.utf8_lossy().lines()[..3].join("\n")
+  CommandResult { exit_code, stdout: "{heading}\n\n{below_heading}\n" }
+}
+
+fn refusal(message: Str) -> CommandResult {
+  CommandResult { exit_code: 2, stderr: "iep-timeline: {message}\n" }
 }
 
 test "the example" with scenarios {
   with_tool(() => {
-    expect check("--today 2027-01-07")
-      == CommandResult { exit_code: 1, stdout: example_report.utf8_lossy() }
+    expect check() == CommandResult { exit_code: 1, stdout: example_report.utf8_lossy() }
   })
 }
 
 test "an earlier date leaves out later mail, and says so" with scenarios {
   with_tool(() => {
-    result = check("--today 2026-11-02 --evaluation-days 20 --soon-days 4")
+    result = check("--evaluation-days 20 --soon-days 4", today: "2026-11-02")
     expect result.exit_code == 0
     expect result.stdout.lines().map(line => line.words().list().join(" ")) == [
       "IEP deadlines as of 2026-11-02",
@@ -47,8 +65,9 @@ test "an earlier date leaves out later mail, and says so" with scenarios {
 
 test "a deadline that can't be counted is never an all-clear" with scenarios {
   with_tool(() => {
-    write_message("", each("Student: Al\nConsent signed: 5/4/26", "Student: Al\nMeeting: 9/1/27"))
-    result = check("--today 2026-10-06")
+    line = each("Consent signed: 5/4/26", "Meeting: 9/1/27")
+    write_mail([email("5 Oct 2026", "Student: Al\n{line}")])
+    result = check(today: "2026-10-06")
     expect result.exit_code == 3
     expect result.stdout.contains("Al       NO DATE")
     expect result.stdout.contains("covers 2026-08-24 to 2027-06-11")
@@ -57,29 +76,14 @@ test "a deadline that can't be counted is never an all-clear" with scenarios {
 
 test "nor is a message that can't be read, and its text can't steer the terminal" with scenarios {
   with_tool(() => {
-    write_message(
-      "=?utf-8?Q?a=0A=1B[2J?=",
-      "Student: \u{1b}[2J\nMeeting: 1/20/27\nNotice sent: \u{1b}",
-    )
-    result = check("--today 2026-10-06")
+    body = "Student: \u{1b}[2J\nMeeting: 1/20/27\nNotice sent: \u{1b}"
+    write_mail([email("5 Oct 2026", body, subject: "=?utf-8?Q?a=0A=1B[2J?=")])
+    result = check(today: "2026-10-06")
     expect result.exit_code == 3 and not result.stdout.has('\u{1b}')
-    expect result.stdout.contains("Message 1, \"a\u{fffd}\u{fffd}[2J\", from a@b.example")
+    expect result.stdout.contains("Message 1, \"a\u{fffd}\u{fffd}[2J\", from office@school.example")
   })
 }
 
-// Each message is its Date header, in Chicago's summer time, and its body.
-fn write_mailbox(messages: [(Str, Str)]) {
-  var mailbox = ""
-  for (date, body) in messages {
-    mailbox += "From a@b.example Mon Oct  5 14:00:00 2026\nFrom: a@b.example\nDate: {date} -0500\n"
-    if body.starts_with("<") { mailbox += "Content-Type: text/html\n" }
-    mailbox += "\n{body}\n\n"
-  }
-
-  write_file("mail", mailbox)
-}
-
-const maya_consents = "Student: Maya Chen\nConsent signed: 10/5/2026"
 const maya_is_overdue = "Maya Chen  OVERDUE by 9 school days  2026-12-11  evaluation"
 
 test "another child's evaluation doesn't meet Maya's" with scenarios {
@@ -90,11 +94,12 @@ test "another child's evaluation doesn't meet Maya's" with scenarios {
       "Student: Maya Chen\nMeeting: 3/1/2027\n\n> Student: Ben Okafor\n",
       "<p>Student: Maya Chen<p>Meeting: 3/1/2027<blockquote>Student: Ben Okafor</blockquote>",
     )
-    write_mailbox([
-      ("5 Oct 2026 09:00", maya_consents),
-      ("9 Nov 2026 09:00", "{start}Evaluation completed: 11/9/2026"),
+    header = if start.starts_with("<") { html } else { "" }
+    write_mail([
+      email("5 Oct 2026", maya_consents),
+      email("9 Nov 2026", "{start}Evaluation completed: 11/9/2026", header: header),
     ])
-    result = check("--today 2027-01-07")
+    result = check()
     expect result.exit_code == 1 and result.stdout.contains(maya_is_overdue)
     expect result.stdout.contains("\"Evaluation completed: 11/9/2026\" wasn't counted")
   })
@@ -103,8 +108,8 @@ test "another child's evaluation doesn't meet Maya's" with scenarios {
 test "a mistyped line beside one that counts is never an all-clear" with scenarios {
   with_tool(() => {
     body = "Student: Maya Chen\nMeeting: 3/1/2027\nConsent received: 10/5"
-    write_mailbox([("9 Nov 2026 09:00", body)])
-    result = check("--today 2027-01-07")
+    write_mail([email("9 Nov 2026", body)])
+    result = check()
     expect result.exit_code == 3 and result.stdout.contains("notice of meeting on 2027-03-01")
     expect result.stdout.contains("\"Consent received: 10/5\" wasn't counted")
   })
@@ -120,22 +125,22 @@ test "mailing an old form again changes nothing" with scenarios {
       (maya_withdraws, maya_consents, 1),
       ("Student: Maya Chen\nEvaluation completed: 10/5/2026", maya_consents, 1),
     )
-    messages: List<(Str, Str)> = [("5 Oct 2026 09:00", first), ("5 Oct 2026 15:00", second)]
-    write_mailbox(messages)
-    before = check("--today 2027-01-07")
+    messages: List<Text> = [email("5 Oct 2026", first), email("5 Oct 2026", second, time: "15:00")]
+    write_mail(messages)
+    before = check()
     expect before.exit_code == exit_code
 
-    write_mailbox(messages + [("8 Oct 2026 09:00", first)])
-    expect check("--today 2027-01-07") == before
+    write_mail(messages + [email("8 Oct 2026", first)])
+    expect check() == before
   })
 }
 
 test "the rows are overdue, NO DATE, upcoming and nothing due, by date and then by name"
     with scenarios {
   with_tool(() => {
-    write_mailbox([
-      (
-        "9 Nov 2026 09:00",
+    write_mail([
+      email(
+        "9 Nov 2026",
         """
           Student: Al
           Evaluation completed: 11/9/2026
@@ -159,18 +164,18 @@ test "the rows are overdue, NO DATE, upcoming and nothing due, by date and then 
           """,
       ),
     ])
-    result = check("--today 2027-01-07 --notice-days 3")
+    result = check("--notice-days 3")
     expect result.exit_code == 1 and result.stdout.contains("notices 3 school days before")
     expect model.table_rows(result.stdout) == [
-      "Ed OVERDUE by 24 school days 2026-11-17 notice of meeting on 2026-11-20 a@b.example",
-      "cy OVERDUE by 10 school days 2026-12-10 notice of meeting on 2026-12-15 a@b.example",
-      "Di OVERDUE by 10 school days 2026-12-10 notice of meeting on 2026-12-15 a@b.example",
-      "Ed NO DATE evaluation, for consent of 2026-05-04 a@b.example",
-      "Ed NO DATE notice of eligibility meeting on 2027-09-01 a@b.example",
-      "Flo SOON, in 1 school day 2027-01-08 notice of meeting on 2027-01-13 a@b.example",
-      "Bo in 32 school days 2027-02-24 notice of meeting on 2027-03-01 a@b.example",
-      "Abe after the calendar ends 2027-11-09 annual review, for IEP of 2026-11-09 a@b.example",
-      "Al nothing due (last heard: found not eligible) a@b.example",
+      "Ed OVERDUE by 24 school days 2026-11-17 notice of meeting on 2026-11-20 office@school.example",
+      "cy OVERDUE by 10 school days 2026-12-10 notice of meeting on 2026-12-15 office@school.example",
+      "Di OVERDUE by 10 school days 2026-12-10 notice of meeting on 2026-12-15 office@school.example",
+      "Ed NO DATE evaluation, for consent of 2026-05-04 office@school.example",
+      "Ed NO DATE notice of eligibility meeting on 2027-09-01 office@school.example",
+      "Flo SOON, in 1 school day 2027-01-08 notice of meeting on 2027-01-13 office@school.example",
+      "Bo in 32 school days 2027-02-24 notice of meeting on 2027-03-01 office@school.example",
+      "Abe after the calendar ends 2027-11-09 annual review, for IEP of 2026-11-09 office@school.example",
+      "Al nothing due (last heard: found not eligible) office@school.example",
     ]
   })
 }
@@ -178,9 +183,8 @@ test "the rows are overdue, NO DATE, upcoming and nothing due, by date and then 
 // Writes the case's files, and returns the options to run it with.
 fn set_up(plan: Plan, case: model.Case) -> Text {
   write_file("year", case.calendar)
-  separator = "From a@b.example Mon Nov  2 09:00:00 2026"
-  write_file("mail", case.messages.map(message => "{separator}\n{message}\n").join(""))
-  var options = "--today {notebook.iso(case.today)} --soon-days {plan.soon_days}"
+  write_mail(case.messages)
+  var options = "--soon-days {plan.soon_days}"
   options += " --evaluation-days {plan.evaluation_days} --notice-days {plan.notice_days}"
   options + " --eligibility-days {plan.eligibility_days} --iep-days {plan.iep_days}"
 }
@@ -188,7 +192,7 @@ fn set_up(plan: Plan, case: model.Case) -> Text {
 test "the whole command matches the model" (plan: Plan) with scenarios {
   case = plan.case()
   with_tool(() => {
-    result = check(set_up(plan, case))
+    result = check(set_up(plan, case), notebook.iso(case.today))
     expect model.outcome(result.stdout, result.exit_code) == case.expected
   })
 }
@@ -198,10 +202,11 @@ test "a page matches the model, has the whole report's rows, and names nobody el
   case = plan.case(:al)
   with_tool(() => {
     options = set_up(plan, case)
-    page = check("{options} --student AL")
+    today = notebook.iso(case.today)
+    page = check("{options} --student AL", today)
     expect model.page_outcome(page.stdout, page.stderr, page.exit_code) == case.expected
     expect page.stdout.split_in(ascii_set(" \n\",")).all(word => word is not "bo" | "cy")
-    for row in model.table_rows(check(options).stdout) {
+    for row in model.table_rows(check(options, today).stdout) {
       expect model.table_rows(page.stdout).has(row.trim_suffix(" a@b.example"))
         == row.starts_with("al ")
     }
@@ -210,12 +215,12 @@ test "a page matches the model, has the whole report's rows, and names nobody el
 
 test "a consent that's signed again on the day of its withdrawal is still owed" with scenarios {
   with_tool(() => {
-    write_mailbox([
-      ("5 Oct 2026 09:00", maya_consents),
-      ("5 Oct 2026 10:00", maya_withdraws),
-      ("5 Oct 2026 23:30", maya_consents),
+    write_mail([
+      email("5 Oct 2026", maya_consents, time: "09:00"),
+      email("5 Oct 2026", maya_withdraws, time: "10:00"),
+      email("5 Oct 2026", maya_consents, time: "23:30"),
     ])
-    expect check("--today 2027-01-07").stdout.contains(maya_is_overdue)
+    expect check().stdout.contains(maya_is_overdue)
   })
 }
 
@@ -223,11 +228,11 @@ test "a meeting that's moved to another hour still needs its notice" with scenar
   with_tool(() => {
     label = each("Meeting", "Eligibility meeting")
     moved = "Student: Maya Chen\nMeeting canceled: 1/12/2027\n{label}: 1/12/2027 at 3 PM"
-    write_mailbox([
-      ("5 Oct 2026 09:00", "Student: Maya Chen\n{label}: 1/12/2027 at 9 AM"),
-      ("9 Nov 2026 09:00", moved),
+    write_mail([
+      email("5 Oct 2026", "Student: Maya Chen\n{label}: 1/12/2027 at 9 AM"),
+      email("9 Nov 2026", moved),
     ])
-    result = check("--today 2027-01-07")
+    result = check()
     expect result.exit_code == 1 and result.stdout.contains("OVERDUE by 7 school days  2026-12-15")
     expect not result.stdout.contains("by hand")
   })
@@ -235,45 +240,34 @@ test "a meeting that's moved to another hour still needs its notice" with scenar
 
 test "a withdrawal counts though a mail program curled the apostrophe in its name" with scenarios {
   with_tool(() => {
-    write_mailbox([
-      ("5 Oct 2026 09:00", "Student: Maya O'Neil\nConsent signed: 10/5/2026"),
-      ("9 Nov 2026 09:00", "Student: Maya O’Neil\nConsent withdrawn: 11/9/2026"),
+    write_mail([
+      email("5 Oct 2026", "Student: Maya O'Neil\nConsent signed: 10/5/2026"),
+      email("9 Nov 2026", "Student: Maya O’Neil\nConsent withdrawn: 11/9/2026"),
     ])
-    result = check("--today 2027-01-07")
+    result = check()
     expect result.exit_code == 0
     expect model.table_rows(result.stdout)
-      == ["Maya O'Neil nothing due (last heard: consent withdrawn) a@b.example"]
+      == ["Maya O'Neil nothing due (last heard: consent withdrawn) office@school.example"]
   })
-}
-
-// The report of January 7, 2027 on these messages.
-fn outcome_of(messages: [(Str, Str)]) -> Outcome {
-  write_mailbox(messages)
-  result = check("--today 2027-01-07")
-  model.outcome(result.stdout, result.exit_code)
-}
-
-fn typed_form(student: Str, evaluation_type: Str, line: Str) -> Text {
-  "Student: {student}\nEvaluation type: {evaluation_type}\n{line}\n\n"
 }
 
 test "ending one evaluation doesn't hide another" with scenarios {
   with_tool(() => {
     ending = each("Evaluation completed", "Consent withdrawn")
     expect outcome_of([
-      (
-        "5 Oct 2026 09:00",
+      email(
+        "5 Oct 2026",
         typed_form("Maya Chen", "Psychoeducational", "Consent signed: 10/5/2026"),
       ),
-      (
-        "12 Oct 2026 09:00",
+      email(
+        "12 Oct 2026",
         "Student: Maya Chen\nConsent signed: 10/12/2026\nEvaluation type: Speech",
       ),
-      ("9 Nov 2026 09:00", typed_form("Maya Chen", "speech", "{ending}: 11/9/2026")),
+      email("9 Nov 2026", typed_form("Maya Chen", "speech", "{ending}: 11/9/2026")),
     ])
       == Outcome {
         rows: [
-          "Maya Chen OVERDUE by 9 school days 2026-12-11 evaluation (Psychoeducational), for consent of 2026-10-05 a@b.example",
+          "Maya Chen OVERDUE by 9 school days 2026-12-11 evaluation (Psychoeducational), for consent of 2026-10-05 office@school.example",
         ],
         listed: 0,
         exit_code: 1,
@@ -290,16 +284,16 @@ test "an eligibility meeting keeps its notice until each type is withdrawn" with
     both: List<Str> = ["Maya Chen", "Ben Okafor"]
     meeting = "Eligibility meeting: 1/26/2027"
     expect outcome_of([
-      ("2 Nov 2026 09:00", typed_forms(both, "Speech", "Consent signed: 11/2/2026")),
-      ("9 Nov 2026 09:00", typed_forms(both, "OT", "Consent signed: 11/9/2026")),
-      ("16 Nov 2026 09:00", "Student: Maya Chen\n{meeting}\nStudent: Ben Okafor\n{meeting}"),
-      ("1 Dec 2026 09:00", typed_forms(both, "OT", "Consent withdrawn: 12/1/2026")),
-      ("8 Dec 2026 09:00", typed_form("Ben Okafor", "Speech", "Consent withdrawn: 12/8/2026")),
+      email("2 Nov 2026", typed_forms(both, "Speech", "Consent signed: 11/2/2026")),
+      email("9 Nov 2026", typed_forms(both, "OT", "Consent signed: 11/9/2026")),
+      email("16 Nov 2026", "Student: Maya Chen\n{meeting}\nStudent: Ben Okafor\n{meeting}"),
+      email("1 Dec 2026", typed_forms(both, "OT", "Consent withdrawn: 12/1/2026")),
+      email("8 Dec 2026", typed_form("Ben Okafor", "Speech", "Consent withdrawn: 12/8/2026")),
     ])
       == Outcome {
         rows: [
-          "Maya Chen SOON, in 2 school days 2027-01-11 notice of eligibility meeting on 2027-01-26 a@b.example",
-          "Ben Okafor nothing due (last heard: consent withdrawn) a@b.example",
+          "Maya Chen SOON, in 2 school days 2027-01-11 notice of eligibility meeting on 2027-01-26 office@school.example",
+          "Ben Okafor nothing due (last heard: consent withdrawn) office@school.example",
         ],
         listed: 0,
         exit_code: 0,
@@ -313,19 +307,19 @@ test "a consent of another type is no copy, and a form with no type goes with an
     signed = "Consent signed: 10/12/2026"
     done = "Evaluation completed: 11/9/2026"
     expect outcome_of([
-      ("13 Oct 2026 09:00", typed_forms(three, "Speech", signed) + "Student: Sam Patel\n{signed}"),
-      ("14 Oct 2026 09:00", typed_forms(three, "OT", signed)),
-      (
-        "9 Nov 2026 09:00",
+      email("13 Oct 2026", typed_forms(three, "Speech", signed) + "Student: Sam Patel\n{signed}"),
+      email("14 Oct 2026", typed_forms(three, "OT", signed)),
+      email(
+        "9 Nov 2026",
         typed_forms(["Maya Chen", "Sam Patel"], "Speech", done) + "Student: Ben Okafor\n{done}",
       ),
     ])
       == Outcome {
         rows: [
-          "Ben Okafor OVERDUE by 14 school days 2026-12-04 eligibility decision, counted from 2026-11-09 a@b.example",
-          "Sam Patel OVERDUE by 14 school days 2026-12-04 eligibility decision (Speech), counted from 2026-11-09 a@b.example",
-          "Ana Ruiz OVERDUE by 4 school days 2026-12-18 evaluation (OT), for consent of 2026-10-12 a@b.example",
-          "Maya Chen OVERDUE by 4 school days 2026-12-18 evaluation (OT), for consent of 2026-10-12 a@b.example",
+          "Ben Okafor OVERDUE by 14 school days 2026-12-04 eligibility decision, counted from 2026-11-09 office@school.example",
+          "Sam Patel OVERDUE by 14 school days 2026-12-04 eligibility decision (Speech), counted from 2026-11-09 office@school.example",
+          "Ana Ruiz OVERDUE by 4 school days 2026-12-18 evaluation (OT), for consent of 2026-10-12 office@school.example",
+          "Maya Chen OVERDUE by 4 school days 2026-12-18 evaluation (OT), for consent of 2026-10-12 office@school.example",
         ],
         listed: 0,
         exit_code: 1,
@@ -337,10 +331,10 @@ test "each type gets one NO DATE row, and none can steer the terminal" with scen
   with_tool(() => {
     types: List<Str> = ["Speech", "motor\u{1b}", "", "SPEECH"]
     forms = types.map(name => typed_form("Al", name, "Consent signed: 5/4/2026"))
-    expect outcome_of([("5 Oct 2026 09:00", forms.join(""))]).rows == [
-      "Al NO DATE evaluation, for consent of 2026-05-04 a@b.example",
-      "Al NO DATE evaluation (motor\u{fffd}), for consent of 2026-05-04 a@b.example",
-      "Al NO DATE evaluation (Speech), for consent of 2026-05-04 a@b.example",
+    expect outcome_of([email("5 Oct 2026", forms.join(""))]).rows == [
+      "Al NO DATE evaluation, for consent of 2026-05-04 office@school.example",
+      "Al NO DATE evaluation (motor\u{fffd}), for consent of 2026-05-04 office@school.example",
+      "Al NO DATE evaluation (Speech), for consent of 2026-05-04 office@school.example",
     ]
   })
 }
@@ -348,22 +342,22 @@ test "each type gets one NO DATE row, and none can steer the terminal" with scen
 test "part of an evaluation doesn't pass for all of it" with scenarios {
   with_tool(() => {
     ben_consents = "Student: Ben Okafor\nConsent signed: 10/5/2026"
-    write_mailbox([
-      ("5 Oct 2026 09:00", "{maya_consents} (scan attached)\n\n{ben_consents}"),
-      ("9 Nov 2026 09:00", "Student: Maya Chen\nEvaluation completed: 11/9/2026 (speech only)"),
-      ("10 Nov 2026 09:00", "Student: Ben Okafor\nConsent withdrawn: 11/9/2026 (by phone)"),
+    write_mail([
+      email("5 Oct 2026", "{maya_consents} (scan attached)\n\n{ben_consents}"),
+      email("9 Nov 2026", "Student: Maya Chen\nEvaluation completed: 11/9/2026 (speech only)"),
+      email("10 Nov 2026", "Student: Ben Okafor\nConsent withdrawn: 11/9/2026 (by phone)"),
     ])
-    result = check("--today 2027-01-07")
+    result = check()
     expect result.exit_code == 1
     expect model.table_rows(result.stdout) == [
-      "Maya Chen OVERDUE by 9 school days 2026-12-11 evaluation, for consent of 2026-10-05 a@b.example",
-      "Ben Okafor nothing due (last heard: consent withdrawn) a@b.example",
+      "Maya Chen OVERDUE by 9 school days 2026-12-11 evaluation, for consent of 2026-10-05 office@school.example",
+      "Ben Okafor nothing due (last heard: consent withdrawn) office@school.example",
     ]
     expect result.stdout.lines().last_items(5) == [
       "Check these messages by hand:",
-      `  Message 2, "", from a@b.example on 2026-11-09`,
+      `  Message 2, "Update", from office@school.example on 2026-11-09`,
       `    "Evaluation completed: 11/9/2026 (speech only)" wasn't counted: its remark may change its meaning`,
-      `  Message 3, "", from a@b.example on 2026-11-10`,
+      `  Message 3, "Update", from office@school.example on 2026-11-10`,
       `    "Consent withdrawn: 11/9/2026 (by phone)" was counted, but its remark may change its meaning`,
     ]
   })
@@ -376,14 +370,14 @@ test "a name that's printed last name first is the same student's" with scenario
     withdrawal = "Student: CHEN,MAYA\nConsent withdrawn: 11/9/2026"
     completion = "Student: Ana Ruiz\nStudent ID: 7\nEvaluation completed: 11/9/2026"
     expect outcome_of([
-      ("5 Oct 2026 09:00", "{maya_consents}\n\n{anas}"),
-      ("9 Nov 2026 09:00", "{withdrawal}\n\n{completion}"),
+      email("5 Oct 2026", "{maya_consents}\n\n{anas}"),
+      email("9 Nov 2026", "{withdrawal}\n\n{completion}"),
     ])
       == Outcome {
         rows: [
-          "Ruiz, Ana (7) OVERDUE by 14 school days 2026-12-04 eligibility decision, counted from 2026-11-09 a@b.example",
-          "Ruiz, Ana (8) OVERDUE by 9 school days 2026-12-11 evaluation, for consent of 2026-10-05 a@b.example",
-          "Maya Chen nothing due (last heard: consent withdrawn) a@b.example",
+          "Ruiz, Ana (7) OVERDUE by 14 school days 2026-12-04 eligibility decision, counted from 2026-11-09 office@school.example",
+          "Ruiz, Ana (8) OVERDUE by 9 school days 2026-12-11 evaluation, for consent of 2026-10-05 office@school.example",
+          "Maya Chen nothing due (last heard: consent withdrawn) office@school.example",
         ],
         listed: 0,
         exit_code: 1,
@@ -408,15 +402,15 @@ test "a withdrawn family isn't chased over a Meeting whose type is Eligibility" 
       """
     withdrawn = "Consent withdrawn: 11/9/2026"
     expect outcome_of([
-      ("5 Oct 2026 09:00", "{maya_consents}\n\nStudent: Ben Okafor\nConsent signed: 10/5/2026"),
-      ("6 Oct 2026 09:00", meetings),
-      ("9 Nov 2026 09:00", "Student: Maya Chen\n{withdrawn}\n\nStudent: Ben Okafor\n{withdrawn}"),
+      email("5 Oct 2026", "{maya_consents}\n\nStudent: Ben Okafor\nConsent signed: 10/5/2026"),
+      email("6 Oct 2026", meetings),
+      email("9 Nov 2026", "Student: Maya Chen\n{withdrawn}\n\nStudent: Ben Okafor\n{withdrawn}"),
     ])
       == Outcome {
         rows: [
-          "Ben Okafor OVERDUE by 7 school days 2026-12-15 notice of meeting on 2027-01-12 a@b.example",
-          "Ana Ruiz SOON, in 2 school days 2027-01-11 notice of eligibility meeting on 2027-01-26 a@b.example",
-          "Maya Chen nothing due (last heard: consent withdrawn) a@b.example",
+          "Ben Okafor OVERDUE by 7 school days 2026-12-15 notice of meeting on 2027-01-12 office@school.example",
+          "Ana Ruiz SOON, in 2 school days 2027-01-11 notice of eligibility meeting on 2027-01-26 office@school.example",
+          "Maya Chen nothing due (last heard: consent withdrawn) office@school.example",
         ],
         listed: 0,
         exit_code: 1,
@@ -426,9 +420,9 @@ test "a withdrawn family isn't chased over a Meeting whose type is Eligibility" 
 
 test "each child is followed from evaluation to annual review" with scenarios {
   with_tool(() => {
-    write_mailbox([
-      (
-        "14 Sep 2026 09:00",
+    write_mail([
+      email(
+        "14 Sep 2026",
         """
           Student: Maya Chen
           Consent signed: 9/14/2026
@@ -442,8 +436,8 @@ test "each child is followed from evaluation to annual review" with scenarios {
           Consent signed: 9/14/2026
           """,
       ),
-      (
-        "9 Nov 2026 09:00",
+      email(
+        "9 Nov 2026",
         """
           Student: Maya Chen
           Evaluation completed: 11/9/2026
@@ -457,8 +451,8 @@ test "each child is followed from evaluation to annual review" with scenarios {
           Evaluation completed: 11/9/2026
           """,
       ),
-      (
-        "1 Dec 2026 09:00",
+      email(
+        "1 Dec 2026",
         """
           Student: Ben Okafor
           Found eligible: 12/1/2026
@@ -468,8 +462,8 @@ test "each child is followed from evaluation to annual review" with scenarios {
           Found not eligible: 12/1/2026
           """,
       ),
-      (
-        "8 Dec 2026 09:00",
+      email(
+        "8 Dec 2026",
         """
           Student: Sam Patel
           IEP completed: 12/8/2026
@@ -478,28 +472,22 @@ test "each child is followed from evaluation to annual review" with scenarios {
           """,
       ),
     ])
-    stdout = """
-      IEP deadlines as of 2027-01-07
-      Evaluations are due 45 school days after consent, and notices 10 school days before a meeting.
-      Eligibility decisions are due 15 school days after evaluation, and IEPs 20 school days after eligibility.
-
+    expect check() == printed(1, """
       Student     Status                     Due         Obligation                                     Reported by
-      Lee Wong    OVERDUE by 14 school days  2026-12-04  eligibility decision, counted from 2026-11-09  a@b.example
-      Maya Chen   OVERDUE by 14 school days  2026-12-04  eligibility decision, counted from 2026-11-09  a@b.example
-      Ben Okafor  SOON, in 3 school days     2027-01-12  IEP, for eligibility of 2026-12-01             a@b.example
-      Sam Patel   after the calendar ends    2027-12-08  annual review, for IEP of 2026-12-08           a@b.example
-      Ana Ruiz    nothing due                            (last heard: found not eligible)               a@b.example
-
-      """
-    expect check("--today 2027-01-07") == CommandResult { exit_code: 1, stdout }
+      Lee Wong    OVERDUE by 14 school days  2026-12-04  eligibility decision, counted from 2026-11-09  office@school.example
+      Maya Chen   OVERDUE by 14 school days  2026-12-04  eligibility decision, counted from 2026-11-09  office@school.example
+      Ben Okafor  SOON, in 3 school days     2027-01-12  IEP, for eligibility of 2026-12-01             office@school.example
+      Sam Patel   after the calendar ends    2027-12-08  annual review, for IEP of 2026-12-08           office@school.example
+      Ana Ruiz    nothing due                            (last heard: found not eligible)               office@school.example
+      """)
   })
 }
 
 test "a decision waits for the evaluations that were consented to before it" with scenarios {
   with_tool(() => {
-    write_mailbox([
-      (
-        "14 Sep 2026 09:00",
+    write_mail([
+      email(
+        "14 Sep 2026",
         """
           Student: Maya Chen
           Evaluation type: Speech
@@ -515,8 +503,8 @@ test "a decision waits for the evaluations that were consented to before it" wit
           Consent signed: 9/14/2026
           """,
       ),
-      (
-        "2 Nov 2026 09:00",
+      email(
+        "2 Nov 2026",
         """
           Student: Maya Chen
           Evaluation type: OT
@@ -529,8 +517,8 @@ test "a decision waits for the evaluations that were consented to before it" wit
           Consent signed: 11/2/2026
           """,
       ),
-      (
-        "9 Nov 2026 09:00",
+      email(
+        "9 Nov 2026",
         """
           Student: Maya Chen
           Evaluation type: Speech
@@ -546,8 +534,8 @@ test "a decision waits for the evaluations that were consented to before it" wit
           Evaluation completed: 11/9/2026
           """,
       ),
-      (
-        "8 Dec 2026 09:00",
+      email(
+        "8 Dec 2026",
         """
           Student: Ben Okafor
           Evaluation type: OT
@@ -561,28 +549,22 @@ test "a decision waits for the evaluations that were consented to before it" wit
           """,
       ),
     ])
-    stdout = """
-      IEP deadlines as of 2027-01-07
-      Evaluations are due 45 school days after consent, and notices 10 school days before a meeting.
-      Eligibility decisions are due 15 school days after evaluation, and IEPs 20 school days after eligibility.
-
+    expect check() == printed(1, """
       Student     Status                     Due         Obligation                                              Reported by
-      Sam Patel   OVERDUE by 14 school days  2026-12-04  eligibility decision (Speech), counted from 2026-11-09  a@b.example
-      Ana Ruiz    SOON, in 3 school days     2027-01-12  eligibility decision (Speech), counted from 2026-12-08  a@b.example
-      Ben Okafor  SOON, in 3 school days     2027-01-12  eligibility decision (OT), counted from 2026-12-08      a@b.example
-      Maya Chen   in 11 school days          2027-01-25  evaluation (OT), for consent of 2026-11-02              a@b.example
-
-      """
-    expect check("--today 2027-01-07") == CommandResult { exit_code: 1, stdout }
+      Sam Patel   OVERDUE by 14 school days  2026-12-04  eligibility decision (Speech), counted from 2026-11-09  office@school.example
+      Ana Ruiz    SOON, in 3 school days     2027-01-12  eligibility decision (Speech), counted from 2026-12-08  office@school.example
+      Ben Okafor  SOON, in 3 school days     2027-01-12  eligibility decision (OT), counted from 2026-12-08      office@school.example
+      Maya Chen   in 11 school days          2027-01-25  evaluation (OT), for consent of 2026-11-02              office@school.example
+      """)
   })
 }
 
 test "a decision or an IEP goes with its consents, and a review doesn't" with scenarios {
   with_tool(() => {
-    write_mailbox([
-      ("15 Dec 2025 09:00", "Student: Sam Patel\nIEP completed: 12/15/2025"),
-      (
-        "14 Sep 2026 09:00",
+    write_mail([
+      email("15 Dec 2025", "Student: Sam Patel\nIEP completed: 12/15/2025"),
+      email(
+        "14 Sep 2026",
         """
           Student: Maya Chen
           Consent signed: 9/14/2026
@@ -594,9 +576,9 @@ test "a decision or an IEP goes with its consents, and a review doesn't" with sc
           Consent signed: 9/14/2026
           """,
       ),
-      ("5 Oct 2026 09:00", "Student: Ben Okafor\nFound eligible: 10/5/2026"),
-      (
-        "9 Nov 2026 09:00",
+      email("5 Oct 2026", "Student: Ben Okafor\nFound eligible: 10/5/2026"),
+      email(
+        "9 Nov 2026",
         """
           Student: Maya Chen
           Evaluation completed: 11/9/2026
@@ -604,8 +586,8 @@ test "a decision or an IEP goes with its consents, and a review doesn't" with sc
           Evaluation completed: 11/9/2026
           """,
       ),
-      (
-        "8 Dec 2026 09:00",
+      email(
+        "8 Dec 2026",
         """
           Student: Maya Chen
           Consent withdrawn: 12/8/2026
@@ -619,27 +601,21 @@ test "a decision or an IEP goes with its consents, and a review doesn't" with sc
           """,
       ),
     ])
-    stdout = """
-      IEP deadlines as of 2027-01-07
-      Evaluations are due 45 school days after consent, and notices 10 school days before a meeting.
-      Eligibility decisions are due 15 school days after evaluation, and IEPs 20 school days after eligibility.
-
+    expect check() == printed(1, """
       Student     Status                     Due         Obligation                                     Reported by
-      Ana Ruiz    OVERDUE by 14 school days  2026-12-04  eligibility decision, counted from 2026-11-09  a@b.example
-      Sam Patel   OVERDUE by 7 school days   2026-12-15  annual review, for IEP of 2025-12-15           a@b.example
-      Ben Okafor  nothing due                            (last heard: consent withdrawn)                a@b.example
-      Maya Chen   nothing due                            (last heard: consent withdrawn)                a@b.example
-
-      """
-    expect check("--today 2027-01-07") == CommandResult { exit_code: 1, stdout }
+      Ana Ruiz    OVERDUE by 14 school days  2026-12-04  eligibility decision, counted from 2026-11-09  office@school.example
+      Sam Patel   OVERDUE by 7 school days   2026-12-15  annual review, for IEP of 2025-12-15           office@school.example
+      Ben Okafor  nothing due                            (last heard: consent withdrawn)                office@school.example
+      Maya Chen   nothing due                            (last heard: consent withdrawn)                office@school.example
+      """)
   })
 }
 
 test "a review is due by its anniversary, whatever the calendar covers" with scenarios {
   with_tool(() => {
-    write_mailbox([
-      (
-        "24 Aug 2026 09:00",
+    write_mail([
+      email(
+        "24 Aug 2026",
         """
           Student: Maya Chen
           IEP completed: 12/22/2025
@@ -653,9 +629,9 @@ test "a review is due by its anniversary, whatever the calendar covers" with sce
           IEP completed: 6/2/2025
           """,
       ),
-      ("28 Sep 2026 09:00", "Student: Ana Ruiz\nIEP completed: 9/28/2026"),
-      (
-        "9 Nov 2026 09:00",
+      email("28 Sep 2026", "Student: Ana Ruiz\nIEP completed: 9/28/2026"),
+      email(
+        "9 Nov 2026",
         """
           Student: Lee Wong
           Evaluation type: OT
@@ -663,31 +639,25 @@ test "a review is due by its anniversary, whatever the calendar covers" with sce
           """,
       ),
     ])
-    stdout = """
-      IEP deadlines as of 2027-01-07
-      Evaluations are due 45 school days after consent, and notices 10 school days before a meeting.
-      Eligibility decisions are due 15 school days after evaluation, and IEPs 20 school days after eligibility.
-
+    expect check() == printed(1, """
       Student     Status                     Due         Obligation                            Reported by
-      Lee Wong    OVERDUE by 56 school days  2026-10-01  annual review, for IEP of 2025-10-01  a@b.example
-      Maya Chen   OVERDUE by 4 school days   2026-12-18  annual review, for IEP of 2025-12-22  a@b.example
-      Sam Patel   NO DATE                                annual review, for IEP of 2025-06-02  a@b.example
-      Ben Okafor  SOON, in 6 school days     2027-01-15  annual review, for IEP of 2026-01-16  a@b.example
-      Ana Ruiz    after the calendar ends    2027-09-28  annual review, for IEP of 2026-09-28  a@b.example
+      Lee Wong    OVERDUE by 56 school days  2026-10-01  annual review, for IEP of 2025-10-01  office@school.example
+      Maya Chen   OVERDUE by 4 school days   2026-12-18  annual review, for IEP of 2025-12-22  office@school.example
+      Sam Patel   NO DATE                                annual review, for IEP of 2025-06-02  office@school.example
+      Ben Okafor  SOON, in 6 school days     2027-01-15  annual review, for IEP of 2026-01-16  office@school.example
+      Ana Ruiz    after the calendar ends    2027-09-28  annual review, for IEP of 2026-09-28  office@school.example
 
       NO DATE: the count leaves the calendar, which covers 2026-08-24 to 2027-06-11. Extend it, or correct the date.
-
-      """
-    expect check("--today 2027-01-07") == CommandResult { exit_code: 1, stdout }
+      """)
   })
 }
 
 test "an exit drops all that came before it but a notice" with scenarios {
   with_tool(() => {
-    write_mailbox([
-      ("24 Aug 2026 09:00", "Student: Ben Okafor\nIEP completed: 10/1/2025"),
-      (
-        "5 Oct 2026 09:00",
+    write_mail([
+      email("24 Aug 2026", "Student: Ben Okafor\nIEP completed: 10/1/2025"),
+      email(
+        "5 Oct 2026",
         """
           Student: Maya Chen
           Consent signed: 10/5/2026
@@ -699,9 +669,9 @@ test "an exit drops all that came before it but a notice" with scenarios {
           IEP completed: 10/5/2026
           """,
       ),
-      ("2 Nov 2026 09:00", "Student: Ana Ruiz\nConsent signed: 11/2/2026"),
-      (
-        "9 Nov 2026 09:00",
+      email("2 Nov 2026", "Student: Ana Ruiz\nConsent signed: 11/2/2026"),
+      email(
+        "9 Nov 2026",
         """
           Student: Maya Chen
           Student exited: 11/9/2026
@@ -714,28 +684,22 @@ test "an exit drops all that came before it but a notice" with scenarios {
           """,
       ),
     ])
-    stdout = """
-      IEP deadlines as of 2027-01-07
-      Evaluations are due 45 school days after consent, and notices 10 school days before a meeting.
-      Eligibility decisions are due 15 school days after evaluation, and IEPs 20 school days after eligibility.
-
+    expect check() == printed(0, """
       Student     Status                   Due         Obligation                             Reported by
-      Sam Patel   SOON, in 2 school days   2027-01-11  notice of meeting on 2027-01-26        a@b.example
-      Ana Ruiz    in 11 school days        2027-01-25  evaluation, for consent of 2026-11-02  a@b.example
-      Lee Wong    after the calendar ends  2027-10-05  annual review, for IEP of 2026-10-05   a@b.example
-      Ben Okafor  nothing due                          (last heard: student exited)           a@b.example
-      Maya Chen   nothing due                          (last heard: student exited)           a@b.example
-
-      """
-    expect check("--today 2027-01-07") == CommandResult { exit_code: 0, stdout }
+      Sam Patel   SOON, in 2 school days   2027-01-11  notice of meeting on 2027-01-26        office@school.example
+      Ana Ruiz    in 11 school days        2027-01-25  evaluation, for consent of 2026-11-02  office@school.example
+      Lee Wong    after the calendar ends  2027-10-05  annual review, for IEP of 2026-10-05   office@school.example
+      Ben Okafor  nothing due                          (last heard: student exited)           office@school.example
+      Maya Chen   nothing due                          (last heard: student exited)           office@school.example
+      """)
   })
 }
 
 test "the days for a decision and an IEP can be set" with scenarios {
   with_tool(() => {
-    write_mailbox([
-      (
-        "9 Nov 2026 09:00",
+    write_mail([
+      email(
+        "9 Nov 2026",
         """
           Student: Maya Chen
           Evaluation type: OT
@@ -747,8 +711,8 @@ test "the days for a decision and an IEP can be set" with scenarios {
           Meeting: 1/12/2027
           """,
       ),
-      (
-        "14 Dec 2026 09:00",
+      email(
+        "14 Dec 2026",
         """
           Student: Maya Chen
           Evaluation type: OT
@@ -765,22 +729,21 @@ test "the days for a decision and an IEP can be set" with scenarios {
       Eligibility decisions are due 10 school days after evaluation, and IEPs 1 school day after eligibility.
 
       Student     Status                     Due         Obligation                                              Reported by
-      Maya Chen   OVERDUE by 19 school days  2026-11-24  eligibility decision (Speech), counted from 2026-11-09  a@b.example
-      Ben Okafor  OVERDUE by 7 school days   2026-12-15  IEP (Speech), for eligibility of 2026-12-14             a@b.example
+      Maya Chen   OVERDUE by 19 school days  2026-11-24  eligibility decision (Speech), counted from 2026-11-09  office@school.example
+      Ben Okafor  OVERDUE by 7 school days   2026-12-15  IEP (Speech), for eligibility of 2026-12-14             office@school.example
 
       """
-    expect check("--today 2027-01-07 --eligibility-days 10 --iep-days 1")
-      == CommandResult { exit_code: 1, stdout }
+    expect check("--eligibility-days 10 --iep-days 1") == CommandResult { exit_code: 1, stdout }
   })
 }
 
 test "a finding with a remark or an IEP that's dated ahead is listed and not counted"
     with scenarios {
   with_tool(() => {
-    write_mailbox([
-      ("1 Dec 2026 09:00", "Student: Ben Okafor\nFound eligible: 12/1/2026"),
-      (
-        "8 Dec 2026 09:00",
+    write_mail([
+      email("1 Dec 2026", "Student: Ben Okafor\nFound eligible: 12/1/2026"),
+      email(
+        "8 Dec 2026",
         """
           Student: Maya Chen
           Evaluation completed: 12/8/2026
@@ -788,25 +751,19 @@ test "a finding with a remark or an IEP that's dated ahead is listed and not cou
           IEP completed: 12/15/2026
           """,
       ),
-      ("14 Dec 2026 09:00", "Student: Maya Chen\nFound not eligible: 12/14/2026 (speech only)"),
+      email("14 Dec 2026", "Student: Maya Chen\nFound not eligible: 12/14/2026 (speech only)"),
     ])
-    stdout = """
-      IEP deadlines as of 2027-01-07
-      Evaluations are due 45 school days after consent, and notices 10 school days before a meeting.
-      Eligibility decisions are due 15 school days after evaluation, and IEPs 20 school days after eligibility.
-
+    expect check() == printed(3, """
       Student     Status                  Due         Obligation                                     Reported by
-      Ben Okafor  SOON, in 3 school days  2027-01-12  IEP, for eligibility of 2026-12-01             a@b.example
-      Maya Chen   SOON, in 3 school days  2027-01-12  eligibility decision, counted from 2026-12-08  a@b.example
+      Ben Okafor  SOON, in 3 school days  2027-01-12  IEP, for eligibility of 2026-12-01             office@school.example
+      Maya Chen   SOON, in 3 school days  2027-01-12  eligibility decision, counted from 2026-12-08  office@school.example
 
       Check these messages by hand:
-        Message 2, "", from a@b.example on 2026-12-08
+        Message 2, "Update", from office@school.example on 2026-12-08
           "IEP completed: 12/15/2026" wasn't counted: its date is later than the message's
-        Message 3, "", from a@b.example on 2026-12-14
+        Message 3, "Update", from office@school.example on 2026-12-14
           "Found not eligible: 12/14/2026 (speech only)" wasn't counted: its remark may change its meaning
-
-      """
-    expect check("--today 2027-01-07") == CommandResult { exit_code: 3, stdout }
+      """)
   })
 }
 
@@ -819,14 +776,12 @@ test "a row shows who first reported its completion, finding or IEP" with scenar
       ("team", "Student: Bo\nFound eligible: 10/2/2026\nStudent: Cy\nIEP completed: 10/2/2026"),
       ("again", "Student: Bo\nFound eligible: 10/2/2026\nStudent: Cy\nIEP completed: 10/2/2026"),
     ]
-    var mailbox = ""
-    for hour, (sender, body) in messages {
-      mailbox += "From a@b.example Mon Oct  5 14:00:00 2026\nFrom: {sender}@b.example\n"
-      mailbox += "Date: 5 Oct 2026 1{hour}:00 +0000\n\n{body}\n\n"
-    }
+    write_mail(List.filled_by(messages.size, hour => {
+      (sender, body) = messages[hour]
+      email("5 Oct 2026", body, time: "1{hour}:00", sender: "{sender}@b.example")
+    }))
 
-    write_file("mail", mailbox)
-    result = check("--today 2026-10-06")
+    result = check(today: "2026-10-06")
     expect result.exit_code == 0
     expect model.table_rows(result.stdout) == [
       "Al in 14 school days 2026-10-26 eligibility decision (Speech), counted from 2026-10-05 speech@b.example",
@@ -845,12 +800,12 @@ test "NO DATE rows go by the date that they show, and one that's the same isn't 
       typed_form("Al", "Speech", "Evaluation completed: 5/4/2026"),
       typed_form("Al", "Speech", "Evaluation completed: 5/5/2026"),
     ]
-    expect outcome_of([("5 Oct 2026 09:00", forms.join(""))]) == Outcome {
+    expect outcome_of([email("5 Oct 2026", forms.join(""))]) == Outcome {
       rows: [
-        "Al NO DATE annual review, for IEP of 2025-05-01 a@b.example",
-        "Al NO DATE eligibility decision (OT), counted from 2026-05-11 a@b.example",
-        "Al NO DATE eligibility decision (Speech), counted from 2026-05-11 a@b.example",
-        "Al NO DATE IEP (PT), for eligibility of 2026-05-11 a@b.example",
+        "Al NO DATE annual review, for IEP of 2025-05-01 office@school.example",
+        "Al NO DATE eligibility decision (OT), counted from 2026-05-11 office@school.example",
+        "Al NO DATE eligibility decision (Speech), counted from 2026-05-11 office@school.example",
+        "Al NO DATE IEP (PT), for eligibility of 2026-05-11 office@school.example",
       ],
       listed: 0,
       exit_code: 3,
@@ -860,10 +815,12 @@ test "NO DATE rows go by the date that they show, and one that's the same isn't 
 
 test "by default, SOON is within 10 school days" with scenarios {
   with_tool(() => {
-    write_message("", "Student: Al\nMeeting: 11/3/26\nStudent: Bo\nMeeting: 11/4/26")
-    expect model.table_rows(check("--today 2026-10-06").stdout) == [
-      "Al SOON, in 10 school days 2026-10-20 notice of meeting on 2026-11-03 a@b.example",
-      "Bo in 11 school days 2026-10-21 notice of meeting on 2026-11-04 a@b.example",
+    write_mail([
+      email("5 Oct 2026", "Student: Al\nMeeting: 11/3/26\nStudent: Bo\nMeeting: 11/4/26"),
+    ])
+    expect model.table_rows(check(today: "2026-10-06").stdout) == [
+      "Al SOON, in 10 school days 2026-10-20 notice of meeting on 2026-11-03 office@school.example",
+      "Bo in 11 school days 2026-10-21 notice of meeting on 2026-11-04 office@school.example",
     ]
   })
 }
@@ -873,23 +830,25 @@ test "today goes by this computer's time zone" with scenarios {
   (setting, today) = each(("TZ=AAA6", "2027-03-01"), ("TZ=AAA10", "2027-02-28"))
   files: List<(Str, [u8])> = [("mail", example_mail), ("year", example_calendar)]
   scenarios.run(main, autostart: false, settings: [setting], files: files, () => {
-    expect check("").stdout.starts_with("IEP deadlines as of {today}\n")
+    expect check(today: none).stdout.starts_with("IEP deadlines as of {today}\n")
   })
 }
 
 test "a message with no date is listed without one" with scenarios {
   with_tool(() => {
-    write_mailbox([("someday", maya_consents)])
-    result = check("--today 2027-01-07")
+    write_mail([email("someday", maya_consents, subject: "")])
+    result = check()
     expect result.exit_code == 3
-    expect result.stdout.contains("Message 1, \"\", from a@b.example\n    it wasn't counted")
+    expect result.stdout.contains(
+      "Message 1, \"\", from office@school.example\n    it wasn't counted"
+    )
   })
 }
 
 test "a message from a computer whose clock is years ahead is never an all-clear" with scenarios {
   with_tool(() => {
-    write_mailbox([("5 Oct 2037 09:00", maya_consents)])
-    result = check(each("", "--today 2027-01-07"))
+    write_mail([email("5 Oct 2037", maya_consents)])
+    result = check(today: each<Str?>(none, "2027-01-07"))
     expect result.exit_code == 3 and not result.stdout.contains("Left out")
     expect result.stdout.contains(
       "on 2037-10-05\n    it wasn't counted, since its Date header is in the future"
@@ -900,26 +859,26 @@ test "a message from a computer whose clock is years ahead is never an all-clear
 test "a long line isn't printed again for each line below it" with scenarios {
   with_tool(() => {
     body = "Student: Al\n{"x".repeat(2000)}\n{"Meeting: 3/1/27\n".repeat(200)}"
-    write_message("", body)
-    size = check("--today 2027-01-07").stdout.size
+    write_mail([email("5 Oct 2026", body)])
+    size = check().stdout.size
     expect size < 20 * body.size
   })
 }
 
-const with_details = "--today 2027-01-07 --detail homeroom --detail 'Referral date'"
+const with_details = "--detail homeroom --detail 'Referral date'"
 
 test "--detail lets the district's own form be read" with scenarios {
   with_tool(() => {
     top = "Student: Maya Chen\nHomeroom: 12"
-    write_mailbox([
-      ("5 Oct 2026 09:00", "{top}\nReferral date: 9/28/2026\nConsent signed: 10/5/2026"),
-      ("9 Nov 2026 09:00", "{top}\nChild: Ben Okafor\nEvaluation completed: 11/9/2026"),
+    write_mail([
+      email("5 Oct 2026", "{top}\nReferral date: 9/28/2026\nConsent signed: 10/5/2026"),
+      email("9 Nov 2026", "{top}\nChild: Ben Okafor\nEvaluation completed: 11/9/2026"),
     ])
     result = check(with_details)
     expect result.exit_code == 1 and result.stdout.contains(maya_is_overdue)
     expect result.stdout.lines().last_items(3) == [
       "Check these messages by hand:",
-      `  Message 2, "", from a@b.example on 2026-11-09`,
+      `  Message 2, "Update", from office@school.example on 2026-11-09`,
       `    "Evaluation completed: 11/9/2026" wasn't counted: "Child: Ben Okafor" may be about another student, so repeat the Student line above it`,
     ]
   })
@@ -952,14 +911,16 @@ table Dress | start: Str     | end: Str {
 type FormLines = List<(FormLine, Dress)> where it.size <= 8
 
 fn write_form(subject: Str, lines: [(FormLine, Dress)], stand_in: Str?) {
-  var html = "Student: Al<br>"
+  var body = "Student: Al<br>"
   for (line, dress) in lines {
     is_detail = line is :detail | :dated_detail | :detail_with_address
     text = if is_detail { stand_in else line.text } else { line.text }
-    html += "{dress.start}{text.replace("<", "&lt;")}{dress.end}<br>"
+    body += "{dress.start}{text.replace("<", "&lt;")}{dress.end}<br>"
   }
 
-  write_message("{subject}\nContent-Type: text/html", "{html}Consent signed: 10/2/2026")
+  write_mail([
+    email("5 Oct 2026", "{body}Consent signed: 10/2/2026", subject: subject, header: html),
+  ])
 }
 
 test "a --detail line is as harmless as Grade, and no other line changes" (lines: FormLines)
@@ -967,7 +928,7 @@ test "a --detail line is as harmless as Grade, and no other line changes" (lines
   with_tool(() => {
     for subject in ["Form", "Re: Form", "Fwd: Form"] {
       write_form(subject, lines, "Grade: 4")
-      expected = check("--today 2027-01-07")
+      expected = check()
       write_form(subject, lines, none)
       expect check(with_details) == expected
     }
@@ -1007,20 +968,16 @@ test "a --detail that could hide what counts is refused by name" with scenarios 
 test "an empty mailbox" with scenarios {
   with_tool(() => {
     write_file("mail", "")
-    result = check("--today 2026-10-06")
+    result = check(today: "2026-10-06")
     expect result.exit_code == 0 and result.stdout.ends_with("No students were found.\n")
   })
 }
 
-fn refusal(message: Str) -> CommandResult {
-  CommandResult { exit_code: 2, stderr: "iep-timeline: {message}\n" }
-}
-
 test "there's no report from bad input" with scenarios {
   with_tool(() => {
-    expect check("--today 2027-09-01") == refusal("year: it doesn't cover 2027-09-01")
+    expect check(today: "2027-09-01") == refusal("year: it doesn't cover 2027-09-01")
     for option in ["--notice-days", "--eligibility-days", "--iep-days"] {
-      expect check("--today 2027-01-07 {option} 0").exit_code == 2
+      expect check("{option} 0").exit_code == 2
     }
 
     expect run_command("x --calendar year --today 2027-01-07")
@@ -1028,14 +985,15 @@ test "there's no report from bad input" with scenarios {
     expect run_command("mail --calendar x") == refusal("x: no such file or folder")
 
     write_file("mail", "Hello\n")
-    result = check("--today 2027-01-07")
+    result = check()
     expect result.exit_code == 2 and result.stderr.contains("mail: the file isn't an mbox")
 
     write_file("year", "2027-01-18")
-    expect check("") == refusal("year: it needs a line such as `covers 2026-08-24 to 2027-06-11`")
+    expect check(today: none)
+      == refusal("year: it needs a line such as `covers 2026-08-24 to 2027-06-11`")
 
     write_file("year", "2027-01-02 to 2027-01-01")
-    expect check("") == refusal("year: line 1: the last date is before the first")
+    expect check(today: none) == refusal("year: line 1: the last date is before the first")
   })
 }
 
@@ -1047,82 +1005,42 @@ test "a report that nobody received is an error" with scenarios {
   })
 }
 
-const office_calendar = """
-  covers 2026-08-24 to 2027-06-11
-  2026-09-07
-  2026-11-11
-  2026-11-25 to 2026-11-27
-  2026-12-21 to 2027-01-01
-  2027-01-18
-  2027-02-15
-  2027-03-29 to 2027-04-02
-  2027-05-31
-  """
-
-// Each of `headers` ends with a newline.
-fn office_message(
-  date: Str,
-  body: Str,
-  headers: Str = "",
-  sender: Str = "office@school.example",
-) -> Text {
-  top = "From {sender} Mon Nov  2 14:00:00 2026\nFrom: {sender}"
-  "{top}\nDate: {date} 12:00 +0000\nSubject: Update\n{headers}\n{body}\n\n"
-}
-
-fn write_office_messages(messages: [Text]) {
-  write_file("mail", messages.join(""))
-  write_file("year", office_calendar)
-}
-
-// Each message is its date and its body.
-fn write_office_mail(messages: [(Str, Str)]) {
-  write_office_messages(messages.map(((date, body)) => office_message(date, body)))
-}
-
-fn check_office(options: Str) -> CommandResult { check("--today 2027-01-07 {options}") }
-
-fn printed(exit_code: u8, below_heading: Str) -> CommandResult {
-  heading = example_report.utf8_lossy().lines()[..3].join("\n")
-  CommandResult { exit_code, stdout: "{heading}\n\n{below_heading}\n" }
-}
-
 test "one child's page has each deadline, and needs the whole name" with scenarios {
   with_tool(() => {
-    write_office_mail([
-      ("1 Oct 2026", "Student: Maya Chen\nMeeting: 10/20/2026"),
-      ("12 Oct 2026", "Student: Ben Okafor\nConsent signed: 10/12/2026"),
-      ("2 Nov 2026", "Student: Maya Chen\nConsent signed: 11/2/2026"),
-      ("14 Dec 2026", "Student: Maya Chen\nEligibility meeting: 1/26/2027"),
+    write_mail([
+      email("1 Oct 2026", "Student: Maya Chen\nMeeting: 10/20/2026"),
+      email("12 Oct 2026", "Student: Ben Okafor\nConsent signed: 10/12/2026"),
+      email("2 Nov 2026", "Student: Maya Chen\nConsent signed: 11/2/2026"),
+      email("14 Dec 2026", "Student: Maya Chen\nEligibility meeting: 1/26/2027"),
     ])
-    expect check_office("--student 'Maya Chen'") == printed(1, """
+    expect check("--student 'Maya Chen'") == printed(1, """
       Student    Status                     Due         Obligation
       Maya Chen  OVERDUE by 53 school days  2026-10-06  notice of meeting on 2026-10-20
       Maya Chen  SOON, in 2 school days     2027-01-11  notice of eligibility meeting on 2027-01-26
       Maya Chen  in 11 school days          2027-01-25  evaluation, for consent of 2026-11-02
       """)
 
-    expect check_office("") == printed(1, """
+    expect check() == printed(1, """
       Student     Status                     Due         Obligation                             Reported by
       Maya Chen   OVERDUE by 53 school days  2026-10-06  notice of meeting on 2026-10-20        office@school.example
       Ben Okafor  OVERDUE by 4 school days   2026-12-18  evaluation, for consent of 2026-10-12  office@school.example
       """)
 
-    expect check_office("--student Maya") == refusal(`no student named "Maya"`)
+    expect check("--student Maya") == refusal(`no student named "Maya"`)
   })
 }
 
 test "another child's deadlines don't affect the page or its exit code" with scenarios {
   with_tool(() => {
-    write_office_mail([
-      ("12 Oct 2026", "Student: Ben Okafor\nConsent signed: 10/12/2026"),
-      (
+    write_mail([
+      email("12 Oct 2026", "Student: Ben Okafor\nConsent signed: 10/12/2026"),
+      email(
         "14 Dec 2026",
         "Student: Ben Okafor\nMeeting: 9/14/2027\n\nStudent: Ana Ruiz\nMeeting: 1/26/2027",
       ),
-      ("16 Dec 2026", "Student: Ana Ruiz\nMeeting: 1/26/2027"),
+      email("16 Dec 2026", "Student: Ana Ruiz\nMeeting: 1/26/2027"),
     ])
-    expect check_office("--student 'ruiz, ANA'") == printed(0, """
+    expect check("--student 'ruiz, ANA'") == printed(0, """
       Student   Status                  Due         Obligation
       Ana Ruiz  SOON, in 2 school days  2027-01-11  notice of meeting on 2027-01-26
       """)
@@ -1131,13 +1049,13 @@ test "another child's deadlines don't affect the page or its exit code" with sce
 
 test "a page puts NO DATE above what's upcoming" with scenarios {
   with_tool(() => {
-    write_office_mail([
-      ("12 Oct 2026", "Student: Ben Okafor\nConsent signed: 10/12/2026"),
-      ("2 Nov 2026", "Student: Maya Chen\nConsent signed: 11/2/2026"),
-      ("17 Dec 2026", "Student: Maya Chen\nIEP completed: 12/17/2026"),
-      ("18 Dec 2026", "Student: Maya Chen\nMeeting: 9/14/2027"),
+    write_mail([
+      email("12 Oct 2026", "Student: Ben Okafor\nConsent signed: 10/12/2026"),
+      email("2 Nov 2026", "Student: Maya Chen\nConsent signed: 11/2/2026"),
+      email("17 Dec 2026", "Student: Maya Chen\nIEP completed: 12/17/2026"),
+      email("18 Dec 2026", "Student: Maya Chen\nMeeting: 9/14/2027"),
     ])
-    expect check_office("--student 'Maya Chen'") == printed(3, """
+    expect check("--student 'Maya Chen'") == printed(3, """
       Student    Status                   Due         Obligation
       Maya Chen  NO DATE                              notice of meeting on 2027-09-14
       Maya Chen  in 11 school days        2027-01-25  evaluation, for consent of 2026-11-02
@@ -1150,18 +1068,18 @@ test "a page puts NO DATE above what's upcoming" with scenarios {
 
 test "a page has a row for each type, and none for a decision that's waiting" with scenarios {
   with_tool(() => {
-    write_office_mail([
-      ("5 Oct 2026", "Student: Maya Chen\nEvaluation type: Speech\nConsent signed: 10/5/2026"),
-      (
+    write_mail([
+      email("5 Oct 2026", "Student: Maya Chen\nEvaluation type: Speech\nConsent signed: 10/5/2026"),
+      email(
         "12 Oct 2026",
         "Student: Maya Chen\nEvaluation type: Psych\nConsent signed: 10/12/2026\nStudent: Maya Chen\nEvaluation type: OT\nConsent signed: 10/12/2026",
       ),
-      (
+      email(
         "9 Nov 2026",
         "Student: Maya Chen\nEvaluation type: Speech\nEvaluation completed: 11/9/2026",
       ),
     ])
-    expect check_office("--student 'Maya Chen'") == printed(1, """
+    expect check("--student 'Maya Chen'") == printed(1, """
       Student    Status                    Due         Obligation
       Maya Chen  OVERDUE by 4 school days  2026-12-18  evaluation (OT), for consent of 2026-10-12
       Maya Chen  OVERDUE by 4 school days  2026-12-18  evaluation (Psych), for consent of 2026-10-12
@@ -1171,13 +1089,16 @@ test "a page has a row for each type, and none for a decision that's waiting" wi
 
 test "a page keeps the usual order within a day" with scenarios {
   with_tool(() => {
-    write_office_mail([
-      ("30 Nov 2026", "Student: Maya Chen\nMeeting: 1/27/2027"),
-      ("1 Dec 2026", "Student: Maya Chen\nEvaluation type: Speech\nFound eligible: 12/1/2026"),
-      ("8 Dec 2026", "Student: Maya Chen\nEvaluation type: OT\nEvaluation completed: 12/8/2026"),
-      ("12 Oct 2026", "Student: Ben Okafor\nConsent signed: 10/12/2026"),
+    write_mail([
+      email("30 Nov 2026", "Student: Maya Chen\nMeeting: 1/27/2027"),
+      email("1 Dec 2026", "Student: Maya Chen\nEvaluation type: Speech\nFound eligible: 12/1/2026"),
+      email(
+        "8 Dec 2026",
+        "Student: Maya Chen\nEvaluation type: OT\nEvaluation completed: 12/8/2026",
+      ),
+      email("12 Oct 2026", "Student: Ben Okafor\nConsent signed: 10/12/2026"),
     ])
-    expect check_office("--student 'Maya Chen'") == printed(0, """
+    expect check("--student 'Maya Chen'") == printed(0, """
       Student    Status                  Due         Obligation
       Maya Chen  SOON, in 3 school days  2027-01-12  eligibility decision (OT), counted from 2026-12-08
       Maya Chen  SOON, in 3 school days  2027-01-12  IEP (Speech), for eligibility of 2026-12-01
@@ -1188,12 +1109,12 @@ test "a page keeps the usual order within a day" with scenarios {
 
 test "a page is for just one of two students who share a name" with scenarios {
   with_tool(() => {
-    write_office_mail([
-      ("5 Oct 2026", "Student: Maya Chen\nStudent ID: 1042\nConsent signed: 10/5/2026"),
-      ("12 Oct 2026", "Student: Maya Chen\nStudent ID: 2210\nConsent signed: 10/12/2026"),
-      ("9 Nov 2026", "Student: Maya Chen\nStudent ID: 1042\nConsent withdrawn: 11/9/2026"),
+    write_mail([
+      email("5 Oct 2026", "Student: Maya Chen\nStudent ID: 1042\nConsent signed: 10/5/2026"),
+      email("12 Oct 2026", "Student: Maya Chen\nStudent ID: 2210\nConsent signed: 10/12/2026"),
+      email("9 Nov 2026", "Student: Maya Chen\nStudent ID: 1042\nConsent withdrawn: 11/9/2026"),
     ])
-    expect check_office("--student 'Maya Chen (1042)'") == printed(0, """
+    expect check("--student 'Maya Chen (1042)'") == printed(0, """
       Student           Status       Due  Obligation
       Maya Chen (1042)  nothing due       (last heard: consent withdrawn)
       """)
@@ -1209,9 +1130,9 @@ test "a page counts the messages to check, and quotes none of them" with scenari
       "{maya}\nNotice sent: with Ben Okafor's",
       "{maya}\n> Consent signed: 10/5/2026 for Ben Okafor",
     )
-    write_message("About Ben Okafor", body)
-    expect check_office("").stdout.contains("Ben Okafor")
-    expect check_office("--student 'Maya Chen'") == printed(3, """
+    write_mail([email("5 Oct 2026", body, subject: "About Ben Okafor")])
+    expect check().stdout.contains("Ben Okafor")
+    expect check("--student 'Maya Chen'") == printed(3, """
       Student    Status                  Due         Obligation
       Maya Chen  SOON, in 2 school days  2027-01-11  notice of meeting on 2027-01-26
 
@@ -1222,21 +1143,21 @@ test "a page counts the messages to check, and quotes none of them" with scenari
 
 test "on a page, what has one kind, type and date shares the whole report's row" with scenarios {
   with_tool(() => {
-    write_office_mail([
-      ("12 Oct 2026", typed_form("Al", "speech", "Consent signed: 10/11/2026")),
-      ("12 Oct 2026", typed_form("Al", "Speech", "Consent signed: 10/10/2026")),
-      ("12 Oct 2026", typed_form("Al", "SPEECH", "Consent signed: 10/10/2026")),
-      ("12 Oct 2026", "Student: Al\nEligibility meeting: 1/26/2027\nMeeting: 1/26/2027"),
-      ("13 Oct 2026", "Student: Al\nMeeting: 1/26/2027"),
+    write_mail([
+      email("12 Oct 2026", typed_form("Al", "speech", "Consent signed: 10/11/2026")),
+      email("12 Oct 2026", typed_form("Al", "Speech", "Consent signed: 10/10/2026")),
+      email("12 Oct 2026", typed_form("Al", "SPEECH", "Consent signed: 10/10/2026")),
+      email("12 Oct 2026", "Student: Al\nEligibility meeting: 1/26/2027\nMeeting: 1/26/2027"),
+      email("13 Oct 2026", "Student: Al\nMeeting: 1/26/2027"),
     ])
-    rows = model.table_rows(check_office("--student Al").stdout)
+    rows = model.table_rows(check("--student Al").stdout)
     expect rows == [
       "Al OVERDUE by 5 school days 2026-12-17 evaluation (Speech), for consent of 2026-10-10",
       "Al OVERDUE by 5 school days 2026-12-17 evaluation (speech), for consent of 2026-10-11",
       "Al SOON, in 2 school days 2027-01-11 notice of meeting on 2027-01-26",
       "Al SOON, in 2 school days 2027-01-11 notice of eligibility meeting on 2027-01-26",
     ]
-    expect model.table_rows(check_office("").stdout) == ["{rows[0]} office@school.example"]
+    expect model.table_rows(check().stdout) == ["{rows[0]} office@school.example"]
   })
 }
 
@@ -1254,12 +1175,9 @@ test "a page keeps a row whose type or sender names another child, without the n
     sender = "ben.okafor@home.example"
     both = "Speech, with Ben Okafor"
     body = typed_form("Maya Chen", both, line) + "Student: Ben Okafor\nMeeting: 3/1/2027\n"
-    top = "From {sender} Mon Nov  2 14:00:00 2026\nFrom: {sender}\nDate: 2 Nov 2026 12:00 +0000"
-    write_file("mail", "{top}\n\n{body}")
-    write_file("year", office_calendar)
-    expect model.table_rows(check_office("").stdout)
-      .has("Maya Chen {row.replace("TYPE", both)} {sender}")
-    expect model.table_rows(check_office("--student 'Maya Chen'").stdout)
+    write_mail([email("2 Nov 2026", body, sender: sender)])
+    expect model.table_rows(check().stdout).has("Maya Chen {row.replace("TYPE", both)} {sender}")
+    expect model.table_rows(check("--student 'Maya Chen'").stdout)
       == ["Maya Chen {row.replace("TYPE", "withheld")}"]
   })
 }
@@ -1268,23 +1186,23 @@ test "a draft or a deleted message doesn't meet a notice or cancel its meeting" 
   with_tool(() => {
     meeting = "Student: Maya Chen\nMeeting: 1/12/2027"
     canceled = "Student: Maya Chen\nMeeting canceled: 1/12/2027"
-    write_office_messages([
-      office_message("1 Dec 2026", meeting),
-      office_message("2 Dec 2026", "{meeting}\nNotice sent: 12/2/2026", "X-Gmail-Labels: Drafts\n"),
-      office_message("3 Dec 2026", canceled, "X-Gmail-Labels: Opened,Trash,Category Updates\n"),
-      office_message(
+    write_mail([
+      email("1 Dec 2026", meeting),
+      email("2 Dec 2026", "{meeting}\nNotice sent: 12/2/2026", header: "X-Gmail-Labels: Drafts"),
+      email("3 Dec 2026", canceled, header: "X-Gmail-Labels: Opened,Trash,Category Updates"),
+      email(
         "4 Dec 2026",
         "{meeting}\nNotice sent: 12/4/2026",
-        "X-Mozilla-Draft-Info: internal/draft; vcard=0\n",
+        header: "X-Mozilla-Draft-Info: internal/draft; vcard=0",
       ),
-      office_message("7 Dec 2026", canceled, "X-Unsent: 1\n"),
-      office_message(
+      email("7 Dec 2026", canceled, header: "X-Unsent: 1"),
+      email(
         "8 Dec 2026",
         "Student: Ben Okafor\nMeeting: 3/1/2027",
-        "X-Gmail-Labels: Inbox,IEP Drafts\n",
+        header: "X-Gmail-Labels: Inbox,IEP Drafts",
       ),
     ])
-    expect check_office("") == printed(1, """
+    expect check() == printed(1, """
       Student     Status                    Due         Obligation                       Reported by
       Maya Chen   OVERDUE by 7 school days  2026-12-15  notice of meeting on 2027-01-12  office@school.example
       Ben Okafor  in 25 school days         2027-02-12  notice of meeting on 2027-03-01  office@school.example
@@ -1304,11 +1222,11 @@ test "a draft or a deleted message doesn't meet a notice or cancel its meeting" 
 
 test "a page warns that the child's consent may be under another name" with scenarios {
   with_tool(() => {
-    write_office_mail([
-      ("1 Sep 2026", "Student: Maya Chen\nStudent ID: 1042\nFound not eligible: 9/1/2026"),
-      ("5 Oct 2026", maya_consents),
+    write_mail([
+      email("1 Sep 2026", "Student: Maya Chen\nStudent ID: 1042\nFound not eligible: 9/1/2026"),
+      email("5 Oct 2026", maya_consents),
     ])
-    expect check_office("--student 'Maya Chen (1042)'") == printed(3, """
+    expect check("--student 'Maya Chen (1042)'") == printed(3, """
       Student           Status       Due  Obligation
       Maya Chen (1042)  nothing due       (last heard: found not eligible)
 
@@ -1319,16 +1237,12 @@ test "a page warns that the child's consent may be under another name" with scen
 
 test "that warning comes last, and an overdue child's page still exits with 1" with scenarios {
   with_tool(() => {
-    write_office_messages([
-      office_message("5 Oct 2026", "Student: Jose Nunez\nConsent signed: 10/5/2026"),
-      office_message(
-        "1 Dec 2026",
-        "Student: José A. Núñez\nMeeting: 1/12/2027",
-        "Content-Type: text/plain; charset=utf-8\n",
-      ),
-      office_message("2 Dec 2026", "See the attached scan."),
+    write_mail([
+      email("5 Oct 2026", "Student: Jose Nunez\nConsent signed: 10/5/2026"),
+      email("1 Dec 2026", "Student: José A. Núñez\nMeeting: 1/12/2027", header: utf8),
+      email("2 Dec 2026", "See the attached scan."),
     ])
-    expect check_office("--student 'Jose Nunez'") == printed(1, """
+    expect check("--student 'Jose Nunez'") == printed(1, """
       Student     Status                    Due         Obligation
       Jose Nunez  OVERDUE by 9 school days  2026-12-11  evaluation, for consent of 2026-10-05
 
@@ -1344,29 +1258,25 @@ test "a page has no senders, and no type with part of another child's name" with
     others = ["José Núñez", "Robert (Bobby) Jones", "Ann Smith"].map(
       name => "Student: {name}\nConsent signed: 10/5/2026"
     )
-    write_office_messages([
-      office_message(
-        "5 Oct 2026",
-        others.join("\n\n"),
-        "Content-Type: text/plain; charset=utf-8\n",
-      ),
-      office_message(
+    write_mail([
+      email("5 Oct 2026", others.join("\n\n"), header: utf8),
+      email(
         "12 Oct 2026",
         typed_form("Robert Smith", "Speech, with Jose", "Consent signed: 10/12/2026"),
         sender: "jose.nunez@school.example",
       ),
-      office_message(
+      email(
         "2 Nov 2026",
         typed_form("Robert Smith", "OT, with Bobby", "Consent signed: 11/2/2026"),
         sender: "robert.jones@school.example",
       ),
-      office_message(
+      email(
         "1 Dec 2026",
         typed_form("Robert Smith", "Motor planning", "Consent signed: 12/1/2026"),
         sender: "ada.okafor@home.example",
       ),
     ])
-    expect check_office("--student 'Robert Smith'") == printed(1, """
+    expect check("--student 'Robert Smith'") == printed(1, """
       Student       Status                    Due         Obligation
       Robert Smith  OVERDUE by 4 school days  2026-12-18  evaluation (withheld), for consent of 2026-10-12
       Robert Smith  in 11 school days         2027-01-25  evaluation (withheld), for consent of 2026-11-02
@@ -1380,16 +1290,16 @@ const maya_with_birthday = "Student: Maya Chen    DOB: 3/4/2017\nConsent signed:
 test "a detail doesn't become part of a name, an ID or a type" with scenarios {
   with_tool(() => {
     signed = "Consent signed: 10/5/2026"
-    write_office_mail([
-      ("1 Sep 2026", "Student: Maya Chen\nFound not eligible: 9/1/2026"),
-      ("5 Oct 2026", maya_with_birthday),
-      (
+    write_mail([
+      email("1 Sep 2026", "Student: Maya Chen\nFound not eligible: 9/1/2026"),
+      email("5 Oct 2026", maya_with_birthday),
+      email(
         "6 Oct 2026",
         "Student: Ben Okafor\nEvaluation type: Speech    Case manager: Pat Lee\n{signed}",
       ),
-      ("7 Oct 2026", "Student: Ana Ruiz\nStudent ID: 8    Homeroom: 12\n{signed}"),
+      email("7 Oct 2026", "Student: Ana Ruiz\nStudent ID: 8    Homeroom: 12\n{signed}"),
     ])
-    expect check_office("") == printed(3, """
+    expect check() == printed(3, """
       Student    Status       Due  Obligation                        Reported by
       Maya Chen  nothing due       (last heard: found not eligible)  office@school.example
 
@@ -1409,8 +1319,8 @@ test "a detail doesn't become part of a name, an ID or a type" with scenarios {
 
 test "a child whose only message wasn't counted isn't just called unknown" with scenarios {
   with_tool(() => {
-    write_office_mail([("5 Oct 2026", maya_with_birthday)])
-    expect check_office("--student 'Maya Chen'") == refusal(
+    write_mail([email("5 Oct 2026", maya_with_birthday)])
+    expect check("--student 'Maya Chen'") == refusal(
       `no student named "Maya Chen". 1 message in the mailbox must be checked by hand. See the report without --student.`
     )
   })
@@ -1419,7 +1329,7 @@ test "a child whose only message wasn't counted isn't just called unknown" with 
 test "a withdrawal whose type isn't read is never an all-clear" with scenarios {
   with_tool(() => {
     consents = ["Ana Ruiz", "Ben Okafor", "Maya Chen"].map(name => {
-      office_message(
+      email(
         "2 Nov 2026",
         typed_form(name, "OT", "Consent signed: 10/5/2026")
           + typed_form(name, "Speech", "Consent signed: 11/2/2026"),
@@ -1427,14 +1337,14 @@ test "a withdrawal whose type isn't read is never an all-clear" with scenarios {
     })
 
     withdrawn = "Consent withdrawn: 11/9/2026"
-    write_office_messages(
+    write_mail(
       consents + [
-        office_message("9 Nov 2026", "Student: Maya Chen\n{withdrawn}\nType of evaluation: Speech"),
-        office_message("10 Nov 2026", "Student: Ben Okafor\n{withdrawn}\nEvaluation type - Speech"),
-        office_message("12 Nov 2026", "Student: Ana Ruiz\n{withdrawn}\nEvaluation type:\nSpeech"),
+        email("9 Nov 2026", "Student: Maya Chen\n{withdrawn}\nType of evaluation: Speech"),
+        email("10 Nov 2026", "Student: Ben Okafor\n{withdrawn}\nEvaluation type - Speech"),
+        email("12 Nov 2026", "Student: Ana Ruiz\n{withdrawn}\nEvaluation type:\nSpeech"),
       ]
     )
-    expect check_office("") == printed(3, """
+    expect check() == printed(3, """
       Student     Status       Due  Obligation                       Reported by
       Ana Ruiz    nothing due       (last heard: consent withdrawn)  office@school.example
       Ben Okafor  nothing due       (last heard: consent withdrawn)  office@school.example
@@ -1453,8 +1363,8 @@ test "a withdrawal whose type isn't read is never an all-clear" with scenarios {
 
 test "prose, a detail or a type that's left empty isn't taken for a type" with scenarios {
   with_tool(() => {
-    write_office_mail([
-      (
+    write_mail([
+      email(
         "2 Nov 2026",
         """
           This type of form is new.
@@ -1468,7 +1378,7 @@ test "prose, a detail or a type that's left empty isn't taken for a type" with s
           """,
       ),
     ])
-    expect check_office("--detail 'Disability type'") == printed(0, """
+    expect check("--detail 'Disability type'") == printed(0, """
       Student    Status             Due         Obligation                             Reported by
       Maya Chen  in 11 school days  2027-01-25  evaluation, for consent of 2026-11-02  office@school.example
       """)

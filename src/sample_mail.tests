@@ -1,0 +1,31 @@
+// Makes the mail that tests read.
+
+// A message whose `time` is in Chicago's summer time. With an empty subject, it has no such header.
+pub fn email(
+  date: Str,
+  body: Str,
+  time: Str = "12:00",
+  sender: Str = "office@school.example",
+  subject: Str = "Update",
+  header: Str = "",
+) -> Text {
+  var top = "From: {sender}\nDate: {date} {time} -0500\n"
+  if subject != "" { top += "Subject: {subject}\n" }
+  if header != "" { top += "{header}\n" }
+  "{top}\n{body}\n"
+}
+
+pub const html = "Content-Type: text/html"
+pub const utf8 = "Content-Type: text/plain; charset=utf-8"
+
+pub fn mbox_file(messages: [Text]) -> Text {
+  messages
+    .map(message => "From office@school.example Mon Nov  2 14:00:00 2026\n{message}\n")
+    .join("")
+}
+
+pub fn typed_form(student: Str, evaluation_type: Str, line: Str) -> Text {
+  "Student: {student}\nEvaluation type: {evaluation_type}\n{line}\n\n"
+}
+
+pub const maya_consents = "Student: Maya Chen\nConsent signed: 10/5/2026"
