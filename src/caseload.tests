@@ -1,99 +1,14 @@
-import ./samples { on }
+import ./sample_mail { event_counts, gather }
 
 const monday = "Date: Mon, 5 Oct 2026 09:00:00 -0500\n"
 const consent = "\nStudent: José Ruiz\nConsent signed: 2026-10-05\n"
-
-// The coordinator is in Chicago, and asks on October 7 for a report as of October 5.
-fn gather(messages: [Str]) -> Caseload {
-  chicago = zone.parse_posix("CST6") else panic("a bad zone")
-  var caseload = Caseload.new(on("2026-10-05"), on("2026-10-07"), chicago, Details.empty())
-  for text in messages { caseload.add(mbox.Message { bytes: copy text.bytes }) }
-  caseload
-}
-
-fn Caseload.event_counts(self) -> List<(Text, Int)> {
-  @students.values().map(student => (student.name, Int(student.history.size)))
-}
-
-test "a name's case and the way its accents are typed don't make another student" {
-  caseload = gather([
-    monday + consent,
-    monday + consent.replace("José", "JOSE\u{301}"),
-    monday + consent.replace("José", "Ana"),
-  ])
-  expect caseload.event_counts() == [("José Ruiz", 2), ("Ana Ruiz", 1)]
-  expect caseload.doubts.is_empty()
-}
-
-test "nor does anything that a mail program swaps in as the name is typed" {
-  apostrophe = each("'", "\u{2018}", "\u{2019}", "\u{2bc}")
-  hyphen = each("-", "\u{2010}", "\u{2011}", "\u{2013}")
-  space = each(" ", "  ", "\u{a0}", " \u{200b}")
-  names: List<Text> = [
-    "Jo-Ann D'Arcy",
-    "Jo{hyphen}Ann{space}D{apostrophe}Arcy",
-    "Jo-Ann Darcy",
-    "JoAnn D'Arcy",
-  ]
-  messages = names.map(name => monday + consent.replace("José Ruiz", name))
-  expect gather([messages[0], messages[1], messages[2], messages[3]]).event_counts()
-    == [("Jo-Ann D'Arcy", 2), ("Jo-Ann Darcy", 1), ("JoAnn D'Arcy", 1)]
-}
-
-const first_names: List<Text> = ["Lee", "Mary Jo", "Margaret (Maya)"]
-const last_names: List<Text> = ["Lee", "de la Cruz", "Mary Jo"]
-const ids: List<Text> = ["", "7", "A,B"]
-
-type Choice = Int where 0 <= it <= 2
-type Layout = first_name_first | comma | tight_comma | loose_comma
-data Spelling { first: Choice, last: Choice, id: Choice, layout: Layout }
-
-fn Spelling.name(self) -> Text {
-  (first, last) = (first_names[@first], last_names[@last])
-  match @layout {
-    :first_name_first => "{first} {last}"
-    :comma => "{last}, {first}"
-    :tight_comma => "{last},{first}".upper_ascii()
-    :loose_comma => "{last} , {first}"
-  }
-}
-
-test "each child has one record, under the first spelling, whichever name comes first" (
-  spellings: List<Spelling>,
-) {
-  var body = "", expected = Map<(Choice, Choice, Choice), (Text, Int)>()
-  for spelling in spellings {
-    id = ids[spelling.id]
-    body += "Student: {spelling.name()}\nStudent ID: {id}\nConsent signed: 10/5/2026\n"
-    shown = if id == "" { spelling.name() } else { "{spelling.name()} ({id})" }
-    expected.get_or_insert((spelling.first, spelling.last, spelling.id), (shown, 0)).1 += 1
-  }
-
-  expect gather(["{monday}\n{body}"]).event_counts() == expected.values()
-}
-
-fn is_one_student(first: Str, second: Str) -> Bool {
-  messages = [first, second].map(name => monday + consent.replace("José Ruiz", name))
-  gather([messages[0], messages[1]]).students.size == 1
-}
-
-test "only one comma swaps a name" {
-  expect not is_one_student("Chen, Maya", each("Chen Maya", "Maya, Chen"))
-  expect not is_one_student("Chen, Al, Jr.", each("Al, Jr. Chen", "Jr. Chen, Al", "Al Chen"))
-}
-
-test "an ID may still be typed as the report shows it" {
-  name = each("Ruiz, Ana", "Ana Ruiz")
-  expect is_one_student("Ruiz, Ana (8)", "{name}\nStudent ID: 8")
-  expect not is_one_student("Ruiz, Ana (8)", each("{name}\nStudent ID: 7", "{name}"))
-}
 
 test "mail from after today is left out, by the coordinator's clock" {
   caseload = gather([
     "Date: Tue, 6 Oct 2026 05:59:00 +0000\n" + consent,
     "Date: {each("Tue, 6 Oct 2026 06:00", "Thu, 8 Oct 2026 05:59")}:00 +0000\n" + consent,
   ])
-  expect caseload.event_counts() == [("José Ruiz", 1)] and caseload.later_messages == 1
+  expect event_counts(caseload) == [("José Ruiz", 1)] and caseload.later_messages == 1
 }
 
 test "a message that isn't counted is listed" {
@@ -105,7 +20,7 @@ test "a message that isn't counted is listed" {
     (monday + "X-Mozilla-Status: 0009\n" + consent, "deleted"),
   )
   caseload = gather([monday + consent, message])
-  expect caseload.event_counts() == [("José Ruiz", 1)]
+  expect event_counts(caseload) == [("José Ruiz", 1)]
   expect caseload.doubts[..] is [doubt]
     and doubt.number == 2
     and doubt.problems[0].contains(problem)
@@ -176,7 +91,7 @@ test "whichever program marked them, drafts and deleted mail are listed, and onl
 
 test "a damaged message is counted, and listed too" {
   caseload = gather([monday + "Content-Type: multipart/mixed; boundary=b\n\n--b\n" + consent])
-  expect caseload.event_counts() == [("José Ruiz", 1)]
+  expect event_counts(caseload) == [("José Ruiz", 1)]
   expect caseload.doubts[0].problems == ["it's damaged, so part of it may be missing"]
 }
 
@@ -186,7 +101,7 @@ test "a forwarded summary counts, and one that a reply quotes doesn't" {
     "{monday}Subject: FW: Consent\n\n{header}{consent}",
     "{monday}Subject: RE: Consent\n\nI take it back.\n\n{header}{consent}",
   ])
-  expect caseload.event_counts() == [("José Ruiz", 1)]
+  expect event_counts(caseload) == [("José Ruiz", 1)]
   expect caseload.doubts.map(doubt => doubt.number) == [2]
 }
 
@@ -194,7 +109,7 @@ test "a mail program's own first record is skipped, but no real message is taken
   marked = monday + "X-IMAP: 1 2\n"
   record = marked + "Subject: DON'T DELETE THIS MESSAGE -- FOLDER INTERNAL DATA\n"
   caseload = gather([record + "\nThis isn't mail.", marked + consent, record + consent])
-  expect caseload.event_counts() == [("José Ruiz", 2)] and caseload.doubts.is_empty()
+  expect event_counts(caseload) == [("José Ruiz", 2)] and caseload.doubts.is_empty()
 }
 
 test "a second summary that's taken for a quote isn't lost in silence" {
@@ -206,7 +121,7 @@ test "a second summary that's taken for a quote isn't lost in silence" {
     ("Fwd: Consent", "{meeting}> Student: José Ruiz\n> Consent signed: 2026-10-05"),
   )
   caseload = gather(["{monday}Subject: {subject}\n\n{body}"])
-  expect caseload.event_counts() == [("Ben", 1)]
+  expect event_counts(caseload) == [("Ben", 1)]
   expect caseload.doubts[..] is [doubt] and doubt.problems[0].contains("Consent signed: 2026-10-05")
 }
 
@@ -251,7 +166,7 @@ test "unless it's in a reply, each summary is counted or listed" (
   problems = caseload.doubts.flat_map(doubt => doubt.problems)
   for at in 0..settings.size {
     is_listed = problems.any(problem => problem.contains("Meeting: 3/{at + 1}/2027"))
-    expect caseload.event_counts().has(("S{at}", 1)) != is_listed
+    expect event_counts(caseload).has(("S{at}", 1)) != is_listed
   }
 }
 
@@ -261,7 +176,7 @@ test "a parent's answer isn't passed over for a quote that has no marks" {
     "De: Office <office@school.example>\nPara: Li\nAsunto: Consent",
   )
   caseload = gather(["{monday}Subject: Re: Consent\n\nI take it back.\n\n{opening}\n{consent}"])
-  expect caseload.event_counts().is_empty() and caseload.doubts.size == 1
+  expect event_counts(caseload).is_empty() and caseload.doubts.size == 1
 }
 
 const openings: List<Text> = [
@@ -282,7 +197,7 @@ test "what a reply quotes changes no student's history" (kind: events.Kind, is_m
   reply = "{monday}Subject: Re: Consent\n\n{own}\n\n"
   caseload = gather([reply + quote])
   expect caseload.students == gather([reply]).students
-  expect caseload.event_counts() == [("Ben", 1)] or (own == "Thanks!" and caseload.doubts.size == 1)
+  expect event_counts(caseload) == [("Ben", 1)] or (own == "Thanks!" and caseload.doubts.size == 1)
 }
 
 // Most mail programs send both, and the plain text doesn't show what's struck out.
@@ -301,7 +216,7 @@ test "an evaluation that's struck out doesn't count" {
     in_html("{top}<span style='text-decoration: line-through'>{done}</span>"),
     in_html("{top}<s>Student: Bo</s><br>{done}"),
   )
-  expect gather([message]).event_counts() == [("Al", 1)]
+  expect event_counts(gather([message])) == [("Al", 1)]
 }
 
 table Strike | start: Str                                    | end: Str {
@@ -336,43 +251,4 @@ test "a message counts as its unstruck lines do, each for the student above it" 
 
   expect gather([each(in_html(html), in_both_forms(plain, html))]).students
     == gather(["{monday}\n{meant}"]).students
-}
-
-// Each is what follows "Student: " in one message.
-fn gather_students(students: [Str]) -> Caseload {
-  gather([monday + students.map(student => consent.replace("José Ruiz", student)).join("")])
-}
-
-test "a student is found by any spelling that a Student line would match" {
-  caseload = gather_students(["Ben Okafor", "Zoë O'Neil"])
-  name = each("Zoë O'Neil", "o’neil, ZOE\u{308}", " Zoë \u{a0}O'Neil ", "*Zo\u{ad}ë O'Neil*")
-  expect caseload.find(name)?.name == "Zoë O'Neil"
-}
-
-test "and by nothing less" {
-  caseload = gather_students(["Maya Chen", "Ana Ruiz\nStudent ID: 8", ","])
-  name = each("Maya", "Chen Maya", "Maya Chen (8)", "Ana Ruiz", "8", "", "Maya Chen Student: Al")
-  expect caseload.find(name) is none
-}
-
-test "a student with an ID is found as the report shows them" {
-  (name, id) = (each("Ana Ruiz", "Ruiz, Ana"), each("8", "AB", "8, 9", "8 (new)"))
-  caseload = gather_students([name, "{name}\nStudent ID: 7", "{name}\nStudent ID: {id}"])
-  shown = "{name} ({id})"
-  expect caseload.find(shown.upper_ascii())?.name == shown
-  expect caseload.find(name)?.name == name
-  expect caseload.find("ruiz, ana (7)")?.name == "{name} (7)"
-}
-
-test "an ID with no digit is one, whether or not its Student ID line comes first" {
-  (typed, on_its_line) = ("Ana Ruiz (AB)", "Ana Ruiz\nStudent ID: AB")
-  (first, second) = each((typed, on_its_line), (on_its_line, typed))
-  (other, is_alike) = each(("Anna Ruiz\nStudent ID: ab", true), ("Ana Ruiz\nStudent ID: CD", false))
-  caseload = gather_students([first, second, other])
-  expect caseload.has_look_alike(caseload.students.values()[0]) == is_alike
-}
-
-test "a student who's split by an ID that's given both ways has a look-alike" {
-  caseload = gather_students(["Maya Chen (1042)", "Maya Chen (1042)\nStudent ID: 1042"])
-  expect caseload.has_look_alike(caseload.students.values()[each(0, 1)])
 }

@@ -1,7 +1,6 @@
-import zone
-import extra/mbox
-import ./samples { on }
-import ./typed_line { Details }
+import ./names { Phrase, Pupil }
+import ./report { first_page, form_dates }
+import ./sample_mail { email, gather, gather_students }
 
 const students: List<Text> = [
   "Maya Lee Chen (1)",
@@ -15,9 +14,7 @@ const students: List<Text> = [
 ]
 
 fn screen_for_maya(text: Str) -> Text {
-  body = students.map(name => "Student: {name}\nMeeting: 3/1/2027\n").join("")
-  var load = Caseload.new(on("2026-10-05"), on("2026-10-05"), zone.Zone.new_utc(), Details.empty())
-  load.add(mbox.Message { bytes: concat(["Date: 5 Oct 2026 09:00 +0000\n\n", body]) })
+  load = gather_students(students)
   OtherNames(load, load.find(students[0]) else panic("she's on file")).screen(text)
 }
 
@@ -41,4 +38,31 @@ test "so is part of one, a nickname, or a word that the child's own name shares"
 test "a word that's only the child's isn't, and nor is an initial, an ID or part of a word" {
   text = each("Lee's speech", "Form J", "OT", "PT", "Functional", "Tier 7", "")
   expect screen_for_maya(text) == text
+}
+
+type Pupils = List<Pupil> where it.size <= 3
+
+test "a page shows a type exactly when it names no other student, even in part" (
+  others: Pupils,
+  typed: Phrase,
+) {
+  (label, wording) = each(
+    ("Consent signed", "evaluation"),
+    ("Evaluation completed", "eligibility decision"),
+    ("Found eligible", "IEP"),
+  )
+  form = "Student: Ann Lee\nEvaluation type: {typed.text()}\n{label}: {each(form_dates)}\n"
+  body = form + others.map(other => other.lines() + "Meeting: 3/1/2027\n").join("")
+  load = gather([email("5 Oct 2026", body)])
+
+  // An initial only names a student whose name has nothing more.
+  is_named = others.any(other => {
+    has_only_initials = other.name.words.all(word => word is :initial)
+    other.name.words.any(
+      word => typed.words.has(word) and (word is not :initial or has_only_initials)
+    )
+  })
+
+  shown = if is_named { "withheld" } else { typed.text() }
+  expect first_page(load).text.contains("  {wording} ({shown}), ")
 }

@@ -1,4 +1,9 @@
-// Makes the mail that tests read.
+// Makes the mail that tests read, and reads it into a caseload.
+import zone
+import extra/mbox
+import ./caseload { Caseload }
+import ./samples { on }
+import ./typed_line { Details }
 
 // A message whose `time` is in Chicago's summer time. With an empty subject, it has no such header.
 pub fn email(
@@ -34,3 +39,20 @@ pub fn typed_forms(students: [Str], evaluation_type: Str, line: Str) -> Text {
 
 pub const maya_consents = "Student: Maya Chen\nConsent signed: 10/5/2026"
 pub const maya_with_birthday = "Student: Maya Chen    DOB: 3/4/2017\nConsent signed: 10/5/2026"
+
+// The coordinator is in Chicago, and asks two days after `today` for a report as of that day.
+pub fn gather(messages: [Text], today: Str = "2026-10-05") -> Caseload {
+  chicago = zone.parse_posix("CST6") else panic("a bad zone")
+  var load = Caseload.new(on(today), on(today) + 2, chicago, Details.empty())
+  for text in messages { load.add(mbox.Message { bytes: copy text.bytes }) }
+  load
+}
+
+// One consent for each of these, which are what follows "Student: ".
+pub fn gather_students(students: [Text]) -> Caseload {
+  gather(students.map(name => email("5 Oct 2026", "Student: {name}\nConsent signed: 10/5/2026")))
+}
+
+pub fn event_counts(load: Caseload) -> List<(Text, Int)> {
+  load.students.values().map(student => (student.name, Int(student.history.size)))
+}
