@@ -2,7 +2,7 @@
 // output, and those in end_to_end/ use the same helpers for each group of rules.
 import server/scenarios { CommandResult, run_command, start_command, write_file }
 import ./model { Outcome }
-import ./sample_mail { mbox_file }
+import ./sample_mail { email, mbox_file }
 
 const example_mail: [u8] = embed "../examples/notices.mbox"
 const example_calendar: [u8] = embed "../examples/calendar.txt"
@@ -62,6 +62,40 @@ test "an earlier date leaves out later mail, and says so" with scenarios {
       "Ben Okafor SOON, in 4 school days 2026-11-06 evaluation, for consent of 2026-10-09 office@school.example",
       "Ana Ruiz in 5 school days 2026-11-09 evaluation, for consent of 2026-10-12 office@school.example",
     ]
+  })
+}
+
+test "a withdrawal that's mailed after the report's day is left out, whatever its own date"
+    with scenarios {
+  with_tool(() => {
+    write_mail([
+      email("5 Oct 2026", "Student: Maya Chen\nConsent signed: 10/5/2026"),
+      email(
+        "12 Oct 2026",
+        """
+          Student: Ana Ruiz
+          Consent signed: 10/12/2026
+
+          Student: Ben Okafor
+          Meeting: 11/12/2026
+          """,
+      ),
+      email("9 Nov 2026", "Student: Maya Chen\nConsent withdrawn: 10/30/2026"),
+    ])
+    stdout = """
+      IEP deadlines as of 2026-11-02
+      Evaluations are due 20 school days after consent, and notices 3 school days before a meeting.
+      Eligibility decisions are due 15 school days after evaluation, and IEPs 20 school days after eligibility.
+      Left out: 1 message with a later date.
+
+      Student     Status                  Due         Obligation                             Reported by
+      Maya Chen   DUE TODAY               2026-11-02  evaluation, for consent of 2026-10-05  office@school.example
+      Ben Okafor  SOON, in 4 school days  2026-11-06  notice of meeting on 2026-11-12        office@school.example
+      Ana Ruiz    in 5 school days        2026-11-09  evaluation, for consent of 2026-10-12  office@school.example
+
+      """
+    expect check("--evaluation-days 20 --notice-days 3 --soon-days 4", today: "2026-11-02")
+      == CommandResult { exit_code: 0, stdout }
   })
 }
 

@@ -181,3 +181,74 @@ test "a long line isn't printed again for each line below it" with scenarios {
     expect size < 20 * body.size
   })
 }
+
+test "a withdrawal doesn't count if it's flagged, dated in the future or undated" with scenarios {
+  with_tool(() => {
+    write_mail([
+      email("5 Oct 2026", "Student: Maya Chen\nConsent signed: 10/5/2026"),
+      email(
+        "9 Nov 2026",
+        "Student: Maya Chen\nConsent withdrawn: 11/9/2026",
+        header: "X-Status: T",
+      ),
+      email(
+        "10 Nov 2026",
+        "Student: Maya Chen\nConsent withdrawn: 11/9/2026",
+        header: "X-Mozilla-Status: 0009",
+      ),
+      email("9 Nov 2099", "Student: Maya Chen\nConsent withdrawn: 11/9/2026"),
+      email("someday", "Student: Maya Chen\nConsent withdrawn: 11/9/2026"),
+    ])
+    expect check() == printed(1, """
+      Student    Status                    Due         Obligation                             Reported by
+      Maya Chen  OVERDUE by 9 school days  2026-12-11  evaluation, for consent of 2026-10-05  office@school.example
+
+      Check these messages by hand:
+        Message 2, "Update", from office@school.example on 2026-11-09
+          it wasn't counted, since it's marked as a draft or as deleted
+        Message 3, "Update", from office@school.example on 2026-11-10
+          it wasn't counted, since it's marked as a draft or as deleted
+        Message 4, "Update", from office@school.example on 2099-11-09
+          it wasn't counted, since its Date header is in the future
+        Message 5, "Update", from office@school.example
+          it wasn't counted, since its Date header can't be read
+      """)
+  })
+}
+
+test "a mistyped event doesn't end a summary, and a line with a second label does" with scenarios {
+  with_tool(() => {
+    write_mail([
+      email(
+        "5 Oct 2026",
+        """
+          Student: Maya Chen
+          Consent received: 10/5
+          Date of birth: 3/4/2017
+          Meeting: 3/1/2027
+          """,
+      ),
+      email(
+        "9 Nov 2026",
+        """
+          Student: Ben Okafor
+          Consent signed: 11/2/2026
+          Meeting: 1/12/2027 at 3 PM Student: Ana Ruiz
+          Evaluation completed: 11/9/2026
+          """,
+      ),
+    ])
+    expect check() == printed(3, """
+      Student     Status             Due         Obligation                             Reported by
+      Ben Okafor  in 11 school days  2027-01-25  evaluation, for consent of 2026-11-02  office@school.example
+      Maya Chen   in 25 school days  2027-02-12  notice of meeting on 2027-03-01        office@school.example
+
+      Check these messages by hand:
+        Message 1, "Update", from office@school.example on 2026-10-05
+          "Consent received: 10/5" wasn't counted: it isn't a known label, a colon and a date
+        Message 2, "Update", from office@school.example on 2026-11-09
+          "Meeting: 1/12/2027 at 3 PM Student: Ana Ruiz" wasn't counted: it isn't a known label, a colon and a date
+          "Evaluation completed: 11/9/2026" wasn't counted: "Meeting: 1/12/2027 at 3 PM Student: Ana Ruiz" may be about another student, so repeat the Student line above it
+      """)
+  })
+}

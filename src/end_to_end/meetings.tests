@@ -1,6 +1,6 @@
 // When a meeting needs its notice.
 import server/scenarios
-import /src/main { check, outcome_of, with_tool, write_mail }
+import /src/main { check, outcome_of, printed, with_tool, write_mail }
 import /src/model { Outcome }
 import /src/sample_mail { email, maya_consents, typed_form, typed_forms }
 
@@ -70,5 +70,43 @@ test "a withdrawn family isn't chased over a Meeting whose type is Eligibility" 
         listed: 0,
         exit_code: 1,
       }
+  })
+}
+
+test "a meeting is on unless a later message cancels it, and goes by its first date"
+    with scenarios {
+  with_tool(() => {
+    write_mail([
+      email(
+        "1 Dec 2026",
+        """
+          Student: Maya Chen
+          Meeting: 1/12/2027
+
+          Student: Ben Okafor
+          Meeting: 1/26/2027 at 9 AM
+          """,
+      ),
+      email("2 Dec 2026", "Student: Maya Chen\nMeeting: 1/12/2027\nNotice sent: 12/2/2026"),
+      email(
+        "3 Dec 2026",
+        "Student: Ben Okafor\nMeeting canceled: 1/26/2027\nMeeting: 1/26/2027 at 3 PM",
+      ),
+      email("4 Dec 2026", "Student: Ana Ruiz\nMeeting: 3/1/2027\nMeeting canceled: 3/1/2027"),
+      email("7 Dec 2026", "Student: Sam Patel\nMeeting: 1/27/2027 (moved to 2/3)"),
+    ])
+    expect check() == printed(3, """
+      Student     Status                  Due         Obligation                       Reported by
+      Ben Okafor  SOON, in 2 school days  2027-01-11  notice of meeting on 2027-01-26  office@school.example
+      Sam Patel   SOON, in 3 school days  2027-01-12  notice of meeting on 2027-01-27  office@school.example
+      Ana Ruiz    in 25 school days       2027-02-12  notice of meeting on 2027-03-01  office@school.example
+      Maya Chen   nothing due                         (last heard: notice sent)        office@school.example
+
+      Check these messages by hand:
+        Message 4, "Update", from office@school.example on 2026-12-04
+          "meeting canceled: 2027-03-01" for Ana Ruiz is overruled by "meeting" above it, which has the same date
+        Message 5, "Update", from office@school.example on 2026-12-07
+          "Meeting: 1/27/2027 (moved to 2/3)" has more than one date, and only the first was counted
+      """)
   })
 }

@@ -181,3 +181,19 @@ test "that warning comes last, and an overdue child's page still exits with 1" w
       """)
   })
 }
+
+test "a page is found by the name and ID that the report shows, though the ID has no digit"
+    with scenarios {
+  with_tool(() => {
+    write_mail([
+      email("5 Oct 2026", "Student: Ana Ruiz\nStudent ID: CD\nConsent signed: 10/5/2026"),
+      email("2 Nov 2026", "Student: Ruiz, Ana\nStudent ID: AB\nConsent signed: 11/2/2026"),
+      email("1 Dec 2026", "Student: Ana Ruiz (AB)\nMeeting: 3/1/2027"),
+    ])
+    expect check("--student 'Ruiz, Ana (AB)'") == printed(0, """
+      Student         Status             Due         Obligation
+      Ruiz, Ana (AB)  in 11 school days  2027-01-25  evaluation, for consent of 2026-11-02
+      Ruiz, Ana (AB)  in 25 school days  2027-02-12  notice of meeting on 2027-03-01
+      """)
+  })
+}
