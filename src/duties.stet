@@ -1,11 +1,21 @@
 // Lists what's owed to a student, each with the day that its deadline is counted from.
 import ./calendar { Day }
-import ./events { Event, have_same_events }
+import ./events { Event, Kind, have_same_events }
 import ./obligations { ended_on, had_ended_by, is_unmet }
 
 // `cause` is the event that started it.
 pub data Duty { cause: Event, start: Day }
 
+// Duties that have the same key read alike in the report, so only the first of them gets a row.
+pub fn Duty.row_key(self) -> (Day, Kind, Str) { (@start, @cause.kind, @cause.evaluation.key[..]) }
+
+// Orders the duties that fall on one day. It goes by the events themselves, so that their order in
+// the mailbox doesn't matter.
+pub fn Duty.tie_breaker(self) -> (Int, Str, Day, Moment) {
+  (Int(@cause.kind), @cause.evaluation.key[..], @cause.day, @cause.sent)
+}
+
+// What the claims mean by two duties that one row stands for.
 pub spec fn share_a_row(a: Duty, b: Duty) -> Bool {
   a.start == b.start
     and a.cause.kind == b.cause.kind

@@ -212,17 +212,8 @@ fn undated_rows(student: Str, take undated: List<Duty>) -> List<Row> {
 
   claim every duty in old undated { has_undated_row(result, duty) }
 
-  undated.sort_by(duty => {
-    (
-      duty.start,
-      Int(duty.cause.kind),
-      duty.cause.evaluation.key[..],
-      duty.cause.day,
-      duty.cause.sent,
-    )
-  })
-
-  undated.dedup_by(duty => (duty.start, duty.cause.kind, duty.cause.evaluation.key[..]))
+  undated.sort_by(duty => (duty.start, duty.tie_breaker()))
+  undated.dedup_by(duty => duty.row_key())
   undated.map(duty => Row { student, finding: :undated(duty) })
 }
 

@@ -73,16 +73,8 @@ pub fn District.next_obligation(self, unmet: [Duty]) -> Obligation? {
   @dated(unmet).first()
 }
 
-// Ties are broken by the events themselves, so that their order in the mailbox doesn't matter.
-fn Obligation.comes_before(self, other: Obligation) -> Bool {
-  a = @duty.cause
-  b = other.duty.cause
-  (@due, Int(a.kind), a.evaluation.key[..], a.day, a.sent)
-    < (other.due, Int(b.kind), b.evaluation.key[..], b.day, b.sent)
-}
-
-// Returns all whose deadline can be counted, the next one first. Of those with one kind, type and
-// start, it keeps only the first.
+// Returns all whose deadline can be counted, the next one first. Of those that share a row, it
+// keeps only the first.
 pub fn District.dated(self, unmet: [Duty]) -> List<Obligation> {
   claim every one in result { unmet.has(one.duty) and @deadline(one.duty) == one.due }
   claim every duty in unmet {
@@ -94,8 +86,8 @@ pub fn District.dated(self, unmet: [Duty]) -> List<Obligation> {
   claim every one in result { result[0].due <= one.due }
 
   var dated = unmet.filter_map(duty => @deadline(duty).map(due => Obligation { duty, due }))
-  dated.sort_with((a, b) => a.comes_before(b))
-  dated.dedup_by(one => (one.duty.start, one.duty.cause.kind, one.duty.cause.evaluation.key[..]))
+  dated.sort_by(one => (one.due, one.duty.tie_breaker()))
+  dated.dedup_by(one => one.duty.row_key())
   dated
 }
 
