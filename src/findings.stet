@@ -9,9 +9,9 @@ import ./repeats
 import ./timeline { District, Obligation, Status }
 
 pub type Finding =
-  | next(Obligation, Status)  // on a student's own page, also each one after it
-  | undated(Duty)             // its count leaves the calendar
-  | nothing_due(Event)        // the last that was heard of the student
+  | dated(Obligation, Status)
+  | undated(Duty)       // its count leaves the calendar
+  | nothing_due(Event)  // the last that was heard of the student
 
 pub data Row { student: Text, finding: Finding }
 
@@ -91,7 +91,7 @@ pub fn assess_one(
 
 fn conclude(take unsorted: List<Row>, may_lack_mail: Bool) -> Findings {
   rows = most_urgent_first(unsorted)
-  if rows.any(row => row.finding is :next(_, :overdue(_))) {
+  if rows.any(row => row.finding is :dated(_, :overdue(_))) {
     return Findings { rows, verdict: :overdue }
   }
 
@@ -125,14 +125,15 @@ fn all_rows(district: District, load: Caseload, soon_days: Int) -> List<Row> {
   rows
 }
 
-// An undated obligation gets a row of its own, since it may be earlier than the dated one.
+// A student's rows in the whole report. An undated obligation gets a row of its own, since it may
+// be earlier than the dated one.
 fn rows_for(district: District, student: Student, today: Day, soon_days: Int) -> List<Row> {
   spec news = repeats.leave_out(student.history)
 
   // Each row is true.
   claim every row in result {
     row.student == student.name and match row.finding {
-      :next(next, status) => district.next_obligation(owed(news)) == next
+      :dated(next, status) => district.next_obligation(owed(news)) == next
         and status == timeline.status(district.calendar, next.due, today, soon_days)
       :undated(duty) => owed(news).has(duty) and district.deadline(duty) is none
       :nothing_due(_) => every cause in news { not is_unmet(cause, news) }
@@ -141,37 +142,28 @@ fn rows_for(district: District, student: Student, today: Day, soon_days: Int) ->
 
   // None is left out.
   claim not result.is_empty()
-  claim result.any(row => row.finding is :next(_, _))
+  claim result.any(row => row.finding is :dated(_, _))
     == (district.next_obligation(owed(news)) is not none)
   claim every duty in owed(news) {
     if district.deadline(duty) is none { has_undated_row(result, duty) }
   }
 
-  claim result.any(row => row.finding is :next(_, :overdue(_)))
+  claim result.any(row => row.finding is :dated(_, :overdue(_)))
     == has_overdue(district, owed(news), today)
   claim result.any(row => row.finding is :undated(_)) == has_undated(district, owed(news))
 
-  history = repeats.leave_out(student.history)
-  unmet = owed(history)
-  var rows = undated_rows(student.name, district.undated(unmet))
-  if district.next_obligation(unmet) is some(next) {
-    status = timeline.status(district.calendar, next.due, today, soon_days)
-    rows.push(Row { student: student.name, finding: :next(next, status) })
-  }
-
-  if not rows.is_empty() { return rows }
-  prove unmet.is_empty()
-  [nothing_due_row(student.name, history)]
+  make_rows(district, student, today, soon_days, :next_deadline)
 }
 
-// Here each obligation gets a row, so that an old miss doesn't hide what can still be done on time.
+// On a page each obligation gets a row, so that an old miss doesn't hide what can still be done on
+// time.
 fn page_rows(district: District, student: Student, today: Day, soon_days: Int) -> List<Row> {
   spec news = repeats.leave_out(student.history)
 
   // Each row is true, and comes from this student's own mail.
   claim every row in result {
     row.student == student.name and match row.finding {
-      :next(one, status) => owed(news).has(one.duty)
+      :dated(one, status) => owed(news).has(one.duty)
         and district.deadline(one.duty) == one.due
         and status == timeline.status(district.calendar, one.due, today, soon_days)
       :undated(duty) => owed(news).has(duty) and district.deadline(duty) is none
@@ -189,12 +181,31 @@ fn page_rows(district: District, student: Student, today: Day, soon_days: Int) -
 
   claim every row in rows_for(district, student, today, soon_days) { result.has(row) }
 
+  make_rows(district, student, today, soon_days, :every_deadline)
+}
+
+// Which of a student's dated obligations get rows.
+type Extent = next_deadline | every_deadline
+
+fn make_rows(
+  district: District,
+  student: Student,
+  today: Day,
+  soon_days: Int,
+  extent: Extent,
+) -> List<Row> {
   history = repeats.leave_out(student.history)
   unmet = owed(history)
   if unmet.is_empty() { return [nothing_due_row(student.name, history)] }
-  undated_rows(student.name, district.undated(unmet)) + district.dated(unmet).map(obligation => {
+
+  dated: List<Obligation> = match extent {
+    :next_deadline => if district.next_obligation(unmet) is some(next) { [next] } else { [] }
+    :every_deadline => district.dated(unmet)
+  }
+
+  undated_rows(student.name, district.undated(unmet)) + dated.map(obligation => {
     status = timeline.status(district.calendar, obligation.due, today, soon_days)
-    Row { student: student.name, finding: :next(obligation, status) }
+    Row { student: student.name, finding: :dated(obligation, status) }
   })
 }
 
@@ -223,7 +234,7 @@ spec fn has_undated_row(rows: [Row], duty: Duty) -> Bool {
 
 spec fn has_dated_row(rows: [Row], duty: Duty, due: Int) -> Bool {
   any row in rows {
-    row.finding is :next(shown, _) and shown.due == due and share_a_row(shown.duty, duty)
+    row.finding is :dated(shown, _) and shown.due == due and share_a_row(shown.duty, duty)
   }
 }
 
@@ -239,10 +250,10 @@ fn most_urgent_first(take rows: List<Row>) -> List<Row> {
 // What's overdue comes first, then what has no date, what's to come, and nothing due.
 spec fn may_precede(above: Finding, below: Finding) -> Bool {
   match (above, below) {
-    (:next(a, :overdue(_)), :next(b, :overdue(_))) => a.due <= b.due
-    (:next(_, :overdue(_)), _) => true
-    (_, :next(_, :overdue(_))) => false
-    (:next(a, _), :next(b, _)) => a.due <= b.due
+    (:dated(a, :overdue(_)), :dated(b, :overdue(_))) => a.due <= b.due
+    (:dated(_, :overdue(_)), _) => true
+    (_, :dated(_, :overdue(_))) => false
+    (:dated(a, _), :dated(b, _)) => a.due <= b.due
     (:undated(_), _) | (_, :nothing_due(_)) => true
     else => false
   }
@@ -250,9 +261,9 @@ spec fn may_precede(above: Finding, below: Finding) -> Bool {
 
 fn urgency(finding: Finding) -> (Int, Int) {
   match finding {
-    :next(next, :overdue(_)) => (0, next.due)
+    :dated(obligation, :overdue(_)) => (0, obligation.due)
     :undated(_) => (1, 0)
-    :next(next, _) => (2, next.due)
+    :dated(obligation, _) => (2, obligation.due)
     :nothing_due(_) => (3, 0)
   }
 }
@@ -268,7 +279,7 @@ pub proof fn withdrawn_consent_has_no_row(
   require student.history.has(withdrawal), withdrawal.kind is :consent_withdrawn
 
   claim every row in rows_for(district, student, today, soon_days) {
-    if row.finding is :next(next, _) and next.duty.cause.kind is :consent_signed {
+    if row.finding is :dated(next, _) and next.duty.cause.kind is :consent_signed {
       next.duty.cause.day >= withdrawal.day or have_other_types(next.duty.cause, withdrawal)
     }
   }
@@ -331,7 +342,7 @@ pub proof fn withdrawn_follow_up_has_no_row(
 
   claim every row in rows_for(district, student, today, soon_days) {
     match row.finding {
-      :next(next, _) => next.duty.cause != cause
+      :dated(next, _) => next.duty.cause != cause
       :undated(duty) => duty.cause != cause
       :nothing_due(_) => true
     }

@@ -133,11 +133,11 @@ fn format_rows(rows: [Row], others: OtherNames?) -> Text {
 
 fn format_row(row: Row, others: OtherNames?) -> List<Text> {
   match row.finding {
-    :next(next, status) => [
+    :dated(obligation, status) => [
       row.student,
       describe_status(status),
-      dates.show(next.due),
-      describe_obligation(next.duty, others),
+      dates.show(obligation.due),
+      describe_obligation(obligation.duty, others),
     ]
     :undated(duty) => [row.student, "NO DATE", "", describe_obligation(duty, others)]
     :nothing_due(latest) => [row.student, "nothing due", "", "(last heard: {latest.kind.shown()})"]
@@ -146,7 +146,7 @@ fn format_row(row: Row, others: OtherNames?) -> List<Text> {
 
 fn sender_of(finding: Finding) -> Text {
   match finding {
-    :next(next, _) => next.duty.cause.sender
+    :dated(obligation, _) => obligation.duty.cause.sender
     :undated(duty) => duty.cause.sender
     :nothing_due(latest) => latest.sender
   }
