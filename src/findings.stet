@@ -50,14 +50,16 @@ pub fn assess(district: District, load: Caseload, soon_days: Int) -> Findings {
   conclude(all_rows(district, load, soon_days), not load.doubts.is_empty())
 }
 
+pub data PageFindings { rows: List<Row>, verdict: Verdict, has_look_alike: Bool }
+
 // One student's page. Any listed message makes it unsure, since what wasn't read may be theirs, and
 // so does a student who looks like them.
-pub fn assess_one(
+pub fn assess_page(
   district: District,
   load: Caseload,
   student: Student,
   soon_days: Int,
-) -> Findings {
+) -> PageFindings {
   // It has the student's own rows and no others, most urgent first.
   claim is_permutation(result.rows, page_rows(district, student, load.today, soon_days))
   claim every row in result.rows { row.student == student.name }
@@ -85,8 +87,13 @@ pub fn assess_one(
     }
   }
 
-  may_lack_mail = not load.doubts.is_empty() or load.has_look_alike(student)
-  conclude(page_rows(district, student, load.today, soon_days), may_lack_mail)
+  claim result.has_look_alike == load.has_look_alike(student)
+
+  has_look_alike = load.has_look_alike(student)
+  may_lack_mail = not load.doubts.is_empty() or has_look_alike
+  Findings { rows, verdict } =
+    conclude(page_rows(district, student, load.today, soon_days), may_lack_mail)
+  PageFindings { rows, verdict, has_look_alike }
 }
 
 fn conclude(take unsorted: List<Row>, may_lack_mail: Bool) -> Findings {

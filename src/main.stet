@@ -13,6 +13,8 @@ import ./calendar_file
 import ./caseload { Caseload }
 import ./dates
 import ./findings { Verdict }
+import ./layout { Report }
+import ./page
 import ./report
 import ./timeline { District }
 import ./typed_line { Details }
@@ -64,29 +66,37 @@ fn read_mailbox(
   load
 }
 
+fn write_report(district: District, load: Caseload, soon_days: Int, name: Text?) -> Report {
+  // It's a page exactly when one was asked for, and then for the student who was found.
+  claim if succeeds {
+    match name {
+      some(typed) =>
+        load.find(typed) is some(child) and result == page.write(district, load, child, soon_days)
+      none => result == report.write(district, load, soon_days)
+    }
+  }
+
+  typed = name else return report.write(district, load, soon_days)
+  child = load.find(typed) else fail Failure { message: page.no_such_student(load, typed) }
+  page.write(district, load, child, soon_days)
+}
+
 fn run(options: Options) -> Verdict {
   // The report goes by the user's own numbers, and what's printed and returned is that report.
-  claim before report.write(district, load, soon_days, _) {
+  claim before write_report(district, load, soon_days, name) {
     district.evaluation_days == options.evaluation_days
       and district.eligibility_days == options.eligibility_days
       and district.iep_days == options.iep_days
       and district.notice_days == options.notice_days
       and soon_days == options.soon_days
+      and name == options.student
       and (last read_calendar returned year and district.calendar == year)
       and district.calendar.covered.has(load.today)
       and if options.today is some(date) { load.today == date.day_number() }
   }
 
-  // It's a page exactly when one was asked for, and then for the student who was found.
-  claim before report.write(_, load, _, only) {
-    match options.student {
-      some(name) => only is some(student) and load.find(name) is some(found) and student == found
-      none => only is none
-    }
-  }
-
   claim if succeeds {
-    last report.write returned written
+    last write_report returned written
       and result == written.verdict
       and io.printed() == written.text.bytes
   }
@@ -120,11 +130,7 @@ fn run(options: Options) -> Verdict {
     notice_days: options.notice_days,
   }
 
-  only = options.student.map(name => {
-    load.find(name) else fail Failure { message: report.no_such_student(load, name) }
-  })
-
-  written = report.write(district, load, options.soon_days, only)
+  written = write_report(district, load, options.soon_days, options.student)
   io.write_stdout(written.text) catch e {
     fail Failure { message: "the report is incomplete: {e.text()}" }
   }

@@ -1,5 +1,6 @@
 // Most of these file some mail, so that they also check how the caseload uses the names.
-import ./report { first_page }
+import ./page { first_page }
+import ./report
 import ./sample_mail { email, event_counts, gather, gather_students }
 import ./samples
 
@@ -166,9 +167,9 @@ test "a page is an all-clear exactly when no other student looks like the child"
   }
 
   is_split = load.students.size == 2 and look_alike
-  page = first_page(load)
-  expect page.verdict == if is_split { :unsure } else { :clear }
-  expect page.text.ends_with("may be under another name. See the report without --student.\n")
+  written = first_page(load)
+  expect written.verdict == if is_split { :unsure } else { :clear }
+  expect written.text.ends_with("may be under another name. See the report without --student.\n")
     == is_split
   expect report.write(samples.district(), load, 10).verdict == :clear
 }

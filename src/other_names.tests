@@ -1,5 +1,5 @@
 import ./names { Phrase, Pupil }
-import ./report { first_page, form_dates }
+import ./page { first_page, form_dates }
 import ./sample_mail { email, gather, gather_students }
 
 const students: List<Text> = [

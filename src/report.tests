@@ -1,8 +1,8 @@
 import ./calendar_file
-import ./events
 import ./model { EarlyForms, Plan }
 import ./notebook
-import ./sample_mail { email, gather }
+import ./page
+import ./sample_mail { gather }
 import ./samples
 
 fn check_against_model(plan: Plan, only: model.Child? = none) {
@@ -16,7 +16,11 @@ fn check_against_model(plan: Plan, only: model.Child? = none) {
     notice_days: plan.notice_days,
   }
 
-  report = write(district, load, plan.soon_days, load.find(only?.name else ""))
+  report = match load.find(only?.name else "") {
+    some(child) => page.write(district, load, child, plan.soon_days)
+    none => write(district, load, plan.soon_days)
+  }
+
   exit_code = match report.verdict {
     :clear => 0
     :overdue => 1
@@ -54,17 +58,4 @@ test "however many lines follow a long text, the report has it only a few times"
   load = gather(["Date: 5 Oct 2026 09:00 -0500\n{start}{body}"], "2027-01-07")
   size = write(samples.district(), load, 10).text.size
   expect size < 8 * start.size
-}
-
-pub fn first_page(load: Caseload) -> Report {
-  write(samples.district(), load, 10, load.students.values()[0])
-}
-
-// The first date gives a dated row, and the second a NO DATE row.
-pub const form_dates: List<Text> = ["10/5/2026", "5/4/2026"]
-
-test "a page is the same whoever sent the mail" (kind: events.Kind) {
-  body = "Student: Al\n{kind.label}: {each(form_dates)}\nStudent: Al\nConsent withdrawn: 1/5/2026"
-  expect first_page(gather([email("5 Oct 2026", body, sender: "ada.okafor@home.example")]))
-    == first_page(gather([email("5 Oct 2026", body)]))
 }
