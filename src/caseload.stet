@@ -8,8 +8,7 @@ import ./names { StudentName }
 import ./summary
 import ./typed_line { Details }
 
-// `name` is for the report. `spelling` has the Student ID line, if any message had one.
-pub data Student { name: Text, spelling: StudentName, history: List<Event> = [] }
+pub data Student { name: StudentName, history: List<Event> = [] }
 
 // A message that wasn't counted in full. `number` is its place in the mailbox, from 1.
 pub data Doubt { number: Int, sender: Text, subject: Text, day: Day?, problems: List<Text> }
@@ -38,12 +37,14 @@ pub fn Caseload.new(
 pub fn Caseload.find(self, name: Str) -> read Student? {
   line = typed_line.read("Student: {name}", Details.empty())
   if line.value.is_empty() { return none }
-  if @students.get(StudentName { typed: line.value }.key()) is some(student) { return student }
+  if @students.get(StudentName(line.value).key) is some(student) { return student }
 
-  // A Student line would take the ID in "Ruiz, Ana (AB)" for part of the name, as it has no digit.
+  // What the report shows doesn't always read back: on a Student line, the ID in "Ruiz, Ana (AB)"
+  // is part of another student's name. So this can't be a key, and only counts if there's no such
+  // student.
   key = names.key(line.value)
   for _, student in @students {
-    if names.key(student.name) == key { return student }
+    if names.key(student.name.shown) == key { return student }
   }
 
   none
@@ -51,8 +52,8 @@ pub fn Caseload.find(self, name: Str) -> read Student? {
 
 // Whether some of the child's mail may be filed under another student.
 pub fn Caseload.has_look_alike(self, child: Student) -> Bool {
-  own = child.spelling.parts()
-  @students.any((_, other) => other != child and other.spelling.parts().looks_like(own))
+  own = child.name.likeness()
+  @students.any((_, other) => other != child and other.name.likeness().looks_like(own))
 }
 
 fn local_day(moment: Moment, local: Zone) -> Day { local.to_local(moment).date.day_number() }
@@ -138,7 +139,6 @@ fn Caseload.record(edit self, letter: Mail) -> List<Text> {
   sent = letter.sent else return ["it wasn't counted, since its Date header can't be read"]
   typed = summary.read(letter.text, sent.day, @details)
   for entry in typed.entries {
-    key = entry.student.key()
     event = Event {
       kind: entry.kind,
       day: entry.day,
@@ -148,9 +148,8 @@ fn Caseload.record(edit self, letter: Mail) -> List<Text> {
       sender: letter.sender,
     }
 
-    edit student =
-      @students.get_or_insert(key, Student { name: entry.student.shown(), spelling: entry.student })
-    if student.spelling.id == "" and entry.student.id != "" { student.spelling = entry.student }
+    edit student = @students.get_or_insert(entry.student.key, Student { name: entry.student })
+    student.name.learn_from(entry.student)
     student.history.push(event)
   }
 

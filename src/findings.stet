@@ -62,7 +62,7 @@ pub fn assess_page(
 ) -> PageFindings {
   // It has the student's own rows and no others, most urgent first.
   claim is_permutation(result.rows, page_rows(district, student, load.today, soon_days))
-  claim every row in result.rows { row.student == student.name }
+  claim every row in result.rows { row.student == student.name.shown }
   claim every at in 1..result.rows.size {
     may_precede(result.rows[at - 1].finding, result.rows[at].finding)
   }
@@ -82,7 +82,7 @@ pub fn assess_page(
 
   // It's never an all-clear while any other student looks like this one.
   claim every _, other in load.students {
-    if other != student and student.spelling.parts().looks_like(other.spelling.parts()) {
+    if other != student and student.name.likeness().looks_like(other.name.likeness()) {
       result.verdict is not :clear
     }
   }
@@ -139,7 +139,7 @@ fn rows_for(district: District, student: Student, today: Day, soon_days: Int) ->
 
   // Each row is true.
   claim every row in result {
-    row.student == student.name and match row.finding {
+    row.student == student.name.shown and match row.finding {
       :dated(next, status) => district.next_obligation(owed(news)) == next
         and status == timeline.status(district.calendar, next.due, today, soon_days)
       :undated(duty) => owed(news).has(duty) and district.deadline(duty) is none
@@ -169,7 +169,7 @@ fn page_rows(district: District, student: Student, today: Day, soon_days: Int) -
 
   // Each row is true, and comes from this student's own mail.
   claim every row in result {
-    row.student == student.name and match row.finding {
+    row.student == student.name.shown and match row.finding {
       :dated(one, status) => owed(news).has(one.duty)
         and district.deadline(one.duty) == one.due
         and status == timeline.status(district.calendar, one.due, today, soon_days)
@@ -203,16 +203,16 @@ fn make_rows(
 ) -> List<Row> {
   history = repeats.leave_out(student.history)
   unmet = owed(history)
-  if unmet.is_empty() { return [nothing_due_row(student.name, history)] }
+  if unmet.is_empty() { return [nothing_due_row(student.name.shown, history)] }
 
   dated: List<Obligation> = match extent {
     :next_deadline => if district.next_obligation(unmet) is some(next) { [next] } else { [] }
     :every_deadline => district.dated(unmet)
   }
 
-  undated_rows(student.name, district.undated(unmet)) + dated.map(obligation => {
+  undated_rows(student.name.shown, district.undated(unmet)) + dated.map(obligation => {
     status = timeline.status(district.calendar, obligation.due, today, soon_days)
-    Row { student: student.name, finding: :dated(obligation, status) }
+    Row { student: student.name.shown, finding: :dated(obligation, status) }
   })
 }
 

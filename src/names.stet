@@ -28,48 +28,71 @@ pub fn words(text: Str) -> Set<Text> {
   Set.of(runs.filter(run => not run.is_empty()).map(run => copy run))
 }
 
-// An ID keeps apart two students who share a name. It's empty if none was given.
-pub data StudentName { typed: Text, id: Text = "" }
-
-pub fn StudentName.shown(self) -> Text { with_id(@typed, @id) }
-
-pub fn StudentName.key(self) -> Text { key(with_id(first_name_first(@typed), @id)) }
-
-// The words of a name, and the key of its ID, whichever line that was on.
-pub data NameParts { words: Set<Text>, id: Text }
-
-pub fn StudentName.parts(self) -> NameParts {
-  (name, typed_id) = split_off_id(@typed) else (@typed[..], "")
-  NameParts { words: words(name), id: key(if @id.is_empty() { typed_id } else { @id }) }
+// A student's name, and the ID that keeps apart two who share one. The ID may be on a Student ID
+// line, or typed at the end of the Student line. Each is empty if it wasn't given.
+pub type StudentName {
+  pub readonly shown: Text,  // as the report prints it, such as "Ruiz, Ana (8)"
+  pub readonly key: Text,    // the same for each spelling of one student, such as "ana ruiz (8)"
+  without_id: Text,          // the Student line, up to any typed ID
+  typed_id: Text,
+  id_line: Text,
 }
 
-// The words that may name the student. What passes for an ID may have a nickname too, if it has a
-// space, as in "Robert Jones (Bobby, grade 3)".
-pub fn StudentName.naming_words(self) -> Set<Text> {
-  match split_off_id(@typed) {
-    some((name, id)) if not id.trim().has(' ') => words(name)
-    else => words(@typed)
+// This is the only place where a name is taken apart.
+pub fn StudentName.new(student_line: Str, id_line: Str = "") -> StudentName {
+  (without_id, typed_id) = split_off_id(student_line) else (student_line, "")
+
+  // "Chen, Maya" is Maya Chen, and a typed ID stays last.
+  in_order = match without_id.split(',').list() {
+    [last, first] => with_id("{first.trim()} {last.trim()}".trim(), typed_id)
+    else => copy student_line
+  }
+
+  StudentName {
+    shown: with_id(student_line, id_line),
+    key: key(with_id(in_order, id_line)),
+    without_id,
+    typed_id,
+    id_line,
   }
 }
 
-// Whether two students may be one child.
-pub fn NameParts.looks_like(self, other: NameParts) -> Bool {
-  if @id != "" and other.id != "" { return @id == other.id }
-  @words.has_all(other.words) or other.words.has_all(@words)
+// Parentheses with no digit are more often a nickname.
+fn split_off_id(student_line: Str) -> (Str, Str)? {
+  (name, some(id)) = (try student_line.strip_suffix(")")).cut_last('(') else return none
+  if id.bytes.any(byte => byte.is_digit()) { (name, id) } else { none }
 }
 
 fn with_id(name: Str, id: Str) -> Text {
   if id.is_empty() { name } else { "{name} ({id})" }
 }
 
-// Turns "Chen, Maya" into "Maya Chen". A number that's typed as the report shows an ID stays last.
-fn first_name_first(typed: Str) -> Text {
-  (name, id) = split_off_id(typed) else (typed, "")
-  [last, first] = name.split(',').list() else return typed
-  with_id("{first.trim()} {last.trim()}".trim(), id)
+// Takes in another spelling of the same student. The first one is still shown, but only a Student
+// ID line can tell that the letters in "Ana Ruiz (AB)" are an ID.
+pub fn StudentName.learn_from(edit self, other: StudentName) {
+  if @id_line == "" and other.id_line != "" { self = StudentName { ..other, shown: @shown } }
 }
 
-fn split_off_id(typed: Str) -> (Str, Str)? {
-  (name, some(id)) = (try typed.strip_suffix(")")).cut_last('(') else return none
-  if id.bytes.any(byte => byte.is_digit()) { (name, id) } else { none }
+// What's compared to tell who looks alike: the words of a name, and the key of its ID.
+pub data Likeness { words: Set<Text>, id: Text }
+
+pub fn StudentName.likeness(self) -> Likeness {
+  Likeness { words: words(@without_id), id: key(if @id_line == "" { @typed_id } else { @id_line }) }
+}
+
+// Whether two students may be one child.
+pub fn Likeness.looks_like(self, other: Likeness) -> Bool {
+  if @id != "" and other.id != "" { return @id == other.id }
+  @words.has_all(other.words) or other.words.has_all(@words)
+}
+
+// The words that may name the student. What passes for an ID may have a nickname too, if it has a
+// space, as in "Robert Jones (Bobby, grade 3)".
+pub fn StudentName.naming_words(self) -> Set<Text> {
+  if @typed_id.trim().has(' ') { words("{@without_id} {@typed_id}") } else { words(@without_id) }
+}
+
+// What the claims mean by a name that was read from this Student line.
+pub spec fn StudentName.is_from(self, student_line: Str) -> Bool {
+  @shown == if @id_line == "" { student_line } else { "{student_line} ({@id_line})" }
 }

@@ -68,12 +68,17 @@ test "an ID may still be typed as the report shows it" {
   expect not is_one_student("Ruiz, Ana (8)", each("{name}\nStudent ID: 7", "{name}"))
 }
 
+test "a student keeps their first spelling when a Student ID line comes later" {
+  expect event_counts(gather_students(["Ana Ruiz (AB)", "RUIZ, Ana\nStudent ID: ab"]))
+    == [("Ana Ruiz (AB)", 2)]
+}
+
 // Whom `--student` finds.
 
 test "a student is found by any spelling that a Student line would match" {
   caseload = gather_students(["Ben Okafor", "Zoë O'Neil"])
   name = each("Zoë O'Neil", "o’neil, ZOE\u{308}", " Zoë \u{a0}O'Neil ", "*Zo\u{ad}ë O'Neil*")
-  expect caseload.find(name)?.name == "Zoë O'Neil"
+  expect caseload.find(name)?.name.shown == "Zoë O'Neil"
 }
 
 test "and by nothing less" {
@@ -86,9 +91,15 @@ test "a student with an ID is found as the report shows them" {
   (name, id) = (each("Ana Ruiz", "Ruiz, Ana"), each("8", "AB", "8, 9", "8 (new)"))
   caseload = gather_students([name, "{name}\nStudent ID: 7", "{name}\nStudent ID: {id}"])
   shown = "{name} ({id})"
-  expect caseload.find(shown.upper_ascii())?.name == shown
-  expect caseload.find(name)?.name == name
-  expect caseload.find("ruiz, ana (7)")?.name == "{name} (7)"
+  expect caseload.find(shown.upper_ascii())?.name.shown == shown
+  expect caseload.find(name)?.name.shown == name
+  expect caseload.find("ruiz, ana (7)")?.name.shown == "{name} (7)"
+}
+
+test "a Student line's match wins over another student who's shown the same way" {
+  (on_its_line, typed) = ("Ruiz, Ana\nStudent ID: AB", "Ruiz, Ana (AB)")
+  caseload = gather_students([on_its_line, typed])
+  expect caseload.students.size == 2 and caseload.find(typed)?.name == StudentName(typed)
 }
 
 // Who looks alike.
@@ -182,7 +193,7 @@ test "words are runs of letters, without their case or accents" {
 }
 
 test "an ID's letters don't name a student, unless it's on the Student line and has a space" {
-  expect StudentName { typed: each("Al (OT7)", "Al ( OT7 )") }.naming_words().keys() == ["al"]
-  expect StudentName { typed: "Al", id: "PT 8" }.naming_words().keys() == ["al"]
-  expect StudentName { typed: "Al (Bud, grade 3)" }.naming_words().keys() == ["al", "bud", "grade"]
+  expect StudentName(each("Al (OT7)", "Al ( OT7 )")).naming_words().keys() == ["al"]
+  expect StudentName("Al", "PT 8").naming_words().keys() == ["al"]
+  expect StudentName("Al (Bud, grade 3)").naming_words().keys() == ["al", "bud", "grade"]
 }

@@ -12,7 +12,7 @@ pub fn OtherNames.new(load: Caseload, child: Student) -> OtherNames {
   // No other student is left out, and nor is a word that the child's own name shares.
   claim every _, student in load.students {
     if student != child {
-      every word in student.spelling.naming_words() {
+      every word in student.name.naming_words() {
         if word.char_count() >= 2 { result.words.has(word) }
       }
     }
@@ -21,7 +21,7 @@ pub fn OtherNames.new(load: Caseload, child: Student) -> OtherNames {
   var others = OtherNames {}
   for _, student in load.students {
     if student == child { continue }
-    name = student.spelling.naming_words()
+    name = student.name.naming_words()
     for word in name {
       if word.char_count() >= 2 { others.words.add(word) }
     }

@@ -17,7 +17,7 @@ pub fn write(district: District, load: Caseload, child: Student, soon_days: Int)
   // It quotes no listed message or sender, and its table has just that student's rows.
   claim report.format_doubt never called and report.sender_of never called
   claim before format_rows(shown, _) {
-    shown == found.rows and every row in shown { row.student == child.name }
+    shown == found.rows and every row in shown { row.student == child.name.shown }
   }
 
   PageFindings { rows, verdict, has_look_alike } =

@@ -54,5 +54,5 @@ pub fn gather_students(students: [Text]) -> Caseload {
 }
 
 pub fn event_counts(load: Caseload) -> List<(Text, Int)> {
-  load.students.values().map(student => (student.name, Int(student.history.size)))
+  load.students.values().map(student => (student.name.shown, Int(student.history.size)))
 }

@@ -77,13 +77,13 @@ table overrules(above: Kind, below: Kind) -> Bool {
 fn overruled(entries: [Entry]) -> List<Text> {
   var problems = List<Text>(), earlier = Map<(Text, Day), List<(Kind, EvaluationType)>>()
   for entry in entries {
-    edit above = earlier.get_or_insert((entry.student.key(), entry.day), [])
+    edit above = earlier.get_or_insert((entry.student.key, entry.day), [])
     found = above.first_where(((kind, evaluation)) => {
       overrules(kind, entry.kind) and evaluation.goes_with(entry.evaluation)
     })
 
     if found is some((winner, _)) {
-      line = "\"{entry.kind.label}: {dates.show(entry.day)}\" for {entry.student.shown()}"
+      line = "\"{entry.kind.label}: {dates.show(entry.day)}\" for {entry.student.shown}"
       problems.push("{line} is overruled by \"{winner.label}\" above it, which has the same date")
     }
 
@@ -94,9 +94,7 @@ fn overruled(entries: [Entry]) -> List<Text> {
 }
 
 spec fn has_no_label_inside(entry: Entry) -> Bool {
-  not entry.student.typed.has(':')
-    and not entry.student.id.has(':')
-    and not entry.evaluation.shown.has(':')
+  not entry.student.shown.has(':') and not entry.evaluation.shown.has(':')
 }
 
 spec fn has_no_second_colon(line: Line) -> Bool {
@@ -124,7 +122,7 @@ spec fn is_all_counted(lines: [Line], entries: [Entry]) -> Bool {
 spec fn is_reported_below(lines: [Line], top: Int, entry: Entry) -> Bool {
   0 <= top < lines.size
     and lines[top].label is some(:student)
-    and entry.student.typed == lines[top].value
+    and entry.student.is_from(lines[top].value)
     and any at in top + 1..lines.size {
       has_no_name_between(lines, top, at)
         and if lines[at].label == Label.event(entry.kind) {
@@ -209,7 +207,7 @@ fn read_student(lines: [Line], sent_on: Day) -> Summary {
   }
 
   if not lines.any(line => line.label is some(:event(_))) {
-    summary.problems.push("it names {student.shown()}, but no event")
+    summary.problems.push("it names {student.shown}, but no event")
   }
 
   meeting_day = only_meeting(lines, end)
@@ -234,7 +232,7 @@ fn read_student(lines: [Line], sent_on: Day) -> Summary {
 
   [stop, ..] = lines[end..] else return summary
   advice = "so repeat the Student line above it"
-  summary.skip_all([stop], "{student.shown()} already has such a line, {advice}")
+  summary.skip_all([stop], "{student.shown} already has such a line, {advice}")
   reason = "\"{excerpt.of(stop.text)}\" may be about another student, {advice}"
   summary.skip_all(lines[end + 1..], reason)
   summary
@@ -259,7 +257,7 @@ fn summary_end(lines: [Line]) -> Size {
 fn student_name(lines: [Line]) -> StudentName? {
   name = try lines.first_where(line => line.label is some(:student) and not line.value.is_empty())
   id = lines.first_where(line => line.label is some(:student_id))
-  StudentName { typed: name.value, id: id?.value else "" }
+  StudentName(name.value, id?.value else "")
 }
 
 fn evaluation_type(lines: [Line]) -> EvaluationType {

@@ -3,7 +3,7 @@ import ./samples { on }
 fn read_lines(lines: [Str]) -> Summary { read(lines.join("\n"), on("2026-11-02"), Details.empty()) }
 
 fn maya(kind: Kind, date: Str) -> Entry {
-  Entry { student: StudentName { typed: "Maya Chen" }, kind, day: on(date) }
+  Entry { student: StudentName("Maya Chen"), kind, day: on(date) }
 }
 
 test "reads a summary among prose and other labels" {
@@ -31,10 +31,7 @@ test "each line is about the student above it, and an ID is part of the name" {
     "Meeting cancelled: 2026-12-01",
     "Student ID: 77",
   ])
-  other = Entry {
-    ..maya(:meeting_canceled, "2026-12-01"),
-    student: StudentName { typed: "Maya Chen", id: "77" },
-  }
+  other = Entry { ..maya(:meeting_canceled, "2026-12-01"), student: StudentName("Maya Chen", "77") }
 
   expect summary == Summary { entries: [maya(:evaluation_completed, "2026-10-30"), other] }
 }
@@ -139,7 +136,7 @@ test "the next Student line starts afresh" {
   ])
     == Summary {
       entries: [
-        Entry { ..maya(:meeting, "2027-03-01"), student: StudentName { typed: "Al" } },
+        Entry { ..maya(:meeting, "2027-03-01"), student: StudentName("Al") },
         maya(:meeting, "2027-03-01"),
       ],
     }
@@ -340,8 +337,8 @@ test "however a form's fields share lines, its last event is listed or counts as
   form = "Student: Maya Chen{between}\nConsent withdrawn: 11/2/2026"
   summary = read(form, on("2026-11-02"), Details(["Homeroom"]))
   for entry in summary.entries {
-    expect entry.student.typed == "Maya Chen"
-    expect entry.student.id is "" | "8" and entry.evaluation.shown is "" | "Speech"
+    expect ["", "8"].any(id => entry.student == StudentName("Maya Chen", id))
+    expect entry.evaluation.shown is "" | "Speech"
   }
 
   expect summary.entries.any(entry => entry.kind is :consent_withdrawn)
