@@ -36,13 +36,13 @@ pub fn Caseload.new(
 // Finds a student by a name that's typed as on a Student line, or as the report shows it.
 pub fn Caseload.find(self, name: Str) -> read Student? {
   line = typed_line.read("Student: {name}", Details.empty())
-  if line.value.is_empty() { return none }
-  if @students.get(StudentName(line.value).key) is some(student) { return student }
+  if line.value().is_empty() { return none }
+  if @students.get(StudentName(line.value()).key) is some(student) { return student }
 
   // What the report shows doesn't always read back: on a Student line, the ID in "Ruiz, Ana (AB)"
   // is part of another student's name. So this can't be a key, and only counts if there's no such
   // student.
-  key = names.key(line.value)
+  key = names.key(line.value())
   for _, student in @students {
     if names.key(student.name.shown) == key { return student }
   }

@@ -1,7 +1,7 @@
 // Turns the body of an HTML message into lines of text.
 import html
 import html/appearance { StyleSheet }
-import ./typed_line { Details }
+import ./typed_line { Details, Omission }
 
 // `is_unfinished` means that something that's left out was never closed, and so may have taken more
 // than was meant.
@@ -79,7 +79,9 @@ fn mark_struck_names(shown: Str, unstruck: Str, details: Details) -> Text {
   for at, typed in shown.split('\n').list() {
     if typed_line.has_words(lines[at]) or lines[at].starts_with(">") { continue }
     line = typed_line.read(typed, details)
-    if line.may_name_student or line.label is some(:student) { lines[at] = "[struck-out text]" }
+    if line.may_name_student() or line.label() is some(:student) {
+      lines[at] = Omission.struck.marker
+    }
   }
 
   lines.join("\n")

@@ -1,12 +1,9 @@
 // A reply repeats the messages before it. If their summaries were read again, a "Thanks!" could put
 // a canceled meeting back, and a withdrawal in a parent's own words would pass for a consent.
-import ./typed_line { Details }
+import ./typed_line { Details, Omission }
 
 // How many lines after "From:" the "Subject:" of a repeated header may be. Recipients can wrap.
 const header_reach = 12
-
-// A quote may name another student, so a line has to stay in its place to end the summary above it.
-pub const quote_marker = "[quoted text]"
 
 // `set_aside` has the lines that aren't counted, but may be news. What a reply surely quotes isn't
 // there, since it repeats mail that the coordinator already has.
@@ -19,6 +16,7 @@ pub fn split(subject: Str, text: Str, details: Details) -> Body {
   lines = text.lines().filter(line => not line.is_blank())
   header_start = earlier_message_start(lines, purpose)
   own_end = unmarked_quote_start(lines[..header_start], purpose, details)
+  marker = Omission.quote.marker
   var own = List<Str>(), set_aside = List<Text>()
   for at, line in lines {
     is_quoted = at >= header_start or is_marked(line)
@@ -27,7 +25,7 @@ pub fn split(subject: Str, text: Str, details: Details) -> Body {
       continue
     }
 
-    if at < own_end and own.last() != quote_marker { own.push(quote_marker) }
+    if at < own_end and own.last() != marker { own.push(marker) }
     if is_quoted and purpose is :reply { continue }
     set_aside.push(line.trim_chars(ascii_set("> \t")))
   }
@@ -74,7 +72,7 @@ fn unmarked_quote_start(lines: [Str], purpose: Purpose, details: Details) -> Siz
 // In any language, a quote opens with an address in angle brackets. A detail may hold one too.
 fn names_a_sender(line: Str, details: Details) -> Bool {
   line.split('<').any(piece => piece.cut('>') is (address, some(_)) and address.has('@'))
-    and typed_line.read(line, details).may_name_student
+    and typed_line.read(line, details).may_name_student()
 }
 
 // Outlook doesn't mark quoted lines, but puts the earlier message's header above them.

@@ -7,7 +7,6 @@ import ./dates
 import ./events { EvaluationType, Kind }
 import ./excerpt
 import ./names { StudentName }
-import ./quoting
 import ./typed_line { Details, Flaw, Label, Line }
 
 pub data Entry {
@@ -50,15 +49,13 @@ pub fn read(text: Str, sent_on: Day, details: Details) -> Summary {
 }
 
 // Other mail has labels such as "Ticket type" too, so a mistyped type isn't enough.
-fn is_part_of_summary(line: Line) -> Bool {
-  line.label is not none or line.flaw?.may_hide_event == true
-}
+fn is_part_of_summary(line: Line) -> Bool { line.label() is not none or line.may_hide_event() }
 
 // Returns a problem for each quoted line that reports an event, or seems meant to.
 pub fn list_quoted(lines: [Text], details: Details) -> List<Text> {
   var summary = Summary {}
   for line in lines.map(typed => typed_line.read(typed, details)) {
-    if line.label is some(:event(_)) or line.flaw?.may_hide_event == true {
+    if line.label() is some(:event(_)) or line.may_hide_event() {
       summary.skip(line, "it seems to be quoted from another message")
     }
   }
@@ -98,7 +95,7 @@ spec fn has_no_label_inside(entry: Entry) -> Bool {
 }
 
 spec fn has_no_second_colon(line: Line) -> Bool {
-  if line.label is some(:student | :student_id | :evaluation_type) { not line.value.has(':') }
+  if line.label() is some(:student | :student_id | :evaluation_type) { not line.value().has(':') }
 }
 
 spec fn reads_as_completion(kind: Kind) -> Bool {
@@ -107,11 +104,11 @@ spec fn reads_as_completion(kind: Kind) -> Bool {
 }
 
 spec fn is_all_counted(lines: [Line], entries: [Entry]) -> Bool {
-  entries.size == lines.count(line => line.label is some(:event(_))) and every line in lines {
-    line.flaw is none
-      and if line.label is some(:event(kind))
+  entries.size == lines.count(line => line.label() is some(:event(_))) and every line in lines {
+    line.role is not :flawed(_)
+      and if line.label() is some(:event(kind))
           and (reads_as_completion(kind) or kind is :consent_withdrawn) {
-            not line.value.has('(')
+            not line.value().has('(')
           }
   }
 }
@@ -121,17 +118,17 @@ spec fn is_all_counted(lines: [Line], entries: [Entry]) -> Bool {
 // line reports.
 spec fn is_reported_below(lines: [Line], top: Int, entry: Entry) -> Bool {
   0 <= top < lines.size
-    and lines[top].label is some(:student)
-    and entry.student.is_from(lines[top].value)
+    and lines[top].label() is some(:student)
+    and entry.student.is_from(lines[top].value())
     and any at in top + 1..lines.size {
       has_no_name_between(lines, top, at)
-        and if lines[at].label == Label.event(entry.kind) {
-          not reads_as_completion(entry.kind) or not lines[at].value.has('(')
+        and if lines[at].label() == Label.event(entry.kind) {
+          not reads_as_completion(entry.kind) or not lines[at].value().has('(')
         } else {
-          lines[at].label is some(:event(:meeting))
+          lines[at].label() is some(:event(:meeting))
             and entry.kind is :eligibility_meeting
             and any other in top..lines.size {
-              lines[other].says_eligibility and has_no_name_between(lines, top, other)
+              lines[other].role is :says_eligibility and has_no_name_between(lines, top, other)
             }
         }
     }
@@ -139,7 +136,7 @@ spec fn is_reported_below(lines: [Line], top: Int, entry: Entry) -> Bool {
 
 spec fn has_no_name_between(lines: [Line], top: Int, bottom: Int) -> Bool {
   0 <= top and bottom <= lines.size and every at in top + 1..bottom {
-    not lines[at].may_name_student and lines[at].label is not some(:student)
+    not lines[at].may_name_student() and lines[at].label() is not some(:student)
   }
 }
 
@@ -150,7 +147,7 @@ fn read_students(lines: [Line], sent_on: Day) -> Summary {
   claim every entry in result.entries { not entry.kind.is_past or entry.day <= sent_on }
   claim if result.problems.is_empty() { is_all_counted(lines, result.entries) }
   claim if result == Summary {} {
-    every line in lines { line.label is none }
+    every line in lines { line.label() is none }
   }
 
   claim every entry in result.entries {
@@ -160,7 +157,7 @@ fn read_students(lines: [Line], sent_on: Day) -> Summary {
   var summary = Summary {}, start = 0
   while start < lines.size {
     below = lines[start + 1..]
-    end = start + 1 + (below.find_where(line => line.label is some(:student)) else below.size)
+    end = start + 1 + (below.find_where(line => line.label() is some(:student)) else below.size)
     part = read_student(lines[start..end], sent_on)
     summary.entries += part.entries
     summary.problems += part.problems
@@ -180,21 +177,21 @@ fn Summary.skip_all(edit self, lines: [Line], reason: Str) {
   claim if @problems.is_empty() { (old @problems).is_empty() and is_all_counted(lines, []) }
 
   for line in lines {
-    if line.label is not none { @skip(line, reason) }
-    if line.flaw is some(flaw) { @skip(line, flaw.reason) }
+    if line.label() is not none { @skip(line, reason) }
+    if line.role is :flawed(flaw) { @skip(line, flaw.reason) }
   }
 }
 
 // Reads the lines from one Student line up to the next.
 fn read_student(lines: [Line], sent_on: Day) -> Summary {
-  proved require every at in 1..lines.size { lines[at].label is not some(:student) }
+  proved require every at in 1..lines.size { lines[at].label() is not some(:student) }
   proved require every line in lines { has_no_second_colon(line) }
 
   claim every entry in result.entries { has_no_label_inside(entry) }
   claim every entry in result.entries { not entry.kind.is_past or entry.day <= sent_on }
   claim if result.problems.is_empty() { is_all_counted(lines, result.entries) }
   claim if result == Summary {} {
-    every line in lines { line.label is none }
+    every line in lines { line.label() is none }
   }
 
   claim every entry in result.entries { is_reported_below(lines, 0, entry) }
@@ -206,7 +203,7 @@ fn read_student(lines: [Line], sent_on: Day) -> Summary {
     return summary
   }
 
-  if not lines.any(line => line.label is some(:event(_))) {
+  if not lines.any(line => line.label() is some(:event(_))) {
     summary.problems.push("it names {student.shown}, but no event")
   }
 
@@ -216,18 +213,20 @@ fn read_student(lines: [Line], sent_on: Day) -> Summary {
   for at, line in lines[..end] {
     invariant if summary.problems.is_empty() { is_all_counted(lines[..at], summary.entries) }
 
-    if line.flaw is some(flaw) { summary.skip(line, flaw.reason) }
+    if line.role is :flawed(flaw) { summary.skip(line, flaw.reason) }
     if is_wrapped_type(line, lines[at + 1..]) { summary.skip(line, Flaw.mistyped_type.reason) }
-    some(:event(labeled)) = line.label else continue
+    some(:event(labeled)) = line.label() else continue
     kind: Kind = if labeled is :meeting and is_eligibility { :eligibility_meeting } else { labeled }
-    day = event_day(kind, line.value, meeting_day, sent_on) catch problem {
+    day = event_day(kind, line.value(), meeting_day, sent_on) catch problem {
       summary.skip(line, problem.message)
       continue
     }
 
     evaluation = if kind.takes_type { given_type } else { EvaluationType {} }
     summary.entries.push(Entry { student, kind, day, evaluation })
-    if caution(kind, line.value) is some(words) { summary.problems.push("\"{line.text}\" {words}") }
+    if caution(kind, line.value()) is some(words) {
+      summary.problems.push("\"{line.text}\" {words}")
+    }
   }
 
   [stop, ..] = lines[end..] else return summary
@@ -241,12 +240,12 @@ fn read_student(lines: [Line], sent_on: Day) -> Summary {
 // Returns how many of the lines are surely about the student at their top. After a repeated label
 // or an unknown line, they may be about another, whose Student line was left out or misspelled.
 fn summary_end(lines: [Line]) -> Size {
-  claim result <= lines.size and every at in 0..result { not lines[at].may_name_student }
+  claim result <= lines.size and every at in 0..result { not lines[at].may_name_student() }
 
   var seen = List<Label>()
   for at, line in lines {
-    if line.may_name_student { return at }
-    label = line.label else continue
+    if line.may_name_student() { return at }
+    label = line.label() else continue
     if seen.has(label) { return at }
     seen.push(label)
   }
@@ -255,40 +254,41 @@ fn summary_end(lines: [Line]) -> Size {
 }
 
 fn student_name(lines: [Line]) -> StudentName? {
-  name = try lines.first_where(line => line.label is some(:student) and not line.value.is_empty())
-  id = lines.first_where(line => line.label is some(:student_id))
-  StudentName(name.value, id?.value else "")
+  name =
+    try lines.first_where(line => line.label() is some(:student) and not line.value().is_empty())
+  id = lines.first_where(line => line.label() is some(:student_id))
+  StudentName(name.value(), id?.value() else "")
 }
 
 fn evaluation_type(lines: [Line]) -> EvaluationType {
-  line = lines.first_where(line => line.label is some(:evaluation_type))
+  line = lines.first_where(line => line.label() is some(:evaluation_type))
     else return EvaluationType {}
-  EvaluationType(line.value)
+  EvaluationType(line.value())
 }
 
 // An empty type is often just a blank on a form, but prose below it may be the type.
 fn is_wrapped_type(line: Line, below: [Line]) -> Bool {
-  if line.label is not some(:evaluation_type) or not line.value.is_empty() { return false }
+  if line.label() is not some(:evaluation_type) or not line.value().is_empty() { return false }
   next = below.first_where(other => not other.text.is_empty()) else return false
-  next.may_name_student and not next.text.has(':') and next.text != quoting.quote_marker
+  next.may_name_student() and not next.text.has(':') and next.role is not :omitted(:quote)
 }
 
 // Beside an Eligibility meeting line, a Meeting type may be about that one. The other meeting may
 // then be a review, whose notice a withdrawal mustn't drop.
 fn is_meeting_for_eligibility(lines: [Line]) -> Bool {
-  lines.any(line => line.says_eligibility)
-    and not lines.any(line => line.label is some(:event(:eligibility_meeting)))
+  lines.any(line => line.role is :says_eligibility)
+    and not lines.any(line => line.label() is some(:event(:eligibility_meeting)))
 }
 
 // Returns the date of the meeting that a notice would be for. A second Meeting line leaves that in
 // doubt, even if it's past the summary's end.
 fn only_meeting(lines: [Line], end: Size) -> Day? {
   if lines.count(announces_meeting) != 1 { return none }
-  dates.parse_with_remark((try lines[..end].first_where(announces_meeting)).value)
+  dates.parse_with_remark((try lines[..end].first_where(announces_meeting)).value())
 }
 
 fn announces_meeting(line: Line) -> Bool {
-  line.label is some(:event(:meeting | :eligibility_meeting))
+  line.label() is some(:event(:meeting | :eligibility_meeting))
 }
 
 table BadEvent  | message: Str {

@@ -15,20 +15,26 @@ table label_named(name: Str) -> Label? {
   else                        => Kind.all.first_where(kind => kind.label == name).map(kind => Label.event(kind))
 }
 
-// This is a detail and not a Label, so a second one doesn't end a summary.
-const meeting_type = "meeting type"
+// What's known of a label that reports no event. A detail may stand inside a summary, since it
+// doesn't say whom it's about. A date makes any label but those marked seem a misspelled event.
+table Aside    | is_detail: Bool | may_have_date: Bool {
+  detail       | true            | false
+  dated_detail | true            | true
+  meeting_type | true            | false  // not a Label, so that a second one doesn't end a summary
+  sent         | false           | true   // in a forward's header
+  subject      | false           | true   // the same
+  unknown      | false           | false
+}
 
-// Any other label that has a date may be a misspelled event. A forward's header has the first
-// three.
-const harmless_dates: List<Text> = ["date", "sent", "subject", "date of birth", "birth date", "dob"]
-
-// The labels that may stand inside a summary, since they don't say whom it's about.
-table is_detail(name: Str) -> Bool {
-  "date" or "date of birth" or "birth date" or "dob" or "age" or "grade" or "school" => true
-  "parent" or "parents" or "guardian" or "parent/guardian" or "teacher" or "case manager" => true
-  "phone" or "email" or "time" or "location" or "room" => true
-  "meeting time" or "meeting location" or "meeting type" => true
-  else => false
+table aside_named(name: Str) -> Aside {
+  "age" or "grade" or "school" or "teacher" or "case manager" => :detail
+  "parent" or "parents" or "guardian" or "parent/guardian" or "phone" or "email" => :detail
+  "time" or "location" or "room" or "meeting time" or "meeting location" => :detail
+  "date" or "date of birth" or "birth date" or "dob" => :dated_detail
+  "meeting type" => :meeting_type
+  "sent"         => :sent
+  "subject"      => :subject
+  else           => :unknown
 }
 
 // The user's own labels that may stand inside a summary, even with a date.
@@ -53,7 +59,7 @@ pub fn Details.new(labels: [Text]) -> Details {
 fn refusal(key: Str) -> Text? {
   if key.is_empty() { return "a label can't be empty" }
   if key.has(':') { return "a label can't have a colon" }
-  if label_named(key) is none and key != meeting_type { return none }
+  if label_named(key) is none and aside_named(key) is not :meeting_type { return none }
   "the tool already reads that label"
 }
 
@@ -61,58 +67,107 @@ fn Details.has(self, name: Str) -> Bool {
   not @keys.is_empty() and @keys.has(unicode.name_key(name))
 }
 
-// Why a line that seems meant to count can't be read.
-pub table Flaw   | may_hide_event: Bool | reason: Str {
-  mistyped_event | true                 | "it isn't a known label, a colon and a date"
-  second_colon   | true                 | "put each label on its own line"
-  mistyped_type  | false                | `give a type as in "Evaluation type: Speech"`
+// Text that's taken out of a message may name another student, so a marker stays in its place to
+// end the summary above it.
+pub table Omission | marker: Str {
+  quote            | "[quoted text]"
+  struck           | "[struck-out text]"
 }
 
-pub data Line {
-  text: Text,
-  label: Label? = none,
-  value: Text = "",                // what follows the label
-  flaw: Flaw? = none,              // only if it has no label
-  may_name_student: Bool = false,  // though it isn't a Student line
-  says_eligibility: Bool = false,  // as its Meeting type
+const not_an_event = "it isn't a known label, a colon and a date"
+
+// Why a line that seems meant to count can't be read. A `nameless_event` is a mistyped one that
+// can't be about another student, as in "Consent received: 10/5".
+pub table Flaw   | may_hide_event: Bool | may_name_student: Bool | reason: Str {
+  nameless_event | true                 | false                  | not_an_event
+  mistyped_event | true                 | true                   | not_an_event
+  second_colon   | true                 | true                   | "put each label on its own line"
+  mistyped_type  | false                | true                   | `give a type as in "Evaluation type: Speech"`
+}
+
+pub type Role =
+  | labeled(Label, value: Text)
+  | says_eligibility  // as its Meeting type
+  | harmless          // a detail, or a line with no words
+  | flawed(Flaw)
+  | omitted(Omission)
+  | unknown  // prose, or an unknown label
+
+pub data Line { text: Text, role: Role }
+
+pub fn Line.label(self) -> Label? {
+  if @role is :labeled(label, _) { label } else { none }
+}
+
+// What follows the label. It's empty if there's no label.
+pub fn Line.value(self) -> Str {
+  if @role is :labeled(_, value) { value } else { "" }
+}
+
+pub fn Line.may_hide_event(self) -> Bool { @role is :flawed(flaw) and flaw.may_hide_event }
+
+// Whether it may bring up a child, though it isn't a Student line. There are too many ways to do
+// that to list, so any unknown line might.
+pub fn Line.may_name_student(self) -> Bool {
+  match @role {
+    :labeled(_, _) | :says_eligibility | :harmless => false
+    :flawed(flaw) => flaw.may_name_student
+    :omitted(_) | :unknown => true
+  }
 }
 
 pub fn read(typed: Str, details: Details) -> Line {
   text = tidy(typed)
-  (before, after) = text.cut(':')
-  name = before.trim().lower_ascii()
-  value = (after else "").trim()
-  label = if after is none { none } else { label_named(name) }
-
-  // These take any text, so another field of the form would become part of it.
-  if label is some(:student | :student_id | :evaluation_type) and value.has(':') {
-    return Line { text, flaw: :second_colon, may_name_student: true }
+  role = match text.cut(':') {
+    (name, some(value)) => role_of_field(name.trim().lower_ascii(), value.trim(), details)
+    (_, none) => role_of_prose(text)
   }
 
-  if holds_a_label(value) {
-    flaw: Flaw? = if name == "subject" { none } else { :mistyped_event }
-    return Line { text, flaw, may_name_student: true }
+  Line { text, role }
+}
+
+// For a line with a colon. `name` is what's before it, in lower case.
+fn role_of_field(name: Str, value: Str, details: Details) -> Role {
+  aside = aside_named(name)
+  match label_named(name) {
+    // These take any text, so another field of the form would become part of it.
+    some(:student | :student_id | :evaluation_type) if value.has(':') => :flawed(:second_colon)
+    _ if holds_a_label(value) => if aside is :subject { :unknown } else { :flawed(:mistyped_event) }
+    some(label) => :labeled(label, value)
+    _ if aside is :meeting_type and is_eligibility(value) => :says_eligibility
+    _ if details.has(name) => :harmless
+    none => role_of_other_field(name, aside, value)
   }
+}
 
-  if label is not none { return Line { text, label, value } }
-
-  if name == meeting_type and value.lower_ascii() is "eligibility" | "eligibility meeting" {
-    return Line { text, says_eligibility: true }
-  }
-
-  if after is not none and details.has(name) { return Line { text } }
-
-  // There are too many ways to bring up another child to list, so any unknown line might.
-  names_nobody = not has_words(text) or is_detail(name) or is_mistyped_event(name, value)
-  flaw: Flaw? = if looks_like_event(name, after) {
-    :mistyped_event
-  } else if looks_like_type(name, after) {
-    :mistyped_type
+// For a label that the tool doesn't read, and that isn't one of the user's details.
+fn role_of_other_field(name: Str, aside: Aside, value: Str) -> Role {
+  if looks_like_event(name, aside, value) {
+    names_nobody = aside.is_detail or is_label_and_date(name, value)
+    :flawed(if names_nobody { :nameless_event } else { :mistyped_event })
+  } else if aside.is_detail or not (has_words(name) or has_words(value)) {
+    :harmless
+  } else if unicode.split_where(name, char => not unicode.is_letter(char)).has("type") {
+    :flawed(:mistyped_type)
   } else {
-    none
+    :unknown
   }
+}
 
-  Line { text, flaw, may_name_student: not names_nobody }
+// For a line with no colon.
+fn role_of_prose(text: Str) -> Role {
+  lower = text.trim().lower_ascii()
+  if Omission.all.first_where(omission => omission.marker == text) is some(omission) {
+    :omitted(omission)
+  } else if not has_words(text) or aside_named(lower).is_detail {
+    :harmless
+  } else if mentions_event(lower) {
+    :flawed(:mistyped_event)
+  } else if lower.starts_with("evaluation type") {
+    :flawed(:mistyped_type)
+  } else {
+    :unknown
+  }
 }
 
 // Whatever the details are, a line keeps its label and its value, and doesn't start to end a
@@ -120,9 +175,12 @@ pub fn read(typed: Str, details: Details) -> Line {
 pub proof fn details_hide_nothing(typed: Str, details: Details) {
   spec without = read(typed, Details.empty())
   claim read(typed, details) == without
-    or (without.label is none
-      and not without.says_eligibility
-      and read(typed, details) == Line { text: without.text })
+    or (without.role is not :labeled(_, _) | :says_eligibility
+      and read(typed, details) == Line { text: without.text, role: :harmless })
+}
+
+fn is_eligibility(meeting_type: Str) -> Bool {
+  meeting_type.lower_ascii() is "eligibility" | "eligibility meeting"
 }
 
 pub fn has_words(text: Str) -> Bool {
@@ -148,29 +206,25 @@ fn tidy(line: Str) -> Text {
   unicode.words(visible).join(" ").trim_prefix("- ").trim_prefix("• ")
 }
 
-// Whether a line with no known label seems meant to report an event. `value` follows any colon.
-fn looks_like_event(name: Str, value: Str?) -> Bool {
-  if harmless_dates.has(name) { return false }
-  if label_named(name) is some(:event(_)) { return true }
-  if starts_like_event(name) and dates.is_mentioned(name) { return true }
-  if Kind.all.any(
-    kind => name.strip_prefix(kind.label) is some(rest) and dates.is_mentioned(rest)
-  ) {
-    return true
-  }
-
-  typed = value else return false
-  dates.is_mentioned(typed) or (is_event_label(name) and not is_detail(name))
+// Whether prose, or what's before a colon, seems meant to report an event.
+fn mentions_event(text: Str) -> Bool {
+  label_named(text) is some(:event(_))
+    or (starts_like_event(text) and dates.is_mentioned(text))
+    or Kind.all.any(
+      kind => text.strip_prefix(kind.label) is some(rest) and dates.is_mentioned(rest)
+    )
 }
 
-// Whether a line with no known label seems meant to give an evaluation type.
-fn looks_like_type(name: Str, value: Str?) -> Bool {
-  if value is none { return name.starts_with("evaluation type") }
-  not is_detail(name) and unicode.split_where(name, char => not unicode.is_letter(char)).has("type")
+// Whether a label that the tool doesn't read seems meant to report an event.
+fn looks_like_event(name: Str, aside: Aside, value: Str) -> Bool {
+  if aside.may_have_date { return false }
+  mentions_event(name)
+    or dates.is_mentioned(value)
+    or (is_event_label(name) and not aside.is_detail)
 }
 
 // A line such as "Consent received: 10/5" has no room for another student's name.
-fn is_mistyped_event(name: Str, value: Str) -> Bool {
+fn is_label_and_date(name: Str, value: Str) -> Bool {
   is_lone_date = value.words().count() == 1 and dates.is_mentioned(value)
   is_event_label(name) and (is_lone_date or dates.parse(value) is not none)
 }

@@ -23,7 +23,7 @@ test "every label that README.md and NOTES.md give" {
     ("Meeting cancelled", :event(:meeting_canceled)),
     ("Notice sent", :event(:notice_sent)),
   )
-  expect line_of("{name}: x") == Line { text: "{name}: x", label, value: "x" }
+  expect line_of("{name}: x") == Line { text: "{name}: x", role: :labeled(label, "x") }
 }
 
 test "a line that seems meant as an event is noticed, whatever is wrong with it" {
@@ -51,12 +51,12 @@ test "a line that seems meant as an event is noticed, whatever is wrong with it"
       "Meeting: 3/1/2027 at 3 PM; Consent withdrawn: 11/9/2026",
     )
   )
-  expect line.flaw == :mistyped_event and line.label is none
+  expect line.role is :flawed(:mistyped_event | :nameless_event)
 }
 
 test "no event is lost by running into the line above it" {
   line = line_of("Meeting: 3/1/2027 at 3 PM {each(Kind.all).shown()}: 11/9/2026")
-  expect line.flaw == :mistyped_event and line.label is none
+  expect line.role == :flawed(:mistyped_event)
 }
 
 test "greetings, headers and signatures aren't" {
@@ -76,19 +76,25 @@ test "greetings, headers and signatures aren't" {
       "Confidentiality notice: This message is for its recipient alone.",
     )
   )
-  expect line.flaw is none and line.label is none
+  expect line.role is not :flawed(_) | :labeled(_, _)
 }
 
 test "the user's details may have dates and accents, and may be labels that would be listed" {
   name = each("Salón", "Meeting time", "Consent received")
   typed = "{unicode.upper(name)}: 10/5/2026"
-  expect line_of(typed).flaw == :mistyped_event
-  expect read(typed, Details([name])) == Line { text: typed }
+  expect line_of(typed).role is :flawed(:mistyped_event | :nameless_event)
+  expect read(typed, Details([name])) == Line { text: typed, role: :harmless }
 }
 
 test "a name, an ID or a type with a second colon is flawed, and ends the summary" {
   label = each("Student", "Student name", "Student ID", "Evaluation type")
   text = "{label}:{each(" Al DOB: 3/4/2017", " Al Meeting: 3/1/2027", " Al Homeroom:", ": Al")}"
-  expect read(text, Details(["Homeroom"]))
-    == Line { text, flaw: :second_colon, may_name_student: true }
+  expect read(text, Details(["Homeroom"])) == Line { text, role: :flawed(:second_colon) }
+  expect line_of(text).may_name_student()
+}
+
+test "what stands for a quote or for struck text is known as that, and ends the summary" {
+  omission = each(Omission.all)
+  line = line_of(omission.marker)
+  expect line.role == :omitted(omission) and line.may_name_student()
 }
