@@ -158,13 +158,16 @@ fn read_students(lines: [Line], sent_on: Day) -> Summary {
   while start < lines.size {
     below = lines[start + 1..]
     end = start + 1 + (below.find_where(line => line.label() is some(:student)) else below.size)
-    part = read_student(lines[start..end], sent_on)
-    summary.entries += part.entries
-    summary.problems += part.problems
+    summary.add(read_student(lines[start..end], sent_on))
     start = end
   }
 
   summary
+}
+
+fn Summary.add(edit self, take part: Summary) {
+  @entries += part.entries
+  @problems += part.problems
 }
 
 fn Summary.skip(edit self, line: Line, reason: Str) {
@@ -180,6 +183,17 @@ fn Summary.skip_all(edit self, lines: [Line], reason: Str) {
     if line.label() is not none { @skip(line, reason) }
     if line.role is :flawed(flaw) { @skip(line, flaw.reason) }
   }
+}
+
+// Lists what would have counted, from the line that ended the student's summary on.
+fn Summary.skip_past_end(edit self, lines: [Line], student: StudentName) {
+  claim @entries == old @entries
+  claim if @problems.is_empty() { (old @problems).is_empty() and is_all_counted(lines, []) }
+
+  [stop, ..] = lines else return
+  advice = "so repeat the Student line above it"
+  @skip_all([stop], "{student.shown} already has such a line, {advice}")
+  @skip_all(lines[1..], "\"{excerpt.of(stop.text)}\" may be about another student, {advice}")
 }
 
 // Reads the lines from one Student line up to the next.
@@ -207,33 +221,36 @@ fn read_student(lines: [Line], sent_on: Day) -> Summary {
     summary.problems.push("it names {student.shown}, but no event")
   }
 
+  summary.add(read_events(lines, end, student, sent_on))
+  summary.skip_past_end(lines[end..], student)
+  summary
+}
+
+// Reads the student's summary, which is the lines before `end`. Those below only show whether a
+// type has wrapped, or a notice is in doubt.
+fn read_events(lines: [Line], end: Size, student: StudentName, sent_on: Day) -> Summary {
+  proved require end <= lines.size
+
   meeting_day = only_meeting(lines, end)
   given_type = evaluation_type(lines[..end])
   is_eligibility = is_meeting_for_eligibility(lines[..end])
+  var summary = Summary {}
   for at, line in lines[..end] {
     invariant if summary.problems.is_empty() { is_all_counted(lines[..at], summary.entries) }
 
-    if line.role is :flawed(flaw) { summary.skip(line, flaw.reason) }
-    if is_wrapped_type(line, lines[at + 1..]) { summary.skip(line, Flaw.mistyped_type.reason) }
-    some(:event(labeled)) = line.label() else continue
+    if flaw_of(line, lines[at + 1..]) is some(flaw) { summary.skip(line, flaw.reason) }
+    :labeled(:event(labeled), value) = line.role else continue
     kind: Kind = if labeled is :meeting and is_eligibility { :eligibility_meeting } else { labeled }
-    day = event_day(kind, line.value(), meeting_day, sent_on) catch problem {
+    day = event_day(kind, value, meeting_day, sent_on) catch problem {
       summary.skip(line, problem.message)
       continue
     }
 
     evaluation = if kind.takes_type { given_type } else { EvaluationType {} }
     summary.entries.push(Entry { student, kind, day, evaluation })
-    if caution(kind, line.value()) is some(words) {
-      summary.problems.push("\"{line.text}\" {words}")
-    }
+    if caution(kind, value) is some(words) { summary.problems.push("\"{line.text}\" {words}") }
   }
 
-  [stop, ..] = lines[end..] else return summary
-  advice = "so repeat the Student line above it"
-  summary.skip_all([stop], "{student.shown} already has such a line, {advice}")
-  reason = "\"{excerpt.of(stop.text)}\" may be about another student, {advice}"
-  summary.skip_all(lines[end + 1..], reason)
   summary
 }
 
@@ -266,11 +283,20 @@ fn evaluation_type(lines: [Line]) -> EvaluationType {
   EvaluationType(line.value())
 }
 
-// An empty type is often just a blank on a form, but prose below it may be the type.
-fn is_wrapped_type(line: Line, below: [Line]) -> Bool {
-  if line.label() is not some(:evaluation_type) or not line.value().is_empty() { return false }
-  next = below.first_where(other => not other.text.is_empty()) else return false
-  next.may_name_student() and not next.text.has(':') and next.role is not :omitted(:quote)
+// An empty type is often just a blank on a form, but it's a flaw if the type may be on the next
+// line.
+fn flaw_of(line: Line, below: [Line]) -> Flaw? {
+  match line.role {
+    :flawed(flaw) => flaw
+    :labeled(:evaluation_type, "") if starts_with_prose(below) => :mistyped_type
+    else => none
+  }
+}
+
+// Struck text is the sender's own, so it counts as prose, while a quote doesn't.
+fn starts_with_prose(lines: [Line]) -> Bool {
+  first = lines.first_where(line => not line.text.is_empty()) else return false
+  first.may_name_student() and not first.text.has(':') and first.role is not :omitted(:quote)
 }
 
 // Beside an Eligibility meeting line, a Meeting type may be about that one. The other meeting may
