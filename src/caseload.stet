@@ -70,7 +70,7 @@ pub fn Caseload.add(edit self, take message: mbox.Message) {
   claim @doubts.size >= old @doubts.size and @doubts[..old @doubts.size] == old @doubts
 
   // Each one is left out for its date, listed, or recorded with no problem.
-  claim (old @messages == 0 and is_folder_data(message, @local))
+  claim (old @messages == 0 and mail.is_folder_data(message))
     or @later_messages > old @later_messages
     or @doubts.size > old @doubts.size
     or any Caseload.record returned problems { problems.is_empty() }
@@ -83,17 +83,13 @@ pub fn Caseload.add(edit self, take message: mbox.Message) {
   }
 
   // A draft or a deleted message changes no student's history.
-  claim if (last mail.read returned letter and letter.is_draft_or_deleted)
-      or any mbox.Message.take_flags returned flags {
-        flags.standard.has(:draft) or flags.standard.has(:deleted)
-      } {
+  claim if last mail.read returned letter and letter.is_draft_or_deleted {
     identical(@students, old @students)
   }
 
-  if @messages == 0 and is_folder_data(message, @local) { return }
+  if @messages == 0 and mail.is_folder_data(message) { return }
   @messages += 1
-  flags = message.take_flags().standard
-  letter = mail.read(message.bytes, @local, @details)
+  letter = mail.read(message, @local, @details)
   day = letter.sent.map(sent => local_day(sent.moment, @local)) else @today
   if @today < day <= @real_today {
     @later_messages += 1
@@ -102,7 +98,7 @@ pub fn Caseload.add(edit self, take message: mbox.Message) {
 
   // A draft's notice never went out. It's listed and not just skipped, since a sender can set
   // flags.
-  problems: List<Text> = if flags.has(:draft) or flags.has(:deleted) or letter.is_draft_or_deleted {
+  problems: List<Text> = if letter.is_draft_or_deleted {
     ["it wasn't counted, since it's marked as a draft or as deleted"]
   } else if day > @today {
     ["it wasn't counted, since its Date header is in the future"]
@@ -118,13 +114,6 @@ pub fn Caseload.add(edit self, take message: mbox.Message) {
     day: letter.sent?.day,
     problems,
   })
-}
-
-// Some mail programs start a mailbox with a record of their own. The library knows it by a header
-// that real mail can have too, so its subject has to agree.
-fn is_folder_data(message: mbox.Message, local: Zone) -> Bool {
-  message.is_folder_data()
-    and mail.read(message.bytes, local, Details.empty()).subject.ends_with("FOLDER INTERNAL DATA")
 }
 
 // Adds the message's events to their students, and returns its problems.

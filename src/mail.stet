@@ -1,5 +1,6 @@
 // Takes what the tool needs from one email message. Attachments aren't opened.
 import zone { Zone }
+import extra/mbox
 import extra/mime
 import ./calendar { Day }
 import ./excerpt
@@ -17,16 +18,24 @@ pub data Mail {
   text: Text,
   set_aside: List<Text> = [],  // lines that seem to be quoted, but may be news
   is_damaged: Bool,
-  is_draft_or_deleted: Bool = false,  // by a header that isn't one of the mailbox's flags
+  is_draft_or_deleted: Bool = false,
 }
 
 // `local` is the zone of a Date header that names none.
-pub fn read(bytes: [u8], local: Zone, details: Details) -> Mail {
-  (message, problems) = mime.parse(bytes, mime.Limits {})
+pub fn read(take stored: mbox.Message, local: Zone, details: Details) -> Mail {
+  // The mailbox's own flags are never passed over.
+  claim if any mbox.Message.take_flags returned flags {
+    flags.standard.has(:draft) or flags.standard.has(:deleted)
+  } {
+    result.is_draft_or_deleted
+  }
+
+  flags = stored.take_flags()
+  (message, problems) = mime.parse(stored.bytes, mime.Limits {})
   parts = text_parts(message, details)
   texts = parts.map(part => text_of(part, details))
   senders = mime.parse_mailboxes_lossy(message.headers.get("from") else [])
-  subject = message.headers.get_text("subject") else ""
+  subject = subject_of(message)
   body = quoting.split(subject, texts.map(converted => converted.text).join("\n"), details)
   Mail {
     sender: excerpt.of(senders.first()?.address else "an unknown sender"),
@@ -37,14 +46,25 @@ pub fn read(bytes: [u8], local: Zone, details: Details) -> Mail {
     is_damaged: not problems.is_empty()
       or not parts.all(is_decodable)
       or texts.any(converted => converted.is_unfinished),
-    is_draft_or_deleted: is_draft_or_deleted(bytes),
+    is_draft_or_deleted: is_draft_or_deleted(flags, stored.bytes),
   }
 }
 
-// These are the marks of Thunderbird, Outlook and Gmail.
-fn is_draft_or_deleted(bytes: [u8]) -> Bool {
+// Some mail programs start a mailbox with a record of their own. The library knows it by a header
+// that real mail can have too, so its subject has to agree.
+pub fn is_folder_data(stored: mbox.Message) -> Bool {
+  stored.is_folder_data()
+    and subject_of(mime.parse(stored.bytes, mime.Limits {}).0).ends_with("FOLDER INTERNAL DATA")
+}
+
+fn subject_of(message: mime.Part) -> Text { message.headers.get_text("subject") else "" }
+
+// Besides the mailbox's flags, Thunderbird, Outlook and Gmail each have a mark of their own.
+fn is_draft_or_deleted(flags: mbox.Flags, bytes: [u8]) -> Bool {
   headers = mime.Headers.parse(bytes)  // Unlike `mime.parse`, this keeps all of a long header.
-  headers.get("x-mozilla-draft-info") is not none
+  flags.standard.has(:draft)
+    or flags.standard.has(:deleted)
+    or headers.get("x-mozilla-draft-info") is not none
     or headers.get_all("x-unsent").any(value => value.trim() == "1".bytes)
     or headers.get_all("x-gmail-labels").any(value => {
       gmail_labels(mime.decode_header_text(value))

@@ -20,7 +20,11 @@ const with_scan = """
   --b--
   """
 
-fn read_in_utc(message: Str) -> Mail { read(message, Zone.new_utc(), Details.empty()) }
+fn read_in(local: Zone, message: Str) -> Mail {
+  read(mbox.Message { bytes: copy message.bytes }, local, Details.empty())
+}
+
+fn read_in_utc(message: Str) -> Mail { read_in(Zone.new_utc(), message) }
 
 test "reads the sender, the date and the text beside a scan" {
   moment = time.parse("2026-10-06T02:30:00Z") else panic("a bad time")
@@ -44,7 +48,7 @@ test "text that can't be decoded is damaged" {
 
 test "a date with no zone is local" {
   chicago = zone.parse_posix("CST6") else panic("a bad zone")
-  expect read("Date: 5 Oct 2026 09:00\n\n", chicago, Details.empty()).sent?.moment
+  expect read_in(chicago, "Date: 5 Oct 2026 09:00\n\n").sent?.moment
     == time.parse("2026-10-05T15:00:00Z")
 }
 
@@ -64,6 +68,12 @@ test "text on both sides of a scan is read" {
 
 test "a strike that's never closed is damage" {
   expect read_in_utc("Content-Type: text/html\n\n<s>Meeting: 3/1/27<p>Meeting: 3/8/27").is_damaged
+}
+
+test "the mailbox's flags mark a draft or a deleted message, as other headers do" {
+  header = each("X-Status: T", "X-Status: D", "X-Mozilla-Status: 0009", "X-Unsent: 1")
+  expect read_in_utc("{header}\n\nStudent: Al").is_draft_or_deleted
+  expect not read_in_utc("X-Status: A\n\nStudent: Al").is_draft_or_deleted
 }
 
 test "a draft's mark is found below a header that's too long to keep" {
