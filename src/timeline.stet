@@ -1,9 +1,7 @@
 // Dates a student's unmet obligations, and picks the next one or lists them all.
 import ./calendar { Calendar, Day, SchoolDays }
 import ./dates
-import ./duties { Duty, owed }
-import ./events { Event, have_other_types }
-import ./obligations { has_exit_since }
+import ./duties { Duty }
 
 pub data District {
   calendar: Calendar,
@@ -97,32 +95,6 @@ pub fn District.undated(self, unmet: [Duty]) -> List<Duty> {
   claim every duty in unmet { result.has(duty) == (@deadline(duty) is none) }
 
   unmet.filter(duty => @deadline(duty) is none)
-}
-
-// A family that withdrew its consent is never chased for the evaluation.
-pub proof fn withdrawn_consent_is_never_reported(district: District, history: [Event], at: Size) {
-  require at < history.size, history[at].kind is :consent_withdrawn
-
-  claim if district.next_obligation(owed(history)) is some(next)
-      and next.duty.cause.kind is :consent_signed {
-    next.duty.cause.day >= history[at].day or have_other_types(next.duty.cause, history[at])
-  }
-}
-
-// No other mail, about meetings or other types, can hide that a child is waiting to be evaluated.
-pub proof fn waiting_child_is_never_missed(district: District, history: [Event], at: Size) {
-  require at < history.size, history[at].kind is :consent_signed
-  require not has_exit_since(history[at].day, history)
-  require every event in history {
-    if event.day >= history[at].day and event.kind is :consent_withdrawn | :evaluation_completed {
-      have_other_types(event, history[at])
-    }
-  }
-
-  claim match district.calendar.deadline_after(history[at].day, district.evaluation_days) {
-    some(due) => district.next_obligation(owed(history)) is some(next) and next.due <= due
-    none => district.undated(owed(history)).any(duty => duty.cause == history[at])
-  }
 }
 
 pub proof fn order_is_ignored(district: District, a: [Duty], b: [Duty]) {

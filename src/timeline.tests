@@ -1,3 +1,5 @@
+import ./duties { owed }
+import ./events { Event }
 import ./samples { district, event, of_type, on, school_year, span }
 
 fn duty_from(cause: Event) -> Duty { Duty { cause, start: cause.day } }
