@@ -61,7 +61,8 @@ fn leaves_consent_for(withdrawal: Event, meeting: Event, history: [Event]) -> Bo
   })
 }
 
-fn has_lost_consent(meeting: Event, history: [Event]) -> Bool {
+// Whether a withdrawal has dropped the notice of an eligibility meeting.
+fn is_meeting_dropped(meeting: Event, history: [Event]) -> Bool {
   // This only saves time, as each withdrawal below would find that consent again.
   if has_standing_consent(meeting, history) { return false }
   history.any(event => {
@@ -81,7 +82,7 @@ fn rests_on(cause: Event, consent: Event) -> Bool {
 
 // Whether what follows a completion or a finding is called off. Its consent may be older than the
 // export, and then a withdrawal has to speak for itself.
-fn is_dropped(cause: Event, history: [Event]) -> Bool {
+fn is_follow_up_dropped(cause: Event, history: [Event]) -> Bool {
   if history.any(event => is_exit_after(event, cause)) { return true }
   if history.any(consent => rests_on(cause, consent)) {
     return history.all(consent => not rests_on(cause, consent) or is_withdrawn(consent, history))
@@ -126,7 +127,8 @@ pub spec fn is_basis(consent: Event, cause: Event) -> Bool {
     and not have_other_types(consent, cause)
 }
 
-spec fn has_consent(cause: Event, history: [Event]) -> Bool {
+// Whether a decision or an IEP has outlasted the withdrawals.
+spec fn has_standing_basis(cause: Event, history: [Event]) -> Bool {
   if any consent in history { is_basis(consent, cause) } {
     any consent in history {
       is_basis(consent, cause) and every event in history {
@@ -153,7 +155,7 @@ pub fn is_unmet(cause: Event, history: [Event]) -> Bool {
   }
 
   // A decision or an IEP is owed until it's made, its consents are withdrawn or the student exits.
-  spec is_live = has_consent(cause, history) and not has_exit_since(cause.day, history)
+  spec is_live = has_standing_basis(cause, history) and not has_exit_since(cause.day, history)
   claim if cause.kind is :evaluation_completed {
     result
       == (is_live and every event in history {
@@ -214,11 +216,12 @@ pub fn is_unmet(cause: Event, history: [Event]) -> Bool {
 
   match cause.kind {
     :consent_signed => not history.any(event => ends_evaluation(event, cause))
-    :evaluation_completed => needs_decision(cause, history) and not is_dropped(cause, history)
-    :found_eligible => needs_iep(cause, history) and not is_dropped(cause, history)
+    :evaluation_completed =>
+      needs_decision(cause, history) and not is_follow_up_dropped(cause, history)
+    :found_eligible => needs_iep(cause, history) and not is_follow_up_dropped(cause, history)
     :iep_completed => needs_review(cause, history)
     :meeting => needs_notice(cause, history)
-    :eligibility_meeting => needs_notice(cause, history) and not has_lost_consent(cause, history)
+    :eligibility_meeting => needs_notice(cause, history) and not is_meeting_dropped(cause, history)
     :consent_withdrawn | :found_not_eligible | :student_exited | :meeting_canceled | :notice_sent =>
       false
   }
