@@ -8,7 +8,7 @@ import ./names { StudentName }
 import ./summary
 import ./typed_line { Details }
 
-pub data Student { name: StudentName, history: List<Event> = [] }
+pub data Student { name: StudentName, history: List<Event> }
 
 // A message that wasn't counted in full. `number` is its place in the mailbox, from 1.
 pub data Doubt { number: Int, sender: Text, subject: Text, day: Day?, problems: List<Text> }
@@ -137,9 +137,12 @@ fn Caseload.record(edit self, letter: Mail) -> List<Text> {
       sender: letter.sender,
     }
 
-    edit student = @students.get_or_insert(entry.student.key, Student { name: entry.student })
-    student.name.learn_from(entry.student)
-    student.history.push(event)
+    if edit @students.get(entry.student.key) is some(student) {
+      student.name.learn_from(entry.student)
+      student.history.push(event)
+    } else {
+      @students[entry.student.key] = Student { name: entry.student, history: [event] }
+    }
   }
 
   var problems = typed.problems + summary.list_quoted(letter.set_aside, @details)

@@ -72,6 +72,7 @@ table overrules(above: Kind, below: Kind) -> Bool {
 
 // Lists each event that loses to one above it, since its writer may have meant it as the last word.
 fn overruled(entries: [Entry]) -> List<Text> {
+  if entries.size < 2 { return [] }  // This only saves time, as most messages have one event.
   var problems = List<Text>(), earlier = Map<(Text, Day), List<(Kind, EvaluationType)>>()
   for entry in entries {
     edit above = earlier.get_or_insert((entry.student.key, entry.day), [])

@@ -16,7 +16,7 @@ table label_named(name: Str) -> Label? {
 }
 
 // What's known of a label that reports no event. A detail may stand inside a summary, since it
-// doesn't say whom it's about. A date makes any label but those marked seem a misspelled event.
+// doesn't say whom it's about. Unless a label may have a date, one makes it seem a mistyped event.
 table Aside    | is_detail: Bool | may_have_date: Bool {
   detail       | true            | false
   dated_detail | true            | true
@@ -87,11 +87,11 @@ pub table Flaw   | may_hide_event: Bool | may_name_student: Bool | reason: Str {
 
 pub type Role =
   | labeled(Label, value: Text)
-  | says_eligibility  // as its Meeting type
-  | harmless          // a detail, or a line with no words
   | flawed(Flaw)
   | omitted(Omission)
-  | unknown  // prose, or an unknown label
+  | says_eligibility  // as its Meeting type
+  | harmless          // a detail, or a line with no words
+  | unknown           // prose, or an unknown label
 
 pub data Line { text: Text, role: Role }
 
