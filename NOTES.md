@@ -41,7 +41,8 @@
   day. With none on file, a withdrawal dated on or after that day drops it, unless it's of another type.
 - Only an IEP with a later date meets a review. February 29's anniversary is February 28. A review is
   NO DATE if the calendar has no school day by its anniversary, or that is after the year 9999.
-- An exit and an IEP have no type, even if their summary has one.
+- Only a consent, a completion, a withdrawal and a finding take their summary's type.
+- No form needs a consent on file, since that may be older than the export.
 
 ### Meetings
 - A meeting that has passed with no notice stays overdue until a notice or a cancellation is mailed.
@@ -52,6 +53,7 @@
   other types count toward that whenever they were mailed. A new consent that's signed by the day of
   such a meeting brings its notice back. Announcing it again doesn't, unless it was canceled in
   between.
+- A `Meeting type` may also say `Eligibility meeting`, and any other value changes nothing.
 - In a summary that has both a `Meeting` and an `Eligibility meeting` line, `Meeting type: Eligibility`
   describes the second, so the `Meeting` keeps its notice after a withdrawal.
 
@@ -67,23 +69,29 @@
 - `Student name`, `Consent revoked`, `Meeting date`, `Meeting scheduled`, `IEP meeting` and
   `Meeting cancelled` are labels too.
 - The year in 10/5/26 is 2026. A date may be followed by "at" and a time, or by a remark in
-  parentheses. If a second date follows there, the line counts by its first and is listed, unless
-  it's listed for its remark instead. Other words there are ignored.
+  parentheses. If a second date follows there, the line counts by its first and is listed. Other words
+  there are ignored.
+- Parentheses are treated differently on a completion, a finding, an IEP or an exit, which is then
+  listed and not counted. A withdrawal that has them counts, and is listed for its remark.
 - A student's summary also ends at a label's second use, and at a quote. A line with no letters or
   digits doesn't end it, and nor do these details: `Date`, `Date of birth`, `Birth date`, `DOB`, `Age`,
   `Grade`, `School`, `Parent`, `Parents`, `Guardian`, `Parent/guardian`, `Teacher`, `Case manager`,
   `Phone`, `Email`, `Time`, `Location`, `Room`, `Meeting time`, `Meeting location` and `Meeting type`.
-- A line that holds a second label is listed and not counted, and ends the summary.
+- A line that holds a second label is listed and not counted, and ends the summary. The same goes for
+  a Student, Student ID or Evaluation type line with any second colon, as in `Speech: fluency`.
 - A `--detail` label needs its colon, and is read as a mail's line is, without a bullet or asterisks.
-  It doesn't count as a second label on another line, though its colon is a second colon.
+  Its lines may have dates. It doesn't count as a second label on another line, though its colon is a
+  second colon. One that's empty, has a colon or is a label that the tool reads is refused.
 - Prose beside a summary is ignored, and so is an unknown label, unless the line seems meant as a type
   or an event. Then it's listed. What seems meant as an event is an unknown label with anything like a
   date, even 10/5 (apart from `Date`, `Sent`, `Subject` and a date of birth); a label of one or two
   words that starts with Consent, Evaluation, Meeting, Notice, Eligibility or IEP (apart from `Notice`
   alone and the details above); a line that starts with one of those words and has a date; or an
   event's label with no colon. If it's just such a short label and a date, it doesn't end the summary.
-- Below an empty `Evaluation type:`, prose is a line that has a letter or a digit and no colon, and isn't
-  a detail or a quote. A mistyped type alone doesn't give a message a summary.
+- What seems meant as a type is an unknown label that has the word "type", a line that starts with
+  `Evaluation type` and has no colon, or an empty `Evaluation type:` whose next line that isn't blank
+  is prose. Prose there has a letter or a digit and no colon, and isn't a detail or a quote. Such a
+  line isn't listed if it's quoted or is a detail, and alone it doesn't give a message a summary.
 - These lines are listed and not counted, while the rest of their message counts: one that says that
   something was done after the message's own date, and a notice dated after its meeting.
 - A message is listed if a line loses a tie to a line above it: a cancellation below its meeting, or a
@@ -123,11 +131,19 @@
 - A name, a sender, an obligation or the line that ended a summary is shown only up to 254 bytes.
 
 ### One child's page
-- `--student` only finds a student who's in the whole report for that day.
+- `--student` matches a name as a Student line does, or else as the report shows it, and only finds a
+  student who's in the whole report for that day. If it finds nobody, there's no report, and the error
+  says how many messages must be checked by hand, if any.
+- Any listed message makes a page say that it may be incomplete, even one that seems to be about
+  another child.
+- Students look alike if they have the same ID, or if at most one has an ID and every word of one's
+  name is in the other's. They aren't merged. Words are runs of letters, whatever their case and accents.
 - A name with no letters, such as `Student: 1042`, looks like every other student, unless both have
   IDs.
 - In telling who looks alike, parentheses at the end of a Student line hold an ID if they have a digit.
   Otherwise they're part of the name, unless a Student ID line has given that student the same ID.
-- A type is also withheld if it has every word of a name whose words all have one letter, as `J. K.`
-  and `王 芳` do. An ID's letters don't withhold a type, unless the ID is typed on the Student line and
-  has a space, since `(Bobby, grade 3)` passes for one.
+- A type is withheld if it has a word of two or more letters from another student's name, even a
+  nickname or a word that the child's own name shares. It's also withheld if it has every word of a
+  name whose words all have one letter, as `J. K.` and `王 芳` do. An ID's letters don't withhold a
+  type, unless the ID is typed on the Student line and has a space, since `(Bobby, grade 3)` passes for
+  one.
