@@ -1,6 +1,9 @@
 # Notes
 
 ## What must always hold
+These are requirements, and the program doesn't yet meet them all. README.md's limits give the known
+exceptions, which are to rules 2, 4, 5, 6 and 12.
+
 1. A deadline N school days after a date is itself a school day, and exactly N school days fall
    after that date, up to and including the deadline. A notice's deadline is the same, backward.
 2. Weekends, breaks and closures never count, and nor does a day that my calendar doesn't cover.
@@ -58,12 +61,14 @@
   describes the second, so the `Meeting` keeps its notice after a withdrawal.
 
 ### Names and types
-- Names and evaluation types match whatever their case, their spacing and the style of their
-  apostrophes and hyphens. Any other difference makes another student or type, except that a name
-  with exactly one comma matches the name with its two parts swapped and no comma. A row shows the
-  name that's first in the mailbox, and the type as its consent, completion or finding spells it.
-- An ID may also be typed after the name, as the report shows it. If it has a digit, it stays last
-  when the name is swapped, so `Ruiz, Ana (8)` is Ana Ruiz with the ID 8.
+- Names and evaluation types match whatever their spacing, their case (apart from Turkish İ and ı), and
+  whether an apostrophe is `'`, `‘`, `’` or `ʼ`, or a hyphen is `-`, `‐`, `‑` or `–`. Any other
+  difference makes another student or type, except that a name with exactly one comma matches the name
+  with its two parts swapped and no comma.
+- A row shows the name that's first in the mailbox, and the type as its consent, completion or finding
+  spells it.
+- An ID may be typed after the name, as the report shows it, in place of a Student ID line. If it has
+  a digit, it stays last when the name is swapped, so `Ruiz, Ana (8)` is Ana Ruiz with the ID 8.
 
 ### Summaries
 - `Student name`, `Consent revoked`, `Meeting date`, `Meeting scheduled`, `IEP meeting` and
@@ -99,21 +104,26 @@
 
 ### Messages
 - A message is listed and not counted if it has no readable Date header, or is dated after both the
-  report's day and the real one. A damaged message is listed, and counted as far as it can be read.
+  report's day and the real one. If damage is spotted, the message is listed, and counted as far as
+  it can be read.
 - A draft or a deleted message is one with that flag in the mailbox, an `X-Mozilla-Draft-Info` header,
   `X-Unsent: 1`, or `Draft`, `Drafts` or `Trash`, in any case, as one whole Gmail label.
 - A mail program's own "FOLDER INTERNAL DATA" record at the start of the mailbox is skipped.
-- What a reply quotes isn't read, and nor is struck-out text or an attached message. A forward (Fw:
-  or Fwd:) is read along with the one message that it passes on, unless that's marked as a quote,
-  and counts as sent by whoever forwarded it, at that time.
-- A message's plain version is read, unless its HTML version has struck-out text. A struck line that
-  may name a child still ends the summary above it, and a strike that's never closed is damage.
+- The rules below on quotes and struck text are about what the tool spots. README.md's limits say what
+  it's known to miss.
+- A reply's quote isn't read once it's spotted, and nor is struck-out text. An attached message never
+  is. A forward (Fw: or Fwd:) is read along with the message that it passes on, unless that's marked as
+  a quote, and counts as sent by whoever forwarded it, at that time.
+- A message's plain version is read, unless struck-out text is spotted in its HTML version. A line
+  that's wholly struck and may name a child still ends the summary above it, and a strike that's never
+  closed is damage.
 - In any message but a reply (Re:), an event line that seems to be quoted is listed and not counted.
   That's one that's marked as a quote, or is below the header of a pasted message or of a second
-  forwarded one. A tag such as [EXTERNAL] may come before Re: or Fwd:.
+  forwarded one, where a header is a From line with a Subject line soon after it. A tag such as
+  [EXTERNAL] may come before Re: or Fwd:.
 - Unless a marked quote follows, a line that ends in "wrote:" seems to open a quote. In a reply, so
-  does prose or an unknown label with an address in angle brackets. Event lines below either are
-  listed and not counted, even in a reply.
+  does prose or an unknown label with an address in angle brackets, unless that line starts with `>`.
+  Event lines below either are listed and not counted, even in a reply.
 - In a reply, a `--detail` line with an `<address>` doesn't open a quote, though a header or "wrote:"
   does whatever the details are. If a second Meeting line is below such a line, a notice above it is
   listed and not counted, which isn't passing it over (rule 10).

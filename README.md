@@ -117,7 +117,13 @@ The whole report gives no warning of these.
 **Some mail counts when it shouldn't.**
 - A reply's quote counts as news if nothing shows where it starts, such as `>` marks, an English header,
   "wrote:" or an `<address>`. An old cancellation in it can then hide an overdue notice.
+- **Known bug:** a quote that only an `<address>` marks also counts if the reply comes from GroupWise,
+  or its subject starts with something like `AW:`, `回复:` or `EXTERNAL: RE:` in place of `Re:`.
+- **Known bug:** so does the quote in an Outlook reply that's forwarded from Thunderbird.
 - A forward counts as news, so forwarding an old cancellation cancels a meeting that was put back.
+- **Known bug:** text that's struck out by some style sheets still counts, even if it's a withdrawal.
+- **Known bug:** if a struck-out name shares a table row with a detail such as `Grade: 3`, the lines
+  below it count for the student above.
 - Any sender is believed, even about a withdrawal, and so is text that's hidden in an HTML message.
 - A line about another child counts for the student above it, if no line between brings that child up.
   So never give `--detail` a label that may name a child or report news, such as `Sibling`.
@@ -148,14 +154,22 @@ The whole report gives no warning of these.
 - A review whose anniversary is after the calendar's last day is never SOON, and doesn't change the
   exit code. Have the calendar cover the summer, so that such a review falls due in June.
 - A break whose first date has the wrong year can close a whole term, and so put deadlines off.
+- **Known bug:** if the calendar's lines end in a lone carriage return or a Unicode line separator, a
+  `#` comment hides closures below it. They then count as school days, so a notice can look due later
+  than it is, and other deadlines sooner.
 
 **A page can miss some of the child's mail.**
 - It doesn't warn you of a mistyped ID. Unless the ID is the same, nor does it warn you of a
   misspelling (`Mya Chen`), a nickname, a new surname, another initial, or words that are run together.
+- **Known bug:** a message in the wrong character set isn't listed, and can be filed under a garbled
+  name such as `Jos�`. The real child's page can then say "nothing due".
 
 ### Limits that can show a deadline that isn't owed
 - A misspelling, a middle initial or a second comma makes another student, so the real one stays
   overdue. "Chen, Maya" is Maya Chen, but "Al Chen, Jr." is read as "Jr. Al Chen".
+- **Known bug:** a Turkish name in capitals is another student, as `ALİ YILDIZ` is from `Ali Yıldız`.
+- **Known bug:** an ID that's both typed after the name and given on a Student ID line makes another
+  student. So do some apostrophes and dashes, as in `O´Brien` and `Ruiz—Diaz`.
 - "OT" and "Occupational therapy" are two types, so finishing one leaves the other owed. So are
   "Speech/OT" and "Speech / OT", and neither is "Speech".
 - `Found not eligible` doesn't take back an earlier `Found eligible`, whose IEP stays owed.
@@ -201,8 +215,9 @@ These hold for any calendar and any events, once they've been read.
   meeting that was never canceled.
 
 ### Proved about the report
-- Every student has a row, and a dated row is their earliest unmet obligation that has a date. It's
-  overdue exactly when today is after that date. "Nothing due" means that nothing is unmet.
+- Every student has a row in the whole report, and a dated row there is their earliest unmet obligation
+  that has a date. It's overdue exactly when today is after that date. "Nothing due" means that nothing
+  is unmet.
 - Every unmet obligation with no date has a NO DATE row, and a page has a row for every unmet
   obligation, apart in both cases from a decision that's waiting.
 - A page has only rows from the events that were filed under that child, and every row that the whole
